@@ -1,0 +1,65 @@
+// The parts that can wear, and what an analyst calls them.
+import ./gearbox { Gearbox }
+
+pub table Cog | label: Str {
+  sun         | "sun gear"
+  planet      | "planet gear"
+  ring        | "ring gear"
+  wheel       | "wheel"
+  pinion      | "pinion"
+}
+
+pub table Surface | label: Str {
+  outer_race      | "outer race"
+  inner_race      | "inner race"
+  rollers         | "rollers"
+}
+
+pub type Seat = shaft(Size) | planets(stage: Size)
+
+// One bearing: where it sits, and which one it is of those that sit there.
+pub data Mount { seat: Seat, index: Size }
+
+// A mesh stands for wear that's spread evenly round its gears, as misalignment or poor oil causes.
+pub type Part = gear(stage: Size, cog: Cog) | mesh(stage: Size) | bearing(Mount, Surface)
+
+pub fn Part.title(self, gearbox: Gearbox) -> Text {
+  match self {
+    :gear(stage, cog) => "Stage {stage + 1} {cog.label}"
+    :mesh(stage) => "Stage {stage + 1} mesh, worn evenly"
+    :bearing(mount, surface) => "{mount.title(gearbox)}, {surface.label}"
+  }
+}
+
+pub fn Mount.title(self, gearbox: Gearbox) -> Text {
+  place = match @seat {
+    :shaft(shaft) => shaft_title(shaft, gearbox.stages.size)
+    :planets(stage) => "Stage {stage + 1} planet"
+  }
+
+  is_alone = @seat.bearings(gearbox).size == 1
+  if is_alone { "{place} bearing" } else { "{place} bearing {@index + 1}" }
+}
+
+pub fn Seat.bearings(self, layout: Gearbox) -> List<gearbox.Bearing> {
+  match self {
+    :shaft(shaft) => layout.bearings_on(shaft)
+    :planets(stage) => match layout.stages[stage].gears {
+      :planetary(set) => set.planet_bearings
+      :parallel(_) => []
+    }
+  }
+}
+
+pub fn shaft_title(shaft: Size, stage_count: Size) -> Text {
+  if shaft == 0 { return "Main shaft" }
+  if shaft == stage_count { return "High-speed shaft" }
+  if shaft == stage_count - 1 { return "Intermediate shaft" }
+  if shaft == 1 { "Low-speed shaft" } else { "Middle shaft" }
+}
+
+test "no two shafts share a name" {
+  stage_count = each(1..=gearbox.max_stages)
+  titles = List.filled_by(stage_count + 1, shaft => shaft_title(shaft, stage_count))
+  expect Set.of(titles).size == titles.size
+}
