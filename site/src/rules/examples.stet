@@ -21,7 +21,7 @@ pub const three_stage = Gearbox {
     },
     Stage {
       gears: :parallel(Parallel { wheel: 88, pinion: 22 }),
-      output_bearings: [bearing(20, 20.0, 155.0, angle: 15.0)],
+      output_bearings: [bearing(18, 22.0, 155.0, angle: 15.0)],
     },
   ],
 }

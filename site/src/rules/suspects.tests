@@ -28,10 +28,10 @@ test "a planetary gear's neighbors count every planet that a tooth meets" {
 }
 
 test "a bearing on a shaft has neighbors for its inner race and its rollers" {
-  // 20/155 × cos 15° is 0.124636, and the cage turns at 13.1305 Hz.
-  expect hertz("High-speed shaft bearing, outer race") == "262.61 525.22 787.83"
-  expect hertz("High-speed shaft bearing, inner race") == "337.39 674.78 1012.17 367.39 307.39"
-  expect hertz("High-speed shaft bearing, rollers") == "228.89 457.78 686.67 242.02 215.76"
+  // 22/155 × cos 15° is 0.137099, and the cage turns at 12.9435 Hz.
+  expect hertz("High-speed shaft bearing, outer race") == "232.98 465.97 698.95"
+  expect hertz("High-speed shaft bearing, inner race") == "307.02 614.03 921.05 337.02 277.02"
+  expect hertz("High-speed shaft bearing, rollers") == "207.39 414.78 622.17 220.33 194.45"
   expect hertz("Main shaft bearing, outer race") == "4.61 9.23 13.84"
 }
 
@@ -44,7 +44,7 @@ test "a planet's bearing turns with the planet, and it's the outer race that has
 
 test "a bearing's line allows for slip, and a gear's doesn't" {
   band = suspect("High-speed shaft bearing, outer race").lines[0].band
-  expect (band.low / 10_000, band.high / 10_000) == (25_998, 26_523)
+  expect (band.low / 10_000, band.high / 10_000) == (23_065, 23_531)
   expect suspect("Stage 3 pinion").lines[0].band == Band { low: 660_000_000, high: 660_000_000 }
 }
 

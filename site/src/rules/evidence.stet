@@ -1,0 +1,143 @@
+// What the analyst has said about each peak, and how that counts for or against each part.
+import json { Json }
+import ./bands { Band, are_resolved, are_too_close, is_covered }
+import ./measurement { Measurement }
+import ./suspects { Line, Suspect }
+
+// `points` go to every part that rings in the peak. `hoped_points` are what they'd be if each peak
+// that hasn't had a speed check were to pass it, and they steer the questions but convict nothing.
+pub table Answer | points: Int | hoped_points: Int {
+  moves          | 2           | 2
+  unchecked      | 0           | 2
+  absent         | -1          | -1
+  stays          | 0           | 0
+  unsure         | 0           | 0
+}
+
+pub Answer is Json
+
+pub data Reading is Json { peak: Band, answer: Answer }
+
+pub type Evidence {
+  pub readonly measurement: Measurement,
+  pub readonly suspects: List<Suspect>,
+  // The only things that can be asked about.
+  pub readonly peaks: List<Band>,
+  answers: Map<Band, Answer>,
+}
+  claim are_resolved(@peaks, @measurement.resolution.units)
+  claim every suspect in @suspects {
+    every line in suspect.lines { is_covered(line.band, @peaks) }
+  }
+  // No peak counts as moving unless the two charts could show that.
+  claim every peak, answer in @answers { answer != :moves or @measurement.can_follow(peak) }
+
+// If a peak was read twice, the later reading counts.
+pub fn Evidence.new(
+  suspects: [Suspect],
+  measurement: Measurement,
+  readings: [Reading],
+) -> Evidence {
+  claim result.suspects == suspects and result.measurement == measurement
+
+  // A peak only counts as moving if she said so.
+  claim every peak, answer in result.answers {
+    answer != :moves or readings.has(Reading { peak, answer })
+  }
+
+  var answers = Map<Band, Answer>()
+  for reading in readings {
+    is_unfounded = reading.answer == :moves and not measurement.can_follow(reading.peak)
+    answers[reading.peak] = if is_unfounded { :unchecked } else { reading.answer }
+  }
+
+  peaks = peaks_of(suspects, measurement.resolution)
+  Evidence { measurement, suspects, peaks, answers }
+}
+
+// The peaks that these parts could raise on a chart with this resolution.
+pub fn peaks_of(suspects: [Suspect], resolution: measurement.Resolution) -> List<Band> {
+  claim are_resolved(result, resolution.units)
+  claim every suspect in suspects {
+    every line in suspect.lines { is_covered(line.band, result) }
+  }
+
+  bands.blur(suspects.flat_map(suspect => suspect.lines.map(line => line.band)), resolution.units)
+}
+
+// This is none until the peak has been asked about.
+pub fn Evidence.answer_at(self, peak: Band) -> Answer? { @answers.get(peak) }
+
+// Whether there's a peak here that could be a turning part's.
+pub fn Evidence.is_raised(self, peak: Band) -> Bool {
+  @answer_at(peak) == :moves or @answer_at(peak) == :unchecked
+}
+
+// What one peak does for one part.
+pub fn Evidence.points(self, suspect: Suspect, peak: Band) -> Int {
+  // Only a peak that was seen to follow the shaft's speed ever counts against a part.
+  claim (result > 0) == (suspect.rings_in(peak) and @answer_at(peak) == :moves)
+  claim if @answer_at(peak) == :stays { result == 0 }
+
+  if suspect.rings_in(peak) { @answer_at(peak)?.points else 0 } else { 0 }
+}
+
+pub fn Evidence.hoped_points(self, suspect: Suspect, peak: Band) -> Int {
+  claim result >= @points(suspect, peak)
+  claim if @answer_at(peak) == :stays { result == 0 }
+
+  if suspect.rings_in(peak) { @answer_at(peak)?.hoped_points else 0 } else { 0 }
+}
+
+pub fn Evidence.score(self, suspect: Suspect) -> Int { @peaks.sum(peak => @points(suspect, peak)) }
+
+pub fn Evidence.hoped_score(self, suspect: Suspect) -> Int {
+  @peaks.sum(peak => @hoped_points(suspect, peak))
+}
+
+// How many of a part's peaks got this answer, or with none, how many are still to be asked about.
+pub fn Evidence.count(self, suspect: Suspect, answer: Answer?) -> Size {
+  @peaks.count(peak => suspect.rings_in(peak) and @answer_at(peak) == answer)
+}
+
+pub fn Evidence.raised_count(self, suspect: Suspect) -> Size {
+  @peaks.count(peak => suspect.rings_in(peak) and @is_raised(peak))
+}
+
+pub fn Evidence.peak_of(self, line: Line) -> Band {
+  @peaks.first_where(peak => peak.holds(line.band)) else panic("every line is in a peak")
+}
+
+// A part's peaks, each once, in the order of its lines.
+pub fn Evidence.peaks_for(self, suspect: Suspect) -> List<Band> {
+  var found = List<Band>()
+  for line in suspect.lines {
+    peak = @peak_of(line)
+    if not found.has(peak) { found.push(peak) }
+  }
+
+  found
+}
+
+pub fn Evidence.suspects_in(self, peak: Band) -> List<Suspect> {
+  @suspects.filter(suspect => suspect.rings_in(peak))
+}
+
+// If two parts have lines that are closer than the instrument resolves, then a peak that has one of
+// those lines has the other, and it gives both parts the same points, whatever is said of it.
+pub proof fn close_parts_are_not_separated(
+  evidence: Evidence,
+  one: Suspect,
+  other: Suspect,
+  line: Line,
+  close_line: Line,
+  peak: Band,
+) {
+  require evidence.suspects.has(one) and one.lines.has(line)
+  require evidence.suspects.has(other) and other.lines.has(close_line)
+  require are_too_close(line.band, close_line.band, evidence.measurement.resolution.units)
+  require evidence.peaks.has(peak) and peak.holds(line.band)
+  claim peak.holds(close_line.band)
+  claim evidence.points(one, peak) == evidence.points(other, peak)
+  claim evidence.hoped_points(one, peak) == evidence.hoped_points(other, peak)
+}
