@@ -92,6 +92,8 @@ pub fn Evidence.hoped_points(self, suspect: Suspect, peak: Band) -> Int {
 pub fn Evidence.score(self, suspect: Suspect) -> Int { @peaks.sum(peak => @points(suspect, peak)) }
 
 pub fn Evidence.hoped_score(self, suspect: Suspect) -> Int {
+  claim result >= @score(suspect)
+
   @peaks.sum(peak => @hoped_points(suspect, peak))
 }
 

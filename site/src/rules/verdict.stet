@@ -1,0 +1,143 @@
+// Who gets the blame, given the answers so far.
+import ./bands { Band }
+import ./evidence { Evidence }
+import ./finer
+import ./measurement { Resolution }
+import ./suspects { Suspect }
+
+// One peak can be a coincidence, so it takes this many to name a part.
+const peaks_to_convict = 2
+
+pub type Verdict =
+  | named(Suspect)
+  // The chart blurs these together, and one with this resolution wouldn't.
+  | overlap(List<Suspect>, Resolution)
+  // These fit equally well, and no finer chart would help.
+  | tied(List<Suspect>)
+  // These would be to blame, if their peaks follow the shaft.
+  | needs_speed_check(List<Suspect>)
+  // Something shows, but too little of any one signature.
+  | unclear(List<Suspect>)
+  | quiet
+
+// The parts that the verdict mentions.
+pub fn Verdict.suspects(self) -> List<Suspect> {
+  match self {
+    :named(suspect) => [suspect]
+    :overlap(suspects, _) | :tied(suspects) | :needs_speed_check(suspects) | :unclear(suspects) =>
+      suspects
+    :quiet => []
+  }
+}
+
+spec fn moving_peaks(evidence: Evidence, suspect: Suspect) -> Int {
+  evidence.peaks.count(peak => suspect.rings_in(peak) and evidence.answer_at(peak) == :moves)
+}
+
+// Whether she has seen a peak of this part's, and not found it to ignore the shaft's speed.
+spec fn is_implicated(evidence: Evidence, suspect: Suspect) -> Bool {
+  any peak in evidence.peaks {
+    suspect.rings_in(peak) and evidence.answer_at(peak) is some(:moves | :unchecked)
+  }
+}
+
+pub fn judge(evidence: Evidence) -> Verdict {
+  // Peaks that ignore the shaft's speed, or haven't been checked, are never enough to blame a part,
+  // and those that ignore it don't even get a part mentioned.
+  claim if result is :named(suspect) { moving_peaks(evidence, suspect) >= 2 }
+  claim if result is :tied(tied) {
+    every suspect in tied { moving_peaks(evidence, suspect) >= 2 }
+  }
+
+  claim every suspect in result.suspects() { is_implicated(evidence, suspect) }
+  claim (result is :quiet)
+    == every suspect in evidence.suspects { not is_implicated(evidence, suspect) }
+
+  // A part is only named if it outscores every other.
+  claim if result is :named(suspect) {
+    every other in evidence.suspects {
+      other == suspect or evidence.score(other) < evidence.score(suspect)
+    }
+  }
+
+  front = leaders(evidence)
+  first = front.first() else return :quiet
+  if front.size > 1 and evidence.hoped_score(first) > 0 {
+    if finer.resolution_to_separate(evidence, front) is some(resolution) {
+      return :overlap(front, resolution)
+    }
+  }
+
+  if front.all(suspect => is_convicted(evidence, suspect, front)) {
+    return if front.size == 1 { :named(first) } else { :tied(front) }
+  }
+
+  if front.any(suspect => awaits_speed_check(evidence, suspect)) {
+    return :needs_speed_check(front)
+  }
+
+  :unclear(front)
+}
+
+// The parts that fit best, out of those that have a raised peak.
+pub fn leaders(evidence: Evidence) -> List<Suspect> {
+  best_of(evidence, evidence.suspects.filter(suspect => evidence.raised_count(suspect) > 0))
+}
+
+// All of those that share the top score, so that their order never breaks a tie.
+fn best_of(evidence: Evidence, suspects: [Suspect]) -> List<Suspect> {
+  best = suspects.map(suspect => evidence.hoped_score(suspect)).max() else return []
+  suspects.filter(suspect => evidence.hoped_score(suspect) == best)
+}
+
+// A part has to be ahead on its checked peaks alone, even if its rivals' unchecked ones all passed.
+fn is_convicted(evidence: Evidence, suspect: Suspect, front: [Suspect]) -> Bool {
+  claim if result {
+    every other in evidence.suspects {
+      front.has(other) or evidence.score(other) < evidence.score(suspect)
+    }
+  }
+
+  score = evidence.score(suspect)
+  evidence.count(suspect, :moves) >= peaks_to_convict
+    and score > 0
+    and evidence.suspects.all(other => front.has(other) or evidence.hoped_score(other) < score)
+}
+
+fn awaits_speed_check(evidence: Evidence, suspect: Suspect) -> Bool {
+  evidence.count(suspect, :unchecked) > 0
+    and evidence.raised_count(suspect) >= peaks_to_convict
+    and evidence.hoped_score(suspect) > 0
+}
+
+// The parts that best explain the moving peaks that the leaders don't, as a second fault would.
+pub fn second_faults(evidence: Evidence) -> List<Suspect> {
+  claim every suspect in result { moving_peaks(evidence, suspect) >= 2 }
+
+  left = unexplained_peaks(evidence)
+  best_of(evidence, evidence.suspects.filter(suspect => explains(evidence, suspect, left)))
+}
+
+fn explains(evidence: Evidence, suspect: Suspect, peaks: [Band]) -> Bool {
+  explained = evidence.peaks.count(
+    peak => suspect.rings_in(peak) and evidence.answer_at(peak) == :moves and peaks.has(peak)
+  )
+  explained >= peaks_to_convict and evidence.score(suspect) > 0
+}
+
+// The raised peaks in which no leader rings.
+pub fn unexplained_peaks(evidence: Evidence) -> List<Band> {
+  front = leaders(evidence)
+  evidence.peaks.filter(
+    peak => evidence.is_raised(peak) and not front.any(suspect => suspect.rings_in(peak))
+  )
+}
+
+// Two parts that ring in just the same peaks look alike on this chart, so neither is ever named.
+pub proof fn lookalikes_are_never_named(evidence: Evidence, one: Suspect, other: Suspect) {
+  require evidence.suspects.has(other) and one != other
+  require every peak in evidence.peaks { one.rings_in(peak) == other.rings_in(peak) }
+  claim judge(evidence) != :named(one)
+
+  prove evidence.score(one) == evidence.score(other)
+}
