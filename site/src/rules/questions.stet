@@ -1,0 +1,64 @@
+// Which peak to ask about next. The interview screens each part by one telltale peak, and drops
+// that to follow up any peak that's raised.
+import ./bands { Band }
+import ./evidence { Answer, Evidence }
+import ./suspects { Suspect }
+import ./verdict
+
+// If a part's first telltale can't be read, its second is tried before the part is passed over.
+const telltales_to_try = 2
+
+// This is none when the interview is over. Unless it's thorough, that's as soon as there's a
+// verdict that no follow-up could change.
+pub fn next_peak(evidence: Evidence, is_thorough: Bool) -> Band? {
+  // No question is asked twice.
+  claim if result is some(peak) { evidence.answer_at(peak) is none }
+
+  if follow_up(evidence) is some(peak) { return peak }
+  is_decided = verdict.judge(evidence) is not :quiet | :unclear(_)
+  if is_decided and not is_thorough { return none }
+
+  // A mesh speaks for a whole stage, so those go first.
+  waiting = unscreened(evidence)
+  suspect = waiting.first_where(it => it.part is :mesh(_)) else try waiting.first()
+  first_open(evidence, telltales(evidence, suspect))
+}
+
+fn follow_up(evidence: Evidence) -> Band? {
+  best = evidence.hoped_score(try verdict.leaders(evidence).first())
+  unexplained = verdict.unexplained_peaks(evidence)
+  leads = evidence.suspects.filter(suspect => {
+    open = evidence.count(suspect, none)
+    could_lead = evidence.hoped_score(suspect) + open * Answer.moves.points >= best
+    is_needed = unexplained.any(peak => suspect.rings_in(peak))
+    open > 0 and evidence.raised_count(suspect) > 0 and (could_lead or is_needed)
+  })
+
+  lead = try leads.min_by(suspect => -evidence.hoped_score(suspect))
+  first_open(evidence, evidence.peaks_for(lead))
+}
+
+pub fn first_open(evidence: Evidence, peaks: [Band]) -> Band? {
+  peaks.first_where(peak => evidence.answer_at(peak) is none)
+}
+
+// The peaks that best show whether a part is damaged. A cracked tooth raises the neighbors of its
+// mesh's line well before the line itself grows.
+fn telltales(evidence: Evidence, suspect: Suspect) -> List<Band> {
+  is_gear = suspect.part is :gear(_, _)
+  lines = suspect.lines.filter(line => is_gear == (line.shape is :neighbor(_)))
+  lines[..min(lines.size, telltales_to_try)].map(line => evidence.peak_of(line))
+}
+
+pub type Screening = waiting | raised | clear | unreadable
+
+pub fn screening(evidence: Evidence, suspect: Suspect) -> Screening {
+  peaks = telltales(evidence, suspect)
+  if peaks.any(peak => evidence.is_raised(peak)) { return :raised }
+  if peaks.any(peak => evidence.answer_at(peak) == :absent) { return :clear }
+  if first_open(evidence, peaks) is none { :unreadable } else { :waiting }
+}
+
+pub fn unscreened(evidence: Evidence) -> List<Suspect> {
+  evidence.suspects.filter(suspect => screening(evidence, suspect) == :waiting)
+}
