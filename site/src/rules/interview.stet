@@ -1,0 +1,82 @@
+// All that's kept of an interview. Its questions and its verdict are worked out from this.
+import json { Json }
+import ./bands { Band }
+import ./evidence { Answer, Evidence, Reading }
+import ./gearbox { Gearbox }
+import ./measurement { Measurement }
+import ./questions
+import ./suspects
+import ./verdict
+
+pub data Interview is Json {
+  measurement: Measurement,
+  // The oldest comes first, and there's at most one for each peak.
+  readings: List<Reading> = [],
+  // A peak to ask about out of turn.
+  chosen: Band? = none,
+  // Whether to screen every part, even once there's a verdict.
+  is_thorough: Bool = false,
+}
+
+pub fn Interview.evidence(self, gearbox: Gearbox) -> Evidence {
+  Evidence(suspects.line_up(gearbox, @measurement), @measurement, @readings)
+}
+
+pub fn Interview.question(self, evidence: Evidence) -> Band? {
+  if @chosen is some(peak) and evidence.peaks.has(peak) { return peak }
+  questions.next_peak(evidence, @is_thorough)
+}
+
+pub fn Interview.record(edit self, peak: Band, answer: Answer) {
+  @readings.retain(reading => reading.peak != peak)
+  @readings.push(Reading { peak, answer })
+  @chosen = none
+}
+
+// Takes back the latest answer, and asks its question again.
+pub fn Interview.go_back(edit self) { @chosen = @readings.pop()?.peak }
+
+// Goes on with new charts, keeping the answers that are still true of them.
+pub fn Interview.remeasure(edit self, gearbox: Gearbox, measurement: Measurement) {
+  before = @evidence(gearbox)
+  peaks = evidence.peaks_of(suspects.line_up(gearbox, measurement), measurement.resolution)
+
+  // At another speed every line is somewhere else, so nothing carries over.
+  old_readings = if measurement.speed == @measurement.speed { copy @readings } else { [] }
+  @readings = old_readings.flat_map(reading => carried_over(reading, peaks, measurement))
+  @measurement = measurement
+  @chosen = where_to_resume(before, @evidence(gearbox))
+}
+
+fn carried_over(reading: Reading, peaks: [Band], measurement: Measurement) -> List<Reading> {
+  // What was seen in a blurred peak is never handed to one of its pieces.
+  claim every kept in result {
+    kept == reading or (reading.answer == :absent and kept.answer == :absent)
+  }
+
+  kept = peaks.filter(peak => match reading.answer {
+    :absent => reading.peak.holds(peak)
+    :moves | :stays => peak == reading.peak
+    :unchecked => peak == reading.peak and not measurement.can_follow(peak)
+    :unsure => false
+  })
+
+  kept.map(peak => Reading { peak, answer: reading.answer })
+}
+
+// The first question on the new charts is about the parts that were leading on the old ones.
+fn where_to_resume(before: Evidence, now: Evidence) -> Band? {
+  leading = verdict.leaders(before).map(suspect => suspect.part)
+  suspects = now.suspects.filter(suspect => leading.has(suspect.part))
+  questions.first_open(now, suspects.flat_map(suspect => now.peaks_for(suspect)))
+}
+
+// The peak that a frequency belongs to, if it's closer to one than the instrument resolves.
+pub fn peak_at(evidence: Evidence, frequency: bands.Microhertz) -> Band? {
+  nearest = try evidence.peaks.min_by(peak => peak.distance_to(frequency))
+  if nearest.distance_to(frequency) < evidence.measurement.resolution.units {
+    nearest
+  } else {
+    none
+  }
+}
