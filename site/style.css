@@ -30,6 +30,40 @@ html, body { background: light-dark(#f1f4f7, #0f151b); }
 }
 .masthead h1 { display: flex; align-items: center; gap: 10px; margin: 0; font-size: 1.25rem; }
 
+.sheet { display: grid; grid-template-columns: minmax(0, 1fr); gap: 16px; }
+
+.panel {
+  display: flex;
+  flex-direction: column;
+  gap: 12px;
+  min-width: 0;
+  padding: 20px;
+  border: 1px solid var(--border);
+  border-radius: var(--panel-radius);
+  background: var(--card);
+}
+.panel h2, .panel h3, .panel > p { margin: 0; }
+.panel h2 { font-size: 1.35rem; }
+.panel h3, .eyebrow {
+  margin: 0;
+  font-size: 0.75rem;
+  font-weight: 600;
+  letter-spacing: 0.06em;
+  text-transform: uppercase;
+  color: var(--muted-foreground);
+}
+
+.charts-form { max-width: none; }
+.charts-form .fields {
+  display: grid;
+  grid-template-columns: repeat(auto-fit, minmax(160px, 1fr));
+  align-items: start;
+  gap: 16px;
+}
+
+input:user-invalid, .input:has(:user-invalid) { border-color: var(--destructive); }
+
 @media (max-width: 640px) {
+  .panel { padding: 14px; }
   .page { padding-inline: 10px; }
 }

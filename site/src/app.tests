@@ -1,4 +1,5 @@
 import test_tabs { css, open_tab }
+import ./views/steps { asked, reply, started }
 
 with test_tabs
 
@@ -9,4 +10,72 @@ test "the drawing has every gear and bearing of the layout, and can be paused" {
   expect (tab.count(css(".gear")), tab.count(css(".bearing"))) == (9, 4)
   tab.click("Pause the gears")
   expect tab.count(css(".drawing.paused")) == 1
+}
+
+test "the first question says where to look on both charts, and whose peak it is" {
+  tab = started()
+  expect asked(tab) == "at 660.00 Hz"
+  expect tab.has_text(css(".how"), "At 1,530 rpm, a turning part's peak will be at 561.00 Hz.")
+  expect tab.texts(css(".sources li")) == ["Any gear of stage 3: the tooth rate"]
+}
+
+test "a raised peak leads to its multiples and its neighbors, and Back takes an answer back" {
+  tab = started()
+  expect tab.is_disabled("Back")
+  tab.click("Yes, and it moves")
+  expect tab.texts(css(".sources li")) == ["Any gear of stage 3: 2 × the tooth rate"]
+  reply(tab, "yn")
+  expect asked(tab) == "at 690.00 Hz" and tab.is_visible("Question 4")
+  expect tab.texts(css(".sources li"))
+    == ["Stage 3 pinion: the first neighbor above the tooth rate"]
+  tab.click("Back")
+  expect asked(tab) == "at 1980.00 Hz" and tab.is_visible("Question 3")
+}
+
+test "a blurred peak is asked about as one, and says so" {
+  tab = started()
+  reply(tab, "nnyyy")
+  expect asked(tab) == "at 41.65 Hz" and tab.count(css(".blurred")) == 0
+  reply(tab, "n")
+  expect asked(tab) == "between 37.38 and 37.55 Hz" and tab.count(css(".blurred")) == 1
+}
+
+test "with no second chart, nobody can say that a peak moves" {
+  tab = started(second_speed: "")
+  expect tab.count(css(".answer")) == 3 and not tab.is_visible("Yes, and it moves")
+  reply(tab, "s")
+  expect asked(tab) == "at 660.00 Hz"
+}
+
+test "a double click or a held key answers one question" {
+  tab = started()
+  tab.double_click("No peak")
+  expect asked(tab) == "at 172.50 Hz"
+  tab.key_down("n")
+  tab.key_repeat("n")
+  tab.key_up("n")
+  expect asked(tab) == "at 36.45 Hz"
+}
+
+test "an interview survives a reload" {
+  tab = started()
+  reply(tab, "n")
+  tab.reload()
+  expect asked(tab) == "at 172.50 Hz"
+}
+
+test "charts that make no sense don't start an interview" {
+  (field, text) = each(
+    ("Generator speed", ""),
+    ("Generator speed", "0"),
+    ("Second chart's speed", "1800"),
+    ("Second chart's speed", "fast"),
+    ("Resolution", "0"),
+    ("Resolution", ""),
+  )
+
+  tab = open_tab("/")
+  tab.type(field, text)
+  tab.click("Start the interview")
+  expect tab.is_visible("Start the interview") and tab.count(css(".question")) == 0
 }

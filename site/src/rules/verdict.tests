@@ -1,7 +1,6 @@
 import ./bands
 import ./evidence { Answer }
 import ./helpers { after, coarse, fine, title }
-import ./measurement { Measurement }
 
 fn summary(verdict: Verdict) -> Text {
   kind = match verdict {

@@ -1,0 +1,91 @@
+// How frequencies, lines and answers are put into words.
+import ./bands { Band, Microhertz }
+import ./evidence { Answer, Evidence }
+import ./gearbox { Gearbox }
+import ./measurement { Measurement, Resolution, Rpm }
+import ./parts { Part }
+import ./suspects { Shape, Suspect }
+
+// It has enough decimals that two peaks which the instrument resolves never read the same.
+pub fn number(frequency: Microhertz, on: Measurement) -> Text {
+  places = if on.resolution >= 0.05 { 2 } else if on.resolution >= 0.005 { 3 } else { 4 }
+  bands.in_hertz(frequency).to_fixed(places)
+}
+
+pub fn hertz(band: Band, on: Measurement) -> Text {
+  if is_one_line(band) { return "{number(band.low, on)} Hz" }
+  "{number(band.low, on)} to {number(band.high, on)} Hz"
+}
+
+// As in "a peak at 660.00 Hz".
+pub fn place(band: Band, on: Measurement) -> Text {
+  if is_one_line(band) { return "at {number(band.low, on)} Hz" }
+  "between {number(band.low, on)} and {number(band.high, on)} Hz"
+}
+
+// An exact frequency lies between two neighboring microhertz.
+fn is_one_line(band: Band) -> Bool { band.high - band.low <= 1 }
+
+pub fn rpm(speed: Rpm) -> Text {
+  written = "{speed}".with_commas()
+  "{written.strip_suffix(".0") else written} rpm"
+}
+
+pub fn resolution(gap: Resolution) -> Text { "{bands.in_hertz(gap.units)} Hz".replace(".0 ", " ") }
+
+pub fn charts(measurement: Measurement) -> Text {
+  second = measurement.second_speed.map(speed => " and {rpm(speed)}") else ""
+  "{rpm(measurement.speed)}{second}, resolving {resolution(measurement.resolution)}"
+}
+
+pub table finding(answer: Answer) -> Str {
+  :moves     => "Raised, and moves"
+  :unchecked => "Raised, speed not checked"
+  :absent    => "No peak"
+  :stays     => "Raised, but stays put"
+  :unsure    => "Couldn't tell"
+}
+
+pub fn shape(part: Part, line: Shape) -> Text {
+  base = if part is :bearing(_, _) { "the knock rate" } else { "the tooth rate" }
+  match line {
+    :multiple(1) => base
+    :multiple(times) => "{times} × {base}"
+    :neighbor(steps) => {
+      ordinal = if steps.abs() == 1 { "first" } else { "second" }
+      "the {ordinal} neighbor {if steps > 0 { "above" } else { "below" }} {base}"
+    }
+  }
+}
+
+// Who could make a line, and which of its lines it would be.
+pub data Source { who: Text, what: Text }
+
+// What could be behind a peak. The gears of a stage share their mesh's lines, so those come once.
+pub fn sources(evidence: Evidence, peak: Band, layout: Gearbox) -> List<Source> {
+  var found = List<Source>()
+  for suspect in evidence.suspects {
+    for line in suspect.lines {
+      if not peak.holds(line.band) { continue }
+      source = Source {
+        who: maker(suspect, line.shape, layout),
+        what: shape(suspect.part, line.shape),
+      }
+
+      if not found.has(source) { found.push(source) }
+    }
+  }
+
+  found
+}
+
+fn maker(suspect: Suspect, line: Shape, layout: Gearbox) -> Text {
+  match (suspect.part, line) {
+    (:mesh(stage) | :gear(stage, _), :multiple(_)) => "Any gear of stage {stage + 1}"
+    else => suspect.part.title(layout)
+  }
+}
+
+expect rpm(1800.0) == "1,800 rpm" and rpm(1165.9) == "1,165.9 rpm"
+expect resolution(2.0) == "2 Hz" and resolution(0.15625) == "0.15625 Hz"
+expect resolution(0.001) == "0.001 Hz"

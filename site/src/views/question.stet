@@ -1,0 +1,90 @@
+// One question: where to look, whose peak it would be, and the answers that can be given.
+import widgets/shortcuts { Command, KeyCaps }
+import ../rules/bands { Band }
+import ../rules/evidence { Answer, Evidence }
+import ../rules/measurement { Measurement }
+import ../rules/words
+import ../session { Progress }
+
+// A coarse chart can blur dozens of lines into one peak.
+const sources_to_list = 4
+
+// She's only asked whether a peak moves if her charts could show it.
+pub fn choices(measurement: Measurement, peak: Band) -> List<Command<Answer>> {
+  no = Command { id: Answer.absent, label: "No peak", keys: "n" }
+  unsure = Command { id: Answer.unsure, label: "Can't tell", keys: "t" }
+  if not measurement.can_follow(peak) {
+    return [no, Command { id: Answer.unchecked, label: "Yes", keys: "y" }, unsure]
+  }
+
+  [
+    no,
+    Command { id: Answer.moves, label: "Yes, and it moves", keys: "y" },
+    Command { id: Answer.stays, label: "Yes, but it stays put", keys: "s" },
+    Command { id: Answer.unchecked, label: "Yes, can't check", keys: "u" },
+    unsure,
+  ]
+}
+
+pub view Question(progress: Progress, peak: Band) {
+  live measurement = progress.evidence.measurement
+  live number = progress.interview.readings.count(reading => reading.peak != peak) + 1
+
+  <section class="panel question">
+    <div aria-live="polite">
+      <p class="eyebrow">"Question {@number}"</p>
+      <h2>"Does a peak stand out {words.place(peak, @measurement)}?"</h2>
+    </div>
+    <p class="muted how">
+      "It counts if it's about twice its healthy height on your {words.rpm(@measurement.speed)} chart. "
+      {speed_check(@measurement, peak)}
+    </p>
+    <div class="answers">
+      for choice in choices(@measurement, peak) key choice.id {
+        // The second click of a double click would answer a question that she hasn't read.
+        <button
+          class="answer {choice.id.name}"
+          aria-label={choice.label}
+          aria-keyshortcuts={choice.keys}
+          on.click={if event.click_count <= 1 { session.answer(peak, choice.id) }}
+        >
+          {choice.label}
+          <KeyCaps keys={choice.keys}/>
+        </button>
+      }
+    </div>
+    <Sources evidence={progress.evidence} peak={peak}/>
+  </section>
+}
+
+fn speed_check(measurement: Measurement, peak: Band) -> Text {
+  second =
+    measurement.second_speed else return "With no second chart, its speed can't be checked yet."
+  moved = measurement.moved(peak) else panic("there's a second speed")
+  if not measurement.can_follow(peak) {
+    return "At {words.rpm(second)} it would move too little for this chart to show, so its speed can't be checked."
+  }
+
+  "At {words.rpm(second)}, a turning part's peak will be {words.place(moved, measurement)}."
+}
+
+view Sources(evidence: Evidence, peak: Band) {
+  live sources = words.sources(evidence, peak, session.layout)
+
+  <div class="sources">
+    <h3>"Whose peak it would be"</h3>
+    <ul>
+      for n, source in @sources[..min(@sources.size, sources_to_list)] key n {
+        <li><strong>{source.who}</strong>": {source.what}"</li>
+      }
+      if @sources.size > sources_to_list {
+        <li>"and {(@sources.size - sources_to_list).with_noun("more line", "more lines")}"</li>
+      }
+    </ul>
+    if @sources.any(source => source.who != @sources[0].who) {
+      <p class="blurred">
+        "These lines are too close for this chart to separate, so your answer counts for all of them alike."
+      </p>
+    }
+  </div>
+}
