@@ -1,8 +1,8 @@
 import widgets/shortcuts
+import widgets/toasts
 import ./session
-import ./views/drawing { Drawing }
-import ./views/question { Question }
-import ./views/start { Start }
+import ./views/interview_screen { InterviewScreen }
+import ./views/question
 
 view Page() {
   var listener = shortcuts.Listener()
@@ -18,16 +18,7 @@ view Page() {
 
   <div class="page" on.keydown={answer_by_key(event)}>
     <header class="masthead"><h1>"Which Gear Is Complaining"</h1></header>
-    <main class="sheet">
-      <Drawing layout={session.layout}>"Drawn from your tooth counts"</Drawing>
-      if session.progress is some(progress) {
-        if progress.question is some(peak) { <Question progress={progress} peak={peak}/> }
-        <button disabled={progress.interview.readings.is_empty()} on.click={session.go_back()}>
-          "Back"
-        </button>
-      } else {
-        <Start/>
-      }
-    </main>
+    <main class="sheet"><InterviewScreen/></main>
+    <toasts.ToastList/>
   </div>
 }

@@ -1,8 +1,9 @@
 // The page's state, which is kept in the browser so that a reload loses nothing.
 import json { Json }
 import storage
+import widgets/toasts
 import ./rules/bands { Band }
-import ./rules/evidence { Answer, Evidence }
+import ./rules/evidence { Answer, Evidence, Reading }
 import ./rules/examples
 import ./rules/gearbox { Gearbox }
 import ./rules/interview { Interview }
@@ -21,7 +22,7 @@ data Saved is Json {
 // An interview as it stands. It's over when there's no question left.
 pub data Progress { interview: Interview, evidence: Evidence, question: Band?, verdict: Verdict }
 
-live saved = storage.slot("which-gear", Saved {})
+live saved = storage.slot("which-gear", Saved {}, on.outside_change: offer_undo.stop())
 
 pub live layout = @saved.value.gearbox
 pub live last_measurement = @saved.value.measurement
@@ -38,16 +39,53 @@ fn progress_of(interview: Interview, gearbox: Gearbox) -> Progress {
 }
 
 pub fn start(measurement: Measurement) {
-  @saved.change(it => {
+  change(it => {
     it.measurement = measurement
     it.interview = Interview { measurement }
   })
 }
 
 pub fn answer(peak: Band, given: Answer) {
-  @saved.change(it => if edit it.interview is some(interview) { interview.record(peak, given) })
+  change(it => if edit it.interview is some(interview) { interview.record(peak, given) })
 }
 
 pub fn go_back() {
-  @saved.change(it => if edit it.interview is some(interview) { interview.go_back() })
+  change(it => if edit it.interview is some(interview) { interview.go_back() })
+}
+
+pub fn screen_the_rest() {
+  change(it => if edit it.interview is some(interview) { interview.is_thorough = true })
+}
+
+pub fn remeasure(measurement: Measurement) {
+  change_undoably("Some answers don't hold for the new charts.", it => {
+    if edit it.interview is some(interview) { interview.remeasure(it.gearbox, measurement) }
+    it.measurement = measurement
+  })
+}
+
+pub fn start_over() {
+  change_undoably("The answers were cleared.", it => it.interview = none)
+}
+
+// Any change withdraws the offer to undo an earlier one, which would now erase newer work.
+fn change(make_change: pure fn(edit Saved)) {
+  offer_undo.stop()
+  @saved.change(it => make_change(edit it))
+}
+
+fn Saved.readings(self) -> List<Reading> { @interview?.readings else [] }
+
+// If the change drops any answers, this says so and offers to bring them back.
+fn change_undoably(notice: Str, make_change: pure fn(edit Saved)) {
+  before = copy @saved.value
+  change(it => make_change(edit it))
+  kept = @saved.value.readings()
+  if before.readings().any(reading => not kept.has(reading)) { offer_undo(notice, before) }
+}
+
+action offer_undo(notice: Text, before: Saved) {
+  restart if running
+
+  if await toasts.show_with_button(notice, "Undo") { @saved.set(before) }
 }

@@ -1,0 +1,182 @@
+// A verdict in the analyst's words, with what to do about it.
+import ./bands { Band }
+import ./evidence { Evidence }
+import ./gearbox { Gearbox }
+import ./measurement { Resolution }
+import ./parts { Part }
+import ./questions
+import ./suspects { Suspect }
+import ./verdict { Verdict }
+import ./words
+
+pub data Advice {
+  label: Text,
+  headline: Text,
+  reason: Text,
+  steps_title: Text = "What to do",
+  steps: List<Text>,
+}
+
+pub fn on(found: Verdict, evidence: Evidence, layout: Gearbox) -> Advice {
+  names = titles(found.suspects(), layout)
+  match found {
+    :named(suspect) => Advice {
+      label: "Likeliest damage",
+      headline: names,
+      reason: "{support(evidence, suspect)} No other part fits as well.",
+      steps_title: "What to inspect",
+      steps: inspection(suspect.part),
+    }
+    :tied(tied) => Advice {
+      label: "Equally likely",
+      headline: names,
+      reason: "These fit your answers equally well, and no finer chart would separate them by the "
+        + "peaks that you saw. Try the sensor nearer to each, or inspect them all.",
+      steps_title: "What to inspect",
+      steps: each_once(tied.flat_map(suspect => inspection(suspect.part))),
+    }
+    :overlap(_, resolution) => finer_chart(names, resolution, evidence)
+    :needs_speed_check(_) => speed_check(names, evidence)
+    :unclear(_) => Advice {
+      label: "Too little to go on",
+      headline: "No part can be named yet",
+      reason: "Something is raised, but too little of any one signature. The nearest fit: {names}.",
+      steps: [
+        "Measure again under steady load, with a finer resolution if you can.",
+        "Watch the raised peaks for a few weeks. Damage grows, and brings its multiples with it.",
+      ],
+    }
+    :quiet => Advice {
+      label: "Nothing found",
+      headline: "No gear or bearing is complaining",
+      reason: quiet_reason(evidence),
+      steps: [
+        "Look at an envelope spectrum too, where a bearing's first damage shows soonest.",
+        "Keep these charts as the baseline for the next visit.",
+      ],
+    }
+  }
+}
+
+pub fn titles(suspects: [Suspect], layout: Gearbox) -> Text {
+  suspects.map(suspect => suspect.part.title(layout)).join(" or ")
+}
+
+fn each_once(texts: [Text]) -> List<Text> {
+  var found = List<Text>()
+  for text in Set.of(texts) { found.push(text) }
+  found
+}
+
+fn support(evidence: Evidence, suspect: Suspect) -> Text {
+  moving = evidence.count(suspect, :moves)
+  "{moving} of its {evidence.peaks_for(suspect).size} peaks are raised and follow the shaft's speed."
+}
+
+fn finer_chart(names: Str, resolution: Resolution, evidence: Evidence) -> Advice {
+  measurement = evidence.measurement
+
+  // A line is 1 / T wide for a record of T seconds, and it takes about two lines to resolve a gap.
+  seconds = (2 * bands.microhertz_per_hertz).ceil_div(resolution.units)
+  Advice {
+    label: "A finer measurement is needed",
+    headline: names,
+    reason: "At {words.resolution(measurement.resolution)}, these raise the same peaks, so this chart "
+      + "can't say which it is.",
+    steps: [
+      "Take a chart that resolves {words.resolution(resolution)} or better. That's a record of about "
+        + "{seconds.with_noun("second", "seconds")}.",
+      "Hold the speed steady at {words.rpm(measurement.speed)} or use order tracking, since any drift "
+        + "smears the peaks together again.",
+    ],
+  }
+}
+
+fn speed_check(names: Str, evidence: Evidence) -> Advice {
+  measurement = evidence.measurement
+  unchecked = evidence.peaks.filter(peak => evidence.answer_at(peak) == :unchecked)
+  is_too_slight =
+    measurement.second_speed is not none and unchecked.any(peak => not measurement.can_follow(peak))
+  Advice {
+    label: "A speed check is needed",
+    headline: "Not named yet: {names}",
+    reason: "The signature fits, but a hum or a resonance can sit at the same frequencies. Only peaks "
+      + "that follow the shaft's speed are blamed on a part.",
+    steps: [
+      if is_too_slight {
+        "Take the two charts at speeds that are further apart, or at a finer resolution."
+      } else {
+        "Take a second chart at a speed that's 10% or more away from {words.rpm(measurement.speed)}."
+      },
+      "Check these peaks on it: {unchecked.map(peak => words.hertz(peak, measurement)).join(", ")}.",
+    ],
+  }
+}
+
+fn quiet_reason(evidence: Evidence) -> Text {
+  unread = evidence.suspects.count(suspect => questions.screening(evidence, suspect) != :clear)
+  if unread == 0 {
+    return "Every part's telltale peak was looked for, and none is raised."
+  }
+
+  "Nothing that follows the shaft's speed was seen, but {unread} of the {evidence.suspects.size} "
+    + "suspects couldn't be checked."
+}
+
+fn inspection(part: Part) -> List<Text> {
+  look: Text = match part {
+    :gear(_, :sun) => "Borescope the sun between the planets, for pitted flanks and cracks at the roots. Check its spline for fretting."
+    :gear(_, :planet) => "Turn the rotor slowly and borescope every planet, on both flanks. The chart can't say which planet it is."
+    :gear(_, :ring) => "Borescope the ring all the way round. Look hardest at the bottom, where debris settles and is rolled into the teeth."
+    :gear(_, :wheel | :pinion) => "Open the inspection cover and turn the gear through a full turn, looking for one cracked, chipped or pitted tooth."
+    :mesh(_) => "Check the contact pattern across the teeth, and look for scuffing or gray micropitting all the way round. Then check the alignment and the oil jets."
+    :bearing(_, :outer_race) => "Borescope the outer raceway for spalling where it's loaded, and check that the ring hasn't crept in its seat."
+    :bearing(_, :inner_race) =>
+      "Turn the bearing and borescope the whole inner raceway, for spalling and for axial cracks."
+    :bearing(_, :rollers) =>
+      "Borescope each roller for dents and spalling, and the cage for wear or cracks."
+  }
+
+  [look, "Look for steel in the filter, on the magnets and in a sample of the oil or grease."]
+}
+
+// The grid's frequency, twice that, and six times, which a converter's rectifier makes.
+const electrical_hertz = [50, 60, 100, 120, 300, 360]
+
+// What else the analyst should know, beside the verdict.
+pub fn notes(evidence: Evidence, layout: Gearbox) -> List<Text> {
+  measurement = evidence.measurement
+  var found = List<Text>()
+  others = verdict.second_faults(evidence)
+  if not others.is_empty() {
+    found.push("There are signs of a second fault: {titles(others, layout)}.")
+  }
+
+  for peak in verdict.unexplained_peaks(evidence) {
+    if others.any(suspect => suspect.rings_in(peak)) { continue }
+    found.push(
+      "The peak {words.place(peak, measurement)} isn't explained by this, so keep an eye on it."
+    )
+  }
+
+  for peak in evidence.peaks.filter(peak => evidence.answer_at(peak) == :stays) {
+    found.push(
+      "The peak {words.place(peak, measurement)} ignores the shaft's speed, so it's no gear "
+        + "or bearing. {fixed_source(peak, measurement.resolution)}"
+    )
+  }
+
+  found
+}
+
+fn fixed_source(peak: Band, resolution: Resolution) -> Text {
+  near = electrical_hertz.first_where(
+    hertz => peak.distance_to(hertz * bands.microhertz_per_hertz) < resolution.units
+  )
+  match near {
+    some(hertz) =>
+      "At {hertz} Hz it may be electrical, so check the generator and the sensor's cable."
+    none =>
+      "Look for a resonance with a bump test, or for a pump or fan that runs at a fixed speed."
+  }
+}

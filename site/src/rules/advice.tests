@@ -1,0 +1,28 @@
+import ./examples { three_stage }
+import ./helpers { after, coarse }
+import ./measurement { Measurement }
+
+test "a peak that stays put is explained, and one at a grid frequency may be electrical" {
+  expect notes(after(coarse, [(660.0, :stays)]), three_stage)[0].contains("resonance")
+
+  // At this speed the last mesh ticks at 100.0 Hz.
+  slow = Measurement { ..coarse, speed: 272.7 }
+  expect notes(after(slow, [(100.0, :stays)]), three_stage)[0]
+    .contains("At 100 Hz it may be electrical")
+}
+
+test "a raised peak that the verdict doesn't explain is pointed out" {
+  evidence = after(coarse, [(660.0, :moves), (690.0, :moves), (307.0, :moves)])
+  expect notes(evidence, three_stage)
+    == ["The peak between 303.95 and 310.09 Hz isn't explained by this, so keep an eye on it."]
+}
+
+test "speeds that are too alike get different advice from a missing second chart" {
+  alike = after(Measurement { ..coarse, second_speed: 1799.0 }, [
+    (660.0, :unchecked), (690.0, :unchecked),
+  ])
+  expect on(verdict.judge(alike), alike, three_stage).steps == [
+    "Take the two charts at speeds that are further apart, or at a finer resolution.",
+    "Check these peaks on it: 660.00 Hz, 690.00 Hz.",
+  ]
+}

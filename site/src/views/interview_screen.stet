@@ -1,0 +1,66 @@
+// The interview, from its form to its verdict.
+import icons { Icon }
+import widgets/dialog
+import ../rules/measurement { Measurement }
+import ../rules/words
+import ../session { Progress }
+import ./charts_form { ChartsForm }
+import ./drawing { Drawing }
+import ./outcome { Outcome }
+import ./question { Question }
+import ./start { Start }
+
+pub view InterviewScreen() {
+  <Drawing layout={session.layout}>"Drawn from your tooth counts"</Drawing>
+  if session.progress is some(progress) { <Underway progress={progress}/> } else { <Start/> }
+}
+
+view Underway(progress: Progress) {
+  var new_charts: Measurement? = none
+
+  <div class="toolbar">
+    <button
+      class="ghost small"
+      disabled={progress.interview.readings.is_empty()}
+      on.click={session.go_back()}
+    >
+      <Icon name={icons.arrow_left}/>"Back"
+    </button>
+    <span class="charts muted">{words.charts(progress.evidence.measurement)}</span>
+    <button class="ghost small" on.click={@new_charts = progress.evidence.measurement}>
+      <Icon name={icons.sliders_horizontal}/>"Change charts"
+    </button>
+    <button class="ghost small" on.click={session.start_over()}>
+      <Icon name={icons.rotate_ccw}/>"Start over"
+    </button>
+  </div>
+  if progress.question is some(peak) {
+    <Question progress={progress} peak={peak}/>
+  } else {
+    <Outcome progress={progress} on.new_charts={@new_charts = value}/>
+  }
+
+  if @new_charts is some(initial) {
+    <NewCharts initial={initial} on.close={@new_charts = none}/>
+  }
+}
+
+view NewCharts(initial: Measurement, on.close) {
+  <dialog.Dialog aria-label="New charts" class="new-charts" on.close={on.close()}>
+    <h2>"New charts"</h2>
+    <p class="muted">
+      "At the same generator speed, the answers that still hold are kept. At another speed every peak "
+      "is somewhere else, so the questions begin again."
+    </p>
+    <ChartsForm
+      initial={initial}
+      on.enter={
+        session.remeasure(value)
+        on.close()
+      }
+    >
+      <button type="button" on.click={on.close()}>"Cancel"</button>
+      <button class="primary">"Go on with these charts"</button>
+    </ChartsForm>
+  </dialog.Dialog>
+}

@@ -1,0 +1,14 @@
+.outcome { border-top: 4px solid var(--tone); outline: none; }
+.blamed { --tone: light-dark(#bb2f24, #ff8577); }
+.open { --tone: light-dark(#996200, var(--suspected)); }
+.quiet { --tone: light-dark(#1c7864, var(--clear)); }
+.outcome .eyebrow { color: var(--tone); }
+.outcome h2 { font-size: 1.7rem; }
+.steps { margin: -6px 0 0; padding-inline-start: 1.3em; }
+.note {
+  padding: 8px 12px;
+  border-radius: var(--radius);
+  background: var(--muted);
+  font-size: 0.9rem;
+}
+.row:empty { display: none; }

@@ -1,0 +1,55 @@
+// The end of an interview: the verdict, and the ways to go on from it.
+import ../rules/advice
+import ../rules/measurement { Measurement }
+import ../rules/questions
+import ../rules/verdict { Verdict }
+import ../session { Progress }
+
+table tone(found: Verdict) -> Literal {
+  :named(_) or :tied(_) => "blamed"
+  :quiet                => "quiet"
+  _                     => "open"
+}
+
+pub view Outcome(progress: Progress, on.new_charts: Measurement) {
+  live said = advice.on(progress.verdict, progress.evidence, session.layout)
+  live unscreened = questions.unscreened(progress.evidence).size
+  live measurement = progress.evidence.measurement
+
+  <section class="panel outcome {tone(progress.verdict)}" tabindex="-1" autofocus>
+    <div role="status">
+      <p class="eyebrow">{@said.label}</p>
+      <h2>{@said.headline}</h2>
+    </div>
+    <p class="reason">{@said.reason}</p>
+    <h3>{@said.steps_title}</h3>
+    <ol class="steps">
+      for n, step in @said.steps key n { <li>{step}</li> }
+    </ol>
+    for n, note in advice.notes(progress.evidence, session.layout) key n {
+      <p class="note">{note}</p>
+    }
+    <div class="row">
+      match progress.verdict {
+        :overlap(_, resolution) => <button
+          class="primary"
+          on.click={on.new_charts(Measurement { ..@measurement, resolution })}
+        >
+          "Enter the finer chart"
+        </button>
+        :needs_speed_check(_) | :unclear(_) => <button
+          class="primary"
+          on.click={on.new_charts(@measurement)}
+        >
+          "Enter new charts"
+        </button>
+        else => {}
+      }
+      if @unscreened > 0 {
+        <button on.click={session.screen_the_rest()}>
+          "Check the other {@unscreened.with_noun("suspect", "suspects")}"
+        </button>
+      }
+    </div>
+  </section>
+}

@@ -1,0 +1,106 @@
+import test_tabs { BrowserTab, css }
+import ./steps { asked, reply, started }
+
+with test_tabs
+
+fn verdict(tab: BrowserTab) -> List<Text> { tab.texts(css(".outcome .eyebrow, .outcome h2")) }
+
+// The mesh and its double are raised, and so are all four of the pinion's neighbors. The wheel's
+// first isn't, which leaves it no way to catch up.
+const worn_pinion = "yynyyyyn"
+
+// The first stage's mesh is raised, the sun's neighbors aren't, and the planet's or ring's are.
+fn overlapping() -> BrowserTab {
+  tab = started()
+  reply(tab, "nnyyynyyyy")
+  tab
+}
+
+test "a worn pinion is named, with its evidence and what to inspect" {
+  tab = started()
+  reply(tab, worn_pinion)
+  expect verdict(tab) == ["Likeliest damage", "Stage 3 pinion"]
+  expect tab.texts(css(".reason"))
+    == ["6 of its 7 peaks are raised and follow the shaft's speed. No other part fits as well."]
+  expect tab.has_text(css(".steps"), "one cracked, chipped or pitted tooth")
+}
+
+test "overlapping suspects ask for a finer chart, which then names one of them" {
+  tab = overlapping()
+  expect verdict(tab)
+    == ["A finer measurement is needed", "Stage 1 planet gear or Stage 1 ring gear"]
+  expect tab.has_text(
+    css(".steps"),
+    "resolves 0.2 Hz or better. That's a record of about 10 seconds.",
+  )
+  tab.click("Enter the finer chart")
+  expect tab.value("Resolution") == "0.2"
+  tab.click("Go on with these charts")
+  expect asked(tab) == "at 38.31 Hz"
+  reply(tab, "n")
+  expect asked(tab) == "at 38.65 Hz"
+  reply(tab, "yyn")
+  expect verdict(tab) == ["Likeliest damage", "Stage 1 ring gear"]
+}
+
+test "a canceled dialog changes nothing, and its keys answer nothing" {
+  tab = started()
+  tab.click("Change charts")
+  tab.type("Resolution", "5")
+  tab.press_in("Cancel", "n")
+  tab.click("Cancel")
+  expect asked(tab) == "at 660.00 Hz"
+    and tab.is_visible("1,800 rpm and 1,530 rpm, resolving 0.5 Hz")
+}
+
+test "with one chart nothing is named, until a second shows that the peaks move" {
+  tab = started(second_speed: "")
+  reply(tab, worn_pinion)
+  expect verdict(tab) == ["A speed check is needed", "Not named yet: Stage 3 pinion"]
+  tab.click("Enter new charts")
+  tab.type("Second chart's speed", "1500")
+  tab.click("Go on with these charts")
+  reply(tab, "yyyyyy")
+  expect verdict(tab) == ["Likeliest damage", "Stage 3 pinion"]
+}
+
+test "a peak that stays put is set aside, and no gear is blamed for it" {
+  tab = started()
+  reply(tab, "s" + "n".repeat(30))
+  expect verdict(tab) == ["Nothing found", "No gear or bearing is complaining"]
+  expect tab.has_text(css(".note"), "The peak at 660.00 Hz ignores the shaft's speed")
+}
+
+test "a chart that can't be read doesn't pass for a healthy gearbox" {
+  tab = started()
+  reply(tab, "t".repeat(50))
+  expect tab.has_text(css(".reason"), "25 of the 25 suspects couldn't be checked")
+}
+
+test "the other suspects can be checked after a verdict" {
+  tab = started()
+  reply(tab, worn_pinion)
+  tab.click("Check the other 22 suspects")
+  expect asked(tab) == "at 172.50 Hz"
+  reply(tab, "n".repeat(30))
+  expect verdict(tab) == ["Likeliest damage", "Stage 3 pinion"]
+    and tab.count(css(".outcome .row button", showing: "Check")) == 0
+}
+
+test "starting over can be undone" {
+  tab = started()
+  reply(tab, "nn")
+  tab.click("Start over")
+  expect tab.is_visible("Start the interview")
+  tab.click("Undo")
+  expect asked(tab) == "at 36.45 Hz"
+}
+
+test "Undo is withdrawn once there's newer work for it to erase" {
+  tab = started()
+  reply(tab, "nn")
+  tab.click("Start over")
+  expect tab.is_visible("Undo")
+  tab.click("Start the interview")
+  expect not tab.is_visible("Undo")
+}
