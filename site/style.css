@@ -14,6 +14,7 @@
   --clear: #4fb8a0;
   --asked: #7fd0ff;
   --suspected: #ffc24d;
+  --fixed: #b9a2ff;
   --blamed: #ff9d8f;
 }
 
@@ -31,6 +32,12 @@ html, body { background: light-dark(#f1f4f7, #0f151b); }
 .masthead h1 { display: flex; align-items: center; gap: 10px; margin: 0; font-size: 1.25rem; }
 
 .sheet { display: grid; grid-template-columns: minmax(0, 1fr); gap: 16px; }
+
+.desk { display: grid; grid-template-columns: minmax(0, 1fr) 24rem; gap: 16px; }
+
+@media (max-width: 960px) {
+  .desk { grid-template-columns: minmax(0, 1fr); }
+}
 
 .panel {
   display: flex;

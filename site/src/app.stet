@@ -1,5 +1,6 @@
 import widgets/shortcuts
 import widgets/toasts
+import widgets/tooltips
 import ./session
 import ./views/interview_screen { InterviewScreen }
 import ./views/question
@@ -20,5 +21,6 @@ view Page() {
     <header class="masthead"><h1>"Which Gear Is Complaining"</h1></header>
     <main class="sheet"><InterviewScreen/></main>
     <toasts.ToastList/>
+    <tooltips.Tooltips/>
   </div>
 }

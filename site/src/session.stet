@@ -53,6 +53,10 @@ pub fn go_back() {
   change(it => if edit it.interview is some(interview) { interview.go_back() })
 }
 
+pub fn ask_about(peak: Band) {
+  change(it => if edit it.interview is some(interview) { interview.chosen = peak })
+}
+
 pub fn screen_the_rest() {
   change(it => if edit it.interview is some(interview) { interview.is_thorough = true })
 }

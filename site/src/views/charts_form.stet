@@ -47,7 +47,8 @@ pub view ChartsForm(initial: Measurement, on.enter: Measurement, children: view(
       <label>
         "Resolution"
         <span class="input">
-          <input aria-label="Resolution" inputmode="decimal" required value={edit @resolution}/>"Hz"
+          <input aria-label="Resolution" inputmode="decimal" required value={edit @resolution}/>
+          <span>"Hz"</span>
         </span>
         <small>"The least gap that shows two peaks: about twice the line spacing."</small>
       </label>

@@ -23,6 +23,20 @@ figcaption button { margin-inline-start: auto; color: var(--scope-muted); backgr
 [data-mark=suspected] { --edge: var(--suspected); --body: #96661b; }
 [data-mark=blamed] { --edge: var(--blamed); --body: #c23b32; filter: drop-shadow(0 0 7px #ff5a4a); }
 
+.legend::before {
+  content: "";
+  display: inline-block;
+  width: 9px;
+  height: 9px;
+  margin-inline-end: 6px;
+  border-radius: 50%;
+  background: var(--dot);
+}
+[data-legend=asked] { --dot: var(--asked); }
+[data-legend=clear] { --dot: var(--clear); }
+[data-legend=suspected] { --dot: var(--suspected); }
+[data-legend=blamed] { --dot: #ff5a4a; }
+
 .gear {
   fill: var(--body);
   fill-rule: evenodd;

@@ -3,12 +3,8 @@ import icons { Icon }
 import json
 import ../rules/gearbox { Gearbox, Gears }
 import ../rules/parts { Cog, Part, Seat }
+import ../rules/standings { Mark, Marked }
 import ./sketch { Gear, Point, Shaft, StageSketch }
-
-// Where one shape stands for several parts, it takes the last of their marks in this order.
-pub type Mark = clear | plain | asked | suspected | blamed
-
-pub data Marked { part: Part, mark: Mark }
 
 var is_paused = false
 
@@ -66,6 +62,13 @@ pub view Drawing(layout: Gearbox, marks: List<Marked> = [], children: view()) {
       </button>
     </figcaption>
   </figure>
+}
+
+pub view Legend() {
+  <span class="legend" data-legend="asked">"Being asked about"</span>
+  <span class="legend" data-legend="clear">"Clear"</span>
+  <span class="legend" data-legend="suspected">"Leading suspect"</span>
+  <span class="legend" data-legend="blamed">"Named"</span>
 }
 
 view StageGears(layout: Gearbox, number: Size, stage: StageSketch, marks: List<Marked>) {

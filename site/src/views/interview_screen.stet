@@ -2,16 +2,27 @@
 import icons { Icon }
 import widgets/dialog
 import ../rules/measurement { Measurement }
+import ../rules/standings
 import ../rules/words
 import ../session { Progress }
+import ./board { Board }
 import ./charts_form { ChartsForm }
-import ./drawing { Drawing }
+import ./drawing { Drawing, Legend }
+import ./history { History }
 import ./outcome { Outcome }
 import ./question { Question }
 import ./start { Start }
 
 pub view InterviewScreen() {
-  <Drawing layout={session.layout}>"Drawn from your tooth counts"</Drawing>
+  live marks = session.progress.map(it => standings.marks(it.evidence, it.question, it.verdict))
+
+  <Drawing layout={session.layout} marks={@marks else []}>
+    if session.progress is none {
+      "Drawn from the tooth counts, and turning at their true ratios"
+    } else {
+      <Legend/>
+    }
+  </Drawing>
   if session.progress is some(progress) { <Underway progress={progress}/> } else { <Start/> }
 }
 
@@ -34,11 +45,17 @@ view Underway(progress: Progress) {
       <Icon name={icons.rotate_ccw}/>"Start over"
     </button>
   </div>
-  if progress.question is some(peak) {
-    <Question progress={progress} peak={peak}/>
-  } else {
-    <Outcome progress={progress} on.new_charts={@new_charts = value}/>
-  }
+  <div class="desk">
+    <div class="sheet">
+      if progress.question is some(peak) {
+        <Question progress={progress} peak={peak}/>
+      } else {
+        <Outcome progress={progress} on.new_charts={@new_charts = value}/>
+      }
+      <History progress={progress}/>
+    </div>
+    <Board evidence={progress.evidence} question={progress.question}/>
+  </div>
 
   if @new_charts is some(initial) {
     <NewCharts initial={initial} on.close={@new_charts = none}/>

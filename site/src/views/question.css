@@ -1,3 +1,4 @@
+.question { outline: none; }
 .how { margin: 0; }
 .answers { display: flex; flex-wrap: wrap; gap: 8px; }
 .answer { flex: 1 1 auto; min-height: 44px; gap: 8px; padding-inline: 10px; font-weight: 600; }

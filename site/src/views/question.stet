@@ -30,7 +30,7 @@ pub view Question(progress: Progress, peak: Band) {
   live measurement = progress.evidence.measurement
   live number = progress.interview.readings.count(reading => reading.peak != peak) + 1
 
-  <section class="panel question">
+  <section class="panel question" id="question" tabindex="-1">
     <div aria-live="polite">
       <p class="eyebrow">"Question {@number}"</p>
       <h2>"Does a peak stand out {words.place(peak, @measurement)}?"</h2>

@@ -1,0 +1,81 @@
+import test_tabs { BrowserTab, css }
+import ./steps { asked, reply, started }
+
+with test_tabs
+
+fn marked(tab: BrowserTab, mark: Str) -> Int { tab.count(css(".drawing [data-mark={mark}]")) }
+
+test "the suspects are ranked by scores that add up" {
+  tab = started()
+  expect tab.texts(css(".group h3")) == ["Not checked yet · 25"]
+
+  // Two of the mesh's three peaks make 3. The pinion's neighbors then add 2, and take away 1.
+  reply(tab, "yynyn")
+  expect tab.texts(css(".implicated .name"))
+    == ["Stage 3 pinion", "Stage 3 mesh, worn evenly", "Stage 3 wheel"]
+  expect tab.texts(css(".score")) == ["4", "3", "3"]
+  expect tab.count(css(".implicated li:first-child .pip[data-answer=moves]")) == 3
+  expect tab.attribute(css(".implicated li:first-child .slot:nth-child(2)"), "aria-label")
+    == "630.00 Hz: No peak"
+  expect tab.attribute(css(".slot.asked"), "aria-label") == "720.00 Hz: Not asked"
+}
+
+test "a score that rests on an unchecked peak has a question mark" {
+  tab = started()
+  reply(tab, "yu")
+  expect tab.texts(css(".score")) == ["4?", "4?", "4?"]
+}
+
+test "a quiet mesh clears only itself" {
+  tab = started()
+  reply(tab, "ntt")
+  expect tab.texts(css(".group h3"))
+    == ["Not checked yet · 23", "Couldn't be checked · 1", "Clear · 1"]
+  expect tab.texts(css(".clear .name")) == ["Stage 3 mesh, worn evenly"]
+}
+
+test "the drawing colors what's asked about, then what's suspected, and only then what's blamed" {
+  tab = started()
+  expect (marked(tab, "asked"), marked(tab, "suspected")) == (2, 0)
+  reply(tab, "yynyyyy")
+  expect (marked(tab, "suspected"), marked(tab, "blamed")) == (1, 0)
+  reply(tab, "n")
+  expect marked(tab, "blamed") == 1
+  expect tab.count(css(".pinion[data-mark=blamed]")) == 1
+}
+
+test "a peak of her own leads straight to its bearing" {
+  tab = started()
+  tab.type("Already see a peak that worries you?", "305.2")
+  tab.click("Ask about it")
+  expect asked(tab) == "between 303.95 and 310.09 Hz"
+
+  // Its double overlaps the rollers' third line, so they're ruled out last.
+  reply(tab, "yyyyyn")
+  expect tab.texts(css(".outcome h2")) == ["High-speed shaft bearing, inner race"]
+  expect tab.count(css(".bearing[data-mark=blamed]")) == 1
+}
+
+test "a peak that's nobody's says where the nearest line is, and typing answers nothing" {
+  tab = started()
+  tab.press_in("Already see a peak that worries you?", "n")
+  tab.type("Already see a peak that worries you?", "1300")
+  tab.click("Ask about it")
+  expect tab.has_text(css(".miss"), "is at 1300.00 Hz")
+    and tab.has_text(css(".miss"), "nearest is at 1320.00 Hz")
+  expect asked(tab) == "at 660.00 Hz"
+}
+
+test "changing an earlier answer changes the verdict" {
+  tab = started()
+  reply(tab, "ynnyyyy")
+  expect tab.texts(css(".history li")).first() == "660.00 Hz Raised, and moves"
+  for hertz in ["690.00", "630.00", "720.00", "600.00"] {
+    tab.click("Change {hertz} Hz: Raised, and moves")
+    expect asked(tab) == "at {hertz} Hz"
+    tab.click("Yes, but it stays put")
+  }
+
+  reply(tab, "n".repeat(30))
+  expect tab.texts(css(".outcome h2")) == ["No part can be named yet"]
+}

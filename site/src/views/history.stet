@@ -1,0 +1,80 @@
+// The answers so far, and the ways to ask about a peak out of turn.
+import ../rules/bands { Band }
+import ../rules/evidence { Evidence }
+import ../rules/interview
+import ../rules/words
+import ../session { Progress }
+import ./board { Pip }
+
+type Hertz = F64 where 0.0 < it <= 1_000_000.0, "Give a frequency above 0 Hz."
+
+pub view History(progress: Progress) {
+  live evidence = progress.evidence
+
+  <section class="panel history">
+    <OwnPeak evidence={@evidence}/>
+    <h3>"Your answers"</h3>
+    if progress.interview.readings.is_empty() {
+      <p class="muted">"They'll be listed here, and you can pick one to change it."</p>
+    }
+    <ul>
+      for reading in progress.interview.readings key reading.peak {
+        hertz = words.hertz(reading.peak, @evidence.measurement)
+        answer = @evidence.answer_at(reading.peak) else continue
+        <li>
+          <button
+            class="small"
+            aria-label="Change {hertz}: {words.finding(answer)}"
+            on.click={ask_about(reading.peak)}
+          >
+            <Pip answer={answer}/>
+            {hertz}
+            <span class="muted">" {words.finding(answer)}"</span>
+          </button>
+        </li>
+      }
+    </ul>
+  </section>
+}
+
+// The question may be off the top of the screen, and moving the focus there brings it back.
+fn ask_about(peak: Band) {
+  session.ask_about(peak)
+  Window.focus("question")
+}
+
+view OwnPeak(evidence: Evidence) {
+  var hertz: Hertz? = none
+  var miss: bands.Microhertz? = none
+
+  fn look_up() {
+    typed = @hertz else return
+    frequency = (typed * F64(bands.microhertz_per_hertz)).round().to_int_clamped(low: 0)
+    @miss = frequency
+    peak = interview.peak_at(evidence, frequency) else return
+    (@hertz, @miss) = (none, none)
+    ask_about(peak)
+  }
+
+  <form class="own-peak" on.submit={look_up()}>
+    <label for="own-peak">"Already see a peak that worries you?"</label>
+    <span class="input">
+      <input
+        id="own-peak"
+        inputmode="decimal"
+        required
+        value={edit @hertz}
+        on.input={@miss = none}
+      />
+      "Hz"
+    </span>
+    <button>"Ask about it"</button>
+  </form>
+  if @miss is some(frequency)
+      and evidence.peaks.min_by(peak => peak.distance_to(frequency)) is some(nearest) {
+    <p class="miss" role="status">
+      "None of the lines that I follow is at {words.number(frequency, evidence.measurement)} Hz. Check the speed "
+      "and the tooth counts. The nearest is {words.place(nearest, evidence.measurement)}."
+    </p>
+  }
+}
