@@ -16,6 +16,12 @@
   --suspected: #ffc24d;
   --fixed: #b9a2ff;
   --blamed: #ff9d8f;
+
+  /* The same colors, for marks on the page's own background. */
+  --raised-ink: light-dark(#d98c00, #ffc24d);
+  --clear-ink: light-dark(#26917a, #4fb8a0);
+  --open-ink: light-dark(#9aa9b6, #5d7183);
+  --fixed-ink: light-dark(#7a5bd0, #b9a2ff);
 }
 
 html, body { background: light-dark(#f1f4f7, #0f151b); }
@@ -32,6 +38,9 @@ html, body { background: light-dark(#f1f4f7, #0f151b); }
 .masthead h1 { display: flex; align-items: center; gap: 10px; margin: 0; font-size: 1.25rem; }
 
 .sheet { display: grid; grid-template-columns: minmax(0, 1fr); gap: 16px; }
+
+/* The drawing gives up some room, so that a question and its answers fit on one screen. */
+.sheet:has(> .desk) { --drawing-height: 200px; }
 
 .desk { display: grid; grid-template-columns: minmax(0, 1fr) 24rem; gap: 16px; }
 

@@ -34,23 +34,23 @@
   height: 7px;
   border: 1.5px solid var(--tint);
   border-radius: 2px;
-  --tint: light-dark(#9aa9b6, #5d7183);
+  --tint: var(--open-ink);
 }
 .pip[data-answer=moves] {
   height: 16px;
   background: var(--tint);
-  --tint: light-dark(#d98c00, var(--suspected));
+  --tint: var(--raised-ink);
 }
-.pip[data-answer=unchecked] { height: 16px; --tint: light-dark(#d98c00, var(--suspected)); }
+.pip[data-answer=unchecked] { height: 16px; --tint: var(--raised-ink); }
 .pip[data-answer=absent] {
   height: 3px;
   background: var(--tint);
-  --tint: light-dark(#26917a, var(--clear));
+  --tint: var(--clear-ink);
 }
 .pip[data-answer=stays] {
   height: 16px;
   background: repeating-linear-gradient(var(--tint) 0 1px, transparent 1px 3px);
-  --tint: light-dark(#7a5bd0, var(--fixed));
+  --tint: var(--fixed-ink);
 }
 .pip[data-answer=unsure] { border-radius: 50%; background: var(--tint); }
 

@@ -26,7 +26,7 @@ pub view ChartsForm(initial: Measurement, on.enter: Measurement, children: view(
         "Generator speed"
         <span class="input">
           <input aria-label="Generator speed" inputmode="decimal" required value={edit @speed}/>
-          "rpm"
+          <span>"rpm"</span>
         </span>
         <small>"As measured. An error of 0.1% shifts every peak by 0.1%."</small>
       </label>
@@ -40,7 +40,7 @@ pub view ChartsForm(initial: Measurement, on.enter: Measurement, children: view(
             placeholder="None yet"
             value={edit @second_speed}
           />
-          "rpm"
+          <span>"rpm"</span>
         </span>
         <small>"Best 10% or more away. No part is named without one."</small>
       </label>

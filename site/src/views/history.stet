@@ -5,6 +5,7 @@ import ../rules/interview
 import ../rules/words
 import ../session { Progress }
 import ./board { Pip }
+import ./overview { Overview }
 
 type Hertz = F64 where 0.0 < it <= 1_000_000.0, "Give a frequency above 0 Hz."
 
@@ -12,8 +13,8 @@ pub view History(progress: Progress) {
   live evidence = progress.evidence
 
   <section class="panel history">
-    <OwnPeak evidence={@evidence}/>
-    <h3>"Your answers"</h3>
+    <h3>"Your answers, across the whole chart"</h3>
+    <Overview evidence={@evidence} question={progress.question}/>
     if progress.interview.readings.is_empty() {
       <p class="muted">"They'll be listed here, and you can pick one to change it."</p>
     }
@@ -34,6 +35,7 @@ pub view History(progress: Progress) {
         </li>
       }
     </ul>
+    <OwnPeak evidence={@evidence}/>
   </section>
 }
 
@@ -66,7 +68,7 @@ view OwnPeak(evidence: Evidence) {
         value={edit @hertz}
         on.input={@miss = none}
       />
-      "Hz"
+      <span>"Hz"</span>
     </span>
     <button>"Ask about it"</button>
   </form>

@@ -5,6 +5,7 @@ import ../rules/evidence { Answer, Evidence }
 import ../rules/measurement { Measurement }
 import ../rules/words
 import ../session { Progress }
+import ./scopes { Scopes }
 
 // A coarse chart can blur dozens of lines into one peak.
 const sources_to_list = 4
@@ -39,6 +40,7 @@ pub view Question(progress: Progress, peak: Band) {
       "It counts if it's about twice its healthy height on your {words.rpm(@measurement.speed)} chart. "
       {speed_check(@measurement, peak)}
     </p>
+    <Scopes evidence={progress.evidence} peak={peak}/>
     <div class="answers">
       for choice in choices(@measurement, peak) key choice.id {
         // The second click of a double click would answer a question that she hasn't read.
