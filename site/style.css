@@ -40,7 +40,7 @@ html, body { background: light-dark(#f1f4f7, #0f151b); }
 .sheet { display: grid; grid-template-columns: minmax(0, 1fr); gap: 16px; }
 
 /* The drawing gives up some room, so that a question and its answers fit on one screen. */
-.sheet:has(> .desk) { --drawing-height: 200px; }
+.sheet:has(> .toolbar) { --drawing-height: 200px; }
 
 .desk { display: grid; grid-template-columns: minmax(0, 1fr) 24rem; gap: 16px; }
 

@@ -8,14 +8,13 @@ import ./rules/examples
 import ./rules/gearbox { Gearbox }
 import ./rules/interview { Interview }
 import ./rules/measurement { Measurement }
+import ./rules/practice { Practice }
 import ./rules/verdict { Verdict }
-
-const usual_charts = Measurement { speed: 1800.0, second_speed: 1530.0, resolution: 0.5 }
 
 data Saved is Json {
   gearbox: Gearbox = examples.three_stage,
   // The charts that were last entered, which the next interview's form starts from.
-  measurement: Measurement = usual_charts,
+  measurement: Measurement = practice.charts,
   interview: Interview? = none,
 }
 
@@ -45,6 +44,17 @@ pub fn start(measurement: Measurement) {
   })
 }
 
+// With no fault given, one is picked at random.
+pub fn start_practice(fault: Size?) {
+  fresh = Interview { measurement: practice.charts }
+  turbine = match fault {
+    some(place) => Practice { fault: place }
+    none => practice.surprise(fresh.evidence(@layout), u64(Random.below(1 << 32)))
+  }
+
+  change(it => it.interview = Interview { ..fresh, practice: turbine })
+}
+
 pub fn answer(peak: Band, given: Answer) {
   change(it => if edit it.interview is some(interview) { interview.record(peak, given) })
 }
@@ -64,7 +74,7 @@ pub fn screen_the_rest() {
 pub fn remeasure(measurement: Measurement) {
   change_undoably("Some answers don't hold for the new charts.", it => {
     if edit it.interview is some(interview) { interview.remeasure(it.gearbox, measurement) }
-    it.measurement = measurement
+    if it.interview?.practice is none { it.measurement = measurement }
   })
 }
 

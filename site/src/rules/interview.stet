@@ -4,6 +4,7 @@ import ./bands { Band }
 import ./evidence { Answer, Evidence, Reading }
 import ./gearbox { Gearbox }
 import ./measurement { Measurement }
+import ./practice { Practice }
 import ./questions
 import ./suspects
 import ./verdict
@@ -16,6 +17,8 @@ pub data Interview is Json {
   chosen: Band? = none,
   // Whether to screen every part, even once there's a verdict.
   is_thorough: Bool = false,
+  // The simulated turbine whose charts are being read, if they aren't the analyst's own.
+  practice: Practice? = none,
 }
 
 pub fn Interview.evidence(self, gearbox: Gearbox) -> Evidence {

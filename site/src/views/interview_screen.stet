@@ -37,6 +37,7 @@ view Underway(progress: Progress) {
     >
       <Icon name={icons.arrow_left}/>"Back"
     </button>
+    if progress.interview.practice is not none { <span class="badge primary">"Practice"</span> }
     <span class="charts muted">{words.charts(progress.evidence.measurement)}</span>
     <button class="ghost small" on.click={@new_charts = progress.evidence.measurement}>
       <Icon name={icons.sliders_horizontal}/>"Change charts"

@@ -11,4 +11,11 @@
   background: var(--muted);
   font-size: 0.9rem;
 }
+.reveal {
+  padding: 10px 14px;
+  border-radius: var(--radius);
+  background: var(--scope);
+  color: var(--scope-text);
+  font-weight: 600;
+}
 .row:empty { display: none; }

@@ -1,8 +1,10 @@
 // The end of an interview: the verdict, and the ways to go on from it.
 import ../rules/advice
+import ../rules/gearbox { Gearbox }
 import ../rules/measurement { Measurement }
 import ../rules/questions
 import ../rules/verdict { Verdict }
+import ../rules/words
 import ../session { Progress }
 
 table tone(found: Verdict) -> Literal {
@@ -11,10 +13,24 @@ table tone(found: Verdict) -> Literal {
   _                     => "open"
 }
 
+// A practice turbine keeps its secret while the verdict is waiting for another chart.
+fn hidden_truth(progress: Progress, layout: Gearbox) -> Text? {
+  turbine = try progress.interview.practice
+  if progress.verdict is :overlap(_, _) | :needs_speed_check(_) { return none }
+  culprit = try turbine.culprit(progress.evidence)
+  is_found = progress.verdict is :named(_) | :tied(_) and progress.verdict.suspects().has(culprit)
+  praise = if is_found { "You found it." } else { "Not this time." }
+  decoy = turbine.hum.map(
+    hum => " The decoy hummed at {words.number(hum, progress.evidence.measurement)} Hz."
+  )
+  "{praise} The hidden fault was: {culprit.part.title(layout)}.{decoy else ""}"
+}
+
 pub view Outcome(progress: Progress, on.new_charts: Measurement) {
   live said = advice.on(progress.verdict, progress.evidence, session.layout)
   live unscreened = questions.unscreened(progress.evidence).size
   live measurement = progress.evidence.measurement
+  live hidden = hidden_truth(progress, session.layout)
 
   <section class="panel outcome {tone(progress.verdict)}" tabindex="-1" autofocus>
     <div role="status">
@@ -22,6 +38,7 @@ pub view Outcome(progress: Progress, on.new_charts: Measurement) {
       <h2>{@said.headline}</h2>
     </div>
     <p class="reason">{@said.reason}</p>
+    if @hidden is some(truth) { <p class="reveal">{truth}</p> }
     <h3>{@said.steps_title}</h3>
     <ol class="steps">
       for n, step in @said.steps key n { <li>{step}</li> }
@@ -44,6 +61,9 @@ pub view Outcome(progress: Progress, on.new_charts: Measurement) {
           "Enter new charts"
         </button>
         else => {}
+      }
+      if @hidden is not none {
+        <button on.click={session.start_practice(none)}>"Try another turbine"</button>
       }
       if @unscreened > 0 {
         <button on.click={session.screen_the_rest()}>

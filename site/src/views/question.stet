@@ -40,7 +40,7 @@ pub view Question(progress: Progress, peak: Band) {
       "It counts if it's about twice its healthy height on your {words.rpm(@measurement.speed)} chart. "
       {speed_check(@measurement, peak)}
     </p>
-    <Scopes evidence={progress.evidence} peak={peak}/>
+    <Scopes evidence={progress.evidence} practice={progress.interview.practice} peak={peak}/>
     <div class="answers">
       for choice in choices(@measurement, peak) key choice.id {
         // The second click of a double click would answer a question that she hasn't read.

@@ -3,29 +3,56 @@
 import ../rules/bands { Band }
 import ../rules/evidence { Evidence }
 import ../rules/measurement { Measurement, Rpm }
+import ../rules/practice { Practice }
 import ../rules/spectrum { Tone, Zoom }
 import ../rules/words
 
 const width = 1000.0
 const height = 100.0
+const practice_noise = 0.03
 
 type Look = first | moved | stayed
 
-pub view Scopes(evidence: Evidence, peak: Band) {
+pub view Scopes(evidence: Evidence, practice: Practice?, peak: Band) {
   live measurement = evidence.measurement
 
   <div class="scopes">
     <div class="row-of-scopes">
-      <Scope evidence={evidence} peak={peak} look={:first} speed={@measurement.speed} zone={peak}/>
+      <Scope
+        evidence={evidence}
+        practice={practice}
+        peak={peak}
+        look={:first}
+        speed={@measurement.speed}
+        zone={peak}
+      />
       if @measurement.can_follow(peak)
           and @measurement.second_speed is some(second)
           and @measurement.moved(peak) is some(moved) {
-        <Scope evidence={evidence} peak={peak} look={:moved} speed={second} zone={moved}/>
-        <Scope evidence={evidence} peak={peak} look={:stayed} speed={second} zone={peak}/>
+        <Scope
+          evidence={evidence}
+          practice={practice}
+          peak={peak}
+          look={:moved}
+          speed={second}
+          zone={moved}
+        />
+        <Scope
+          evidence={evidence}
+          practice={practice}
+          peak={peak}
+          look={:stayed}
+          speed={second}
+          zone={peak}
+        />
       }
     </div>
     <p class="key">
-      <span class="sketched">"A sketch of what to look for, not your data"</span>
+      if practice is none {
+        <span class="sketched">"A sketch of what to look for, not your data"</span>
+      } else {
+        <span>"The simulated turbine today"</span>
+      }
       <span class="healthy">"Healthy"</span>
     </p>
   </div>
@@ -37,7 +64,14 @@ table caption(look: Look) -> Str {
   :stayed => "if it stays put"
 }
 
-view Scope(evidence: Evidence, peak: Band, look: Look, speed: Rpm, zone: Band) {
+view Scope(
+  evidence: Evidence,
+  practice: Practice?,
+  peak: Band,
+  look: Look,
+  speed: Rpm,
+  zone: Band,
+) {
   live zoom = spectrum.zoom_on(zone, evidence.measurement)
   live factor = F64(speed.units) / F64(evidence.measurement.speed.units)
   live healthy = spectrum.sped_up(spectrum.healthy(evidence.suspects), @factor)
@@ -63,7 +97,14 @@ view Scope(evidence: Evidence, peak: Band, look: Look, speed: Rpm, zone: Band) {
         class="healthy"
         points="0,{height} {points(@zoom, @healthy, 0.0)} {width},{height}"
       />
-      <polyline class="trace sketched" points={points(@zoom, @sketched, 0.0)}/>
+      if practice is some(turbine) {
+        <polyline
+          class="trace"
+          points={points(@zoom, turbine.tones(evidence, @factor), practice_noise)}
+        />
+      } else {
+        <polyline class="trace sketched" points={points(@zoom, @sketched, 0.0)}/>
+      }
     </svg>
     <p class="where">{words.hertz(zone, evidence.measurement)}</p>
   </figure>
