@@ -78,6 +78,18 @@ pub fn remeasure(measurement: Measurement) {
   })
 }
 
+// Answers are about one gearbox's peaks, so they go when it does.
+pub fn use_layout(gearbox: Gearbox) {
+  if gearbox == @layout { return }
+  change_undoably(
+    "The gearbox was replaced, and any answers about the old one were cleared.",
+    it => {
+      it.gearbox = copy gearbox
+      it.interview = none
+    },
+  )
+}
+
 pub fn start_over() {
   change_undoably("The answers were cleared.", it => it.interview = none)
 }
@@ -90,12 +102,13 @@ fn change(make_change: pure fn(edit Saved)) {
 
 fn Saved.readings(self) -> List<Reading> { @interview?.readings else [] }
 
-// If the change drops any answers, this says so and offers to bring them back.
+// If the change drops a gearbox or any answers, this says so and offers to bring them back.
 fn change_undoably(notice: Str, make_change: pure fn(edit Saved)) {
   before = copy @saved.value
   change(it => make_change(edit it))
   kept = @saved.value.readings()
-  if before.readings().any(reading => not kept.has(reading)) { offer_undo(notice, before) }
+  drops_answers = before.readings().any(reading => not kept.has(reading))
+  if drops_answers or before.gearbox != @layout { offer_undo(notice, before) }
 }
 
 action offer_undo(notice: Text, before: Saved) {

@@ -13,7 +13,7 @@ import ./outcome { Outcome }
 import ./question { Question }
 import ./start { Start }
 
-pub view InterviewScreen() {
+pub view InterviewScreen(on.edit_gearbox) {
   live marks = session.progress.map(it => standings.marks(it.evidence, it.question, it.verdict))
 
   <Drawing layout={session.layout} marks={@marks else []}>
@@ -23,7 +23,11 @@ pub view InterviewScreen() {
       <Legend/>
     }
   </Drawing>
-  if session.progress is some(progress) { <Underway progress={progress}/> } else { <Start/> }
+  if session.progress is some(progress) {
+    <Underway progress={progress}/>
+  } else {
+    <Start on.edit_gearbox={on.edit_gearbox()}/>
+  }
 }
 
 view Underway(progress: Progress) {

@@ -1,10 +1,14 @@
 // What's shown before an interview has begun.
+import ../rules/examples
 import ../rules/practice
 import ../rules/suspects
 import ../session
 import ./charts_form { ChartsForm }
 
-pub view Start() {
+pub view Start(on.edit_gearbox) {
+  live is_example =
+    session.layout == examples.three_stage or session.layout == examples.twin_planetary
+
   <div class="desk">
     <section class="panel">
       <h2>"Bring a vibration chart, and find the worn part"</h2>
@@ -13,6 +17,16 @@ pub view Start() {
         "time, and then name the likeliest damage and what to inspect."
       </p>
       <ChartsForm initial={session.last_measurement} on.enter={session.start(value)}>
+        <p class="which muted">
+          if @is_example {
+            "The gearbox above is an example. "
+          } else {
+            "The gearbox above is the one that you entered. "
+          }
+          <button type="button" class="link" on.click={on.edit_gearbox()}>
+            if @is_example { "Enter your own" } else { "Change it" }
+          </button>
+        </p>
         <button class="primary">"Start the interview"</button>
       </ChartsForm>
     </section>

@@ -1,0 +1,95 @@
+import test_tabs { BrowserTab, css, open_tab }
+import ./steps { asked, reply, started }
+
+with test_tabs
+
+fn editing() -> BrowserTab {
+  tab = open_tab("/")
+  tab.click("Enter your own")
+  tab
+}
+
+fn stages(tab: BrowserTab) -> List<Text> { tab.texts(css(".drawing .detail")) }
+
+test "new tooth counts are drawn at once, and are asked about once they're in use" {
+  tab = editing()
+  tab.type("Stage 3 Pinion teeth", "25")
+  expect stages(tab)[2] == "wheel 88 · pinion 25"
+
+  // 120/21 × 82/23 × 88/25
+  expect tab.has_text(css("figcaption"), "turns 71.712 times")
+  tab.click("Use this gearbox")
+  tab.reload()
+  tab.click("Start the interview")
+  expect asked(tab) == "at 750.00 Hz"
+}
+
+test "a stage and a bearing can be added, but not used until they're complete" {
+  tab = editing()
+  tab.click("Add a stage")
+  expect tab.is_disabled("Add a stage") and tab.is_disabled("Use this gearbox")
+  expect tab.texts(css(".problem")) == ["Stage 4: the wheel needs from 8 to 300 teeth."]
+  tab.type("Stage 4 Wheel teeth", "40")
+  tab.type("Stage 4 Pinion teeth", "20")
+  tab.click("Add: High-speed shaft bearing")
+  expect tab.texts(css(".problem")) == ["High-speed shaft bearing needs all four of its numbers."]
+  for (field, text) in [("Rollers", "10"), ("Roller diameter", "20"), ("Pitch diameter", "100")] {
+    tab.type("High-speed shaft bearing 1 {field}", text)
+  }
+
+  tab.click("Use this gearbox")
+  tab.click("Start the interview")
+
+  // Its outer race knocks 10/2 × (1 - 0.2) times in each of 30 turns a second.
+  tab.type("Already see a peak that worries you?", "120")
+  tab.click("Ask about it")
+  expect tab.texts(css(".sources li")).has("High-speed shaft bearing, outer race: the knock rate")
+}
+
+test "removing a stage takes its own fields with it, and the last can't be removed" {
+  tab = editing()
+  tab.type("Stage 2 Wheel teeth", "lots")
+  tab.click("Remove stage 2")
+  expect tab.value("Stage 2 Wheel teeth") == "88"
+  tab.click("Remove stage 1")
+  expect stages(tab) == ["wheel 88 · pinion 22"] and tab.is_disabled("Remove stage 1")
+  tab.click("Remove: Main shaft bearing 1")
+  expect tab.count(css(".drawing .bearing")) == 1
+}
+
+test "switching a stage's kind and back loses nothing" {
+  tab = editing()
+  tab.type("Stage 1 kind", "Parallel")
+  expect tab.is_disabled("Use this gearbox")
+  tab.type("Stage 1 kind", "Planetary")
+  expect tab.is_disabled("Discard changes") and tab.value("Stage 1 Ring teeth") == "99"
+}
+
+test "changes that aren't in use are kept, and pointed out on the other tabs" {
+  warning = "Your changes on the Gearbox tab aren't in use yet."
+  tab = editing()
+  tab.click("5 MW, two planetary stages")
+  tab.click("Interview")
+  expect tab.is_visible(warning) and stages(tab)[0] == "sun 21 · planet 39 · ring 99"
+  tab.click("Start the interview")
+  tab.click("Gearbox")
+  expect tab.value("Stage 1 Sun teeth") == "19"
+  tab.click("Discard changes")
+  tab.click("Interview")
+  expect not tab.is_visible(warning)
+}
+
+test "another gearbox ends the interview, which Undo brings back, and the same one doesn't" {
+  tab = started()
+  reply(tab, "n")
+  tab.click("Gearbox")
+  reply(tab, "n")
+  tab.click("Use this gearbox")
+  expect asked(tab) == "at 172.50 Hz"
+  tab.click("Gearbox")
+  tab.type("Stage 3 Pinion teeth", "25")
+  tab.click("Use this gearbox")
+  expect tab.is_visible("Start the interview")
+  tab.click("Undo")
+  expect asked(tab) == "at 172.50 Hz" and tab.count(css(".alert")) == 0
+}
