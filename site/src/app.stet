@@ -5,12 +5,14 @@ import widgets/toasts
 import widgets/tooltips
 import ./session
 import ./views/editor { Editor }
+import ./views/frequencies { Frequencies }
 import ./views/interview_screen { InterviewScreen }
 import ./views/question
 
-table Screen | title: Str {
-  interview  | "Interview"
-  gearbox    | "Gearbox"
+table Screen  | title: Str {
+  interview   | "Interview"
+  gearbox     | "Gearbox"
+  frequencies | "Frequencies"
 }
 
 var screen = Screen.interview
@@ -47,6 +49,7 @@ view Page() {
         match @screen {
           :interview => <InterviewScreen on.edit_gearbox={@screen = :gearbox}/>
           :gearbox => <Editor on.done={@screen = :interview}/>
+          :frequencies => <Frequencies/>
         }
       </tabs.Panel>
     </main>

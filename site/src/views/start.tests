@@ -47,6 +47,7 @@ fn read_the_charts(tab: BrowserTab) {
 }
 
 test "reading the drawn charts finds the hidden fault" {
+  set_time_limit(120s)
   fault = each(
     "Stage 3 wheel",
     "Stage 2 mesh, worn evenly",

@@ -1,0 +1,3 @@
+.speed { display: flex; align-items: center; gap: 8px; }
+.speed .input { width: 9rem; }
+.rates, .signatures { --background: var(--card); }
