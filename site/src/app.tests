@@ -79,3 +79,39 @@ test "charts that make no sense don't start an interview" {
   tab.click("Start the interview")
   expect tab.is_visible("Start the interview") and tab.count(css(".question")) == 0
 }
+
+test "two windows that take turns answering share one interview" {
+  first = started()
+  second = open_tab("/")
+  reply(first, "n")
+  reply(second, "n")
+  expect asked(first) == "at 36.45 Hz" and asked(second) == "at 36.45 Hz"
+}
+
+test "saved text that's damaged gives a fresh start" {
+  tab = started()
+  saved = tab.stored(:local, "which-gear") else ""
+  tab.store(:local, "which-gear", saved.replace(`"pinion":22`, `"pinion":0`))
+  tab.reload()
+  expect tab.is_visible("Start the interview")
+}
+
+test "every screen fits a phone" {
+  set_time_limit(120s)
+  tab = open_tab("/")
+  tab.resize(360, 740)
+  for target in ["Gearbox", "Frequencies", "Interview", "Start the interview"] {
+    tab.click(target)
+    expect not tab.overflows_horizontally(css("html"))
+  }
+
+  reply(tab, "nnyyynyyyy")
+  expect tab.is_visible("Enter the finer chart") and not tab.overflows_horizontally(css("html"))
+}
+
+test "clicking and typing at random breaks nothing" {
+  set_time_limit(120s)
+  tab = open_tab("/")
+  tab.click(each("Gearbox", "Start the interview", "Practice on a simulated turbine"))
+  tab.run_random_steps(40)
+}

@@ -1,7 +1,7 @@
 // How frequencies, lines and answers are put into words.
 import ./bands { Band, Microhertz }
 import ./evidence { Answer, Evidence }
-import ./gearbox { Gearbox }
+import ./gearbox { Gearbox, Gears }
 import ./measurement { Measurement, Resolution, Rpm }
 import ./parts { Part }
 import ./suspects { Shape, Suspect }
@@ -36,6 +36,13 @@ pub fn resolution(gap: Resolution) -> Text { "{bands.in_hertz(gap.units)} Hz".re
 pub fn charts(measurement: Measurement) -> Text {
   second = measurement.second_speed.map(speed => " and {rpm(speed)}") else ""
   "{rpm(measurement.speed)}{second}, resolving {resolution(measurement.resolution)}"
+}
+
+pub fn tooth_counts(gears: Gears) -> Text {
+  match gears {
+    :planetary(set) => "sun {set.sun} · planet {set.planet} · ring {set.ring}"
+    :parallel(pair) => "wheel {pair.wheel} · pinion {pair.pinion}"
+  }
 }
 
 pub table finding(answer: Answer) -> Str {

@@ -1,9 +1,10 @@
 // The drivetrain, turning, with each part colored by how things stand with it.
 import icons { Icon }
 import json
-import ../rules/gearbox { Gearbox, Gears }
+import ../rules/gearbox { Gearbox }
 import ../rules/parts { Cog, Part, Seat }
 import ../rules/standings { Mark, Marked }
+import ../rules/words
 import ./sketch { Gear, Point, Shaft, StageSketch }
 
 var is_paused = false
@@ -18,13 +19,6 @@ fn gear_mark(marks: [Marked], stage: Size, cog: Cog) -> Mark {
 
 fn bearing_mark(marks: [Marked], seat: Seat) -> Mark {
   strongest(marks, part => part is :bearing(mount, _) and mount.seat == seat)
-}
-
-pub fn tooth_counts(gears: Gears) -> Text {
-  match gears {
-    :planetary(set) => "sun {set.sun} · planet {set.planet} · ring {set.ring}"
-    :parallel(pair) => "wheel {pair.wheel} · pinion {pair.pinion}"
-  }
 }
 
 pub view Drawing(layout: Gearbox, marks: List<Marked> = [], children: view()) {
@@ -93,7 +87,7 @@ view StageGears(layout: Gearbox, number: Size, stage: StageSketch, marks: List<M
   <Caption
     x={(stage.left + stage.right) / 2.0}
     title="Stage {number + 1}"
-    detail={tooth_counts(layout.stages[number].gears)}
+    detail={words.tooth_counts(layout.stages[number].gears)}
   />
 }
 

@@ -18,4 +18,3 @@
   color: var(--scope-text);
   font-weight: 600;
 }
-.row:empty { display: none; }

@@ -1,8 +1,11 @@
 // The end of an interview: the verdict, and the ways to go on from it.
+import browser
+import icons { Icon }
 import ../rules/advice
 import ../rules/gearbox { Gearbox }
 import ../rules/measurement { Measurement }
 import ../rules/questions
+import ../rules/report
 import ../rules/verdict { Verdict }
 import ../rules/words
 import ../session { Progress }
@@ -24,6 +27,13 @@ fn hidden_truth(progress: Progress, layout: Gearbox) -> Text? {
     hum => " The decoy hummed at {words.number(hum, progress.evidence.measurement)} Hz."
   )
   "{praise} The hidden fault was: {culprit.part.title(layout)}.{decoy else ""}"
+}
+
+fn download_report(progress: Progress) {
+  is_practice = progress.interview.practice is not none
+  Files.download(
+    File([report.write(progress.evidence, session.layout, is_practice)], "gearbox-report.txt")
+  )
 }
 
 pub view Outcome(progress: Progress, on.new_charts: Measurement) {
@@ -70,6 +80,9 @@ pub view Outcome(progress: Progress, on.new_charts: Measurement) {
           "Check the other {@unscreened.with_noun("suspect", "suspects")}"
         </button>
       }
+      <button class="ghost end" on.click={download_report(progress)}>
+        <Icon name={icons.download}/>"Download the report"
+      </button>
     </div>
   </section>
 }

@@ -104,3 +104,26 @@ test "Undo is withdrawn once there's newer work for it to erase" {
   tab.click("Start the interview")
   expect not tab.is_visible("Undo")
 }
+
+test "the report has the verdict, the gearbox, every answer and what wasn't checked" {
+  tab = started()
+  reply(tab, worn_pinion)
+  tab.click("Download the report")
+  report = tab.downloads()[0].text()
+  expect report.starts_with("Likeliest damage: Stage 3 pinion\n6 of its 7 peaks")
+  expect report.contains("- Stage 3: wheel 88 · pinion 22\n")
+  expect report.contains("""
+    Peaks at 1,800 rpm and 1,530 rpm, resolving 0.5 Hz
+    - 600.00 Hz: Raised, and moves
+    - 630.00 Hz: Raised, and moves
+    - 660.00 Hz: Raised, and moves
+    - 667.50 Hz: No peak
+    - 690.00 Hz: Raised, and moves
+    - 720.00 Hz: Raised, and moves
+    - 1320.00 Hz: Raised, and moves
+    - 1980.00 Hz: No peak
+
+    Not checked
+    - High-speed shaft bearing, outer race
+    """)
+}

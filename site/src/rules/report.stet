@@ -1,0 +1,39 @@
+// A finished interview as plain text, for a work order.
+import ./advice
+import ./evidence { Evidence }
+import ./gearbox { Gearbox }
+import ./questions
+import ./verdict
+import ./words
+
+pub fn write(evidence: Evidence, layout: Gearbox, is_practice: Bool) -> Text {
+  said = advice.on(verdict.judge(evidence), evidence, layout)
+  unscreened = questions.unscreened(evidence).map(suspect => suspect.part.title(layout))
+  [
+    if is_practice { "Practice on a simulated turbine\n\n" } else { "" },
+    "{said.label}: {said.headline}\n{said.reason}\n",
+    section(said.steps_title, said.steps),
+    section("Notes", advice.notes(evidence, layout)),
+    section(
+      "Gearbox",
+      List.filled_by(
+        layout.stages.size,
+        n => "Stage {n + 1}: {words.tooth_counts(layout.stages[n].gears)}",
+      ),
+    ),
+    section("Peaks at {words.charts(evidence.measurement)}", findings(evidence)),
+    section("Not checked", unscreened),
+  ].join("")
+}
+
+fn findings(evidence: Evidence) -> List<Text> {
+  evidence.peaks.filter_map(
+    peak => evidence.answer_at(peak)
+      .map(answer => "{words.hertz(peak, evidence.measurement)}: {words.finding(answer)}")
+  )
+}
+
+fn section(title: Str, lines: [Text]) -> Text {
+  if lines.is_empty() { return "" }
+  "\n{title}\n{lines.map(line => "- {line}\n").join("")}"
+}
