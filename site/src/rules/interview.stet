@@ -31,13 +31,21 @@ pub fn Interview.question(self, evidence: Evidence) -> Band? {
 }
 
 pub fn Interview.record(edit self, peak: Band, answer: Answer) {
+  // Nothing is left of an earlier answer for this peak.
+  claim @readings.last() == Reading { peak, answer }
+  claim every reading in @readings { reading.peak != peak or reading.answer == answer }
+
   @readings.retain(reading => reading.peak != peak)
   @readings.push(Reading { peak, answer })
   @chosen = none
 }
 
-// Takes back the latest answer, and asks its question again.
-pub fn Interview.go_back(edit self) { @chosen = @readings.pop()?.peak }
+// Takes back the latest answer, and asks its question again. If an answer was being changed, this
+// only leaves it as it was.
+pub fn Interview.go_back(edit self) {
+  is_changing = @readings.any(reading => @chosen == reading.peak)
+  @chosen = if is_changing { none } else { @readings.pop()?.peak }
+}
 
 // Goes on with new charts, keeping the answers that are still true of them.
 pub fn Interview.remeasure(edit self, gearbox: Gearbox, measurement: Measurement) {

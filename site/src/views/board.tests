@@ -79,3 +79,12 @@ test "changing an earlier answer changes the verdict" {
   reply(tab, "n".repeat(30))
   expect tab.texts(css(".outcome h2")) == ["No part can be named yet"]
 }
+
+test "Back, while an answer is being changed, leaves every answer as it was" {
+  tab = started()
+  reply(tab, "nn")
+  tab.click("Change 660.00 Hz: No peak")
+  expect tab.is_visible("You said: No peak")
+  tab.click("Back")
+  expect asked(tab) == "at 36.45 Hz" and tab.count(css(".history li")) == 2
+}
