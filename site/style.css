@@ -37,12 +37,13 @@ html, body { background: light-dark(#f1f4f7, #0f151b); }
 }
 .masthead h1 { display: flex; align-items: center; gap: 10px; margin: 0; font-size: 1.25rem; }
 
+.sheet > .alert { margin: 0; }
 .masthead h1 svg { color: var(--primary-text); }
 
 .sheet { display: grid; padding: 0; grid-template-columns: minmax(0, 1fr); gap: 16px; }
 
 /* The drawing gives up some room, so that a question and its answers fit on one screen. */
-.sheet:has(> .toolbar) { --drawing-height: 200px; }
+.sheet:has(> .toolbar) { --drawing-height: 200px; --drawing-text: 1.25; }
 
 .desk { display: grid; grid-template-columns: minmax(0, 1fr) 24rem; gap: 16px; }
 

@@ -14,7 +14,7 @@ test "the drawing has every gear and bearing of the layout, and can be paused" {
 
 test "the first question says where to look on both charts, and whose peak it is" {
   tab = started()
-  expect asked(tab) == "at 660.00 Hz"
+  expect asked(tab) == "at 660.00 Hz" and tab.is_focused(css("#question"))
   expect tab.has_text(css(".how"), "At 1,530 rpm, a turning part's peak will be at 561.00 Hz.")
   expect tab.texts(css(".sources li")) == ["Any gear of stage 3: the tooth rate"]
 }

@@ -23,7 +23,7 @@ pub fn on(found: Verdict, evidence: Evidence, layout: Gearbox) -> Advice {
     :named(suspect) => Advice {
       label: "Likeliest damage",
       headline: names,
-      reason: "{support(evidence, suspect)} No other part fits as well.",
+      reason: "{support(evidence, suspect)} No other part fits your answers as well.",
       steps_title: "What to inspect",
       steps: inspection(suspect.part),
     }
@@ -88,6 +88,7 @@ fn finer_chart(names: Str, resolution: Resolution, evidence: Evidence) -> Advice
         + "{seconds.with_noun("second", "seconds")}.",
       "Hold the speed steady at {words.rpm(measurement.speed)} or use order tracking, since any drift "
         + "smears the peaks together again.",
+      "If no finer chart can be had, inspect each of these parts.",
     ],
   }
 }
@@ -116,7 +117,7 @@ fn speed_check(names: Str, evidence: Evidence) -> Advice {
 fn quiet_reason(evidence: Evidence) -> Text {
   unread = evidence.suspects.count(suspect => questions.screening(evidence, suspect) != :clear)
   if unread == 0 {
-    return "Every part's telltale peak was looked for, and none is raised."
+    return "Every part's telltale peak was looked for, and no turning part has raised one."
   }
 
   "Nothing that follows the shaft's speed was seen, but {unread} of the {evidence.suspects.size} "

@@ -60,8 +60,12 @@ figcaption button { margin-inline-start: auto; color: var(--scope-muted); backgr
 .generator { fill: #223b52; stroke: #7f97ab; stroke-width: 1.5; }
 
 text { text-anchor: middle; }
-.title { fill: var(--scope-text); font-size: 15px; font-weight: 600; }
-.detail { fill: var(--scope-muted); font-size: 13.5px; }
+.title {
+  fill: var(--scope-text);
+  font-size: calc(15px * var(--drawing-text, 1));
+  font-weight: 600;
+}
+.detail { fill: var(--scope-muted); font-size: calc(13px * var(--drawing-text, 1)); }
 
 .spinning { animation: spin linear infinite; }
 .backward { animation-direction: reverse; }
@@ -77,5 +81,8 @@ text { text-anchor: middle; }
 @media (max-width: 640px) {
   .drawing { padding: 8px 8px 4px; }
   .detail { display: none; }
-  .title { font-size: 28px; transform: translateY(14px); }
+  .title { font-size: 30px; transform: translateY(14px); }
+  figcaption { gap: 0 10px; margin-top: 6px; padding-inline-end: 28px; font-size: 0.7rem; }
+  figcaption button { position: absolute; inset: auto 2px 0 auto; }
+  .legend::before { margin-inline-end: 3px; }
 }

@@ -59,9 +59,9 @@ pub view Drawing(layout: Gearbox, marks: List<Marked> = [], children: view()) {
 }
 
 pub view Legend() {
-  <span class="legend" data-legend="asked">"Being asked about"</span>
+  <span class="legend" data-legend="asked">"Asked about"</span>
   <span class="legend" data-legend="clear">"Clear"</span>
-  <span class="legend" data-legend="suspected">"Leading suspect"</span>
+  <span class="legend" data-legend="suspected">"Leading"</span>
   <span class="legend" data-legend="blamed">"Named"</span>
 }
 
@@ -143,8 +143,8 @@ view Generator(at: Point) {
 }
 
 view Caption(x: F64, title: Str, detail: Str = "") {
-  <text class="title" x={x} y={sketch.height - 24.0}>{title}</text>
+  <text class="title" x={x} y={sketch.height - 25.0}>{title}</text>
   if not detail.is_empty() {
-    <text class="detail" x={x} y={sketch.height - 6.0}>{detail}</text>
+    <text class="detail" x={x} y={sketch.height - 5.0}>{detail}</text>
   }
 }

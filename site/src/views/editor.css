@@ -22,6 +22,9 @@
 
 @media (max-width: 640px) {
   .problem { order: -1; flex-basis: 100%; }
+  .problem:empty { display: none; }
+  .actions { justify-content: space-between; padding: 8px; --gap: 4px; }
+  .actions button { padding-inline: 7px; font-size: 0.8rem; }
 }
 
 /* A field that gets the focus is scrolled clear of the buttons. */

@@ -61,13 +61,7 @@ view OwnPeak(evidence: Evidence) {
   <form class="own-peak" on.submit={look_up()}>
     <label for="own-peak">"Already see a peak that worries you?"</label>
     <span class="input">
-      <input
-        id="own-peak"
-        inputmode="decimal"
-        required
-        value={edit @hertz}
-        on.input={@miss = none}
-      />
+      <input id="own-peak" inputmode="decimal" value={edit @hertz} on.input={@miss = none}/>
       <span>"Hz"</span>
     </span>
     <button>"Ask about it"</button>

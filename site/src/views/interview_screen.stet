@@ -52,11 +52,14 @@ view Underway(progress: Progress) {
   </div>
   <div class="desk">
     <div class="sheet">
-      if progress.question is some(peak) {
-        <Question progress={progress} peak={peak}/>
-      } else {
-        <Outcome progress={progress} on.new_charts={@new_charts = value}/>
-      }
+      // The focus falls back to this when the button that had it goes.
+      <div id="question" tabindex="-1">
+        if progress.question is some(peak) {
+          <Question progress={progress} peak={peak}/>
+        } else {
+          <Outcome progress={progress} on.new_charts={@new_charts = value}/>
+        }
+      </div>
       <History progress={progress}/>
     </div>
     <Board evidence={progress.evidence} question={progress.question}/>

@@ -1,4 +1,4 @@
-.outcome { border-top: 4px solid var(--tone); outline: none; }
+.outcome { border-top: 4px solid var(--tone); }
 .blamed { --tone: light-dark(#bb2f24, #ff8577); }
 .open { --tone: light-dark(#996200, var(--suspected)); }
 .quiet { --tone: light-dark(#1c7864, var(--clear)); }

@@ -42,7 +42,7 @@ pub view Outcome(progress: Progress, on.new_charts: Measurement) {
   live measurement = progress.evidence.measurement
   live hidden = hidden_truth(progress, session.layout)
 
-  <section class="panel outcome {tone(progress.verdict)}" tabindex="-1" autofocus>
+  <section class="panel outcome {tone(progress.verdict)}">
     <div role="status">
       <p class="eyebrow">{@said.label}</p>
       <h2>{@said.headline}</h2>

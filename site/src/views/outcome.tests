@@ -20,8 +20,9 @@ test "a worn pinion is named, with its evidence and what to inspect" {
   tab = started()
   reply(tab, worn_pinion)
   expect verdict(tab) == ["Likeliest damage", "Stage 3 pinion"]
-  expect tab.texts(css(".reason"))
-    == ["6 of its 7 peaks are raised and follow the shaft's speed. No other part fits as well."]
+  expect tab.texts(css(".reason")) == [
+    "6 of its 7 peaks are raised and follow the shaft's speed. No other part fits your answers as well.",
+  ]
   expect tab.has_text(css(".steps"), "one cracked, chipped or pitted tooth")
 }
 

@@ -1,4 +1,3 @@
-.question { outline: none; }
 .how { margin: 0; }
 .answers { display: flex; flex-wrap: wrap; gap: 8px; }
 .answer { flex: 1 1 auto; min-height: 44px; gap: 8px; padding-inline: 10px; font-weight: 600; }

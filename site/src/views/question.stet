@@ -31,10 +31,14 @@ pub view Question(progress: Progress, peak: Band) {
   live measurement = progress.evidence.measurement
   live number = progress.interview.readings.size + 1
 
-  <section class="panel question" id="question" tabindex="-1">
+  <section class="panel question">
     <div aria-live="polite">
       <p class="eyebrow">
-        if progress.evidence.answer_at(peak) is some(before) { "You said: {words.finding(before)}" } else { "Question {@number}" }
+        if progress.evidence.answer_at(peak) is some(before) {
+          "You said: {words.finding(before)}"
+        } else {
+          "Question {@number}"
+        }
       </p>
       <h2>"Does a peak stand out {words.place(peak, @measurement)}?"</h2>
     </div>

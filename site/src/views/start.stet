@@ -16,7 +16,13 @@ pub view Start(on.edit_gearbox) {
         "Every gear and bearing shakes at its own rate. I'll tell you where to look, one peak at a "
         "time, and then name the likeliest damage and what to inspect."
       </p>
-      <ChartsForm initial={session.last_measurement} on.enter={session.start(value)}>
+      <ChartsForm
+        initial={session.last_measurement}
+        on.enter={
+          session.start(value)
+          Window.focus("question")
+        }
+      >
         <p class="which muted">
           if @is_example {
             "The gearbox above is an example. "
@@ -44,7 +50,12 @@ view Invitation() {
       "I'll hide a fault in this gearbox and draw its charts for you to read. Watch out for a hum "
       "that only pretends to be a gear."
     </p>
-    <form on.submit={session.start_practice(@fault)}>
+    <form
+      on.submit={
+        session.start_practice(@fault)
+        Window.focus("question")
+      }
+    >
       <label>
         "Hidden fault"
         <select value={edit @fault}>
