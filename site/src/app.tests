@@ -15,7 +15,10 @@ test "the drawing has every gear and bearing of the layout, and can be paused" {
 test "the first question says where to look on both charts, and whose peak it is" {
   tab = started()
   expect asked(tab) == "at 660.00 Hz" and tab.is_focused(css("#question"))
-  expect tab.has_text(css(".how"), "At 1,530 rpm, a turning part's peak will be at 561.00 Hz.")
+  expect tab.has_text(
+    css(".how"),
+    "At 1,530 rpm, a turning part's peak will have left there, and be at 561.00 Hz.",
+  )
   expect tab.texts(css(".sources li")) == ["Any gear of stage 3: the tooth rate"]
 }
 
@@ -38,6 +41,15 @@ test "a blurred peak is asked about as one, and says so" {
   expect asked(tab) == "at 41.65 Hz" and tab.count(css(".blurred")) == 0
   reply(tab, "n")
   expect asked(tab) == "between 37.38 and 37.55 Hz" and tab.count(css(".blurred")) == 1
+}
+
+test "where a hum could pass for a moving peak, she's told to go by its own frequency" {
+  tab = started()
+  tab.type("Already see a peak that worries you?", "5.5")
+  tab.click("Ask about it")
+  expect tab.texts(css(".scope .where"))
+    == ["5.27 to 7.22 Hz", "4.48 to 6.14 Hz", "5.27 to 7.22 Hz"]
+  expect tab.has_text(css(".how"), "will be at 0.8500 times its frequency. The two zones overlap")
 }
 
 test "with no second chart, nobody can say that a peak moves" {

@@ -73,7 +73,15 @@ fn speed_check(measurement: Measurement, peak: Band) -> Text {
     return "At {words.rpm(second)} it would move too little for this chart to show, so its speed can't be checked."
   }
 
-  "At {words.rpm(second)}, a turning part's peak will be {words.place(moved, measurement)}."
+  // A hum could be in both zones, and would then seem to have moved.
+  if moved.low <= peak.high + measurement.resolution.units
+      and peak.low <= moved.high + measurement.resolution.units {
+    factor = F64(second.units) / F64(measurement.speed.units)
+    return "At {words.rpm(second)}, a turning part's peak will be at {factor.to_fixed(4)} times its "
+      + "frequency. The two zones overlap, so go by the peak's own frequency, and not by the zones."
+  }
+
+  "At {words.rpm(second)}, a turning part's peak will have left there, and be {words.place(moved, measurement)}."
 }
 
 view Sources(evidence: Evidence, peak: Band) {
