@@ -88,3 +88,13 @@ test "Back, while an answer is being changed, leaves every answer as it was" {
   tab.click("Back")
   expect asked(tab) == "at 36.45 Hz" and tab.count(css(".history li")) == 2
 }
+
+test "a bearing is only drawn as clear once both races and the rollers are" {
+  tab = started()
+
+  // These are the three meshes, the last stage's two gears, and the two races.
+  reply(tab, "nnnnnnn")
+  expect marked(tab, "clear") == 2
+  reply(tab, "n")
+  expect marked(tab, "clear") == 3 and tab.count(css(".bearing[data-mark=clear]")) == 1
+}

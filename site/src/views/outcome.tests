@@ -128,3 +128,22 @@ test "the report has the verdict, the gearbox, every answer and what wasn't chec
     - High-speed shaft bearing, outer race
     """)
 }
+
+test "a second fault is reported beside the first" {
+  tab = started()
+  reply(tab, worn_pinion)
+  tab.type("Already see a peak that worries you?", "233")
+  tab.click("Ask about it")
+  reply(tab, "yyn")
+  expect verdict(tab) == ["Likeliest damage", "Stage 3 pinion"]
+  expect tab.texts(css(".note"))
+    == ["There are signs of a second fault: High-speed shaft bearing, outer race."]
+}
+
+test "parts that no chart would separate are all given, with each thing to inspect once" {
+  tab = started()
+  reply(tab, "yyy" + "t".repeat(8))
+  expect verdict(tab)
+    == ["Equally likely", "Stage 3 mesh, worn evenly or Stage 3 pinion or Stage 3 wheel"]
+  expect tab.count(css(".steps li")) == 3 and tab.has_text(css(".steps"), "pitted tooth")
+}
