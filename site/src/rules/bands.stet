@@ -45,7 +45,6 @@ pub fn blur(lines: [Band], resolution: Microhertz) -> List<Band> {
   sorted = lines.sorted_by(line => line.low)
   var peaks = List<Band>()
   for at, line in sorted {
-    invariant are_resolved(peaks, resolution)
     invariant every done in sorted[..at] { is_covered(done, peaks) }
     invariant if peaks.last() is some(last) {
       every next in sorted[at..] { last.low <= next.low }

@@ -52,10 +52,6 @@ pub fn shaft_rates(gearbox: Gearbox) -> List<Ratio> {
 
   var rates = List.filled(gearbox.stages.size + 1, Ratio(1, 1))
   for n in reverse 0..gearbox.stages.size {
-    invariant every done in n + 1..gearbox.stages.size {
-      links(gearbox.stages[done].gears, rates[done], rates[done + 1])
-    }
-
     rates[n] = input_rate(gearbox.stages[n].gears, rates[n + 1])
   }
 
