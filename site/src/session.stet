@@ -9,7 +9,7 @@ import ./rules/gearbox { Gearbox }
 import ./rules/interview { Interview }
 import ./rules/measurement { Measurement }
 import ./rules/practice { Practice }
-import ./rules/verdict { Verdict }
+import ./rules/verdict { Verdict, is_backed }
 
 data Saved is Json {
   gearbox: Gearbox = examples.three_stage,
@@ -19,7 +19,13 @@ data Saved is Json {
 }
 
 // An interview as it stands. It's over when there's no question left.
-pub data Progress { interview: Interview, evidence: Evidence, question: Band?, verdict: Verdict }
+pub type Progress {
+  pub readonly interview: Interview,
+  pub readonly evidence: Evidence,
+  pub readonly question: Band?,
+  pub readonly verdict: Verdict,
+}
+  claim is_backed(@verdict, @evidence)
 
 live saved = storage.slot("which-gear", Saved {}, on.outside_change: offer_undo.stop())
 

@@ -3,10 +3,9 @@ import ./bands { Band }
 import ./evidence { Evidence }
 import ./gearbox { Gearbox }
 import ./measurement { Resolution }
-import ./parts { Part }
 import ./questions
 import ./suspects { Suspect }
-import ./verdict { Verdict }
+import ./verdict { Verdict, is_backed, moving_peaks }
 import ./words
 
 pub data Advice {
@@ -17,7 +16,12 @@ pub data Advice {
   steps: List<Text>,
 }
 
+const keep_watching: Text =
+  "Watch the raised peaks for a few weeks. Damage grows, and brings its multiples with it."
+
 pub fn on(found: Verdict, evidence: Evidence, layout: Gearbox) -> Advice {
+  proved require is_backed(found, evidence)
+
   names = titles(found.suspects(), layout)
   match found {
     :named(suspect) => Advice {
@@ -25,7 +29,7 @@ pub fn on(found: Verdict, evidence: Evidence, layout: Gearbox) -> Advice {
       headline: names,
       reason: "{support(evidence, suspect)} No other part fits your answers as well.",
       steps_title: "What to inspect",
-      steps: inspection(suspect.part),
+      steps: inspection(evidence, suspect),
     }
     :tied(tied) => Advice {
       label: "Equally likely",
@@ -33,17 +37,35 @@ pub fn on(found: Verdict, evidence: Evidence, layout: Gearbox) -> Advice {
       reason: "These fit your answers equally well, and no finer chart would separate them by the "
         + "peaks that you saw. Try the sensor nearer to each, or inspect them all.",
       steps_title: "What to inspect",
-      steps: each_once(tied.flat_map(suspect => inspection(suspect.part))),
+      steps: each_once(tied.flat_map(suspect => inspection(evidence, suspect))),
     }
-    :overlap(_, resolution) => finer_chart(names, resolution, evidence)
-    :needs_speed_check(_) => speed_check(names, evidence)
+    :overlap(blurred, resolution) => Advice {
+      label: "A finer measurement is needed",
+      headline: names,
+      reason: blur_reason(evidence),
+      steps: finer_chart(evidence, resolution) + [last_resort(evidence, blurred)],
+    }
+    :unconfirmed_overlap(_, resolution) => Advice {
+      label: "A finer measurement is needed",
+      headline: "Not named yet: {names}",
+      reason: "{blur_reason(evidence)} It may be none of them, since too few peaks have been seen to "
+        + "follow the shaft's speed.",
+      steps: finer_chart(evidence, resolution) + speed_check(evidence) + [keep_watching],
+    }
+    :needs_speed_check(_) => Advice {
+      label: "A speed check is needed",
+      headline: "Not named yet: {names}",
+      reason: "The signature fits, but a hum or a resonance can sit at the same frequencies. Only "
+        + "peaks that follow the shaft's speed are blamed on a part.",
+      steps: speed_check(evidence),
+    }
     :unclear(_) => Advice {
       label: "Too little to go on",
       headline: "No part can be named yet",
       reason: "Something is raised, but too little of any one signature. The nearest fit: {names}.",
       steps: [
         "Measure again under steady load, with a finer resolution if you can.",
-        "Watch the raised peaks for a few weeks. Damage grows, and brings its multiples with it.",
+        keep_watching,
       ],
     }
     :quiet => Advice {
@@ -73,45 +95,37 @@ fn support(evidence: Evidence, suspect: Suspect) -> Text {
   "{moving} of its {evidence.peaks_for(suspect).size} peaks are raised and follow the shaft's speed."
 }
 
-fn finer_chart(names: Str, resolution: Resolution, evidence: Evidence) -> Advice {
-  measurement = evidence.measurement
-
-  // A line is 1 / T wide for a record of T seconds, and it takes about two lines to resolve a gap.
-  seconds = (2 * bands.microhertz_per_hertz).ceil_div(resolution.units)
-  Advice {
-    label: "A finer measurement is needed",
-    headline: names,
-    reason: "At {words.resolution(measurement.resolution)}, these raise the same peaks, so this chart "
-      + "can't say which it is.",
-    steps: [
-      "Take a chart that resolves {words.resolution(resolution)} or better. That's a record of about "
-        + "{seconds.with_noun("second", "seconds")}.",
-      "Hold the speed steady at {words.rpm(measurement.speed)} or use order tracking, since any drift "
-        + "smears the peaks together again.",
-      "If no finer chart can be had, inspect each of these parts.",
-    ],
-  }
+fn blur_reason(evidence: Evidence) -> Text {
+  "At {words.resolution(evidence.measurement.resolution)}, these raise the same peaks, so this chart "
+    + "can't say which it is."
 }
 
-fn speed_check(names: Str, evidence: Evidence) -> Advice {
+fn finer_chart(evidence: Evidence, resolution: Resolution) -> List<Text> {
+  // A line is 1 / T wide for a record of T seconds, and it takes about two lines to resolve a gap.
+  seconds = (2 * bands.microhertz_per_hertz).ceil_div(resolution.units)
+  [
+    "Take a chart that resolves {words.resolution(resolution)} or better. That's a record of about "
+      + "{seconds.with_noun("second", "seconds")}.",
+    "Hold the speed steady at {words.rpm(evidence.measurement.speed)} or use order tracking, since "
+      + "any drift smears the peaks together again.",
+  ]
+}
+
+// This is empty if no raised peak is waiting for one.
+fn speed_check(evidence: Evidence) -> List<Text> {
   measurement = evidence.measurement
   unchecked = evidence.peaks.filter(peak => evidence.answer_at(peak) == :unchecked)
+  if unchecked.is_empty() { return [] }
   is_too_slight =
     measurement.second_speed is not none and unchecked.any(peak => not measurement.can_follow(peak))
-  Advice {
-    label: "A speed check is needed",
-    headline: "Not named yet: {names}",
-    reason: "The signature fits, but a hum or a resonance can sit at the same frequencies. Only peaks "
-      + "that follow the shaft's speed are blamed on a part.",
-    steps: [
-      if is_too_slight {
-        "Take the two charts at speeds that are further apart, or at a finer resolution."
-      } else {
-        "Take a second chart at a speed that's 10% or more away from {words.rpm(measurement.speed)}."
-      },
-      "Check these peaks on it: {unchecked.map(peak => words.hertz(peak, measurement)).join(", ")}.",
-    ],
-  }
+  [
+    if is_too_slight {
+      "Take the two charts at speeds that are further apart, or at a finer resolution."
+    } else {
+      "Take a second chart at a speed that's 10% or more away from {words.rpm(measurement.speed)}."
+    },
+    "Check these peaks on it: {unchecked.map(peak => words.hertz(peak, measurement)).join(", ")}.",
+  ]
 }
 
 fn quiet_reason(evidence: Evidence) -> Text {
@@ -124,8 +138,17 @@ fn quiet_reason(evidence: Evidence) -> Text {
     + "suspects couldn't be checked."
 }
 
-fn inspection(part: Part) -> List<Text> {
-  look: Text = match part {
+// Only this function and the next send her to inspect anything, and a hum is never reason enough.
+fn last_resort(evidence: Evidence, blurred: [Suspect]) -> Text {
+  proved require every suspect in blurred { moving_peaks(evidence, suspect) >= 2 }
+
+  "If no finer chart can be had, inspect each of these parts."
+}
+
+fn inspection(evidence: Evidence, suspect: Suspect) -> List<Text> {
+  proved require moving_peaks(evidence, suspect) >= 2
+
+  look: Text = match suspect.part {
     :gear(_, :sun) => "Borescope the sun between the planets, for pitted flanks and cracks at the roots. Check its spline for fretting."
     :gear(_, :planet) => "Turn the rotor slowly and borescope every planet, on both flanks. The chart can't say which planet it is."
     :gear(_, :ring) => "Borescope the ring all the way round. Look hardest at the bottom, where debris settles and is rolled into the teeth."

@@ -1,5 +1,5 @@
 import ./examples { three_stage }
-import ./helpers { after, coarse }
+import ./helpers { Charts, Hunch, after, after_hunches, coarse }
 import ./measurement { Measurement }
 
 test "a peak that stays put is explained, and one at a grid frequency may be electrical" {
@@ -25,4 +25,30 @@ test "speeds that are too alike get different advice from a missing second chart
     "Take the two charts at speeds that are further apart, or at a finer resolution.",
     "Check these peaks on it: 660.00 Hz, 690.00 Hz.",
   ]
+}
+
+fn sends_her_to_inspect(said: Advice) -> Bool {
+  wording = ([said.reason, said.steps_title] + said.steps).join(" ").lower_ascii()
+  wording.contains("inspect") or wording.contains("borescope")
+}
+
+test "no advice speaks of inspecting, unless each of its parts has two moving peaks" (
+  charts: Charts,
+  hunches: List<Hunch>,
+) {
+  evidence = after_hunches(charts, hunches)
+  found = verdict.judge(evidence)
+  if sends_her_to_inspect(on(found, evidence, three_stage)) {
+    expect found.suspects().all(suspect => evidence.count(suspect, :moves) >= 2)
+  } else {
+    expect found is not :named(_) | :overlap(_, _) | :tied(_)
+  }
+}
+
+test "an overlap on one moving peak isn't inspected, and has no speed check to ask for" {
+  evidence = after(coarse, [(37.4, :moves)])
+  said = on(verdict.judge(evidence), evidence, three_stage)
+  expect said.headline == "Not named yet: Stage 1 planet gear or Stage 1 ring gear"
+  expect not sends_her_to_inspect(said)
+    and not said.steps.any(step => step.contains("second chart"))
 }

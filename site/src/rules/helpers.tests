@@ -1,7 +1,7 @@
 import ./bands { Band }
 import ./evidence { Answer, Evidence, Reading }
 import ./examples
-import ./measurement { Measurement }
+import ./measurement { Measurement, Resolution, Rpm }
 import ./suspects { Suspect }
 
 pub const coarse = Measurement { speed: 1800.0, second_speed: 1530.0, resolution: 0.5 }
@@ -24,4 +24,44 @@ pub fn title(suspect: Suspect) -> Text { suspect.part.title(examples.three_stage
 
 pub fn called(evidence: Evidence, name: Str) -> Suspect {
   evidence.suspects.first_where(suspect => title(suspect) == name) else panic("there's no {name}")
+}
+
+// Charts from the finest to one that blurs a whole stage, and speed checks from good to useless.
+pub table Sharpness | resolution: Resolution {
+  fine              | 0.05
+  usual             | 0.5
+  coarse            | 2.0
+  smeared           | 10.0
+}
+
+pub table SpeedCheck | second_speed: Rpm? {
+  slower             | 1530.0
+  faster             | 2400.0
+  slight             | 1790.0
+  missing            | none
+}
+
+pub data Charts { sharpness: Sharpness, check: SpeedCheck }
+
+pub fn Charts.measurement(self) -> Measurement {
+  Measurement {
+    speed: 1800.0,
+    second_speed: @check.second_speed,
+    resolution: @sharpness.resolution,
+  }
+}
+
+// Answers for one part's peaks, in the order of its lines. Answers that were scattered over the
+// whole chart would hardly ever add up to a verdict.
+pub data Hunch { suspect: u8, answers: List<Answer> }
+
+pub fn after_hunches(charts: Charts, hunches: [Hunch]) -> Evidence {
+  blank = after(charts.measurement(), [])
+  readings = hunches.flat_map(hunch => {
+    peaks = blank.peaks_for(blank.suspects[Int(hunch.suspect) % blank.suspects.size])
+    count = min(peaks.size, hunch.answers.size)
+    List.filled_by(count, n => Reading { peak: peaks[n], answer: hunch.answers[n] })
+  })
+
+  Evidence(blank.suspects, blank.measurement, readings)
 }

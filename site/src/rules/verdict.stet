@@ -10,8 +10,10 @@ const peaks_to_convict = 2
 
 pub type Verdict =
   | named(Suspect)
-  // The chart blurs these together, and one with this resolution wouldn't.
+  // One of these is to blame. The chart blurs them together, and one with this resolution wouldn't.
   | overlap(List<Suspect>, Resolution)
+  // These are blurred in the same way, but what's raised could still be a hum or a coincidence.
+  | unconfirmed_overlap(List<Suspect>, Resolution)
   // These fit equally well, and no finer chart would help.
   | tied(List<Suspect>)
   // These would be to blame, if their peaks follow the shaft.
@@ -24,14 +26,25 @@ pub type Verdict =
 pub fn Verdict.suspects(self) -> List<Suspect> {
   match self {
     :named(suspect) => [suspect]
-    :overlap(suspects, _) | :tied(suspects) | :needs_speed_check(suspects) | :unclear(suspects) =>
-      suspects
+    :overlap(suspects, _) | :unconfirmed_overlap(suspects, _) => suspects
+    :tied(suspects) | :needs_speed_check(suspects) | :unclear(suspects) => suspects
     :quiet => []
   }
 }
 
-spec fn moving_peaks(evidence: Evidence, suspect: Suspect) -> Int {
+pub spec fn moving_peaks(evidence: Evidence, suspect: Suspect) -> Int {
   evidence.peaks.count(peak => suspect.rings_in(peak) and evidence.answer_at(peak) == :moves)
+}
+
+// Whether every part that the verdict blames has two peaks that were seen to follow the shaft.
+pub spec fn is_backed(verdict: Verdict, evidence: Evidence) -> Bool {
+  match verdict {
+    :named(suspect) => moving_peaks(evidence, suspect) >= 2
+    :overlap(blamed, _) | :tied(blamed) => every suspect in blamed {
+      moving_peaks(evidence, suspect) >= 2
+    }
+    :unconfirmed_overlap(_, _) | :needs_speed_check(_) | :unclear(_) | :quiet => true
+  }
 }
 
 // Whether she has seen a peak of this part's, and not found it to ignore the shaft's speed.
@@ -44,11 +57,7 @@ spec fn is_implicated(evidence: Evidence, suspect: Suspect) -> Bool {
 pub fn judge(evidence: Evidence) -> Verdict {
   // Peaks that ignore the shaft's speed, or haven't been checked, are never enough to blame a part,
   // and those that ignore it don't even get a part mentioned.
-  claim if result is :named(suspect) { moving_peaks(evidence, suspect) >= 2 }
-  claim if result is :tied(tied) {
-    every suspect in tied { moving_peaks(evidence, suspect) >= 2 }
-  }
-
+  claim is_backed(result, evidence)
   claim every suspect in result.suspects() { is_implicated(evidence, suspect) }
   claim (result is :quiet)
     == every suspect in evidence.suspects { not is_implicated(evidence, suspect) }
@@ -62,13 +71,15 @@ pub fn judge(evidence: Evidence) -> Verdict {
 
   front = leaders(evidence)
   first = front.first() else return :quiet
+  are_convicted = front.all(suspect => is_convicted(evidence, suspect, front))
   if front.size > 1 and evidence.hoped_score(first) > 0 {
     if finer.resolution_to_separate(evidence, front) is some(resolution) {
-      return :overlap(front, resolution)
+      if are_convicted { return :overlap(front, resolution) }
+      return :unconfirmed_overlap(front, resolution)
     }
   }
 
-  if front.all(suspect => is_convicted(evidence, suspect, front)) {
+  if are_convicted {
     return if front.size == 1 { :named(first) } else { :tied(front) }
   }
 
@@ -81,6 +92,8 @@ pub fn judge(evidence: Evidence) -> Verdict {
 
 // The parts that fit best, out of those that have a raised peak.
 pub fn leaders(evidence: Evidence) -> List<Suspect> {
+  claim every suspect in result { is_implicated(evidence, suspect) }
+
   best_of(evidence, evidence.suspects.filter(suspect => evidence.raised_count(suspect) > 0))
 }
 

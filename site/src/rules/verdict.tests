@@ -6,6 +6,7 @@ fn summary(verdict: Verdict) -> Text {
   kind = match verdict {
     :named(_) => "named"
     :overlap(_, resolution) => "measure at {bands.in_hertz(resolution.units)}"
+    :unconfirmed_overlap(_, resolution) => "unconfirmed until {bands.in_hertz(resolution.units)}"
     :tied(_) => "tied"
     :needs_speed_check(_) => "check speed"
     :unclear(_) => "unclear"
@@ -63,6 +64,13 @@ test "the planet and the ring overlap, and the coarsest chart that parts them is
     == "measure at 0.2: Stage 1 planet gear | Stage 1 ring gear"
   expect summary(judge(after(fine, all(:moves, [36.45, 37.55, 35.34]))))
     == "named: Stage 1 ring gear"
+}
+
+test "an overlap is unconfirmed until two of its peaks have been seen to move" {
+  expect summary(judge(after(coarse, all(:moves, [37.4]))))
+    == "unconfirmed until 0.1: Stage 1 planet gear | Stage 1 ring gear"
+  expect summary(judge(after(coarse, all(:moves, [37.4]) + all(:unchecked, [36.45, 35.4]))))
+    == "unconfirmed until 0.1: Stage 1 planet gear | Stage 1 ring gear"
 }
 
 test "parts that a finer chart wouldn't separate are both given" {

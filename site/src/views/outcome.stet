@@ -19,7 +19,10 @@ table tone(found: Verdict) -> Literal {
 // A practice turbine keeps its secret while the verdict is waiting for another chart.
 fn hidden_truth(progress: Progress, layout: Gearbox) -> Text? {
   turbine = try progress.interview.practice
-  if progress.verdict is :overlap(_, _) | :needs_speed_check(_) { return none }
+  if progress.verdict is :overlap(_, _) | :unconfirmed_overlap(_, _) | :needs_speed_check(_) {
+    return none
+  }
+
   culprit = try turbine.culprit(progress.evidence)
   is_found = progress.verdict is :named(_) | :tied(_) and progress.verdict.suspects().has(culprit)
   praise = if is_found { "You found it." } else { "Not this time." }
@@ -27,6 +30,10 @@ fn hidden_truth(progress: Progress, layout: Gearbox) -> Text? {
     hum => " The decoy hummed at {words.number(hum, progress.evidence.measurement)} Hz."
   )
   "{praise} The hidden fault was: {culprit.part.title(layout)}.{decoy else ""}"
+}
+
+fn advice_on(progress: Progress, layout: Gearbox) -> advice.Advice {
+  advice.on(progress.verdict, progress.evidence, layout)
 }
 
 fn download_report(progress: Progress) {
@@ -37,7 +44,7 @@ fn download_report(progress: Progress) {
 }
 
 pub view Outcome(progress: Progress, on.new_charts: Measurement) {
-  live said = advice.on(progress.verdict, progress.evidence, session.layout)
+  live said = advice_on(progress, session.layout)
   live unscreened = questions.unscreened(progress.evidence).size
   live measurement = progress.evidence.measurement
   live hidden = hidden_truth(progress, session.layout)
@@ -58,7 +65,7 @@ pub view Outcome(progress: Progress, on.new_charts: Measurement) {
     }
     <div class="row">
       match progress.verdict {
-        :overlap(_, resolution) => <button
+        :overlap(_, resolution) | :unconfirmed_overlap(_, resolution) => <button
           class="primary"
           on.click={on.new_charts(Measurement { ..@measurement, resolution })}
         >

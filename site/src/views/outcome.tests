@@ -34,6 +34,7 @@ test "overlapping suspects ask for a finer chart, which then names one of them" 
     css(".steps"),
     "resolves 0.2 Hz or better. That's a record of about 10 seconds.",
   )
+  expect tab.has_text(css(".steps"), "If no finer chart can be had, inspect each of these parts.")
   tab.click("Enter the finer chart")
   expect tab.value("Resolution") == "0.2"
   tab.click("Go on with these charts")
@@ -146,4 +147,25 @@ test "parts that no chart would separate are all given, with each thing to inspe
   expect verdict(tab)
     == ["Equally likely", "Stage 3 mesh, worn evenly or Stage 3 pinion or Stage 3 wheel"]
   expect tab.count(css(".steps li")) == 3 and tab.has_text(css(".steps"), "pitted tooth")
+}
+
+test "an overlap on one peak that could be a hum asks for a speed check, and for no inspection" {
+  tab = started(second_speed: "", resolution: "2")
+  while tab.count(css(".question")) == 1 {
+    reply(tab, if asked(tab) == "between 3.21 and 14.44 Hz" { "y" } else { "n" })
+  }
+
+  expect verdict(tab) == [
+    "A finer measurement is needed",
+    "Not named yet: Main shaft bearing, outer race or Main shaft bearing, rollers",
+  ]
+  expect tab.texts(css(".steps li")) == [
+    "Take a chart that resolves 1 Hz or better. That's a record of about 2 seconds.",
+    "Hold the speed steady at 1,800 rpm or use order tracking, since any drift smears the peaks together again.",
+    "Take a second chart at a speed that's 10% or more away from 1,800 rpm.",
+    "Check these peaks on it: 3.21 to 14.44 Hz.",
+    "Watch the raised peaks for a few weeks. Damage grows, and brings its multiples with it.",
+  ]
+  tab.click("Enter the finer chart")
+  expect tab.value("Resolution") == "1"
 }
