@@ -1,5 +1,5 @@
 import ./examples { three_stage }
-import ./helpers { Charts, Hunch, after, after_hunches, coarse }
+import ./helpers { Charts, Hunch, after, after_hunches, coarse, title }
 import ./measurement { Measurement }
 
 test "a peak that stays put is explained, and one at a grid frequency may be electrical" {
@@ -51,4 +51,25 @@ test "an overlap on one moving peak isn't inspected, and has no speed check to a
   expect said.headline == "Not named yet: Stage 1 planet gear or Stage 1 ring gear"
   expect not sends_her_to_inspect(said)
     and not said.steps.any(step => step.contains("second chart"))
+}
+
+test "the advice and the notes name every part that's given, and no other" (
+  charts: Charts,
+  hunches: List<Hunch>,
+) {
+  evidence = after_hunches(charts, hunches)
+  found = verdict.judge(evidence)
+  said = on(found, evidence, three_stage)
+  (told, noted) = (said.headline + said.reason, notes(evidence, three_stage).join(" "))
+  second = verdict.second_faults(evidence)
+  for suspect in evidence.suspects {
+    expect told.contains(title(suspect)) == found.suspects().has(suspect)
+    expect noted.contains(title(suspect)) == second.has(suspect)
+  }
+}
+
+test "both of a second fault's lookalikes are in its note" {
+  peaks = [660.0, 1320.0, 690.0, 37.4, 35.4]
+  expect notes(after(coarse, peaks.map(hertz => (hertz, :moves))), three_stage)
+    == ["There are signs of a second fault: Stage 1 planet gear or Stage 1 ring gear."]
 }

@@ -62,6 +62,9 @@ pub fn judge(evidence: Evidence) -> Verdict {
   claim (result is :quiet)
     == every suspect in evidence.suspects { not is_implicated(evidence, suspect) }
 
+  // No verdict leaves out any of the parts that fit best.
+  claim result.suspects() == leaders(evidence)
+
   // A part is only named if it outscores every other.
   claim if result is :named(suspect) {
     every other in evidence.suspects {
@@ -99,6 +102,15 @@ pub fn leaders(evidence: Evidence) -> List<Suspect> {
 
 // All of those that share the top score, so that their order never breaks a tie.
 fn best_of(evidence: Evidence, suspects: [Suspect]) -> List<Suspect> {
+  claim result.is_empty() == suspects.is_empty()
+  claim every one in result { suspects.has(one) }
+  claim every one in result {
+    every other in suspects {
+      evidence.hoped_score(other) <= evidence.hoped_score(one)
+        and result.has(other) == (evidence.hoped_score(other) == evidence.hoped_score(one))
+    }
+  }
+
   best = suspects.map(suspect => evidence.hoped_score(suspect)).max() else return []
   suspects.filter(suspect => evidence.hoped_score(suspect) == best)
 }
@@ -153,4 +165,28 @@ pub proof fn lookalikes_are_never_named(evidence: Evidence, one: Suspect, other:
   claim judge(evidence) != :named(one)
 
   prove evidence.score(one) == evidence.score(other)
+}
+
+// Whether her answers leave two parts level: each peak that has one and not the other is unasked,
+// unreadable, or stays put. That's so of any two parts that ring in just the same peaks.
+pub spec fn are_alike(evidence: Evidence, one: Suspect, other: Suspect) -> Bool {
+  evidence.suspects.has(one) and evidence.suspects.has(other) and every peak in evidence.peaks {
+    one.rings_in(peak) == other.rings_in(peak)
+      or evidence.answer_at(peak) is none | some(:unsure | :stays)
+  }
+}
+
+// Two such parts are given together or not at all, by any verdict and as a second fault.
+pub proof fn lookalikes_are_given_together(evidence: Evidence, one: Suspect, other: Suspect) {
+  require are_alike(evidence, one, other)
+  claim if judge(evidence).suspects().has(one) { judge(evidence).suspects().has(other) }
+  claim if second_faults(evidence).has(one) { second_faults(evidence).has(other) }
+
+  prove evidence.score(one) == evidence.score(other)
+  prove evidence.hoped_score(one) == evidence.hoped_score(other)
+  prove evidence.raised_count(one) == evidence.raised_count(other)
+  prove if leaders(evidence).has(one) { leaders(evidence).has(other) }
+
+  left = unexplained_peaks(evidence)
+  prove explains(evidence, one, left) == explains(evidence, other, left)
 }

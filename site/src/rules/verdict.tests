@@ -84,3 +84,9 @@ test "a second fault is reported, but not a gear that only shares the first one'
   both = after(coarse, all(:moves, pinion_peaks) + all(:moves, [307.0, 614.0]))
   expect second_faults(both).map(title) == ["High-speed shaft bearing, inner race"]
 }
+
+test "a second fault that the chart blurs is given as every part that it could be" {
+  both = after(coarse, all(:moves, pinion_peaks + [37.4, 35.4]))
+  expect summary(judge(both)) == "named: Stage 3 pinion"
+  expect second_faults(both).map(title) == ["Stage 1 planet gear", "Stage 1 ring gear"]
+}
