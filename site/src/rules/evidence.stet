@@ -32,6 +32,16 @@ pub type Evidence {
   // No peak counts as moving unless the two charts could show that.
   claim every peak, answer in @answers { answer != :moves or @measurement.can_follow(peak) }
 
+// The last thing that she said about a peak.
+pub spec fn latest(readings: [Reading], peak: Band) -> Answer? {
+  last = try readings.last()
+  if last.peak == peak { last.answer } else { latest(readings[..readings.size - 1], peak) }
+}
+
+pub spec fn counted(said: Answer?, peak: Band, measurement: Measurement) -> Answer? {
+  if said == :moves and not measurement.can_follow(peak) { :unchecked } else { said }
+}
+
 // If a peak was read twice, the later reading counts.
 pub fn Evidence.new(
   suspects: [Suspect],
@@ -45,8 +55,17 @@ pub fn Evidence.new(
     answer != :moves or readings.has(Reading { peak, answer })
   }
 
+  // Each peak has her latest answer, except for a move that her charts couldn't have shown.
+  claim every peak: Band {
+    result.answer_at(peak) == counted(latest(readings, peak), peak, measurement)
+  }
+
   var answers = Map<Band, Answer>()
-  for reading in readings {
+  for at, reading in readings {
+    invariant every peak: Band {
+      answers.get(peak) == counted(latest(readings[..at], peak), peak, measurement)
+    }
+
     is_unfounded = reading.answer == :moves and not measurement.can_follow(reading.peak)
     answers[reading.peak] = if is_unfounded { :unchecked } else { reading.answer }
   }

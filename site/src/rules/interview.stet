@@ -1,7 +1,7 @@
 // All that's kept of an interview. Its questions and its verdict are worked out from this.
 import json { Json }
 import ./bands { Band }
-import ./evidence { Answer, Evidence, Reading }
+import ./evidence { Answer, Evidence, Reading, counted, latest }
 import ./gearbox { Gearbox }
 import ./measurement { Measurement }
 import ./practice { Practice }
@@ -22,6 +22,12 @@ pub data Interview is Json {
 }
 
 pub fn Interview.evidence(self, gearbox: Gearbox) -> Evidence {
+  claim result.measurement == @measurement
+  claim result.suspects == suspects.line_up(gearbox, @measurement)
+  claim every peak: Band {
+    result.answer_at(peak) == counted(latest(@readings, peak), peak, @measurement)
+  }
+
   Evidence(suspects.line_up(gearbox, @measurement), @measurement, @readings)
 }
 
@@ -34,6 +40,11 @@ pub fn Interview.record(edit self, peak: Band, answer: Answer) {
   // Nothing is left of an earlier answer for this peak.
   claim @readings.last() == Reading { peak, answer }
   claim every reading in @readings { reading.peak != peak or reading.answer == answer }
+
+  // The other answers stay as they were.
+  claim every reading: Reading {
+    reading.peak == peak or @readings.has(reading) == (old @readings).has(reading)
+  }
 
   @readings.retain(reading => reading.peak != peak)
   @readings.push(Reading { peak, answer })
@@ -49,6 +60,23 @@ pub fn Interview.go_back(edit self) {
 
 // Goes on with new charts, keeping the answers that are still true of them.
 pub fn Interview.remeasure(edit self, gearbox: Gearbox, measurement: Measurement) {
+  spec is_same_speed = measurement.speed == old @measurement.speed
+  spec new_peaks = evidence.peaks_of(suspects.line_up(gearbox, measurement), measurement.resolution)
+  claim @measurement == measurement
+  claim is_same_speed or @readings.is_empty()
+
+  // No answer is made up, so a peak that stayed put doesn't come back as one that moves.
+  claim every kept in @readings {
+    any reading in old @readings { follows_from(kept, reading) }
+  }
+
+  // A speed check isn't forgotten while its peak is still on the chart.
+  claim every reading in old @readings {
+    if is_same_speed and reading.answer is :moves | :stays and new_peaks.has(reading.peak) {
+      @readings.has(reading)
+    }
+  }
+
   before = @evidence(gearbox)
   peaks = evidence.peaks_of(suspects.line_up(gearbox, measurement), measurement.resolution)
 
@@ -59,11 +87,15 @@ pub fn Interview.remeasure(edit self, gearbox: Gearbox, measurement: Measurement
   @chosen = where_to_resume(before, @evidence(gearbox))
 }
 
+// What was seen in a blurred peak is never handed to one of its pieces, but its absence is.
+spec fn follows_from(kept: Reading, reading: Reading) -> Bool {
+  kept == reading
+    or (reading.answer == :absent and kept.answer == :absent and reading.peak.holds(kept.peak))
+}
+
 fn carried_over(reading: Reading, peaks: [Band], measurement: Measurement) -> List<Reading> {
-  // What was seen in a blurred peak is never handed to one of its pieces.
-  claim every kept in result {
-    kept == reading or (reading.answer == :absent and kept.answer == :absent)
-  }
+  claim every kept in result { follows_from(kept, reading) }
+  claim if reading.answer is :moves | :stays and peaks.has(reading.peak) { result.has(reading) }
 
   kept = peaks.filter(peak => match reading.answer {
     :absent => reading.peak.holds(peak)

@@ -1,5 +1,5 @@
 import ./examples { three_stage }
-import ./helpers { after, coarse, fine, peak_near }
+import ./helpers { Charts, after, coarse, fine, peak_near }
 
 fn begun(measurement: Measurement, answers: [(F64, Answer)]) -> Interview {
   var interview = Interview { measurement }
@@ -38,6 +38,13 @@ test "a finer chart keeps what's still true, and asks about the pieces of a rais
   expect interview.asking() == "72.89"
 }
 
+test "a peak that stays put still does on new charts, unless they split it" {
+  measurement = each(fine, Measurement { ..fine, second_speed: none })
+  var interview = begun(coarse, [(660.0, :stays), (37.4, :stays), (1320.0, :stays)])
+  interview.remeasure(three_stage, measurement)
+  expect interview.said() == ["660.00 stays", "1320.00 stays"]
+}
+
 test "a second speed brings back the unchecked peaks" {
   alone = Measurement { ..coarse, second_speed: none }
   var interview = begun(alone, [(660.0, :absent), (307.0, :unchecked)])
@@ -57,4 +64,44 @@ test "a frequency belongs to a peak only if it's within the resolution" {
   evidence = after(coarse, [])
   expect peak_at(evidence, 660_499_999).map(hertz) == "660.00"
   expect peak_at(evidence, 660_500_000) is none
+}
+
+type Step = answer_all | answer_one | go_back | new_charts(Charts)
+type Steps = List<Step> where it.size <= 8
+
+test "hums that mimic a whole signature are never blamed, whatever charts she goes through" (
+  first: Charts,
+  mimicked: u8,
+  steps: Steps,
+) {
+  set_time_limit(120s)
+  var interview = Interview { measurement: first.measurement() }
+  line_up = interview.evidence(three_stage).suspects
+  hums = line_up[Int(mimicked) % line_up.size].lines.map(line => line.band)
+  for step in [Step.answer_all] + steps {
+    match step {
+      :answer_all => while interview.report_on(hums) {}
+      :answer_one => _ = interview.report_on(hums)
+      :go_back => interview.go_back()
+      :new_charts(charts) => interview.remeasure(three_stage, charts.measurement())
+    }
+
+    now = interview.evidence(three_stage)
+    expect verdict.judge(now) is not :named(_) | :overlap(_, _) | :tied(_)
+    expect verdict.second_faults(now).is_empty()
+
+    // Every answer that's kept is true of the charts that she has now.
+    for reading in interview.readings {
+      expect now.peaks.has(reading.peak)
+      expect (reading.answer != :absent) == hums.any(hum => reading.peak.holds(hum))
+    }
+  }
+}
+
+// Answers the question truthfully, on a sound gearbox with these hums. It's false if there's none.
+fn Interview.report_on(edit self, hums: [Band]) -> Bool {
+  peak = @question(@evidence(three_stage)) else return false
+  seen: Answer = if @measurement.can_follow(peak) { :stays } else { :unchecked }
+  @record(peak, if hums.any(hum => peak.holds(hum)) { seen } else { :absent })
+  true
 }

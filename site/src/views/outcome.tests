@@ -73,6 +73,16 @@ test "a peak that stays put is set aside, and no gear is blamed for it" {
   expect tab.has_text(css(".note"), "The peak at 660.00 Hz ignores the shaft's speed")
 }
 
+test "a peak that stays put isn't asked about again on a finer chart" {
+  tab = started()
+  reply(tab, "s")
+  tab.click("Change charts")
+  tab.type("Resolution", "0.1")
+  tab.click("Go on with these charts")
+  expect tab.texts(css(".history li")) == ["660.00 Hz Raised, but stays put"]
+  expect asked(tab) == "at 1320.00 Hz" and not tab.is_visible("Undo")
+}
+
 test "a chart that can't be read doesn't pass for a healthy gearbox" {
   tab = started()
   reply(tab, "t".repeat(50))
