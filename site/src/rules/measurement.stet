@@ -17,13 +17,32 @@ pub data Measurement is Json {
   resolution: Resolution,
 }
 
+// Whether a band is no wider than a microhertz, and has in it the exact frequency of something that
+// happens `top / bottom` times for each turn of the generator. That's the rate × rpm / 60, and the
+// speed's units are tenths of an rpm.
+pub spec fn Measurement.places(self, band: Band, top: Int, bottom: Int) -> Bool {
+  exact = top * @speed.units * 1_000_000
+  scale = bottom * 600
+  band.low * scale <= exact <= band.high * scale and band.high - band.low <= 1
+}
+
+// It doesn't matter how the fraction is written.
+pub proof fn equal_rates_land_alike(
+  on: Measurement,
+  band: Band,
+  top: Int,
+  bottom: Int,
+  other_top: Int,
+  other_bottom: Int,
+) {
+  require on.places(band, top, bottom)
+  require bottom > 0 and other_bottom > 0 and top * other_bottom == other_top * bottom
+  claim on.places(band, other_top, other_bottom)
+}
+
 // Where something that happens `rate` times for each turn of the generator falls on the chart.
 pub fn Measurement.band_of(self, rate: Ratio) -> Band {
-  // The exact frequency is rate × rpm / 60, and the speed's units are tenths of an rpm.
-  spec exact = rate.top * @speed.units * 1_000_000
-  spec scale = rate.bottom * 600
-  claim result.low * scale <= exact <= result.high * scale
-  claim result.high - result.low <= 1
+  claim @places(result, rate.top, rate.bottom)
 
   top = i128(rate.top) * i128(@speed.units) * 1_000_000
   bottom = i128(rate.bottom) * 600

@@ -15,7 +15,7 @@ pub data Cycle {
 
 // Gears can't slip, so the same number of teeth pass on both sides of each mesh. A planetary stage
 // is watched from its carrier, where the ring seems to turn backward and the sun seems slower.
-spec fn keeps_teeth_in_step(gears: Gears, cycle: Cycle) -> Bool {
+pub spec fn keeps_teeth_in_step(gears: Gears, cycle: Cycle) -> Bool {
   match gears {
     :parallel(pair) => cycle.teeth == cycle.input_turns * pair.wheel
       and cycle.teeth == cycle.output_turns * pair.pinion

@@ -1,10 +1,11 @@
 // Each part's signature: the lines that it raises on the chart when it's damaged.
 import ./bands { Band, Microhertz }
 import ./gearbox { Bearing, Gearbox, Gears }
-import ./measurement { Measurement }
+import ./measurement { Measurement, equal_rates_land_alike }
 import ./parts { Cog, Mount, Part, Seat, Surface }
 import ./rates { Cycle }
-import ./ratio { Ratio }
+import ./ratio { Positive, Ratio }
+import ./textbook { driving_teeth, is_at, is_signature, meetings, teeth_on }
 
 // Rollers slip a little, so a bearing's line is a band this far to each side of its formula.
 const slip = 0.01
@@ -29,9 +30,39 @@ pub data Suspect {
 // Whether this part, if it were damaged, would help to raise that peak.
 pub fn Suspect.rings_in(self, peak: Band) -> Bool { @lines.any(line => peak.holds(line.band)) }
 
+spec fn has_every_gear(suspects: [Suspect], stage: Size, gears: Gears) -> Bool {
+  (any suspect in suspects { suspect.part == :mesh(stage) }) and every cog: Cog {
+    teeth_on(gears, cog) == 0 or any suspect in suspects { suspect.part == :gear(stage, cog) }
+  }
+}
+
+// Whether this is one of a stage's gears or its mesh, with the textbook's signature.
+spec fn is_true_to(
+  suspect: Suspect,
+  stage: Size,
+  gears: Gears,
+  input: Ratio,
+  on: Measurement,
+) -> Bool {
+  match suspect.part {
+    :mesh(n) => n == stage and is_signature(suspect.lines, gears, none, input, on)
+    :gear(n, cog) =>
+      n == stage and teeth_on(gears, cog) > 0 and is_signature(suspect.lines, gears, cog, input, on)
+    :bearing(_, _) => false
+  }
+}
+
 // Every part of the gearbox, from the fast end to the slow one, since the fast end fails most
 // often.
 pub fn line_up(gearbox: Gearbox, measurement: Measurement) -> List<Suspect> {
+  // Each gear and mesh is there, with the lines that its tooth counts give it.
+  claim every n, stage in gearbox.stages { has_every_gear(result, n, stage.gears) }
+  claim every suspect in result {
+    suspect.part is :bearing(_, _) or any n, stage in gearbox.stages {
+      is_true_to(suspect, n, stage.gears, rates.shaft_rates(gearbox)[n], measurement)
+    }
+  }
+
   shafts = rates.shaft_rates(gearbox)
   var found = List<Suspect>()
   for n in reverse 0..gearbox.stages.size {
@@ -56,28 +87,121 @@ fn gear_suspects(
   input: Ratio,
   measurement: Measurement,
 ) -> List<Suspect> {
+  claim has_every_gear(result, stage, gears)
+  claim every suspect in result { is_true_to(suspect, stage, gears, input, measurement) }
+
   cycle = rates.cycle_of(gears)
-  mesh_lines = multiples.map(n => Line {
-    shape: :multiple(n),
-    band: measurement.band_of(cycle.rate(n * cycle.teeth, input)),
-  })
-
+  mesh_lines = multiples.map(times => multiple_line(gears, times, input, measurement))
+  prove is_signature(mesh_lines, gears, none, input, measurement)
   var found: List<Suspect> = [Suspect { part: :mesh(stage), lines: mesh_lines }]
-  for (cog, knocks) in knocks_in_cycle(gears, cycle) {
-    neighbors = gear_neighbors.filter(steps => cycle.teeth + steps * knocks > 0).map(steps => Line {
-      shape: :neighbor(steps),
-      band: measurement.band_of(cycle.rate(cycle.teeth + steps * knocks, input)),
-    })
+  cogs = knocks_in_cycle(gears, cycle)
+  for at, (cog, knocks) in cogs {
+    invariant every suspect in found { is_true_to(suspect, stage, gears, input, measurement) }
+    invariant found.size == at + 1 and found[0].part == :mesh(stage)
+    invariant every done in 0..at { found[done + 1].part == :gear(stage, cogs[done].0) }
 
-    spacing = measurement.band_of(cycle.rate(knocks, input)).low
-    found.push(Suspect { part: :gear(stage, cog), lines: mesh_lines + neighbors, spacing })
+    lines = mesh_lines + gear_neighbors.filter_map(
+      steps => neighbor_line(gears, cog, knocks, steps, input, measurement)
+    )
+    prove is_signature(lines, gears, cog, input, measurement)
+    spacing = band_for(knocks, cycle, input, measurement).low
+    found.push(Suspect { part: :gear(stage, cog), lines, spacing })
   }
 
   found
 }
 
+fn multiple_line(gears: Gears, times: Positive, input: Ratio, on: Measurement) -> Line {
+  claim result.shape == :multiple(times) and is_at(result, times, 1, gears, input, on)
+
+  cycle = rates.cycle_of(gears)
+  band = band_for(times * cycle.teeth, cycle, input, on)
+  proof lands_at(band, times * cycle.teeth, times, 1, gears, cycle, input, on)
+  Line { shape: :multiple(times), band }
+}
+
+// This is none if the neighbor would be at or below 0 Hz.
+fn neighbor_line(
+  gears: Gears,
+  cog: Cog,
+  knocks: Int,
+  steps: Int,
+  input: Ratio,
+  on: Measurement,
+) -> Line? {
+  spec teeth = teeth_on(gears, cog)
+  spec times = teeth + steps * meetings(gears, cog)
+  proved require teeth > 0 and knocks * teeth == rates.cycle_of(gears).teeth * meetings(gears, cog)
+  claim (result is none) == (times <= 0)
+  claim if result is some(line) {
+    line.shape == :neighbor(steps) and is_at(line, times, teeth, gears, input, on)
+  }
+
+  cycle = rates.cycle_of(gears)
+  count = cycle.teeth + steps * knocks
+  prove count * teeth == cycle.teeth * times
+  if count <= 0 { return none }
+  band = band_for(count, cycle, input, on)
+  proof lands_at(band, count, times, teeth, gears, cycle, input, on)
+  Line { shape: :neighbor(steps), band }
+}
+
+// Where the chart shows something that happens `count` times in a stage's cycle.
+fn band_for(count: Positive, cycle: Cycle, input: Ratio, on: Measurement) -> Band {
+  claim on.places(result, input.top * count, input.bottom * cycle.input_turns)
+
+  rate = cycle.rate(count, input)
+  band = on.band_of(rate)
+  proof equal_rates_land_alike(
+    on,
+    band,
+    rate.top,
+    rate.bottom,
+    input.top * count,
+    input.bottom * cycle.input_turns,
+  )
+  band
+}
+
+// A count that's `times / over` of a cycle's teeth lands at that much of the tooth rate.
+proof fn lands_at(
+  band: Band,
+  count: Int,
+  times: Int,
+  over: Int,
+  gears: Gears,
+  cycle: Cycle,
+  input: Ratio,
+  on: Measurement,
+) {
+  require rates.keeps_teeth_in_step(gears, cycle)
+  require on.places(band, input.top * count, input.bottom * cycle.input_turns)
+  require over > 0 and count * over == cycle.teeth * times
+  claim on.places(band, input.top * driving_teeth(gears) * times, input.bottom * over)
+
+  prove cycle.teeth == cycle.input_turns * driving_teeth(gears)
+
+  equal_rates_land_alike(
+    on,
+    band,
+    input.top * count,
+    input.bottom * cycle.input_turns,
+    input.top * driving_teeth(gears) * times,
+    input.bottom * over,
+  )
+}
+
 // How often one tooth of each gear comes into mesh. The sun's and the ring's meet every planet.
 fn knocks_in_cycle(gears: Gears, cycle: Cycle) -> List<(Cog, Int)> {
+  proved require rates.keeps_teeth_in_step(gears, cycle)
+  claim every cog: Cog {
+    (teeth_on(gears, cog) > 0) == any pair in result { pair.0 == cog }
+  }
+
+  claim every pair in result {
+    pair.1 * teeth_on(gears, pair.0) == cycle.teeth * meetings(gears, pair.0)
+  }
+
   match gears {
     :parallel(_) => [(:pinion, cycle.output_turns), (:wheel, cycle.input_turns)]
     :planetary(set) => [
@@ -90,6 +214,8 @@ fn knocks_in_cycle(gears: Gears, cycle: Cycle) -> List<(Cog, Int)> {
 
 // `turning` is how fast one race turns against the other.
 fn bearing_suspects(gearbox: Gearbox, seat: Seat, turning: Microhertz) -> List<Suspect> {
+  claim every suspect in result { suspect.part is :bearing(_, _) }
+
   var found = List<Suspect>()
   for index, bearing in seat.bearings(gearbox) {
     for surface in Surface.all {
