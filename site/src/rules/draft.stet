@@ -37,7 +37,45 @@ pub data Draft { main_bearings: List<BearingDraft>, stages: List<StageDraft> }
 
 pub data Problem { text: Text }
 
+// Whether a draft has just this layout's numbers, each in its own field.
+spec fn spells(draft: Draft, layout: Gearbox) -> Bool {
+  spells_bearings(draft.main_bearings, layout.main_bearings)
+    and draft.stages.size == layout.stages.size
+    and every n, stage in layout.stages { spells_stage(draft.stages[n], stage) }
+}
+
+spec fn spells_stage(draft: StageDraft, stage: Stage) -> Bool {
+  spells_gears(draft, stage.gears) and spells_bearings(draft.output_bearings, stage.output_bearings)
+}
+
+spec fn spells_gears(draft: StageDraft, gears: Gears) -> Bool {
+  match gears {
+    :parallel(pair) =>
+      draft.kind == :parallel and draft.wheel == pair.wheel and draft.pinion == pair.pinion
+    :planetary(set) => draft.kind == :planetary
+      and draft.sun == set.sun
+      and draft.planet == set.planet
+      and draft.ring == set.ring
+      and draft.planet_count == set.planet_count
+      and spells_bearings(draft.planet_bearings, set.planet_bearings)
+  }
+}
+
+spec fn spells_bearings(drafts: [BearingDraft], bearings: [Bearing]) -> Bool {
+  drafts.size == bearings.size
+    and every n, bearing in bearings { spells_bearing(drafts[n], bearing) }
+}
+
+spec fn spells_bearing(draft: BearingDraft, bearing: Bearing) -> Bool {
+  draft.rollers == bearing.rollers
+    and identical(draft.roller_diameter, some(bearing.roller_diameter))
+    and identical(draft.pitch_diameter, some(bearing.pitch_diameter))
+    and identical(draft.contact_angle, some(bearing.contact_angle))
+}
+
 pub fn of(layout: Gearbox) -> Draft {
+  claim spells(result, layout)
+
   Draft {
     main_bearings: bearing_drafts(layout.main_bearings),
     stages: List.filled_by(layout.stages.size, id => stage_draft(id, layout.stages[id])),
@@ -71,6 +109,8 @@ pub fn unused_id(ids: [Int]) -> Int { (ids.max() else 0) + 1 }
 
 // This fails with the first thing that's wrong, going from the rotor to the generator.
 pub fn Draft.finished(self) -> Gearbox fails Problem {
+  claim if succeeds { spells(self, result) }
+
   count = @stages.size
   if not 1 <= count <= gearbox.max_stages {
     fail Problem { text: "A gearbox has from 1 to {gearbox.max_stages} stages." }
@@ -90,6 +130,8 @@ pub fn Draft.finished(self) -> Gearbox fails Problem {
 }
 
 fn StageDraft.gears(self, title: Str) -> Gears {
+  claim if succeeds { spells_gears(self, result) }
+
   if @kind == :parallel {
     (wheel, pinion) = (teeth(@wheel, title, "wheel"), teeth(@pinion, title, "pinion"))
     if wheel < pinion {
@@ -115,6 +157,8 @@ fn teeth(count: Teeth?, title: Str, gear: Str) -> Teeth {
 }
 
 fn finished_bearings(drafts: [BearingDraft], place: Str) -> List<Bearing> {
+  claim if succeeds { spells_bearings(drafts, result) }
+
   var bearings = List<Bearing>()
   for n, draft in drafts {
     bearings.push(

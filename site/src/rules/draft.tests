@@ -11,6 +11,22 @@ test "a layout comes back unchanged, and the examples raise no doubts" {
   expect of(layout).stages.all(stage => stage.doubt() is none)
 }
 
+test "any layout comes back unchanged, unless its rollers don't fit" (layout: Gearbox) {
+  back = of(layout).finished() catch found {
+    expect found.text.ends_with("don't fit round the pitch circle.")
+    return
+  }
+
+  expect back == layout
+}
+
+test "every allowed number of planets is accepted, and kept" {
+  count: PlanetCount = each(2..=9)
+  var draft = of(three_stage)
+  draft.stages[0].planet_count = count
+  expect draft.finished().stages[0].gears is :planetary(set) and set.planet_count == count
+}
+
 test "whatever is typed, it's either a layout or a problem" (draft: Draft) {
   expect not problem(draft).is_empty()
 }
@@ -46,4 +62,11 @@ test "unlikely planetary counts are questioned" {
   expect (StageDraft { ..stage, ring: 100 }.doubt() else "").starts_with(
     "3 planets can't be evenly spaced"
   )
+}
+
+test "whether planets can be evenly spaced depends on how many there are" {
+  // The sun and the ring have 120 teeth between them.
+  count: PlanetCount = each(2..=9)
+  doubt = StageDraft { ..of(three_stage).stages[0], planet_count: count }.doubt()
+  expect (doubt is none) == (count is not 7 | 9)
 }

@@ -24,6 +24,42 @@ test "new tooth counts are drawn at once, and are asked about once they're in us
   expect asked(tab) == "at 750.00 Hz"
 }
 
+test "each number of a planetary stage reaches the drawing, the tables and the questions" {
+  tab = editing()
+  for (field, text) in [
+    ("Sun teeth", "25"), ("Planet teeth", "35"), ("Ring teeth", "95"), ("Planets", "5"),
+  ] {
+    tab.type("Stage 1 {field}", text)
+  }
+
+  // These two bearings have bands that would blur with the gears' neighbors.
+  tab.click("Remove: Low-speed shaft bearing 1")
+  tab.click("Remove: Intermediate shaft bearing 1")
+  tab.click("Use this gearbox")
+  tab.reload()
+  expect stages(tab)[0] == "sun 25 · planet 35 · ring 95" and tab.count(css(".gear.planet")) == 5
+
+  // The sun turns at 2.103659 Hz, and the carrier at 25/120 of that, so the mesh is at 41.6349 Hz.
+  // The steps are 5/25, 1/35 and 5/95 of that.
+  tab.click("Frequencies")
+  expect tab.texts(css(".signatures tbody tr")).filter(row => row.contains(" gear ")) == [
+    "Stage 1 sun gear 41.635 83.270 124.905 8.327",
+    "Stage 1 planet gear 41.635 83.270 124.905 1.190",
+    "Stage 1 ring gear 41.635 83.270 124.905 2.191",
+  ]
+  tab.click("Interview")
+  tab.type("Resolution", "0.05")
+  tab.click("Start the interview")
+  reply(tab, "nnyyy")
+  expect asked(tab) == "at 49.96 Hz"
+  reply(tab, "n")
+  expect asked(tab) == "at 42.82 Hz"
+  reply(tab, "n")
+  expect asked(tab) == "at 43.83 Hz"
+  tab.click("Gearbox")
+  expect tab.value("Stage 1 Planets") == "5"
+}
+
 test "a stage and a bearing can be added, but not used until they're complete" {
   tab = editing()
   tab.click("Add a stage")
