@@ -35,17 +35,32 @@ pub spec fn is_covered(line: Band, peaks: [Band]) -> Bool {
   any peak in peaks { peak.holds(line) }
 }
 
+// Whether a peak runs from one line's edge to another's, with no gap in it that the instrument
+// could see: after any line that ends short of the peak's top, another comes too soon.
+pub spec fn is_made_of(peak: Band, lines: [Band], resolution: Int) -> Bool {
+  (any line in lines { line.low == peak.low })
+    and (any line in lines { line.high == peak.high })
+    and every point: Int {
+      if peak.low <= point < peak.high {
+        any line in lines { line.low - point < resolution and point < line.high }
+      }
+    }
+}
+
 // The peaks that these lines make on a chart. A chain of close lines is one peak even if its ends
 // are far apart, since wherever it was cut, the cut would fall between two lines that are too
 // close.
 pub fn blur(lines: [Band], resolution: Microhertz) -> List<Band> {
+  require resolution > 0
   claim are_resolved(result, resolution)
   claim every line in lines { is_covered(line, result) }
+  claim every peak in result { is_made_of(peak, lines, resolution) }
 
   sorted = lines.sorted_by(line => line.low)
   var peaks = List<Band>()
   for at, line in sorted {
     invariant every done in sorted[..at] { is_covered(done, peaks) }
+    invariant every peak in peaks { is_made_of(peak, lines, resolution) }
     invariant if peaks.last() is some(last) {
       every next in sorted[at..] { last.low <= next.low }
     }

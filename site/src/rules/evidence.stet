@@ -1,6 +1,6 @@
 // What the analyst has said about each peak, and how that counts for or against each part.
 import json { Json }
-import ./bands { Band, are_resolved, are_too_close, is_covered }
+import ./bands { Band, are_resolved, are_too_close, is_covered, is_made_of }
 import ./measurement { Measurement }
 import ./suspects { Line, Suspect }
 
@@ -28,6 +28,9 @@ pub type Evidence {
   claim are_resolved(@peaks, @measurement.resolution.units)
   claim every suspect in @suspects {
     every line in suspect.lines { is_covered(line.band, @peaks) }
+  }
+  claim every peak in @peaks {
+    is_made_of(peak, bands_of(@suspects), @measurement.resolution.units)
   }
   // No peak counts as moving unless the two charts could show that.
   claim every peak, answer in @answers { answer != :moves or @measurement.can_follow(peak) }
@@ -74,12 +77,18 @@ pub fn Evidence.new(
   Evidence { measurement, suspects, peaks, answers }
 }
 
+spec fn bands_of(suspects: [Suspect]) -> [Band] {
+  suspects.flat_map(suspect => suspect.lines.map(line => line.band))
+}
+
 // The peaks that these parts could raise on a chart with this resolution.
 pub fn peaks_of(suspects: [Suspect], resolution: measurement.Resolution) -> List<Band> {
   claim are_resolved(result, resolution.units)
   claim every suspect in suspects {
     every line in suspect.lines { is_covered(line.band, result) }
   }
+
+  claim every peak in result { is_made_of(peak, bands_of(suspects), resolution.units) }
 
   bands.blur(suspects.flat_map(suspect => suspect.lines.map(line => line.band)), resolution.units)
 }
@@ -131,6 +140,8 @@ pub fn Evidence.peak_of(self, line: Line) -> Band {
 
 // A part's peaks, each once, in the order of its lines.
 pub fn Evidence.peaks_for(self, suspect: Suspect) -> List<Band> {
+  claim every peak in result { @peaks.has(peak) and suspect.rings_in(peak) }
+
   var found = List<Band>()
   for line in suspect.lines {
     peak = @peak_of(line)

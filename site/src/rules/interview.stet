@@ -32,6 +32,8 @@ pub fn Interview.evidence(self, gearbox: Gearbox) -> Evidence {
 }
 
 pub fn Interview.question(self, evidence: Evidence) -> Band? {
+  claim if result is some(peak) { evidence.peaks.has(peak) }
+
   if @chosen is some(peak) and evidence.peaks.has(peak) { return peak }
   questions.next_peak(evidence, @is_thorough)
 }

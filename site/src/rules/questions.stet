@@ -11,8 +11,9 @@ const telltales_to_try = 2
 // This is none when the interview is over. Unless it's thorough, that's as soon as there's a
 // verdict that no follow-up could change.
 pub fn next_peak(evidence: Evidence, is_thorough: Bool) -> Band? {
-  // No question is asked twice.
+  // No question is asked twice, and none is about a piece of a peak.
   claim if result is some(peak) { evidence.answer_at(peak) is none }
+  claim if result is some(peak) { evidence.peaks.has(peak) }
 
   if follow_up(evidence) is some(peak) { return peak }
   is_decided = verdict.judge(evidence) is not :quiet | :unclear(_)

@@ -96,3 +96,7 @@ fn maker(suspect: Suspect, line: Shape, layout: Gearbox) -> Text {
 expect rpm(1800.0) == "1,800 rpm" and rpm(1165.9) == "1,165.9 rpm"
 expect resolution(2.0) == "2 Hz" and resolution(0.15625) == "0.15625 Hz"
 expect resolution(0.001) == "0.001 Hz"
+
+test "two peaks that are one resolution apart never read the same" (low: u32, on: Measurement) {
+  expect number(Int(low), on) != number(Int(low) + on.resolution.units, on)
+}
