@@ -66,6 +66,12 @@ pub fn Measurement.can_follow(self, peak: Band) -> Bool {
 
 // Where a peak that follows the shaft is on the second chart.
 pub fn Measurement.moved(self, peak: Band) -> Band? {
+  claim (result is none) == (@second_speed is none)
+  claim if result is some(there) and @second_speed is some(second) {
+    there.low == peak.low * second.units / @speed.units
+      and there.high == peak.high * second.units / @speed.units
+  }
+
   second = try @second_speed
   Band { low: @at_speed(peak.low, second), high: @at_speed(peak.high, second) }
 }

@@ -4,7 +4,7 @@ import ./evidence { Evidence }
 import ./parts { Part }
 import ./questions
 import ./suspects { Suspect }
-import ./verdict { Verdict }
+import ./verdict { Verdict, is_backed, moving_peaks }
 
 pub table Group | title: Str {
   implicated    | "Under suspicion"
@@ -36,6 +36,14 @@ pub data Marked { part: Part, mark: Mark }
 
 // A verdict only shows once there's no question left that could change it.
 pub fn marks(evidence: Evidence, question: Band?, found: Verdict) -> List<Marked> {
+  proved require is_backed(found, evidence)
+  claim result.size == evidence.suspects.size
+  claim every n, suspect in evidence.suspects {
+    result[n].part == suspect.part
+      and (result[n].mark is :suspected | :blamed) == found.suspects().has(suspect)
+      and (result[n].mark != :blamed or moving_peaks(evidence, suspect) >= 2)
+  }
+
   is_settled = question is none and found is :named(_) | :tied(_)
   leaders = found.suspects()
   evidence.suspects.map(suspect => Marked {

@@ -54,6 +54,28 @@ spec fn is_implicated(evidence: Evidence, suspect: Suspect) -> Bool {
   }
 }
 
+// Whether it's the only part that could reach its score, even if every unchecked peak were to move.
+spec fn is_clear_winner(evidence: Evidence, suspect: Suspect) -> Bool {
+  score = evidence.score(suspect)
+  moving_peaks(evidence, suspect) >= 2
+    and score > 0
+    and evidence.suspects.count(other => evidence.hoped_score(other) >= score) == 1
+}
+
+proof fn a_clear_winner_leads_alone(evidence: Evidence, suspect: Suspect) {
+  require evidence.suspects.has(suspect) and is_clear_winner(evidence, suspect)
+  claim leaders(evidence) == [suspect]
+  claim is_convicted(evidence, suspect, leaders(evidence))
+
+  score = evidence.score(suspect)
+  rivals = evidence.suspects.filter(other => evidence.hoped_score(other) >= score)
+  prove rivals.size == 1 and rivals.has(suspect)
+  prove every other in evidence.suspects { other == suspect or evidence.hoped_score(other) < score }
+  prove evidence.raised_count(suspect) > 0
+  prove leaders(evidence).has(suspect)
+  prove leaders(evidence).size <= rivals.size
+}
+
 pub fn judge(evidence: Evidence) -> Verdict {
   // Peaks that ignore the shaft's speed, or haven't been checked, are never enough to blame a part,
   // and those that ignore it don't even get a part mentioned.
@@ -72,7 +94,24 @@ pub fn judge(evidence: Evidence) -> Verdict {
     }
   }
 
+  // The verdict isn't just cautious: a part with enough evidence and no rival is named.
+  claim every suspect in evidence.suspects {
+    if is_clear_winner(evidence, suspect) { result == :named(suspect) }
+  }
+
+  claim if result is :overlap(blurred, resolution) | :unconfirmed_overlap(blurred, resolution) {
+    blurred.size >= 2 and resolution < evidence.measurement.resolution
+  }
+
   front = leaders(evidence)
+  prove every suspect in evidence.suspects {
+    if is_clear_winner(evidence, suspect) {
+      front == [suspect] and is_convicted(evidence, suspect, front)
+    }
+  } by {
+    a_clear_winner_leads_alone(evidence, suspect)
+  }
+
   first = front.first() else return :quiet
   are_convicted = front.all(suspect => is_convicted(evidence, suspect, front))
   if front.size > 1 and evidence.hoped_score(first) > 0 {
