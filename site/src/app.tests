@@ -52,6 +52,41 @@ test "where a hum could pass for a moving peak, she's told to go by its own freq
   expect tab.has_text(css(".how"), "will be at 0.8500 times its frequency. The two zones overlap")
 }
 
+test "the zones count as overlapping until the chart can see between them, at either speed" {
+  // The peak is from 303.95 to 310.09 Hz. The nearer speeds leave a gap of about 0.25 Hz.
+  (second_speed, is_warned) = each(("1755", false), ("1763", true), ("1838", true), ("1845", false))
+  tab = started(second_speed: second_speed)
+  tab.type("Already see a peak that worries you?", "307")
+  tab.click("Ask about it")
+  expect tab.has_text(css(".how"), "The two zones overlap") == is_warned
+}
+
+test "both of her speeds decide where to look" {
+  tab = open_tab("/")
+  tab.type("Generator speed", "1200")
+  tab.type("Second chart's speed", "1500")
+  tab.click("Start the interview")
+
+  // The last pinion has 22 teeth, and turns at 20 Hz and then at 25 Hz.
+  expect asked(tab) == "at 440.00 Hz"
+  expect tab.has_text(
+    css(".how"),
+    "At 1,500 rpm, a turning part's peak will have left there, and be at 550.00 Hz.",
+  )
+}
+
+test "if the speeds are too alike, a Yes is no speed check, even once she has a better chart" {
+  // 660 Hz would move by 0.37 Hz, and the chart resolves 0.5 Hz.
+  tab = started(second_speed: "1799")
+  expect tab.has_text(css(".how"), "it would move too little for this chart to show")
+  expect tab.count(css(".answer")) == 3
+  tab.click("Yes")
+  tab.click("Change charts")
+  tab.type("Second chart's speed", "1530")
+  tab.click("Go on with these charts")
+  expect asked(tab) == "at 660.00 Hz" and tab.count(css(".history li")) == 0
+}
+
 test "with no second chart, nobody can say that a peak moves" {
   tab = started(second_speed: "")
   expect tab.count(css(".answer")) == 3 and not tab.is_visible("Yes, and it moves")

@@ -4,7 +4,7 @@ import ./evidence { Evidence }
 import ./parts { Part }
 import ./questions
 import ./suspects { Suspect }
-import ./verdict { Verdict, is_backed, moving_peaks }
+import ./verdict { Verdict, is_backed, is_implicated, moving_peaks }
 
 pub table Group | title: Str {
   implicated    | "Under suspicion"
@@ -24,6 +24,9 @@ fn group_of(evidence: Evidence, suspect: Suspect) -> Group {
 
 // Those under suspicion are in order of their scores, and the rest stay in the gearbox's order.
 pub fn members(evidence: Evidence, group: Group) -> List<Suspect> {
+  // A peak that stays put doesn't put a part under suspicion.
+  claim every suspect in result { is_implicated(evidence, suspect) == (group == :implicated) }
+
   var found = evidence.suspects.filter(suspect => group_of(evidence, suspect) == group)
   if group == :implicated { found.sort_by(suspect => -evidence.hoped_score(suspect)) }
   found

@@ -48,7 +48,7 @@ pub spec fn is_backed(verdict: Verdict, evidence: Evidence) -> Bool {
 }
 
 // Whether she has seen a peak of this part's, and not found it to ignore the shaft's speed.
-spec fn is_implicated(evidence: Evidence, suspect: Suspect) -> Bool {
+pub spec fn is_implicated(evidence: Evidence, suspect: Suspect) -> Bool {
   any peak in evidence.peaks {
     suspect.rings_in(peak) and evidence.answer_at(peak) is some(:moves | :unchecked)
   }

@@ -59,11 +59,13 @@ test "with one chart nothing is named, until a second shows that the peaks move"
   tab = started(second_speed: "")
   reply(tab, worn_pinion)
   expect verdict(tab) == ["A speed check is needed", "Not named yet: Stage 3 pinion"]
+  expect tab.count(css(".outcome.blamed, [data-mark=blamed]")) == 0
   tab.click("Enter new charts")
   tab.type("Second chart's speed", "1500")
   tab.click("Go on with these charts")
   reply(tab, "yyyyyy")
   expect verdict(tab) == ["Likeliest damage", "Stage 3 pinion"]
+  expect tab.count(css(".outcome.blamed, [data-mark=blamed]")) == 2
 }
 
 test "a peak that stays put is set aside, and no gear is blamed for it" {
@@ -149,6 +151,10 @@ test "a second fault is reported beside the first" {
   expect verdict(tab) == ["Likeliest damage", "Stage 3 pinion"]
   expect tab.texts(css(".note"))
     == ["There are signs of a second fault: High-speed shaft bearing, outer race."]
+  tab.click("Download the report")
+  expect tab.downloads()[0]
+    .text()
+    .contains("Notes\n- There are signs of a second fault: High-speed shaft bearing, outer race.\n")
 }
 
 test "parts that no chart would separate are all given, with each thing to inspect once" {

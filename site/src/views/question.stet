@@ -12,6 +12,9 @@ const sources_to_list = 4
 
 // She's only asked whether a peak moves if her charts could show it.
 pub fn choices(measurement: Measurement, peak: Band) -> List<Command<Answer>> {
+  claim (any choice in result { choice.id == :moves }) == measurement.can_follow(peak)
+  claim (any choice in result { choice.id == :stays }) == measurement.can_follow(peak)
+
   no = Command { id: Answer.absent, label: "No peak", keys: "n" }
   unsure = Command { id: Answer.unsure, label: "Can't tell", keys: "t" }
   if not measurement.can_follow(peak) {

@@ -74,6 +74,14 @@ test "a hidden planet takes a finer chart, and isn't given away before that" {
   expect tab.value("Resolution") == "0.5"
 }
 
+test "an overlap that has had no speed check doesn't give the hidden fault away either" {
+  tab = practicing("Stage 1 planet gear")
+  reply(tab, "nnuuunuuuu")
+  expect tab.texts(css(".outcome h2"))
+    == ["Not named yet: Stage 1 planet gear or Stage 1 ring gear"]
+  expect tab.count(css(".reveal")) == 0
+}
+
 test "the decoy is drawn as staying put, and is set aside" {
   tab = practicing("Stage 2 pinion")
   saved = tab.stored(:local, "which-gear") else ""
