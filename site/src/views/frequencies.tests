@@ -35,3 +35,32 @@ test "a part's lookalikes depend on the interview's resolution" {
   expect row(tab, "signatures", 1)
     == "Stage 1 ring gear | 36.446 | 72.892 | 109.338 | 1.104 | {lookalike}"
 }
+
+// Only a page test runs the JavaScript that ships, whose own numbers can't hold these products.
+test "the rates are still exact with four stages of large counts that don't cancel" {
+  tab = open_tab("/")
+  tab.click("Gearbox")
+  tab.click("Add a stage")
+  for n, (sun, planet, ring) in [(283, 13, 300), (281, 17, 299), (11, 277, 293), (271, 23, 297)] {
+    tab.type("Stage {n + 1} kind", "Planetary")
+    for (field, count) in [
+      ("Sun teeth", sun),
+      ("Planet teeth", planet),
+      ("Ring teeth", ring),
+      ("Planets", 9),
+    ] {
+      tab.type("Stage {n + 1} {field}", "{count}")
+    }
+  }
+
+  tab.click("Use this gearbox")
+  tab.click("Frequencies")
+  tab.type("Generator speed", "6000")
+
+  // The main shaft's rate is 283/583 × 281/580 × 11/304 × 271/568.
+  expect List.filled_by(3, n => row(tab, "rates", n + 1)) == [
+    "Main shaft | 21550733/5307937280 | 24.36 | 0.4060",
+    "Stage 1 planets, on their pins | 323260995/3450159232 | 562.17 | 9.3695",
+    "Stage 1 teeth | 323260995/265396864 | 7,308.17 | 121.8029",
+  ]
+}
