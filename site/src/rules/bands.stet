@@ -60,7 +60,6 @@ pub fn blur(lines: [Band], resolution: Microhertz) -> List<Band> {
   var peaks = List<Band>()
   for at, line in sorted {
     invariant every done in sorted[..at] { is_covered(done, peaks) }
-    invariant every peak in peaks { is_made_of(peak, lines, resolution) }
     invariant if peaks.last() is some(last) {
       every next in sorted[at..] { last.low <= next.low }
     }

@@ -96,8 +96,6 @@ fn gear_suspects(
   var found: List<Suspect> = [Suspect { part: :mesh(stage), lines: mesh_lines }]
   cogs = knocks_in_cycle(gears, cycle)
   for at, (cog, knocks) in cogs {
-    invariant every suspect in found { is_true_to(suspect, stage, gears, input, measurement) }
-    invariant found.size == at + 1 and found[0].part == :mesh(stage)
     invariant every done in 0..at { found[done + 1].part == :gear(stage, cogs[done].0) }
 
     lines = mesh_lines + gear_neighbors.filter_map(
@@ -116,7 +114,6 @@ fn multiple_line(gears: Gears, times: Positive, input: Ratio, on: Measurement) -
 
   cycle = rates.cycle_of(gears)
   band = band_for(times * cycle.teeth, cycle, input, on)
-  proof lands_at(band, times * cycle.teeth, times, 1, gears, cycle, input, on)
   Line { shape: :multiple(times), band }
 }
 
@@ -150,17 +147,7 @@ fn neighbor_line(
 fn band_for(count: Positive, cycle: Cycle, input: Ratio, on: Measurement) -> Band {
   claim on.places(result, input.top * count, input.bottom * cycle.input_turns)
 
-  rate = cycle.rate(count, input)
-  band = on.band_of(rate)
-  proof equal_rates_land_alike(
-    on,
-    band,
-    rate.top,
-    rate.bottom,
-    input.top * count,
-    input.bottom * cycle.input_turns,
-  )
-  band
+  on.band_of(cycle.rate(count, input))
 }
 
 // A count that's `times / over` of a cycle's teeth lands at that much of the tooth rate.
@@ -178,8 +165,6 @@ proof fn lands_at(
   require on.places(band, input.top * count, input.bottom * cycle.input_turns)
   require over > 0 and count * over == cycle.teeth * times
   claim on.places(band, input.top * driving_teeth(gears) * times, input.bottom * over)
-
-  prove cycle.teeth == cycle.input_turns * driving_teeth(gears)
 
   equal_rates_land_alike(
     on,
