@@ -34,32 +34,60 @@ for each that's missing. To be named, it needs two such peaks, a score above 0, 
 than any other part. So nothing is named from one chart alone. The interview stops once no part with
 a raised peak could catch up, and offers to check the parts that it didn't reach.
 
+Parts that overlap need the same evidence before you're told to inspect them. With less, they're
+"not named yet", and you're asked for the finer chart and for any speed check that's missing.
+
+New charts at the same speed keep the answers that still hold. If they split a raised peak or merge
+it with another, its answer is dropped, even if it stayed put.
+
 ## The rules
 
 **Shaft and tooth rates are exact ratios of the tooth counts, including the planetary stage.**
-- Proved: each shaft's rate is an exact fraction of the next one's, by wheel / pinion or
-  1 + ring / sun. A stage's counts pass the same number of teeth on both sides of every mesh, and
-  are scaled with no rounding. A rate's place on the chart is within a millionth of a hertz.
-- Only tested, against figures worked out by hand: putting those together into each gear's
-  signature, and the bearings' formulas, which use floating point.
+- Proved: the editor's draft is only ever turned into a layout with just the same numbers. Each
+  shaft's rate is an exact fraction of the next one's, by wheel / pinion or 1 + ring / sun.
+- Proved: every gear and mesh is a suspect, with all of its signature's lines and no others. Each
+  line is within a millionth of a hertz of where the tooth counts and the number of planets put it.
+  The formulas that they're held to are in site/src/rules/textbook.stet.
+- Only tested: that a sound layout is accepted and saved. The bearings' formulas, which use floating
+  point, and the table of rates are compared with plain models on generated gearboxes, and with
+  figures worked out by hand.
 
 **Two parts closer in frequency than the instrument can resolve are never separated by that peak.**
 - Proved: if two parts have lines that close, a peak that has one line has the other, and gives both
-  parts the same points whatever the answer. A part is only named if it outscores every other, so of
-  two parts that ring in just the same peaks, neither is ever named over the other.
-- Only tested: that no more is blurred than has to be, and that the finer chart which is asked for
-  does separate the suspects.
+  parts the same points whatever the answer. Each question is about a whole peak, and no peak has a
+  gap in it that's as wide as the resolution.
+- Proved: two parts that ring in just the same peaks are given together or not at all, by any
+  verdict and as a second fault. So are two that differ only in peaks which are unasked, can't be
+  read, or stay put. A part is only named if it outscores every other.
+- Only tested, on both example gearboxes: that a finer chart is asked for just when it would
+  separate some of the suspects, and is no finer than it has to be.
+- Not covered: the list's "Clear" goes by each part's own telltale peak. So a shared peak can clear
+  one part while the other waits for its own question, though both lose the same point.
 
 **A peak that ignores shaft speed is never blamed on a gear,** or on a bearing.
 - Proved: a peak that stays put gives no part any points. A part that's named, given as equally
-  likely or given as a second fault has at least two peaks that you said move. The verdict mentions
-  no part whose only raised peaks stay put. A peak only counts as moving if the two speeds would move
-  it by at least the resolution.
+  likely, given as an overlap to inspect or given as a second fault has at least two peaks that you
+  said move. So has one that's marked as named for the drawing. Neither the verdict nor the list of
+  those under suspicion has a part whose only raised peaks stay put.
+- Proved: your latest answer for each peak is the one that counts, except that a peak only counts
+  as moving if the two speeds would move it by at least the resolution. Where it would move to is
+  in proportion to the speeds.
+- Proved: new charts make no answer up, and at the same speed they keep each "moves" and "stays put"
+  whose peak is unchanged.
+- Only tested: that the wording of the other verdicts never says to inspect, and the warning that a
+  hum could sit in the zone that a peak would move to.
 
-That the interview does find the damage is only tested. Given right answers, it names every fault of
-both example gearboxes on a fine chart, and on generated gearboxes the damaged part is always among
-those that it gives. All that the page shows is only tested too, by page tests that read back its
-questions, scores, tables and drawings. The proofs cover calls that return.
+It's also proved that the verdict isn't just cautious. A part is named if it has two moving peaks and
+a score above 0 that no other part could reach, even if every unchecked peak were to move.
+
+That the questions do lead to the damage is only tested. Given right answers, the interview names
+every fault of both example gearboxes on a fine chart, and on generated gearboxes the damaged part is
+always among those that it gives. All that the page shows, and the way from its fields to these
+rules, is only tested too, by page tests that read back its questions, scores, tables and drawings.
+
+The proofs cover calls that return. Overflow is checked at run time, where it would stop the work and
+not give a wrong rate, and it's tested with four stages of large tooth counts. The limits on each
+number are checked as it's typed or loaded.
 
 ## What it doesn't do
 
@@ -73,8 +101,8 @@ questions, scores, tables and drawings. The proofs cover calls that return.
 ## The code
 
 site/src/rules has the rules, with no vars or views. Read it in this order: `rates`, `suspects`,
-`bands`, `evidence`, `verdict`, `questions`. site/src/session.stet has the saved state, and
-site/src/views has the screens.
+`textbook`, `bands`, `evidence`, `verdict`, `questions`. site/src/session.stet has the saved state,
+and site/src/views has the screens.
 
 It uses Stet's look, data_table, dialog, tabs, toasts, tooltips, shortcuts and icons. These parts
 might have fitted, and were left:

@@ -138,7 +138,8 @@ fn quiet_reason(evidence: Evidence) -> Text {
     + "suspects couldn't be checked."
 }
 
-// Only this function and the next send her to inspect anything, and a hum is never reason enough.
+// Any step that sends her to inspect a part belongs in this function or the next, whose callers
+// have to prove that it's no hum.
 fn last_resort(evidence: Evidence, blurred: [Suspect]) -> Text {
   proved require every suspect in blurred { moving_peaks(evidence, suspect) >= 2 }
 
