@@ -69,6 +69,12 @@ proof fn a_clear_winner_leads_alone(evidence: Evidence, suspect: Suspect) {
 
   score = evidence.score(suspect)
   rivals = evidence.suspects.filter(other => evidence.hoped_score(other) >= score)
+
+  // It's its own only rival.
+  prove rivals.size == 1 and rivals.has(suspect)
+
+  // So every other part is behind it.
+  prove every other in evidence.suspects { other == suspect or evidence.hoped_score(other) < score }
   prove evidence.raised_count(suspect) > 0
 
   // It's among the leaders, and any other leader would be a second rival.
