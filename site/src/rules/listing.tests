@@ -48,7 +48,7 @@ test "every rate of any gearbox is written as an exact ratio of its tooth counts
   }
 }
 
-test "a part looks just like those that ring in the same peaks, in whatever order" {
+test "a part looks just like those that ring in the same peaks" {
   measurement = Measurement {
     speed: 1800.0,
     resolution: each(0.05, 0.5, 1.0, 2.0, 5.0, 10.0, 50.0),
@@ -62,4 +62,11 @@ test "a part looks just like those that ring in the same peaks, in whatever orde
     )
     expect row.name == title(one) and row.overlaps == alike.map(title).join("; ")
   }
+}
+
+test "lookalikes needn't have their peaks in the same order" {
+  blank = after(Measurement { speed: 1800.0, resolution: 0.5 }, [])
+  one = blank.suspects[1]
+  other = Suspect { part: blank.suspects[2].part, lines: one.lines.reversed() }
+  expect lookalikes(Evidence([one, other], blank.measurement, []), one) == [other]
 }
