@@ -90,3 +90,15 @@ test "a second fault that the chart blurs is given as every part that it could b
   expect summary(judge(both)) == "named: Stage 3 pinion"
   expect second_faults(both).map(title) == ["Stage 1 planet gear", "Stage 1 ring gear"]
 }
+
+test "a mains hum doesn't pick between two bearings that share their moving peaks" {
+  // The rollers have a neighbor from 49.24 to 50.17 Hz, and the other three neighbors are missing.
+  answers = all(:moves, [46.4, 92.8, 139.2]) + all(:absent, [43.3, 44.3, 48.4])
+  expect summary(judge(after(fine, answers + all(each(Answer.absent, Answer.stays), [50.0]))))
+    == "tied: Intermediate shaft bearing, rollers | Low-speed shaft bearing, inner race"
+}
+
+test "a hum doesn't make up for a missing peak, in a signature that's too thin to name" {
+  answers = all(:moves, [690.0, 630.0]) + all(:absent, [660.0, 1320.0, 1980.0])
+  expect summary(judge(after(coarse, answers + all(:stays, [720.0])))) == "unclear: Stage 3 pinion"
+}
