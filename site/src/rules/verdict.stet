@@ -1,6 +1,6 @@
 // Who gets the blame, given the answers so far.
 import ./bands { Band }
-import ./evidence { Evidence }
+import ./evidence { Answer, Evidence }
 import ./finer
 import ./measurement { Resolution }
 import ./suspects { Suspect }
@@ -234,4 +234,59 @@ pub proof fn lookalikes_are_given_together(evidence: Evidence, one: Suspect, oth
 
   left = unexplained_peaks(evidence)
   prove explains(evidence, one, left) == explains(evidence, other, left)
+}
+
+// Whether `plain` is what she'd have said of the same charts if they had no hums on them.
+spec fn is_without_hums(plain: Evidence, humming: Evidence) -> Bool {
+  identical(plain.suspects, humming.suspects)
+    and identical(plain.peaks, humming.peaks)
+    and every peak in plain.peaks {
+      said = humming.answer_at(peak)
+      plain.answer_at(peak) == if said == :stays { some(Answer.absent) } else { said }
+    }
+}
+
+// A peak that ignores the shaft's speed makes no difference to which parts are given, or to
+// whether one is named.
+pub proof fn hums_sway_nothing(plain: Evidence, humming: Evidence, suspect: Suspect) {
+  require is_without_hums(plain, humming)
+  claim judge(humming).suspects() == judge(plain).suspects()
+  claim (judge(humming) == :named(suspect)) == (judge(plain) == :named(suspect))
+  claim second_faults(humming) == second_faults(plain)
+
+  hums_sway_no_score(plain, humming)
+  filter_same(plain.suspects, it => humming.raised_count(it) > 0, it => plain.raised_count(it) > 0)
+  hums_sway_no_ranking(plain, humming, plain.suspects.filter(it => plain.raised_count(it) > 0))
+  front = leaders(plain)
+  prove identical(leaders(humming), front)
+  prove is_convicted(humming, suspect, front) == is_convicted(plain, suspect, front)
+
+  filter_same(
+    plain.peaks,
+    peak => humming.is_raised(peak) and not front.any(it => it.rings_in(peak)),
+    peak => plain.is_raised(peak) and not front.any(it => it.rings_in(peak)),
+  )
+  left = unexplained_peaks(plain)
+  prove identical(unexplained_peaks(humming), left)
+  prove every it: Suspect { explains(humming, it, left) == explains(plain, it, left) }
+  filter_same(plain.suspects, it => explains(humming, it, left), it => explains(plain, it, left))
+  hums_sway_no_ranking(plain, humming, plain.suspects.filter(it => explains(plain, it, left)))
+}
+
+proof fn hums_sway_no_score(plain: Evidence, humming: Evidence) {
+  require is_without_hums(plain, humming)
+  claim every it: Suspect { humming.score(it) == plain.score(it) }
+  claim every it: Suspect { humming.hoped_score(it) == plain.hoped_score(it) }
+  claim every it: Suspect { humming.raised_count(it) == plain.raised_count(it) }
+  claim every it: Suspect { humming.count(it, :moves) == plain.count(it, :moves) }
+}
+
+proof fn hums_sway_no_ranking(plain: Evidence, humming: Evidence, suspects: [Suspect]) {
+  require every it: Suspect { humming.hoped_score(it) == plain.hoped_score(it) }
+  claim identical(best_of(humming, suspects), best_of(plain, suspects))
+
+  scores = suspects.map(it => plain.hoped_score(it))
+  prove identical(suspects.map(it => humming.hoped_score(it)), scores)
+  best = scores.max() else return
+  filter_same(suspects, it => humming.hoped_score(it) == best, it => plain.hoped_score(it) == best)
 }

@@ -1,6 +1,6 @@
 import ./bands
-import ./evidence { Answer }
-import ./helpers { after, coarse, fine, title }
+import ./evidence { Reading }
+import ./helpers { Charts, Hunch, after, after_hunches, coarse, fine, title }
 
 fn summary(verdict: Verdict) -> Text {
   kind = match verdict {
@@ -101,4 +101,16 @@ test "a mains hum doesn't pick between two bearings that share their moving peak
 test "a hum doesn't make up for a missing peak, in a signature that's too thin to name" {
   answers = all(:moves, [690.0, 630.0]) + all(:absent, [660.0, 1320.0, 1980.0])
   expect summary(judge(after(coarse, answers + all(:stays, [720.0])))) == "unclear: Stage 3 pinion"
+}
+
+test "any verdict is just what it would be without the hums" (
+  charts: Charts,
+  hunches: List<Hunch>,
+) {
+  humming = after_hunches(charts, hunches)
+  readings = humming.peaks.filter_map(peak => humming.answer_at(peak)
+    .map(said => Reading { peak, answer: if said == :stays { :absent } else { said } }))
+
+  plain = Evidence(humming.suspects, humming.measurement, readings)
+  expect summary(judge(humming)) == summary(judge(plain))
 }
