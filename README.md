@@ -30,7 +30,7 @@ Each part has a signature: its rate, twice and three times that, and for most pa
 A bearing's line is a band of ±1%, since rollers slip.
 
 A part gains 2 points for each of its peaks that's raised and follows the shaft's speed, and loses 1
-for each that's missing. To be named, it needs two such peaks, a score above 0, and a higher score
+for each that's missing or is only a hum. To be named, it needs two such peaks, a score above 0, and a higher score
 than any other part. So nothing is named from one chart alone. The interview stops once no part with
 a raised peak could catch up, and offers to check the parts that it didn't reach.
 
@@ -57,14 +57,16 @@ it with another, its answer is dropped, even if it stayed put.
   parts the same points whatever the answer. Each question is about a whole peak, and no peak has a
   gap in it that's as wide as the resolution.
 - Proved: two parts that ring in just the same peaks are given together or not at all, by any
-  verdict and as a second fault. So are two that differ only in peaks which are unasked, can't be
-  read, or stay put. A part is only named if it outscores every other.
+  verdict and as a second fault. So are two that differ only in peaks which are unasked or can't
+  be read. A part is only named if it outscores every other.
 - Only tested, on both example gearboxes: that a finer chart is asked for just when it would
   separate some of the suspects, and is no finer than it has to be.
 - Not covered: the list's "Clear" goes by each part's own telltale peak. So a shared peak can clear
   one part while the other waits for its own question, though both lose the same point.
 
 **A peak that ignores shaft speed is never blamed on a gear,** or on a bearing.
+- Proved: the parts that a verdict gives, whether one is named, and any second fault are just what
+  they'd be if you had said "No peak" of each peak that stays put.
 - Proved: a peak that stays put gives no part any points. A part that's named, given as equally
   likely, given as an overlap to inspect or given as a second fault has at least two peaks that you
   said move. So has one that's marked as named for the drawing. Neither the verdict nor the list of

@@ -17,7 +17,8 @@ test "the first question says where to look on both charts, and whose peak it is
   expect asked(tab) == "at 660.00 Hz" and tab.is_focused(css("#question"))
   expect tab.has_text(
     css(".how"),
-    "At 1,530 rpm, a turning part's peak will have left there, and be at 561.00 Hz.",
+    "At 1,530 rpm, a turning part's peak will have left there, and be at 561.00 Hz. "
+      + "If one stands out in both places, you can't tell.",
   )
   expect tab.texts(css(".sources li")) == ["Any gear of stage 3: the tooth rate"]
 }

@@ -6,11 +6,12 @@ import ./suspects { Line, Suspect }
 
 // `points` go to every part that rings in the peak. `hoped_points` are what they'd be if each peak
 // that hasn't had a speed check were to pass it, and they steer the questions but convict nothing.
+// A peak that stays put is a hum, so the part's own peak is as missing as if nothing were there.
 pub table Answer | points: Int | hoped_points: Int {
   moves          | 2           | 2
   unchecked      | 0           | 2
   absent         | -1          | -1
-  stays          | 0           | 0
+  stays          | -1          | -1
   unsure         | 0           | 0
 }
 
@@ -105,14 +106,14 @@ pub fn Evidence.is_raised(self, peak: Band) -> Bool {
 pub fn Evidence.points(self, suspect: Suspect, peak: Band) -> Int {
   // Only a peak that was seen to follow the shaft's speed ever counts against a part.
   claim (result > 0) == (suspect.rings_in(peak) and @answer_at(peak) == :moves)
-  claim if @answer_at(peak) == :stays { result == 0 }
+  claim if @answer_at(peak) == :stays { result <= 0 }
 
   if suspect.rings_in(peak) { @answer_at(peak)?.points else 0 } else { 0 }
 }
 
 pub fn Evidence.hoped_points(self, suspect: Suspect, peak: Band) -> Int {
   claim result >= @points(suspect, peak)
-  claim if @answer_at(peak) == :stays { result == 0 }
+  claim if @answer_at(peak) == :stays { result <= 0 }
 
   if suspect.rings_in(peak) { @answer_at(peak)?.hoped_points else 0 } else { 0 }
 }

@@ -2,7 +2,7 @@ import ./examples
 import ./gearbox { Bearing }
 import ./helpers { after, called, coarse, fine, peak_near, title }
 
-test "a moving peak gives two points, a missing one takes one, and the rest give none" {
+test "a moving peak gives two points, a missing one or a hum takes one, and the rest give none" {
   evidence = after(coarse, [
     (660.0, :moves),
     (690.0, :moves),
@@ -13,7 +13,7 @@ test "a moving peak gives two points, a missing one takes one, and the rest give
   ])
 
   pinion = called(evidence, "Stage 3 pinion")
-  expect (evidence.score(pinion), evidence.hoped_score(pinion)) == (3, 5)
+  expect (evidence.score(pinion), evidence.hoped_score(pinion)) == (2, 4)
   expect (evidence.raised_count(pinion), evidence.count(pinion, none)) == (3, 1)
   expect evidence.score(called(evidence, "Stage 3 wheel")) == 2
   expect evidence.score(called(evidence, "Stage 2 wheel")) == 0

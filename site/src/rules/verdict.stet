@@ -212,12 +212,11 @@ pub proof fn lookalikes_are_never_named(evidence: Evidence, one: Suspect, other:
   prove evidence.score(one) == evidence.score(other)
 }
 
-// Whether her answers leave two parts level: each peak that has one and not the other is unasked,
-// unreadable, or stays put. That's so of any two parts that ring in just the same peaks.
+// Whether her answers leave two parts level: each peak that has one and not the other is unasked or
+// unreadable. That's so of any two parts that ring in just the same peaks.
 pub spec fn are_alike(evidence: Evidence, one: Suspect, other: Suspect) -> Bool {
   evidence.suspects.has(one) and evidence.suspects.has(other) and every peak in evidence.peaks {
-    one.rings_in(peak) == other.rings_in(peak)
-      or evidence.answer_at(peak) is none | some(:unsure | :stays)
+    one.rings_in(peak) == other.rings_in(peak) or evidence.answer_at(peak) is none | some(:unsure)
   }
 }
 

@@ -30,7 +30,7 @@ pub view Board(evidence: Evidence, question: Band?) {
       <span><Pip answer={:moves}/>"moves, +2"</span>
       <span><Pip answer={:absent}/>"no peak, −1"</span>
       <span><Pip answer={:unchecked}/>"unchecked, +2?"</span>
-      <span><Pip answer={:stays}/>"stays put, 0"</span>
+      <span><Pip answer={:stays}/>"stays put, −1"</span>
     </p>
   </section>
 }

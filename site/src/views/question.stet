@@ -84,7 +84,8 @@ fn speed_check(measurement: Measurement, peak: Band) -> Text {
       + "frequency. The two zones overlap, so go by the peak's own frequency, and not by the zones."
   }
 
-  "At {words.rpm(second)}, a turning part's peak will have left there, and be {words.place(moved, measurement)}."
+  "At {words.rpm(second)}, a turning part's peak will have left there, and be {words.place(moved, measurement)}. "
+    + "If one stands out in both places, you can't tell."
 }
 
 view Sources(evidence: Evidence, peak: Band) {
