@@ -1,4 +1,4 @@
-import test_tabs { BrowserTab, css }
+import test_tabs { BrowserTab, css, open_tab }
 import ./steps { asked, reply, started }
 
 with test_tabs
@@ -89,6 +89,33 @@ test "a chart that can't be read doesn't pass for a healthy gearbox" {
   tab = started()
   reply(tab, "t".repeat(50))
   expect tab.has_text(css(".reason"), "25 of the 25 suspects couldn't be checked")
+  expect verdict(tab) == ["Not all checked", "Damage can't be ruled out"]
+  expect tab.count(css(".outcome.quiet")) == 0 and not tab.has_text(css(".steps"), "baseline")
+  expect tab.is_visible("Enter new charts")
+}
+
+test "the report lists a part whose peaks couldn't be read" {
+  tab = started()
+  reply(tab, "nnnnntt" + "n".repeat(30))
+  tab.click("Download the report")
+  expect tab.downloads()[0]
+    .text()
+    .ends_with("Not checked\n- High-speed shaft bearing, outer race\n")
+}
+
+test "a bearing that was never entered isn't called sound" {
+  tab = open_tab("/")
+  tab.click("Gearbox")
+  tab.click("Remove: High-speed shaft bearing 1")
+  tab.click("Use this gearbox")
+  tab.click("Start the interview")
+  reply(tab, "n".repeat(30))
+  expect verdict(tab) == ["Nothing found", "None of the parts that you entered is complaining"]
+  expect tab.has_text(css(".reason"), "not entered, and so not checked: High-speed shaft bearings.")
+  tab.click("Download the report")
+  expect tab.downloads()[0]
+    .text()
+    .ends_with("Not checked\n- High-speed shaft bearings: none entered\n")
 }
 
 test "the other suspects can be checked after a verdict" {
