@@ -8,7 +8,10 @@ import ./suspects { Suspect }
 import ./verdict { Verdict, is_backed, moving_peaks }
 import ./words
 
+pub type Tone = blamed | open | all_clear
+
 pub data Advice {
+  tone: Tone = :open,
   label: Text,
   headline: Text,
   reason: Text,
@@ -22,9 +25,16 @@ const keep_watching: Text =
 pub fn on(found: Verdict, evidence: Evidence, layout: Gearbox) -> Advice {
   proved require is_backed(found, evidence)
 
+  // An all-clear takes a "No peak" for every part, and not just the lack of a "Yes".
+  claim (result.tone == :all_clear)
+    == (found is :quiet and every suspect in evidence.suspects {
+      questions.screening(evidence, suspect) == :clear
+    })
+
   names = titles(found.suspects(), layout)
   match found {
     :named(suspect) => Advice {
+      tone: :blamed,
       label: "Likeliest damage",
       headline: names,
       reason: "{support(evidence, suspect)} No other part fits your answers as well.",
@@ -32,6 +42,7 @@ pub fn on(found: Verdict, evidence: Evidence, layout: Gearbox) -> Advice {
       steps: inspection(evidence, suspect),
     }
     :tied(tied) => Advice {
+      tone: :blamed,
       label: "Equally likely",
       headline: names,
       reason: "These fit your answers equally well, and no finer chart would separate them by the "
@@ -69,6 +80,7 @@ pub fn on(found: Verdict, evidence: Evidence, layout: Gearbox) -> Advice {
       ],
     }
     :quiet => Advice {
+      tone: :all_clear,
       label: "Nothing found",
       headline: "No gear or bearing is complaining",
       reason: quiet_reason(evidence),

@@ -6,15 +6,8 @@ import ../rules/gearbox { Gearbox }
 import ../rules/measurement { Measurement }
 import ../rules/questions
 import ../rules/report
-import ../rules/verdict { Verdict }
 import ../rules/words
 import ../session { Progress }
-
-table tone(found: Verdict) -> Literal {
-  :named(_) or :tied(_) => "blamed"
-  :quiet                => "quiet"
-  _                     => "open"
-}
 
 // A practice turbine keeps its secret while the verdict is waiting for another chart.
 fn hidden_truth(progress: Progress, layout: Gearbox) -> Text? {
@@ -49,7 +42,7 @@ pub view Outcome(progress: Progress, on.new_charts: Measurement) {
   live measurement = progress.evidence.measurement
   live hidden = hidden_truth(progress, session.layout)
 
-  <section class="panel outcome {tone(progress.verdict)}">
+  <section class="panel outcome {@said.tone.name}">
     <div role="status">
       <p class="eyebrow">{@said.label}</p>
       <h2>{@said.headline}</h2>

@@ -72,6 +72,7 @@ test "a peak that stays put is set aside, and no gear is blamed for it" {
   tab = started()
   reply(tab, "s" + "n".repeat(30))
   expect verdict(tab) == ["Nothing found", "No gear or bearing is complaining"]
+  expect tab.count(css(".outcome.all_clear")) == 1
   expect tab.has_text(css(".note"), "The peak at 660.00 Hz ignores the shaft's speed")
 }
 
@@ -90,7 +91,7 @@ test "a chart that can't be read doesn't pass for a healthy gearbox" {
   reply(tab, "t".repeat(50))
   expect tab.has_text(css(".reason"), "25 of the 25 suspects couldn't be checked")
   expect verdict(tab) == ["Not all checked", "Damage can't be ruled out"]
-  expect tab.count(css(".outcome.quiet")) == 0 and not tab.has_text(css(".steps"), "baseline")
+  expect tab.count(css(".outcome.all_clear")) == 0 and not tab.has_text(css(".steps"), "baseline")
   expect tab.is_visible("Enter new charts")
 }
 
