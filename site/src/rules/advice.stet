@@ -3,6 +3,7 @@ import ./bands { Band }
 import ./evidence { Evidence }
 import ./gearbox { Gearbox }
 import ./measurement { Resolution }
+import ./parts
 import ./questions
 import ./suspects { Suspect }
 import ./verdict { Verdict, is_backed, moving_peaks }
@@ -79,16 +80,7 @@ pub fn on(found: Verdict, evidence: Evidence, layout: Gearbox) -> Advice {
         keep_watching,
       ],
     }
-    :quiet => Advice {
-      tone: :all_clear,
-      label: "Nothing found",
-      headline: "No gear or bearing is complaining",
-      reason: quiet_reason(evidence),
-      steps: [
-        "Look at an envelope spectrum too, where a bearing's first damage shows soonest.",
-        "Keep these charts as the baseline for the next visit.",
-      ],
-    }
+    :quiet => nothing_raised(evidence, layout)
   }
 }
 
@@ -140,14 +132,33 @@ fn speed_check(evidence: Evidence) -> List<Text> {
   ]
 }
 
-fn quiet_reason(evidence: Evidence) -> Text {
+fn nothing_raised(evidence: Evidence, layout: Gearbox) -> Advice {
   unread = evidence.suspects.count(suspect => questions.screening(evidence, suspect) != :clear)
-  if unread == 0 {
-    return "Every part's telltale peak was looked for, and no turning part has raised one."
+  bare = parts.bare_seats(layout).map(seat => "{seat.title(layout)} bearings")
+  left_out = if bare.is_empty() { "" } else { " These were not entered, and so not checked: {bare.join(", ")}." }
+  if unread > 0 {
+    return Advice {
+      label: "Not all checked",
+      headline: "Damage can't be ruled out",
+      reason: "Nothing that follows the shaft's speed was seen, but {unread} of the "
+        + "{evidence.suspects.size} suspects couldn't be checked.{left_out}",
+      steps: [
+        "Measure again under steady load, with the sensor nearer to those parts.",
+        "If a hum is in the way, take the chart at another speed.",
+      ],
+    }
   }
 
-  "Nothing that follows the shaft's speed was seen, but {unread} of the {evidence.suspects.size} "
-    + "suspects couldn't be checked."
+  Advice {
+    tone: :all_clear,
+    label: "Nothing found",
+    headline: if bare.is_empty() { "No gear or bearing is complaining" } else { "None of the parts that you entered is complaining" },
+    reason: "Every part's telltale peak was looked for, and no turning part has raised one.{left_out}",
+    steps: [
+      "Look at an envelope spectrum too, where a bearing's first damage shows soonest.",
+      "Keep these charts as the baseline for the next visit.",
+    ],
+  }
 }
 
 // Any step that sends her to inspect a part belongs in this function or the next, whose callers

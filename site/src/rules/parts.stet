@@ -1,4 +1,5 @@
 // The parts that can wear, and what an analyst calls them.
+import ./examples
 import ./gearbox { Gearbox }
 
 pub table Cog | label: Str {
@@ -32,13 +33,27 @@ pub fn Part.title(self, gearbox: Gearbox) -> Text {
 }
 
 pub fn Mount.title(self, gearbox: Gearbox) -> Text {
-  place = match @seat {
-    :shaft(shaft) => shaft_title(shaft, gearbox.stages.size)
-    :planets(stage) => "Stage {stage + 1} planet"
-  }
-
+  place = @seat.title(gearbox)
   is_alone = @seat.bearings(gearbox).size == 1
   if is_alone { "{place} bearing" } else { "{place} bearing {@index + 1}" }
+}
+
+pub fn Seat.title(self, layout: Gearbox) -> Text {
+  match self {
+    :shaft(shaft) => shaft_title(shaft, layout.stages.size)
+    :planets(stage) => "Stage {stage + 1} planet"
+  }
+}
+
+// The places that must have bearings, but for which none were entered.
+pub fn bare_seats(layout: Gearbox) -> List<Seat> {
+  var seats: List<Seat> = [:shaft(0)]
+  for n, stage in layout.stages {
+    if stage.gears is :planetary(_) { seats.push(:planets(n)) }
+    seats.push(:shaft(n + 1))
+  }
+
+  seats.filter(seat => seat.bearings(layout).is_empty())
 }
 
 pub fn Seat.bearings(self, layout: Gearbox) -> List<gearbox.Bearing> {
@@ -62,4 +77,11 @@ test "no two shafts share a name" {
   stage_count = each(1..=gearbox.max_stages)
   titles = List.filled_by(stage_count + 1, shaft => shaft_title(shaft, stage_count))
   expect Set.of(titles).size == titles.size
+}
+
+test "a place with no bearings is bare, and a parallel stage has no planets to be" {
+  var layout = copy examples.twin_planetary
+  layout.main_bearings = []
+  if edit layout.stages[1].gears is :planetary(set) { set.planet_bearings = [] }
+  expect bare_seats(layout) == [:shaft(0), :shaft(1), :planets(1)]
 }

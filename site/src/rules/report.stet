@@ -2,13 +2,13 @@
 import ./advice
 import ./evidence { Evidence }
 import ./gearbox { Gearbox }
+import ./parts
 import ./questions
 import ./verdict
 import ./words
 
 pub fn write(evidence: Evidence, layout: Gearbox, is_practice: Bool) -> Text {
   said = advice.on(verdict.judge(evidence), evidence, layout)
-  unscreened = questions.unscreened(evidence).map(suspect => suspect.part.title(layout))
   [
     if is_practice { "Practice on a simulated turbine\n\n" } else { "" },
     "{said.label}: {said.headline}\n{said.reason}\n",
@@ -22,7 +22,7 @@ pub fn write(evidence: Evidence, layout: Gearbox, is_practice: Bool) -> Text {
       ),
     ),
     section("Peaks at {words.charts(evidence.measurement)}", findings(evidence)),
-    section("Not checked", unscreened),
+    section("Not checked", not_checked(evidence, layout)),
   ].join("")
 }
 
@@ -31,6 +31,14 @@ fn findings(evidence: Evidence) -> List<Text> {
     peak => evidence.answer_at(peak)
       .map(answer => "{words.hertz(peak, evidence.measurement)}: {words.finding(answer)}")
   )
+}
+
+fn not_checked(evidence: Evidence, layout: Gearbox) -> List<Text> {
+  unread = evidence.suspects.filter(
+    suspect => questions.screening(evidence, suspect) is :waiting | :unreadable
+  )
+  unread.map(suspect => suspect.part.title(layout))
+    + parts.bare_seats(layout).map(seat => "{seat.title(layout)} bearings: none entered")
 }
 
 fn section(title: Str, lines: [Text]) -> Text {

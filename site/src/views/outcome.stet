@@ -64,13 +64,9 @@ pub view Outcome(progress: Progress, on.new_charts: Measurement) {
         >
           "Enter the finer chart"
         </button>
-        :needs_speed_check(_) | :unclear(_) => <button
-          class="primary"
-          on.click={on.new_charts(@measurement)}
-        >
-          "Enter new charts"
-        </button>
-        else => {}
+        else => if @said.tone == :open {
+          <button class="primary" on.click={on.new_charts(@measurement)}>"Enter new charts"</button>
+        }
       }
       if @hidden is not none {
         <button on.click={session.start_practice(none)}>"Try another turbine"</button>
