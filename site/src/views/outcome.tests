@@ -86,6 +86,23 @@ test "a peak that stays put isn't asked about again on a finer chart" {
   expect asked(tab) == "at 1320.00 Hz" and not tab.is_visible("Undo")
 }
 
+test "a finer chart is asked about neighbors that the tooth rate's own peak had hidden" {
+  tab = started(resolution: "2")
+  reply(tab, "n".repeat(30))
+  expect tab.texts(css(".history li")).has("34.24 to 50.17 Hz No peak")
+  tab.click("Change charts")
+  tab.type("Resolution", "0.1")
+  tab.click("Go on with these charts")
+
+  // A cracked ring has raised just its four neighbors, by too little to double the blurred peak.
+  while tab.count(css(".question")) == 1 {
+    is_raised = ["34.24", "35.34", "37.55", "38.65"].any(hertz => asked(tab) == "at {hertz} Hz")
+    reply(tab, if is_raised { "y" } else { "n" })
+  }
+
+  expect verdict(tab) == ["Likeliest damage", "Stage 1 ring gear"]
+}
+
 test "a chart that can't be read doesn't pass for a healthy gearbox" {
   tab = started()
   reply(tab, "t".repeat(50))
