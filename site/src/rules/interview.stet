@@ -67,10 +67,8 @@ pub fn Interview.remeasure(edit self, gearbox: Gearbox, measurement: Measurement
   claim @measurement == measurement
   claim is_same_speed or @readings.is_empty()
 
-  // No answer is made up, so a peak that stayed put doesn't come back as one that moves.
-  claim every kept in @readings {
-    any reading in old @readings { follows_from(kept, reading) }
-  }
+  // No answer is made up: each is one that she gave, about that very peak.
+  claim every kept in @readings { (old @readings).has(kept) and new_peaks.has(kept.peak) }
 
   // A speed check isn't forgotten while its peak is still on the chart.
   claim every reading in old @readings {
