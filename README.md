@@ -37,8 +37,8 @@ a raised peak could catch up, and offers to check the parts that it didn't reach
 Parts that overlap need the same evidence before you're told to inspect them. With less, they're
 "not named yet", and you're asked for the finer chart and for any speed check that's missing.
 
-New charts at the same speed keep the answers that still hold. If they split a raised peak or merge
-it with another, its answer is dropped, even if it stayed put.
+New charts at the same speed keep the answers that still hold. If they split a peak or merge it with
+another, its answer is dropped, whatever it was.
 
 ## The rules
 

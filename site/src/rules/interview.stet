@@ -81,30 +81,20 @@ pub fn Interview.remeasure(edit self, gearbox: Gearbox, measurement: Measurement
   peaks = evidence.peaks_of(suspects.line_up(gearbox, measurement), measurement.resolution)
 
   // At another speed every line is somewhere else, so nothing carries over.
-  old_readings = if measurement.speed == @measurement.speed { copy @readings } else { [] }
-  @readings = old_readings.flat_map(reading => carried_over(reading, peaks, measurement))
+  if measurement.speed != @measurement.speed { @readings.clear() }
+  @readings.retain(reading => still_holds(reading, peaks, measurement))
   @measurement = measurement
   @chosen = where_to_resume(before, @evidence(gearbox))
 }
 
-// What was seen in a blurred peak is never handed to one of its pieces, but its absence is.
-spec fn follows_from(kept: Reading, reading: Reading) -> Bool {
-  kept == reading
-    or (reading.answer == :absent and kept.answer == :absent and reading.peak.holds(kept.peak))
-}
-
-fn carried_over(reading: Reading, peaks: [Band], measurement: Measurement) -> List<Reading> {
-  claim every kept in result { follows_from(kept, reading) }
-  claim if reading.answer is :moves | :stays and peaks.has(reading.peak) { result.has(reading) }
-
-  kept = peaks.filter(peak => match reading.answer {
-    :absent => reading.peak.holds(peak)
-    :moves | :stays => peak == reading.peak
-    :unchecked => peak == reading.peak and not measurement.can_follow(peak)
+// A peak that's split or merged loses its answer. That goes for "No peak" too, since a tall line
+// can hide a small one that a finer chart would show.
+fn still_holds(reading: Reading, peaks: [Band], measurement: Measurement) -> Bool {
+  peaks.has(reading.peak) and match reading.answer {
+    :absent | :moves | :stays => true
+    :unchecked => not measurement.can_follow(reading.peak)
     :unsure => false
-  })
-
-  kept.map(peak => Reading { peak, answer: reading.answer })
+  }
 }
 
 // The first question on the new charts is about the parts that were leading on the old ones.

@@ -32,9 +32,9 @@ test "going back asks the last question again, even one that was asked out of tu
 
 test "a finer chart keeps what's still true, and asks about the pieces of a raised peak" {
   var interview =
-    begun(coarse, [(36.45, :moves), (37.4, :moves), (38.4, :absent), (660.0, :unsure)])
+    begun(coarse, [(36.45, :moves), (37.4, :moves), (38.4, :absent), (172.5, :absent), (660.0, :unsure)])
   interview.remeasure(three_stage, fine)
-  expect interview.said() == ["36.45 moves", "38.31 absent", "38.65 absent"]
+  expect interview.said() == ["36.45 moves", "172.50 absent"]
   expect interview.asking() == "72.89"
 }
 
