@@ -95,11 +95,7 @@ test "a finer chart is asked about neighbors that the tooth rate's own peak had 
   tab.click("Go on with these charts")
 
   // A cracked ring has raised just its four neighbors, by too little to double the blurred peak.
-  while tab.count(css(".question")) == 1 {
-    is_raised = ["34.24", "35.34", "37.55", "38.65"].any(hertz => asked(tab) == "at {hertz} Hz")
-    reply(tab, if is_raised { "y" } else { "n" })
-  }
-
+  report_on(tab, ["34.24", "35.34", "37.55", "38.65"])
   expect verdict(tab) == ["Likeliest damage", "Stage 1 ring gear"]
 }
 
@@ -229,4 +225,55 @@ test "an overlap on one peak that could be a hum asks for a speed check, and for
   ]
   tab.click("Enter the finer chart")
   expect tab.value("Resolution") == "1"
+}
+
+// Answers every question, of charts on which just these peaks are raised.
+fn report_on(tab: BrowserTab, raised: [Str]) {
+  while tab.count(css(".question")) == 1 {
+    reply(tab, if raised.any(hertz => asked(tab).contains(" {hertz} ")) { "y" } else { "n" })
+  }
+}
+
+fn bring_up(tab: BrowserTab, hertz: Str) {
+  tab.type("Already see a peak that worries you?", hertz)
+  tab.click("Ask about it")
+}
+
+test "a raised peak that a finer chart splits is looked for again" {
+  // A cracked ring has raised only the neighbors below the tooth rate.
+  tab = started()
+  bring_up(tab, "35.4")
+  report_on(tab, ["35.34", "34.24"])
+  tab.click("Enter new charts")
+  tab.type("Resolution", "0.1")
+  tab.click("Go on with these charts")
+  report_on(tab, ["35.34", "34.24"])
+  expect tab.texts(css(".implicated .name")) == ["Stage 1 ring gear"]
+  expect verdict(tab) == ["Too little to go on", "No part can be named yet"]
+}
+
+test "each peak that was waiting for a speed check gets one, even after another was a hum" {
+  tab = started(second_speed: "")
+  bring_up(tab, "466")
+  report_on(tab, ["461.31", "691.96"])
+  expect tab.has_text(css(".steps"), "Check these peaks on it: 461.31 to 470.63 Hz, 691.96 to")
+  tab.click("Enter new charts")
+  tab.type("Second chart's speed", "1500")
+  tab.click("Go on with these charts")
+  expect asked(tab) == "between 461.31 and 470.63 Hz"
+  reply(tab, "s")
+  expect asked(tab) == "between 691.96 and 705.94 Hz"
+}
+
+test "a second fault outlasts a finer chart" {
+  tab = started()
+  reply(tab, worn_pinion)
+  bring_up(tab, "37.4")
+  report_on(tab, ["37.55", "35.34", "38.65", "34.24"])
+  expect tab.has_text(css(".note"), "second fault: Stage 1 planet gear or Stage 1 ring gear.")
+  tab.click("Change charts")
+  tab.type("Resolution", "0.1")
+  tab.click("Go on with these charts")
+  report_on(tab, ["37.55", "35.34", "38.65", "34.24"])
+  expect tab.texts(css(".note")) == ["There are signs of a second fault: Stage 1 ring gear."]
 }
