@@ -1,5 +1,6 @@
 import ./examples { three_stage }
 import ./helpers { Charts, after, coarse, fine, peak_near }
+import ./measurement { Rpm }
 
 fn begun(measurement: Measurement, answers: [(F64, Answer)]) -> Interview {
   var interview = Interview { measurement }
@@ -31,8 +32,9 @@ test "going back asks the last question again, even one that was asked out of tu
 }
 
 test "a finer chart keeps what's still true, and asks about the pieces of a raised peak" {
-  var interview =
-    begun(coarse, [(36.45, :moves), (37.4, :moves), (38.4, :absent), (172.5, :absent), (660.0, :unsure)])
+  var interview = begun(coarse, [
+    (36.45, :moves), (37.4, :moves), (38.4, :absent), (172.5, :absent), (660.0, :unsure),
+  ])
   interview.remeasure(three_stage, fine)
   expect interview.said() == ["36.45 moves", "172.50 absent"]
   expect interview.asking() == "72.89"
@@ -104,4 +106,45 @@ fn Interview.report_on(edit self, hums: [Band]) -> Bool {
   seen: Answer = if @measurement.can_follow(peak) { :stays } else { :unchecked }
   @record(peak, if hums.any(hum => peak.holds(hum)) { seen } else { :absent })
   true
+}
+
+// Where the chart has one of the gearbox's lines, which are in the same order at any speed.
+fn Interview.line_at(self, place: u8) -> Band {
+  lines = @evidence(three_stage).suspects.flat_map(suspect => suspect.lines)
+  lines[Int(place) % lines.size].band
+}
+
+// What she says of a peak, if just this line is raised and it follows the shaft.
+fn Interview.read(edit self, peak: Band, raised: Band) {
+  seen: Answer = if @measurement.can_follow(peak) { :moves } else { :unchecked }
+  @record(peak, if peak.holds(raised) { seen } else { :absent })
+}
+
+type LaterCharts = List<(Charts, Bool)> where 1 <= it.size <= 3
+
+test "something that she saw raised is found again, whatever charts she goes on with" (
+  first: Charts,
+  place: u8,
+  later: LaterCharts,
+) {
+  set_time_limit(120s)
+  var interview = Interview { measurement: first.measurement() }
+  line = interview.line_at(place)
+  seen = interview.evidence(three_stage).peaks.first_where(peak => peak.holds(line))
+    else panic("every line is in a peak")
+  interview.read(seen, line)
+
+  // She may change the charts several times before she answers anything more.
+  for (charts, is_slower) in later {
+    speed: Rpm = if is_slower { 1234.5 } else { 1800.0 }
+    interview.remeasure(three_stage, Measurement { ..charts.measurement(), speed })
+  }
+
+  raised = interview.line_at(place)
+  while interview.question(interview.evidence(three_stage)) is some(peak) {
+    interview.read(peak, raised)
+  }
+
+  end = interview.evidence(three_stage)
+  expect end.peaks.any(peak => peak.holds(raised) and end.is_raised(peak))
 }
