@@ -38,7 +38,8 @@ Parts that overlap need the same evidence before you're told to inspect them. Wi
 "not named yet", and you're asked for the finer chart and for any speed check that's missing.
 
 New charts at the same speed keep the answers that still hold. If they split a peak or merge it with
-another, its answer is dropped, whatever it was.
+another, its answer is dropped, whatever it was. Any raised peak that loses its answer, even to a
+new speed, is then looked for again before anything else.
 
 ## The rules
 

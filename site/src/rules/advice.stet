@@ -28,9 +28,8 @@ pub fn on(found: Verdict, evidence: Evidence, layout: Gearbox) -> Advice {
 
   // An all-clear takes a "No peak" for every part, and not just the lack of a "Yes".
   claim (result.tone == :all_clear)
-    == (found is :quiet and every suspect in evidence.suspects {
-      questions.screening(evidence, suspect) == :clear
-    })
+    == (found is :quiet
+      and every suspect in evidence.suspects { questions.screening(evidence, suspect) == :clear })
 
   names = titles(found.suspects(), layout)
   match found {
@@ -135,7 +134,12 @@ fn speed_check(evidence: Evidence) -> List<Text> {
 fn nothing_raised(evidence: Evidence, layout: Gearbox) -> Advice {
   unread = evidence.suspects.count(suspect => questions.screening(evidence, suspect) != :clear)
   bare = parts.bare_seats(layout).map(seat => "{seat.title(layout)} bearings")
-  left_out = if bare.is_empty() { "" } else { " These were not entered, and so not checked: {bare.join(", ")}." }
+  left_out = if bare.is_empty() {
+    ""
+  } else {
+    " These were not entered, and so not checked: {bare.join(", ")}."
+  }
+
   if unread > 0 {
     return Advice {
       label: "Not all checked",
@@ -152,7 +156,11 @@ fn nothing_raised(evidence: Evidence, layout: Gearbox) -> Advice {
   Advice {
     tone: :all_clear,
     label: "Nothing found",
-    headline: if bare.is_empty() { "No gear or bearing is complaining" } else { "None of the parts that you entered is complaining" },
+    headline: if bare.is_empty() {
+      "No gear or bearing is complaining"
+    } else {
+      "None of the parts that you entered is complaining"
+    },
     reason: "Every part's telltale peak was looked for, and no turning part has raised one.{left_out}",
     steps: [
       "Look at an envelope spectrum too, where a bearing's first damage shows soonest.",

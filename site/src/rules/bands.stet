@@ -19,6 +19,9 @@ pub fn Band.distance_to(self, frequency: Microhertz) -> Int {
   max(0, max(@low - frequency, frequency - @high))
 }
 
+// How far apart two bands are, which is 0 if they overlap.
+pub fn Band.gap_to(self, other: Band) -> Int { max(0, max(@low - other.high, other.low - @high)) }
+
 // Whether some frequency in one is less than `resolution` from some frequency in the other.
 pub spec fn are_too_close(a: Band, b: Band, resolution: Int) -> Bool {
   a.low - b.high < resolution and b.low - a.high < resolution

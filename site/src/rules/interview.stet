@@ -1,18 +1,19 @@
 // All that's kept of an interview. Its questions and its verdict are worked out from this.
 import json { Json }
-import ./bands { Band }
+import ./bands { Band, are_too_close }
 import ./evidence { Answer, Evidence, Reading, counted, latest }
 import ./gearbox { Gearbox }
 import ./measurement { Measurement }
 import ./practice { Practice }
 import ./questions
 import ./suspects
-import ./verdict
 
 pub data Interview is Json {
   measurement: Measurement,
   // The oldest comes first, and there's at most one for each peak.
   readings: List<Reading> = [],
+  // Where she saw a raised peak on earlier charts, or where that would be at this speed.
+  sightings: List<Band> = [],
   // A peak to ask about out of turn.
   chosen: Band? = none,
   // Whether to screen every part, even once there's a verdict.
@@ -33,9 +34,27 @@ pub fn Interview.evidence(self, gearbox: Gearbox) -> Evidence {
 
 pub fn Interview.question(self, evidence: Evidence) -> Band? {
   claim if result is some(peak) { evidence.peaks.has(peak) }
+  claim if result is none {
+    every sighting in @sightings { was_looked_for(sighting, evidence) }
+  }
 
   if @chosen is some(peak) and evidence.peaks.has(peak) { return peak }
+  for sighting in @lost_sightings(evidence) {
+    if questions.first_open(evidence, peaks_near(evidence, sighting)) is some(peak) { return peak }
+  }
+
   questions.next_peak(evidence, @is_thorough)
+}
+
+// Whether she has found it raised again, or has been asked about every peak that it could be in.
+spec fn was_looked_for(sighting: Band, evidence: Evidence) -> Bool {
+  resolution = evidence.measurement.resolution.units
+  (any peak in evidence.peaks {
+    are_too_close(peak, sighting, resolution) and evidence.is_raised(peak)
+  })
+    or every peak in evidence.peaks {
+      not are_too_close(peak, sighting, resolution) or evidence.answer_at(peak) is not none
+    }
 }
 
 pub fn Interview.record(edit self, peak: Band, answer: Answer) {
@@ -77,14 +96,24 @@ pub fn Interview.remeasure(edit self, gearbox: Gearbox, measurement: Measurement
     }
   }
 
-  before = @evidence(gearbox)
+  // Whether or not its answer is kept, a raised peak is remembered.
+  claim every reading in old @readings {
+    if reading.answer is :moves | :unchecked {
+      @sightings.has((old @measurement).at_speed(reading.peak, measurement.speed))
+    }
+  }
+
+  raised =
+    @readings.filter(reading => reading.answer is :moves | :unchecked).map(reading => reading.peak)
+  seen = @lost_sightings(@evidence(gearbox)) + raised
+  @sightings = seen.map(band => @measurement.at_speed(band, measurement.speed))
   peaks = evidence.peaks_of(suspects.line_up(gearbox, measurement), measurement.resolution)
 
-  // At another speed every line is somewhere else, so nothing carries over.
+  // At another speed every line is somewhere else, so no answer carries over.
   if measurement.speed != @measurement.speed { @readings.clear() }
   @readings.retain(reading => still_holds(reading, peaks, measurement))
   @measurement = measurement
-  @chosen = where_to_resume(before, @evidence(gearbox))
+  @chosen = none
 }
 
 // A peak that's split or merged loses its answer. That goes for "No peak" too, since a tall line
@@ -97,11 +126,16 @@ fn still_holds(reading: Reading, peaks: [Band], measurement: Measurement) -> Boo
   }
 }
 
-// The first question on the new charts is about the parts that were leading on the old ones.
-fn where_to_resume(before: Evidence, now: Evidence) -> Band? {
-  leading = verdict.leaders(before).map(suspect => suspect.part)
-  suspects = now.suspects.filter(suspect => leading.has(suspect.part))
-  questions.first_open(now, suspects.flat_map(suspect => now.peaks_for(suspect)))
+// The sightings that no raised peak of these charts accounts for.
+fn Interview.lost_sightings(self, evidence: Evidence) -> List<Band> {
+  @sightings.filter(
+    sighting => not peaks_near(evidence, sighting).any(peak => evidence.is_raised(peak))
+  )
+}
+
+// The peaks that something in this band could be part of.
+fn peaks_near(evidence: Evidence, band: Band) -> List<Band> {
+  evidence.peaks.filter(peak => peak.gap_to(band) < evidence.measurement.resolution.units)
 }
 
 // The peak that a frequency belongs to, if it's closer to one than the instrument resolves.

@@ -1,6 +1,7 @@
 import ./examples { three_stage }
 import ./helpers { Charts, after, coarse, fine, peak_near }
 import ./measurement { Rpm }
+import ./verdict
 
 fn begun(measurement: Measurement, answers: [(F64, Answer)]) -> Interview {
   var interview = Interview { measurement }
@@ -37,7 +38,7 @@ test "a finer chart keeps what's still true, and asks about the pieces of a rais
   ])
   interview.remeasure(three_stage, fine)
   expect interview.said() == ["36.45 moves", "172.50 absent"]
-  expect interview.asking() == "72.89"
+  expect interview.asking() == "37.38"
 }
 
 test "a peak that stays put still does on new charts, unless they split it" {
@@ -56,7 +57,7 @@ test "a second speed brings back the unchecked peaks" {
   expect interview.said() == ["660.00 absent"] and interview.asking() == "307.02"
 }
 
-test "a new speed starts afresh, from the leading suspect" {
+test "a new speed starts afresh, from the peak that was raised" {
   var interview = begun(coarse, [(660.0, :absent), (307.0, :moves)])
   interview.remeasure(three_stage, Measurement { ..coarse, speed: 900.0 })
   expect interview.said().is_empty() and interview.asking() == "153.51"

@@ -72,10 +72,14 @@ pub fn Measurement.moved(self, peak: Band) -> Band? {
       and there.high == peak.high * second.units / @speed.units
   }
 
-  second = try @second_speed
-  Band { low: @at_speed(peak.low, second), high: @at_speed(peak.high, second) }
+  @at_speed(peak, try @second_speed)
 }
 
-pub fn Measurement.at_speed(self, frequency: Microhertz, speed: Rpm) -> Microhertz {
+// Where a peak that follows the shaft would be at another speed.
+pub fn Measurement.at_speed(self, peak: Band, speed: Rpm) -> Band {
+  Band { low: @scaled(peak.low, speed), high: @scaled(peak.high, speed) }
+}
+
+fn Measurement.scaled(self, frequency: Microhertz, speed: Rpm) -> Microhertz {
   Int(i128(frequency) * i128(speed.units) / i128(@speed.units))
 }
