@@ -98,3 +98,13 @@ test "a bearing is only drawn as clear once both races and the rollers are" {
   reply(tab, "n")
   expect marked(tab, "clear") == 3 and tab.count(css(".bearing[data-mark=clear]")) == 1
 }
+
+test "a peak that lookalikes share doesn't clear one of them and leave the others" {
+  // At 2 Hz the first stage's mesh, planet and ring have the same three peaks.
+  tab = started(resolution: "2")
+  reply(tab, "nnt")
+  expect asked(tab) == "between 72.89 and 74.51 Hz"
+  reply(tab, "n")
+  expect tab.texts(css(".unreadable .name")).filter(name => name.starts_with("Stage 1"))
+    == ["Stage 1 mesh, worn evenly", "Stage 1 planet gear", "Stage 1 ring gear"]
+}
