@@ -62,3 +62,10 @@ pub fn marks(evidence: Evidence, question: Band?, found: Verdict) -> List<Marked
     },
   })
 }
+
+// No answer puts two parts that ring in just the same peaks under different headings.
+pub proof fn lookalikes_stand_together(evidence: Evidence, one: Suspect, other: Suspect) {
+  require every peak in evidence.peaks { one.rings_in(peak) == other.rings_in(peak) }
+  claim questions.screening(evidence, one) == questions.screening(evidence, other)
+  claim group_of(evidence, one) == group_of(evidence, other)
+}
