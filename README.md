@@ -62,8 +62,10 @@ new speed, is then looked for again before anything else.
   be read. A part is only named if it outscores every other.
 - Only tested, on both example gearboxes: that a finer chart is asked for just when it would
   separate some of the suspects, and is no finer than it has to be.
-- Not covered: the list's "Clear" goes by each part's own telltale peak. So a shared peak can clear
-  one part while the other waits for its own question, though both lose the same point.
+- Proved: two parts that ring in just the same peaks are always under the same heading of the list,
+  so neither is "Clear" without the other.
+- Not covered: parts that share only some peaks are each cleared by their own telltale. So a shared
+  peak can clear one while the other waits for its own question, though both lose the same point.
 
 **A peak that ignores shaft speed is never blamed on a gear,** or on a bearing.
 - Proved: the parts that a verdict gives, whether one is named, and any second fault are just what

@@ -156,6 +156,22 @@ pub fn Evidence.suspects_in(self, peak: Band) -> List<Suspect> {
   @suspects.filter(suspect => suspect.rings_in(peak))
 }
 
+// The parts that ring in just the same peaks as this one, which is among them.
+pub fn Evidence.lookalikes(self, suspect: Suspect) -> List<Suspect> {
+  claim every other: Suspect {
+    result.has(other)
+      == (@suspects.has(other)
+        and every peak in @peaks { other.rings_in(peak) == suspect.rings_in(peak) })
+  }
+
+  // Its own few peaks rule out nearly every other part, without a look at the rest.
+  own = @peaks.filter(peak => suspect.rings_in(peak))
+  @suspects.filter(
+    other => own.all(peak => other.rings_in(peak))
+      and @peaks.all(peak => other.rings_in(peak) == suspect.rings_in(peak))
+  )
+}
+
 // If two parts have lines that are closer than the instrument resolves, then a peak that has one of
 // those lines has the other, and it gives both parts the same points, whatever is said of it.
 pub proof fn close_parts_are_not_separated(

@@ -55,8 +55,5 @@ pub fn part_rows(layout: Gearbox, measurement: Measurement) -> List<PartRow> {
 
 // The other parts that ring in just the same peaks.
 fn lookalikes(evidence: Evidence, suspect: Suspect) -> List<Suspect> {
-  own = Set.of(evidence.peaks_for(suspect))
-  evidence.suspects.filter(
-    other => other.part != suspect.part and Set.of(evidence.peaks_for(other)) == own
-  )
+  evidence.lookalikes(suspect).filter(other => other.part != suspect.part)
 }

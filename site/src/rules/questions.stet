@@ -20,7 +20,7 @@ pub fn next_peak(evidence: Evidence, is_thorough: Bool) -> Band? {
   if is_decided and not is_thorough { return none }
 
   // A mesh speaks for a whole stage, so those go first.
-  waiting = unscreened(evidence)
+  waiting = evidence.suspects.filter(it => by_telltales(evidence, it) == :waiting)
   suspect = waiting.first_where(it => it.part is :mesh(_)) else try waiting.first()
   first_open(evidence, telltales(evidence, suspect))
 }
@@ -53,7 +53,15 @@ fn telltales(evidence: Evidence, suspect: Suspect) -> List<Band> {
 
 pub type Screening = waiting | raised | clear | unreadable
 
+// The chart can't tell lookalikes apart, so none of them is clear until they all are.
 pub fn screening(evidence: Evidence, suspect: Suspect) -> Screening {
+  alike = evidence.lookalikes(suspect)
+  if alike.any(it => by_telltales(evidence, it) == :raised) { return :raised }
+  if alike.any(it => by_telltales(evidence, it) == :waiting) { return :waiting }
+  if alike.any(it => by_telltales(evidence, it) == :unreadable) { :unreadable } else { :clear }
+}
+
+fn by_telltales(evidence: Evidence, suspect: Suspect) -> Screening {
   peaks = telltales(evidence, suspect)
   if peaks.any(peak => evidence.is_raised(peak)) { return :raised }
   if peaks.any(peak => evidence.answer_at(peak) == :absent) { return :clear }
