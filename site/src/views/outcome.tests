@@ -277,3 +277,12 @@ test "a second fault outlasts a finer chart" {
   report_on(tab, ["37.55", "35.34", "38.65", "34.24"])
   expect tab.texts(css(".note")) == ["There are signs of a second fault: Stage 1 ring gear."]
 }
+
+test "two damaged gears that tie aren't passed off as one or the other" {
+  // The mesh's three peaks are raised, and so are the pinion's four neighbors and the wheel's four.
+  tab = started()
+  reply(tab, "y".repeat(11))
+  expect verdict(tab) == ["Equally likely", "Stage 3 pinion or Stage 3 wheel"]
+  expect tab.texts(css(".note"))
+    == ["No one of these explains all of their moving peaks, so more than one may be damaged."]
+}
