@@ -1,5 +1,6 @@
+import ./evidence { Reading }
 import ./examples { three_stage }
-import ./helpers { Charts, Hunch, after, after_hunches, coarse, title }
+import ./helpers { Charts, Hunch, after, after_hunches, coarse, fine, title }
 import ./measurement { Measurement }
 
 test "a peak that stays put is explained, and one at a grid frequency may be electrical" {
@@ -72,4 +73,29 @@ test "both of a second fault's lookalikes are in its note" {
   peaks = [660.0, 1320.0, 690.0, 37.4, 35.4]
   expect notes(after(coarse, peaks.map(hertz => (hertz, :moves))), three_stage)
     == ["There are signs of a second fault: Stage 1 planet gear or Stage 1 ring gear."]
+}
+
+type Faults = List<u8> where 1 <= it.size <= 3
+
+test "she's told of as many faults as it takes to explain the peaks" (faults: Faults) {
+  blank = after(fine, [])
+  damaged = faults.map(place => blank.suspects[Int(place) % blank.suspects.size])
+  raised = blank.peaks.filter(peak => damaged.any(suspect => suspect.rings_in(peak)))
+  readings = blank.peaks.map(peak => Reading {
+    peak,
+    answer: if raised.has(peak) { :moves } else { :absent },
+  })
+
+  evidence = Evidence(blank.suspects, fine, readings)
+  noted = notes(evidence, three_stage).join(" ")
+
+  // With no other warning, she'd mend one part from the verdict, and one from any second fault.
+  second = verdict.second_faults(evidence)
+  is_enough = verdict.judge(evidence).suspects().any(first => {
+    left = raised.filter(peak => not first.rings_in(peak))
+    left.is_empty() or second.any(other => left.all(peak => other.rings_in(peak)))
+  })
+
+  expect is_enough or noted.contains("more than one") or noted.contains("isn't explained")
+  if damaged.size == 1 { expect noted == "" }
 }
