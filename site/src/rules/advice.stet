@@ -23,6 +23,9 @@ pub data Advice {
 const keep_watching: Text =
   "Watch the raised peaks for a few weeks. Damage grows, and brings its multiples with it."
 
+const more_than_one: Text =
+  "No one of these explains all of their moving peaks, so more than one may be damaged."
+
 pub fn on(found: Verdict, evidence: Evidence, layout: Gearbox) -> Advice {
   proved require is_backed(found, evidence)
 
@@ -203,12 +206,17 @@ const electrical_hertz = [50, 60, 100, 120, 300, 360]
 pub fn notes(evidence: Evidence, layout: Gearbox) -> List<Text> {
   measurement = evidence.measurement
   var found = List<Text>()
-  others = verdict.second_faults(evidence)
-  if not others.is_empty() {
-    found.push("There are signs of a second fault: {titles(others, layout)}.")
+  if is_more_than_one(evidence, verdict.leaders(evidence), evidence.peaks) {
+    found.push(more_than_one)
   }
 
-  for peak in verdict.unexplained_peaks(evidence) {
+  (others, unexplained) = (verdict.second_faults(evidence), verdict.unexplained_peaks(evidence))
+  if not others.is_empty() {
+    warning = if is_more_than_one(evidence, others, unexplained) { " {more_than_one}" } else { "" }
+    found.push("There are signs of a second fault: {titles(others, layout)}.{warning}")
+  }
+
+  for peak in unexplained {
     if others.any(suspect => suspect.rings_in(peak)) { continue }
     found.push(
       "The peak {words.place(peak, measurement)} isn't explained by this, so keep an eye on it."
@@ -223,6 +231,14 @@ pub fn notes(evidence: Evidence, layout: Gearbox) -> List<Text> {
   }
 
   found
+}
+
+// Whether it takes several of these parts to explain the moving peaks that they have among `peaks`.
+fn is_more_than_one(evidence: Evidence, suspects: [Suspect], peaks: [Band]) -> Bool {
+  theirs = peaks.filter(
+    peak => evidence.answer_at(peak) == :moves and suspects.any(it => it.rings_in(peak))
+  )
+  not theirs.is_empty() and not suspects.any(it => theirs.all(peak => it.rings_in(peak)))
 }
 
 fn fixed_source(peak: Band, resolution: Resolution) -> Text {
