@@ -129,3 +129,47 @@ test "another gearbox ends the interview, which Undo brings back, and the same o
   tab.click("Undo")
   expect asked(tab) == "at 172.50 Hz" and tab.count(css(".alert")) == 0
 }
+
+test "her speeds are still there once she has entered her gearbox" {
+  tab = open_tab("/")
+  tab.type("Generator speed", "1200")
+  tab.click("Enter your own")
+  tab.type("Stage 3 Pinion teeth", "25")
+  tab.click("Use this gearbox")
+  tab.click("Start the interview")
+
+  // The pinion's 25 teeth turn at 20 Hz.
+  expect asked(tab) == "at 500.00 Hz"
+}
+
+test "a half-typed gearbox outlasts a reload" {
+  tab = editing()
+  tab.click("Add a stage")
+  tab.type("Stage 4 Wheel teeth", "40")
+  tab.reload()
+  expect tab.is_visible("Your changes on the Gearbox tab aren't in use yet.")
+  tab.click("Gearbox")
+  expect tab.value("Stage 4 Wheel teeth") == "40" and tab.is_disabled("Use this gearbox")
+}
+
+test "Undo brings back the last gearbox without wiping what she has typed since" {
+  tab = editing()
+  tab.type("Stage 3 Pinion teeth", "25")
+  tab.click("Use this gearbox")
+  tab.click("Gearbox")
+  tab.type("Stage 3 Wheel teeth", "90")
+  tab.click("Undo")
+  expect stages(tab)[2] == "wheel 90 · pinion 25"
+}
+
+test "numbers that an example or Discard has replaced can be brought back, until she types more" {
+  button = each("5 MW, two planetary stages", "Discard changes")
+  tab = editing()
+  tab.type("Stage 3 Pinion teeth", "25")
+  tab.click(button)
+  tab.click("Undo")
+  expect tab.value("Stage 3 Pinion teeth") == "25"
+  tab.click(button)
+  tab.type("Stage 3 Pinion teeth", "26")
+  expect not tab.is_visible("Undo")
+}
