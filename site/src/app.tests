@@ -163,3 +163,31 @@ test "clicking and typing at random breaks nothing" {
   tab.click(each("Gearbox", "Start the interview", "Practice on a simulated turbine"))
   tab.run_random_steps(40)
 }
+
+type Detour = other_screens | reload | second_window
+
+test "what she has typed in either form is still there after any detour" {
+  (form, field, text) = each(
+    ("Interview", "Generator speed", "1200.5"),
+    ("Interview", "Second chart's speed", ""),
+    ("Interview", "Resolution", "0.125"),
+    ("Gearbox", "Stage 1 Sun teeth", "25"),
+    ("Gearbox", "Stage 1 Planets", ""),
+    ("Gearbox", "Stage 2 kind", "planetary"),
+    ("Gearbox", "Main shaft bearing 1 Roller diameter", "53.5"),
+    ("Gearbox", "Stage 1 planet bearing 1 Contact angle", ""),
+  )
+
+  var tab = open_tab("/")
+  tab.click(form)
+  tab.type(field, text)
+  tab.press("tab")
+  match each(Detour.all) {
+    :other_screens => for other in ["Gearbox", "Frequencies", "Interview"] { tab.click(other) }
+    :reload => tab.reload()
+    :second_window => tab = open_tab("/")
+  }
+
+  tab.click(form)
+  expect tab.value(field) == text
+}

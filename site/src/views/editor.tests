@@ -173,3 +173,19 @@ test "numbers that an example or Discard has replaced can be brought back, until
   tab.type("Stage 3 Pinion teeth", "26")
   expect not tab.is_visible("Undo")
 }
+
+test "two windows that take turns typing share one gearbox" {
+  (first, second) = (editing(), editing())
+  first.type("Stage 3 Pinion teeth", "25")
+  second.type("Stage 3 Wheel teeth", "90")
+  first.type("Stage 2 Wheel teeth", "83")
+  second.click("Use this gearbox")
+  for tab in [first, second] {
+    tab.click("Interview")
+    expect stages(tab)[1..] == ["wheel 83 · pinion 23", "wheel 90 · pinion 25"]
+    expect tab.count(css(".alert")) == 0
+  }
+
+  second.click("Undo")
+  expect stages(first)[2] == "wheel 88 · pinion 22" and first.count(css(".alert")) == 0
+}
