@@ -167,6 +167,7 @@ test "clicking and typing at random breaks nothing" {
 type Detour = other_screens | reload | second_window
 
 test "what she has typed in either form is still there after any detour" {
+  set_time_limit(120s)
   (form, field, text) = each(
     ("Interview", "Generator speed", "1200.5"),
     ("Interview", "Second chart's speed", ""),

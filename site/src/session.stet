@@ -43,6 +43,9 @@ fn progress_of(interview: Interview, gearbox: Gearbox) -> Progress {
   }
 }
 
+// This leaves any offer to undo standing, since it runs as she leaves a field to press Undo.
+pub fn keep_charts(measurement: Measurement) { @saved.change(it => it.measurement = measurement) }
+
 pub fn start(measurement: Measurement) {
   change(it => {
     it.measurement = measurement

@@ -1,4 +1,5 @@
 // A layout while it's being typed, when any number may be missing.
+import json { Json }
 import math
 import ./gearbox {
   Bearing, Degrees, Gearbox, Gears, Millimeters, Parallel, PlanetCount, Planetary, RollerCount,
@@ -6,7 +7,7 @@ import ./gearbox {
 }
 import ./parts { shaft_title }
 
-pub data BearingDraft {
+pub data BearingDraft is Json {
   key id: Int,
   rollers: RollerCount? = none,
   roller_diameter: Millimeters? = none,
@@ -19,8 +20,10 @@ pub table Kind | title: Str {
   parallel     | "Parallel"
 }
 
+pub Kind is Json
+
 // It has the numbers of both kinds, so that switching back and forth loses nothing.
-pub data StageDraft {
+pub data StageDraft is Json {
   key id: Int,
   kind: Kind = :parallel,
   sun: Teeth? = none,
@@ -33,7 +36,7 @@ pub data StageDraft {
   output_bearings: List<BearingDraft> = [],
 }
 
-pub data Draft { main_bearings: List<BearingDraft>, stages: List<StageDraft> }
+pub data Draft is Json { main_bearings: List<BearingDraft>, stages: List<StageDraft> }
 
 pub data Problem { text: Text }
 

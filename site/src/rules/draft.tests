@@ -70,3 +70,7 @@ test "whether planets can be evenly spaced depends on how many there are" {
   doubt = StageDraft { ..of(three_stage).stages[0], planet_count: count }.doubt()
   expect (doubt is none) == (count is not 7 | 9)
 }
+
+test "any draft is saved as it is, with its blanks" (draft: Draft) {
+  expect json.decode<Draft>(json.encode(draft)) == draft
+}

@@ -5,7 +5,14 @@ import ../rules/measurement { Measurement, Millionths, Resolution, Rpm }
 // A Resolution would be shown with all six of its decimals.
 type TypedResolution = F64 where 0.001 <= it <= 50.0, "A resolution is from 0.001 to 50 Hz."
 
-pub view ChartsForm(initial: Measurement, on.enter: Measurement, children: view()) {
+fn exactly(typed: TypedResolution?) -> Millionths? { Millionths.from_float(try typed, :half_up) }
+
+pub view ChartsForm(
+  initial: Measurement,
+  on.enter: Measurement,
+  on.revise: Measurement,
+  children: view(),
+) {
   var speed: Rpm? = initial.speed
   var second_speed: Rpm? = initial.second_speed
   var resolution: TypedResolution? = bands.in_hertz(initial.resolution.units)
@@ -16,11 +23,20 @@ pub view ChartsForm(initial: Measurement, on.enter: Measurement, children: view(
     on.enter(Measurement {
       speed: @speed else return,
       second_speed: @second_speed,
-      resolution: Millionths.from_float(@resolution else return, :half_up) else return,
+      resolution: exactly(@resolution) else return,
     })
   }
 
-  <form class="charts-form" on.submit={enter()}>
+  // A field that's been left blank doesn't hold up the others.
+  fn revise() {
+    on.revise(Measurement {
+      speed: @speed else initial.speed,
+      second_speed: @second_speed,
+      resolution: exactly(@resolution) else initial.resolution,
+    })
+  }
+
+  <form class="charts-form" on.change={revise()} on.submit={enter()}>
     <div class="fields">
       <label>
         "Generator speed"

@@ -1,5 +1,8 @@
 // The screen where the analyst enters her gearbox.
 import icons { Icon }
+import json { Json }
+import storage
+import widgets/toasts
 import ../rules/draft { Draft, StageDraft }
 import ../rules/examples
 import ../rules/gearbox { Gearbox }
@@ -9,8 +12,14 @@ import ../session
 import ./drawing { Drawing }
 import ./stage_fields { BearingFields, GearFields }
 
-// These outlast the screen, so that a look at another tab doesn't lose what's been typed.
-var typed = draft.of(session.layout)
+// The draft is none while it's no different from the layout in use.
+data Unfinished is Json { draft: Draft? = none }
+
+// What's been typed is saved apart from the session, so that the session's Undo leaves it alone.
+live unfinished =
+  storage.slot("which-gear-draft", Unfinished {}, on.outside_change: follow_other_window())
+
+var typed = @unfinished.value.draft else draft.of(session.layout)
 var times_replaced = 0
 
 type Checked = sound(Gearbox) | flawed(Text)
@@ -26,12 +35,40 @@ fn check(entered: Draft) -> Checked {
 task follow_layout {
   restart on session.layout
 
-  replace_with(session.layout)
+  if @unfinished.value.draft is none { replace_with(draft.of(session.layout)) }
 }
 
-fn replace_with(layout: Gearbox) {
-  @typed = draft.of(layout)
+fn follow_other_window() {
+  offer_undo.stop()
+  replace_with(@unfinished.value.draft else draft.of(session.layout))
+}
+
+task save_draft {
+  restart on @typed
+
+  keep(if @has_changes { @typed } else { none })
+}
+
+fn keep(entered: Draft?) {
+  if entered != @unfinished.value.draft { @unfinished.set(Unfinished { draft: entered }) }
+}
+
+fn replace_with(entered: Draft) {
+  @typed = entered
   @times_replaced += 1
+}
+
+fn start_from(layout: Gearbox) {
+  before = copy @unfinished.value.draft
+  replace_with(draft.of(layout))
+  if before is some(entered) { offer_undo(entered) }
+}
+
+// If she tries one example after another, it's still her own numbers that come back.
+action offer_undo(before: Draft) {
+  skip if running
+
+  if await toasts.show_with_button("Your changes were replaced.", "Undo") { replace_with(before) }
 }
 
 pub view Editor(on.done) {
@@ -39,7 +76,9 @@ pub view Editor(on.done) {
 
   fn save() {
     :sound(layout) = @checked else return
+    offer_undo.stop()
     session.use_layout(layout)
+    keep(none)
     on.done()
   }
 
@@ -52,16 +91,16 @@ pub view Editor(on.done) {
   </Drawing>
   <div class="row examples">
     <span class="muted">"Start from an example:"</span>
-    <button class="small" on.click={replace_with(examples.three_stage)}>
+    <button class="small" on.click={start_from(examples.three_stage)}>
       "750 kW, one planetary stage"
     </button>
-    <button class="small" on.click={replace_with(examples.twin_planetary)}>
+    <button class="small" on.click={start_from(examples.twin_planetary)}>
       "5 MW, two planetary stages"
     </button>
   </div>
 
   // A new key also clears any text that didn't read as a number.
-  <form class="editor" key={@times_replaced} on.submit={save()}>
+  <form class="editor" key={@times_replaced} on.input={offer_undo.stop()} on.submit={save()}>
     <div class="stages">
       <section class="panel">
         <h2>"Rotor"</h2>
@@ -124,7 +163,7 @@ view Actions() {
       type="button"
       class="ghost"
       disabled={not @has_changes}
-      on.click={replace_with(session.layout)}
+      on.click={start_from(session.layout)}
     >
       "Discard changes"
     </button>

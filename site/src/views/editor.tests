@@ -167,6 +167,7 @@ test "numbers that an example or Discard has replaced can be brought back, until
   tab = editing()
   tab.type("Stage 3 Pinion teeth", "25")
   tab.click(button)
+  tab.click("750 kW, one planetary stage")
   tab.click("Undo")
   expect tab.value("Stage 3 Pinion teeth") == "25"
   tab.click(button)

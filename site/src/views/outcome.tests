@@ -151,6 +151,15 @@ test "starting over can be undone" {
   expect asked(tab) == "at 36.45 Hz"
 }
 
+test "starting over can still be undone once she has touched the form" {
+  tab = started()
+  reply(tab, "nn")
+  tab.click("Start over")
+  tab.type("Generator speed", "1200")
+  tab.click("Undo")
+  expect asked(tab) == "at 36.45 Hz"
+}
+
 test "Undo is withdrawn once there's newer work for it to erase" {
   tab = started()
   reply(tab, "nn")

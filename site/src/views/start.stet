@@ -18,6 +18,7 @@ pub view Start(on.edit_gearbox) {
       </p>
       <ChartsForm
         initial={session.last_measurement}
+        on.revise={session.keep_charts(value)}
         on.enter={
           session.start(value)
           Window.focus("question")
