@@ -108,3 +108,16 @@ test "a peak that lookalikes share doesn't clear one of them and leave the other
   expect tab.texts(css(".unreadable .name")).filter(name => name.starts_with("Stage 1"))
     == ["Stage 1 mesh, worn evenly", "Stage 1 planet gear", "Stage 1 ring gear"]
 }
+
+test "a frequency that was nobody's isn't still called that once the speed is put right" {
+  tab = started()
+  tab.type("Already see a peak that worries you?", "880")
+  tab.click("Ask about it")
+  expect tab.count(css(".miss")) == 1
+  tab.click("Change charts")
+  tab.type("Generator speed", "1200")
+  tab.click("Go on with these charts")
+  expect tab.count(css(".miss")) == 0
+  tab.click("Ask about it")
+  expect asked(tab) == "at 880.00 Hz"
+}
