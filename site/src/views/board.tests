@@ -121,3 +121,16 @@ test "a frequency that was nobody's isn't still called that once the speed is pu
   tab.click("Ask about it")
   expect asked(tab) == "at 880.00 Hz"
 }
+
+test "after any change of charts, a frequency is called nobody's just if asking again would miss" {
+  tab = started()
+  tab.type("Already see a peak that worries you?", each("880", "661", "5000"))
+  tab.click("Ask about it")
+  tab.click("Change charts")
+  tab.type("Generator speed", each("1800", "1200"))
+  tab.type("Resolution", each("0.1", "2"))
+  tab.click("Go on with these charts")
+  shown = tab.texts(css(".miss"))
+  tab.click("Ask about it")
+  expect shown == tab.texts(css(".miss"))
+}
