@@ -66,7 +66,10 @@ view OwnPeak(evidence: Evidence) {
     </span>
     <button>"Ask about it"</button>
   </form>
+
+  // New charts may have put a line there since she asked.
   if @miss is some(frequency)
+      and interview.peak_at(evidence, frequency) is none
       and evidence.peaks.min_by(peak => peak.distance_to(frequency)) is some(nearest) {
     <p class="miss" role="status">
       "None of the lines that I follow is at {words.number(frequency, evidence.measurement)} Hz. Check the speed "
