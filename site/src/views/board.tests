@@ -1,4 +1,4 @@
-import test_tabs { BrowserTab, css }
+import test_tabs { BrowserTab, css, role, wait }
 import ./steps { asked, reply, started }
 
 with test_tabs
@@ -133,4 +133,13 @@ test "after any change of charts, a frequency is called nobody's just if asking 
   shown = tab.texts(css(".miss"))
   tab.click("Ask about it")
   expect shown == tab.texts(css(".miss"))
+}
+
+test "a suspect's peaks and their answers can be read with the keyboard" {
+  tab = started()
+  reply(tab, "y")
+  tab.press_in(css(".groups"), "tab")
+  wait(1s)
+  expect tab.texts(role(:tooltip))
+    == ["660.00 Hz: Raised, and moves; 1320.00 Hz: Not asked; 1980.00 Hz: Not asked"]
 }
