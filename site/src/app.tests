@@ -192,3 +192,10 @@ test "what she has typed in either form is still there after any detour" {
   tab.click(form)
   expect tab.value(field) == text
 }
+
+test "no tooltip is out of the keyboard's reach" {
+  tab = started()
+  tab.click(each("Interview", "Gearbox", "Frequencies"))
+  focusable = `[data-tip]:is(button, a, input, select, [tabindex="0"])`
+  expect tab.count(css("[data-tip]")) == tab.count(css("{focusable}, {focusable} [data-tip]"))
+}
