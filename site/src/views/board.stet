@@ -41,12 +41,23 @@ fn score(evidence: Evidence, suspect: Suspect) -> Text {
   if hoped == evidence.score(suspect) { "{hoped}" } else { "{hoped}?" }
 }
 
+fn said_of(evidence: Evidence, peak: Band) -> Text {
+  "{words.hertz(peak, evidence.measurement)}: {evidence.answer_at(peak).map(words.finding) else "Not asked"}"
+}
+
 view Signature(evidence: Evidence, suspect: Suspect, question: Band?) {
-  <span class="signature">
-    for peak in evidence.peaks_for(suspect).sorted_by(peak => peak.low) key peak {
-      answer = evidence.answer_at(peak)
-      said =
-        "{words.hertz(peak, evidence.measurement)}: {answer.map(words.finding) else "Not asked"}"
+  live peaks = evidence.peaks_for(suspect).sorted_by(peak => peak.low)
+
+  // The keyboard stops once for each part, and gets all of its peaks' tooltips in one.
+  <span
+    class="signature"
+    tabindex="0"
+    role="group"
+    aria-label="Peaks of {suspect.part.title(session.layout)}"
+    data-tip={@peaks.map(peak => said_of(evidence, peak)).join("; ")}
+  >
+    for peak in @peaks key peak {
+      said = said_of(evidence, peak)
       <span
         class="slot"
         class.asked={question == peak}
@@ -54,7 +65,7 @@ view Signature(evidence: Evidence, suspect: Suspect, question: Band?) {
         aria-label={said}
         data-tip={said}
       >
-        <Pip answer={answer}/>
+        <Pip answer={evidence.answer_at(peak)}/>
       </span>
     }
   </span>

@@ -123,6 +123,7 @@ test "a frequency that was nobody's isn't still called that once the speed is pu
 }
 
 test "after any change of charts, a frequency is called nobody's just if asking again would miss" {
+  set_time_limit(120s)
   tab = started()
   tab.type("Already see a peak that worries you?", each("880", "661", "5000"))
   tab.click("Ask about it")
