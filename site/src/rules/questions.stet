@@ -55,6 +55,13 @@ pub type Screening = waiting | raised | clear | unreadable
 
 // The chart can't tell lookalikes apart, so none of them is clear until they all are.
 pub fn screening(evidence: Evidence, suspect: Suspect) -> Screening {
+  // Nothing but a "No peak" for one of its own peaks clears a part.
+  claim if result == :clear and evidence.suspects.has(suspect) {
+    any peak in evidence.peaks {
+      suspect.rings_in(peak) and evidence.answer_at(peak) == :absent
+    }
+  }
+
   alike = evidence.lookalikes(suspect)
   if alike.any(it => by_telltales(evidence, it) == :raised) { return :raised }
   if alike.any(it => by_telltales(evidence, it) == :waiting) { return :waiting }
