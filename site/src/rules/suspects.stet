@@ -136,6 +136,8 @@ fn neighbor_line(
 
   cycle = rates.cycle_of(gears)
   count = cycle.teeth + steps * knocks
+
+  // That's `times / teeth` of the tooth rate, where the textbook puts it.
   prove count * teeth == cycle.teeth * times
   if count <= 0 { return none }
   band = band_for(count, cycle, input, on)

@@ -284,8 +284,6 @@ proof fn hums_sway_no_ranking(plain: Evidence, humming: Evidence, suspects: [Sus
   require every it: Suspect { humming.hoped_score(it) == plain.hoped_score(it) }
   claim identical(best_of(humming, suspects), best_of(plain, suspects))
 
-  scores = suspects.map(it => plain.hoped_score(it))
-  prove identical(suspects.map(it => humming.hoped_score(it)), scores)
-  best = scores.max() else return
+  best = suspects.map(it => plain.hoped_score(it)).max() else return
   filter_same(suspects, it => humming.hoped_score(it) == best, it => plain.hoped_score(it) == best)
 }
