@@ -7,6 +7,27 @@ inspect. When two suspects overlap, it says how fine a chart would tell them apa
 It runs in the browser with no server, and keeps your work there. It's written in Stet, whose pages
 are experimental, and it has only been tried in Chromium.
 
+## Open questions for the owner
+
+The spec doesn't settle these. Each says what the page does today, and what it could do instead.
+
+1. **Should a coarse chart be able to clear a gear?** At 2 Hz the example's planet and ring have
+   their neighbors blurred into the tooth rate's tall peak, and one "No peak" clears both, though a
+   small crack needn't double that peak. They could be "couldn't be checked" until the chart is
+   finer, but then a coarse chart would seldom give an all-clear.
+2. **How exact is the speed?** It's taken as exact. At 1,800 rpm an error of 1 rpm moves the last
+   tooth rate by 0.37 Hz, out of a 0.5 Hz chart's shaded zone, so a real fault can be answered "No
+   peak". A tolerance would widen each zone, and blur more parts together.
+3. **Is one telltale enough to clear a part?** It is today, even if another of its peaks couldn't be
+   read, or was raised on an earlier chart and can't be read now. So a peak that two parts share can
+   clear one while the other waits for its own, though both lose the same point. Only full
+   lookalikes are cleared together. Asking about every peak would take about three times as long.
+4. **Should a speed check outlast the charts that made it?** A "stays put" is dropped if new charts
+   split or merge its peak, since nobody knows which piece had the hum. If those charts have no
+   second speed, the same hums can bring back "Not named yet: Stage 1 ring gear", though never an
+   inspection. Likewise "moves" counts as unchecked while the charts in use couldn't show it.
+   Keeping both would save a speed check, but a hum's answer could then hide a fault beside it.
+
 ## Using it
 
 1. On **Gearbox**, enter up to four planetary or parallel stages, and their bearings.
@@ -14,6 +35,8 @@ are experimental, and it has only been tried in Chromium.
 3. Answer each question by its button or key. You can change any answer, or ask about a peak that
    already worries you.
 4. Read the verdict and download its report, or enter the finer chart that it asks for.
+
+What you type in the editor and in the interview's first form is kept, even before you use it.
 
 With no chart at hand, choose **Practice on a simulated turbine**. A hidden ring gear shows the finer
 measurement. **Frequencies** lists every rate.
@@ -30,16 +53,18 @@ Each part has a signature: its rate, twice and three times that, and for most pa
 A bearing's line is a band of ±1%, since rollers slip.
 
 A part gains 2 points for each of its peaks that's raised and follows the shaft's speed, and loses 1
-for each that's missing or is only a hum. To be named, it needs two such peaks, a score above 0, and a higher score
-than any other part. So nothing is named from one chart alone. The interview stops once no part with
-a raised peak could catch up, and offers to check the parts that it didn't reach.
+for each that's missing or is only a hum. To be named, it needs two moving peaks, a score above 0,
+and a higher score than any other part. So nothing is named from one chart alone. The interview stops
+once no part with a raised peak could catch up, and offers to check the parts that it didn't reach.
+If parts tie and no one of them explains all their moving peaks, a note says that several may be
+damaged.
 
 Parts that overlap need the same evidence before you're told to inspect them. With less, they're
 "not named yet", and you're asked for the finer chart and for any speed check that's missing.
 
 New charts at the same speed keep the answers that still hold. If they split a peak or merge it with
 another, its answer is dropped, whatever it was. Any raised peak that loses its answer, even to a
-new speed, is then looked for again before anything else.
+new speed, is then looked for again before anything else, unless it stayed put.
 
 ## The rules
 
@@ -64,8 +89,7 @@ new speed, is then looked for again before anything else.
   separate some of the suspects, and is no finer than it has to be.
 - Proved: two parts that ring in just the same peaks are always under the same heading of the list,
   so neither is "Clear" without the other.
-- Not covered: parts that share only some peaks are each cleared by their own telltale. So a shared
-  peak can clear one while the other waits for its own question, though both lose the same point.
+- Not covered: parts that share only some peaks are each cleared by their own telltale (question 3).
 
 **A peak that ignores shaft speed is never blamed on a gear,** or on a bearing.
 - Proved: the parts that a verdict gives, whether one is named, and any second fault are just what
@@ -77,10 +101,18 @@ new speed, is then looked for again before anything else.
 - Proved: your latest answer for each peak is the one that counts, except that a peak only counts
   as moving if the two speeds would move it by at least the resolution. Where it would move to is
   in proportion to the speeds.
-- Proved: new charts make no answer up, and at the same speed they keep each "moves" and "stays put"
-  whose peak is unchanged.
+- Proved: each answer that's kept for new charts is one that you gave about that very peak. At the
+  same speed, each "moves" and "stays put" whose peak is unchanged is kept (but see question 4).
 - Only tested: that the wording of the other verdicts never says to inspect, and the warning that a
   hum could sit in the zone that a peak would move to.
+
+**Damage isn't waved through.** The spec doesn't list this rule, but you'd rely on it.
+- Proved: the green all-clear is only given if nothing is under suspicion and you said "No peak" of
+  a peak of every part. That the peak is the part's telltale is only tested. So is the wording, which
+  names any places with no bearing entered, and the report's list of what wasn't checked.
+- Proved: new charts remember each peak that moved or was unchecked, and the interview doesn't end
+  until a peak there is raised again or all of them have been asked about. That this lasts through
+  several changes of chart in a row, and finds the same line at a new speed, is only tested.
 
 It's also proved that the verdict isn't just cautious. A part is named if it has two moving peaks and
 a score above 0 that no other part could reach, even if every unchecked peak were to move.
@@ -98,7 +130,7 @@ number are checked as it's typed or loaded.
 
 - The scoring and the advice are rules of thumb, and haven't been tried on a real turbine's data.
   A verdict says where to look first, and doesn't replace an inspection.
-- It takes the speed that you enter as exact, and the ring as fixed, with evenly spaced planets.
+- It takes the ring as fixed, with evenly spaced planets.
 - It doesn't look for unbalance, looseness, a damaged cage or trouble in the generator.
 - The examples' tooth counts are meant to follow NREL's 750 kW and 5 MW reference gearboxes. Their
   bearings are made up.
@@ -107,7 +139,7 @@ number are checked as it's typed or loaded.
 
 site/src/rules has the rules, with no vars or views. Read it in this order: `rates`, `suspects`,
 `textbook`, `bands`, `evidence`, `verdict`, `questions`. site/src/session.stet has the saved state,
-and site/src/views has the screens.
+and site/src/views has the screens. The editor saves its own unfinished draft.
 
 It uses Stet's look, data_table, dialog, tabs, toasts, tooltips, shortcuts and icons. These parts
 might have fitted, and were left:
