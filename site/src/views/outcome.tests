@@ -295,3 +295,65 @@ test "two damaged gears that tie aren't passed off as one or the other" {
   expect tab.texts(css(".note"))
     == ["No one of these explains all of their moving peaks, so more than one may be damaged."]
 }
+
+const all_clear: List<Text> = ["Nothing found", "No gear or bearing is complaining"]
+const not_ruled_out: List<Text> = ["Not all checked", "Damage can't be ruled out"]
+
+fn unreadable(tab: BrowserTab) -> List<Text> { tab.texts(css(".unreadable .name")) }
+
+fn downloaded_report(tab: BrowserTab) -> Text {
+  tab.click("Download the report")
+  tab.downloads()[0].text()
+}
+
+test "gears whose neighbors are inside the tooth rate's peak aren't clear until a finer chart" {
+  tab = started(resolution: "1")
+  report_on(tab, [])
+  expect verdict(tab) == not_ruled_out
+  hidden: List<Text> = ["Stage 1 mesh, worn evenly", "Stage 1 planet gear", "Stage 1 ring gear"]
+  expect unreadable(tab) == hidden
+  expect hidden.all(name => tab.has_text(css(".reason"), name))
+  expect tab.has_text(css(".reason"), "tooth rate")
+  expect tab.has_text(css(".steps"), "resolves 0.5 Hz or better")
+  expect downloaded_report(tab).ends_with("Not checked\n- {hidden.join("\n- ")}\n")
+  tab.click("Enter the finer chart")
+  expect tab.value("Resolution") == "0.5"
+  tab.click("Go on with these charts")
+  report_on(tab, [])
+  expect verdict(tab) == all_clear and tab.count(css(".outcome.all_clear")) == 1
+}
+
+// Says "No peak" until she's asked about this one.
+fn go_on_to(tab: BrowserTab, place: Str) {
+  while tab.count(css(".question")) == 1 and asked(tab) != place { reply(tab, "n") }
+  expect asked(tab) == place
+}
+
+test "a race whose first telltale is under twice a tooth rate is cleared only by its second" {
+  tab = started()
+  go_on_to(tab, "between 72.89 and 74.51 Hz")
+  go_on_to(tab, "between 146.06 and 149.01 Hz")
+  report_on(tab, [])
+  expect verdict(tab) == all_clear
+  tab.click("Change 146.06 to 149.01 Hz: No peak")
+  tab.click("Can't tell")
+  expect verdict(tab) == not_ruled_out
+  expect unreadable(tab) == ["Intermediate shaft bearing, inner race"]
+  expect tab.has_text(css(".steps"), "resolves 0.1 Hz or better")
+  tab.click("Enter the finer chart")
+  expect tab.value("Resolution") == "0.1"
+}
+
+test "a gear with one hidden neighbor is found by the other" {
+  tab = open_tab("/")
+  tab.click("Gearbox")
+  tab.click(css("button", showing: "5 MW"))
+  tab.click("Use this gearbox")
+  tab.type("Generator speed", "1170")
+  tab.type("Second chart's speed", "1000")
+  tab.type("Resolution", "1")
+  tab.click("Start the interview")
+  report_on(tab, ["76.36 and 76.69", "78.42 and 79.09", "64.10 and 70.17"])
+  expect verdict(tab)
+    == ["A finer measurement is needed", "Stage 2 planet gear or Stage 2 ring gear"]
+}
