@@ -53,14 +53,21 @@ fn telltales(evidence: Evidence, suspect: Suspect) -> List<Band> {
 
 pub type Screening = waiting | raised | clear | unreadable
 
+// Whether she said "No peak" of one of a part's peaks, where its damage would have shown. A gear's
+// or a bearing's needn't show in a peak that has any mesh's line in it.
+pub spec fn was_seen_quiet(evidence: Evidence, suspect: Suspect) -> Bool {
+  any peak in evidence.peaks {
+    suspect.rings_in(peak)
+      and evidence.answer_at(peak) == :absent
+      and (suspect.part is :mesh(_) or every other in evidence.suspects {
+        not (other.part is :mesh(_) and other.rings_in(peak))
+      })
+  }
+}
+
 // The chart can't tell lookalikes apart, so none of them is clear until they all are.
 pub fn screening(evidence: Evidence, suspect: Suspect) -> Screening {
-  // Nothing but a "No peak" for one of its own peaks clears a part.
-  claim if result == :clear and evidence.suspects.has(suspect) {
-    any peak in evidence.peaks {
-      suspect.rings_in(peak) and evidence.answer_at(peak) == :absent
-    }
-  }
+  claim if result == :clear and evidence.suspects.has(suspect) { was_seen_quiet(evidence, suspect) }
 
   alike = evidence.lookalikes(suspect)
   if alike.any(it => by_telltales(evidence, it) == :raised) { return :raised }

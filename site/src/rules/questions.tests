@@ -12,10 +12,13 @@ fn next_hertz(answers: [(F64, Answer)], is_thorough: Bool = false) -> Text? {
 
 // Answers every question as someone would whose chart shows just these parts' peaks.
 fn interviewed(blank: Evidence, damaged: [Suspect], is_thorough: Bool = false) -> Evidence {
+  answered(blank, damaged.flat_map(suspect => blank.peaks_for(suspect)), is_thorough: is_thorough)
+}
+
+fn answered(blank: Evidence, raised: [Band], is_thorough: Bool = false) -> Evidence {
   var readings = List<Reading>(), now = copy blank
   while next_peak(now, is_thorough) is some(peak) {
-    is_raised = damaged.any(suspect => suspect.rings_in(peak))
-    readings.push(Reading { peak, answer: if is_raised { :moves } else { :absent } })
+    readings.push(Reading { peak, answer: if raised.has(peak) { :moves } else { :absent } })
     now = Evidence(blank.suspects, blank.measurement, readings)
   }
 
@@ -82,4 +85,20 @@ test "a thorough interview goes on to find a second fault" {
   end = interviewed(blank, damaged, is_thorough: true)
   expect verdict.judge(end) == :named(damaged[0])
   expect verdict.second_faults(end).map(title) == ["Intermediate shaft bearing, inner race"]
+}
+
+test "damage that's too small to show beside a tooth rate is never called clear" (
+  layout: Gearbox,
+  measurement: Measurement,
+  choice: u8,
+) {
+  set_time_limit(120s)
+  blank = Evidence(suspects.line_up(layout, measurement), measurement, [])
+  parts = blank.suspects.filter(suspect => suspect.part is not :mesh(_))
+  damaged = parts[Int(choice) % parts.size]
+  tall = parts
+    .filter(suspect => suspect.part is :gear(_, _))
+    .flat_map(gear => gear.lines.filter(line => line.shape is :multiple(_)))
+  showing = blank.peaks_for(damaged).filter(peak => not tall.any(line => peak.holds(line.band)))
+  expect screening(answered(blank, showing), damaged) != :clear
 }
