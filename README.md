@@ -11,18 +11,14 @@ are experimental, and it has only been tried in Chromium.
 
 The spec doesn't settle these. Each says what the page does today, and what it could do instead.
 
-1. **Should a coarse chart be able to clear a gear?** At 2 Hz the example's planet and ring have
-   their neighbors blurred into the tooth rate's tall peak, and one "No peak" clears both, though a
-   small crack needn't double that peak. They could be "couldn't be checked" until the chart is
-   finer, but then a coarse chart would seldom give an all-clear.
-2. **How exact is the speed?** It's taken as exact. At 1,800 rpm an error of 1 rpm moves the last
+1. **How exact is the speed?** It's taken as exact. At 1,800 rpm an error of 1 rpm moves the last
    tooth rate by 0.37 Hz, out of a 0.5 Hz chart's shaded zone, so a real fault can be answered "No
    peak". A tolerance would widen each zone, and blur more parts together.
-3. **Is one telltale enough to clear a part?** It is today, even if another of its peaks couldn't be
+2. **Is one telltale enough to clear a part?** It is today, even if another of its peaks couldn't be
    read, or was raised on an earlier chart and can't be read now. So a peak that two parts share can
    clear one while the other waits for its own, though both lose the same point. Only full
    lookalikes are cleared together. Asking about every peak would take about three times as long.
-4. **Should a speed check outlast the charts that made it?** A "stays put" is dropped if new charts
+3. **Should a speed check outlast the charts that made it?** A "stays put" is dropped if new charts
    split or merge its peak, since nobody knows which piece had the hum. If those charts have no
    second speed, the same hums can bring back "Not named yet: Stage 1 ring gear", though never an
    inspection. Likewise "moves" counts as unchecked while the charts in use couldn't show it.
@@ -62,6 +58,14 @@ damaged.
 Parts that overlap need the same evidence before you're told to inspect them. With less, they're
 "not named yet", and you're asked for the finer chart and for any speed check that's missing.
 
+Each part has two telltales: a gear's first neighbors, or any other part's rate and twice that. "No
+peak" at either one clears it, unless that telltale is *hidden*. A gear's or bearing's is hidden when
+its peak also holds any stage's tooth rate, or twice or three times that. A part that neither
+telltale clears, and that isn't under suspicion, "Couldn't be checked", and nor could its lookalikes.
+If nothing is raised, the verdict names those with a hidden telltale, whatever you answered there,
+and their lookalikes. It asks for the coarsest round resolution that uncovers a telltale for as many
+of them as any can, and names any that no resolution would help.
+
 New charts at the same speed keep the answers that still hold. If they split a peak or merge it with
 another, its answer is dropped, whatever it was. Any raised peak that loses its answer, even to a
 new speed, is then looked for again before anything else, unless it stayed put.
@@ -89,7 +93,7 @@ new speed, is then looked for again before anything else, unless it stayed put.
   separate some of the suspects, and is no finer than it has to be.
 - Proved: two parts that ring in just the same peaks are always under the same heading of the list,
   so neither is "Clear" without the other.
-- Not covered: parts that share only some peaks are each cleared by their own telltale (question 3).
+- Not covered: parts that share only some peaks are each cleared by their own telltale (question 2).
 
 **A peak that ignores shaft speed is never blamed on a gear,** or on a bearing.
 - Proved: the parts that a verdict gives, whether one is named, and any second fault are just what
@@ -102,7 +106,7 @@ new speed, is then looked for again before anything else, unless it stayed put.
   as moving if the two speeds would move it by at least the resolution. Where it would move to is
   in proportion to the speeds.
 - Proved: each answer that's kept for new charts is one that you gave about that very peak. At the
-  same speed, each "moves" and "stays put" whose peak is unchanged is kept (but see question 4).
+  same speed, each "moves" and "stays put" whose peak is unchanged is kept (but see question 3).
 - Only tested: that the wording of the other verdicts never says to inspect, and the warning that a
   hum could sit in the zone that a peak would move to.
 

@@ -1,8 +1,9 @@
 // A verdict in the analyst's words, with what to do about it.
 import ./bands { Band }
 import ./evidence { Evidence }
+import ./finer
 import ./gearbox { Gearbox }
-import ./measurement { Resolution }
+import ./measurement { Measurement, Resolution }
 import ./parts
 import ./questions
 import ./suspects { Suspect }
@@ -11,6 +12,9 @@ import ./words
 
 pub type Tone = blamed | open | all_clear
 
+// A button that opens the form for new charts, and what the form starts from.
+pub data Offer { key label: Text, charts: Measurement }
+
 pub data Advice {
   tone: Tone = :open,
   label: Text,
@@ -18,6 +22,7 @@ pub data Advice {
   reason: Text,
   steps_title: Text = "What to do",
   steps: List<Text>,
+  offers: List<Offer> = [],
 }
 
 const keep_watching: Text =
@@ -58,6 +63,7 @@ pub fn on(found: Verdict, evidence: Evidence, layout: Gearbox) -> Advice {
       headline: names,
       reason: blur_reason(evidence),
       steps: finer_chart(evidence, resolution) + [last_resort(evidence, blurred)],
+      offers: [finer_offer(evidence.measurement, resolution)],
     }
     :unconfirmed_overlap(_, resolution) => Advice {
       label: "A finer measurement is needed",
@@ -65,6 +71,7 @@ pub fn on(found: Verdict, evidence: Evidence, layout: Gearbox) -> Advice {
       reason: "{blur_reason(evidence)} It may be none of them, since too few peaks have been seen to "
         + "follow the shaft's speed.",
       steps: finer_chart(evidence, resolution) + speed_check(evidence) + [keep_watching],
+      offers: [finer_offer(evidence.measurement, resolution)],
     }
     :needs_speed_check(_) => Advice {
       label: "A speed check is needed",
@@ -72,6 +79,7 @@ pub fn on(found: Verdict, evidence: Evidence, layout: Gearbox) -> Advice {
       reason: "The signature fits, but a hum or a resonance can sit at the same frequencies. Only "
         + "peaks that follow the shaft's speed are blamed on a part.",
       steps: speed_check(evidence),
+      offers: [new_offer(evidence.measurement)],
     }
     :unclear(_) => Advice {
       label: "Too little to go on",
@@ -81,14 +89,21 @@ pub fn on(found: Verdict, evidence: Evidence, layout: Gearbox) -> Advice {
         "Measure again under steady load, with a finer resolution if you can.",
         keep_watching,
       ],
+      offers: [new_offer(evidence.measurement)],
     }
     :quiet => nothing_raised(evidence, layout)
   }
 }
 
-pub fn titles(suspects: [Suspect], layout: Gearbox) -> Text {
-  suspects.map(suspect => suspect.part.title(layout)).join(" or ")
+pub fn titles(suspects: [Suspect], layout: Gearbox, between: Str = " or ") -> Text {
+  suspects.map(suspect => suspect.part.title(layout)).join(between)
 }
+
+fn finer_offer(charts: Measurement, resolution: Resolution) -> Offer {
+  Offer { label: "Enter the finer chart", charts: Measurement { ..charts, resolution } }
+}
+
+fn new_offer(charts: Measurement) -> Offer { Offer { label: "Enter new charts", charts } }
 
 fn each_once(texts: [Text]) -> List<Text> {
   var found = List<Text>()
@@ -135,7 +150,7 @@ fn speed_check(evidence: Evidence) -> List<Text> {
 }
 
 fn nothing_raised(evidence: Evidence, layout: Gearbox) -> Advice {
-  unread = evidence.suspects.count(suspect => questions.screening(evidence, suspect) != :clear)
+  unread = evidence.suspects.filter(suspect => questions.screening(evidence, suspect) != :clear)
   bare = parts.bare_seats(layout).map(seat => "{seat.title(layout)} bearings")
   left_out = if bare.is_empty() {
     ""
@@ -143,19 +158,7 @@ fn nothing_raised(evidence: Evidence, layout: Gearbox) -> Advice {
     " These were not entered, and so not checked: {bare.join(", ")}."
   }
 
-  if unread > 0 {
-    return Advice {
-      label: "Not all checked",
-      headline: "Damage can't be ruled out",
-      reason: "Nothing that follows the shaft's speed was seen, but {unread} of the "
-        + "{evidence.suspects.size} suspects couldn't be checked.{left_out}",
-      steps: [
-        "Measure again under steady load, with the sensor nearer to those parts.",
-        "If a hum is in the way, take the chart at another speed.",
-      ],
-    }
-  }
-
+  if not unread.is_empty() { return not_all_checked(evidence, unread, layout, left_out) }
   Advice {
     tone: :all_clear,
     label: "Nothing found",
@@ -170,6 +173,56 @@ fn nothing_raised(evidence: Evidence, layout: Gearbox) -> Advice {
       "Keep these charts as the baseline for the next visit.",
     ],
   }
+}
+
+fn not_all_checked(
+  evidence: Evidence,
+  unread: [Suspect],
+  layout: Gearbox,
+  left_out: Str,
+) -> Advice {
+  hidden = unread.filter(suspect => not questions.hidden_telltales(evidence, suspect).is_empty())
+  asked = finer.resolution_to_uncover(evidence, hidden)
+  var steps = List<Text>(), offers = List<Offer>()
+  if asked is some(resolution) {
+    steps.append(finer_chart(evidence, resolution))
+    offers.push(finer_offer(evidence.measurement, resolution))
+  }
+
+  buried = finer.still_hidden(evidence, hidden, asked else evidence.measurement.resolution)
+  if not buried.is_empty() {
+    steps.push(
+      "No finer resolution would help with these, so watch the oil and the filter for their steel: "
+        + "{titles(buried, layout, between: "; ")}."
+    )
+  }
+
+  is_noisy = unread.any(it => evidence.count(it, :unsure) + evidence.count(it, :stays) > 0)
+  if is_noisy {
+    steps.push("Measure again under steady load, with the sensor nearer to those parts.")
+    steps.push("If a hum is in the way, take the chart at another speed.")
+  }
+
+  if is_noisy or asked is none { offers.push(new_offer(evidence.measurement)) }
+  Advice {
+    label: "Not all checked",
+    headline: "Damage can't be ruled out",
+    reason: "Nothing that follows the shaft's speed was seen, but {unread.size} of the "
+      + "{evidence.suspects.size} suspects couldn't be checked."
+      + "{why_hidden(evidence, hidden, layout)}{left_out}",
+    steps,
+    offers,
+  }
+}
+
+fn why_hidden(evidence: Evidence, hidden: [Suspect], layout: Gearbox) -> Text {
+  if hidden.is_empty() { return "" }
+  why = " At {words.resolution(evidence.measurement.resolution)}, these have a telltale hidden in "
+    + "the tall peak of a tooth rate or its multiple: {titles(hidden, layout, between: "; ")}."
+  alike = hidden.flat_map(suspect => evidence.lookalikes(suspect))
+  others = evidence.suspects.filter(suspect => alike.has(suspect) and not hidden.has(suspect))
+  if others.is_empty() { return why }
+  "{why} The chart can't tell them from these: {titles(others, layout, between: "; ")}."
 }
 
 // Any step that sends her to inspect a part belongs in this function or the next, whose callers

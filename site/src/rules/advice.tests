@@ -1,7 +1,7 @@
 import ./evidence { Reading }
 import ./examples { three_stage }
+import ./gearbox { Bearing }
 import ./helpers { Charts, Hunch, after, after_hunches, coarse, fine, title }
-import ./measurement { Measurement }
 
 test "a peak that stays put is explained, and one at a grid frequency may be electrical" {
   expect notes(after(coarse, [(660.0, :stays)]), three_stage)[0].contains("resonance")
@@ -54,7 +54,7 @@ test "an overlap on one moving peak isn't inspected, and has no speed check to a
     and not said.steps.any(step => step.contains("second chart"))
 }
 
-test "the advice and the notes name every part that's given, and no other" (
+test "the advice and the notes name every part that's given or hidden, and no other" (
   charts: Charts,
   hunches: List<Hunch>,
 ) {
@@ -64,7 +64,9 @@ test "the advice and the notes name every part that's given, and no other" (
   (told, noted) = (said.headline + said.reason, notes(evidence, three_stage).join(" "))
   second = verdict.second_faults(evidence)
   for suspect in evidence.suspects {
-    expect told.contains(title(suspect)) == found.suspects().has(suspect)
+    is_hidden = found is :quiet
+      and evidence.lookalikes(suspect).any(it => questions.hidden_telltales(evidence, it).size > 0)
+    expect told.contains(title(suspect)) == (found.suspects().has(suspect) or is_hidden)
     expect noted.contains(title(suspect)) == second.has(suspect)
   }
 }
@@ -98,4 +100,21 @@ test "she's told of as many faults as it takes to explain the peaks" (faults: Fa
 
   expect is_enough or noted.contains("more than one") or noted.contains("isn't explained")
   if damaged.size == 1 { expect noted == "" }
+}
+
+test "if no resolution would uncover a part, it says so and asks for none" {
+  // This outer race knocks at 657 Hz, give or take 1%, and the last tooth rate is 660 Hz.
+  var layout = copy three_stage
+  layout.stages[2].output_bearings = [
+    Bearing { rollers: 48, roller_diameter: 14.0, pitch_diameter: 160.0 },
+  ]
+  blank = Evidence(suspects.line_up(layout, coarse), coarse, [])
+  quiet = blank.peaks.map(peak => Reading { peak, answer: :absent })
+  said = on(:quiet, Evidence(blank.suspects, coarse, quiet), layout)
+  expect said.headline == "Damage can't be ruled out"
+  expect said.steps == [
+    "No finer resolution would help with these, so watch the oil and the filter for their steel: "
+      + "High-speed shaft bearing, outer race.",
+  ]
+  expect said.offers == [Offer { label: "Enter new charts", charts: coarse }]
 }

@@ -1,6 +1,7 @@
-// How much finer a chart has to be to tell overlapping parts apart.
+// How much finer a chart has to be to tell overlapping parts apart, or to uncover hidden ones.
 import ./evidence { Evidence, peaks_of }
 import ./measurement { Resolution }
+import ./questions
 import ./suspects { Suspect }
 
 const round_resolutions: List<Resolution> = [
@@ -29,4 +30,34 @@ fn distinct_looks(evidence: Evidence, tied: [Suspect], resolution: Resolution) -
   pieces =
     peaks_of(evidence.suspects, resolution).filter(piece => raised.any(peak => peak.holds(piece)))
   Set.of(tied.map(suspect => pieces.filter(piece => suspect.rings_in(piece)))).size
+}
+
+// The coarsest round resolution that uncovers as many of these parts as any can. It's none if no
+// chart would uncover one.
+pub fn resolution_to_uncover(evidence: Evidence, hidden: [Suspect]) -> Resolution? {
+  var best: Resolution? = none
+  var fewest = hidden.size
+  for resolution in round_resolutions {
+    if resolution >= evidence.measurement.resolution or fewest == 0 { continue }
+    left = still_hidden(evidence, hidden, resolution).size
+    if left < fewest { (best, fewest) = (resolution, left) }
+  }
+
+  best
+}
+
+// Those of these parts for which a chart with this resolution would uncover no telltale.
+pub fn still_hidden(
+  evidence: Evidence,
+  hidden: [Suspect],
+  resolution: Resolution,
+) -> List<Suspect> {
+  pieces = peaks_of(evidence.suspects, resolution)
+  hidden.filter(
+    suspect => questions.hidden_telltales(evidence, suspect).all(
+      line => pieces.any(
+        piece => piece.holds(line.band) and questions.is_hidden(evidence, suspect, piece)
+      )
+    )
+  )
 }

@@ -2,10 +2,11 @@
 // that to follow up any peak that's raised.
 import ./bands { Band }
 import ./evidence { Answer, Evidence }
-import ./suspects { Suspect }
+import ./suspects { Line, Suspect }
 import ./verdict
 
-// If a part's first telltale can't be read, its second is tried before the part is passed over.
+// If a part's first telltale is hidden or can't be read, its second is tried before the part is
+// passed over.
 const telltales_to_try = 2
 
 // This is none when the interview is over. Unless it's thorough, that's as soon as there's a
@@ -43,12 +44,28 @@ pub fn first_open(evidence: Evidence, peaks: [Band]) -> Band? {
   peaks.first_where(peak => evidence.answer_at(peak) is none)
 }
 
-// The peaks that best show whether a part is damaged. A cracked tooth raises the neighbors of its
+// The lines that best show whether a part is damaged. A cracked tooth raises the neighbors of its
 // mesh's line well before the line itself grows.
-fn telltales(evidence: Evidence, suspect: Suspect) -> List<Band> {
+fn telltale_lines(suspect: Suspect) -> List<Line> {
   is_gear = suspect.part is :gear(_, _)
   lines = suspect.lines.filter(line => is_gear == (line.shape is :neighbor(_)))
-  lines[..min(lines.size, telltales_to_try)].map(line => evidence.peak_of(line))
+  lines[..min(lines.size, telltales_to_try)]
+}
+
+fn telltales(evidence: Evidence, suspect: Suspect) -> List<Band> {
+  telltale_lines(suspect).map(line => evidence.peak_of(line))
+}
+
+// A mesh's lines are tall even when it's sound, so a small fault won't double a peak that has one.
+pub fn is_hidden(evidence: Evidence, suspect: Suspect, peak: Band) -> Bool {
+  suspect.part is not :mesh(_)
+    and evidence.suspects.any(other => other.part is :mesh(_) and other.rings_in(peak))
+}
+
+// The hidden telltales that keep a part from being checked. It has none if another one cleared it.
+pub fn hidden_telltales(evidence: Evidence, suspect: Suspect) -> List<Line> {
+  if by_telltales(evidence, suspect) != :unreadable { return [] }
+  telltale_lines(suspect).filter(line => is_hidden(evidence, suspect, evidence.peak_of(line)))
 }
 
 pub type Screening = waiting | raised | clear | unreadable
@@ -69,17 +86,22 @@ pub spec fn was_seen_quiet(evidence: Evidence, suspect: Suspect) -> Bool {
 pub fn screening(evidence: Evidence, suspect: Suspect) -> Screening {
   claim if result == :clear and evidence.suspects.has(suspect) { was_seen_quiet(evidence, suspect) }
 
-  alike = evidence.lookalikes(suspect)
-  if alike.any(it => by_telltales(evidence, it) == :raised) { return :raised }
-  if alike.any(it => by_telltales(evidence, it) == :waiting) { return :waiting }
-  if alike.any(it => by_telltales(evidence, it) == :unreadable) { :unreadable } else { :clear }
+  alike = evidence.lookalikes(suspect).map(it => by_telltales(evidence, it))
+  if alike.has(:raised) { return :raised }
+  if alike.has(:waiting) { return :waiting }
+  if alike.has(:unreadable) { :unreadable } else { :clear }
 }
 
 fn by_telltales(evidence: Evidence, suspect: Suspect) -> Screening {
   peaks = telltales(evidence, suspect)
   if peaks.any(peak => evidence.is_raised(peak)) { return :raised }
-  if peaks.any(peak => evidence.answer_at(peak) == :absent) { return :clear }
-  if first_open(evidence, peaks) is none { :unreadable } else { :waiting }
+  if peaks.any(peak => clears(evidence, suspect, peak)) { return :clear }
+  if first_open(evidence, peaks) is not none { return :waiting }
+  if evidence.raised_count(suspect) > 0 { :raised } else { :unreadable }
+}
+
+fn clears(evidence: Evidence, suspect: Suspect, telltale: Band) -> Bool {
+  evidence.answer_at(telltale) == :absent and not is_hidden(evidence, suspect, telltale)
 }
 
 pub fn unscreened(evidence: Evidence) -> List<Suspect> {

@@ -1,5 +1,6 @@
 import ./examples { three_stage }
-import ./helpers { Charts, Hunch, after_hunches, title }
+import ./helpers { Charts, Hunch, after, after_hunches, coarse, title }
+import ./measurement { Measurement }
 import ./standings
 
 test "a part that's neither clear nor under suspicion is listed as not checked" (
@@ -13,4 +14,10 @@ test "a part that's neither clear nor under suspicion is listed as not checked" 
   for suspect in evidence.suspects {
     expect implicated.has(suspect) or clear.has(suspect) != listed.contains("- {title(suspect)}\n")
   }
+}
+
+test "a part under suspicion isn't listed as not checked, though its telltales are hidden" {
+  evidence = after(Measurement { ..coarse, resolution: 1.0 }, [(36.45, :absent), (109.3, :moves)])
+  expect standings.members(evidence, :implicated).map(title).has("Stage 1 ring gear")
+  expect not write(evidence, three_stage, false).contains("- Stage 1 ring gear\n")
 }

@@ -10,12 +10,10 @@ import ../rules/words
 import ../session { Progress }
 
 // A practice turbine keeps its secret while the verdict is waiting for another chart.
-fn hidden_truth(progress: Progress, layout: Gearbox) -> Text? {
+fn hidden_truth(progress: Progress, said: advice.Advice, layout: Gearbox) -> Text? {
   turbine = try progress.interview.practice
-  if progress.verdict is :overlap(_, _) | :unconfirmed_overlap(_, _) | :needs_speed_check(_) {
-    return none
-  }
-
+  wants_finer = said.offers.any(offer => offer.charts != progress.evidence.measurement)
+  if wants_finer or progress.verdict is :needs_speed_check(_) { return none }
   culprit = try turbine.culprit(progress.evidence)
   is_found = progress.verdict is :named(_) | :tied(_) and progress.verdict.suspects().has(culprit)
   praise = if is_found { "You found it." } else { "Not this time." }
@@ -39,8 +37,7 @@ fn download_report(progress: Progress) {
 pub view Outcome(progress: Progress, on.new_charts: Measurement) {
   live said = advice_on(progress, session.layout)
   live unscreened = questions.unscreened(progress.evidence).size
-  live measurement = progress.evidence.measurement
-  live hidden = hidden_truth(progress, session.layout)
+  live hidden = hidden_truth(progress, @said, session.layout)
 
   <section class="panel outcome {@said.tone.name}">
     <div role="status">
@@ -57,16 +54,8 @@ pub view Outcome(progress: Progress, on.new_charts: Measurement) {
       <p class="note">{note}</p>
     }
     <div class="row">
-      match progress.verdict {
-        :overlap(_, resolution) | :unconfirmed_overlap(_, resolution) => <button
-          class="primary"
-          on.click={on.new_charts(Measurement { ..@measurement, resolution })}
-        >
-          "Enter the finer chart"
-        </button>
-        else => if @said.tone == :open {
-          <button class="primary" on.click={on.new_charts(@measurement)}>"Enter new charts"</button>
-        }
+      for n, offer in @said.offers {
+        <button class.primary={n == 0} on.click={on.new_charts(offer.charts)}>{offer.label}</button>
       }
       if @hidden is not none {
         <button on.click={session.start_practice(none)}>"Try another turbine"</button>

@@ -82,6 +82,15 @@ test "an overlap that has had no speed check doesn't give the hidden fault away 
   expect tab.count(css(".reveal")) == 0
 }
 
+test "nor does a verdict that asks for a finer chart to uncover a part" {
+  tab = practicing("Stage 1 ring gear")
+  tab.click("Change charts")
+  tab.type("Resolution", "1")
+  tab.click("Go on with these charts")
+  reply(tab, "n".repeat(30))
+  expect tab.is_visible("Enter the finer chart") and tab.count(css(".reveal")) == 0
+}
+
 test "the decoy is drawn as staying put, and is set aside" {
   tab = practicing("Stage 2 pinion")
   saved = tab.stored(:local, "which-gear") else ""
