@@ -357,3 +357,76 @@ test "a gear with one hidden neighbor is found by the other" {
   expect verdict(tab)
     == ["A finer measurement is needed", "Stage 2 planet gear or Stage 2 ring gear"]
 }
+
+fn report_peaks(tab: BrowserTab, frequencies: [Str]) {
+  for hertz in frequencies {
+    bring_up(tab, hertz)
+    reply(tab, "y")
+  }
+
+  report_on(tab, [])
+}
+
+fn change_charts(tab: BrowserTab, field: Str, value: Str) {
+  tab.click("Change charts")
+  tab.type(field, value)
+  tab.click("Go on with these charts")
+}
+
+const outer_race: Text = "High-speed shaft bearing, outer race"
+
+// The race is named on two peaks, and then neither can be read at 1,700 rpm.
+fn named_then_unreadable() -> BrowserTab {
+  tab = started()
+  report_peaks(tab, ["466", "700"])
+  expect verdict(tab) == ["Likeliest damage", outer_race]
+  change_charts(tab, "Generator speed", "1700")
+  for place in ["between 435.68 and 444.48 Hz", "between 653.52 and 666.72 Hz"] {
+    expect asked(tab) == place
+    reply(tab, "t")
+  }
+
+  report_on(tab, [])
+  tab
+}
+
+test "a named fault whose peaks can't be read any more doesn't turn into an all-clear" {
+  tab = named_then_unreadable()
+  if each(false, true) { tab.reload() }
+  expect verdict(tab) == not_ruled_out and unreadable(tab) == [outer_race]
+  notes: List<Text> = [
+    "The peak between 435.68 and 444.48 Hz was raised before, and can't be read now.",
+    "The peak between 653.52 and 666.72 Hz was raised before, and can't be read now.",
+  ]
+  expect tab.texts(css(".note")) == notes
+  report = downloaded_report(tab)
+  expect report.contains("Notes\n- {notes.join("\n- ")}\n")
+  expect report.ends_with("Not checked\n- {outer_race}\n")
+
+  for hertz in ["435.68 to 444.48", "653.52 to 666.72"] {
+    expect verdict(tab) == not_ruled_out
+    tab.click("Change {hertz} Hz: Couldn't tell")
+    tab.click("No peak")
+  }
+
+  expect verdict(tab) == all_clear and tab.count(css(".note")) == 0
+}
+
+test "a part whose raised peak can't be read isn't cleared by another change of charts" {
+  tab = named_then_unreadable()
+  (field, value) = each(("Resolution", "0.2"), ("Generator speed", "1600"))
+  change_charts(tab, field, value)
+  tab.reload()
+  expect unreadable(tab) == [outer_race]
+  reply(tab, "tt")
+  report_on(tab, [])
+  expect verdict(tab) == not_ruled_out and unreadable(tab) == [outer_race]
+  expect tab.count(css(".note")) == 2
+}
+
+test "a raised peak that can't be read is noted beside another part's verdict too" {
+  tab = named_then_unreadable()
+  report_peaks(tab, ["623.3", "651.7", "595", "680"])
+  expect verdict(tab) == ["Likeliest damage", "Stage 3 pinion"] and unreadable(tab) == [outer_race]
+  expect tab.texts(css(".note")).count(note => note.contains("was raised before")) == 2
+}
