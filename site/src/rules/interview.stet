@@ -1,5 +1,6 @@
 // All that's kept of an interview. Its questions and its verdict are worked out from this.
 import json { Json }
+import ./advice
 import ./bands { Band, are_too_close }
 import ./evidence { Answer, Evidence, Reading, counted, latest }
 import ./gearbox { Gearbox }
@@ -7,6 +8,7 @@ import ./measurement { Measurement }
 import ./practice { Practice }
 import ./questions
 import ./suspects
+import ./verdict
 
 pub data Interview is Json {
   measurement: Measurement,
@@ -146,4 +148,28 @@ pub fn peak_at(evidence: Evidence, frequency: bands.Microhertz) -> Band? {
   } else {
     none
   }
+}
+
+// If a raised peak hasn't been found again, and she can't read a peak where it could be, then no
+// part that rings there is clear, and there's no all-clear.
+pub proof fn a_lost_peak_is_not_waved_through(
+  interview: Interview,
+  gearbox: Gearbox,
+  sighting: Band,
+  peak: Band,
+  suspect: suspects.Suspect,
+) {
+  spec now = interview.evidence(gearbox)
+  spec resolution = interview.measurement.resolution.units
+
+  require interview.sightings.has(sighting)
+  require every other in now.peaks {
+    not (are_too_close(other, sighting, resolution) and now.is_raised(other))
+  }
+
+  require are_too_close(peak, sighting, resolution) and now.answer_at(peak) == :unsure
+  require now.peaks.has(peak) and now.suspects.has(suspect) and suspect.rings_in(peak)
+
+  claim questions.screening(now, suspect) != :clear
+  claim advice.on(verdict.judge(now), now, gearbox).tone != :all_clear
 }

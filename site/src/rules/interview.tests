@@ -1,7 +1,8 @@
 import ./examples { three_stage }
 import ./helpers { Charts, after, coarse, fine, peak_near }
 import ./measurement { Rpm }
-import ./verdict
+import ./report
+import ./standings
 
 fn begun(measurement: Measurement, answers: [(F64, Answer)]) -> Interview {
   var interview = Interview { measurement }
@@ -130,10 +131,7 @@ test "something that she saw raised is found again, whatever charts she goes on 
 ) {
   set_time_limit(120s)
   var interview = Interview { measurement: first.measurement() }
-  line = interview.line_at(place)
-  seen = interview.evidence(three_stage).peaks.first_where(peak => peak.holds(line))
-    else panic("every line is in a peak")
-  interview.read(seen, line)
+  interview.read(interview.peak_with(place), interview.line_at(place))
 
   // She may change the charts several times before she answers anything more.
   for (charts, is_slower) in later {
@@ -148,4 +146,43 @@ test "something that she saw raised is found again, whatever charts she goes on 
 
   end = interview.evidence(three_stage)
   expect end.peaks.any(peak => peak.holds(raised) and end.is_raised(peak))
+}
+
+fn Interview.peak_with(self, place: u8) -> Band {
+  line = @line_at(place)
+  @evidence(three_stage).peaks.first_where(peak => peak.holds(line))
+    else panic("every line is in a peak")
+}
+
+fn Interview.clears_any_part_in(self, peak: Band) -> Bool {
+  standings.members(@evidence(three_stage), :clear).any(suspect => suspect.rings_in(peak))
+}
+
+test "no part is clear while a line that she saw raised can't be read, on any run of charts" (
+  first: Charts,
+  place: u8,
+  later: LaterCharts,
+) {
+  set_time_limit(120s)
+  var interview = Interview { measurement: first.measurement() }
+  interview.read(interview.peak_with(place), interview.line_at(place))
+  for n, (charts, is_slower) in later {
+    speed: Rpm = if is_slower { 1234.5 } else { 1800.0 }
+    interview.remeasure(three_stage, Measurement { ..charts.measurement(), speed })
+    unread = interview.peak_with(place)
+
+    // She answers on the first of these charts, and goes straight on from the others.
+    if n == 0 {
+      for peak in interview.evidence(three_stage).peaks { interview.record(peak, :absent) }
+      interview.record(unread, :unsure)
+    }
+
+    expect not interview.clears_any_part_in(unread)
+  }
+
+  // Once she has read it, nothing is left of the doubt.
+  for peak in interview.evidence(three_stage).peaks { interview.record(peak, :absent) }
+  fresh = Interview { measurement: interview.measurement, readings: interview.readings }
+  expect report.write(interview.evidence(three_stage), three_stage, false)
+    == report.write(fresh.evidence(three_stage), three_stage, false)
 }
