@@ -14,11 +14,7 @@ The spec doesn't settle these. Each says what the page does today, and what it c
 1. **How exact is the speed?** It's taken as exact. At 1,800 rpm an error of 1 rpm moves the last
    tooth rate by 0.37 Hz, out of a 0.5 Hz chart's shaded zone, so a real fault can be answered "No
    peak". A tolerance would widen each zone, and blur more parts together.
-2. **Is one telltale enough to clear a part?** It is today, even if another of its peaks couldn't be
-   read, or was raised on an earlier chart and can't be read now. So a peak that two parts share can
-   clear one while the other waits for its own, though both lose the same point. Only full
-   lookalikes are cleared together. Asking about every peak would take about three times as long.
-3. **Should a speed check outlast the charts that made it?** A "stays put" is dropped if new charts
+2. **Should a speed check outlast the charts that made it?** A "stays put" is dropped if new charts
    split or merge its peak, since nobody knows which piece had the hum. If those charts have no
    second speed, the same hums can bring back "Not named yet: Stage 1 ring gear", though never an
    inspection. Likewise "moves" counts as unchecked while the charts in use couldn't show it.
@@ -70,6 +66,10 @@ New charts at the same speed keep the answers that still hold. If they split a p
 another, its answer is dropped, whatever it was. Any raised peak that loses its answer, even to a
 new speed, is then looked for again before anything else, unless it stayed put.
 
+If it isn't found again, and you say "Can't tell" of a peak where it could be, no part that rings in
+that peak is clear, and a note gives the peak. That lasts through further charts, until you answer
+otherwise there. Changing a "Yes" to "Can't tell" before any change of charts is just a correction.
+
 ## The rules
 
 **Shaft and tooth rates are exact ratios of the tooth counts, including the planetary stage.**
@@ -93,7 +93,7 @@ new speed, is then looked for again before anything else, unless it stayed put.
   separate some of the suspects, and is no finer than it has to be.
 - Proved: two parts that ring in just the same peaks are always under the same heading of the list,
   so neither is "Clear" without the other.
-- Not covered: parts that share only some peaks are each cleared by their own telltale (question 2).
+- Not covered: parts that share only some peaks are each cleared by their own telltale.
 
 **A peak that ignores shaft speed is never blamed on a gear,** or on a bearing.
 - Proved: the parts that a verdict gives, whether one is named, and any second fault are just what
@@ -106,7 +106,7 @@ new speed, is then looked for again before anything else, unless it stayed put.
   as moving if the two speeds would move it by at least the resolution. Where it would move to is
   in proportion to the speeds.
 - Proved: each answer that's kept for new charts is one that you gave about that very peak. At the
-  same speed, each "moves" and "stays put" whose peak is unchanged is kept (but see question 3).
+  same speed, each "moves" and "stays put" whose peak is unchanged is kept (but see question 2).
 - Only tested: that the wording of the other verdicts never says to inspect, and the warning that a
   hum could sit in the zone that a peak would move to.
 

@@ -276,6 +276,12 @@ pub fn notes(evidence: Evidence, layout: Gearbox) -> List<Text> {
     )
   }
 
+  for peak in evidence.peaks.filter(peak => evidence.is_in_doubt(peak)) {
+    found.push(
+      "The peak {words.place(peak, measurement)} was raised before, and can't be read now."
+    )
+  }
+
   for peak in evidence.peaks.filter(peak => evidence.answer_at(peak) == :stays) {
     found.push(
       "The peak {words.place(peak, measurement)} ignores the shaft's speed, so it's no gear "

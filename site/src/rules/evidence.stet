@@ -25,6 +25,9 @@ pub type Evidence {
   // The only things that can be asked about.
   pub readonly peaks: List<Band>,
   answers: Map<Band, Answer>,
+  // Where peaks were raised on earlier charts, and those of them that she then couldn't read.
+  pub readonly sightings: List<Band>,
+  pub readonly unread_sightings: List<Band>,
 }
   claim are_resolved(@peaks, @measurement.resolution.units)
   claim every suspect in @suspects {
@@ -51,8 +54,11 @@ pub fn Evidence.new(
   suspects: [Suspect],
   measurement: Measurement,
   readings: [Reading],
+  sightings: [Band] = [],
+  unread_sightings: [Band] = [],
 ) -> Evidence {
   claim result.suspects == suspects and result.measurement == measurement
+  claim result.sightings == sightings and result.unread_sightings == unread_sightings
 
   // A peak only counts as moving if she said so.
   claim every peak, answer in result.answers {
@@ -75,7 +81,7 @@ pub fn Evidence.new(
   }
 
   peaks = peaks_of(suspects, measurement.resolution)
-  Evidence { measurement, suspects, peaks, answers }
+  Evidence { measurement, suspects, peaks, answers, sightings, unread_sightings }
 }
 
 spec fn bands_of(suspects: [Suspect]) -> [Band] {
@@ -100,6 +106,30 @@ pub fn Evidence.answer_at(self, peak: Band) -> Answer? { @answers.get(peak) }
 // Whether there's a peak here that could be a turning part's.
 pub fn Evidence.is_raised(self, peak: Band) -> Bool {
   @answer_at(peak) == :moves or @answer_at(peak) == :unchecked
+}
+
+// Whether something that was seen in this band could be part of that peak.
+fn Evidence.could_be_in(self, sighting: Band, peak: Band) -> Bool {
+  peak.gap_to(sighting) < @measurement.resolution.units
+}
+
+pub fn Evidence.peaks_near(self, sighting: Band) -> List<Band> {
+  @peaks.filter(peak => @could_be_in(sighting, peak))
+}
+
+// Whether no raised peak of these charts accounts for a sighting.
+pub fn Evidence.is_lost(self, sighting: Band) -> Bool {
+  not @peaks.any(peak => @could_be_in(sighting, peak) and @is_raised(peak))
+}
+
+// Whether a lost sighting could be in this peak, and she can't tell. A "Can't tell" from earlier
+// charts stands until she answers on these.
+pub fn Evidence.is_in_doubt(self, peak: Band) -> Bool {
+  match @answer_at(peak) {
+    some(:unsure) => @sightings.any(it => @could_be_in(it, peak) and @is_lost(it))
+    none => @unread_sightings.any(it => @could_be_in(it, peak) and @is_lost(it))
+    else => false
+  }
 }
 
 // What one peak does for one part.
@@ -133,6 +163,10 @@ pub fn Evidence.count(self, suspect: Suspect, answer: Answer?) -> Size {
 
 pub fn Evidence.raised_count(self, suspect: Suspect) -> Size {
   @peaks.count(peak => suspect.rings_in(peak) and @is_raised(peak))
+}
+
+pub fn Evidence.doubted_count(self, suspect: Suspect) -> Size {
+  @peaks.count(peak => suspect.rings_in(peak) and @is_in_doubt(peak))
 }
 
 pub fn Evidence.peak_of(self, line: Line) -> Band {

@@ -7,7 +7,7 @@ import ./gearbox { Gearbox }
 import ./measurement { Measurement }
 import ./practice { Practice }
 import ./questions
-import ./suspects
+import ./suspects { Suspect }
 import ./verdict
 
 pub data Interview is Json {
@@ -16,6 +16,8 @@ pub data Interview is Json {
   readings: List<Reading> = [],
   // Where she saw a raised peak on earlier charts, or where that would be at this speed.
   sightings: List<Band> = [],
+  // Those of them that she couldn't read on the last charts where she tried.
+  unread_sightings: List<Band> = [],
   // A peak to ask about out of turn.
   chosen: Band? = none,
   // Whether to screen every part, even once there's a verdict.
@@ -26,12 +28,19 @@ pub data Interview is Json {
 
 pub fn Interview.evidence(self, gearbox: Gearbox) -> Evidence {
   claim result.measurement == @measurement
+  claim result.sightings == @sightings and result.unread_sightings == @unread_sightings
   claim result.suspects == suspects.line_up(gearbox, @measurement)
   claim every peak: Band {
     result.answer_at(peak) == counted(latest(@readings, peak), peak, @measurement)
   }
 
-  Evidence(suspects.line_up(gearbox, @measurement), @measurement, @readings)
+  Evidence(
+    suspects.line_up(gearbox, @measurement),
+    @measurement,
+    @readings,
+    sightings: @sightings,
+    unread_sightings: @unread_sightings,
+  )
 }
 
 pub fn Interview.question(self, evidence: Evidence) -> Band? {
@@ -42,7 +51,7 @@ pub fn Interview.question(self, evidence: Evidence) -> Band? {
 
   if @chosen is some(peak) and evidence.peaks.has(peak) { return peak }
   for sighting in @lost_sightings(evidence) {
-    if questions.first_open(evidence, peaks_near(evidence, sighting)) is some(peak) { return peak }
+    if questions.first_open(evidence, evidence.peaks_near(sighting)) is some(peak) { return peak }
   }
 
   questions.next_peak(evidence, @is_thorough)
@@ -105,10 +114,25 @@ pub fn Interview.remeasure(edit self, gearbox: Gearbox, measurement: Measurement
     }
   }
 
+  // So is one that hasn't been found again, and any doubt about it.
+  spec left = (old self).evidence(gearbox)
+  claim every sighting in old @sightings {
+    there = (old @measurement).at_speed(sighting, measurement.speed)
+    if left.is_lost(sighting) {
+      @sightings.has(there) and every peak in left.peaks_near(sighting) {
+        if left.is_in_doubt(peak) { @unread_sightings.has(there) }
+      }
+    }
+  }
+
   raised =
     @readings.filter(reading => reading.answer is :moves | :unchecked).map(reading => reading.peak)
-  seen = @lost_sightings(@evidence(gearbox)) + raised
-  @sightings = seen.map(band => @measurement.at_speed(band, measurement.speed))
+  before = @evidence(gearbox)
+  lost = @lost_sightings(before)
+  unread =
+    lost.filter(sighting => before.peaks_near(sighting).any(peak => before.is_in_doubt(peak)))
+  @sightings = (lost + raised).map(band => @measurement.at_speed(band, measurement.speed))
+  @unread_sightings = unread.map(band => @measurement.at_speed(band, measurement.speed))
   peaks = evidence.peaks_of(suspects.line_up(gearbox, measurement), measurement.resolution)
 
   // At another speed every line is somewhere else, so no answer carries over.
@@ -128,16 +152,8 @@ fn still_holds(reading: Reading, peaks: [Band], measurement: Measurement) -> Boo
   }
 }
 
-// The sightings that no raised peak of these charts accounts for.
 fn Interview.lost_sightings(self, evidence: Evidence) -> List<Band> {
-  @sightings.filter(
-    sighting => not peaks_near(evidence, sighting).any(peak => evidence.is_raised(peak))
-  )
-}
-
-// The peaks that something in this band could be part of.
-fn peaks_near(evidence: Evidence, band: Band) -> List<Band> {
-  evidence.peaks.filter(peak => peak.gap_to(band) < evidence.measurement.resolution.units)
+  @sightings.filter(sighting => evidence.is_lost(sighting))
 }
 
 // The peak that a frequency belongs to, if it's closer to one than the instrument resolves.
@@ -151,13 +167,14 @@ pub fn peak_at(evidence: Evidence, frequency: bands.Microhertz) -> Band? {
 }
 
 // If a raised peak hasn't been found again, and she can't read a peak where it could be, then no
-// part that rings there is clear, and there's no all-clear.
+// part that rings there is clear, and there's no all-clear. That's so on new charts too, before
+// she's asked again.
 pub proof fn a_lost_peak_is_not_waved_through(
   interview: Interview,
   gearbox: Gearbox,
   sighting: Band,
   peak: Band,
-  suspect: suspects.Suspect,
+  suspect: Suspect,
 ) {
   spec now = interview.evidence(gearbox)
   spec resolution = interview.measurement.resolution.units
@@ -167,9 +184,16 @@ pub proof fn a_lost_peak_is_not_waved_through(
     not (are_too_close(other, sighting, resolution) and now.is_raised(other))
   }
 
-  require are_too_close(peak, sighting, resolution) and now.answer_at(peak) == :unsure
+  require are_too_close(peak, sighting, resolution)
+  require now.answer_at(peak) == :unsure
+    or (now.answer_at(peak) is none and interview.unread_sightings.has(sighting))
   require now.peaks.has(peak) and now.suspects.has(suspect) and suspect.rings_in(peak)
 
   claim questions.screening(now, suspect) != :clear
-  claim advice.on(verdict.judge(now), now, gearbox).tone != :all_clear
+  claim if verdict.judge(now) returns found {
+    if advice.on(found, now, gearbox) returns said { said.tone != :all_clear }
+  }
+
+  prove now.is_lost(sighting)
+  prove now.is_in_doubt(peak)
 }

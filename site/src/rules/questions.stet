@@ -82,22 +82,43 @@ pub spec fn was_seen_quiet(evidence: Evidence, suspect: Suspect) -> Bool {
   }
 }
 
-// The chart can't tell lookalikes apart, so none of them is clear until they all are.
 pub fn screening(evidence: Evidence, suspect: Suspect) -> Screening {
   claim if result == :clear and evidence.suspects.has(suspect) { was_seen_quiet(evidence, suspect) }
+  claim if result == :clear {
+    every peak in evidence.peaks { not (suspect.rings_in(peak) and evidence.is_in_doubt(peak)) }
+  }
 
+  is_doubted = evidence.doubted_count(suspect) > 0
+  found: Screening = if is_doubted { :unreadable } else { by_lookalikes(evidence, suspect) }
+  if found == :unreadable and evidence.raised_count(suspect) > 0 { :raised } else { found }
+}
+
+// The chart can't tell lookalikes apart, so none of them is clear until they all are.
+fn by_lookalikes(evidence: Evidence, suspect: Suspect) -> Screening {
   alike = evidence.lookalikes(suspect).map(it => by_telltales(evidence, it))
   if alike.has(:raised) { return :raised }
   if alike.has(:waiting) { return :waiting }
   if alike.has(:unreadable) { :unreadable } else { :clear }
 }
 
+pub proof fn lookalikes_are_screened_alike(evidence: Evidence, one: Suspect, other: Suspect) {
+  require every peak in evidence.peaks { one.rings_in(peak) == other.rings_in(peak) }
+  claim screening(evidence, one) == screening(evidence, other)
+
+  prove evidence.doubted_count(one) == evidence.doubted_count(other)
+  prove evidence.raised_count(one) == evidence.raised_count(other)
+  prove every it: Suspect {
+    evidence.lookalikes(one).has(it) == evidence.lookalikes(other).has(it)
+  }
+
+  prove by_lookalikes(evidence, one) == by_lookalikes(evidence, other)
+}
+
 fn by_telltales(evidence: Evidence, suspect: Suspect) -> Screening {
   peaks = telltales(evidence, suspect)
   if peaks.any(peak => evidence.is_raised(peak)) { return :raised }
   if peaks.any(peak => clears(evidence, suspect, peak)) { return :clear }
-  if first_open(evidence, peaks) is not none { return :waiting }
-  if evidence.raised_count(suspect) > 0 { :raised } else { :unreadable }
+  if first_open(evidence, peaks) is none { :unreadable } else { :waiting }
 }
 
 fn clears(evidence: Evidence, suspect: Suspect, telltale: Band) -> Bool {

@@ -68,4 +68,6 @@ pub proof fn lookalikes_stand_together(evidence: Evidence, one: Suspect, other: 
   require every peak in evidence.peaks { one.rings_in(peak) == other.rings_in(peak) }
   claim questions.screening(evidence, one) == questions.screening(evidence, other)
   claim group_of(evidence, one) == group_of(evidence, other)
+
+  questions.lookalikes_are_screened_alike(evidence, one, other)
 }

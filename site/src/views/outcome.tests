@@ -430,3 +430,17 @@ test "a raised peak that can't be read is noted beside another part's verdict to
   expect verdict(tab) == ["Likeliest damage", "Stage 3 pinion"] and unreadable(tab) == [outer_race]
   expect tab.texts(css(".note")).count(note => note.contains("was raised before")) == 2
 }
+
+test "an interview that was saved with no unread sightings opens, and its Can't tell counts" {
+  tab = open_tab("/")
+  tab.store(
+    :local,
+    "which-gear",
+    `{"interview":{"measurement":{"speed":1700.0,"second_speed":1530.0,"resolution":0.500000},`
+      + `"readings":[{"peak":{"low":435678634,"high":444480223},"answer":"unsure"}],`
+      + `"sightings":[{"low":435678639,"high":444480228}],"is_thorough":false}}`,
+  )
+  tab.reload()
+  report_on(tab, [])
+  expect verdict(tab) == not_ruled_out and unreadable(tab) == [outer_race]
+}
