@@ -444,3 +444,54 @@ test "an interview that was saved with no unread sightings opens, and its Can't 
   report_on(tab, [])
   expect verdict(tab) == not_ruled_out and unreadable(tab) == [outer_race]
 }
+
+fn asks_for_change(tab: BrowserTab, percent: Int) -> Bool {
+  tab.has_text(css(".steps"), "a speed that's {percent}% or more away from 1,800 rpm")
+}
+
+fn slow_rollers() -> BrowserTab {
+  tab = started(second_speed: "")
+  report_peaks(tab, ["3.4", "10.2"])
+  expect verdict(tab) == ["A speed check is needed", "Not named yet: Main shaft bearing, rollers"]
+  tab
+}
+
+test "a low peak asks for a change of speed that's large enough to check it" {
+  // 0.5 / 3.206 is 15.6%, and 1,512 rpm is 16% below 1,800.
+  tab = slow_rollers()
+  expect asks_for_change(tab, 16)
+  change_charts(tab, "Second chart's speed", "1512")
+  for place in ["between 3.21 and 3.60 Hz", "between 9.13 and 10.32 Hz"] {
+    expect asked(tab) == place
+    tab.click("Yes, and it moves")
+  }
+
+  expect verdict(tab) == ["Likeliest damage", "Main shaft bearing, rollers"]
+}
+
+test "a second chart that's too near in speed is told how far it has to be" {
+  tab = slow_rollers()
+  change_charts(tab, "Second chart's speed", "1620")
+  report_on(tab, ["9.13"])
+  expect asks_for_change(tab, 16)
+  expect tab.has_text(css(".steps"), "Check these peaks on it: 3.21 to 3.60 Hz.")
+}
+
+test "a peak that would need over 30% asks for 10% and finer charts" {
+  tab = started(second_speed: "", resolution: "1")
+  report_peaks(tab, ["3.4", "13.8"])
+  expect verdict(tab)
+    == ["A speed check is needed", "Not named yet: Main shaft bearing, outer race"]
+  expect asks_for_change(tab, 10) and tab.has_text(css(".steps"), "resolves 0.2 Hz or better")
+  tab.click("Enter new charts")
+  expect tab.value("Resolution") == "0.2"
+}
+
+test "high peaks ask for 10%, and for no finer chart" {
+  tab = started(second_speed: "")
+  report_peaks(tab, ["466", "700"])
+  expect tab.texts(css(".steps li")) == [
+    "Take a second chart at a speed that's 10% or more away from 1,800 rpm.",
+    "Check these peaks on it: 461.31 to 470.63 Hz, 691.96 to 705.94 Hz.",
+  ]
+}
