@@ -2,6 +2,7 @@ import ./evidence { Reading }
 import ./examples { three_stage }
 import ./gearbox { Bearing }
 import ./helpers { Charts, Hunch, after, after_hunches, coarse, fine, title }
+import ./measurement { Rpm, Tenths }
 
 test "a peak that stays put is explained, and one at a grid frequency may be electrical" {
   expect notes(after(coarse, [(660.0, :stays)]), three_stage)[0].contains("resonance")
@@ -117,4 +118,42 @@ test "if no resolution would uncover a part, it says so and asks for none" {
       + "High-speed shaft bearing, outer race.",
   ]
   expect said.offers == [Offer { label: "Enter new charts", charts: coarse }]
+}
+
+fn between(text: Str, before: Str, behind: Str) -> Text? {
+  (try text.cut_text(before).1).cut_text(behind).0
+}
+
+test "charts taken as the speed check asks can check every peak that it lists" (
+  measurement: Measurement,
+  choice: u8,
+) {
+  set_time_limit(120s)
+  blank = after(measurement, [])
+  raised = blank.peaks_for(blank.suspects[Int(choice) % blank.suspects.size])
+  now = Evidence(blank.suspects, measurement, raised.map(peak => Reading {
+    peak,
+    answer: :unchecked,
+  }))
+
+  found = verdict.judge(now)
+  if found is :unclear(_) { return }
+  said = on(found, now, three_stage)
+  steps = said.steps.join(" ")
+  percent = between(steps, "a speed that's ", "%")?.to_int() else 0
+  expect 10 <= percent <= 30
+  expect said.steps.count(step => step.contains("resolves ")) <= 1
+  expect raised.all(peak => steps.contains(words.hertz(peak, measurement)))
+
+  // The form starts from the resolution that she was told, and she changes speed no more than
+  // asked.
+  form = said.offers[0].charts
+  told = between(steps, "resolves ", " or better") else words.resolution(measurement.resolution)
+  expect words.resolution(form.resolution) == told
+  change = Tenths.units((measurement.speed.units * percent).ceil_div(100))
+  pieces = after(form, []).peaks.filter(piece => raised.any(peak => peak.holds(piece)))
+  for speed in [measurement.speed - change, measurement.speed + change] {
+    second_speed = Rpm.of(speed) else continue
+    expect pieces.all(piece => Measurement { ..form, second_speed }.can_follow(piece))
+  }
 }
