@@ -54,6 +54,12 @@ damaged.
 Parts that overlap need the same evidence before you're told to inspect them. With less, they're
 "not named yet", and you're asked for the finer chart and for any speed check that's missing.
 
+A speed check asks for the least whole percent of change that lets every listed peak be checked, and
+at least 10. If that's over 30, it asks for 10% and the coarsest round resolution at which that would
+do, and the form for new charts starts from that resolution. If the verdict also asks for a finer
+chart, this is worked out for that chart, and only the finer resolution is given. No resolution is
+enough for 10% of a peak below 0.01 Hz, so unless 30% would do, that peak is set apart as too low.
+
 Each part has two telltales: a gear's first neighbors, or any other part's rate and twice that. "No
 peak" at either one clears it, unless that telltale is *hidden*. A gear's or bearing's is hidden when
 its peak also holds any stage's tooth rate, or twice or three times that. A part that neither

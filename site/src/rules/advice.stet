@@ -6,6 +6,7 @@ import ./gearbox { Gearbox }
 import ./measurement { Measurement, Resolution }
 import ./parts
 import ./questions
+import ./speed_check { Plan }
 import ./suspects { Suspect }
 import ./verdict { Verdict, is_backed, moving_peaks }
 import ./words
@@ -65,22 +66,8 @@ pub fn on(found: Verdict, evidence: Evidence, layout: Gearbox) -> Advice {
       steps: finer_chart(evidence, resolution) + [last_resort(evidence, blurred)],
       offers: [finer_offer(evidence.measurement, resolution)],
     }
-    :unconfirmed_overlap(_, resolution) => Advice {
-      label: "A finer measurement is needed",
-      headline: "Not named yet: {names}",
-      reason: "{blur_reason(evidence)} It may be none of them, since too few peaks have been seen to "
-        + "follow the shaft's speed.",
-      steps: finer_chart(evidence, resolution) + speed_check(evidence) + [keep_watching],
-      offers: [finer_offer(evidence.measurement, resolution)],
-    }
-    :needs_speed_check(_) => Advice {
-      label: "A speed check is needed",
-      headline: "Not named yet: {names}",
-      reason: "The signature fits, but a hum or a resonance can sit at the same frequencies. Only "
-        + "peaks that follow the shaft's speed are blamed on a part.",
-      steps: speed_check(evidence),
-      offers: [new_offer(evidence.measurement)],
-    }
+    :unconfirmed_overlap(_, resolution) => unconfirmed_overlap(evidence, names, resolution)
+    :needs_speed_check(_) => needs_speed_check(evidence, names)
     :unclear(_) => Advice {
       label: "Too little to go on",
       headline: "No part can be named yet",
@@ -132,21 +119,69 @@ fn finer_chart(evidence: Evidence, resolution: Resolution) -> List<Text> {
   ]
 }
 
+fn unconfirmed_overlap(evidence: Evidence, names: Str, to_separate: Resolution) -> Advice {
+  plan = speed_check.plan(unchecked_peaks(evidence), to_separate)
+  resolution = plan.request.resolution
+  Advice {
+    label: "A finer measurement is needed",
+    headline: "Not named yet: {names}",
+    reason: "{blur_reason(evidence)} It may be none of them, since too few peaks have been seen to "
+      + "follow the shaft's speed.",
+    steps: finer_chart(evidence, resolution)
+      + second_chart(evidence.measurement, plan)
+      + [keep_watching],
+    offers: [finer_offer(evidence.measurement, resolution)],
+  }
+}
+
+fn needs_speed_check(evidence: Evidence, names: Str) -> Advice {
+  charts = evidence.measurement
+  plan = speed_check.plan(unchecked_peaks(evidence), charts.resolution)
+  resolution = plan.request.resolution
+  first_chart = if resolution < charts.resolution { finer_chart(evidence, resolution) } else { [] }
+  Advice {
+    label: "A speed check is needed",
+    headline: "Not named yet: {names}",
+    reason: "The signature fits, but a hum or a resonance can sit at the same frequencies. Only "
+      + "peaks that follow the shaft's speed are blamed on a part.",
+    steps: first_chart + second_chart(charts, plan),
+    offers: [new_offer(Measurement { ..charts, resolution })],
+  }
+}
+
+fn unchecked_peaks(evidence: Evidence) -> List<Band> {
+  evidence.peaks.filter(peak => evidence.answer_at(peak) == :unchecked)
+}
+
 // This is empty if no raised peak is waiting for one.
-fn speed_check(evidence: Evidence) -> List<Text> {
-  measurement = evidence.measurement
-  unchecked = evidence.peaks.filter(peak => evidence.answer_at(peak) == :unchecked)
-  if unchecked.is_empty() { return [] }
-  is_too_slight =
-    measurement.second_speed is not none and unchecked.any(peak => not measurement.can_follow(peak))
-  [
-    if is_too_slight {
-      "Take the two charts at speeds that are further apart, or at a finer resolution."
+fn second_chart(charts: Measurement, plan: Plan) -> List<Text> {
+  var steps = List<Text>()
+  if not plan.peaks.is_empty() {
+    as_fine = if plan.request.resolution < charts.resolution {
+      " Make it just as fine."
     } else {
-      "Take a second chart at a speed that's 10% or more away from {words.rpm(measurement.speed)}."
-    },
-    "Check these peaks on it: {unchecked.map(peak => words.hertz(peak, measurement)).join(", ")}.",
-  ]
+      ""
+    }
+
+    steps.push(
+      "Take a second chart at a speed that's {plan.request.percent}% or more away from "
+        + "{words.rpm(charts.speed)}.{as_fine}"
+    )
+    steps.push("Check these peaks on it: {frequencies(plan.peaks, charts)}.")
+  }
+
+  if not plan.too_low.is_empty() {
+    steps.push(
+      "These peaks are too low for a speed check, so measure again with the turbine running faster: "
+        + "{frequencies(plan.too_low, charts)}."
+    )
+  }
+
+  steps
+}
+
+fn frequencies(peaks: [Band], charts: Measurement) -> Text {
+  peaks.map(peak => words.hertz(peak, charts)).join(", ")
 }
 
 fn nothing_raised(evidence: Evidence, layout: Gearbox) -> Advice {

@@ -19,12 +19,12 @@ test "a raised peak that the verdict doesn't explain is pointed out" {
     == ["The peak between 303.95 and 310.09 Hz isn't explained by this, so keep an eye on it."]
 }
 
-test "speeds that are too alike get different advice from a missing second chart" {
+test "speeds that are too alike get the same advice as a missing second chart" {
   alike = after(Measurement { ..coarse, second_speed: 1799.0 }, [
     (660.0, :unchecked), (690.0, :unchecked),
   ])
   expect on(verdict.judge(alike), alike, three_stage).steps == [
-    "Take the two charts at speeds that are further apart, or at a finer resolution.",
+    "Take a second chart at a speed that's 10% or more away from 1,800 rpm.",
     "Check these peaks on it: 660.00 Hz, 690.00 Hz.",
   ]
 }
@@ -156,4 +156,19 @@ test "charts taken as the speed check asks can check every peak that it lists" (
     second_speed = Rpm.of(speed) else continue
     expect pieces.all(piece => Measurement { ..form, second_speed }.can_follow(piece))
   }
+}
+
+test "a peak that's too low for any chart to check isn't listed as one to check" {
+  peaks = [Band { low: 8000, high: 8000 }, Band { low: 660_000_000, high: 660_000_000 }]
+  expect second_chart(coarse, speed_check.plan(peaks, 0.5))[1..] == [
+    "Check these peaks on it: 660.00 Hz.",
+    "These peaks are too low for a speed check, so measure again with the turbine running faster: 0.01 Hz.",
+  ]
+}
+
+test "an overlap's speed check is worked out at the finer chart's resolution" {
+  // At her own 1 Hz, 3.21 Hz would need 32%, and so a chart that resolves 0.2 Hz.
+  evidence = after(Measurement { speed: 1800.0, resolution: 1.0 }, [(3.4, :unchecked)])
+  said = on(:unconfirmed_overlap([], 0.5), evidence, three_stage)
+  expect said.steps[0].contains("resolves 0.5 Hz") and said.steps[2].contains("16% or more")
 }

@@ -4,7 +4,8 @@ import ./measurement { Resolution }
 import ./questions
 import ./suspects { Suspect }
 
-const round_resolutions: List<Resolution> = [
+// The coarsest comes first.
+pub const round_resolutions: List<Resolution> = [
   20.0, 10.0, 5.0, 2.0, 1.0, 0.5, 0.2, 0.1, 0.05, 0.02, 0.01, 0.005, 0.002, 0.001,
 ]
 

@@ -225,15 +225,17 @@ test "an overlap on one peak that could be a hum asks for a speed check, and for
     "A finer measurement is needed",
     "Not named yet: Main shaft bearing, outer race or Main shaft bearing, rollers",
   ]
+
+  // 1 Hz would part them, but a speed check would then need 32%.
   expect tab.texts(css(".steps li")) == [
-    "Take a chart that resolves 1 Hz or better. That's a record of about 2 seconds.",
+    "Take a chart that resolves 0.2 Hz or better. That's a record of about 10 seconds.",
     "Hold the speed steady at 1,800 rpm or use order tracking, since any drift smears the peaks together again.",
-    "Take a second chart at a speed that's 10% or more away from 1,800 rpm.",
+    "Take a second chart at a speed that's 10% or more away from 1,800 rpm. Make it just as fine.",
     "Check these peaks on it: 3.21 to 14.44 Hz.",
     "Watch the raised peaks for a few weeks. Damage grows, and brings its multiples with it.",
   ]
   tab.click("Enter the finer chart")
-  expect tab.value("Resolution") == "1"
+  expect tab.value("Resolution") == "0.2"
 }
 
 // Answers every question, of charts on which just these peaks are raised.
