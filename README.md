@@ -7,19 +7,6 @@ inspect. When two suspects overlap, it says how fine a chart would tell them apa
 It runs in the browser with no server, and keeps your work there. It's written in Stet, whose pages
 are experimental, and it has only been tried in Chromium.
 
-## Open questions for the owner
-
-The spec doesn't settle these. Each says what the page does today, and what it could do instead.
-
-1. **How exact is the speed?** It's taken as exact. At 1,800 rpm an error of 1 rpm moves the last
-   tooth rate by 0.37 Hz, out of a 0.5 Hz chart's shaded zone, so a real fault can be answered "No
-   peak". A tolerance would widen each zone, and blur more parts together.
-2. **Should a speed check outlast the charts that made it?** A "stays put" is dropped if new charts
-   split or merge its peak, since nobody knows which piece had the hum. If those charts have no
-   second speed, the same hums can bring back "Not named yet: Stage 1 ring gear", though never an
-   inspection. Likewise "moves" counts as unchecked while the charts in use couldn't show it.
-   Keeping both would save a speed check, but a hum's answer could then hide a fault beside it.
-
 ## Using it
 
 1. On **Gearbox**, enter up to four planetary or parallel stages, and their bearings.
@@ -99,7 +86,7 @@ otherwise there. Changing a "Yes" to "Can't tell" before any change of charts is
   separate some of the suspects, and is no finer than it has to be.
 - Proved: two parts that ring in just the same peaks are always under the same heading of the list,
   so neither is "Clear" without the other.
-- Not covered: parts that share only some peaks are each cleared by their own telltale.
+- Not covered: a peak that parts share clears only those whose telltale it is.
 
 **A peak that ignores shaft speed is never blamed on a gear,** or on a bearing.
 - Proved: the parts that a verdict gives, whether one is named, and any second fault are just what
@@ -112,7 +99,10 @@ otherwise there. Changing a "Yes" to "Can't tell" before any change of charts is
   as moving if the two speeds would move it by at least the resolution. Where it would move to is
   in proportion to the speeds.
 - Proved: each answer that's kept for new charts is one that you gave about that very peak. At the
-  same speed, each "moves" and "stays put" whose peak is unchanged is kept (but see question 2).
+  same speed, each "moves" and "stays put" whose peak is unchanged is kept.
+- Proved: charts that are as fine and as far apart in speed as a speed check's plan asks can check
+  each peak that it lists, and it leaves out no peak of 0.01 Hz or more. That it asks for no more
+  than it needs, and that the verdict's words are the plan's, is only tested.
 - Only tested: that the wording of the other verdicts never says to inspect, and the warning that a
   hum could sit in the zone that a peak would move to.
 
@@ -120,9 +110,16 @@ otherwise there. Changing a "Yes" to "Can't tell" before any change of charts is
 - Proved: the green all-clear is only given if nothing is under suspicion and you said "No peak" of
   a peak of every part. That the peak is the part's telltale is only tested. So is the wording, which
   names any places with no bearing entered, and the report's list of what wasn't checked.
+- Proved: a gear or bearing is only clear if you said "No peak" of a peak of its own that holds no
+  stage's tooth rate, nor twice or three times one. Which parts the verdict names as hidden, and the
+  chart that it asks for to uncover them, are only tested.
 - Proved: new charts remember each peak that moved or was unchecked, and the interview doesn't end
   until a peak there is raised again or all of them have been asked about. That this lasts through
   several changes of chart in a row, and finds the same line at a new speed, is only tested.
+- Proved: while such a peak hasn't been found again, and you've said "Can't tell" of a peak where it
+  could be, no part that rings there is clear, and there's no all-clear. A change of charts keeps both
+  the peak and the doubt. That the doubt lands on the same line of the new charts, that it ends when
+  you answer otherwise, and the note about it are only tested.
 
 It's also proved that the verdict isn't just cautious. A part is named if it has two moving peaks and
 a score above 0 that no other part could reach, even if every unchecked peak were to move.
@@ -140,6 +137,10 @@ number are checked as it's typed or loaded.
 
 - The scoring and the advice are rules of thumb, and haven't been tried on a real turbine's data.
   A verdict says where to look first, and doesn't replace an inspection.
+- It takes the speed as exact. At 1,800 rpm an error of 1 rpm moves the example's last tooth rate by
+  0.37 Hz, out of a 0.5 Hz chart's shaded zone, so a real fault can be answered "No peak".
+- A peak that new charts split or merge loses its speed check. If they have no second speed, a known
+  hum can come back as "Not named yet", though never as a part to inspect.
 - It takes the ring as fixed, with evenly spaced planets.
 - It doesn't look for unbalance, looseness, a damaged cage or trouble in the generator.
 - The examples' tooth counts are meant to follow NREL's 750 kW and 5 MW reference gearboxes. Their
@@ -148,8 +149,9 @@ number are checked as it's typed or loaded.
 ## The code
 
 site/src/rules has the rules, with no vars or views. Read it in this order: `rates`, `suspects`,
-`textbook`, `bands`, `evidence`, `verdict`, `questions`. site/src/session.stet has the saved state,
-and site/src/views has the screens. The editor saves its own unfinished draft.
+`textbook`, `bands`, `evidence`, `verdict`, `questions`, `finer`, `speed_check`.
+site/src/session.stet has the saved state, and site/src/views has the screens. The editor saves its
+own unfinished draft.
 
 It uses Stet's look, data_table, dialog, tabs, toasts, tooltips, shortcuts and icons. These parts
 might have fitted, and were left:
