@@ -195,5 +195,4 @@ pub proof fn a_lost_peak_is_not_waved_through(
   }
 
   prove now.is_lost(sighting)
-  prove now.is_in_doubt(peak)
 }

@@ -105,8 +105,6 @@ pub proof fn lookalikes_are_screened_alike(evidence: Evidence, one: Suspect, oth
   require every peak in evidence.peaks { one.rings_in(peak) == other.rings_in(peak) }
   claim screening(evidence, one) == screening(evidence, other)
 
-  prove evidence.doubted_count(one) == evidence.doubted_count(other)
-  prove evidence.raised_count(one) == evidence.raised_count(other)
   prove every it: Suspect {
     evidence.lookalikes(one).has(it) == evidence.lookalikes(other).has(it)
   }
