@@ -11,6 +11,7 @@ are experimental, and it has only been tried in Chromium.
 
 1. On **Gearbox**, enter up to four planetary or parallel stages, and their bearings.
 2. On **Interview**, give the generator's speed, the speed of a second chart, and your resolution.
+   If your analyzer exports its charts, load them there too, and the page reads what it can.
 3. Answer each question by its button or key. You can change any answer, or ask about a peak that
    already worries you.
 4. Read the verdict and download its report, or enter the finer chart that it asks for.
@@ -62,6 +63,44 @@ new speed, is then looked for again before anything else, unless it stayed put.
 If it isn't found again, and you say "Can't tell" of a peak where it could be, no part that rings in
 that peak is clear, and a note gives the peak. That lasts through further charts, until you answer
 otherwise there. Changing a "Yes" to "Can't tell" before any change of charts is just a correction.
+
+## Loading your charts
+
+Both forms for charts take three optional files: the first chart, the second, and a healthy one with
+its own speed. They're kept in the browser until you replace or remove them. Practice takes none.
+
+**The files need linear heights, averaging and like loads.** Decibels hide a peak's growth, the noise
+of a single record looks like growth, and so does a heavier load. The page can't check any of these.
+
+A line has a frequency in Hz and a height, parted by a comma, a semicolon or blanks. Opening headings
+and blank lines are skipped. Frequencies rise, neither number is negative, and there are 16 to 26,000
+points. Any other file is refused, with the number of its first bad line, and nothing changes. So is
+a resolution that's finer than twice any file's widest step.
+
+**True speed.** A *tooth line* is a tooth rate, or twice or three times one. It *shows* if the file's
+nearest point is over three times its median height. A file's *true* speed is the one within 2% of
+yours, in tenths, at which most show. Ties go to their greatest total height, then the nearest to
+yours, then the lower. The form offers it, or says that the file doesn't fit if fewer than three show.
+
+**Reading.** The page only answers given a first and a healthy file, with every file at its true
+speed and all medians within a factor of two. Otherwise it says why, and you go by eye. A point's
+*growth* is its height over the healthy chart's tallest within one resolution, scaled for speed. A
+peak's is the greatest in its shaded zone, at its *top*, which is the lowest point on ties.
+- Under 1.5 is "No peak", unless a tooth line outside the peak is within two resolutions of it.
+- 2 or more is raised, and "Yes, can't check" if the speeds couldn't show a move.
+- A raised peak is *still there* if the second file has a point at least half as tall as its top,
+  within half a resolution of it. If so, and its moved zone grew under 1.5, it stays put. If not, and
+  that zone grew 2 or more, it moves. Either needs that file to cover both places.
+- Any other peak that grew 1.5 or more is put to you, with its growth, before any verdict.
+- The rest are asked when they're needed. That includes any zone that the first or healthy file
+  doesn't wholly cover, or where the healthy height is 0.
+
+Of the points a resolution or more from every peak, a note gives the one that grew most, if by 3 or
+more.
+
+**The page's answers count as yours** under every rule. The list and the report mark them. You can
+overrule any, and Back takes back only your own. New charts are read afresh, and a new file drops
+your "No peak" wherever there's growth of 1.5 or more.
 
 ## The rules
 
@@ -120,6 +159,10 @@ otherwise there. Changing a "Yes" to "Can't tell" before any change of charts is
   could be, no part that rings there is clear, and there's no all-clear. A change of charts keeps both
   the peak and the doubt. That the doubt lands on the same line of the new charts, that it ends when
   you answer otherwise, and the note about it are only tested.
+
+**The page never answers "No peak" for a zone that it can't wholly see, or that grew 1.5 or more.**
+
+**It never answers "moves" for a peak that's still there on the second chart.**
 
 It's also proved that the verdict isn't just cautious. A part is named if it has two moving peaks and
 a score above 0 that no other part could reach, even if every unchecked peak were to move.
