@@ -1,0 +1,74 @@
+// One chart as her analyzer exported it, and how that file is read.
+import json { Json }
+import ./bands { Band, Microhertz, microhertz_per_hertz }
+
+pub const fewest_points = 16
+pub const most_points = 26_000
+
+// This is far beyond any analyzer, and leaves a frequency room to be scaled for any speed.
+const highest_frequency = 1_000_000_000 * microhertz_per_hertz
+
+pub type Frequency = Microhertz where it <= highest_frequency
+pub type Height = F64 where 0.0 <= it <= F64.max_value()
+
+// The names are short so that three full charts fit in the browser's storage.
+pub data Point { frequency: Frequency, height: Height }
+
+pub Point is Json {
+  frequency as "f"
+  height as "h"
+}
+
+pub data Chart is Json {
+  name: Text,
+  points: List<Point>,
+  // The finest resolution that it has, which is twice its widest step.
+  finest: Microhertz,
+} where fewest_points <= points.size <= most_points, points.is_sorted_by(point => point.frequency)
+
+pub type Flaw = not_two_numbers | negative | too_high | not_rising
+pub type Refusal = bad_line(number: Int, Flaw) | too_few(points: Int) | too_many
+
+pub fn parse(name: Str, text: Str) -> Chart {
+  var points = List<Point>(), previous: F64? = none, widest_step = 0.0
+  for index, line in text.lines() {
+    if line.is_blank() or (points.is_empty() and is_heading(line)) { continue }
+    (hertz, height) = two_numbers(line) else fail Refusal.bad_line(index + 1, :not_two_numbers)
+    if hertz < 0.0 or height < 0.0 { fail Refusal.bad_line(index + 1, :negative) }
+    frequency = (hertz * F64(microhertz_per_hertz)).round().to_int(low: 0, high: highest_frequency)
+      else fail Refusal.bad_line(index + 1, :too_high)
+    if previous is some(last) {
+      if hertz <= last { fail Refusal.bad_line(index + 1, :not_rising) }
+      widest_step = max(widest_step, hertz - last)
+    }
+
+    if points.size == most_points { fail Refusal.too_many }
+    points.push(Point { frequency, height })
+    previous = hertz
+  }
+
+  if points.size < fewest_points { fail Refusal.too_few(points.size) }
+  Chart { name, points, finest: twice(widest_step) }
+}
+
+// A step such as 0.0390625 Hz is no whole number of microhertz, so it's doubled before it's rounded
+// up. The first rounding only takes off the noise of subtracting two floats.
+fn twice(step: F64) -> Microhertz {
+  (2.0 * step * F64(microhertz_per_hertz)).round_to(3).ceil().to_int(low: 0)
+    else panic("no step is wider than the highest frequency")
+}
+
+fn two_numbers(line: Str) -> (F64, F64)? {
+  separated = line.replace(";", ",")
+  fields = if separated.has(',') { separated.split(',').list() } else { separated.words().list() }
+  [frequency, height] = fields else return none
+  (try frequency.trim().to_float(), try height.trim().to_float())
+}
+
+// "1,800 rpm" is a heading, but "0;abc" and "0,25;1" are spoiled points.
+fn is_heading(line: Str) -> Bool {
+  spaced = line.replace(";", " ").replace(",", " ")
+  are_numbers = spaced.words().list().map(word => word.to_float() is not none)
+  if are_numbers == [true, false] { return spaced == line }
+  are_numbers.size < 2 or are_numbers.has(false)
+}

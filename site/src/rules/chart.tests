@@ -1,0 +1,83 @@
+// A heading, and then points every 0.25 Hz from 0 Hz, so that line 5 is the one at 0.75 Hz.
+fn lines(count: Size = 16) -> List<Text> {
+  List.filled_by(count + 1, n => if n == 0 { "Hz;g" } else { "{F64(n - 1) * 0.25};1" })
+}
+
+fn parsed(lines: [Text]) -> Chart { parse("a.csv", lines.join("\n")) }
+
+fn with_line(number: Int, line: Str) -> List<Text> {
+  var changed = lines()
+  changed[number - 1] = line
+  changed
+}
+
+test "a point's numbers are parted by a comma, a semicolon or blanks" {
+  line = each("0.75,1.2e-3", "0.75;0.0012", " 0.75 ; 1.2E-3 ", "7.5e-1\t.0012", "0.75   +0.0012\r")
+  expect parsed(with_line(5, line)).points[3] == Point { frequency: 750_000, height: 0.0012 }
+}
+
+test "opening headings and blank lines are skipped, but counted" {
+  opening: List<Text> = [
+    "\u{feff}Turbine 4",
+    "",
+    "1,800 rpm",
+    "25600 lines",
+    "8001",
+    "2027-01-09;12:00",
+  ]
+  expect parsed(opening + lines() + ["  ", "", "4;2", ""]).points.size == 17
+  expect parsed(opening + lines() + ["", "End"]) fails Refusal.bad_line(25, :not_two_numbers)
+}
+
+test "a bad line is refused by its number" {
+  (line, flaw) = each(
+    ("0.75;-42", Flaw.negative),
+    ("-0.75;1", Flaw.negative),
+    ("0.75;abc", Flaw.not_two_numbers),
+    ("0.75;NaN", Flaw.not_two_numbers),
+    ("0.75;1e999", Flaw.not_two_numbers),
+    ("0.75", Flaw.not_two_numbers),
+    ("0.75;;1", Flaw.not_two_numbers),
+    ("0.75 1 2", Flaw.not_two_numbers),
+    ("Hz;g", Flaw.not_two_numbers),
+    ("0.5;1", Flaw.not_rising),
+    ("0.4;1", Flaw.not_rising),
+    ("1e300;1", Flaw.too_high),
+  )
+
+  expect (parsed(with_line(5, line)).name catch e { "{e}" }) == "{Refusal.bad_line(5, flaw)}"
+}
+
+test "a spoiled first point isn't taken for a heading" {
+  line = each("0;abc", "0;-42", "-1 1", "0,25;1", "0 1 2")
+  expect parsed(with_line(2, line)) fails Refusal.bad_line(2, _)
+}
+
+test "a chart has 16 to 26,000 points" {
+  expect parsed([]) fails Refusal.too_few(0)
+  expect parsed(lines(count: 15)) fails Refusal.too_few(15)
+  expect parsed(lines(count: 16)).points.size == 16
+  expect parsed(lines(count: 26_000)).points.size == 26_000
+  expect parsed(lines(count: 26_001)) fails Refusal.too_many
+}
+
+test "a chart resolves twice its widest step, with no error from rounding" {
+  (step, finest) = each(("0.1", 200_000), ("0.0390625", 78_125), ("0.01953125", 39_063))
+  hertz = step.to_float() else panic("it's a number")
+  expect parsed(List.filled_by(20_000, n => "{(F64(n) * hertz).to_fixed(8)} 1")).finest == finest
+  expect parsed(with_line(5, "0.9;1")).finest == 800_000
+}
+
+type Rows = List<(u16, u32)> where 16 <= it.size <= 40
+
+test "any chart that's written out reads back the same, and is saved the same" (rows: Rows) {
+  var points = List<Point>(), frequency = 0
+  for (step, height) in rows {
+    frequency += Int(step) + 1
+    points.push(Point { frequency, height: F64(height) / 1e5 })
+  }
+
+  chart = parsed(points.map(point => "{bands.in_hertz(point.frequency)},{point.height}"))
+  expect chart.points == points
+  expect json.try_decode<Chart>(json.encode(chart)) == chart
+}
