@@ -72,3 +72,27 @@ fn is_heading(line: Str) -> Bool {
   if are_numbers == [true, false] { return spaced == line }
   are_numbers.size < 2 or are_numbers.has(false)
 }
+
+pub fn Chart.median(self) -> F64 {
+  heights = @points.map(point => point.height).sorted()
+  heights[(heights.size - 1) / 2] / 2.0 + heights[heights.size / 2] / 2.0
+}
+
+// The lower of two that are equally near. It's none if the frequency is over a step off the chart's
+// end, or one tall point there would stand for everything beyond it.
+pub fn Chart.nearest(self, frequency: Microhertz) -> Point? {
+  above = @points.partition_point(point => point.frequency < frequency)
+  neighbors = @points[max(0, above - 1)..min(@points.size, above + 1)]
+  point = try neighbors.min_by(point => (point.frequency - frequency).abs())
+  if 2 * (point.frequency - frequency).abs() <= @finest { point } else { none }
+}
+
+// Heights are written as decimals, which floats only come near, so that 0.3 / 0.2 is a hair under
+// 1.5. This keeps 12 digits of what was worked out from them, which puts it back where it should
+// be.
+pub fn tidied(value: F64) -> F64 {
+  (digits, exponent) = value.decimal_digits() else return value
+  spare = max(0, "{digits}".size - 12)
+  unit = 10.pow(spare)
+  F64.from_decimal((digits + unit / 2) / unit, exponent + spare)
+}

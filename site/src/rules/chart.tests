@@ -81,3 +81,32 @@ test "any chart that's written out reads back the same, and is saved the same" (
   expect chart.points == points
   expect json.try_decode<Chart>(json.encode(chart)) == chart
 }
+
+test "the median of an even count is between the middle two" {
+  heights = [9, 1, 8, 2, 7, 3, 6, 4, 900, 0, 800, 0, 700, 0, 600, 0]
+  rows = List.filled_by(16, n => "{n} {heights[n]}")
+  expect parsed(rows).median() == 5.0 and parsed(rows + ["16 50"]).median() == 6.0
+}
+
+test "the nearest point is the lower of two, and there's none far off the end" {
+  (frequency, nearest) = each(
+    (0, some(0)),
+    (125_000, some(0)),
+    (125_001, some(250_000)),
+    (4_000_000, some(3_750_000)),
+    (4_000_001, none),
+  )
+  expect parsed(lines()).nearest(frequency)?.frequency == nearest
+}
+
+test "a quotient of two written heights is just what it is on paper" (digits: u32, scale: u8) {
+  (base, power) = (Int(digits) + 1, -Int(scale))
+  for tenths in [15, 20, 30, 149] {
+    quotient = F64.from_decimal(base * tenths, power - 1) / F64.from_decimal(base, power)
+    expect tidied(quotient) == F64.from_decimal(tenths, -1)
+  }
+}
+
+expect tidied(1.4999999999) < 1.5
+  and tidied(0.0) == 0.0
+  and tidied(F64.infinity()) == F64.infinity()

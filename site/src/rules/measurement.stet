@@ -44,7 +44,11 @@ pub proof fn equal_rates_land_alike(
 pub fn Measurement.band_of(self, rate: Ratio) -> Band {
   claim @places(result, rate.top, rate.bottom)
 
-  top = i128(rate.top) * i128(@speed.units) * 1_000_000
+  band_at(rate, @speed)
+}
+
+pub fn band_at(rate: Ratio, speed: Rpm) -> Band {
+  top = i128(rate.top) * i128(speed.units) * 1_000_000
   bottom = i128(rate.bottom) * 600
   low = Int(top / bottom)
   Band { low, high: if top % bottom == 0 { low } else { low + 1 } }
