@@ -19,6 +19,11 @@ pub fn Band.distance_to(self, frequency: Microhertz) -> Int {
   max(0, max(@low - frequency, frequency - @high))
 }
 
+// The shaded zone round a peak, which is half a resolution wider on each side.
+pub fn Band.zone(self, resolution: Microhertz) -> Band {
+  Band { low: max(0, @low - resolution / 2), high: @high + resolution / 2 }
+}
+
 // How far apart two bands are, which is 0 if they overlap.
 pub fn Band.gap_to(self, other: Band) -> Int { max(0, max(@low - other.high, other.low - @high)) }
 

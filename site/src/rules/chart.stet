@@ -1,6 +1,7 @@
 // One chart as her analyzer exported it, and how that file is read.
 import json { Json }
 import ./bands { Band, Microhertz, microhertz_per_hertz }
+import ./measurement { Rpm }
 
 pub const fewest_points = 16
 pub const most_points = 26_000
@@ -8,11 +9,10 @@ pub const most_points = 26_000
 // This is far beyond any analyzer, and leaves a frequency room to be scaled for any speed.
 const highest_frequency = 1_000_000_000 * microhertz_per_hertz
 
-pub type Frequency = Microhertz where it <= highest_frequency
 pub type Height = F64 where 0.0 <= it <= F64.max_value()
 
 // The names are short so that three full charts fit in the browser's storage.
-pub data Point { frequency: Frequency, height: Height }
+pub data Point { frequency: Microhertz, height: Height }
 
 pub Point is Json {
   frequency as "f"
@@ -24,7 +24,10 @@ pub data Chart is Json {
   points: List<Point>,
   // The finest resolution that it has, which is twice its widest step.
   finest: Microhertz,
-} where fewest_points <= points.size <= most_points, points.is_sorted_by(point => point.frequency)
+}
+  where fewest_points <= points.size <= most_points,
+    points.is_sorted_by(point => point.frequency),
+    points[points.size - 1].frequency <= highest_frequency
 
 pub type Flaw = not_two_numbers | negative | too_high | not_rising
 pub type Refusal = bad_line(number: Int, Flaw) | too_few(points: Int) | too_many
@@ -71,6 +74,22 @@ fn is_heading(line: Str) -> Bool {
   are_numbers = spaced.words().list().map(word => word.to_float() is not none)
   if are_numbers == [true, false] { return spaced == line }
   are_numbers.size < 2 or are_numbers.has(false)
+}
+
+// Where its points would be at another speed.
+pub fn Chart.scaled(self, from: Rpm, to: Rpm) -> List<Point> {
+  @points.map(point => Point {
+    ..point,
+    frequency: Int(i128(point.frequency) * i128(to.units) / i128(from.units)),
+  })
+}
+
+pub fn Point.is_in(self, zone: Band) -> Bool { zone.low <= @frequency <= zone.high }
+
+pub fn covers(points: [Point], zone: Band) -> Bool {
+  not points.is_empty()
+    and points[0].frequency <= zone.low
+    and zone.high <= points[points.size - 1].frequency
 }
 
 pub fn Chart.median(self) -> F64 {
