@@ -15,6 +15,8 @@ pub data Measurement is Json {
   second_speed: Rpm? = none,
   // The smallest gap, in hertz, at which two peaks show as two.
   resolution: Resolution,
+  // The speed of a healthy chart, if she has loaded one.
+  healthy_speed: Rpm? = none,
 }
 
 // Whether a band is no wider than a microhertz, and has in it the exact frequency of something that

@@ -1,5 +1,7 @@
 // Charts of the 750 kW example, as the tests of files use them.
 import ./chart { Chart }
+import ./exports { Exports }
+import ./measurement { Measurement }
 
 // The example's tooth lines at 1,800 rpm, worked out by hand.
 const tooth_hertz = [36.445884, 72.891768, 109.337652, 172.5, 345.0, 517.5, 660.0, 1320.0, 1980.0]
@@ -32,4 +34,22 @@ pub fn Sample.text(self) -> Text {
 
 pub fn Sample.chart(self, name: Str = "chart.csv") -> Chart {
   chart.parse(name, @text()) catch e { panic("a sample was refused: {e}") }
+}
+
+pub const usual = Measurement { speed: 1800.0, second_speed: 1440.0, resolution: 0.5, healthy_speed: 1800.0 }
+
+// The high-speed shaft bearing's outer race, at 1,800 rpm and at 1,440.
+pub const race_hertz = [232.5, 465.0, 697.5]
+pub const moved_race_hertz = [186.0, 372.0, 558.0]
+
+pub fn loaded(
+  first: Sample? = sound(1800.0),
+  second: Sample? = sound(1440.0),
+  healthy: Sample? = sound(1800.0),
+) -> Exports {
+  Exports {
+    first: first.map(it => Frozen.of(it.chart(name: "first.csv"))),
+    second: second.map(it => Frozen.of(it.chart(name: "second.csv"))),
+    healthy: healthy.map(it => Frozen.of(it.chart(name: "healthy.csv"))),
+  }
 }
