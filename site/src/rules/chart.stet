@@ -97,12 +97,12 @@ pub fn Chart.median(self) -> F64 {
   heights[(heights.size - 1) / 2] / 2.0 + heights[heights.size / 2] / 2.0
 }
 
-// The lower of two that are equally near. It's none if the frequency is over a step off the chart's
-// end, or one tall point there would stand for everything beyond it.
+// The taller of two that are equally near. It's none if the frequency is over a step off the
+// chart's end, or one tall point there would stand for everything beyond it.
 pub fn Chart.nearest(self, frequency: Microhertz) -> Point? {
   above = @points.partition_point(point => point.frequency < frequency)
   neighbors = @points[max(0, above - 1)..min(@points.size, above + 1)]
-  point = try neighbors.min_by(point => (point.frequency - frequency).abs())
+  point = try neighbors.min_by(point => ((point.frequency - frequency).abs(), -point.height))
   if 2 * (point.frequency - frequency).abs() <= @finest { point } else { none }
 }
 

@@ -88,15 +88,16 @@ test "the median of an even count is between the middle two" {
   expect parsed(rows).median() == 5.0 and parsed(rows + ["16 50"]).median() == 6.0
 }
 
-test "the nearest point is the lower of two, and there's none far off the end" {
+test "the nearest point is the taller of two, and there's none far off the end" {
   (frequency, nearest) = each(
     (0, some(0)),
-    (125_000, some(0)),
+    (124_999, some(0)),
     (125_001, some(250_000)),
     (4_000_000, some(3_750_000)),
     (4_000_001, none),
   )
   expect parsed(lines()).nearest(frequency)?.frequency == nearest
+  expect parsed(with_line(5, "0.75;2")).nearest(each(625_000, 875_000))?.frequency == 750_000
 }
 
 test "a quotient of two written heights is just what it is on paper" (digits: u32, scale: u8) {

@@ -7,7 +7,7 @@ pub type Growth = F64 where it >= 0.0
 pub data Grown { point: Point, growth: Growth }
 
 pub type Comparison {
-  points: List<Point>,
+  pub readonly points: List<Point>,
   // This has been scaled to the same speed.
   healthy: List<Point>,
   // One for each point, which is none where the healthy chart has no height to go by.

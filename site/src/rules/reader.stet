@@ -1,0 +1,115 @@
+// The answers that the page reads off her files.
+import ./bands { Band, Microhertz }
+import ./chart { Chart, Point, covers }
+import ./evidence { Answer, Reading }
+import ./exports { Exports, Obstacle, Role }
+import ./gearbox { Gearbox }
+import ./growth { Comparison, Grown }
+import ./measurement { Measurement, Rpm }
+import ./suspects
+import ./true_speed
+
+// Growth below the first is no peak, and from the second it's a raised one.
+const doubtful_growth = 1.5
+const raised_growth = 2.0
+const stray_growth = 3.0
+
+// A peak whose zone was wholly seen. With no answer, it's left to her.
+pub data Finding { peak: Band, top: Grown, answer: Answer? }
+
+// All that the page makes of her files. It has no findings if there's any obstacle.
+pub data Survey {
+  file_names: List<(Role, Text)> = [],
+  obstacles: List<Obstacle> = [],
+  findings: List<Finding> = [],
+  // The point that grew most away from every peak, if that's enough to mention.
+  stray: Grown? = none,
+}
+
+pub fn Survey.readings(self) -> List<Reading> {
+  @findings.filter_map(it => it.answer.map(answer => Reading { peak: it.peak, answer }))
+}
+
+pub fn Survey.finding_at(self, peak: Band) -> Finding? {
+  @findings.first_where(it => it.peak == peak)
+}
+
+pub fn Survey.answer_at(self, peak: Band) -> Answer? { @finding_at(peak)?.answer }
+
+// The peaks that need an answer, from the page or from her, before there's any verdict.
+pub fn Survey.grown_peaks(self) -> List<Band> {
+  @findings.filter(it => it.top.growth >= doubtful_growth).map(it => it.peak)
+}
+
+pub fn survey(files: Exports, gearbox: Gearbox, on: Measurement) -> Survey {
+  file_names = Role.all.filter_map(role => files.get(role).map(chart => (role, copy chart.name)))
+  obstacles = files.obstacles(gearbox, on)
+  if not obstacles.is_empty() { return Survey { file_names, obstacles } }
+  first = compare(files, :first, on) else return Survey { file_names }
+  second = compare(files, :second, on)
+  peaks = evidence.peaks_of(suspects.line_up(gearbox, on), on.resolution)
+  teeth = true_speed.tooth_lines(gearbox, on)
+  resolution = on.resolution.units
+  stray =
+    first.greatest(point => peaks.all(peak => peak.distance_to(point.frequency) >= resolution))
+  Survey {
+    file_names,
+    findings: peaks.filter_map(peak => read_peak(peak, first, second, teeth, on)),
+    stray: if stray is some(it) and it.growth >= stray_growth { it } else { none },
+  }
+}
+
+// The peaks in which her files show any growth. It's a reason to doubt an earlier "No peak" even if
+// part of the zone is unseen, or if the files aren't good enough to answer from.
+pub fn peaks_with_growth(files: Exports, peaks: [Band], on: Measurement) -> List<Band> {
+  first = compare(files, :first, on) else return []
+  peaks.filter(peak => {
+    zone = peak.zone(on.resolution.units)
+    first.greatest(point => point.is_in(zone)) is some(top) and top.growth >= doubtful_growth
+  })
+}
+
+fn compare(files: Exports, role: Role, on: Measurement) -> Comparison? {
+  (chart, healthy) = (try files.get(role), try files.healthy)
+  scaled = healthy.value.scaled(try on.healthy_speed, try role.speed(on))
+  Comparison(chart.points, scaled, on.resolution.units)
+}
+
+fn read_peak(
+  peak: Band,
+  first: Comparison,
+  second: Comparison?,
+  teeth: [Band],
+  on: Measurement,
+) -> Finding? {
+  resolution = on.resolution.units
+  top = try first.top(peak.zone(resolution))
+  answer: Answer? = if top.growth < doubtful_growth {
+    // The healthy height there could be the tooth line's, which would hide a small peak's growth.
+    is_masked = teeth.any(line => not peak.holds(line) and peak.gap_to(line) <= 2 * resolution)
+    if is_masked { none } else { :absent }
+  } else if top.growth < raised_growth {
+    none
+  } else if not on.can_follow(peak) {
+    :unchecked
+  } else if second is some(it) {
+    follow(peak, top.point, it, on)
+  } else {
+    none
+  }
+
+  Finding { peak, top, answer }
+}
+
+// Whether a raised peak moves or stays put, if the second chart makes that plain.
+fn follow(peak: Band, top: Point, second: Comparison, on: Measurement) -> Answer? {
+  here = Band { low: top.frequency, high: top.frequency }.zone(on.resolution.units)
+  if not covers(second.points, here) { return none }
+  there = try second.top((try on.moved(peak)).zone(on.resolution.units))
+  if second.points.any(point => point.is_in(here) and 2.0 * point.height >= top.height) {
+    return if there.growth < doubtful_growth { :stays } else { none }
+  }
+
+  // Where the two zones overlap, a hum that has faded could pass for the peak that moved.
+  if there.growth >= raised_growth and not there.point.is_in(here) { :moves } else { none }
+}

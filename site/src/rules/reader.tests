@@ -1,0 +1,131 @@
+import ./examples { three_stage }
+import ./helpers { after, peak_near }
+import ./samples { Sample, loaded, moved_race_hertz, race_hertz, sound, usual }
+import ./words
+
+const one_speed = Measurement { ..usual, second_speed: none }
+
+fn said(files: Exports, hertz: F64, on: Measurement = usual) -> Answer? {
+  survey(files, three_stage, on).answer_at(peak_near(after(on, []), hertz))
+}
+
+test "on sound charts it's No peak everywhere but beside a tooth line" {
+  (rpm, healthy_speed) = each((1800.0, Rpm(1800.0)), (1680.0, Rpm(1680.0)))
+  found = survey(loaded(healthy: sound(rpm)), three_stage, Measurement { ..usual, healthy_speed })
+  expect found.readings().map(it => it.answer) == List.filled(69, Answer.absent)
+  expect found.findings.filter(it => it.answer is none).map(it => words.hertz(it.peak, usual))
+    == ["35.34 to 35.51 Hz", "37.38 to 37.55 Hz", "106.39 to 108.54 Hz"]
+  expect found.grown_peaks().is_empty() and found.stray is none
+}
+
+test "growth from 1.5 is left to her, and from 2 it's raised" {
+  (height, answer) =
+    each((1.49, some(Answer.absent)), (1.5, none), (1.99, none), (2.0, some(Answer.unchecked)))
+  first = sound(1800.0).spiked([690.0], height: height)
+  scale = each(1.0, 0.2, 0.0007)
+  files = loaded(first: first.times(scale), second: none, healthy: sound(1800.0).times(scale))
+  expect said(files, 690.0, on: one_speed) == answer
+  expect survey(files, three_stage, one_speed).grown_peaks().size
+    == if height < 1.5 { 0 } else { 1 }
+}
+
+test "the zone reaches half a resolution to each side" {
+  (hertz, answer) = each(
+    (689.5, Answer.absent),
+    (689.75, Answer.unchecked),
+    (690.25, Answer.unchecked),
+    (690.5, Answer.absent),
+  )
+  expect said(loaded(first: sound(1800.0).spiked([hertz]), second: none), 690.0, on: one_speed)
+    == answer
+}
+
+test "a raised peak moves or stays put only if the second chart makes it plain" {
+  // The heights on the second chart at 232.75 Hz, and where the peak would move to.
+  (here, there, answer) = each(
+    (1.0, 2.0, some(Answer.moves)),
+    (4.99, 10.0, some(Answer.moves)),
+    (5.0, 1.49, some(Answer.stays)),
+    (5.0, 1.5, none),
+    (10.0, 10.0, none),
+    (1.0, 1.99, none),
+    (1.0, 1.0, none),
+  )
+
+  second = sound(1440.0).spiked([232.75], height: here).spiked([186.0], height: there)
+  expect said(loaded(first: sound(1800.0).spiked([232.5]), second: second), 232.5) == answer
+}
+
+test "a tall point over half a resolution from the top isn't that peak" {
+  second = sound(1440.0).spiked([233.0, 186.0])
+  expect said(loaded(first: sound(1800.0).spiked([232.5]), second: second), 232.5) == :moves
+}
+
+test "a raised peak is left to her if the second file is missing, or doesn't cover both places" {
+  first = sound(1800.0).spiked(race_hertz)
+  expect said(loaded(first: first, second: none), 697.5) is none
+  moving = sound(1440.0).spiked(moved_race_hertz)
+  expect said(loaded(first: first, second: moving.ending_at(697.75)), 697.5) == :moves
+  expect said(loaded(first: first, second: moving.ending_at(697.5)), 697.5) is none
+
+  faster = Measurement { ..usual, second_speed: 2000.0 }
+  humming = sound(2000.0).spiked(race_hertz)
+  expect said(loaded(first: first, second: humming), 697.5, on: faster) == :stays
+  expect said(loaded(first: first, second: humming.ending_at(780.0)), 697.5, on: faster) is none
+}
+
+test "a raised peak can't be checked if the speeds are too alike to show a move" {
+  files = loaded(first: sound(1800.0).spiked([232.5]), second: sound(1797.0).spiked([232.5]))
+  expect said(files, 232.5, on: Measurement { ..usual, second_speed: 1797.0 }) == :unchecked
+}
+
+test "a hum that fades inside its own moved zone isn't taken to move" {
+  slight = Measurement { ..usual, second_speed: 1785.0 }
+  first = sound(1800.0).spiked([232.5])
+  (hertz, answer) = each((232.5, none), (230.5, some(Answer.moves)))
+  files = loaded(first: first, second: sound(1785.0).spiked([hertz], height: 4.0))
+  expect said(files, 232.5, on: slight) == answer
+}
+
+test "a zone that's cut off, or has no healthy height, gets no answer and isn't pressed on her" {
+  raised = sound(1800.0).spiked([690.0], height: each(1.0, 10.0))
+  files = each(
+    loaded(first: raised.ending_at(690.0)),
+    loaded(first: raised, healthy: sound(1800.0).ending_at(690.0)),
+    loaded(
+      first: raised,
+      healthy: sound(1800.0).spiked([689.25, 689.5, 689.75, 690.0, 690.25], height: 0.0),
+    ),
+  )
+
+  expect said(files, 690.0) is none and said(files, 675.0) == :absent
+  expect survey(files, three_stage, usual).grown_peaks().is_empty()
+}
+
+test "with any obstacle nothing is answered" {
+  first = sound(1800.0).spiked([657.0], height: 100.0)
+  found = survey(loaded(first: first, healthy: sound(1800.0).times(10.0)), three_stage, usual)
+  expect found.obstacles == [:unlike_medians] and found.findings.is_empty() and found.stray is none
+  expect survey(Exports {}, three_stage, usual) == Survey {}
+}
+
+fn stray_of(first: Sample) -> (Microhertz, F64)? {
+  stray = try survey(loaded(first: first), three_stage, usual).stray
+  (stray.point.frequency, stray.growth)
+}
+
+test "a stray point is a resolution from every peak, and grew by 3 or more" {
+  expect stray_of(sound(1800.0).spiked([690.25], height: 50.0).spiked([690.5, 900.0], height: 3.0))
+    == (690_500_000, 3.0)
+  expect stray_of(sound(1800.0).spiked([800.0]).spiked([900.0], height: 11.0))
+    == (900_000_000, 11.0)
+  expect stray_of(sound(1800.0).spiked([900.0], height: 2.99)) is none
+}
+
+test "growth is seen in a zone that's cut off, and in files that can't be answered from" {
+  peaks = after(usual, []).peaks
+  first = sound(1800.0).spiked([675.0], height: 1.49).spiked([690.0], height: 1.5).ending_at(690.0)
+  grown = peaks_with_growth(loaded(first: first, second: sound(1000.0)), peaks, usual)
+  expect grown.map(peak => words.hertz(peak, usual)) == ["690.00 Hz"]
+  expect peaks_with_growth(loaded(first: first, healthy: none), peaks, usual).is_empty()
+}
