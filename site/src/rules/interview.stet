@@ -1,4 +1,5 @@
-// All that's kept of an interview. Its questions and its verdict are worked out from this.
+// All that's kept of an interview. Its questions and its verdict are worked out from this, and from
+// the page's survey of any files, whose answers are never kept.
 import json { Json }
 import ./advice
 import ./bands { Band, are_too_close }
@@ -7,12 +8,13 @@ import ./gearbox { Gearbox }
 import ./measurement { Measurement }
 import ./practice { Practice }
 import ./questions
+import ./reader { Survey }
 import ./suspects { Suspect }
 import ./verdict
 
 pub data Interview is Json {
   measurement: Measurement,
-  // The oldest comes first, and there's at most one for each peak.
+  // Her own answers. The oldest comes first, and there's at most one for each peak.
   readings: List<Reading> = [],
   // Where she saw a raised peak on earlier charts, or where that would be at this speed.
   sightings: List<Band> = [],
@@ -26,27 +28,38 @@ pub data Interview is Json {
   practice: Practice? = none,
 }
 
-pub fn Interview.evidence(self, gearbox: Gearbox) -> Evidence {
+// Her answers come after the page's, so they overrule them.
+pub fn Interview.evidence(self, gearbox: Gearbox, survey: Survey = Survey {}) -> Evidence {
   claim result.measurement == @measurement
   claim result.sightings == @sightings and result.unread_sightings == @unread_sightings
   claim result.suspects == suspects.line_up(gearbox, @measurement)
   claim every peak: Band {
-    result.answer_at(peak) == counted(latest(@readings, peak), peak, @measurement)
+    result.answer_at(peak)
+      == counted(latest(survey.readings() + @readings, peak), peak, @measurement)
   }
 
   Evidence(
     suspects.line_up(gearbox, @measurement),
     @measurement,
-    @readings,
+    survey.readings() + @readings,
     sightings: @sightings,
     unread_sightings: @unread_sightings,
   )
 }
 
-pub fn Interview.question(self, evidence: Evidence) -> Band? {
+pub fn Interview.question(self, evidence: Evidence, survey: Survey = Survey {}) -> Band? {
   claim if result is some(peak) { evidence.peaks.has(peak) }
   claim if result is none {
     every sighting in @sightings { was_looked_for(sighting, evidence) }
+  }
+
+  // There's no verdict while a peak that grew has no answer.
+  claim if result is none {
+    every found in survey.findings {
+      if found.top.growth >= 1.5 and evidence.peaks.has(found.peak) {
+        evidence.answer_at(found.peak) is not none
+      }
+    }
   }
 
   if @chosen is some(peak) and evidence.peaks.has(peak) { return peak }
@@ -54,7 +67,9 @@ pub fn Interview.question(self, evidence: Evidence) -> Band? {
     if questions.first_open(evidence, evidence.peaks_near(sighting)) is some(peak) { return peak }
   }
 
-  questions.next_peak(evidence, @is_thorough)
+  grown = survey.grown_peaks()
+  questions.first_open(evidence, evidence.peaks.filter(peak => grown.has(peak)))
+    else questions.next_peak(evidence, @is_thorough)
 }
 
 // Whether she has found it raised again, or has been asked about every peak that it could be in.
@@ -83,15 +98,30 @@ pub fn Interview.record(edit self, peak: Band, answer: Answer) {
   @chosen = none
 }
 
-// Takes back the latest answer, and asks its question again. If an answer was being changed, this
-// only leaves it as it was.
-pub fn Interview.go_back(edit self) {
-  is_changing = @readings.any(reading => @chosen == reading.peak)
-  @chosen = if is_changing { none } else { @readings.pop()?.peak }
+// Takes back her latest answer, and asks its question again unless the page has an answer there. If
+// an answer was being changed, this only leaves it as it was.
+pub fn Interview.go_back(edit self, survey: Survey = Survey {}) {
+  taken_back = if @is_changing(survey) { none } else { @readings.pop()?.peak }
+  @chosen = if taken_back is some(peak) and survey.answer_at(peak) is none { peak } else { none }
 }
 
-// Goes on with new charts, keeping the answers that are still true of them.
-pub fn Interview.remeasure(edit self, gearbox: Gearbox, measurement: Measurement) {
+pub fn Interview.can_go_back(self, survey: Survey) -> Bool {
+  not @readings.is_empty() or @is_changing(survey)
+}
+
+fn Interview.is_changing(self, survey: Survey) -> Bool {
+  (survey.readings() + @readings).any(reading => @chosen == reading.peak)
+}
+
+// Goes on with new charts, keeping those of her answers that are still true of them. The survey is
+// of the old charts, and `outgrown` has the peaks in which a new file shows growth.
+pub fn Interview.remeasure(
+  edit self,
+  gearbox: Gearbox,
+  measurement: Measurement,
+  survey: Survey = Survey {},
+  outgrown: [Band] = [],
+) {
   spec is_same_speed = measurement.speed == old @measurement.speed
   spec new_peaks = evidence.peaks_of(suspects.line_up(gearbox, measurement), measurement.resolution)
   claim @measurement == measurement
@@ -100,6 +130,9 @@ pub fn Interview.remeasure(edit self, gearbox: Gearbox, measurement: Measurement
   // No answer is made up: each is one that she gave, about that very peak.
   claim every kept in @readings { (old @readings).has(kept) and new_peaks.has(kept.peak) }
 
+  // No "No peak" is left to hide what a new file shows.
+  claim every kept in @readings { not (kept.answer == :absent and outgrown.has(kept.peak)) }
+
   // A speed check isn't forgotten while its peak is still on the chart.
   claim every reading in old @readings {
     if is_same_speed and reading.answer is :moves | :stays and new_peaks.has(reading.peak) {
@@ -107,15 +140,15 @@ pub fn Interview.remeasure(edit self, gearbox: Gearbox, measurement: Measurement
     }
   }
 
-  // Whether or not its answer is kept, a raised peak is remembered.
-  claim every reading in old @readings {
+  // Whether or not its answer is kept, a raised peak is remembered, whoever saw it.
+  claim every reading in survey.standing(old @readings) + old @readings {
     if reading.answer is :moves | :unchecked {
       @sightings.has((old @measurement).at_speed(reading.peak, measurement.speed))
     }
   }
 
   // So is one that hasn't been found again, and any doubt about it.
-  spec left = (old self).evidence(gearbox)
+  spec left = (old self).evidence(gearbox, survey: survey)
   claim every sighting in old @sightings {
     there = (old @measurement).at_speed(sighting, measurement.speed)
     if left.is_lost(sighting) {
@@ -125,9 +158,10 @@ pub fn Interview.remeasure(edit self, gearbox: Gearbox, measurement: Measurement
     }
   }
 
+  answers = survey.standing(@readings) + @readings
   raised =
-    @readings.filter(reading => reading.answer is :moves | :unchecked).map(reading => reading.peak)
-  before = @evidence(gearbox)
+    answers.filter(reading => reading.answer is :moves | :unchecked).map(reading => reading.peak)
+  before = @evidence(gearbox, survey: survey)
   lost = @lost_sightings(before)
   unread =
     lost.filter(sighting => before.peaks_near(sighting).any(peak => before.is_in_doubt(peak)))
@@ -137,16 +171,22 @@ pub fn Interview.remeasure(edit self, gearbox: Gearbox, measurement: Measurement
 
   // At another speed every line is somewhere else, so no answer carries over.
   if measurement.speed != @measurement.speed { @readings.clear() }
-  @readings.retain(reading => still_holds(reading, peaks, measurement))
+  @readings.retain(reading => still_holds(reading, peaks, measurement, outgrown))
   @measurement = measurement
   @chosen = none
 }
 
 // A peak that's split or merged loses its answer. That goes for "No peak" too, since a tall line
 // can hide a small one that a finer chart would show.
-fn still_holds(reading: Reading, peaks: [Band], measurement: Measurement) -> Bool {
+fn still_holds(
+  reading: Reading,
+  peaks: [Band],
+  measurement: Measurement,
+  outgrown: [Band],
+) -> Bool {
   peaks.has(reading.peak) and match reading.answer {
-    :absent | :moves | :stays => true
+    :absent => not outgrown.has(reading.peak)
+    :moves | :stays => true
     :unchecked => not measurement.can_follow(reading.peak)
     :unsure => false
   }
@@ -172,11 +212,12 @@ pub fn peak_at(evidence: Evidence, frequency: bands.Microhertz) -> Band? {
 pub proof fn a_lost_peak_is_not_waved_through(
   interview: Interview,
   gearbox: Gearbox,
+  survey: Survey,
   sighting: Band,
   peak: Band,
   suspect: Suspect,
 ) {
-  spec now = interview.evidence(gearbox)
+  spec now = interview.evidence(gearbox, survey: survey)
   spec resolution = interview.measurement.resolution.units
 
   require interview.sightings.has(sighting)

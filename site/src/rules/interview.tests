@@ -2,6 +2,7 @@ import ./examples { three_stage }
 import ./helpers { Charts, after, coarse, fine, peak_near }
 import ./measurement { Rpm }
 import ./report
+import ./samples { loaded, moved_race_hertz, race_hertz, sound, usual }
 import ./standings
 
 fn begun(measurement: Measurement, answers: [(F64, Answer)]) -> Interview {
@@ -185,4 +186,61 @@ test "no part is clear while a line that she saw raised can't be read, on any ru
   fresh = Interview { measurement: interview.measurement, readings: interview.readings }
   expect report.write(interview.evidence(three_stage), three_stage, false)
     == report.write(fresh.evidence(three_stage), three_stage, false)
+}
+
+// The page's reading of charts with a worn outer race, and of a peak at 690 Hz that's left to her.
+fn race_survey() -> Survey {
+  first = sound(1800.0).spiked(race_hertz).spiked([690.0], height: 1.7)
+  reader.survey(
+    loaded(first: first, second: sound(1440.0).spiked(moved_race_hertz)),
+    three_stage,
+    usual,
+  )
+}
+
+fn Interview.asking_with(self, survey: Survey) -> Text? {
+  @question(@evidence(three_stage, survey: survey), survey: survey).map(hertz)
+}
+
+test "a peak that grew is put to her before the verdict, even if no verdict needs it" {
+  survey = race_survey()
+  expect verdict.judge(begun(usual, []).evidence(three_stage, survey: survey)) is :named(_)
+  expect begun(usual, []).asking_with(survey) == "690.00"
+  expect begun(usual, [(690.0, :absent)]).asking_with(survey) is none
+}
+
+test "her answer overrules the page's, which stands again once she takes hers back" {
+  (survey, peak) = (race_survey(), peak_near(after(usual, []), 465.0))
+  var interview = begun(usual, [(690.0, :absent), (465.0, :unsure)])
+  expect interview.evidence(three_stage, survey: survey).answer_at(peak) == :unsure
+  interview.go_back(survey: survey)
+  expect interview.evidence(three_stage, survey: survey).answer_at(peak) == :moves
+  expect interview.asking_with(survey) is none
+}
+
+test "going back from a change to the page's answer takes back none of hers" {
+  survey = race_survey()
+  var interview = begun(usual, each([], [(690.0, Answer.absent)]))
+  before = copy interview
+  interview.chosen = peak_near(after(usual, []), 465.0)
+  expect interview.can_go_back(survey)
+  interview.go_back(survey: survey)
+  expect interview == before and interview.can_go_back(survey) == not before.readings.is_empty()
+}
+
+test "a peak that the page saw raised is looked for again without the files, unless she overruled it" {
+  var interview = begun(usual, [(232.5, :absent)])
+  interview.remeasure(three_stage, usual, survey: race_survey())
+  expect interview.sightings.map(hertz) == ["465.97", "698.95"]
+  expect interview.said() == ["232.98 absent"] and interview.asking() == "465.97"
+}
+
+test "growth in a new file drops her No peak there, and nothing else" {
+  var interview = begun(usual, [(660.0, :absent), (690.0, :absent), (720.0, :stays)])
+  blank = after(usual, [])
+  interview.remeasure(three_stage, usual, outgrown: [
+    peak_near(blank, 690.0),
+    peak_near(blank, 720.0),
+  ])
+  expect interview.said() == ["660.00 absent", "720.00 stays"]
 }
