@@ -79,6 +79,8 @@ html, body { background: light-dark(#f1f4f7, #0f151b); }
   align-items: start;
   gap: 16px;
 }
+.charts-form .files { display: grid; gap: 8px; }
+.charts-form .healthy-speed { width: 9rem; }
 
 input:user-invalid, .input:has(:user-invalid) { border-color: var(--destructive); }
 

@@ -3,12 +3,15 @@ import json { Json }
 import storage
 import widgets/toasts
 import ./rules/bands { Band }
+import ./rules/chart { Chart }
 import ./rules/evidence { Answer, Evidence, Reading }
 import ./rules/examples
+import ./rules/exports { Exports, Role }
 import ./rules/gearbox { Gearbox }
 import ./rules/interview { Interview }
 import ./rules/measurement { Measurement }
 import ./rules/practice { Practice }
+import ./rules/reader { Survey }
 import ./rules/verdict { Verdict, is_backed }
 
 data Saved is Json {
@@ -21,6 +24,7 @@ data Saved is Json {
 // An interview as it stands. It's over when there's no question left.
 pub type Progress {
   pub readonly interview: Interview,
+  pub readonly survey: Survey,
   pub readonly evidence: Evidence,
   pub readonly question: Band?,
   pub readonly verdict: Verdict,
@@ -29,22 +33,44 @@ pub type Progress {
 
 live saved = storage.slot("which-gear", Saved {}, on.outside_change: offer_undo.stop())
 
+// These can run to megabytes, so they're kept apart, and aren't written again with each answer.
+live saved_files =
+  storage.slot("which-gear-files", Exports {}, on.outside_change: offer_undo.stop())
+
+pub live files = @saved_files.value
 pub live layout = @saved.value.gearbox
 pub live last_measurement = @saved.value.measurement
-pub live progress = @saved.value.interview.map(interview => progress_of(interview, @layout))
 
-fn progress_of(interview: Interview, gearbox: Gearbox) -> Progress {
-  evidence = interview.evidence(gearbox)
+pub live progress =
+  @saved.value.interview.map(interview => progress_of(interview, @layout, @survey))
+
+// Practice takes no files. An answer leaves these two as they were, so the files aren't read again.
+live own_charts = if @saved.value.interview is some(it) and it.practice is none {
+  some(it.measurement)
+} else {
+  none
+}
+
+live survey = @own_charts.map(on => reader.survey(@files, @layout, on)) else Survey {}
+
+fn progress_of(interview: Interview, gearbox: Gearbox, of_files: Survey) -> Progress {
+  evidence = interview.evidence(gearbox, survey: of_files)
   Progress {
     interview,
+    survey: of_files,
     evidence,
-    question: interview.question(evidence),
+    question: interview.question(evidence, survey: of_files),
     verdict: verdict.judge(evidence),
   }
 }
 
 // This leaves any offer to undo standing, since it runs as she leaves a field to press Undo.
 pub fn keep_charts(measurement: Measurement) { @saved.change(it => it.measurement = measurement) }
+
+pub fn keep_file(role: Role, chart: Frozen<Chart>?) {
+  offer_undo.stop()
+  @saved_files.change(it => it = it.replacing(role, chart))
+}
 
 pub fn start(measurement: Measurement) {
   change(it => {
@@ -69,7 +95,8 @@ pub fn answer(peak: Band, given: Answer) {
 }
 
 pub fn go_back() {
-  change(it => if edit it.interview is some(interview) { interview.go_back() })
+  of_files = copy @survey
+  change(it => if edit it.interview is some(interview) { interview.go_back(survey: of_files) })
 }
 
 pub fn ask_about(peak: Band) {
@@ -80,9 +107,15 @@ pub fn screen_the_rest() {
   change(it => if edit it.interview is some(interview) { interview.is_thorough = true })
 }
 
-pub fn remeasure(measurement: Measurement) {
-  change_undoably("Some answers don't hold for the new charts.", it => {
-    if edit it.interview is some(interview) { interview.remeasure(it.gearbox, measurement) }
+pub fn remeasure(measurement: Measurement, new_files: Exports) {
+  old_survey = copy @survey
+  outgrown =
+    @own_charts.map(was => reader.outgrown(@files, was, new_files, measurement, @layout)) else []
+  change_undoably("Some answers don't hold for the new charts.", new_files, it => {
+    if edit it.interview is some(interview) {
+      interview.remeasure(it.gearbox, measurement, survey: old_survey, outgrown: outgrown)
+    }
+
     if it.interview?.practice is none { it.measurement = measurement }
   })
 }
@@ -92,6 +125,7 @@ pub fn use_layout(gearbox: Gearbox) {
   if gearbox == @layout { return }
   change_undoably(
     "The gearbox was replaced, and any answers about the old one were cleared.",
+    @files,
     it => {
       it.gearbox = copy gearbox
       it.interview = none
@@ -100,7 +134,7 @@ pub fn use_layout(gearbox: Gearbox) {
 }
 
 pub fn start_over() {
-  change_undoably("The answers were cleared.", it => it.interview = none)
+  change_undoably("The answers were cleared.", @files, it => it.interview = none)
 }
 
 // Any change withdraws the offer to undo an earlier one, which would now erase newer work.
@@ -109,19 +143,31 @@ fn change(make_change: pure fn(edit Saved)) {
   @saved.change(it => make_change(edit it))
 }
 
-fn Saved.readings(self) -> List<Reading> { @interview?.readings else [] }
-
-// If the change drops a gearbox or any answers, this says so and offers to bring them back.
-fn change_undoably(notice: Str, make_change: pure fn(edit Saved)) {
-  before = copy @saved.value
-  change(it => make_change(edit it))
-  kept = @saved.value.readings()
-  drops_answers = before.readings().any(reading => not kept.has(reading))
-  if drops_answers or before.gearbox != @layout { offer_undo(notice, before) }
+// The page's answers and hers.
+fn answers() -> List<Reading> {
+  own = @saved.value.interview?.readings else []
+  @survey.standing(own) + own
 }
 
-action offer_undo(notice: Text, before: Saved) {
+// If the change drops a gearbox or any answers, this says so and offers to bring them back.
+fn change_undoably(notice: Str, new_files: Exports, make_change: pure fn(edit Saved)) {
+  (before, files_before, answers_before) = (copy @saved.value, copy @files, answers())
+  use_files(new_files)
+  change(it => make_change(edit it))
+  kept = answers()
+  drops_answers = answers_before.any(reading => not kept.has(reading))
+  if drops_answers or before.gearbox != @layout { offer_undo(notice, before, files_before) }
+}
+
+fn use_files(new_files: Exports) {
+  if new_files != @files { @saved_files.set(new_files) }
+}
+
+action offer_undo(notice: Text, before: Saved, files_before: Exports) {
   restart if running
 
-  if await toasts.show_with_button(notice, "Undo") { @saved.set(before) }
+  if await toasts.show_with_button(notice, "Undo") {
+    use_files(files_before)
+    @saved.set(before)
+  }
 }

@@ -64,11 +64,20 @@ pub fn survey(files: Exports, gearbox: Gearbox, on: Measurement) -> Survey {
   }
 }
 
-// The peaks in which her files show any growth. It's a reason to doubt an earlier "No peak" even if
-// part of the zone is unseen, or if the files aren't good enough to answer from.
-pub fn peaks_with_growth(files: Exports, peaks: [Band], on: Measurement) -> List<Band> {
+// If any file is new, these are the peaks with growth. That's a reason to doubt an earlier "No
+// peak" even if part of the zone is unseen, or if the files aren't good enough to answer from. At
+// another speed the healthy file gives other growths, so then it counts as new.
+pub fn outgrown(
+  old_files: Exports,
+  was: Measurement,
+  files: Exports,
+  on: Measurement,
+  gearbox: Gearbox,
+) -> List<Band> {
+  has_new_file = Role.all.any(role => files.get(role) is some(it) and old_files.get(role) != it)
+  if not has_new_file and on.healthy_speed == was.healthy_speed { return [] }
   first = compare(files, :first, on) else return []
-  peaks.filter(peak => {
+  evidence.peaks_of(suspects.line_up(gearbox, on), on.resolution).filter(peak => {
     zone = peak.zone(on.resolution.units)
     first.greatest(point => point.is_in(zone)) is some(top) and top.growth >= doubtful_growth
   })

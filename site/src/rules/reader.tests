@@ -123,9 +123,23 @@ test "a stray point is a resolution from every peak, and grew by 3 or more" {
 }
 
 test "growth is seen in a zone that's cut off, and in files that can't be answered from" {
-  peaks = after(usual, []).peaks
   first = sound(1800.0).spiked([675.0], height: 1.49).spiked([690.0], height: 1.5).ending_at(690.0)
-  grown = peaks_with_growth(loaded(first: first, second: sound(1000.0)), peaks, usual)
+  grown = outgrown(loaded(), usual, loaded(first: first, second: sound(1000.0)), usual, three_stage)
   expect grown.map(peak => words.hertz(peak, usual)) == ["690.00 Hz"]
-  expect peaks_with_growth(loaded(first: first, healthy: none), peaks, usual).is_empty()
+  expect outgrown(loaded(), usual, loaded(first: first, healthy: none), usual, three_stage)
+    .is_empty()
+}
+
+test "growth is only news with a new file, or a new speed for the healthy one" {
+  files = loaded(first: sound(1800.0).spiked([690.0]))
+  expect outgrown(files, usual, files, Measurement { ..usual, resolution: 0.6 }, three_stage) == []
+  expect outgrown(files, usual, files.replacing(:second, none), usual, three_stage) == []
+  expect outgrown(files.replacing(each(Role.all), none), usual, files, usual, three_stage).size == 1
+  expect outgrown(
+    files,
+    Measurement { ..usual, healthy_speed: none },
+    files,
+    usual,
+    three_stage,
+  ).size == 1
 }

@@ -9,7 +9,9 @@ const tooth_hertz = [36.445884, 72.891768, 109.337652, 172.5, 345.0, 517.5, 660.
 // The heights of a chart that has a point every 0.25 Hz, from 0 Hz.
 pub data Sample { heights: List<F64> }
 
-fn place_of(hertz: F64) -> Int { (hertz * 4.0).round().to_int() else panic("that's no frequency") }
+fn place_of(hertz: F64) -> Int {
+  (hertz * 4.0).round().to_int() else panic("that's no frequency")
+}
 
 // It ends at 2,000 Hz. Its heights are 1, except for 20 at the point nearest each tooth line.
 pub fn sound(rpm: F64) -> Sample {
@@ -22,7 +24,9 @@ pub fn Sample.spiked(take self, places: [F64], height: F64 = 10.0) -> Sample {
   self
 }
 
-pub fn Sample.ending_at(self, hertz: F64) -> Sample { Sample { heights: @heights[..=place_of(hertz)] } }
+pub fn Sample.ending_at(self, hertz: F64) -> Sample {
+  Sample { heights: @heights[..=place_of(hertz)] }
+}
 
 pub fn Sample.times(self, factor: F64) -> Sample {
   Sample { heights: @heights.map(height => (height * factor).round_to(9)) }
@@ -36,7 +40,12 @@ pub fn Sample.chart(self, name: Str = "chart.csv") -> Chart {
   chart.parse(name, @text()) catch e { panic("a sample was refused: {e}") }
 }
 
-pub const usual = Measurement { speed: 1800.0, second_speed: 1440.0, resolution: 0.5, healthy_speed: 1800.0 }
+pub const usual = Measurement {
+  speed: 1800.0,
+  second_speed: 1440.0,
+  resolution: 0.5,
+  healthy_speed: 1800.0,
+}
 
 // The high-speed shaft bearing's outer race, at 1,800 rpm and at 1,440.
 pub const race_hertz = [232.5, 465.0, 697.5]

@@ -1,8 +1,10 @@
 // How frequencies, lines and answers are put into words.
 import ./bands { Band, Microhertz }
+import ./chart { Flaw, Refusal }
 import ./evidence { Answer, Evidence }
+import ./exports { Obstacle }
 import ./gearbox { Gearbox, Gears }
-import ./measurement { Measurement, Resolution, Rpm }
+import ./measurement { Measurement, Millionths, Resolution, Rpm }
 import ./parts { Part }
 import ./suspects { Shape, Suspect }
 
@@ -51,6 +53,42 @@ pub table finding(answer: Answer) -> Str {
   :absent    => "No peak"
   :stays     => "Raised, but stays put"
   :unsure    => "Couldn't tell"
+}
+
+pub fn refusal(file: Str, why: Refusal) -> Text {
+  reason = match why {
+    :bad_line(line, flaw) => "line {line} {trouble(flaw)}"
+    :too_few(points) =>
+      "it has {points.with_noun("point", "points")}, and needs at least {chart.fewest_points}"
+    :too_many => "it has over {chart.most_points.with_commas()} points"
+  }
+
+  "{file} wasn't loaded: {reason}."
+}
+
+table trouble(flaw: Flaw) -> Str {
+  :not_two_numbers => "isn't a frequency and a height"
+  :negative        => "has a negative number"
+  :too_high        => "has a frequency that's too high to be one"
+  :not_rising      => "has a frequency that doesn't rise"
+}
+
+pub fn obstacle(what: Obstacle) -> Text {
+  match what {
+    :missing(role) => "There's no file for the {role.title.lower_ascii()}."
+    :no_speed(file) => "No speed is given for {file}."
+    :misfit(file, typed) =>
+      "{file} doesn't fit this gearbox near {rpm(typed)}: fewer than three tooth lines show."
+    :wrong_speed(file, typed, true_speed) =>
+      "The tooth lines of {file} put it at {rpm(true_speed)}, not {rpm(typed)}."
+    :unlike_medians =>
+      "The files' median heights differ by more than a factor of two, so they weren't taken alike."
+    :too_coarse(file, finest) => match Resolution.of(Millionths.units(finest)) {
+      some(enough) =>
+        "The points of {file} are too far apart for this resolution. {resolution(enough)} would do."
+      none => "The points of {file} are too far apart for any resolution up to 50 Hz, so replace or remove it."
+    }
+  }
 }
 
 pub fn shape(part: Part, line: Shape) -> Text {

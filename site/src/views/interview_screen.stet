@@ -1,6 +1,7 @@
 // The interview, from its form to its verdict.
 import icons { Icon }
 import widgets/dialog
+import ../rules/exports { Exports }
 import ../rules/measurement { Measurement }
 import ../rules/standings
 import ../rules/words
@@ -36,7 +37,7 @@ view Underway(progress: Progress) {
   <div class="toolbar">
     <button
       class="ghost small"
-      disabled={progress.interview.readings.is_empty()}
+      disabled={not progress.interview.can_go_back(progress.survey)}
       on.click={session.go_back()}
     >
       <Icon name={icons.arrow_left}/>"Back"
@@ -66,11 +67,17 @@ view Underway(progress: Progress) {
   </div>
 
   if @new_charts is some(initial) {
-    <NewCharts initial={initial} on.close={@new_charts = none}/>
+    <NewCharts
+      initial={initial}
+      takes_files={progress.interview.practice is none}
+      on.close={@new_charts = none}
+    />
   }
 }
 
-view NewCharts(initial: Measurement, on.close) {
+view NewCharts(initial: Measurement, takes_files: Bool, on.close) {
+  var files = session.files
+
   <dialog.Dialog aria-label="New charts" class="new-charts" on.close={on.close()}>
     <h2>"New charts"</h2>
     <p class="muted">
@@ -79,8 +86,10 @@ view NewCharts(initial: Measurement, on.close) {
     </p>
     <ChartsForm
       initial={initial}
+      files={if takes_files { @files } else { none }}
+      on.change_file={@files = @files.replacing(value.role, value.chart)}
       on.enter={
-        session.remeasure(value)
+        session.remeasure(value, if takes_files { @files } else { session.files })
         on.close()
       }
     >

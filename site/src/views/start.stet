@@ -18,6 +18,8 @@ pub view Start(on.edit_gearbox) {
       </p>
       <ChartsForm
         initial={session.last_measurement}
+        files={session.files}
+        on.change_file={session.keep_file(value.role, value.chart)}
         on.revise={session.keep_charts(value)}
         on.enter={
           session.start(value)

@@ -1,5 +1,6 @@
 // Steps that the page tests share.
 import test_tabs { BrowserTab, css, open_tab }
+import ../rules/samples { Sample, sound }
 
 pub fn started(second_speed: Str = "1530", resolution: Str = "0.5") -> BrowserTab {
   tab = open_tab("/")
@@ -18,4 +19,26 @@ pub fn asked(tab: BrowserTab) -> Text {
 // Each character is the key for one answer.
 pub fn reply(tab: BrowserTab, keys: Str) {
   for key in keys.chars { tab.press("{key}") }
+}
+
+// The role is "first", "second" or "healthy".
+pub fn load(tab: BrowserTab, role: Str, name: Str, text: Str) {
+  tab.add_file(name, "text/csv", text.bytes)
+  tab.type(css(".file-field.{role} input[type=file]"), name)
+}
+
+// Fills in whichever form for charts is showing.
+pub fn fill_in(
+  tab: BrowserTab,
+  first: Sample? = sound(1800.0),
+  second: Sample? = sound(1440.0),
+  healthy: Sample? = sound(1800.0),
+  second_speed: Str = "1440",
+  healthy_speed: Str = "1800",
+) {
+  tab.type("Second chart's speed", second_speed)
+  tab.type("Healthy chart's speed", healthy_speed)
+  for (role, sample) in [("first", first), ("second", second), ("healthy", healthy)] {
+    if sample is some(it) { load(tab, role, "{role}.csv", it.text()) }
+  }
 }
