@@ -6,6 +6,7 @@ import ./gearbox { Gearbox }
 import ./measurement { Measurement, Resolution }
 import ./parts
 import ./questions
+import ./reader { Survey }
 import ./speed_check { Plan }
 import ./suspects { Suspect }
 import ./verdict { Verdict, is_backed, moving_peaks }
@@ -291,7 +292,7 @@ fn inspection(evidence: Evidence, suspect: Suspect) -> List<Text> {
 const electrical_hertz = [50, 60, 100, 120, 300, 360]
 
 // What else the analyst should know, beside the verdict.
-pub fn notes(evidence: Evidence, layout: Gearbox) -> List<Text> {
+pub fn notes(evidence: Evidence, layout: Gearbox, survey: Survey = Survey {}) -> List<Text> {
   measurement = evidence.measurement
   var found = List<Text>()
   if is_more_than_one(evidence, verdict.leaders(evidence), evidence.peaks) {
@@ -321,6 +322,13 @@ pub fn notes(evidence: Evidence, layout: Gearbox) -> List<Text> {
     found.push(
       "The peak {words.place(peak, measurement)} ignores the shaft's speed, so it's no gear "
         + "or bearing. {fixed_source(peak, measurement.resolution)}"
+    )
+  }
+
+  if survey.stray is some(stray) {
+    found.push(
+      "Your first chart grew {words.times(stray.growth)} at {words.number(stray.point.frequency, measurement)} Hz, "
+        + "where none of the lines that I follow is. Check the tooth counts and the bearings, and keep an eye on it."
     )
   }
 

@@ -17,6 +17,8 @@ const stray_growth = 3.0
 // A peak whose zone was wholly seen. With no answer, it's left to her.
 pub data Finding { peak: Band, top: Grown, answer: Answer? }
 
+pub fn Finding.has_grown(self) -> Bool { @top.growth >= doubtful_growth }
+
 // All that the page makes of her files. It has no findings if there's any obstacle.
 pub data Survey {
   file_names: List<(Role, Text)> = [],
@@ -41,9 +43,15 @@ pub fn Survey.finding_at(self, peak: Band) -> Finding? {
 
 pub fn Survey.answer_at(self, peak: Band) -> Answer? { @finding_at(peak)?.answer }
 
+// The top of a peak that the page has answered is raised.
+pub fn Survey.raised_top(self, peak: Band) -> Grown? {
+  found = try @finding_at(peak)
+  if found.answer is none | some(:absent) { none } else { found.top }
+}
+
 // The peaks that need an answer, from the page or from her, before there's any verdict.
 pub fn Survey.grown_peaks(self) -> List<Band> {
-  @findings.filter(it => it.top.growth >= doubtful_growth).map(it => it.peak)
+  @findings.filter(it => it.has_grown()).map(it => it.peak)
 }
 
 pub fn survey(files: Exports, gearbox: Gearbox, on: Measurement) -> Survey {

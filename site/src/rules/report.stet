@@ -1,19 +1,28 @@
 // A finished interview as plain text, for a work order.
 import ./advice
-import ./evidence { Evidence }
+import ./evidence { Evidence, Reading }
 import ./gearbox { Gearbox }
+import ./measurement { Measurement }
 import ./parts
 import ./questions
+import ./reader { Survey }
 import ./verdict
 import ./words
 
-pub fn write(evidence: Evidence, layout: Gearbox, is_practice: Bool) -> Text {
+// `own` has her own answers, which tell them from the survey's.
+pub fn write(
+  evidence: Evidence,
+  layout: Gearbox,
+  is_practice: Bool,
+  survey: Survey = Survey {},
+  own: [Reading] = [],
+) -> Text {
   said = advice.on(verdict.judge(evidence), evidence, layout)
   [
     if is_practice { "Practice on a simulated turbine\n\n" } else { "" },
     "{said.label}: {said.headline}\n{said.reason}\n",
     section(said.steps_title, said.steps),
-    section("Notes", advice.notes(evidence, layout)),
+    section("Notes", advice.notes(evidence, layout, survey: survey)),
     section(
       "Gearbox",
       List.filled_by(
@@ -21,16 +30,28 @@ pub fn write(evidence: Evidence, layout: Gearbox, is_practice: Bool) -> Text {
         n => "Stage {n + 1}: {words.tooth_counts(layout.stages[n].gears)}",
       ),
     ),
-    section("Peaks at {words.charts(evidence.measurement)}", findings(evidence)),
+    section("Files", files(survey, evidence.measurement)),
+    section("Why the page answered nothing", survey.obstacles.map(words.obstacle)),
+    section("Peaks at {words.charts(evidence.measurement)}", findings(evidence, survey, own)),
     section("Not checked", not_checked(evidence, layout)),
   ].join("")
 }
 
-fn findings(evidence: Evidence) -> List<Text> {
-  evidence.peaks.filter_map(
-    peak => evidence.answer_at(peak)
-      .map(answer => "{words.hertz(peak, evidence.measurement)}: {words.finding(answer)}")
-  )
+fn files(survey: Survey, on: Measurement) -> List<Text> {
+  survey.file_names.map(((role, name)) => {
+    speed = role.speed(on).map(it => ", at {words.rpm(it)}") else ""
+    "{role.title}: {name}{speed}"
+  })
+}
+
+fn findings(evidence: Evidence, survey: Survey, own: [Reading]) -> List<Text> {
+  on = evidence.measurement
+  by_page = survey.standing(own).map(reading => reading.peak)
+  evidence.peaks.filter_map(peak => {
+    answer = try evidence.answer_at(peak)
+    mark = if by_page.has(peak) { words.page_mark(survey.raised_top(peak), on) } else { "" }
+    "{words.hertz(peak, on)}: {words.finding(answer)}{mark}"
+  })
 }
 
 fn not_checked(evidence: Evidence, layout: Gearbox) -> List<Text> {

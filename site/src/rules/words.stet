@@ -4,6 +4,7 @@ import ./chart { Flaw, Refusal }
 import ./evidence { Answer, Evidence }
 import ./exports { Obstacle }
 import ./gearbox { Gearbox, Gears }
+import ./growth { Grown }
 import ./measurement { Measurement, Millionths, Resolution, Rpm }
 import ./parts { Part }
 import ./suspects { Shape, Suspect }
@@ -53,6 +54,19 @@ pub table finding(answer: Answer) -> Str {
   :absent    => "No peak"
   :stays     => "Raised, but stays put"
   :unsure    => "Couldn't tell"
+}
+
+// It's rounded down, so that a growth which falls short of a threshold never reads as reaching it.
+pub fn times(growth: F64) -> Text {
+  if growth >= 1e6 { return "over a million times" }
+  hundredths = chart.tidied(growth * 100.0).floor()
+  "{"{hundredths / 100.0}".with_commas()} times"
+}
+
+// What follows an answer of the page's. A raised peak has a top.
+pub fn page_mark(top: Grown?, on: Measurement) -> Text {
+  detail = top.map(it => ": top at {number(it.point.frequency, on)} Hz, grew {times(it.growth)}")
+  " (read by the page{detail else ""})"
 }
 
 pub fn refusal(file: Str, why: Refusal) -> Text {
@@ -133,6 +147,8 @@ fn maker(suspect: Suspect, line: Shape, layout: Gearbox) -> Text {
 
 expect rpm(1800.0) == "1,800 rpm" and rpm(1165.9) == "1,165.9 rpm"
 expect resolution(2.0) == "2 Hz" and resolution(0.15625) == "0.15625 Hz"
+expect times(1.999) == "1.99 times" and times(2.3) == "2.3 times" and times(1200.0) == "1,200 times"
+expect times(F64.infinity()) == "over a million times"
 expect resolution(0.001) == "0.001 Hz"
 
 test "two peaks that are one resolution apart never read the same" (low: u32, on: Measurement) {

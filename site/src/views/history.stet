@@ -1,6 +1,7 @@
 // The answers so far, and the ways to ask about a peak out of turn.
 import ../rules/bands { Band }
 import ../rules/evidence { Evidence }
+import ../rules/growth { Grown }
 import ../rules/interview
 import ../rules/words
 import ../session { Progress }
@@ -11,32 +12,60 @@ type Hertz = F64 where 0.0 < it <= 1_000_000.0, "Give a frequency above 0 Hz."
 
 pub view History(progress: Progress) {
   live evidence = progress.evidence
+  live by_page = progress.survey.standing(progress.interview.readings)
+  live raised = @by_page.filter(reading => reading.answer != :absent)
+  live quiet = @by_page.filter(reading => reading.answer == :absent)
 
   <section class="panel history">
     <h3>"Your answers, across the whole chart"</h3>
     <Overview evidence={@evidence} question={progress.question}/>
-    if progress.interview.readings.is_empty() {
+    if progress.interview.readings.is_empty() and @by_page.is_empty() {
       <p class="muted">"They'll be listed here, and you can pick one to change it."</p>
     }
     <ul>
+      for reading in @raised key reading.peak {
+        <Entry
+          evidence={@evidence}
+          peak={reading.peak}
+          is_by_page={true}
+          top={progress.survey.raised_top(reading.peak)}
+        />
+      }
       for reading in progress.interview.readings key reading.peak {
-        hertz = words.hertz(reading.peak, @evidence.measurement)
-        answer = @evidence.answer_at(reading.peak) else continue
-        <li>
-          <button
-            class="small"
-            aria-label="Change {hertz}: {words.finding(answer)}"
-            on.click={ask_about(reading.peak)}
-          >
-            <Pip answer={answer}/>
-            {hertz}
-            <span class="muted">" {words.finding(answer)}"</span>
-          </button>
-        </li>
+        <Entry evidence={@evidence} peak={reading.peak}/>
       }
     </ul>
+    if not @quiet.is_empty() {
+      <details>
+        <summary>"The page read “No peak” at {@quiet.size.with_noun("peak", "peaks")}"</summary>
+        <ul>
+          for reading in @quiet key reading.peak {
+            <Entry evidence={@evidence} peak={reading.peak} is_by_page={true}/>
+          }
+        </ul>
+      </details>
+    }
     <OwnPeak evidence={@evidence}/>
   </section>
+}
+
+view Entry(evidence: Evidence, peak: Band, is_by_page: Bool = false, top: Grown? = none) {
+  live hertz = words.hertz(peak, evidence.measurement)
+  live mark = if is_by_page { words.page_mark(top, evidence.measurement) } else { "" }
+
+  if evidence.answer_at(peak) is some(answer) {
+    <li class.by-page={is_by_page}>
+      <button
+        class="small"
+        aria-label="Change {@hertz}: {words.finding(answer)}{@mark}"
+        on.click={ask_about(peak)}
+      >
+        <Pip answer={answer}/>
+        {@hertz}
+        <span class="muted">" {words.finding(answer)}{@mark}"</span>
+      </button>
+    </li>
+  }
 }
 
 // The question may be off the top of the screen, and moving the focus there brings it back.

@@ -53,6 +53,12 @@ view Underway(progress: Progress) {
   </div>
   <div class="desk">
     <div class="sheet">
+      if not progress.survey.obstacles.is_empty() {
+        <p class="alert warning by-eye">
+          "I can't answer from your files, so go by eye. "
+          {progress.survey.obstacles.map(words.obstacle).join(" ")}
+        </p>
+      }
       // The focus falls back to this when the button that had it goes.
       <div id="question" tabindex="-1">
         if progress.question is some(peak) {

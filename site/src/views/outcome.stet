@@ -29,9 +29,14 @@ fn advice_on(progress: Progress, layout: Gearbox) -> advice.Advice {
 
 fn download_report(progress: Progress) {
   is_practice = progress.interview.practice is not none
-  Files.download(
-    File([report.write(progress.evidence, session.layout, is_practice)], "gearbox-report.txt")
+  text = report.write(
+    progress.evidence,
+    session.layout,
+    is_practice,
+    survey: progress.survey,
+    own: progress.interview.readings,
   )
+  Files.download(File([text], "gearbox-report.txt"))
 }
 
 pub view Outcome(progress: Progress, on.new_charts: Measurement) {
@@ -50,7 +55,7 @@ pub view Outcome(progress: Progress, on.new_charts: Measurement) {
     <ol class="steps">
       for n, step in @said.steps key n { <li>{step}</li> }
     </ol>
-    for n, note in advice.notes(progress.evidence, session.layout) key n {
+    for n, note in advice.notes(progress.evidence, session.layout, survey: progress.survey) key n {
       <p class="note">{note}</p>
     }
     <div class="row">

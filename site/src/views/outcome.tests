@@ -1,9 +1,7 @@
 import test_tabs { BrowserTab, css, open_tab }
-import ./steps { asked, reply, started }
+import ./steps { asked, reply, started, verdict }
 
 with test_tabs
-
-fn verdict(tab: BrowserTab) -> List<Text> { tab.texts(css(".outcome .eyebrow, .outcome h2")) }
 
 // The mesh and its double are raised, and so are all four of the pinion's neighbors. The wheel's
 // first isn't, which leaves it no way to catch up.

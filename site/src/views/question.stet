@@ -3,6 +3,7 @@ import widgets/shortcuts { Command, KeyCaps }
 import ../rules/bands { Band }
 import ../rules/evidence { Answer, Evidence }
 import ../rules/measurement { Measurement }
+import ../rules/reader { Finding }
 import ../rules/words
 import ../session { Progress }
 import ./scopes { Scopes }
@@ -33,12 +34,13 @@ pub fn choices(measurement: Measurement, peak: Band) -> List<Command<Answer>> {
 pub view Question(progress: Progress, peak: Band) {
   live measurement = progress.evidence.measurement
   live number = progress.interview.readings.size + 1
+  live is_hers = progress.interview.readings.any(reading => reading.peak == peak)
 
   <section class="panel question">
     <div aria-live="polite">
       <p class="eyebrow">
         if progress.evidence.answer_at(peak) is some(before) {
-          "You said: {words.finding(before)}"
+          "{if @is_hers { "You said" } else { "The page read" }}: {words.finding(before)}"
         } else {
           "Question {@number}"
         }
@@ -49,6 +51,9 @@ pub view Question(progress: Progress, peak: Band) {
       "It counts if it's about twice its healthy height on your {words.rpm(@measurement.speed)} chart. "
       {speed_check(@measurement, peak)}
     </p>
+    if progress.survey.finding_at(peak) is some(found) {
+      <p class="growth">{growth(found, @measurement)}</p>
+    }
     <Scopes evidence={progress.evidence} practice={progress.interview.practice} peak={peak}/>
     <div class="answers">
       for choice in choices(@measurement, peak) key choice.id {
@@ -66,6 +71,18 @@ pub view Question(progress: Progress, peak: Band) {
     </div>
     <Sources evidence={progress.evidence} peak={peak}/>
   </section>
+}
+
+fn growth(found: Finding, on: Measurement) -> Text {
+  if not found.has_grown() {
+    return if found.answer is none {
+      "It's too near a tooth line for me to read."
+    } else {
+      "On your first chart it has hardly grown, if at all."
+    }
+  }
+
+  "On your first chart it grew {words.times(found.top.growth)}, at {words.number(found.top.point.frequency, on)} Hz."
 }
 
 fn speed_check(measurement: Measurement, peak: Band) -> Text {

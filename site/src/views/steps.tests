@@ -42,3 +42,5 @@ pub fn fill_in(
     if sample is some(it) { load(tab, role, "{role}.csv", it.text()) }
   }
 }
+
+pub fn verdict(tab: BrowserTab) -> List<Text> { tab.texts(css(".outcome .eyebrow, .outcome h2")) }

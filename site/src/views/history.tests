@@ -1,0 +1,229 @@
+// Interviews in which the page reads her files, from the form to the report.
+import test_tabs { BrowserTab, css, open_tab }
+import ../rules/samples { Sample, moved_race_hertz, race_hertz, sound }
+import ./steps { asked, fill_in, load, reply, started, verdict }
+
+with test_tabs
+
+const race = "High-speed shaft bearing, outer race"
+const beside_tooth_line = "between 37.38 and 37.55 Hz"
+
+fn worn_race() -> Sample { sound(1800.0).spiked(race_hertz) }
+
+fn moved_race() -> Sample { sound(1440.0).spiked(moved_race_hertz) }
+
+fn started_with(
+  first: Sample? = sound(1800.0),
+  second: Sample? = sound(1440.0),
+  healthy: Sample? = sound(1800.0),
+  second_speed: Str = "1440",
+  healthy_speed: Str = "1800",
+) -> BrowserTab {
+  tab = open_tab("/")
+  fill_in(
+    tab,
+    first: first,
+    second: second,
+    healthy: healthy,
+    second_speed: second_speed,
+    healthy_speed: healthy_speed,
+  )
+  tab.click("Start the interview")
+  tab
+}
+
+// Says "No peak" until there's a verdict, and gives the questions.
+fn deny_all(tab: BrowserTab) -> List<Text> {
+  var questions = List<Text>()
+  while tab.count(css(".question")) == 1 {
+    questions.push(asked(tab))
+    reply(tab, "n")
+  }
+
+  questions
+}
+
+// The answers that aren't folded away.
+fn listed(tab: BrowserTab) -> List<Text> { tab.texts(css(".history > ul > li")) }
+
+fn report(tab: BrowserTab) -> Text {
+  tab.click("Download the report")
+  tab.downloads()[0].text()
+}
+
+test "sound files leave one question, and the page's other answers are folded away" {
+  (rpm, healthy_speed) = each((1800.0, "1800"), (1680.0, "1680"))
+  tab = started_with(healthy: sound(rpm), healthy_speed: healthy_speed)
+  expect listed(tab) == [] and tab.is_disabled("Back") and tab.is_visible("Question 1")
+  expect tab.texts(css(".growth")) == ["It's too near a tooth line for me to read."]
+  expect deny_all(tab) == [beside_tooth_line]
+  expect verdict(tab) == ["Nothing found", "No gear or bearing is complaining"]
+  expect tab.count(css(".outcome.all_clear")) == 1 and tab.count(css(".note, .by-eye")) == 0
+  expect listed(tab) == ["37.38 to 37.55 Hz No peak"]
+  expect report(tab)
+    .contains("- 37.38 to 37.55 Hz: No peak\n- 38.31 to 38.65 Hz: No peak (read by the page)\n")
+
+  folded = "Change 690.00 Hz: No peak (read by the page)"
+  expect not tab.is_visible(folded)
+  tab.click("The page read “No peak” at 69 peaks")
+  tab.click(folded)
+  expect asked(tab) == "at 690.00 Hz" and tab.is_visible("The page read: No peak")
+  tab.click("Back")
+  expect verdict(tab)[0] == "Nothing found" and listed(tab).size == 1
+}
+
+test "what the first file doesn't reach is asked as ever" {
+  tab = started_with(first: sound(1800.0).ending_at(500.0))
+  expect deny_all(tab) == ["at 660.00 Hz", "at 690.00 Hz", "at 667.50 Hz", beside_tooth_line]
+}
+
+test "a worn race is named with no question, and the list and the report give its tops" {
+  tab = started_with(first: worn_race(), second: moved_race())
+  expect verdict(tab) == ["Likeliest damage", race]
+  tab.reload()
+  expect verdict(tab) == ["Likeliest damage", race]
+  expect listed(tab) == [
+    "230.65 to 235.31 Hz Raised, and moves (read by the page: top at 232.50 Hz, grew 10 times)",
+    "461.31 to 470.63 Hz Raised, and moves (read by the page: top at 465.00 Hz, grew 10 times)",
+    "691.96 to 705.94 Hz Raised, and moves (read by the page: top at 697.50 Hz, grew 10 times)",
+  ]
+
+  text = report(tab)
+  expect text.contains("""
+    Files
+    - First chart: first.csv, at 1,800 rpm
+    - Second chart: second.csv, at 1,440 rpm
+    - Healthy chart: healthy.csv, at 1,800 rpm
+    """)
+  for line in listed(tab) {
+    expect text.contains("- {line.replace("Hz Raised", "Hz: Raised")}\n")
+  }
+}
+
+test "she can overrule the page, whose answers stand again when she takes hers back" {
+  tab = started_with(first: worn_race(), second: moved_race())
+  before = listed(tab)
+  for peak in ["461.31", "691.96"] {
+    tab.click(css(".history button", showing: peak))
+    tab.click("No peak")
+  }
+
+  expect deny_all(tab) == [beside_tooth_line]
+  expect verdict(tab)[1] == "No part can be named yet"
+  expect listed(tab) == [
+    before[0],
+    "461.31 to 470.63 Hz No peak",
+    "691.96 to 705.94 Hz No peak",
+    "37.38 to 37.55 Hz No peak",
+  ]
+  expect report(tab).contains("- 461.31 to 470.63 Hz: No peak\n")
+  for _ in 0..3 { tab.click("Back") }
+  expect verdict(tab)[1] == race and listed(tab) == before and tab.is_disabled("Back")
+}
+
+test "peaks that are on both charts stay put, and put nothing under suspicion" {
+  tab = started_with(first: worn_race(), second: sound(1440.0).spiked(race_hertz))
+  expect listed(tab).size == 3
+    and listed(tab).all(it => it.contains("Raised, but stays put (read by the page: top at "))
+  expect tab.count(css(".group.implicated")) == 0
+  expect deny_all(tab) == [beside_tooth_line]
+  expect verdict(tab)[1] == "Damage can't be ruled out"
+}
+
+test "raised peaks that the second chart doesn't settle are each put to her" {
+  tab = started_with(first: worn_race(), second: each(some(moved_race().spiked(race_hertz)), none))
+  expect listed(tab) == []
+  expect tab.texts(css(".growth")) == ["On your first chart it grew 10 times, at 232.50 Hz."]
+  reply(tab, "yy")
+
+  // Two are enough to name the race, but the third is asked all the same.
+  expect asked(tab) == "between 691.96 and 705.94 Hz"
+  reply(tab, "y")
+  expect verdict(tab)[1] == race
+}
+
+test "a speed that's 0.3% off stops the page until she takes the true one" {
+  first = sound(1805.4).spiked([601.75, 632.0, 692.0, 722.25]).spiked([657.0], height: 100.0)
+  tab = started_with(first: first, second: sound(1440.0).spiked([480.0, 504.0, 552.0, 576.0]))
+  expect tab.count(css(".history li")) == 0 and asked(tab) == "at 660.00 Hz"
+  expect tab.texts(css(".by-eye")) == [
+    "I can't answer from your files, so go by eye. The tooth lines of first.csv put it at 1,805.4 rpm, not 1,800 rpm.",
+  ]
+
+  tab.click("Change charts")
+  tab.click("Use 1,805.4 rpm")
+  tab.click("Go on with these charts")
+  expect verdict(tab) == ["Likeliest damage", "Stage 3 pinion"] and tab.count(css(".by-eye")) == 0
+  note = "Your first chart grew 100 times at 657.00 Hz, where none of the lines that I follow is. "
+    + "Check the tooth counts and the bearings, and keep an eye on it."
+  expect tab.texts(css(".note")) == [note] and report(tab).contains(note)
+}
+
+fn with_690_at(height: F64) -> BrowserTab {
+  started_with(first: sound(1800.0).spiked([690.0], height: height), second: none, second_speed: "")
+}
+
+test "a growth under 1.5 is no peak" {
+  expect with_690_at(1.49).count(css(`[aria-label="Change 690.00 Hz: No peak (read by the page)"]`))
+    == 1
+}
+
+test "a growth from 1.5 to under 2 is her first question" {
+  height = each(1.5, 1.99)
+  tab = with_690_at(height)
+  expect asked(tab) == "at 690.00 Hz" and tab.is_visible("Question 1")
+  expect tab.texts(css(".growth")) == ["On your first chart it grew {height} times, at 690.00 Hz."]
+}
+
+test "a growth of 2 is raised, but one chart names nothing" {
+  tab = with_690_at(2.0)
+  expect listed(tab)
+    == ["690.00 Hz Raised, speed not checked (read by the page: top at 690.00 Hz, grew 2 times)"]
+  expect deny_all(tab) == [beside_tooth_line] and verdict(tab)[1] == "No part can be named yet"
+}
+
+test "files that she loads after an all-clear drop her No peak where they show growth" {
+  set_time_limit(120s)
+  tab = started(second_speed: "1440")
+  count = deny_all(tab).size
+  expect verdict(tab)[0] == "Nothing found" and listed(tab).has("230.65 to 235.31 Hz No peak")
+  tab.click("Change charts")
+  fill_in(tab, first: worn_race(), second: moved_race())
+  tab.click("Go on with these charts")
+  expect verdict(tab) == ["Likeliest damage", race]
+  expect not listed(tab).has("230.65 to 235.31 Hz No peak") and listed(tab).size == count - 1 + 3
+}
+
+test "files that can't be trusted get no answers, and the page and the report say why" {
+  set_time_limit(120s)
+  (healthy, speed, why) = each(
+    (
+      some(sound(1800.0).times(10.0)),
+      "1800",
+      "The files' median heights differ by more than a factor of two, so they weren't taken alike.",
+    ),
+    (
+      some(sound(1800.0)),
+      "1700",
+      "first.csv doesn't fit this gearbox near 1,700 rpm: fewer than three tooth lines show.",
+    ),
+    (none, "1800", "There's no file for the healthy chart."),
+  )
+
+  tab = open_tab("/")
+  tab.type("Generator speed", speed)
+  fill_in(tab, healthy: healthy)
+  tab.click("Start the interview")
+  expect tab.count(css(".history li")) == 0
+  expect tab.texts(css(".by-eye")) == ["I can't answer from your files, so go by eye. {why}"]
+  _ = deny_all(tab)
+  expect report(tab).contains("Why the page answered nothing\n- {why}\n")
+}
+
+test "a peak that the page saw raised is asked about first once its file is gone" {
+  tab = started_with(first: worn_race(), second: moved_race())
+  tab.click("Change charts")
+  tab.click("Remove the first chart's file")
+  tab.click("Go on with these charts")
+  expect asked(tab) == "between 230.65 and 235.31 Hz" and tab.count(css(".history li")) == 0
+}
