@@ -1,7 +1,7 @@
 // The files that she has loaded, and whether the page can trust them enough to answer for her.
 import json { Json }
 import ./bands { Microhertz }
-import ./chart { Chart, tidied }
+import ./chart { Chart, Point, tidied }
 import ./gearbox { Gearbox }
 import ./measurement { Measurement, Rpm }
 import ./true_speed
@@ -45,6 +45,11 @@ pub fn Exports.replacing(self, role: Role, chart: Frozen<Chart>?) -> Exports {
 }
 
 pub fn Exports.charts(self) -> List<Frozen<Chart>> { Role.all.filter_map(role => @get(role)) }
+
+// The healthy chart, scaled to the speed of another.
+pub fn Exports.healthy_at(self, role: Role, on: Measurement) -> List<Point>? {
+  (try @healthy).value.scaled(try on.healthy_speed, try role.speed(on))
+}
 
 // A reason why the page won't answer.
 pub type Obstacle =

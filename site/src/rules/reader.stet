@@ -92,9 +92,8 @@ pub fn outgrown(
 }
 
 fn compare(files: Exports, role: Role, on: Measurement) -> Comparison? {
-  (chart, healthy) = (try files.get(role), try files.healthy)
-  scaled = healthy.value.scaled(try on.healthy_speed, try role.speed(on))
-  Comparison(chart.points, scaled, on.resolution.units)
+  chart = try files.get(role)
+  Comparison(chart.points, try files.healthy_at(role, on), on.resolution.units)
 }
 
 fn read_peak(

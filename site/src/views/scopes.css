@@ -28,6 +28,7 @@ polyline.healthy { fill: #4fb8a055; stroke: var(--clear); }
 .trace.sketched { stroke-dasharray: 4 3; opacity: 0.85; }
 
 .where { margin: 2px 0 0; text-align: center; font-weight: 600; color: var(--asked); }
+.cut-off { margin: 0; text-align: center; color: var(--scope-muted); }
 .moved .where { color: var(--suspected); }
 .stayed .where { color: var(--fixed); }
 
