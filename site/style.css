@@ -80,7 +80,7 @@ html, body { background: light-dark(#f1f4f7, #0f151b); }
   gap: 16px;
 }
 .charts-form .files { display: grid; gap: 8px; }
-.charts-form .healthy-speed { width: 9rem; }
+.charts-form .healthy-speed { width: 8rem; }
 
 input:user-invalid, .input:has(:user-invalid) { border-color: var(--destructive); }
 

@@ -19,3 +19,7 @@ p { margin: 0; }
   gap: 8px;
   overflow-wrap: anywhere;
 }
+
+@media (max-width: 640px) {
+  .file { flex-basis: 100%; }
+}
