@@ -9,41 +9,86 @@ pub data Grown { point: Point, growth: Growth }
 pub type Comparison {
   pub readonly points: List<Point>,
   // This has been scaled to the same speed.
-  healthy: List<Point>,
+  pub readonly healthy: List<Point>,
   // One for each point, which is none where the healthy chart has no height to go by.
   growths: List<Growth?>,
+  pub readonly resolution: Microhertz,
+}
+  claim @growths.size == @points.size
+  claim every n, point in @points {
+    if @growths[n] is some(growth) { is_growth_of(point, growth, @healthy, @resolution) }
+  }
+
+// Whether a point is this many times as tall as some healthy point within one resolution. Its
+// growth over the tallest of those can only be less.
+pub spec fn is_growth_of(point: Point, growth: F64, healthy: [Point], resolution: Int) -> Bool {
+  any base in healthy {
+    (base.frequency - point.frequency).abs() <= resolution
+      and base.height > 0.0
+      and growth == tidied(point.height / base.height)
+  }
 }
 
 pub fn Comparison.new(points: [Point], healthy: [Point], resolution: Microhertz) -> Comparison {
+  proved require points.is_sorted_by(point => point.frequency)
+  claim identical(result.points, points)
+    and identical(result.healthy, healthy)
+    and result.resolution == resolution
+
   heights = healthy_heights(points, healthy, resolution)
   growths = List.filled_by(points.size, n => growth_over(points[n].height, heights[n]))
-  Comparison { points, healthy, growths }
+  Comparison { points, healthy, growths, resolution }
 }
 
 fn growth_over(height: F64, healthy_height: F64) -> Growth? {
   if healthy_height > 0.0 { tidied(height / healthy_height) } else { none }
 }
 
+spec fn is_height_near(height: F64, point: Point, healthy: [Point], resolution: Int) -> Bool {
+  height == 0.0 or any base in healthy {
+    (base.frequency - point.frequency).abs() <= resolution and base.height == height
+  }
+}
+
 // For each point, the healthy chart's tallest within one resolution, or 0 if it has none there. A
-// resolution can span thousands of points, so one window slides up the chart. It holds only
-// those that are taller than every later one so far, which puts its tallest first.
+// resolution can span thousands of points, so one window slides up the chart. It holds the places
+// of those that are taller than every later one so far, which puts its tallest first.
 fn healthy_heights(points: [Point], healthy: [Point], resolution: Microhertz) -> List<F64> {
-  var heights = List<F64>(), window = Deque<Point>(), next = 0
-  for point in points {
+  proved require points.is_sorted_by(point => point.frequency)
+  claim result.size == points.size
+  claim every n, point in points { is_height_near(result[n], point, healthy, resolution) }
+
+  var heights = List<F64>(), window = Deque<Int>(), next = 0
+  for at, point in points {
+    invariant heights.size == at and 0 <= next <= healthy.size
+    invariant every n in 0..at { is_height_near(heights[n], points[n], healthy, resolution) }
+    invariant every k in 0..window.size { 0 <= window[k] < next }
+    invariant every i in 0..next {
+      at > 0 and healthy[i].frequency - points[at - 1].frequency <= resolution
+    }
+
     while next < healthy.size and healthy[next].frequency - point.frequency <= resolution {
-      while window.last() is some(last) and last.height <= healthy[next].height {
+      invariant every k in 0..window.size { 0 <= window[k] < next }
+      invariant every i in 0..next { healthy[i].frequency - point.frequency <= resolution }
+
+      while window.last() is some(last) and healthy[last].height <= healthy[next].height {
+        invariant every k in 0..window.size { 0 <= window[k] < next }
+
         window.pop_back()
       }
 
-      window.push_back(healthy[next])
+      window.push_back(next)
       next += 1
     }
 
-    while window.first() is some(first) and point.frequency - first.frequency > resolution {
+    while window.first() is some(first)
+        and point.frequency - healthy[first].frequency > resolution {
+      invariant every k in 0..window.size { 0 <= window[k] < next }
+
       window.pop_front()
     }
 
-    heights.push(window.first()?.height else 0.0)
+    heights.push(if window.first() is some(first) { healthy[first].height } else { 0.0 })
   }
 
   heights
@@ -51,7 +96,14 @@ fn healthy_heights(points: [Point], healthy: [Point], resolution: Microhertz) ->
 
 // Of the points that pass a test and have a growth, the one that grew most. It's the lowest on
 // ties.
-pub fn Comparison.greatest(self, is_wanted: fn(Point) -> Bool) -> Grown? {
+pub fn Comparison.greatest(self, is_wanted: pure fn(Point) -> Bool) -> Grown? {
+  claim if result is some(top) { @points.has(top.point) and is_wanted(top.point) }
+  claim every n, point in @points {
+    if is_wanted(point) and @growths[n] is some(growth) {
+      result is some(top) and growth <= top.growth
+    }
+  }
+
   var best: Grown? = none
   for n, point in @points {
     growth = @growths[n] else continue
@@ -64,6 +116,22 @@ pub fn Comparison.greatest(self, is_wanted: fn(Point) -> Bool) -> Grown? {
 
 // This is none unless both charts cover the whole zone, and each point in it has a growth.
 pub fn Comparison.top(self, zone: Band) -> Grown? {
+  claim if result is some(top) {
+    covers(@points, zone)
+      and covers(@healthy, zone)
+      and @points.has(top.point)
+      and top.point.is_in(zone)
+      and every point in @points {
+        if point.is_in(zone) {
+          any base in @healthy {
+            (base.frequency - point.frequency).abs() <= @resolution
+              and base.height > 0.0
+              and tidied(point.height / base.height) <= top.growth
+          }
+        }
+      }
+  }
+
   if not covers(@points, zone) or not covers(@healthy, zone) { return none }
   for n, point in @points {
     if point.is_in(zone) and @growths[n] is none { return none }

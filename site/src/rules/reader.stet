@@ -1,6 +1,6 @@
 // The answers that the page reads off her files.
 import ./bands { Band, Microhertz }
-import ./chart { Chart, Point, covers }
+import ./chart { Chart, Point, covers, tidied }
 import ./evidence { Answer, Reading }
 import ./exports { Exports, Obstacle, Role }
 import ./gearbox { Gearbox }
@@ -29,6 +29,12 @@ pub data Survey {
 }
 
 pub fn Survey.readings(self) -> List<Reading> {
+  claim every reading in result {
+    any found in @findings {
+      found.peak == reading.peak and found.answer == reading.answer
+    }
+  }
+
   @findings.filter_map(it => it.answer.map(answer => Reading { peak: it.peak, answer }))
 }
 
@@ -54,7 +60,55 @@ pub fn Survey.grown_peaks(self) -> List<Band> {
   @findings.filter(it => it.has_grown()).map(it => it.peak)
 }
 
+// Whether the first and the healthy file both reach right across a peak's zone, and each point in
+// it is under 1.5 times as tall as a healthy point within one resolution, and so as the tallest.
+spec fn is_seen_ungrown(peak: Band, files: Exports, on: Measurement) -> Bool {
+  (some(first), some(healthy), some(healthy_speed)) =
+    (files.first, files.healthy, on.healthy_speed) else return false
+  (resolution, to, from) = (on.resolution.units, on.speed.units, healthy_speed.units)
+  (low, high) = (max(0, peak.low - resolution / 2), peak.high + resolution / 2)
+  (any point in first.points { point.frequency <= low })
+    and (any point in first.points { point.frequency >= high })
+    and (any base in healthy.points { base.frequency * to / from <= low })
+    and (any base in healthy.points { base.frequency * to / from >= high })
+    and every point in first.points {
+      if low <= point.frequency <= high {
+        any base in healthy.points {
+          (base.frequency * to / from - point.frequency).abs() <= resolution
+            and base.height > 0.0
+            and tidied(point.height / base.height) < 1.5
+        }
+      }
+    }
+}
+
+// Whether the top is a point of the first file, and the second file reaches across half a
+// resolution to each side of it, and has nothing there that's even half as tall.
+spec fn is_seen_gone(top: Point, files: Exports, on: Measurement) -> Bool {
+  (some(first), some(second)) = (files.first, files.second) else return false
+  resolution = on.resolution.units
+  first.points.has(top)
+    and (any point in second.points { point.frequency <= max(0, top.frequency - resolution / 2) })
+    and (any point in second.points { point.frequency >= top.frequency + resolution / 2 })
+    and every point in second.points {
+      not (2 * (point.frequency - top.frequency).abs() <= resolution
+        and 2.0 * point.height >= top.height)
+    }
+}
+
 pub fn survey(files: Exports, gearbox: Gearbox, on: Measurement) -> Survey {
+  // It never answers "No peak" for a zone that it can't wholly see, or that grew 1.5 or more.
+  claim every found in result.findings {
+    found.answer != :absent or is_seen_ungrown(found.peak, files, on)
+  }
+
+  // It never answers "moves" for a peak that's still there on the second chart.
+  claim every found in result.findings {
+    found.answer != :moves or is_seen_gone(found.top.point, files, on)
+  }
+
+  claim result.findings.is_empty() or files.obstacles(gearbox, on).is_empty()
+
   file_names = Role.all.filter_map(role => files.get(role).map(chart => (role, copy chart.name)))
   obstacles = files.obstacles(gearbox, on)
   if not obstacles.is_empty() { return Survey { file_names, obstacles } }
@@ -62,12 +116,26 @@ pub fn survey(files: Exports, gearbox: Gearbox, on: Measurement) -> Survey {
   second = compare(files, :second, on)
   peaks = evidence.peaks_of(suspects.line_up(gearbox, on), on.resolution)
   teeth = true_speed.tooth_lines(gearbox, on)
+  var findings = List<Finding>()
+  for peak in peaks {
+    invariant every found in findings {
+      found.answer != :absent or is_seen_ungrown(found.peak, files, on)
+    }
+
+    invariant every found in findings {
+      found.answer != :moves or is_seen_gone(found.top.point, files, on)
+    }
+
+    found = read_peak(peak, first, second, teeth, on) else continue
+    findings.push(found)
+  }
+
   resolution = on.resolution.units
   stray =
     first.greatest(point => peaks.all(peak => peak.distance_to(point.frequency) >= resolution))
   Survey {
     file_names,
-    findings: peaks.filter_map(peak => read_peak(peak, first, second, teeth, on)),
+    findings,
     stray: if stray is some(it) and it.growth >= stray_growth { it } else { none },
   }
 }
@@ -91,7 +159,22 @@ pub fn outgrown(
   })
 }
 
+// Whether this sets one of her files beside the healthy one, scaled to its speed.
+spec fn is_comparison_of(it: Comparison, files: Exports, role: Role, on: Measurement) -> Bool {
+  (some(chart), some(healthy), some(to), some(from)) =
+    (files.get(role), files.healthy, role.speed(on), on.healthy_speed) else return false
+  identical(it.points, chart.points)
+    and it.resolution == on.resolution.units
+    and it.healthy.size == healthy.points.size
+    and every n, base in it.healthy {
+      base.frequency == healthy.points[n].frequency * to.units / from.units
+        and identical(base.height, healthy.points[n].height)
+    }
+}
+
 fn compare(files: Exports, role: Role, on: Measurement) -> Comparison? {
+  claim if result is some(it) { is_comparison_of(it, files, role, on) }
+
   chart = try files.get(role)
   Comparison(chart.points, try files.healthy_at(role, on), on.resolution.units)
 }
