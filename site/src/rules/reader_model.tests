@@ -1,0 +1,195 @@
+// The reader against a plain model of the ticket's words, and against the harms that it must not
+// do.
+import ./bands { Band }
+import ./chart { Chart, Point }
+import ./evidence { Answer }
+import ./examples { three_stage }
+import ./exports { Exports, Role }
+import ./helpers { after }
+import ./interview { Interview }
+import ./measurement { Measurement, Rpm }
+import ./reader
+import ./samples { sound, usual }
+import ./suspects { Suspect }
+import ./verdict
+
+const step = 250_000
+const resolution = 500_000
+
+table Speed | rpm: Rpm {
+  slow      | 1440.0
+  near      | 1785.0
+  fast      | 2000.0
+}
+
+// Every height is a whole number, so that the model's comparisons are exact.
+data Plain { tenths: Int, heights: List<Int> }
+
+fn plain(rpm: Rpm) -> Plain {
+  heights = sound(F64(rpm.units) / 10.0).heights.map(height => if height > 1.0 { 80 } else { 4 })
+  Plain { tenths: rpm.units, heights }
+}
+
+fn Plain.chart(self) -> Frozen<Chart> {
+  points = List.filled_by(@heights.size, n => Point {
+    frequency: n * step,
+    height: F64(@heights[n]) / 10.0,
+  })
+
+  Frozen.of(Chart { name: "plain.csv", points, finest: 2 * step })
+}
+
+fn Plain.set(edit self, place: Int, height: Int) {
+  if 0 <= place < @heights.size { @heights[place] = height }
+}
+
+// The places of the points within half a resolution of a band, or none if the chart ends too soon.
+fn Plain.zone(self, band: Band) -> List<Int>? {
+  (low, high) = (band.low - resolution / 2, band.high + resolution / 2)
+  if high > (@heights.size - 1) * step { return none }
+  List.filled_by(high / step - low.ceil_div(step) + 1, n => low.ceil_div(step) + n)
+}
+
+data Top { place: Int, height: Int, healthy: Int }
+
+fn Top.reaches(self, tenths: Int) -> Bool { 10 * @height >= tenths * @healthy }
+
+fn top_of(chart: Plain, healthy: Plain, band: Band) -> Top? {
+  if (band.high + resolution / 2) * healthy.tenths
+      > (healthy.heights.size - 1) * step * chart.tenths {
+    return none
+  }
+
+  var best: Top? = none
+  for place in try chart.zone(band) {
+    var tallest = 0
+    middle = place * healthy.tenths / chart.tenths
+    for n in max(0, middle - 9)..min(healthy.heights.size, middle + 9) {
+      if (n * chart.tenths - place * healthy.tenths).abs() * step <= resolution * healthy.tenths {
+        tallest = max(tallest, healthy.heights[n])
+      }
+    }
+
+    if tallest == 0 { return none }
+    if best is some(it) and it.height * tallest >= chart.heights[place] * it.healthy { continue }
+    best = Top { place, height: chart.heights[place], healthy: tallest }
+  }
+
+  best
+}
+
+data Visit { first: Plain, second: Plain, healthy: Plain, on: Measurement }
+
+fn visit(second: Speed, healthy: Speed) -> Visit {
+  Visit {
+    first: plain(1800.0),
+    second: plain(second.rpm),
+    healthy: plain(healthy.rpm),
+    on: Measurement { ..usual, second_speed: second.rpm, healthy_speed: healthy.rpm },
+  }
+}
+
+fn Visit.survey(self) -> reader.Survey {
+  files = Exports { first: @first.chart(), second: @second.chart(), healthy: @healthy.chart() }
+  reader.survey(files, three_stage, @on)
+}
+
+fn Visit.answer(self, peak: Band, teeth: [Band]) -> Answer? {
+  top = try top_of(@first, @healthy, peak)
+  if not top.reaches(15) {
+    is_beside_tooth_line = teeth.any(line => 0 < peak.distance_to(line.low) <= 2 * resolution)
+    return if is_beside_tooth_line { none } else { :absent }
+  }
+
+  if not top.reaches(20) { return none }
+  if peak.low * (@second.tenths - 18_000).abs() < resolution * 18_000 { return :unchecked }
+  here = try @second.zone(Band { low: top.place * step, high: top.place * step })
+  moved = Band {
+    low: peak.low * @second.tenths / 18_000,
+    high: peak.high * @second.tenths / 18_000,
+  }
+
+  there = try top_of(@second, @healthy, moved)
+  if here.any(place => 2 * @second.heights[place] >= top.height) {
+    return if there.reaches(15) { none } else { :stays }
+  }
+
+  if there.reaches(20) and not here.has(there.place) { :moves } else { none }
+}
+
+// New heights round one edge of a peak: on the first chart, at both places on the second, and on
+// the healthy one.
+data Bump { peak: u8, is_upper: Bool, offset: u8, first: u8, here: u8, there: u8, healthy: u8? }
+type Bumps = List<Bump> where it.size <= 30
+
+test "the page's answers are the plain model's" (
+  second: Speed,
+  healthy: Speed,
+  bumps: Bumps,
+  ends: (u8, u8, u8),
+) {
+  set_time_limit(120s)
+  var now = visit(second, healthy)
+  blank = after(now.on, [])
+  for bump in bumps {
+    peak = blank.peaks[Int(bump.peak) % blank.peaks.size]
+    place = (if bump.is_upper { peak.high } else { peak.low }) / step + Int(bump.offset) % 5 - 2
+    now.first.set(place, 4 + Int(bump.first) % 12)
+    now.second.set(place + Int(bump.here) / 8 % 3, Int(bump.here) % 8)
+    now.second.set(place * now.second.tenths / 18_000, 4 + Int(bump.there) % 6)
+    if bump.healthy is some(height) {
+      for n in -2..=2 {
+        now.healthy.set(place * now.healthy.tenths / 18_000 + n, Int(height) % 6)
+      }
+    }
+  }
+
+  now.first.heights.truncate(8001 - 28 * Int(ends.0))
+  now.second.heights.truncate(8001 - 28 * Int(ends.1))
+  now.healthy.heights.truncate(8001 - 28 * Int(ends.2))
+  survey = now.survey()
+  teeth =
+    blank.suspects.filter(it => it.part is :mesh(_)).flat_map(it => it.lines.map(line => line.band))
+  for peak in blank.peaks {
+    expect survey.answer_at(peak)
+      == if survey.obstacles.is_empty() { now.answer(peak, teeth) } else { none }
+  }
+}
+
+// Makes each of a part's lines taller on a chart, where they'd be at a speed in tenths of an rpm.
+fn Plain.raise(edit self, part: Suspect, tenths: Int, times: Int) {
+  before = copy @heights
+  for line in part.lines {
+    place = (line.band.middle() * tenths / 18_000 + step / 2) / step
+    if place < before.size { @heights[place] = before[place] * times }
+  }
+}
+
+test "hums that mimic a part get nothing blamed, however they fade" {
+  set_time_limit(120s)
+  var now = visit(each(Speed.all), :near)
+  part = after(now.on, []).suspects[each(0..25)]
+  now.first.raise(part, 18_000, 10)
+  now.second.raise(part, 18_000, each(1, 4, 10))
+  evidence = Interview { measurement: now.on }.evidence(three_stage, survey: now.survey())
+  expect verdict.judge(evidence) is not :named(_) | :overlap(_, _) | :tied(_)
+}
+
+test "a part whose lines have tripled isn't passed over" {
+  set_time_limit(120s)
+  var now = visit(each(Speed.all), each(Speed.all))
+  part = after(now.on, []).suspects[each(0..25)]
+  now.first.raise(part, 18_000, 3)
+  now.second.raise(part, now.second.tenths, 3)
+  survey = now.survey()
+  expect survey.obstacles.is_empty()
+
+  // She says "Yes" only where the page has told her of growth, and "No peak" otherwise.
+  var interview = Interview { measurement: now.on }
+  while interview.question(interview.evidence(three_stage, survey: survey), survey: survey)
+      is some(peak) {
+    interview.record(peak, if survey.grown_peaks().has(peak) { :moves } else { :absent })
+  }
+
+  expect interview.evidence(three_stage, survey: survey).raised_count(part) > 0
+}
