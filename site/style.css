@@ -38,6 +38,7 @@ html, body { background: light-dark(#f1f4f7, #0f151b); }
 .masthead h1 { display: flex; align-items: center; gap: 10px; margin: 0; font-size: 1.25rem; }
 
 .sheet > .alert { margin: 0; }
+.by-eye, .charts-form .alert { overflow-wrap: anywhere; }
 .masthead h1 svg { color: var(--primary-text); }
 
 .sheet { display: grid; padding: 0; grid-template-columns: minmax(0, 1fr); gap: 16px; }

@@ -199,3 +199,19 @@ test "no tooltip is out of the keyboard's reach" {
   focusable = `[data-tip]:is(button, a, input, select, [tabindex="0"])`
   expect tab.count(css("[data-tip]")) == tab.count(css("{focusable}, {focusable} [data-tip]"))
 }
+
+test "an interview that was saved before there were files still opens" {
+  charts = `{"speed":1800.0,"second_speed":1530.0,"resolution":0.5}`
+  reading = `{"peak":{"low":660000000,"high":660000000},"answer":"absent"}`
+  tab = open_tab("/")
+  tab.store(
+    :local,
+    "which-gear",
+    `{"measurement":CHARTS,"interview":{"measurement":CHARTS,"readings":[READING]}}`
+      .replace("CHARTS", charts)
+      .replace("READING", reading),
+  )
+  tab.reload()
+  expect asked(tab) == "at 172.50 Hz" and tab.texts(css(".history li")) == ["660.00 Hz No peak"]
+  expect tab.count(css(".by-eye, .growth, .history details")) == 0
+}

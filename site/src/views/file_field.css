@@ -17,7 +17,6 @@ p { margin: 0; }
   align-items: center;
   justify-content: space-between;
   gap: 8px;
-  overflow-wrap: anywhere;
 }
 
 @media (max-width: 640px) {

@@ -1,6 +1,6 @@
 import test_tabs { BrowserTab, css, open_tab }
-import ../rules/samples { Sample, sound }
-import ./steps { asked, fill_in, load }
+import ../rules/samples { Sample, moved_race_hertz, race_hertz, sound, tooth_hertz }
+import ./steps { asked, fill_in, load, verdict }
 
 with test_tabs
 
@@ -144,4 +144,44 @@ test "two windows that each load a file share both" {
   load(other, "healthy", "b.csv", flat(17))
   expect names(one) == ["a.csv, 16 points", "No file", "b.csv, 17 points"]
     and names(other) == names(one)
+}
+
+// It has as many points as a file may, each with as many digits as a float has.
+fn longest(rpm: F64, spikes: [F64]) -> Text {
+  step = 0.078125
+  tall = tooth_hertz.map(hertz => hertz * rpm / 1800.0) + spikes
+  List
+    .filled_by(26_000, n => {
+      is_tall = tall.any(hertz => (hertz / step).round() == F64(n))
+      "{F64(n) * step};{(if is_tall { 20.0 } else { 1.0 }) * 1.2345678901234567e-5}"
+    })
+    .join("\n")
+}
+
+test "three of the longest files are kept and read, and their screens fit a phone" {
+  set_time_limit(120s)
+  tab = open_tab("/")
+  tab.resize(360, 740)
+  fill_in(tab, first: none, second: none, healthy: none)
+  load(tab, "first", "{"long".repeat(30)}.csv", longest(1800.0, race_hertz))
+  load(tab, "second", "b.csv", longest(1440.0, moved_race_hertz))
+  load(tab, "healthy", "c.csv", longest(1800.0, []))
+  expect alerts(tab) == [] and not tab.overflows_horizontally(css("html"))
+  tab.click("Start the interview")
+  tab.reload()
+  expect verdict(tab) == ["Likeliest damage", "High-speed shaft bearing, outer race"]
+  expect not tab.overflows_horizontally(css("html"))
+
+  // The reason for answering nothing has the long name in it.
+  tab.click("Change charts")
+  tab.type("Generator speed", "1700")
+  tab.click("Go on with these charts")
+  expect tab.count(css(".by-eye")) == 1 and not tab.overflows_horizontally(css("html"))
+}
+
+test "she's told if the browser has no room for a file" {
+  tab = open_tab("/")
+  tab.set_storage_full(true)
+  load(tab, "first", "a.csv", flat(16))
+  expect tab.screen().contains("Your changes couldn't be saved on this device.")
 }
