@@ -102,6 +102,22 @@ more.
 overrule any, and Back takes back only your own. New charts are read afresh, and a new file drops
 your "No peak" wherever there's growth of 1.5 or more.
 
+### Open questions
+
+The ticket left these open, and this is what the page does for now.
+- **A faded hum.** Where the two zones overlap, a hum that has fallen to under half its height would
+  count as moving. A hum must never be blamed on a gear, so if the moved zone's top is within half a
+  resolution of the first chart's, the peak is put to you.
+- **"Within one resolution"** is measured after the healthy chart has been scaled, as it's drawn.
+- **The nearest point** to a tooth line is the taller of two that are equally near. A line that's
+  over a step beyond the file's end doesn't show, or one tall last point could make any speed fit.
+- **A new file drops "No peak"** wherever the first and healthy files show growth, even in part of a
+  zone, and even if the page can't answer from them. A new speed for the healthy file does so too.
+- **Growth in a zone that's only partly seen** isn't put to you, and gets no note.
+- **A heading** is any opening line but a row of numbers, so "1,800 rpm" is skipped. A number, a comma
+  or semicolon and one word, such as "0;abc", is a bad line. So is a frequency over 1,000 MHz.
+- **A file with no speed** can be loaded, but the page answers nothing until it has one.
+
 ## The rules
 
 **Shaft and tooth rates are exact ratios of the tooth counts, including the planetary stage.**
@@ -134,9 +150,9 @@ your "No peak" wherever there's growth of 1.5 or more.
   likely, given as an overlap to inspect or given as a second fault has at least two peaks that you
   said move. So has one that's marked as named for the drawing. Neither the verdict nor the list of
   those under suspicion has a part whose only raised peaks stay put.
-- Proved: your latest answer for each peak is the one that counts, except that a peak only counts
-  as moving if the two speeds would move it by at least the resolution. Where it would move to is
-  in proportion to the speeds.
+- Proved: your latest answer for each peak is the one that counts, or else the page's, except that a
+  peak only counts as moving if the two speeds would move it by at least the resolution. Where it
+  would move to is in proportion to the speeds.
 - Proved: each answer that's kept for new charts is one that you gave about that very peak. At the
   same speed, each "moves" and "stays put" whose peak is unchanged is kept.
 - Proved: charts that are as fine and as far apart in speed as a speed check's plan asks can check
@@ -152,17 +168,31 @@ your "No peak" wherever there's growth of 1.5 or more.
 - Proved: a gear or bearing is only clear if you said "No peak" of a peak of its own that holds no
   stage's tooth rate, nor twice or three times one. Which parts the verdict names as hidden, and the
   chart that it asks for to uncover them, are only tested.
-- Proved: new charts remember each peak that moved or was unchecked, and the interview doesn't end
-  until a peak there is raised again or all of them have been asked about. That this lasts through
-  several changes of chart in a row, and finds the same line at a new speed, is only tested.
+- Proved: new charts remember each peak that moved or was unchecked, by your answer or the page's,
+  and the interview doesn't end until a peak there is raised again or all of them have an answer. That
+  this lasts through several changes of chart in a row, and finds the same line at a new speed, is
+  only tested.
 - Proved: while such a peak hasn't been found again, and you've said "Can't tell" of a peak where it
   could be, no part that rings there is clear, and there's no all-clear. A change of charts keeps both
   the peak and the doubt. That the doubt lands on the same line of the new charts, that it ends when
   you answer otherwise, and the note about it are only tested.
 
 **The page never answers "No peak" for a zone that it can't wholly see, or that grew 1.5 or more.**
+- Proved: where it answers "No peak", the first file and the scaled healthy one both reach across the
+  whole zone, and each point in it is under 1.5 times a healthy point within one resolution.
+- Only tested: the rounding of each quotient to 12 digits, which makes 0.3 over 0.2 just 1.5.
+- Proved: there's no verdict while a peak in which the page found a growth of 1.5 or more has no
+  answer, and new charts keep no "No peak" of yours where they've found that a new file shows growth.
+  Finding those peaks is only tested.
 
 **It never answers "moves" for a peak that's still there on the second chart.**
+- Proved: where it answers "moves", the second file reaches half a resolution to each side of the
+  peak's top, and has no point there that's half as tall. That the top is the point of the zone that
+  grew most is only tested.
+- Only tested: that it does answer where it should. Its answers are compared with a plain model on
+  generated charts. On the 750 kW example, no part's tripled lines are passed over, and no hums that
+  mimic a part get one blamed. Reading a file, its true speed and the reasons for answering nothing
+  are only tested too.
 
 It's also proved that the verdict isn't just cautious. A part is named if it has two moving peaks and
 a score above 0 that no other part could reach, even if every unchecked peak were to move.
@@ -180,8 +210,11 @@ number are checked as it's typed or loaded.
 
 - The scoring and the advice are rules of thumb, and haven't been tried on a real turbine's data.
   A verdict says where to look first, and doesn't replace an inspection.
-- It takes the speed as exact. At 1,800 rpm an error of 1 rpm moves the example's last tooth rate by
-  0.37 Hz, out of a 0.5 Hz chart's shaded zone, so a real fault can be answered "No peak".
+- With no file to check it by, it takes the speed as exact. At 1,800 rpm an error of 1 rpm moves the
+  example's last tooth rate by 0.37 Hz, out of a 0.5 Hz chart's shaded zone, so a real fault can be
+  answered "No peak".
+- Three of the longest files take about 3.5 MB of the 5 MB that Chromium lets a site keep. If they
+  can't be saved, the page says so, and they only last until a reload.
 - A peak that new charts split or merge loses its speed check. If they have no second speed, a known
   hum can come back as "Not named yet", though never as a part to inspect.
 - It takes the ring as fixed, with evenly spaced planets.
@@ -192,12 +225,13 @@ number are checked as it's typed or loaded.
 ## The code
 
 site/src/rules has the rules, with no vars or views. Read it in this order: `rates`, `suspects`,
-`textbook`, `bands`, `evidence`, `verdict`, `questions`, `finer`, `speed_check`.
-site/src/session.stet has the saved state, and site/src/views has the screens. The editor saves its
-own unfinished draft.
+`textbook`, `bands`, `evidence`, `verdict`, `questions`, `finer`, `speed_check`. For files, go on to
+`chart`, `true_speed`, `exports`, `growth` and `reader`. site/src/session.stet has the saved state,
+and site/src/views has the screens. The editor saves its own unfinished draft.
 
-It uses Stet's look, data_table, dialog, tabs, toasts, tooltips, shortcuts and icons. These parts
-might have fitted, and were left:
+It uses Stet's look, data_table, dialog, tabs, toasts, tooltips, shortcuts, icons, and uploads' button
+and drop zone. These parts might have fitted, and were left:
 - extra/zoomable, since each question draws its own close-ups, at the scale of the resolution.
 - extra/sortable, since a stage's place is fixed by the machine, and there are at most four.
+- uploads' queue and list, since no file is sent anywhere.
 - extra/undo, since Back only has to take the last answer off a list that's saved.
