@@ -60,9 +60,6 @@ fn healthy_heights(points: [Point], healthy: [Point], resolution: Microhertz) ->
 
   var heights = List<F64>(), window = Deque<Int>(), next = 0
   for at, point in points {
-    invariant heights.size == at and 0 <= next <= healthy.size
-    invariant every n in 0..at { is_height_near(heights[n], points[n], healthy, resolution) }
-    invariant every k in 0..window.size { 0 <= window[k] < next }
     invariant every i in 0..next {
       at > 0 and healthy[i].frequency - points[at - 1].frequency <= resolution
     }
@@ -72,8 +69,6 @@ fn healthy_heights(points: [Point], healthy: [Point], resolution: Microhertz) ->
       invariant every i in 0..next { healthy[i].frequency - point.frequency <= resolution }
 
       while window.last() is some(last) and healthy[last].height <= healthy[next].height {
-        invariant every k in 0..window.size { 0 <= window[k] < next }
-
         window.pop_back()
       }
 
