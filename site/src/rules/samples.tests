@@ -4,7 +4,9 @@ import ./exports { Exports }
 import ./measurement { Measurement }
 
 // The example's tooth lines at 1,800 rpm, worked out by hand.
-pub const tooth_hertz = [36.445884, 72.891768, 109.337652, 172.5, 345.0, 517.5, 660.0, 1320.0, 1980.0]
+pub const tooth_hertz = [
+  36.445884, 72.891768, 109.337652, 172.5, 345.0, 517.5, 660.0, 1320.0, 1980.0,
+]
 
 // The heights of a chart that has a point every 0.25 Hz, from 0 Hz.
 pub data Sample { heights: List<F64> }
