@@ -7,6 +7,15 @@ inspect. When two suspects overlap, it says how fine a chart would tell them apa
 It runs in the browser with no server, and keeps your work there. It's written in Stet, whose pages
 are experimental, and it has only been tried in Chromium.
 
+## Open questions
+
+The ticket on where a peak comes from clashes with two of SPEC.md's rules. On just those peaks the
+page keeps the rule, until the owner changes it.
+- **Should a peak that stays put get a part?** The ticket gives one to every row with a top. But a
+  peak that ignores shaft speed is never blamed on a gear, so it gets none.
+- **Should the top choose between parts that share a peak?** The ticket gives only the nearest line.
+  But parts closer than the resolution are never separated by that peak, so all of them are given.
+
 ## Using it
 
 1. On **Gearbox**, enter up to four planetary or parallel stages, and their bearings.
@@ -75,48 +84,57 @@ of a single record looks like growth, and so does a heavier load. The page can't
 A line has a frequency in Hz and a height, parted by a comma, a semicolon or blanks. Opening headings
 and blank lines are skipped. Frequencies rise, neither number is negative, and there are 16 to 26,000
 points. Any other file is refused, with the number of its first bad line, and nothing changes. So is
-a resolution that's finer than twice any file's widest step.
+a resolution that's finer than twice any file's widest step. A heading is any opening line but a row
+of numbers, so "1,800 rpm" is skipped. A number, a comma or semicolon and one word, such as "0;abc",
+is a bad line, and so is a frequency over 1,000 MHz. A file with no speed can be loaded, but the page
+answers nothing until it has one.
 
 **True speed.** A *tooth line* is a tooth rate, or twice or three times one. It *shows* if the file's
 nearest point is over three times its median height. A file's *true* speed is the one within 2% of
 yours, in tenths, at which most show. Ties go to their greatest total height, then the nearest to
 yours, then the lower. The form offers it, or says that the file doesn't fit if fewer than three show.
+Of two points that are equally near a line, the taller counts. A line that's over a step beyond the
+file's end doesn't show, or one tall last point could make any speed fit.
 
 **Reading.** The page only answers given a first and a healthy file, with every file at its true
 speed and all medians within a factor of two. Otherwise it says why, and you go by eye. A point's
-*growth* is its height over the healthy chart's tallest within one resolution, scaled for speed. A
-peak's is the greatest in its shaded zone, at its *top*, which is the lowest point on ties.
+*growth* is its height over the healthy chart's tallest within one resolution, once that chart has
+been scaled for speed. A peak's is the greatest in its shaded zone, at its *top*, which is the lowest
+point on ties.
 - Under 1.5 is "No peak", unless a tooth line outside the peak is within two resolutions of it.
 - 2 or more is raised, and "Yes, can't check" if the speeds couldn't show a move.
 - A raised peak is *still there* if the second file has a point at least half as tall as its top,
   within half a resolution of it. If so, and its moved zone grew under 1.5, it stays put. If not, and
   that zone grew 2 or more, it moves. Either needs that file to cover both places.
-- Any other peak that grew 1.5 or more is put to you, with its growth, before any verdict.
-- The rest are asked when they're needed. That includes any zone that the first or healthy file
-  doesn't wholly cover, or where the healthy height is 0.
+- It doesn't move if the moved zone's top is within half a resolution of the first chart's. Where the
+  two zones overlap, that could be a hum that has faded to under half its height.
+- A zone is *partly seen* if the first or healthy file doesn't wholly cover it, or the healthy height
+  is 0 somewhere in it. The page gives no answer there, and its growth is that of the points it sees.
+- Any peak that grew 1.5 or more and has no answer from the page, even one that's partly seen, is put
+  to you, with its growth, before any verdict.
+- The rest are asked when they're needed.
 
 Of the points a resolution or more from every peak, a note gives the one that grew most, if by 3 or
 more.
 
 **The page's answers count as yours** under every rule. The list and the report mark them. You can
 overrule any, and Back takes back only your own. New charts are read afresh, and a new file drops
-your "No peak" wherever there's growth of 1.5 or more.
+your "No peak" wherever the first and healthy files show growth of 1.5 or more. That's so even in part
+of a zone, and even if the page can't answer from them. A new speed for the healthy file does so too.
 
-### Open questions
+**Where a peak comes from.** After a raised peak's top and growth, the list and the report give its
+part and line, in the words of "Whose peak it would be":
 
-The ticket left these open, and this is what the page does for now.
-- **A faded hum.** Where the two zones overlap, a hum that has fallen to under half its height would
-  count as moving. A hum must never be blamed on a gear, so if the moved zone's top is within half a
-  resolution of the first chart's, the peak is put to you.
-- **"Within one resolution"** is measured after the healthy chart has been scaled, as it's drawn.
-- **The nearest point** to a tooth line is the taller of two that are equally near. A line that's
-  over a step beyond the file's end doesn't show, or one tall last point could make any speed fit.
-- **A new file drops "No peak"** wherever the first and healthy files show growth, even in part of a
-  zone, and even if the page can't answer from them. A new speed for the healthy file does so too.
-- **Growth in a zone that's only partly seen** isn't put to you, and gets no note.
-- **A heading** is any opening line but a row of numbers, so "1,800 rpm" is skipped. A number, a comma
-  or semicolon and one word, such as "0;abc", is a bad line. So is a frequency over 1,000 MHz.
-- **A file with no speed** can be loaded, but the page answers nothing until it has one.
+> top at 232.50 Hz, grew 10 times, from High-speed shaft bearing, outer race: the knock rate
+
+- It's the line in that peak that's nearest the top. A top inside a bearing's band is at no distance
+  from it. Lines that are equally near are all given, in that list's order, parted by "or".
+- If several parts share the peak, each is given in that way, by its own nearest line. A peak is a
+  chain of lines that are too close to resolve, so leaving out any part would separate two of them.
+  A tooth rate is from "Any gear of stage 3", which stands for that stage's mesh and all its gears.
+- A peak that stays put gets no part. Nor do the page's "No peak" answers, your own answers or the
+  note on a stray point. One whose speed wasn't checked does get its part, though it could be a hum.
+- The list and the report always say the same of it, and it changes no score, question or verdict.
 
 ## The rules
 
