@@ -14,7 +14,7 @@ const doubtful_growth = 1.5
 const raised_growth = 2.0
 const stray_growth = 3.0
 
-// A peak whose zone was wholly seen. With no answer, it's left to her.
+// A peak whose zone was wholly seen, or grew where it was seen. With no answer, it's left to her.
 pub data Finding { peak: Band, top: Grown, answer: Answer? }
 
 pub fn Finding.has_grown(self) -> Bool { @top.growth >= doubtful_growth }
@@ -153,10 +153,15 @@ pub fn outgrown(
   has_new_file = Role.all.any(role => files.get(role) is some(it) and old_files.get(role) != it)
   if not has_new_file and on.healthy_speed == was.healthy_speed { return [] }
   first = compare(files, :first, on) else return []
-  evidence.peaks_of(suspects.line_up(gearbox, on), on.resolution).filter(peak => {
-    zone = peak.zone(on.resolution.units)
-    first.greatest(point => point.is_in(zone)) is some(top) and top.growth >= doubtful_growth
-  })
+  peaks = evidence.peaks_of(suspects.line_up(gearbox, on), on.resolution)
+  peaks.filter(peak => grown_top(peak, first) is not none)
+}
+
+// The top of as much of a peak's zone as can be seen, if it has grown.
+fn grown_top(peak: Band, first: Comparison) -> Grown? {
+  zone = peak.zone(first.resolution)
+  top = try first.greatest(point => point.is_in(zone))
+  if top.growth >= doubtful_growth { top } else { none }
 }
 
 // Whether this sets one of her files beside the healthy one, scaled to its speed.
@@ -187,7 +192,11 @@ fn read_peak(
   on: Measurement,
 ) -> Finding? {
   resolution = on.resolution.units
-  top = try first.top(peak.zone(resolution))
+  top = first.top(peak.zone(resolution)) else {
+    // Part of a zone is too little to answer from, but any growth there is put to her.
+    return Finding { peak, top: try grown_top(peak, first), answer: none }
+  }
+
   answer: Answer? = if top.growth < doubtful_growth {
     // The healthy height there could be the tooth line's, which would hide a small peak's growth.
     is_masked = teeth.any(line => not peak.holds(line) and peak.gap_to(line) <= 2 * resolution)

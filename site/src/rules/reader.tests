@@ -87,8 +87,9 @@ test "a hum that fades inside its own moved zone isn't taken to move" {
   expect said(files, 232.5, on: slight) == answer
 }
 
-test "a zone that's cut off, or has no healthy height, gets no answer and isn't pressed on her" {
-  raised = sound(1800.0).spiked([690.0], height: each(1.0, 10.0))
+test "a zone that's partly seen gets no answer, and is pressed on her only if it grew" {
+  height = each(1.0, 1.49, 1.5, 10.0)
+  raised = sound(1800.0).spiked([690.0], height: height)
   files = each(
     loaded(first: raised.ending_at(690.0)),
     loaded(first: raised, healthy: sound(1800.0).ending_at(690.0)),
@@ -99,11 +100,25 @@ test "a zone that's cut off, or has no healthy height, gets no answer and isn't 
   )
 
   expect said(files, 690.0) is none and said(files, 675.0) == :absent
+  (found, peak) = (survey(files, three_stage, usual), peak_near(after(usual, []), 690.0))
+  if height < 1.5 {
+    expect found.grown_peaks().is_empty() and found.finding_at(peak) is none
+  } else {
+    expect found.grown_peaks() == [peak]
+    expect found.finding_at(peak)?.top
+      == Grown { point: Point { frequency: 690_000_000, height }, growth: height }
+  }
+}
+
+test "a tall point with no healthy height to go by hasn't grown" {
+  first = sound(1800.0).spiked([703.0], height: 100.0)
+  files = loaded(first: first, healthy: sound(1800.0).ending_at(700.0))
   expect survey(files, three_stage, usual).grown_peaks().is_empty()
 }
 
 test "with any obstacle nothing is answered" {
-  first = sound(1800.0).spiked([657.0], height: 100.0)
+  whole = sound(1800.0).spiked([657.0], height: 100.0)
+  first = each(whole, whole.spiked([697.5]).ending_at(700.0))
   found = survey(loaded(first: first, healthy: sound(1800.0).times(10.0)), three_stage, usual)
   expect found.obstacles == [:unlike_medians] and found.findings.is_empty() and found.stray is none
   expect survey(Exports {}, three_stage, usual) == Survey {}

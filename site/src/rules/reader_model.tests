@@ -54,6 +54,19 @@ data Top { place: Int, height: Int, healthy: Int }
 
 fn Top.reaches(self, tenths: Int) -> Bool { 10 * @height >= tenths * @healthy }
 
+// The healthy chart's tallest within one resolution of a point of another, or 0 if it has none.
+fn healthy_height(chart: Plain, healthy: Plain, place: Int) -> Int {
+  var tallest = 0
+  middle = place * healthy.tenths / chart.tenths
+  for n in max(0, middle - 9)..min(healthy.heights.size, middle + 9) {
+    if (n * chart.tenths - place * healthy.tenths).abs() * step <= resolution * healthy.tenths {
+      tallest = max(tallest, healthy.heights[n])
+    }
+  }
+
+  tallest
+}
+
 fn top_of(chart: Plain, healthy: Plain, band: Band) -> Top? {
   if (band.high + resolution / 2) * healthy.tenths
       > (healthy.heights.size - 1) * step * chart.tenths {
@@ -62,14 +75,7 @@ fn top_of(chart: Plain, healthy: Plain, band: Band) -> Top? {
 
   var best: Top? = none
   for place in try chart.zone(band) {
-    var tallest = 0
-    middle = place * healthy.tenths / chart.tenths
-    for n in max(0, middle - 9)..min(healthy.heights.size, middle + 9) {
-      if (n * chart.tenths - place * healthy.tenths).abs() * step <= resolution * healthy.tenths {
-        tallest = max(tallest, healthy.heights[n])
-      }
-    }
-
+    tallest = healthy_height(chart, healthy, place)
     if tallest == 0 { return none }
     if best is some(it) and it.height * tallest >= chart.heights[place] * it.healthy { continue }
     best = Top { place, height: chart.heights[place], healthy: tallest }
@@ -117,6 +123,17 @@ fn Visit.answer(self, peak: Band, teeth: [Band]) -> Answer? {
   if there.reaches(20) and not here.has(there.place) { :moves } else { none }
 }
 
+// Whether any point of a peak's zone grew 1.5 or more, however little of that zone is seen.
+fn Visit.has_grown(self, peak: Band) -> Bool {
+  low = (peak.low - resolution / 2).ceil_div(step)
+  for place in low..min(@first.heights.size, (peak.high + resolution / 2) / step + 1) {
+    healthy = healthy_height(@first, @healthy, place)
+    if healthy > 0 and 10 * @first.heights[place] >= 15 * healthy { return true }
+  }
+
+  false
+}
+
 // New heights round one edge of a peak: on the first chart, at both places on the second, and on
 // the healthy one.
 data Bump { peak: u8, is_upper: Bool, offset: u8, first: u8, here: u8, there: u8, healthy: u8? }
@@ -154,6 +171,9 @@ test "the page's answers are the plain model's" (
     expect survey.answer_at(peak)
       == if survey.obstacles.is_empty() { now.answer(peak, teeth) } else { none }
   }
+
+  expect survey.grown_peaks()
+    == blank.peaks.filter(peak => survey.obstacles.is_empty() and now.has_grown(peak))
 }
 
 // Makes each of a part's lines taller on a chart, where they'd be at a speed in tenths of an rpm.

@@ -77,6 +77,28 @@ test "what the first file doesn't reach is asked as ever" {
   expect deny_all(tab) == ["at 660.00 Hz", "at 690.00 Hz", "at 667.50 Hz", beside_tooth_line]
 }
 
+test "growth in a zone that's only partly seen is her first question" {
+  spiked = sound(1800.0).spiked([697.5])
+  (first, healthy) =
+    each((spiked.ending_at(700.0), sound(1800.0)), (spiked, sound(1800.0).ending_at(700.0)))
+  tab = started_with(first: first, healthy: healthy)
+  expect asked(tab) == "between 691.96 and 705.94 Hz" and tab.is_visible("Question 1")
+  expect tab.texts(css(".growth")) == ["On your first chart it grew 10 times, at 697.50 Hz."]
+  expect tab.count(css(`[aria-label^="Change 691.96"]`)) == 0
+  expect deny_all(tab) == ["between 691.96 and 705.94 Hz", beside_tooth_line]
+}
+
+test "a zone that's partly seen, and grew under 1.5, gets no question and no answer" {
+  tab = started_with(first: sound(1800.0).spiked([697.5], height: 1.49).ending_at(700.0))
+  expect deny_all(tab) == [beside_tooth_line]
+  expect tab.count(css(`[aria-label^="Change 691.96"]`)) == 0 and not report(tab).contains("691.96")
+
+  // If she asks about it, nothing is said of a growth that the page couldn't wholly see.
+  tab.type("Already see a peak that worries you?", "697.5")
+  tab.click("Ask about it")
+  expect asked(tab) == "between 691.96 and 705.94 Hz" and tab.count(css(".growth")) == 0
+}
+
 test "a worn race is named with no question, and the list and the report give its tops" {
   tab = started_with(first: worn_race(), second: moved_race())
   expect verdict(tab) == ["Likeliest damage", race]
