@@ -1,13 +1,14 @@
 // How frequencies, lines and answers are put into words.
 import ./bands { Band, Microhertz }
 import ./chart { Flaw, Refusal }
-import ./evidence { Answer, Evidence }
+import ./evidence { Answer }
 import ./exports { Obstacle }
 import ./gearbox { Gearbox, Gears }
 import ./growth { Grown }
 import ./measurement { Measurement, Millionths, Resolution, Rpm }
+import ./origins { Origin }
 import ./parts { Part }
-import ./suspects { Shape, Suspect }
+import ./suspects { Shape }
 
 // It has enough decimals that two peaks which the instrument resolves never read the same.
 pub fn number(frequency: Microhertz, on: Measurement) -> Text {
@@ -120,28 +121,25 @@ pub fn shape(part: Part, line: Shape) -> Text {
 // Who could make a line, and which of its lines it would be.
 pub data Source { who: Text, what: Text }
 
-// What could be behind a peak. The gears of a stage share their mesh's lines, so those come once.
-pub fn sources(evidence: Evidence, peak: Band, layout: Gearbox) -> List<Source> {
+// The gears of a stage share their mesh's lines, so those come once.
+pub fn sources(lines: [Origin], layout: Gearbox) -> List<Source> {
   var found = List<Source>()
-  for suspect in evidence.suspects {
-    for line in suspect.lines {
-      if not peak.holds(line.band) { continue }
-      source = Source {
-        who: maker(suspect, line.shape, layout),
-        what: shape(suspect.part, line.shape),
-      }
-
-      if not found.has(source) { found.push(source) }
+  for origin in lines {
+    source = Source {
+      who: maker(origin.part, origin.line.shape, layout),
+      what: shape(origin.part, origin.line.shape),
     }
+
+    if not found.has(source) { found.push(source) }
   }
 
   found
 }
 
-fn maker(suspect: Suspect, line: Shape, layout: Gearbox) -> Text {
-  match (suspect.part, line) {
+fn maker(part: Part, line: Shape, layout: Gearbox) -> Text {
+  match (part, line) {
     (:mesh(stage) | :gear(stage, _), :multiple(_)) => "Any gear of stage {stage + 1}"
-    else => suspect.part.title(layout)
+    else => part.title(layout)
   }
 }
 

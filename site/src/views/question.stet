@@ -3,6 +3,7 @@ import widgets/shortcuts { Command, KeyCaps }
 import ../rules/bands { Band }
 import ../rules/evidence { Answer, Evidence }
 import ../rules/measurement { Measurement }
+import ../rules/origins
 import ../rules/reader { Finding }
 import ../rules/words
 import ../session { Progress }
@@ -106,7 +107,7 @@ fn speed_check(measurement: Measurement, peak: Band) -> Text {
 }
 
 view Sources(evidence: Evidence, peak: Band) {
-  live sources = words.sources(evidence, peak, session.layout)
+  live sources = words.sources(origins.possible(evidence, peak), session.layout)
 
   <div class="sources">
     <h3>"Whose peak it would be"</h3>
