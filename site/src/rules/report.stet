@@ -32,7 +32,10 @@ pub fn write(
     ),
     section("Files", files(survey, evidence.measurement)),
     section("Why the page answered nothing", survey.obstacles.map(words.obstacle)),
-    section("Peaks at {words.charts(evidence.measurement)}", findings(evidence, survey, own)),
+    section(
+      "Peaks at {words.charts(evidence.measurement)}",
+      findings(evidence, layout, survey, own),
+    ),
     section("Not checked", not_checked(evidence, layout)),
   ].join("")
 }
@@ -44,12 +47,13 @@ fn files(survey: Survey, on: Measurement) -> List<Text> {
   })
 }
 
-fn findings(evidence: Evidence, survey: Survey, own: [Reading]) -> List<Text> {
+fn findings(evidence: Evidence, layout: Gearbox, survey: Survey, own: [Reading]) -> List<Text> {
   on = evidence.measurement
   by_page = survey.standing(own).map(reading => reading.peak)
   evidence.peaks.filter_map(peak => {
     answer = try evidence.answer_at(peak)
-    mark = if by_page.has(peak) { words.page_mark(survey.raised_top(peak), on) } else { "" }
+    top = survey.raised_top(peak)
+    mark = if by_page.has(peak) { words.page_mark(evidence, peak, top, layout) } else { "" }
     "{words.hertz(peak, on)}: {words.finding(answer)}{mark}"
   })
 }

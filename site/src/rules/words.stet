@@ -1,7 +1,7 @@
 // How frequencies, lines and answers are put into words.
 import ./bands { Band, Microhertz }
 import ./chart { Flaw, Refusal }
-import ./evidence { Answer }
+import ./evidence { Answer, Evidence }
 import ./exports { Obstacle }
 import ./gearbox { Gearbox, Gears }
 import ./growth { Grown }
@@ -64,10 +64,14 @@ pub fn times(growth: F64) -> Text {
   "{"{hundredths / 100.0}".with_commas()} times"
 }
 
-// What follows an answer of the page's. A raised peak has a top.
-pub fn page_mark(top: Grown?, on: Measurement) -> Text {
-  detail = top.map(it => ": top at {number(it.point.frequency, on)} Hz, grew {times(it.growth)}")
-  " (read by the page{detail else ""})"
+// What follows an answer of the page's, in both the list and the report. A raised peak has a top.
+pub fn page_mark(evidence: Evidence, peak: Band, top: Grown?, layout: Gearbox) -> Text {
+  Grown { point, growth } = top else return " (read by the page)"
+  at = number(point.frequency, evidence.measurement)
+  lines = sources(origins.nearest(evidence, peak, point.frequency), layout)
+    .map(source => "{source.who}: {source.what}")
+  from = if lines.is_empty() { "" } else { ", from {lines.join(" or ")}" }
+  " (read by the page: top at {at} Hz, grew {times(growth)}{from})"
 }
 
 pub fn refusal(file: Str, why: Refusal) -> Text {

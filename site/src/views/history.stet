@@ -51,7 +51,7 @@ pub view History(progress: Progress) {
 
 view Entry(evidence: Evidence, peak: Band, is_by_page: Bool = false, top: Grown? = none) {
   live hertz = words.hertz(peak, evidence.measurement)
-  live mark = if is_by_page { words.page_mark(top, evidence.measurement) } else { "" }
+  live mark = if is_by_page { words.page_mark(evidence, peak, top, session.layout) } else { "" }
 
   if evidence.answer_at(peak) is some(answer) {
     <li class.by-page={is_by_page}>

@@ -8,6 +8,10 @@ with test_tabs
 const race = "High-speed shaft bearing, outer race"
 const beside_tooth_line = "between 37.38 and 37.55 Hz"
 
+const stray_note: Text =
+  "Your first chart grew 100 times at 657.00 Hz, where none of the lines that I follow is. "
+    + "Check the tooth counts and the bearings, and keep an eye on it."
+
 fn worn_race() -> Sample { sound(1800.0).spiked(race_hertz) }
 
 fn moved_race() -> Sample { sound(1440.0).spiked(moved_race_hertz) }
@@ -48,7 +52,20 @@ fn listed(tab: BrowserTab) -> List<Text> { tab.texts(css(".history > ul > li")) 
 
 fn report(tab: BrowserTab) -> Text {
   tab.click("Download the report")
-  tab.downloads()[0].text()
+  (tab.downloads().last() else panic("nothing was downloaded")).text()
+}
+
+// The list's rows that give a top, once the report has been seen to have just the same.
+fn tops(tab: BrowserTab) -> List<Text> {
+  rows = tab.texts(css(".history li")).filter(row => row.contains("top at"))
+  expect report(tab).lines().filter(line => line.contains("top at")).map(line => copy line)
+    == rows.map(row => "- {row.replace("Hz Raised", "Hz: Raised")}")
+  rows
+}
+
+// What follows "from" in each of those rows that has a part.
+fn origins(tab: BrowserTab) -> List<Text> {
+  tops(tab).filter_map(row => Text(try (try row.cut_text(", from ").1).strip_suffix(")")))
 }
 
 test "sound files leave one question, and the page's other answers are folded away" {
@@ -99,15 +116,15 @@ test "a zone that's partly seen, and grew under 1.5, gets no question and no ans
   expect asked(tab) == "between 691.96 and 705.94 Hz" and tab.count(css(".growth")) == 0
 }
 
-test "a worn race is named with no question, and the list and the report give its tops" {
+test "a worn race is named with no question, and the list and the report give its tops and lines" {
   tab = started_with(first: worn_race(), second: moved_race())
   expect verdict(tab) == ["Likeliest damage", race]
   tab.reload()
   expect verdict(tab) == ["Likeliest damage", race]
   expect listed(tab) == [
-    "230.65 to 235.31 Hz Raised, and moves (read by the page: top at 232.50 Hz, grew 10 times)",
-    "461.31 to 470.63 Hz Raised, and moves (read by the page: top at 465.00 Hz, grew 10 times)",
-    "691.96 to 705.94 Hz Raised, and moves (read by the page: top at 697.50 Hz, grew 10 times)",
+    "230.65 to 235.31 Hz Raised, and moves (read by the page: top at 232.50 Hz, grew 10 times, from {race}: the knock rate)",
+    "461.31 to 470.63 Hz Raised, and moves (read by the page: top at 465.00 Hz, grew 10 times, from {race}: 2 × the knock rate)",
+    "691.96 to 705.94 Hz Raised, and moves (read by the page: top at 697.50 Hz, grew 10 times, from {race}: 3 × the knock rate)",
   ]
 
   text = report(tab)
@@ -120,6 +137,95 @@ test "a worn race is named with no question, and the list and the report give it
   for line in listed(tab) {
     expect text.contains("- {line.replace("Hz Raised", "Hz: Raised")}\n")
   }
+
+  tab.click("The page read “No peak” at 66 peaks")
+  quiet = tab.texts(css(".history details li"))
+  expect quiet.size == 66 and quiet.all(row => row.ends_with(" Hz No peak (read by the page)"))
+  expect text.lines().count(line => line.ends_with(" Hz: No peak (read by the page)")) == 66
+}
+
+test "a gear's neighbors are from that gear, and a stray point is from nothing" {
+  tab = started_with(
+    first: sound(1800.0).spiked([600.0, 630.0, 690.0, 720.0]).spiked([657.0], height: 100.0),
+    second: sound(1440.0).spiked([480.0, 504.0, 552.0, 576.0]),
+  )
+
+  expect origins(tab) == [
+    "Stage 3 pinion: the second neighbor below the tooth rate",
+    "Stage 3 pinion: the first neighbor below the tooth rate",
+    "Stage 3 pinion: the first neighbor above the tooth rate",
+    "Stage 3 pinion: the second neighbor above the tooth rate",
+  ]
+  expect tab.texts(css(".note")) == [stray_note] and report(tab).contains("- {stray_note}\n")
+}
+
+test "a tooth rate is from any gear of its stage" {
+  tab = started_with(
+    first: sound(1800.0).spiked([660.0, 1320.0, 1980.0], height: 100.0),
+    second: sound(1440.0).spiked([528.0, 1056.0, 1584.0], height: 100.0),
+  )
+
+  expect verdict(tab) == ["Likeliest damage", "Stage 3 mesh, worn evenly"]
+  expect tops(tab).all(row => row.contains(" Hz, grew 5 times, from "))
+  expect origins(tab) == [
+    "Any gear of stage 3: the tooth rate",
+    "Any gear of stage 3: 2 × the tooth rate",
+    "Any gear of stage 3: 3 × the tooth rate",
+  ]
+}
+
+test "her own answer has no part, and the page's has it again after Back" {
+  tab = started_with(first: worn_race(), second: moved_race())
+  before = tops(tab)
+  tab.click(css(".history button", showing: "461.31"))
+  tab.click("Yes, and it moves")
+  expect listed(tab) == [before[0], before[2], "461.31 to 470.63 Hz Raised, and moves"]
+  expect origins(tab) == ["{race}: the knock rate", "{race}: 3 × the knock rate"]
+  expect report(tab).contains("- 461.31 to 470.63 Hz: Raised, and moves\n")
+  tab.click("Back")
+  expect tops(tab) == before and origins(tab)[1] == "{race}: 2 × the knock rate"
+  tab.reload()
+  expect tops(tab) == before
+}
+
+// The scores, the questions and the verdict.
+fn course(tab: BrowserTab) -> List<Text> {
+  tab.texts(css(".board")) + deny_all(tab) + tab.texts(css(".board, .outcome"))
+}
+
+test "where the top is in a shared peak chooses a line, but no part, score, question or verdict" {
+  set_time_limit(120s)
+  var courses = List<List<Text>>()
+  for (top, side) in [(27.5, "below"), (30.0, "above")] {
+    tab = open_tab("/", browser: side)
+    fill_in(tab, first: sound(1800.0).spiked([top]), second: sound(1440.0).spiked([top * 0.8]))
+    tab.click("Start the interview")
+    courses.push(course(tab))
+    expect origins(tab) == [
+      "Low-speed shaft bearing, rollers: the first neighbor {side} the knock rate"
+        + " or Stage 1 planet bearing, inner race: 3 × the knock rate",
+    ]
+  }
+
+  expect courses[0] == courses[1] and courses[0][0].contains("Low-speed shaft bearing, rollers")
+}
+
+test "rows with their parts wrap on a phone, even where a coarse chart blurs many together" {
+  set_time_limit(120s)
+  tab = open_tab("/")
+  tab.resize(360, 740)
+  fill_in(tab, first: worn_race(), second: moved_race())
+  tab.click("Start the interview")
+  expect listed(tab).count(row => row.contains(", from {race}: ")) == 3
+  expect not tab.overflows_horizontally(css("html"))
+  expect not tab.overflows_horizontally(css(".history"))
+
+  tab.click("Change charts")
+  tab.type("Resolution", "20")
+  tab.click("Go on with these charts")
+  expect listed(tab)[0].split_text(" or ").list().size > 10
+  expect not tab.overflows_horizontally(css("html"))
+  expect not tab.overflows_horizontally(css(".history"))
 }
 
 test "she can overrule the page, whose answers stand again when she takes hers back" {
@@ -143,13 +249,14 @@ test "she can overrule the page, whose answers stand again when she takes hers b
   expect verdict(tab)[1] == race and listed(tab) == before and tab.is_disabled("Back")
 }
 
-test "peaks that are on both charts stay put, and put nothing under suspicion" {
+test "peaks that are on both charts stay put, come from no part, and put nothing under suspicion" {
   tab = started_with(first: worn_race(), second: sound(1440.0).spiked(race_hertz))
   expect listed(tab).size == 3
     and listed(tab).all(it => it.contains("Raised, but stays put (read by the page: top at "))
   expect tab.count(css(".group.implicated")) == 0
   expect deny_all(tab) == [beside_tooth_line]
   expect verdict(tab)[1] == "Damage can't be ruled out"
+  expect tops(tab).size == 3 and tops(tab).all(row => row.ends_with(" Hz, grew 10 times)"))
 }
 
 test "raised peaks that the second chart doesn't settle are each put to her" {
@@ -176,9 +283,7 @@ test "a speed that's 0.3% off stops the page until she takes the true one" {
   tab.click("Use 1,805.4 rpm")
   tab.click("Go on with these charts")
   expect verdict(tab) == ["Likeliest damage", "Stage 3 pinion"] and tab.count(css(".by-eye")) == 0
-  note = "Your first chart grew 100 times at 657.00 Hz, where none of the lines that I follow is. "
-    + "Check the tooth counts and the bearings, and keep an eye on it."
-  expect tab.texts(css(".note")) == [note] and report(tab).contains(note)
+  expect tab.texts(css(".note")) == [stray_note] and report(tab).contains(stray_note)
 }
 
 fn with_690_at(height: F64) -> BrowserTab {
@@ -199,8 +304,10 @@ test "a growth from 1.5 to under 2 is her first question" {
 
 test "a growth of 2 is raised, but one chart names nothing" {
   tab = with_690_at(2.0)
-  expect listed(tab)
-    == ["690.00 Hz Raised, speed not checked (read by the page: top at 690.00 Hz, grew 2 times)"]
+  expect listed(tab) == [
+    "690.00 Hz Raised, speed not checked (read by the page: top at 690.00 Hz, grew 2 times, "
+      + "from Stage 3 pinion: the first neighbor above the tooth rate)",
+  ]
   expect deny_all(tab) == [beside_tooth_line] and verdict(tab)[1] == "No part can be named yet"
 }
 
