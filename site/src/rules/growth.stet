@@ -89,6 +89,13 @@ fn healthy_heights(points: [Point], healthy: [Point], resolution: Microhertz) ->
   heights
 }
 
+// Whether any point of a zone grew at least this much.
+pub spec fn Comparison.has_growth_in(self, zone: Band, least: F64) -> Bool {
+  any n, point in @points {
+    point.is_in(zone) and @growths[n] is some(growth) and growth >= least
+  }
+}
+
 // Of the points that pass a test and have a growth, the one that grew most. It's the lowest on
 // ties.
 pub fn Comparison.greatest(self, is_wanted: pure fn(Point) -> Bool) -> Grown? {

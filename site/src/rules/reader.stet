@@ -60,9 +60,8 @@ pub fn Survey.grown_peaks(self) -> List<Band> {
   @findings.filter(it => it.has_grown()).map(it => it.peak)
 }
 
-// Whether the first and the healthy file both reach right across a peak's zone, and each point in
-// it is under 1.5 times as tall as a healthy point within one resolution, and so as the tallest.
-spec fn is_seen_ungrown(peak: Band, files: Exports, on: Measurement) -> Bool {
+// Whether the first and the healthy file both reach right across a peak's zone.
+spec fn is_spanned(peak: Band, files: Exports, on: Measurement) -> Bool {
   (some(first), some(healthy), some(healthy_speed)) =
     (files.first, files.healthy, on.healthy_speed) else return false
   (resolution, to, from) = (on.resolution.units, on.speed.units, healthy_speed.units)
@@ -71,15 +70,24 @@ spec fn is_seen_ungrown(peak: Band, files: Exports, on: Measurement) -> Bool {
     and (any point in first.points { point.frequency >= high })
     and (any base in healthy.points { base.frequency * to / from <= low })
     and (any base in healthy.points { base.frequency * to / from >= high })
-    and every point in first.points {
-      if low <= point.frequency <= high {
-        any base in healthy.points {
-          (base.frequency * to / from - point.frequency).abs() <= resolution
-            and base.height > 0.0
-            and tidied(point.height / base.height) < 1.5
-        }
+}
+
+// Whether both files reach right across a peak's zone, and each point in it is under 1.5 times as
+// tall as a healthy point within one resolution, and so as the tallest.
+spec fn is_seen_ungrown(peak: Band, files: Exports, on: Measurement) -> Bool {
+  (some(first), some(healthy), some(healthy_speed)) =
+    (files.first, files.healthy, on.healthy_speed) else return false
+  (resolution, to, from) = (on.resolution.units, on.speed.units, healthy_speed.units)
+  (low, high) = (max(0, peak.low - resolution / 2), peak.high + resolution / 2)
+  is_spanned(peak, files, on) and every point in first.points {
+    if low <= point.frequency <= high {
+      any base in healthy.points {
+        (base.frequency * to / from - point.frequency).abs() <= resolution
+          and base.height > 0.0
+          and tidied(point.height / base.height) < 1.5
       }
     }
+  }
 }
 
 // Whether the top is a point of the first file, and the second file reaches across half a
@@ -107,6 +115,18 @@ pub fn survey(files: Exports, gearbox: Gearbox, on: Measurement) -> Survey {
     found.answer != :moves or is_seen_gone(found.top.point, files, on)
   }
 
+  // It gives no answer at all for a zone that either file cuts off.
+  claim every found in result.findings { found.answer is none or is_spanned(found.peak, files, on) }
+
+  // If it can answer, it passes over no peak with a point that grew, however little of it is seen.
+  claim if result.obstacles.is_empty() and compare(files, :first, on) is some(seen) {
+    every peak in evidence.peaks_of(suspects.line_up(gearbox, on), on.resolution) {
+      if seen.has_growth_in(peak.zone(on.resolution.units), 1.5) {
+        any found in result.findings { found.peak == peak and found.top.growth >= 1.5 }
+      }
+    }
+  }
+
   claim result.findings.is_empty() or files.obstacles(gearbox, on).is_empty()
 
   file_names = Role.all.filter_map(role => files.get(role).map(chart => (role, copy chart.name)))
@@ -117,7 +137,14 @@ pub fn survey(files: Exports, gearbox: Gearbox, on: Measurement) -> Survey {
   peaks = evidence.peaks_of(suspects.line_up(gearbox, on), on.resolution)
   teeth = true_speed.tooth_lines(gearbox, on)
   var findings = List<Finding>()
-  for peak in peaks {
+  for at, peak in peaks {
+    invariant every found in findings { found.answer is none or is_spanned(found.peak, files, on) }
+    invariant every done in peaks[..at] {
+      if first.has_growth_in(done.zone(on.resolution.units), 1.5) {
+        any found in findings { found.peak == done and found.top.growth >= 1.5 }
+      }
+    }
+
     invariant every found in findings {
       found.answer != :absent or is_seen_ungrown(found.peak, files, on)
     }
