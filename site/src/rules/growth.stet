@@ -66,7 +66,6 @@ fn healthy_heights(points: [Point], healthy: [Point], resolution: Microhertz) ->
 
     while next < healthy.size and healthy[next].frequency - point.frequency <= resolution {
       invariant every k in 0..window.size { 0 <= window[k] < next }
-      invariant every i in 0..next { healthy[i].frequency - point.frequency <= resolution }
 
       while window.last() is some(last) and healthy[last].height <= healthy[next].height {
         window.pop_back()

@@ -68,8 +68,6 @@ pub proof fn close_parts_are_given_together(
   claim any it in nearest(evidence, peak, top) { it.part == one.part }
   claim any it in nearest(evidence, peak, top) { it.part == other.part }
 
-  prove peak.holds(close_line.band)
-
   no_part_is_left_out(evidence, peak, top, Origin { part: one.part, line })
   no_part_is_left_out(evidence, peak, top, Origin { part: other.part, line: close_line })
 }
