@@ -159,6 +159,8 @@ part and line, in the words of "Whose peak it would be":
   separate some of the suspects, and is no finer than it has to be.
 - Proved: two parts that ring in just the same peaks are always under the same heading of the list,
   so neither is "Clear" without the other.
+- Proved: if two parts have lines that close, a raised peak that has one of them comes from both
+  parts, wherever its top is. Putting those parts into a row's words is only tested.
 - Not covered: a peak that parts share clears only those whose telltale it is.
 
 **A peak that ignores shaft speed is never blamed on a gear,** or on a bearing.
@@ -176,6 +178,7 @@ part and line, in the words of "Whose peak it would be":
 - Proved: charts that are as fine and as far apart in speed as a speed check's plan asks can check
   each peak that it lists, and it leaves out no peak of 0.01 Hz or more. That it asks for no more
   than it needs, and that the verdict's words are the plan's, is only tested.
+- Proved: a peak that stays put comes from no part. That its row then names none is only tested.
 - Only tested: that the wording of the other verdicts never says to inspect, and the warning that a
   hum could sit in the zone that a peak would move to.
 
@@ -201,7 +204,12 @@ part and line, in the words of "Whose peak it would be":
 - Only tested: the rounding of each quotient to 12 digits, which makes 0.3 over 0.2 just 1.5.
 - Proved: there's no verdict while a peak in which the page found a growth of 1.5 or more has no
   answer, and new charts keep no "No peak" of yours where they've found that a new file shows growth.
-  Finding those peaks is only tested.
+  Finding the peaks whose "No peak" is dropped is only tested.
+- Proved: whenever the page can answer from the files, it finds every peak in whose zone some point's
+  growth is 1.5 or more, however little of the zone is seen. That each point's growth is worked out
+  wherever it can be, and isn't too low, is only tested.
+- Proved: it gives no answer at all for a zone that the first or healthy file cuts off. That it gives
+  none where the healthy height is 0 is only tested, apart from "No peak".
 
 **It never answers "moves" for a peak that's still there on the second chart.**
 - Proved: where it answers "moves", the second file reaches half a resolution to each side of the
@@ -211,6 +219,14 @@ part and line, in the words of "Whose peak it would be":
   generated charts. On the 750 kW example, no part's tripled lines are passed over, and no hums that
   mimic a part get one blamed. Reading a file, its true speed and the reasons for answering nothing
   are only tested too.
+
+**The list and the report say the same of where a peak comes from, and it changes nothing else.**
+- Proved: the lines that a raised peak comes from are, for each part in it, just those of that part's
+  lines in the peak that are nearest the top.
+- Only tested: their order and wording, which top they go by, and that the list and the report agree.
+  Both take their words from one function.
+- Only tested: that it changes no score, question or verdict. It's worked out as a row is written,
+  and is kept nowhere.
 
 It's also proved that the verdict isn't just cautious. A part is named if it has two moving peaks and
 a score above 0 that no other part could reach, even if every unchecked peak were to move.
@@ -234,7 +250,8 @@ number are checked as it's typed or loaded.
 - Three of the longest files take about 3.5 MB of the 5 MB that Chromium lets a site keep. If they
   can't be saved, the page says so, and they only last until a reload.
 - A peak that new charts split or merge loses its speed check. If they have no second speed, a known
-  hum can come back as "Not named yet", though never as a part to inspect.
+  hum can come back as "Not named yet", and with a part in its row, though never as a part to inspect.
+- A coarse chart can blur dozens of parts into one peak, and its row then gives them all.
 - It takes the ring as fixed, with evenly spaced planets.
 - It doesn't look for unbalance, looseness, a damaged cage or trouble in the generator.
 - The examples' tooth counts are meant to follow NREL's 750 kW and 5 MW reference gearboxes. Their
@@ -244,8 +261,8 @@ number are checked as it's typed or loaded.
 
 site/src/rules has the rules, with no vars or views. Read it in this order: `rates`, `suspects`,
 `textbook`, `bands`, `evidence`, `verdict`, `questions`, `finer`, `speed_check`. For files, go on to
-`chart`, `true_speed`, `exports`, `growth` and `reader`. site/src/session.stet has the saved state,
-and site/src/views has the screens. The editor saves its own unfinished draft.
+`chart`, `true_speed`, `exports`, `growth`, `reader` and `origins`. site/src/session.stet has the saved
+state, and site/src/views has the screens. The editor saves its own unfinished draft.
 
 It uses Stet's look, data_table, dialog, tabs, toasts, tooltips, shortcuts, icons, and uploads' button
 and drop zone. These parts might have fitted, and were left:
