@@ -16,6 +16,9 @@ page keeps the rule, until the owner changes it.
 - **Should the top choose between parts that share a peak?** The ticket gives only the nearest line.
   But parts closer than the resolution are never separated by that peak, so all of them are given.
 
+**Should "Can't tell" of a peak that grew hold back the all-clear?** No ticket says so, and it doesn't
+if the part's telltales have cleared it. That's so whether the zone was wholly or partly seen.
+
 ## Using it
 
 1. On **Gearbox**, enter up to four planetary or parallel stages, and their bearings.
