@@ -141,107 +141,101 @@ part and line, in the words of "Whose peak it would be":
 
 ## The rules
 
+*Proved* means that it holds for every input, and *only tested* that it held for those that were
+tried. Three limits apply to all of the rules.
+- The proofs go by the answers, whether yours or the page's, and not by the turbine. Yours overrules
+  the page's, even if you gave it before you loaded files that disagree.
+- That each bearing you enter is looked for, and at the right frequencies, is only tested. Its lines
+  are compared with a plain model and with figures worked out by hand.
+- All that the page and the report show, and the way from the fields to these rules, is only tested.
+
 **Shaft and tooth rates are exact ratios of the tooth counts, including the planetary stage.**
-- Proved: the editor's draft is only ever turned into a layout with just the same numbers. Each
-  shaft's rate is an exact fraction of the next one's, by wheel / pinion or 1 + ring / sun.
+- Proved: a gearbox that the editor accepts has just the numbers that you entered. Each shaft's rate
+  is an exact fraction of the next one's, by wheel / pinion or 1 + ring / sun.
 - Proved: every gear and mesh is a suspect, with all of its signature's lines and no others. Each
-  line is within a millionth of a hertz of where the tooth counts and the number of planets put it.
-  The formulas that they're held to are in site/src/rules/textbook.stet.
-- Only tested: that a sound layout is accepted and saved. The bearings' formulas, which use floating
-  point, and the table of rates are compared with plain models on generated gearboxes, and with
-  figures worked out by hand.
+  line is within a millionth of a hertz of where the formulas in site/src/rules/textbook.stet put it.
+- Only tested: that a sound gearbox is accepted and saved, and the tables on Frequencies.
 
 **Two parts closer in frequency than the instrument can resolve are never separated by that peak.**
-- Proved: if two parts have lines that close, a peak that has one line has the other, and gives both
-  parts the same points whatever the answer. Each question is about a whole peak, and no peak has a
-  gap in it that's as wide as the resolution.
-- Proved: two parts that ring in just the same peaks are given together or not at all, by any
-  verdict and as a second fault. So are two that differ only in peaks which are unasked or can't
-  be read. A part is only named if it outscores every other.
-- Only tested, on both example gearboxes: that a finer chart is asked for just when it would
-  separate some of the suspects, and is no finer than it has to be.
-- Proved: two parts that ring in just the same peaks are always under the same heading of the list,
-  so neither is "Clear" without the other.
-- Proved: if two parts have lines that close, a raised peak that has one of them comes from both
-  parts, wherever its top is. Putting those parts into a row's words is only tested.
-- Not covered: a peak that parts share clears only those whose telltale it is.
+- Proved: two lines that close are in one peak, which gives both parts the same points whatever the
+  answer. If it's raised and doesn't stay put, it comes from both parts, wherever its top is.
+- Proved: each question is about a whole peak, and no peak has a gap as wide as the resolution.
+- Proved: *lookalikes*, which are parts with just the same peaks, are always under the same heading
+  of the list. A verdict or a second fault gives them together or not at all. That's also so of parts
+  that differ only in peaks which are unasked or can't be read.
+- Only tested, with one fault at a time on both examples: a finer chart is asked for just when it would
+  separate some of the verdict's parts, and is no finer than it has to be. None is asked for a second
+  fault.
+- Not covered: "No peak" at a shared peak clears only the parts whose telltale it is.
 
 **A peak that ignores shaft speed is never blamed on a gear,** or on a bearing.
-- Proved: the parts that a verdict gives, whether one is named, and any second fault are just what
-  they'd be if you had said "No peak" of each peak that stays put.
-- Proved: a peak that stays put gives no part any points. A part that's named, given as equally
-  likely, given as an overlap to inspect or given as a second fault has at least two peaks that you
-  said move. So has one that's marked as named for the drawing. Neither the verdict nor the list of
-  those under suspicion has a part whose only raised peaks stay put.
-- Proved: your latest answer for each peak is the one that counts, or else the page's, except that a
-  peak only counts as moving if the two speeds would move it by at least the resolution. Where it
-  would move to is in proportion to the speeds.
-- Proved: each answer that's kept for new charts is one that you gave about that very peak. At the
-  same speed, each "moves" and "stays put" whose peak is unchanged is kept.
-- Proved: charts that are as fine and as far apart in speed as a speed check's plan asks can check
-  each peak that it lists, and it leaves out no peak of 0.01 Hz or more. That it asks for no more
-  than it needs, and that the verdict's words are the plan's, is only tested.
-- Proved: a peak that stays put comes from no part. That its row then names none is only tested.
-- Only tested: that the wording of the other verdicts never says to inspect, and the warning that a
-  hum could sit in the zone that a peak would move to.
+- Proved: a peak answered "stays put" gains no part any points, puts none under suspicion and comes
+  from none. The verdict and any second fault give the same parts as if the answer were "No peak".
+- Proved: a part needs two peaks answered "moves" to be named, to be given as equally likely or as a
+  second fault, or to be in an overlap that you're told to inspect.
+- Proved: the latest answer for each peak is the one that counts. But "moves" only counts if the two
+  speeds would move the peak by at least the resolution, in proportion to them.
+- Proved: new charts keep only answers that you gave about that very peak. At the same speed, they
+  keep each "moves" and "stays put" whose peak is unchanged.
+- Proved: charts taken as a speed check asks can check each peak that it lists. Of the peaks that it's
+  asked to check, it leaves out none of 0.01 Hz or more.
+- Only tested: that a speed check asks for no more than it needs, that no other verdict says to
+  inspect, and the warning that a hum could sit where a peak would move to.
 
 **Damage isn't waved through.** The spec doesn't list this rule, but you'd rely on it.
-- Proved: the green all-clear is only given if nothing is under suspicion and you said "No peak" of
-  a peak of every part. That the peak is the part's telltale is only tested. So is the wording, which
-  names any places with no bearing entered, and the report's list of what wasn't checked.
-- Proved: a gear or bearing is only clear if you said "No peak" of a peak of its own that holds no
-  stage's tooth rate, nor twice or three times one. Which parts the verdict names as hidden, and the
-  chart that it asks for to uncover them, are only tested.
-- Proved: new charts remember each peak that moved or was unchecked, by your answer or the page's,
-  and the interview doesn't end until a peak there is raised again or all of them have an answer. That
-  this lasts through several changes of chart in a row, and finds the same line at a new speed, is
-  only tested.
-- Proved: while such a peak hasn't been found again, and you've said "Can't tell" of a peak where it
-  could be, no part that rings there is clear, and there's no all-clear. A change of charts keeps both
-  the peak and the doubt. That the doubt lands on the same line of the new charts, that it ends when
-  you answer otherwise, and the note about it are only tested.
+- Proved: the green all-clear is only given if nothing is under suspicion and every part is clear. A
+  part is only clear if one of its peaks is answered "No peak". For a gear or bearing, that peak must
+  hold no tooth rate, nor twice or three times one.
+- Not covered: one such peak is enough. A part's other peaks may be unasked, or answered "Can't tell"
+  however much they grew. The note on a stray point doesn't hold back the all-clear either.
+- Proved: new charts remember each peak that moved or was unchecked. The interview doesn't end until
+  it's found again, or every peak where it could be has an answer. If one of those is "Can't tell" and
+  it hasn't been found, no part in that peak is clear and there's no all-clear, even after another
+  change of charts.
+- Only tested: that a remembered peak, or a doubt about it, stays on the same line through new speeds
+  and several changes of chart, and that the doubt ends when you answer otherwise.
+- Only tested: that the peak which clears a part is its telltale, which parts are named as hidden or
+  not checked, and the chart that's asked for to uncover them.
 
 **The page never answers "No peak" for a zone that it can't wholly see, or that grew 1.5 or more.**
-- Proved: where it answers "No peak", the first file and the scaled healthy one both reach across the
-  whole zone, and each point in it is under 1.5 times a healthy point within one resolution.
-- Only tested: the rounding of each quotient to 12 digits, which makes 0.3 over 0.2 just 1.5.
-- Proved: there's no verdict while a peak in which the page found a growth of 1.5 or more has no
-  answer, and new charts keep no "No peak" of yours where they've found that a new file shows growth.
-  Finding the peaks whose "No peak" is dropped is only tested.
-- Proved: whenever the page can answer from the files, it finds every peak in whose zone some point's
-  growth is 1.5 or more, however little of the zone is seen. That each point's growth is worked out
-  wherever it can be, and isn't too low, is only tested.
-- Proved: it gives no answer at all for a zone that the first or healthy file cuts off. That it gives
-  none where the healthy height is 0 is only tested, apart from "No peak".
+- Proved: where it answers "No peak", each point in the zone is under 1.5 times a healthy point within
+  one resolution. It gives no answer at all for a zone that the first or healthy file cuts off.
+- Proved: whenever it can answer from the files, the interview doesn't end until each peak that grew
+  1.5 or more has an answer, however little of its zone is seen. Any answer will do, even an earlier
+  "No peak" that you gave without being told the growth.
+- Only tested: that each point's growth is worked out wherever it can be, and isn't too low. It's
+  rounded to 12 digits, which makes 0.3 over 0.2 just 1.5.
+- Only tested: that a new file drops your "No peak" wherever it shows growth, and that a zone with a
+  healthy height of 0 gets no answer. That it gets no "No peak" is proved.
+- Not covered: the page sees no growth where the healthy file has ended or is 0. It also says nothing
+  of growth that's outside every zone but less than a resolution from a peak.
 
-**It never answers "moves" for a peak that's still there on the second chart.**
+**The page never answers "moves" for a peak that's still there on the second chart.**
 - Proved: where it answers "moves", the second file reaches half a resolution to each side of the
   peak's top, and has no point there that's half as tall. That the top is the point of the zone that
   grew most is only tested.
-- Only tested: that it does answer where it should. Its answers are compared with a plain model on
-  generated charts. On the 750 kW example, no part's tripled lines are passed over, and no hums that
-  mimic a part get one blamed. Reading a file, its true speed and the reasons for answering nothing
-  are only tested too.
+- Only tested: that it does answer where it should, and all of its "stays put" answers. They're
+  compared with a plain model on generated charts. On the 750 kW example, no part's tripled lines are
+  passed over, and no hums that mimic a part get one blamed.
+- Only tested: reading a file, its true speed and the reasons for answering nothing.
 
 **The list and the report say the same of where a peak comes from, and it changes nothing else.**
-- Proved: the lines that a raised peak comes from are, for each part in it, just those of that part's
-  lines in the peak that are nearest the top.
-- Only tested: their order and wording, which top they go by, and that the list and the report agree.
-  Both take their words from one function.
-- Only tested: that it changes no score, question or verdict. It's worked out as a row is written,
-  and is kept nowhere.
+- Proved: for each part in a raised peak, the lines given are just those of its own that are nearest
+  the top.
+- Only tested: which top they go by, their order and wording, that the list and the report agree, and
+  that no score, question or verdict changes.
 
-It's also proved that the verdict isn't just cautious. A part is named if it has two moving peaks and
-a score above 0 that no other part could reach, even if every unchecked peak were to move.
+**The part that fits best is named.**
+- Proved: a part is only named if it outscores every other. It's always named if it has two moving
+  peaks and a score above 0 that no other part could reach, even if every unchecked peak were to move.
+- Only tested, with one fault at a time: that the questions lead to the damage. Given right answers,
+  the interview names every fault of both examples on a fine chart. On generated gearboxes, the damaged
+  part is always among those that it gives.
+- Not covered: with two faults at once, a sound part that shares their peaks can be named.
 
-That the questions do lead to the damage is only tested. Given right answers, the interview names
-every fault of both example gearboxes on a fine chart, and on generated gearboxes the damaged part is
-always among those that it gives. All that the page shows, and the way from its fields to these
-rules, is only tested too, by page tests that read back its questions, scores, tables and drawings.
-
-The proofs cover calls that return. Overflow is checked at run time, where it would stop the work and
-not give a wrong rate, and it's tested with four stages of large tooth counts. The limits on each
-number are checked as it's typed or loaded.
+The proofs cover calls that return. A number that grew too large would stop the work, and not give a
+wrong rate. That's tested with four stages of large tooth counts. The limits on each number are
+checked as it's typed or loaded.
 
 ## What it doesn't do
 
