@@ -75,3 +75,69 @@ all-clear, with "Keep these charts as the baseline", once "No peak" is said of a
   open question). A top at 27.5 Hz is also "from" the planet bearing's inner race, whose band begins at
   28.72 Hz, over two resolutions away.
 - **Undo after "Use this gearbox" discards the numbers that she had just entered,** with no way back.
+
+## 2027-01-09, a second review, at 16c1c49
+
+The code hasn't changed since the review above, so its findings stand and aren't repeated. The setup is
+the same, and each case was seen in Chromium, on the released site.
+
+**Tried:** files like an analyzer's, with noise, Hann leakage, speeds that aren't round and a healthy
+chart at a third speed. Given just its signature's lines, each of the two examples' 52 faults was named,
+or given in its overlap. About 3,200 random answers, Backs, changes of chart, Undos and reloads raised
+no error. Undo and reload always restored the screen, and the report had each of the list's raised and
+own rows. I also tried mains hums, a sloping floor, a wrong tooth count, spreadsheet headings, a 60 MB
+file that's no chart, a canceled file picker, a held Enter, a German locale, a full browser and the
+search on Frequencies. I broke no claim.
+
+### Bugs, worst first
+
+**1. A mains hum is blamed on a bearing, with no question.**
+- Input: the first and healthy files are at 1,770 rpm, and the second at 1,475. The first has a spike at
+  each multiple of 50 Hz up to 750 Hz. The second has a height of 4 at the very same frequencies.
+- Right: no part is named. Nothing moved, and the hum still stands at 4 times its healthy height at 300
+  and 600 Hz on the second chart. SPEC.md says that such a peak is never blamed, and README.md extends
+  that to bearings. With a height of 5, she's asked about both peaks.
+- Seen: "Likeliest damage: High-speed shaft bearing, inner race. 2 of its 5 peaks are raised and follow
+  the shaft's speed", with the steps to inspect it. 300 and 600 Hz are "Raised, and moves", and from that
+  race. The only note is the stray point at 50 Hz. The race is also named for 60 Hz, up to 900 Hz, at
+  1,760 and 1,408 rpm.
+- The hum needn't fade. Take it up to 1,000 Hz, with full spikes on the second file at the multiples of
+  50.05 Hz, as when the grid drifts. She says that 300 Hz stays put, and the race is still named.
+- Peaks that go the wrong way count too. With spikes at 232.5, 465 and 697.5 Hz at 1,800 rpm, and at
+  233, 466 and 699 Hz at 1,790, the outer race is named for peaks that rose as the shaft slowed.
+- All of these meet README.md's rule for "still there", so the claim on "moves" allows them.
+
+**2. A good file is refused if a heading such as "1800 rpm" ends in a separator.**
+- Input: a sound file whose first two lines are `1800 rpm;` and `Hz;g`. That's how a spreadsheet saves a
+  title above two columns. `750 kW,` and `6400 lines,` do the same.
+- Right: it loads. README.md says that a heading is any opening line but a row of numbers, or a number,
+  a separator and one word, in that order. `1800 rpm`, `1,800 rpm;` and `Turbine 7;` are all skipped.
+- Seen: "first.csv wasn't loaded: line 1 isn't a frequency and a height."
+
+**3. The search on Frequencies doesn't find figures that its table shows.** This one is small.
+- Input: type 698.95, 36.446 or 660.000 in "Search the suspects".
+- Right: the rows that show it, as for 232.98, 698.9 and 660. The ticket says that she looks peaks up here.
+- Seen: none of those rows. For 698.95 it's "No results", though the high-speed outer race's row shows
+  698.950. Typed just as they're shown, 47 of the table's 66 different figures miss their rows.
+
+### For the owner to decide
+
+These follow the rules as they're written, but could hurt a user.
+- **Growth on the second chart alone gets the green all-clear.** The first file is sound, and the second
+  has 100 at 186, 372 and 558 Hz. There's no note, and she's told to keep these charts as the baseline.
+- **A sloping floor passes for tooth lines, so a wrong speed is called true.** Multiply each file's
+  heights by 1 + 2000 / (Hz + 20). The first is at 1,850 rpm with the worn outer race, and she types 1800.
+  Taking each speed that "the tooth lines" give leads her down to 1,663 rpm, where the page answers from
+  the files and calls that race "Clear". She's asked about two misplaced tooth lines, and gets the note
+  on a stray point.
+- **A file fits though a whole stage's tooth lines are missing.** Enter 92 for stage 2's wheel, in place
+  of 82, and load a worn main shaft outer race: 100 at 4.5, 9.25 and 13.75 Hz, and at the points nearest
+  0.8 times its lines. The form gives no warning, and "Main shaft bearing, rollers" is named. Only the
+  note on a stray point hints at the tooth counts.
+- **One fault's higher lines can implicate a sound part.** I gave bearings six multiples with neighbors,
+  and gears four neighbors to each side of each tooth line. Then 8 of the 52 faults got "signs of a second
+  fault" in a sound part, such as the stage 3 pinion for a worn wheel. On the 5 MW example at 1,166.4 and
+  951.2 rpm, a worn main shaft inner race ended "Likeliest damage: Stage 1 planet bearing, outer race".
+- **If new files can't be saved, a reload brings back the old ones and their all-clear.** After sound
+  files, with the browser full, she loads longer ones that name the outer race. The page says that it
+  couldn't save. After a reload it's green again, and that screen doesn't say which files it read.
