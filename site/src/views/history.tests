@@ -1,7 +1,7 @@
 // Interviews in which the page reads her files, from the form to the report.
 import test_tabs { BrowserTab, css, open_tab }
 import ../rules/samples { Sample, moved_race_hertz, race_hertz, sound }
-import ./steps { asked, fill_in, load, reply, started, verdict }
+import ./steps { asked, deny_all, fill_in, listed, reply, report, started, started_with, verdict }
 
 with test_tabs
 
@@ -15,45 +15,6 @@ const stray_note: Text =
 fn worn_race() -> Sample { sound(1800.0).spiked(race_hertz) }
 
 fn moved_race() -> Sample { sound(1440.0).spiked(moved_race_hertz) }
-
-fn started_with(
-  first: Sample? = sound(1800.0),
-  second: Sample? = sound(1440.0),
-  healthy: Sample? = sound(1800.0),
-  second_speed: Str = "1440",
-  healthy_speed: Str = "1800",
-) -> BrowserTab {
-  tab = open_tab("/")
-  fill_in(
-    tab,
-    first: first,
-    second: second,
-    healthy: healthy,
-    second_speed: second_speed,
-    healthy_speed: healthy_speed,
-  )
-  tab.click("Start the interview")
-  tab
-}
-
-// Says "No peak" until there's a verdict, and gives the questions.
-fn deny_all(tab: BrowserTab) -> List<Text> {
-  var questions = List<Text>()
-  while tab.count(css(".question")) == 1 {
-    questions.push(asked(tab))
-    reply(tab, "n")
-  }
-
-  questions
-}
-
-// The answers that aren't folded away.
-fn listed(tab: BrowserTab) -> List<Text> { tab.texts(css(".history > ul > li")) }
-
-fn report(tab: BrowserTab) -> Text {
-  tab.click("Download the report")
-  (tab.downloads().last() else panic("nothing was downloaded")).text()
-}
 
 // The list's rows that give a top, once the report has been seen to have just the same.
 fn tops(tab: BrowserTab) -> List<Text> {

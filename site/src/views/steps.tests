@@ -44,3 +44,42 @@ pub fn fill_in(
 }
 
 pub fn verdict(tab: BrowserTab) -> List<Text> { tab.texts(css(".outcome .eyebrow, .outcome h2")) }
+
+pub fn started_with(
+  first: Sample? = sound(1800.0),
+  second: Sample? = sound(1440.0),
+  healthy: Sample? = sound(1800.0),
+  second_speed: Str = "1440",
+  healthy_speed: Str = "1800",
+) -> BrowserTab {
+  tab = open_tab("/")
+  fill_in(
+    tab,
+    first: first,
+    second: second,
+    healthy: healthy,
+    second_speed: second_speed,
+    healthy_speed: healthy_speed,
+  )
+  tab.click("Start the interview")
+  tab
+}
+
+// Says "No peak" until there's a verdict, and gives the questions.
+pub fn deny_all(tab: BrowserTab) -> List<Text> {
+  var questions = List<Text>()
+  while tab.count(css(".question")) == 1 {
+    questions.push(asked(tab))
+    reply(tab, "n")
+  }
+
+  questions
+}
+
+// The answers that aren't folded away.
+pub fn listed(tab: BrowserTab) -> List<Text> { tab.texts(css(".history > ul > li")) }
+
+pub fn report(tab: BrowserTab) -> Text {
+  tab.click("Download the report")
+  (tab.downloads().last() else panic("nothing was downloaded")).text()
+}
