@@ -1,7 +1,9 @@
 // Interviews in which the page reads her files, from the form to the report.
 import test_tabs { BrowserTab, css, open_tab }
 import ../rules/samples { Sample, moved_race_hertz, race_hertz, sound }
-import ./steps { asked, deny_all, fill_in, listed, reply, report, started, started_with, verdict }
+import ./steps {
+  answer_all, asked, deny_all, fill_in, listed, reply, report, started, started_with, verdict,
+}
 
 with test_tabs
 
@@ -316,4 +318,53 @@ test "a peak that the page saw raised is asked about first once its file is gone
   tab.click("Remove the first chart's file")
   tab.click("Go on with these charts")
   expect asked(tab) == "between 230.65 and 235.31 Hz" and tab.count(css(".history li")) == 0
+}
+
+fn multiples(hertz: F64, count: Size) -> List<F64> {
+  List.filled_by(count, n => hertz * F64(n + 1))
+}
+
+test "a mains hum that fades or drifts is put to her, and gets no bearing blamed" {
+  set_time_limit(120s)
+  (count, mains, height, further) =
+    each((15, 50.0, 4.0, List<Text>()), (20, 50.05, 10.0, ["between 896.64 and 914.76 Hz"]))
+  tab = open_tab("/")
+  tab.type("Generator speed", "1770")
+  fill_in(
+    tab,
+    first: sound(1770.0).spiked(multiples(50.0, count)),
+    second: sound(1475.0).spiked(multiples(mains, count), height: height),
+    healthy: sound(1770.0),
+    second_speed: "1475",
+    healthy_speed: "1770",
+  )
+  tab.click("Start the interview")
+  expect not listed(tab).any(row => row.contains("Raised, and moves"))
+
+  hums: List<Text> = ["between 298.88 and 304.92 Hz", "between 597.76 and 617.92 Hz"]
+  expect answer_all(tab, "s", hums + further).filter(it => (hums + further).has(it))
+    == hums + further
+  expect tab.count(css(".group.implicated")) == 0
+  expect not report(tab).contains("Raised, and moves")
+}
+
+test "a peak only moves if nothing stands out within 1% of its old place" {
+  (hertz, height, moves) = each((234.75, 1.49, true), (235.0, 10.0, true), (234.75, 1.5, false))
+  tab = started_with(
+    first: sound(1800.0).spiked([232.5]),
+    second: sound(1440.0).spiked([186.0]).spiked([hertz], height: height),
+  )
+
+  expect listed(tab).any(row => row.starts_with("230.65 to 235.31 Hz Raised, and moves")) == moves
+  expect (asked(tab) == "between 230.65 and 235.31 Hz") == not moves
+}
+
+test "a peak that rose as the shaft slowed is put to her" {
+  tab = started_with(
+    first: sound(1800.0).spiked([231.0]),
+    second: sound(1790.0).spiked([234.0]),
+    second_speed: "1790",
+  )
+
+  expect asked(tab) == "between 230.65 and 235.31 Hz" and listed(tab) == []
 }

@@ -65,16 +65,19 @@ pub fn started_with(
   tab
 }
 
-// Says "No peak" until there's a verdict, and gives the questions.
-pub fn deny_all(tab: BrowserTab) -> List<Text> {
+// Answers until there's a verdict, by this key at these places and "No peak" at any other. It gives
+// the questions.
+pub fn answer_all(tab: BrowserTab, key: Str, places: [Text]) -> List<Text> {
   var questions = List<Text>()
   while tab.count(css(".question")) == 1 {
     questions.push(asked(tab))
-    reply(tab, "n")
+    reply(tab, if places.has(asked(tab)) { key } else { "n" })
   }
 
   questions
 }
+
+pub fn deny_all(tab: BrowserTab) -> List<Text> { answer_all(tab, "n", []) }
 
 // The answers that aren't folded away.
 pub fn listed(tab: BrowserTab) -> List<Text> { tab.texts(css(".history > ul > li")) }
