@@ -88,6 +88,11 @@ fn healthy_heights(points: [Point], healthy: [Point], resolution: Microhertz) ->
   heights
 }
 
+// Whether the point at this place grew at least this much.
+pub spec fn Comparison.has_grown_at(self, place: Int, least: F64) -> Bool {
+  0 <= place < @growths.size and @growths[place] is some(growth) and growth >= least
+}
+
 // Whether any point of a zone grew at least this much.
 pub spec fn Comparison.has_growth_in(self, zone: Band, least: F64) -> Bool {
   any n, point in @points {

@@ -91,17 +91,31 @@ spec fn is_seen_ungrown(peak: Band, files: Exports, on: Measurement) -> Bool {
 }
 
 // Whether the top is a point of the first file, and the second file reaches across half a
-// resolution to each side of it, and has nothing there that's even half as tall.
+// resolution to each side of it. Within 1% of it, or one resolution, nothing may stand out on that
+// file: no point is even half as tall, and none grew 1.5 or more.
 spec fn is_seen_gone(top: Point, files: Exports, on: Measurement) -> Bool {
-  (some(first), some(second)) = (files.first, files.second) else return false
+  (some(first), some(second), some(seen)) =
+    (files.first, files.second, compare(files, :second, on)) else return false
   resolution = on.resolution.units
   first.points.has(top)
     and (any point in second.points { point.frequency <= max(0, top.frequency - resolution / 2) })
     and (any point in second.points { point.frequency >= top.frequency + resolution / 2 })
-    and every point in second.points {
-      not (2 * (point.frequency - top.frequency).abs() <= resolution
-        and 2.0 * point.height >= top.height)
+    and every n, point in second.points {
+      distance = (point.frequency - top.frequency).abs()
+      if 100 * distance <= top.frequency or distance <= resolution {
+        not (2.0 * point.height >= top.height or seen.has_grown_at(n, 1.5))
+      }
     }
+}
+
+// Whether the top of a peak's moved zone is higher than its own at a faster speed, and lower at a
+// slower one.
+spec fn went_with_the_speed(found: Finding, files: Exports, on: Measurement) -> Bool {
+  (some(seen), some(moved), some(second_speed)) =
+    (compare(files, :second, on), on.moved(found.peak), on.second_speed) else return false
+  there = seen.top(moved.zone(on.resolution.units)) else return false
+  (from, to) = (found.top.point.frequency, there.point.frequency)
+  if second_speed > on.speed { to > from } else { to < from }
 }
 
 pub fn survey(files: Exports, gearbox: Gearbox, on: Measurement) -> Survey {
@@ -110,9 +124,14 @@ pub fn survey(files: Exports, gearbox: Gearbox, on: Measurement) -> Survey {
     found.answer != :absent or is_seen_ungrown(found.peak, files, on)
   }
 
-  // It never answers "moves" for a peak that's still there on the second chart.
+  // It never answers "moves" for a peak that still stands out near its old place.
   claim every found in result.findings {
     found.answer != :moves or is_seen_gone(found.top.point, files, on)
+  }
+
+  // Nor does it for one that went against the shaft's speed.
+  claim every found in result.findings {
+    found.answer != :moves or went_with_the_speed(found, files, on)
   }
 
   // It gives no answer at all for a zone that either file cuts off.
@@ -151,6 +170,10 @@ pub fn survey(files: Exports, gearbox: Gearbox, on: Measurement) -> Survey {
 
     invariant every found in findings {
       found.answer != :moves or is_seen_gone(found.top.point, files, on)
+    }
+
+    invariant every found in findings {
+      found.answer != :moves or went_with_the_speed(found, files, on)
     }
 
     found = read_peak(peak, first, second, teeth, on) else continue

@@ -120,7 +120,21 @@ fn Visit.answer(self, peak: Band, teeth: [Band]) -> Answer? {
     return if there.reaches(15) { none } else { :stays }
   }
 
-  if there.reaches(20) and not here.has(there.place) { :moves } else { none }
+  is_backward = (there.place - top.place) * (@second.tenths - 18_000) < 0
+  if there.reaches(20) and not is_backward and not @lingers(top) { :moves } else { none }
+}
+
+// Whether the second chart has a point within 1% of a top, or one resolution, that's half as tall
+// or grew 1.5 or more.
+fn Visit.lingers(self, top: Top) -> Bool {
+  for place, height in @second.heights {
+    distance = (place - top.place).abs()
+    if 100 * distance > top.place and distance * step > resolution { continue }
+    healthy = healthy_height(@second, @healthy, place)
+    if 2 * height >= top.height or (healthy > 0 and 10 * height >= 15 * healthy) { return true }
+  }
+
+  false
 }
 
 // Whether any point of a peak's zone grew 1.5 or more, however little of that zone is seen.
@@ -135,8 +149,18 @@ fn Visit.has_grown(self, peak: Band) -> Bool {
 }
 
 // New heights round one edge of a peak: on the first chart, at both places on the second, and on
-// the healthy one.
-data Bump { peak: u8, is_upper: Bool, offset: u8, first: u8, here: u8, there: u8, healthy: u8? }
+// the healthy one. The second may get one more, up to 2% to either side.
+data Bump {
+  peak: u8,
+  is_upper: Bool,
+  offset: u8,
+  first: u8,
+  here: u8,
+  there: u8,
+  healthy: u8?,
+  drifted: (u8, u8)?,
+}
+
 type Bumps = List<Bump> where it.size <= 30
 
 test "the page's answers are the plain model's" (
@@ -154,6 +178,10 @@ test "the page's answers are the plain model's" (
     now.first.set(place, 4 + Int(bump.first) % 12)
     now.second.set(place + Int(bump.here) / 8 % 3, Int(bump.here) % 8)
     now.second.set(place * now.second.tenths / 18_000, 4 + Int(bump.there) % 6)
+    if bump.drifted is some((drift, height)) {
+      now.second.set(place + place * (Int(drift) - 128) / 6400, 4 + Int(height) % 8)
+    }
+
     if bump.healthy is some(height) {
       for n in -2..=2 {
         now.healthy.set(place * now.healthy.tenths / 18_000 + n, Int(height) % 6)
