@@ -109,8 +109,14 @@ point on ties.
 - A raised peak is *still there* if the second file has a point at least half as tall as its top,
   within half a resolution of it. If so, and its moved zone grew under 1.5, it stays put. If not, and
   that zone grew 2 or more, it moves. Either needs that file to cover both places.
-- It doesn't move if the moved zone's top is within half a resolution of the first chart's. Where the
-  two zones overlap, that could be a hum that has faded to under half its height.
+- But a hum can fade or drift. So you're asked, and the page doesn't answer "moves", if the second file
+  has a point within 1% of the top, or one resolution if that's more, that's at least half as tall or
+  grew 1.5 or more. You're also asked if the moved zone's top went the opposite way to the speed.
+- **That rule has a limit.** A hum can still be read as moving if it drifts further, or fades to under
+  half its height and under 1.5 times the healthy one, while something else grew in the moved zone. The
+  page also can't see a faded hum where the healthy file, scaled to the second speed, has ended or is 0,
+  or a drifted one beyond the second file's end. Files can't always settle this, so overrule it if you
+  know of a hum there.
 - A zone is *partly seen* if the first or healthy file doesn't wholly cover it, or the healthy height
   is 0 somewhere in it. The page gives no answer there, and its growth is that of the points it sees.
 - Any peak that grew 1.5 or more and has no answer from the page, even one that's partly seen, is put
@@ -210,10 +216,11 @@ tried. Three limits apply to all of the rules.
 - Not covered: the page sees no growth where the healthy file has ended or is 0. It also says nothing
   of growth that's outside every zone but less than a resolution from a peak.
 
-**The page never answers "moves" for a peak that's still there on the second chart.**
+**The page never answers "moves" for a peak that still stands out within 1% of its old place.**
 - Proved: where it answers "moves", the second file reaches half a resolution to each side of the
-  peak's top, and has no point there that's half as tall. That the top is the point of the zone that
-  grew most is only tested.
+  peak's top. Within 1% or one resolution, it has no point that's half as tall, and none whose growth
+  was found to be 1.5 or more. The moved zone's top went the way of the speed.
+- Only tested: that a top is the point of its zone that grew most, and each point's growth.
 - Only tested: that it does answer where it should, and all of its "stays put" answers. They're
   compared with a plain model on generated charts. On the 750 kW example, no part's tripled lines are
   passed over, and no hums that mimic a part get one blamed.

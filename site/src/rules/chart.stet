@@ -86,6 +86,11 @@ pub fn Chart.scaled(self, from: Rpm, to: Rpm) -> List<Point> {
 
 pub fn Point.is_in(self, zone: Band) -> Bool { zone.low <= @frequency <= zone.high }
 
+// The band that reaches this far to each side of it.
+pub fn Point.surroundings(self, reach: Microhertz) -> Band {
+  Band { low: max(0, @frequency - reach), high: @frequency + reach }
+}
+
 pub fn covers(points: [Point], zone: Band) -> Bool {
   not points.is_empty()
     and points[0].frequency <= zone.low

@@ -14,6 +14,9 @@ const doubtful_growth = 1.5
 const raised_growth = 2.0
 const stray_growth = 3.0
 
+// How far a hum is taken to wander between two charts.
+const drift_percent = 1
+
 // A peak whose zone was wholly seen, or grew where it was seen. With no answer, it's left to her.
 pub data Finding { peak: Band, top: Grown, answer: Answer? }
 
@@ -204,13 +207,12 @@ pub fn outgrown(
   if not has_new_file and on.healthy_speed == was.healthy_speed { return [] }
   first = compare(files, :first, on) else return []
   peaks = evidence.peaks_of(suspects.line_up(gearbox, on), on.resolution)
-  peaks.filter(peak => grown_top(peak, first) is not none)
+  peaks.filter(peak => grown_top(peak.zone(first.resolution), first) is not none)
 }
 
-// The top of as much of a peak's zone as can be seen, if it has grown.
-fn grown_top(peak: Band, first: Comparison) -> Grown? {
-  zone = peak.zone(first.resolution)
-  top = try first.greatest(point => point.is_in(zone))
+// The top of as much of a zone as can be seen, if it has grown.
+fn grown_top(zone: Band, seen: Comparison) -> Grown? {
+  top = try seen.greatest(point => point.is_in(zone))
   if top.growth >= doubtful_growth { top } else { none }
 }
 
@@ -242,9 +244,10 @@ fn read_peak(
   on: Measurement,
 ) -> Finding? {
   resolution = on.resolution.units
-  top = first.top(peak.zone(resolution)) else {
+  zone = peak.zone(resolution)
+  top = first.top(zone) else {
     // Part of a zone is too little to answer from, but any growth there is put to her.
-    return Finding { peak, top: try grown_top(peak, first), answer: none }
+    return Finding { peak, top: try grown_top(zone, first), answer: none }
   }
 
   answer: Answer? = if top.growth < doubtful_growth {
@@ -266,13 +269,23 @@ fn read_peak(
 
 // Whether a raised peak moves or stays put, if the second chart makes that plain.
 fn follow(peak: Band, top: Point, second: Comparison, on: Measurement) -> Answer? {
-  here = Band { low: top.frequency, high: top.frequency }.zone(on.resolution.units)
+  resolution = on.resolution.units
+  here = top.surroundings(resolution / 2)
   if not covers(second.points, here) { return none }
-  there = try second.top((try on.moved(peak)).zone(on.resolution.units))
-  if second.points.any(point => point.is_in(here) and 2.0 * point.height >= top.height) {
+  there = try second.top((try on.moved(peak)).zone(resolution))
+  if has_half_of(top, second.points, here) {
     return if there.growth < doubtful_growth { :stays } else { none }
   }
 
-  // Where the two zones overlap, a hum that has faded could pass for the peak that moved.
-  if there.growth >= raised_growth and not there.point.is_in(here) { :moves } else { none }
+  // A hum can fade or drift, and another of its multiples can be in the moved zone.
+  near = top.surroundings(max(top.frequency * drift_percent / 100, resolution))
+  if has_half_of(top, second.points, near) or grown_top(near, second) is not none { return none }
+  shift = there.point.frequency - top.frequency
+  is_with_speed = if (try on.second_speed) > on.speed { shift > 0 } else { shift < 0 }
+  if there.growth >= raised_growth and is_with_speed { :moves } else { none }
+}
+
+// Whether any of these points is in a zone, and at least half as tall as the top.
+fn has_half_of(top: Point, points: [Point], zone: Band) -> Bool {
+  points.any(point => point.is_in(zone) and 2.0 * point.height >= top.height)
 }

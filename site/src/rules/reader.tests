@@ -44,7 +44,9 @@ test "a raised peak moves or stays put only if the second chart makes it plain" 
   // The heights on the second chart at 232.75 Hz, and where the peak would move to.
   (here, there, answer) = each(
     (1.0, 2.0, some(Answer.moves)),
-    (4.99, 10.0, some(Answer.moves)),
+    (1.49, 10.0, some(Answer.moves)),
+    (1.5, 10.0, none),
+    (4.99, 10.0, none),
     (5.0, 1.49, some(Answer.stays)),
     (5.0, 1.5, none),
     (10.0, 10.0, none),
@@ -56,9 +58,37 @@ test "a raised peak moves or stays put only if the second chart makes it plain" 
   expect said(loaded(first: sound(1800.0).spiked([232.5]), second: second), 232.5) == answer
 }
 
-test "a tall point over half a resolution from the top isn't that peak" {
-  second = sound(1440.0).spiked([233.0, 186.0])
-  expect said(loaded(first: sound(1800.0).spiked([232.5]), second: second), 232.5) == :moves
+test "a tall point over half a resolution from the top is left to her, as far as 1% to each side" {
+  (hertz, answer) =
+    each((230.0, some(Answer.moves)), (230.25, none), (233.0, none), (235.0, some(Answer.moves)))
+  second = sound(1440.0).spiked([hertz, 186.0])
+  expect said(loaded(first: sound(1800.0).spiked([232.5]), second: second), 232.5) == answer
+}
+
+test "near a low peak, that reaches one resolution" {
+  (hertz, answer) = each((14.25, none), (14.5, some(Answer.moves)))
+  second = sound(1440.0).spiked([hertz, 11.0])
+  expect said(loaded(first: sound(1800.0).spiked([13.75]), second: second), 13.75) == answer
+}
+
+test "a point within 1% that's half as tall is left to her, even if it hasn't grown" {
+  (height, answer) = each((1.24, some(Answer.moves)), (1.25, none))
+  first = sound(1800.0).spiked([232.5], height: 2.5)
+  second = sound(1440.0).spiked([186.0]).spiked([234.0], height: height)
+  expect said(loaded(first: first, second: second), 232.5) == answer
+}
+
+test "a peak only moves if it goes the way of the speed" {
+  (rpm, from, to, answer) = each(
+    (1790.0, 234.0, 231.0, some(Answer.moves)),
+    (1790.0, 231.0, 234.0, none),
+    (1810.0, 232.0, 235.0, some(Answer.moves)),
+    (1810.0, 235.0, 232.0, none),
+  )
+
+  files = loaded(first: sound(1800.0).spiked([from]), second: sound(rpm).spiked([to]))
+  on = Measurement { ..usual, second_speed: if rpm < 1800.0 { 1790.0 } else { 1810.0 } }
+  expect said(files, from, on: on) == answer
 }
 
 test "a raised peak is left to her if the second file is missing, or doesn't cover both places" {
@@ -82,7 +112,7 @@ test "a raised peak can't be checked if the speeds are too alike to show a move"
 test "a hum that fades inside its own moved zone isn't taken to move" {
   slight = Measurement { ..usual, second_speed: 1785.0 }
   first = sound(1800.0).spiked([232.5])
-  (hertz, answer) = each((232.5, none), (230.5, some(Answer.moves)))
+  (hertz, answer) = each((232.5, none), (230.5, none), (230.0, some(Answer.moves)))
   files = loaded(first: first, second: sound(1785.0).spiked([hertz], height: 4.0))
   expect said(files, 232.5, on: slight) == answer
 }
