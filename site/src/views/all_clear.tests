@@ -1,0 +1,72 @@
+// Growth that the page sees in her files, and that has to hold back the all-clear.
+import test_tabs { BrowserTab, css }
+import ../rules/samples { moved_race_hertz, race_hertz, sound }
+import ./steps { answer_all, report, started_with, verdict }
+
+with test_tabs
+
+const all_clear: List<Text> = ["Nothing found", "No gear or bearing is complaining"]
+const not_ruled_out: List<Text> = ["Not all checked", "Damage can't be ruled out"]
+
+const race: Text = "High-speed shaft bearing, outer race"
+const knock: Text = "between 230.65 and 235.31 Hz"
+const third_knock: Text = "between 691.96 and 705.94 Hz"
+
+fn unreadable(tab: BrowserTab) -> List<Text> { tab.texts(css(".unreadable .name")) }
+
+// The verdict's notes, once the report has been seen to say all that the verdict does.
+fn notes(tab: BrowserTab) -> List<Text> {
+  (shown, written) = (verdict(tab), report(tab))
+  expect written.starts_with("{shown[0]}: {shown[1]}\n{tab.texts(css(".reason"))[0]}\n")
+  expect tab.texts(css(".steps li, .note")).all(line => written.contains("\n- {line}\n"))
+  tab.texts(css(".note"))
+}
+
+const unsure_of = "You answered “Can't tell” where your first chart has grown:"
+
+test "Can't tell of peaks that grew leaves their part unchecked, until she answers otherwise" {
+  set_time_limit(120s)
+  tab = started_with(
+    first: sound(1800.0).spiked([232.5, 697.5], height: 100.0),
+    second: sound(1440.0).spiked([232.5, 697.5, 186.0, 558.0], height: 100.0),
+  )
+
+  _ = answer_all(tab, "t", [knock, third_knock])
+  if each(false, true) { tab.reload() }
+  expect verdict(tab) == not_ruled_out and unreadable(tab) == [race]
+  expect notes(tab)
+    == ["{unsure_of} the peak {knock} grew 100 times, and the peak {third_knock} grew 100 times."]
+  expect report(tab).ends_with("Not checked\n- {race}\n")
+
+  tab.click("Change 230.65 to 235.31 Hz: Couldn't tell")
+  tab.click("No peak")
+  expect verdict(tab) == not_ruled_out
+  expect notes(tab) == ["{unsure_of} the peak {third_knock} grew 100 times."]
+  tab.click("Change 691.96 to 705.94 Hz: Couldn't tell")
+  tab.click("No peak")
+  expect verdict(tab) == all_clear and notes(tab) == []
+}
+
+test "so does Can't tell of growth in a zone that's partly seen" {
+  tab = started_with(first: sound(1800.0).spiked([697.5]).ending_at(700.0))
+  _ = answer_all(tab, "t", [third_knock])
+  expect verdict(tab) == not_ruled_out and unreadable(tab) == [race]
+  expect notes(tab) == ["{unsure_of} the peak {third_knock} grew 10 times."]
+}
+
+test "a peak that grew and can't be read is noted beside another part's verdict too" {
+  tab = started_with(
+    first: sound(1800.0).spiked(race_hertz).spiked([720.0], height: 1.5),
+    second: sound(1440.0).spiked(moved_race_hertz),
+  )
+
+  _ = answer_all(tab, "t", ["at 720.00 Hz"])
+  expect verdict(tab) == ["Likeliest damage", race] and unreadable(tab) == ["Stage 3 pinion"]
+  expect notes(tab) == ["{unsure_of} the peak at 720.00 Hz grew 1.5 times."]
+}
+
+test "Can't tell of a peak that hasn't grown still ends in the all-clear" {
+  tab = started_with()
+  expect answer_all(tab, "t", ["between 37.38 and 37.55 Hz"]).has("between 37.38 and 37.55 Hz")
+  expect verdict(tab) == all_clear and notes(tab) == []
+}
