@@ -8,7 +8,7 @@ import ./gearbox { Gearbox }
 import ./measurement { Measurement }
 import ./practice { Practice }
 import ./questions
-import ./reader { Survey }
+import ./reader { Finding, Survey }
 import ./suspects { Suspect }
 import ./verdict
 
@@ -236,4 +236,25 @@ pub proof fn a_lost_peak_is_not_waved_through(
   }
 
   prove now.is_lost(sighting)
+}
+
+// If a peak grew, and she can't read it, then no part that rings there is clear, and there's no
+// all-clear.
+pub proof fn unread_growth_is_not_waved_through(
+  interview: Interview,
+  gearbox: Gearbox,
+  survey: Survey,
+  grown: Finding,
+  suspect: Suspect,
+) {
+  spec now = interview.evidence(gearbox, survey: survey)
+
+  require survey.findings.has(grown) and grown.top.growth >= 1.5
+  require now.answer_at(grown.peak) == :unsure
+  require now.peaks.has(grown.peak) and now.suspects.has(suspect) and suspect.rings_in(grown.peak)
+
+  claim questions.screening(now, suspect) != :clear
+  claim if verdict.judge(now) returns found {
+    if advice.on(found, now, gearbox) returns said { said.tone != :all_clear }
+  }
 }
