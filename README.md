@@ -16,9 +16,6 @@ page keeps the rule, until the owner changes it.
 - **Should the top choose between parts that share a peak?** The ticket gives only the nearest line.
   But parts closer than the resolution are never separated by that peak, so all of them are given.
 
-**Should "Can't tell" of a peak that grew hold back the all-clear?** No ticket says so, and it doesn't
-if the part's telltales have cleared it. That's so whether the zone was wholly or partly seen.
-
 ## Using it
 
 1. On **Gearbox**, enter up to four planetary or parallel stages, and their bearings.
@@ -121,6 +118,8 @@ point on ties.
   is 0 somewhere in it. The page gives no answer there, and its growth is that of the points it sees.
 - Any peak that grew 1.5 or more and has no answer from the page, even one that's partly seen, is put
   to you, with its growth, before any verdict.
+- While such a peak is answered "Can't tell", no part in it is clear, and any verdict has a note with
+  the peak and its growth. That goes for one where you overrule the page, too.
 - The rest are asked when they're needed.
 
 Of the points a resolution or more from every peak, a note gives the one that grew most, if by 3 or
@@ -192,8 +191,10 @@ tried. Three limits apply to all of the rules.
 - Proved: the green all-clear is only given if nothing is under suspicion and every part is clear. A
   part is only clear if one of its peaks is answered "No peak". For a gear or bearing, that peak must
   hold no tooth rate, nor twice or three times one.
-- Not covered: one such peak is enough. A part's other peaks may be unasked, or answered "Can't tell"
-  however much they grew. The note on a stray point doesn't hold back the all-clear either.
+- Proved: while a peak that the page found to have grown 1.5 or more is answered "Can't tell", no part
+  in it is clear, and there's no all-clear. Its note is only tested.
+- Not covered: otherwise one quiet peak is enough. A part's other peaks may be unasked, or answered
+  "Can't tell". The note on a stray point doesn't hold back the all-clear either.
 - Proved: new charts remember each peak that moved or was unchecked. The interview doesn't end until
   it's found again, or every peak where it could be has an answer. If one of those is "Can't tell" and
   it hasn't been found, no part in that peak is clear and there's no all-clear, even after another

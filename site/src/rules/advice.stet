@@ -312,9 +312,18 @@ pub fn notes(evidence: Evidence, layout: Gearbox, survey: Survey = Survey {}) ->
     )
   }
 
-  for peak in evidence.peaks.filter(peak => evidence.is_in_doubt(peak)) {
+  for peak in evidence.peaks.filter(peak => evidence.has_unread_sighting(peak)) {
     found.push(
       "The peak {words.place(peak, measurement)} was raised before, and can't be read now."
+    )
+  }
+
+  unread = survey.findings
+    .filter(it => evidence.has_unread_growth(it.peak))
+    .map(it => "the peak {words.place(it.peak, measurement)} grew {words.times(it.top.growth)}")
+  if not unread.is_empty() {
+    found.push(
+      "You answered “Can't tell” where your first chart has grown: {unread.join(", and ")}."
     )
   }
 

@@ -28,6 +28,8 @@ pub type Evidence {
   // Where peaks were raised on earlier charts, and those of them that she then couldn't read.
   pub readonly sightings: List<Band>,
   pub readonly unread_sightings: List<Band>,
+  // The peaks in which the page sees growth.
+  pub readonly grown: List<Band>,
 }
   claim are_resolved(@peaks, @measurement.resolution.units)
   claim every suspect in @suspects {
@@ -56,9 +58,11 @@ pub fn Evidence.new(
   readings: [Reading],
   sightings: [Band] = [],
   unread_sightings: [Band] = [],
+  grown: [Band] = [],
 ) -> Evidence {
   claim result.suspects == suspects and result.measurement == measurement
   claim result.sightings == sightings and result.unread_sightings == unread_sightings
+  claim result.grown == grown
 
   // A peak only counts as moving if she said so.
   claim every peak, answer in result.answers {
@@ -81,7 +85,7 @@ pub fn Evidence.new(
   }
 
   peaks = peaks_of(suspects, measurement.resolution)
-  Evidence { measurement, suspects, peaks, answers, sightings, unread_sightings }
+  Evidence { measurement, suspects, peaks, answers, sightings, unread_sightings, grown }
 }
 
 spec fn bands_of(suspects: [Suspect]) -> [Band] {
@@ -122,9 +126,18 @@ pub fn Evidence.is_lost(self, sighting: Band) -> Bool {
   not @peaks.any(peak => @could_be_in(sighting, peak) and @is_raised(peak))
 }
 
+// Whether she can't read a peak in which there's reason to expect damage.
+pub fn Evidence.is_in_doubt(self, peak: Band) -> Bool {
+  @has_unread_growth(peak) or @has_unread_sighting(peak)
+}
+
+pub fn Evidence.has_unread_growth(self, peak: Band) -> Bool {
+  @answer_at(peak) == :unsure and @grown.has(peak)
+}
+
 // Whether a lost sighting could be in this peak, and she can't tell. A "Can't tell" from earlier
 // charts stands until she answers on these.
-pub fn Evidence.is_in_doubt(self, peak: Band) -> Bool {
+pub fn Evidence.has_unread_sighting(self, peak: Band) -> Bool {
   match @answer_at(peak) {
     some(:unsure) => @sightings.any(it => @could_be_in(it, peak) and @is_lost(it))
     none => @unread_sightings.any(it => @could_be_in(it, peak) and @is_lost(it))

@@ -33,6 +33,7 @@ pub fn Interview.evidence(self, gearbox: Gearbox, survey: Survey = Survey {}) ->
   claim result.measurement == @measurement
   claim result.sightings == @sightings and result.unread_sightings == @unread_sightings
   claim result.suspects == suspects.line_up(gearbox, @measurement)
+  claim every found in survey.findings { found.top.growth < 1.5 or result.grown.has(found.peak) }
   claim every peak: Band {
     result.answer_at(peak)
       == counted(latest(survey.readings() + @readings, peak), peak, @measurement)
@@ -44,6 +45,7 @@ pub fn Interview.evidence(self, gearbox: Gearbox, survey: Survey = Survey {}) ->
     survey.readings() + @readings,
     sightings: @sightings,
     unread_sightings: @unread_sightings,
+    grown: survey.grown_peaks(),
   )
 }
 
