@@ -1,7 +1,8 @@
 // Growth that the page sees in her files, and that has to hold back the all-clear.
 import test_tabs { BrowserTab, css }
-import ../rules/samples { moved_race_hertz, race_hertz, sound }
-import ./steps { answer_all, report, started_with, verdict }
+import ../rules/helpers { after, peak_near }
+import ../rules/samples { Sample, moved_race_hertz, race_hertz, sound, usual }
+import ./steps { answer_all, asked, deny_all, listed, report, started_with, verdict }
 
 with test_tabs
 
@@ -69,4 +70,81 @@ test "Can't tell of a peak that hasn't grown still ends in the all-clear" {
   tab = started_with()
   expect answer_all(tab, "t", ["between 37.38 and 37.55 Hz"]).has("between 37.38 and 37.55 Hz")
   expect verdict(tab) == all_clear and notes(tab) == []
+}
+
+// Goes on with the same charts, after pressing these buttons in their form.
+fn change_charts(tab: BrowserTab, buttons: [Str]) {
+  tab.click("Change charts")
+  for button in buttons { tab.click(button) }
+  tab.click("Go on with these charts")
+}
+
+fn growth(tab: BrowserTab) -> List<Text> { tab.texts(css(".growth")) }
+
+test "a No peak that she gave by eye is asked again, with its growth, once the page can answer" {
+  set_time_limit(120s)
+  tab = started_with(first: sound(1800.0).spiked([232.5], height: 1.8), second_speed: "1445")
+  expect deny_all(tab).size == 20 and verdict(tab) == all_clear
+  change_charts(tab, ["Use 1,440.1 rpm"])
+  if each(false, true) { tab.reload() }
+  expect asked(tab) == knock and tab.is_visible("Question 20")
+  expect growth(tab) == ["On your first chart it grew 1.8 times, at 232.50 Hz."]
+  expect not listed(tab).any(row => row.starts_with("230.65"))
+
+  // Now she has been told, so her answer stands.
+  expect deny_all(tab) == [knock] and verdict(tab) == all_clear
+  tab.reload()
+  expect verdict(tab) == all_clear
+  change_charts(tab, [])
+  expect verdict(tab) == all_clear and listed(tab).has("230.65 to 235.31 Hz No peak")
+}
+
+test "a No peak that she gave by eye gives way to the page's reading, and doesn't come back" {
+  set_time_limit(120s)
+  tab = started_with(
+    first: sound(1800.0).spiked(race_hertz),
+    second: sound(1440.0).spiked(moved_race_hertz),
+    second_speed: "1445",
+  )
+
+  _ = deny_all(tab)
+  change_charts(tab, ["Use 1,440.1 rpm"])
+  expect verdict(tab) == ["Likeliest damage", race] and notes(tab) == []
+  expect tab.has_text(css(".reason"), "3 of its 3 peaks") and tab.is_visible("Undo")
+  expect listed(tab).count(row => row.contains("Raised, and moves (read by the page")) == 3
+  expect report(tab).contains("- 230.65 to 235.31 Hz: Raised, and moves (read by the page")
+  change_charts(tab, ["Remove the healthy chart's file"])
+  expect asked(tab) == knock and not listed(tab).any(row => row.starts_with("230.65"))
+}
+
+test "removing a second file that doesn't fit brings back the question of a peak that grew" {
+  set_time_limit(120s)
+  tab = started_with(first: sound(1800.0).spiked([690.0]).ending_at(690.0), second: Sample {
+    heights: List.filled(8001, 1.0),
+  })
+
+  expect deny_all(tab).has("at 690.00 Hz")
+  change_charts(tab, ["Remove the second chart's file"])
+  expect asked(tab) == "at 690.00 Hz"
+  expect growth(tab) == ["On your first chart it grew 10 times, at 690.00 Hz."]
+}
+
+test "a No peak that was saved with no word of what she was told is asked again if it grew" {
+  tab = started_with(first: sound(1800.0).spiked([232.5], height: 1.8))
+  readings = [232.5, 37.4].map(hertz => {
+    peak = peak_near(after(usual, []), hertz)
+    "\{\"peak\":\{\"low\":{peak.low},\"high\":{peak.high}},\"answer\":\"absent\"}"
+  })
+
+  charts = `{"speed":1800.0,"second_speed":1440.0,"resolution":0.5,"healthy_speed":1800.0}`
+  tab.store(
+    :local,
+    "which-gear",
+    `{"interview":{"measurement":CHARTS,"readings":[READINGS]}}`
+      .replace("CHARTS", charts)
+      .replace("READINGS", readings.join(",")),
+  )
+  tab.reload()
+  expect listed(tab) == ["37.38 to 37.55 Hz No peak"]
+  expect deny_all(tab) == [knock] and verdict(tab) == all_clear
 }
