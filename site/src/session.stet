@@ -91,7 +91,10 @@ pub fn start_practice(fault: Size?) {
 }
 
 pub fn answer(peak: Band, given: Answer) {
-  change(it => if edit it.interview is some(interview) { interview.record(peak, given) })
+  of_files = copy @survey
+  change(it => if edit it.interview is some(interview) {
+    interview.record(peak, given, survey: of_files)
+  })
 }
 
 pub fn go_back() {

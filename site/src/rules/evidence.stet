@@ -17,7 +17,12 @@ pub table Answer | points: Int | hoped_points: Int {
 
 pub Answer is Json
 
-pub data Reading is Json { peak: Band, answer: Answer }
+pub data Reading is Json {
+  peak: Band,
+  answer: Answer,
+  // Whether it's her answer to a question that said how much the peak had grown.
+  was_told_of_growth: Bool = false,
+}
 
 pub type Evidence {
   pub readonly measurement: Measurement,
@@ -43,6 +48,10 @@ pub type Evidence {
 
 // The last thing that she said about a peak.
 pub spec fn latest(readings: [Reading], peak: Band) -> Answer? {
+  claim if result is some(answer) {
+    any reading in readings { reading.peak == peak and reading.answer == answer }
+  }
+
   last = try readings.last()
   if last.peak == peak { last.answer } else { latest(readings[..readings.size - 1], peak) }
 }
@@ -66,7 +75,8 @@ pub fn Evidence.new(
 
   // A peak only counts as moving if she said so.
   claim every peak, answer in result.answers {
-    answer != :moves or readings.has(Reading { peak, answer })
+    answer != :moves
+      or any reading in readings { reading.peak == peak and reading.answer == :moves }
   }
 
   // Each peak has her latest answer, except for a move that her charts couldn't have shown.

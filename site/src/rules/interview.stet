@@ -39,6 +39,15 @@ pub fn Interview.evidence(self, gearbox: Gearbox, survey: Survey = Survey {}) ->
       == counted(latest(survey.readings() + @readings, peak), peak, @measurement)
   }
 
+  // Where a peak grew, no "No peak" of hers counts unless she was told so, however the files and
+  // the answer came together.
+  claim every found in survey.findings {
+    if found.top.growth >= 1.5 and result.answer_at(found.peak) == :absent {
+      (any other in survey.findings { other.peak == found.peak and other.answer == :absent })
+        or @readings.has(Reading { peak: found.peak, answer: :absent, was_told_of_growth: true })
+    }
+  }
+
   Evidence(
     suspects.line_up(gearbox, @measurement),
     @measurement,
@@ -85,9 +94,13 @@ spec fn was_looked_for(sighting: Band, evidence: Evidence) -> Bool {
     }
 }
 
-pub fn Interview.record(edit self, peak: Band, answer: Answer) {
+// The survey is the one that its question was asked from.
+pub fn Interview.record(edit self, peak: Band, answer: Answer, survey: Survey = Survey {}) {
+  // She has only been told of a growth that the page saw as she answered.
+  spec has_grown = any found in survey.findings { found.peak == peak and found.top.growth >= 1.5 }
+  claim @readings.last() == Reading { peak, answer, was_told_of_growth: has_grown }
+
   // Nothing is left of an earlier answer for this peak.
-  claim @readings.last() == Reading { peak, answer }
   claim every reading in @readings { reading.peak != peak or reading.answer == answer }
 
   // The other answers stay as they were.
@@ -96,7 +109,7 @@ pub fn Interview.record(edit self, peak: Band, answer: Answer) {
   }
 
   @readings.retain(reading => reading.peak != peak)
-  @readings.push(Reading { peak, answer })
+  @readings.push(Reading { peak, answer, was_told_of_growth: survey.grown_peaks().has(peak) })
   @chosen = none
 }
 
