@@ -130,6 +130,10 @@ overrule any, and Back takes back only your own. New charts are read afresh, and
 your "No peak" wherever the first and healthy files show growth of 1.5 or more. That's so even in part
 of a zone, and even if the page can't answer from them. A new speed for the healthy file does so too.
 
+Whenever the page can answer, your "No peak" at a peak that grew 1.5 or more only stands if its question
+told you of growth. Otherwise it's dropped, and the peak is read or asked about like any other. An
+answer that was saved with no record of its question counts as one where you weren't told.
+
 **Where a peak comes from.** After a raised peak's top and growth, the list and the report give its
 part and line, in the words of "Whose peak it would be":
 
@@ -208,8 +212,10 @@ tried. Three limits apply to all of the rules.
 - Proved: where it answers "No peak", each point in the zone is under 1.5 times a healthy point within
   one resolution. It gives no answer at all for a zone that the first or healthy file cuts off.
 - Proved: whenever it can answer from the files, the interview doesn't end until each peak that grew
-  1.5 or more has an answer, however little of its zone is seen. Any answer will do, even an earlier
-  "No peak" that you gave without being told the growth.
+  1.5 or more has an answer, however little of its zone is seen. Your "No peak" there only counts if
+  the page saw growth in that peak as you gave it. That the question then shows it is only tested.
+- Not covered: once you've been told of a peak's growth, a coarser resolution that leaves the peak
+  as it was doesn't ask again, even if its wider zone takes in a point that grew more.
 - Only tested: that each point's growth is worked out wherever it can be, and isn't too low. It's
   rounded to 12 digits, which makes 0.3 over 0.2 just 1.5.
 - Only tested: that a new file drops your "No peak" wherever it shows growth, and that a zone with a

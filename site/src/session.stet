@@ -21,7 +21,8 @@ data Saved is Json {
   interview: Interview? = none,
 }
 
-// An interview as it stands. It's over when there's no question left.
+// An interview as it stands, with only the answers that count. It's over when there's no question
+// left.
 pub type Progress {
   pub readonly interview: Interview,
   pub readonly survey: Survey,
@@ -56,7 +57,7 @@ live survey = @own_charts.map(on => reader.survey(@files, @layout, on)) else Sur
 fn progress_of(interview: Interview, gearbox: Gearbox, of_files: Survey) -> Progress {
   evidence = interview.evidence(gearbox, survey: of_files)
   Progress {
-    interview,
+    interview: Interview { ..interview, readings: interview.own_answers(of_files) },
     survey: of_files,
     evidence,
     question: interview.question(evidence, survey: of_files),
@@ -148,7 +149,7 @@ fn change(make_change: pure fn(edit Saved)) {
 
 // The page's answers and hers.
 fn answers() -> List<Reading> {
-  own = @saved.value.interview?.readings else []
+  own = @progress?.interview.readings else []
   @survey.standing(own) + own
 }
 

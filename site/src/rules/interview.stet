@@ -14,7 +14,8 @@ import ./verdict
 
 pub data Interview is Json {
   measurement: Measurement,
-  // Her own answers. The oldest comes first, and there's at most one for each peak.
+  // Her own answers. The oldest comes first, and there's at most one for each peak. Only those that
+  // `own_answers` gives count.
   readings: List<Reading> = [],
   // Where she saw a raised peak on earlier charts, or where that would be at this speed.
   sightings: List<Band> = [],
@@ -28,6 +29,20 @@ pub data Interview is Json {
   practice: Practice? = none,
 }
 
+// Her answers, without any "No peak" at a peak whose growth the page sees and she wasn't told of.
+pub fn Interview.own_answers(self, survey: Survey) -> List<Reading> {
+  claim every it: Reading {
+    result.has(it)
+      == (@readings.has(it)
+        and (it.answer != :absent
+          or it.was_told_of_growth
+          or every found in survey.findings { found.peak != it.peak or found.top.growth < 1.5 }))
+  }
+
+  grown = survey.grown_peaks()
+  @readings.filter(it => it.answer != :absent or it.was_told_of_growth or not grown.has(it.peak))
+}
+
 // Her answers come after the page's, so they overrule them.
 pub fn Interview.evidence(self, gearbox: Gearbox, survey: Survey = Survey {}) -> Evidence {
   claim result.measurement == @measurement
@@ -36,7 +51,7 @@ pub fn Interview.evidence(self, gearbox: Gearbox, survey: Survey = Survey {}) ->
   claim every found in survey.findings { found.top.growth < 1.5 or result.grown.has(found.peak) }
   claim every peak: Band {
     result.answer_at(peak)
-      == counted(latest(survey.readings() + @readings, peak), peak, @measurement)
+      == counted(latest(survey.readings() + @own_answers(survey), peak), peak, @measurement)
   }
 
   // Where a peak grew, no "No peak" of hers counts unless she was told so, however the files and
@@ -51,7 +66,7 @@ pub fn Interview.evidence(self, gearbox: Gearbox, survey: Survey = Survey {}) ->
   Evidence(
     suspects.line_up(gearbox, @measurement),
     @measurement,
-    survey.readings() + @readings,
+    survey.readings() + @own_answers(survey),
     sightings: @sightings,
     unread_sightings: @unread_sightings,
     grown: survey.grown_peaks(),
@@ -116,6 +131,7 @@ pub fn Interview.record(edit self, peak: Band, answer: Answer, survey: Survey = 
 // Takes back her latest answer, and asks its question again unless the page has an answer there. If
 // an answer was being changed, this only leaves it as it was.
 pub fn Interview.go_back(edit self, survey: Survey = Survey {}) {
+  @readings = @own_answers(survey)
   taken_back = if @is_changing(survey) { none } else { @readings.pop()?.peak }
   @chosen = if taken_back is some(peak) and survey.answer_at(peak) is none { peak } else { none }
 }
@@ -139,11 +155,12 @@ pub fn Interview.remeasure(
 ) {
   spec is_same_speed = measurement.speed == old @measurement.speed
   spec new_peaks = evidence.peaks_of(suspects.line_up(gearbox, measurement), measurement.resolution)
+  spec stood = (old self).own_answers(survey)
   claim @measurement == measurement
   claim is_same_speed or @readings.is_empty()
 
-  // No answer is made up: each is one that she gave, about that very peak.
-  claim every kept in @readings { (old @readings).has(kept) and new_peaks.has(kept.peak) }
+  // No answer is made up or brought back: each is one of hers that stood, about that very peak.
+  claim every kept in @readings { stood.has(kept) and new_peaks.has(kept.peak) }
 
   // No "No peak" is left to hide what a new file shows.
   claim every kept in @readings { not (kept.answer == :absent and outgrown.has(kept.peak)) }
@@ -156,7 +173,7 @@ pub fn Interview.remeasure(
   }
 
   // Whether or not its answer is kept, a raised peak is remembered, whoever saw it.
-  claim every reading in survey.standing(old @readings) + old @readings {
+  claim every reading in survey.standing(stood) + stood {
     if reading.answer is :moves | :unchecked {
       @sightings.has((old @measurement).at_speed(reading.peak, measurement.speed))
     }
@@ -173,7 +190,8 @@ pub fn Interview.remeasure(
     }
   }
 
-  answers = survey.standing(@readings) + @readings
+  own = @own_answers(survey)
+  answers = survey.standing(own) + own
   raised =
     answers.filter(reading => reading.answer is :moves | :unchecked).map(reading => reading.peak)
   before = @evidence(gearbox, survey: survey)
@@ -185,7 +203,7 @@ pub fn Interview.remeasure(
   peaks = evidence.peaks_of(suspects.line_up(gearbox, measurement), measurement.resolution)
 
   // At another speed every line is somewhere else, so no answer carries over.
-  if measurement.speed != @measurement.speed { @readings.clear() }
+  @readings = if measurement.speed == @measurement.speed { own } else { [] }
   @readings.retain(reading => still_holds(reading, peaks, measurement, outgrown))
   @measurement = measurement
   @chosen = none

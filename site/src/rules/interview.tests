@@ -5,10 +5,17 @@ import ./report
 import ./samples { loaded, moved_race_hertz, race_hertz, sound, usual }
 import ./standings
 
-fn begun(measurement: Measurement, answers: [(F64, Answer)]) -> Interview {
+fn begun(
+  measurement: Measurement,
+  answers: [(F64, Answer)],
+  survey: Survey = Survey {},
+) -> Interview {
   var interview = Interview { measurement }
   blank = after(measurement, [])
-  for (hertz, answer) in answers { interview.record(peak_near(blank, hertz), answer) }
+  for (hertz, answer) in answers {
+    interview.record(peak_near(blank, hertz), answer, survey: survey)
+  }
+
   interview
 }
 
@@ -206,12 +213,13 @@ test "a peak that grew is put to her before the verdict, even if no verdict need
   survey = race_survey()
   expect verdict.judge(begun(usual, []).evidence(three_stage, survey: survey)) is :named(_)
   expect begun(usual, []).asking_with(survey) == "690.00"
-  expect begun(usual, [(690.0, :absent)]).asking_with(survey) is none
+  expect begun(usual, [(690.0, :absent)]).asking_with(survey) == "690.00"
+  expect begun(usual, [(690.0, :absent)], survey: survey).asking_with(survey) is none
 }
 
 test "her answer overrules the page's, which stands again once she takes hers back" {
   (survey, peak) = (race_survey(), peak_near(after(usual, []), 465.0))
-  var interview = begun(usual, [(690.0, :absent), (465.0, :unsure)])
+  var interview = begun(usual, [(690.0, :absent), (465.0, :unsure)], survey: survey)
   expect interview.evidence(three_stage, survey: survey).answer_at(peak) == :unsure
   interview.go_back(survey: survey)
   expect interview.evidence(three_stage, survey: survey).answer_at(peak) == :moves
@@ -220,7 +228,7 @@ test "her answer overrules the page's, which stands again once she takes hers ba
 
 test "going back from a change to the page's answer takes back none of hers" {
   survey = race_survey()
-  var interview = begun(usual, each([], [(690.0, Answer.absent)]))
+  var interview = begun(usual, each([], [(690.0, Answer.absent)]), survey: survey)
   before = copy interview
   interview.chosen = peak_near(after(usual, []), 465.0)
   expect interview.can_go_back(survey)
@@ -229,7 +237,7 @@ test "going back from a change to the page's answer takes back none of hers" {
 }
 
 test "a peak that the page saw raised is looked for again without the files, unless she overruled it" {
-  var interview = begun(usual, [(232.5, :absent)])
+  var interview = begun(usual, [(232.5, :absent)], survey: race_survey())
   interview.remeasure(three_stage, usual, survey: race_survey())
   expect interview.sightings.map(hertz) == ["465.97", "698.95"]
   expect interview.said() == ["232.98 absent"] and interview.asking() == "465.97"
@@ -243,4 +251,23 @@ test "growth in a new file drops her No peak there, and nothing else" {
     peak_near(blank, 720.0),
   ])
   expect interview.said() == ["660.00 absent", "720.00 stays"]
+}
+
+test "Back passes over a No peak that has been dropped" {
+  survey = race_survey()
+  var interview = begun(usual, [(660.0, :absent), (720.0, :unsure), (690.0, :absent)])
+  interview.go_back(survey: survey)
+  expect interview.said() == ["660.00 absent"]
+}
+
+test "a No peak that she gave once told outlasts a spell of going by eye, unless she gives it again" {
+  (survey, is_given_again) = (race_survey(), each(false, true))
+  var interview = begun(usual, [(690.0, :absent)], survey: survey)
+  interview.remeasure(three_stage, Measurement { ..usual, second_speed: 1445.0 }, survey: survey)
+  if is_given_again {
+    interview.record(peak_near(after(usual, []), 690.0), :absent)
+  }
+
+  interview.remeasure(three_stage, usual)
+  expect (interview.asking_with(survey) == "690.00") == is_given_again
 }
