@@ -2,7 +2,7 @@
 import test_tabs { BrowserTab, css }
 import ../rules/helpers { after, peak_near }
 import ../rules/samples { Sample, moved_race_hertz, race_hertz, sound, usual }
-import ./steps { answer_all, asked, deny_all, listed, report, started_with, verdict }
+import ./steps { answer_all, asked, deny_all, fill_in, listed, report, started_with, verdict }
 
 with test_tabs
 
@@ -147,4 +147,86 @@ test "a No peak that was saved with no word of what she was told is asked again 
   tab.reload()
   expect listed(tab) == ["37.38 to 37.55 Hz No peak"]
   expect deny_all(tab) == [knock] and verdict(tab) == all_clear
+}
+
+fn stray_note(hertz: Str) -> Text {
+  "Your first chart grew 100 times at {hertz} Hz, where none of the lines that I follow is. "
+    + "Check the tooth counts and the bearings, and keep an eye on it."
+}
+
+const check_the_layout: Text = "Check the tooth counts and the bearings, since a wrong one puts a part's lines in the wrong place."
+
+fn is_held_back_by(tab: BrowserTab, times: Str, hertz: Str) -> Bool {
+  verdict(tab) == not_ruled_out
+    and tab.has_text(css(".reason"), "grew {times} times at {hertz} Hz, outside every shaded zone.")
+    and tab.texts(css(".steps li")).has(check_the_layout)
+    and not tab.screen().contains("baseline")
+    and not report(tab).contains("baseline")
+}
+
+test "the peaks of a bearing that was entered wrong hold back the all-clear" {
+  tab = started_with(
+    first: sound(1800.0).spiked([243.0, 486.0, 729.0], height: 100.0),
+    second: sound(1440.0).spiked([194.5, 388.75, 583.25], height: 100.0),
+  )
+
+  _ = deny_all(tab)
+  if each(false, true) { tab.reload() }
+  expect is_held_back_by(tab, "100", "243.00") and notes(tab) == [stray_note("243.00")]
+  expect tab.texts(css(".steps li")) == [check_the_layout]
+}
+
+test "so does growth that's only just outside a zone" {
+  tab = started_with(first: sound(1800.0).spiked([235.75], height: 100.0))
+  _ = deny_all(tab)
+  expect is_held_back_by(tab, "100", "235.75") and notes(tab) == []
+}
+
+test "a point that's half as tall on the second chart is a hum, and only gets its note" {
+  height = each(50.0, 49.0)
+  tab = started_with(
+    first: sound(1800.0).spiked([657.0], height: 100.0),
+    second: sound(1440.0).spiked([657.0], height: height),
+  )
+
+  _ = deny_all(tab)
+  expect notes(tab) == [stray_note("657.00")]
+  expect if height == 50.0 {
+    verdict(tab) == all_clear
+  } else {
+    is_held_back_by(tab, "100", "657.00")
+  }
+}
+
+test "with no second file nothing is a hum, and she's asked for a second chart" {
+  first = sound(1800.0).spiked([657.0], height: 100.0)
+  tab = started_with(first: first, second: none, second_speed: each("1440", ""))
+  _ = deny_all(tab)
+  expect is_held_back_by(tab, "100", "657.00") and notes(tab) == [stray_note("657.00")]
+  expect tab.texts(css(".steps li")) == [
+    check_the_layout,
+    "Take a second chart, best at a speed that's 10% or more away, and load its file. I can then tell whether that growth is only a hum.",
+  ]
+
+  tab.click("Enter new charts")
+  fill_in(tab, first: none, second: sound(1440.0).spiked([657.0], height: 100.0), healthy: none)
+  tab.click("Go on with these charts")
+  expect verdict(tab) == all_clear
+}
+
+test "it takes a growth of 3 to hold back the all-clear" {
+  height = each(3.0, 2.9)
+  tab = started_with(first: sound(1800.0).spiked([657.0], height: height))
+  _ = deny_all(tab)
+  expect if height == 3.0 { is_held_back_by(tab, "3", "657.00") } else { verdict(tab) == all_clear }
+}
+
+test "growth outside the zones is given beside parts that couldn't be checked" {
+  tab = started_with(
+    first: sound(1800.0).spiked([235.75], height: 100.0).spiked([697.5], height: 1.5)
+  )
+  _ = answer_all(tab, "t", [third_knock])
+  expect is_held_back_by(tab, "100", "235.75") and unreadable(tab) == [race]
+  expect tab.has_text(css(".reason"), "1 of the 25 suspects couldn't be checked.")
+  expect tab.has_text(css(".steps"), "Measure again under steady load") and notes(tab).size == 1
 }
