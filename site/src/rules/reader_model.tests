@@ -9,6 +9,7 @@ import ./helpers { after }
 import ./interview { Interview }
 import ./measurement { Measurement, Rpm }
 import ./reader
+import ./report
 import ./samples { sound, usual }
 import ./suspects { Suspect }
 import ./verdict
@@ -95,8 +96,9 @@ fn visit(second: Speed, healthy: Speed) -> Visit {
   }
 }
 
-fn Visit.survey(self) -> reader.Survey {
-  files = Exports { first: @first.chart(), second: @second.chart(), healthy: @healthy.chart() }
+fn Visit.survey(self, has_second: Bool = true) -> reader.Survey {
+  second = if has_second { some(@second.chart()) } else { none }
+  files = Exports { first: @first.chart(), second, healthy: @healthy.chart() }
   reader.survey(files, three_stage, @on)
 }
 
@@ -202,6 +204,62 @@ test "the page's answers are the plain model's" (
 
   expect survey.grown_peaks()
     == blank.peaks.filter(peak => survey.obstacles.is_empty() and now.has_grown(peak))
+}
+
+// Of the points outside every zone that grew 3 or more and aren't hums, the one that grew most.
+fn Visit.unplaced(self, peaks: [Band], has_second: Bool) -> Top? {
+  var best: Top? = none
+  for place, height in @first.heights {
+    top = Top { place, height, healthy: healthy_height(@first, @healthy, place) }
+    if top.healthy == 0 or not top.reaches(30) { continue }
+    if peaks.any(peak => 2 * peak.distance_to(place * step) <= resolution) { continue }
+    would_move = place * step * (@second.tenths - 18_000).abs() >= resolution * 18_000
+    is_there = @second.heights[max(0, place - 1)..place + 2].any(other => 2 * other >= height)
+    if has_second and would_move and is_there { continue }
+    if best is some(it) and it.height * top.healthy >= height * it.healthy { continue }
+    best = top
+  }
+
+  best
+}
+
+// A taller point near one edge of a peak, and a new height near the same place on the second chart.
+data Spike { peak: u8, is_upper: Bool, offset: u8, first: u8, shift: u8, second: u8 }
+type Spikes = List<Spike> where it.size <= 6
+
+test "the all-clear is held back just by growth that's outside every zone and is no hum" (
+  second: Speed,
+  healthy: Speed,
+  has_second: Bool,
+  spikes: Spikes,
+) {
+  set_time_limit(120s)
+  var now = visit(second, healthy)
+  peaks = after(now.on, []).peaks
+  for spike in spikes {
+    peak = peaks[Int(spike.peak) % peaks.size]
+    place = (if spike.is_upper { peak.high } else { peak.low }) / step + Int(spike.offset) % 9 - 4
+    now.first.set(place, 10 + Int(spike.first) % 6)
+    now.second.set(place + Int(spike.shift) % 5 - 2, 5 + Int(spike.second) % 4)
+  }
+
+  // She sees nothing in any zone, whatever she's told.
+  survey = now.survey(has_second: has_second)
+  var interview = Interview { measurement: now.on }
+  for peak in peaks { interview.record(peak, :absent, survey: survey) }
+  written = report.write(
+    interview.evidence(three_stage, survey: survey),
+    three_stage,
+    false,
+    survey: survey,
+  )
+  if survey.obstacles.is_empty() and now.unplaced(peaks, has_second) is some(top) {
+    expect written.starts_with("Not all checked: Damage can't be ruled out\n")
+    expect written.lines()[1].contains(" at {(F64(top.place) / 4.0).to_fixed(2)} Hz, ")
+    expect written.contains("Take a second chart") == not has_second
+  } else {
+    expect written.starts_with("Nothing found: ")
+  }
 }
 
 // Makes each of a part's lines taller on a chart, where they'd be at a speed in tenths of an rpm.
