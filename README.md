@@ -122,8 +122,14 @@ point on ties.
   the peak and its growth. That goes for one where you overrule the page, too.
 - The rest are asked when they're needed.
 
-Of the points a resolution or more from every peak, a note gives the one that grew most, if by 3 or
-more.
+**Growth outside the zones.** Of the points a resolution or more from every peak, a note gives the one
+that grew most, if by 3 or more. While the page can answer, any point outside every zone that grew 3 or
+more also holds back the all-clear, unless it's a hum.
+- A *hum* is a point that the two speeds would move by at least the resolution, but that's still there
+  on the second file. With no second file, nothing is a hum.
+- If nothing is raised, the verdict is then "Damage can't be ruled out". It gives the point that grew
+  most, the lowest on ties, and tells you to check the tooth counts and the bearings. With no second
+  file it asks for one. If some parts also couldn't be checked, it says both.
 
 **The page's answers count as yours** under every rule. The list and the report mark them. You can
 overrule any, and Back takes back only your own. New charts are read afresh, and a new file drops
@@ -198,7 +204,9 @@ tried. Three limits apply to all of the rules.
 - Proved: while a peak that the page found to have grown 1.5 or more is answered "Can't tell", no part
   in it is clear, and there's no all-clear. Its note is only tested.
 - Not covered: otherwise one quiet peak is enough. A part's other peaks may be unasked, or answered
-  "Can't tell". The note on a stray point doesn't hold back the all-clear either.
+  "Can't tell".
+- Proved: whenever the page can answer from the files, there's no all-clear if a point outside every
+  zone was found to have grown 3 or more, and isn't a hum. Which point is given is only tested.
 - Proved: new charts remember each peak that moved or was unchecked. The interview doesn't end until
   it's found again, or every peak where it could be has an answer. If one of those is "Can't tell" and
   it hasn't been found, no part in that peak is clear and there's no all-clear, even after another
@@ -220,8 +228,8 @@ tried. Three limits apply to all of the rules.
   rounded to 12 digits, which makes 0.3 over 0.2 just 1.5.
 - Only tested: that a new file drops your "No peak" wherever it shows growth, and that a zone with a
   healthy height of 0 gets no answer. That it gets no "No peak" is proved.
-- Not covered: the page sees no growth where the healthy file has ended or is 0. It also says nothing
-  of growth that's outside every zone but less than a resolution from a peak.
+- Not covered: the page sees no growth where the healthy file has ended or is 0. Nor does growth on
+  the second chart alone hold back the all-clear.
 
 **The page never answers "moves" for a peak that still stands out within 1% of its old place.**
 - Proved: where it answers "moves", the second file reaches half a resolution to each side of the

@@ -33,12 +33,24 @@ const keep_watching: Text =
 const more_than_one: Text =
   "No one of these explains all of their moving peaks, so more than one may be damaged."
 
-pub fn on(found: Verdict, evidence: Evidence, layout: Gearbox) -> Advice {
+const check_the_layout: Text = "Check the tooth counts and the bearings, since a wrong one puts a part's lines in the wrong place."
+
+const load_a_second_chart: Text = "Take a second chart, best at a speed that's 10% or more away, and load its file. I can then tell "
+  + "whether that growth is only a hum."
+
+pub fn on(
+  found: Verdict,
+  evidence: Evidence,
+  layout: Gearbox,
+  survey: Survey = Survey {},
+) -> Advice {
   proved require is_backed(found, evidence)
 
-  // An all-clear takes a "No peak" for every part, and not just the lack of a "Yes".
+  // An all-clear takes a "No peak" for every part, and not just the lack of a "Yes". It also takes
+  // files with no growth that's left unaccounted for outside the zones.
   claim (result.tone == :all_clear)
     == (found is :quiet
+      and survey.unplaced is none
       and every suspect in evidence.suspects { questions.screening(evidence, suspect) == :clear })
 
   names = titles(found.suspects(), layout)
@@ -79,7 +91,7 @@ pub fn on(found: Verdict, evidence: Evidence, layout: Gearbox) -> Advice {
       ],
       offers: [new_offer(evidence.measurement)],
     }
-    :quiet => nothing_raised(evidence, layout)
+    :quiet => nothing_raised(evidence, layout, survey)
   }
 }
 
@@ -185,7 +197,7 @@ fn frequencies(peaks: [Band], charts: Measurement) -> Text {
   peaks.map(peak => words.hertz(peak, charts)).join(", ")
 }
 
-fn nothing_raised(evidence: Evidence, layout: Gearbox) -> Advice {
+fn nothing_raised(evidence: Evidence, layout: Gearbox, survey: Survey) -> Advice {
   unread = evidence.suspects.filter(suspect => questions.screening(evidence, suspect) != :clear)
   bare = parts.bare_seats(layout).map(seat => "{seat.title(layout)} bearings")
   left_out = if bare.is_empty() {
@@ -194,7 +206,10 @@ fn nothing_raised(evidence: Evidence, layout: Gearbox) -> Advice {
     " These were not entered, and so not checked: {bare.join(", ")}."
   }
 
-  if not unread.is_empty() { return not_all_checked(evidence, unread, layout, left_out) }
+  if not unread.is_empty() or survey.unplaced is not none {
+    return not_all_checked(evidence, unread, layout, survey, left_out)
+  }
+
   Advice {
     tone: :all_clear,
     label: "Nothing found",
@@ -215,6 +230,7 @@ fn not_all_checked(
   evidence: Evidence,
   unread: [Suspect],
   layout: Gearbox,
+  survey: Survey,
   left_out: Str,
 ) -> Advice {
   hidden = unread.filter(suspect => not questions.hidden_telltales(evidence, suspect).is_empty())
@@ -239,13 +255,28 @@ fn not_all_checked(
     steps.push("If a hum is in the way, take the chart at another speed.")
   }
 
+  var reasons = List<Text>()
+  if not unread.is_empty() {
+    reasons.push(
+      "Nothing that follows the shaft's speed was seen, but {unread.size} of the "
+        + "{evidence.suspects.size} suspects couldn't be checked.{why_hidden(evidence, hidden, layout)}"
+    )
+  }
+
+  if survey.unplaced is some(top) {
+    reasons.push(
+      "Your first chart grew {words.times(top.growth)} at "
+        + "{words.number(top.point.frequency, evidence.measurement)} Hz, outside every shaded zone."
+    )
+    steps.push(check_the_layout)
+    if not survey.has_file(:second) { steps.push(load_a_second_chart) }
+  }
+
   if is_noisy or asked is none { offers.push(new_offer(evidence.measurement)) }
   Advice {
     label: "Not all checked",
     headline: "Damage can't be ruled out",
-    reason: "Nothing that follows the shaft's speed was seen, but {unread.size} of the "
-      + "{evidence.suspects.size} suspects couldn't be checked."
-      + "{why_hidden(evidence, hidden, layout)}{left_out}",
+    reason: "{reasons.join(" ")}{left_out}",
     steps,
     offers,
   }

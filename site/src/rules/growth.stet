@@ -14,6 +14,7 @@ pub type Comparison {
   growths: List<Growth?>,
   pub readonly resolution: Microhertz,
 }
+  claim @points.is_sorted_by(point => point.frequency)
   claim @growths.size == @points.size
   claim every n, point in @points {
     if @growths[n] is some(growth) { is_growth_of(point, growth, @healthy, @resolution) }

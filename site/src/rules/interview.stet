@@ -265,7 +265,7 @@ pub proof fn a_lost_peak_is_not_waved_through(
 
   claim questions.screening(now, suspect) != :clear
   claim if verdict.judge(now) returns found {
-    if advice.on(found, now, gearbox) returns said { said.tone != :all_clear }
+    if advice.on(found, now, gearbox, survey: survey) returns said { said.tone != :all_clear }
   }
 
   prove now.is_lost(sighting)
@@ -288,6 +288,6 @@ pub proof fn unread_growth_is_not_waved_through(
 
   claim questions.screening(now, suspect) != :clear
   claim if verdict.judge(now) returns found {
-    if advice.on(found, now, gearbox) returns said { said.tone != :all_clear }
+    if advice.on(found, now, gearbox, survey: survey) returns said { said.tone != :all_clear }
   }
 }

@@ -29,7 +29,12 @@ pub data Survey {
   findings: List<Finding> = [],
   // The point that grew most away from every peak, if that's enough to mention.
   stray: Grown? = none,
+  // The point that grew most outside every zone and is no hum, if that's enough to hold back the
+  // all-clear.
+  unplaced: Grown? = none,
 }
+
+pub fn Survey.has_file(self, role: Role) -> Bool { @file_names.any(((it, _)) => it == role) }
 
 pub fn Survey.readings(self) -> List<Reading> {
   claim every reading in result {
@@ -121,6 +126,20 @@ spec fn went_with_the_speed(found: Finding, files: Exports, on: Measurement) -> 
   if second_speed > on.speed { to > from } else { to < from }
 }
 
+// Whether a point of the first file is in no peak's zone, and isn't a hum. A hum is a point that
+// the two speeds would move by a resolution, but that's still there on the second file.
+spec fn is_unplaced(point: Point, peaks: [Band], files: Exports, on: Measurement) -> Bool {
+  resolution = on.resolution.units
+  (every peak in peaks { 2 * peak.distance_to(point.frequency) > resolution })
+    and not (files.second is some(second)
+      and on.second_speed is some(speed)
+      and point.frequency * (speed.units - on.speed.units).abs() >= resolution * on.speed.units
+      and any other in second.points {
+        2 * (other.frequency - point.frequency).abs() <= resolution
+          and 2.0 * other.height >= point.height
+      })
+}
+
 pub fn survey(files: Exports, gearbox: Gearbox, on: Measurement) -> Survey {
   // It never answers "No peak" for a zone that it can't wholly see, or that grew 1.5 or more.
   claim every found in result.findings {
@@ -145,6 +164,16 @@ pub fn survey(files: Exports, gearbox: Gearbox, on: Measurement) -> Survey {
     every peak in evidence.peaks_of(suspects.line_up(gearbox, on), on.resolution) {
       if seen.has_growth_in(peak.zone(on.resolution.units), 1.5) {
         any found in result.findings { found.peak == peak and found.top.growth >= 1.5 }
+      }
+    }
+  }
+
+  // Nor does it pass over a point outside every zone that grew 3 or more, and isn't a hum.
+  claim if result.obstacles.is_empty() and compare(files, :first, on) is some(seen) {
+    all_peaks = evidence.peaks_of(suspects.line_up(gearbox, on), on.resolution)
+    every n, point in seen.points {
+      if seen.has_grown_at(n, 3.0) and is_unplaced(point, all_peaks, files, on) {
+        result.unplaced is not none
       }
     }
   }
@@ -190,7 +219,30 @@ pub fn survey(files: Exports, gearbox: Gearbox, on: Measurement) -> Survey {
     file_names,
     findings,
     stray: if stray is some(it) and it.growth >= stray_growth { it } else { none },
+    unplaced: unplaced_growth(first, peaks, files, on),
   }
+}
+
+fn unplaced_growth(first: Comparison, peaks: [Band], files: Exports, on: Measurement) -> Grown? {
+  claim if result is some(top) {
+    top.growth >= 3.0 and is_unplaced(top.point, peaks, files, on)
+  }
+
+  claim every n, point in first.points {
+    if first.has_grown_at(n, 3.0) and is_unplaced(point, peaks, files, on) { result is not none }
+  }
+
+  top = try first.greatest(
+    point => not is_hum(point, files, on)
+      and not peaks.any(peak => point.is_in(peak.zone(on.resolution.units)))
+  )
+  if top.growth >= stray_growth { top } else { none }
+}
+
+fn is_hum(point: Point, files: Exports, on: Measurement) -> Bool {
+  second = files.second else return false
+  on.can_follow(point.surroundings(0))
+    and has_half_of(point, second.points, point.surroundings(on.resolution.units / 2))
 }
 
 // If any file is new, these are the peaks with growth. That's a reason to doubt an earlier "No
@@ -287,5 +339,11 @@ fn follow(peak: Band, top: Point, second: Comparison, on: Measurement) -> Answer
 
 // Whether any of these points is in a zone, and at least half as tall as the top.
 fn has_half_of(top: Point, points: [Point], zone: Band) -> Bool {
-  points.any(point => point.is_in(zone) and 2.0 * point.height >= top.height)
+  proved require points.is_sorted_by(point => point.frequency)
+  claim result == any point in points { point.is_in(zone) and 2.0 * point.height >= top.height }
+
+  // This may be asked of every point of a chart, so it only looks in the zone.
+  from = points.partition_point(point => point.frequency < zone.low)
+  to = points.partition_point(point => point.frequency <= zone.high)
+  points[from..to].any(point => 2.0 * point.height >= top.height)
 }

@@ -17,7 +17,7 @@ pub fn write(
   survey: Survey = Survey {},
   own: [Reading] = [],
 ) -> Text {
-  said = advice.on(verdict.judge(evidence), evidence, layout)
+  said = advice.on(verdict.judge(evidence), evidence, layout, survey: survey)
   [
     if is_practice { "Practice on a simulated turbine\n\n" } else { "" },
     "{said.label}: {said.headline}\n{said.reason}\n",

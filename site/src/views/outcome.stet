@@ -24,7 +24,7 @@ fn hidden_truth(progress: Progress, said: advice.Advice, layout: Gearbox) -> Tex
 }
 
 fn advice_on(progress: Progress, layout: Gearbox) -> advice.Advice {
-  advice.on(progress.verdict, progress.evidence, layout)
+  advice.on(progress.verdict, progress.evidence, layout, survey: progress.survey)
 }
 
 fn download_report(progress: Progress) {
