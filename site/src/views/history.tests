@@ -368,3 +368,60 @@ test "a peak that rose as the shaft slowed is put to her" {
 
   expect asked(tab) == "between 230.65 and 235.31 Hz" and listed(tab) == []
 }
+
+const fast_race: Text = "High-speed shaft bearing, inner race"
+const slow_pair: Text = "Intermediate shaft bearing, rollers or Low-speed shaft bearing, inner race"
+const slow_hertz = [44.25, 46.25, 48.25, 92.5, 138.75]
+
+const finer_steps: List<Text> = [
+  "Take a chart that resolves 0.2 Hz or better. That's a record of about 10 seconds.",
+  "Hold the speed steady at 1,800 rpm or use order tracking, since any drift smears the peaks together again.",
+]
+
+// Each of these spikes follows the shaft, and she says so wherever she's asked.
+fn with_moving(spikes: [F64]) -> BrowserTab {
+  tab = started_with(
+    first: sound(1800.0).spiked(spikes),
+    second: sound(1440.0).spiked(spikes.map(hertz => 0.8 * hertz)),
+  )
+
+  while tab.count(css(".question")) == 1 {
+    reply(tab, if tab.texts(css(".growth")).any(it => it.contains(" grew ")) { "y" } else { "n" })
+  }
+
+  tab
+}
+
+test "a worn bearing that's plain to see doesn't wait for the finer chart that two others need" {
+  tab = with_moving([277.0, 307.0, 337.0, 614.0, 921.0] + slow_hertz)
+  reason =
+    "{fast_race} has 5 moving peaks that no other part which fits as well shares. At 0.5 Hz, "
+      + "these raise the same peaks, so this chart can't say which it is: {slow_pair}."
+  inspect: List<Text> = [
+    "Inspect this now: {fast_race}.",
+    "Turn the bearing and borescope the whole inner raceway, for spalling and for axial cracks.",
+    "Look for steel in the filter, on the magnets and in a sample of the oil or grease.",
+  ]
+
+  steps = inspect + finer_steps + [
+    "If no finer chart can be had, inspect each of these too: Intermediate shaft bearing, rollers; "
+      + "Low-speed shaft bearing, inner race.",
+  ]
+
+  expect verdict(tab) == ["Inspect now", fast_race] and tab.texts(css(".reason")) == [reason]
+  expect tab.texts(css(".steps li")) == steps
+  expect report(tab)
+    .starts_with("Inspect now: {fast_race}\n{reason}\n\nWhat to do\n- {steps.join("\n- ")}\n\n")
+  expect tab.texts(css(".implicated .score"))[..3] == ["10", "10", "10"]
+  tab.click("Enter the finer chart")
+  expect tab.value("Resolution") == "0.2"
+}
+
+test "parts that all raise the same peaks only get the finer chart" {
+  tab = with_moving(slow_hertz)
+  expect verdict(tab) == ["A finer measurement is needed", slow_pair]
+  expect tab.texts(css(".reason"))
+    == ["At 0.5 Hz, these raise the same peaks, so this chart can't say which it is."]
+  expect tab.texts(css(".steps li"))
+    == finer_steps + ["If no finer chart can be had, inspect each of these parts."]
+}
