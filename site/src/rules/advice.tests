@@ -1,7 +1,7 @@
-import ./evidence { Reading }
+import ./evidence { Answer, Reading }
 import ./examples { three_stage }
 import ./gearbox { Bearing }
-import ./helpers { Charts, Hunch, after, after_hunches, coarse, fine, title }
+import ./helpers { Charts, Hunch, Sharpness, after, after_hunches, coarse, fine, title }
 import ./measurement { Rpm, Tenths }
 
 test "a peak that stays put is explained, and one at a grid frequency may be electrical" {
@@ -171,4 +171,61 @@ test "an overlap's speed check is worked out at the finer chart's resolution" {
   evidence = after(Measurement { speed: 1800.0, resolution: 1.0 }, [(3.4, :unchecked)])
   said = on(:unconfirmed_overlap([], 0.5), evidence, three_stage)
   expect said.steps[0].contains("resolves 0.5 Hz") and said.steps[2].contains("16% or more")
+}
+
+// The parts in each sentence that says that they raise the same peaks. One that gives no parts
+// speaks of the headline's.
+fn said_to_overlap(said: Advice, among: [Suspect]) -> List<List<Suspect>> {
+  sentences = said.reason.split_text(". ").list().filter(it => it.contains("the same peaks"))
+  sentences.map(sentence => {
+    given = among.filter(it => sentence.contains(title(it)))
+    if given.is_empty() { among.filter(it => said.headline.contains(title(it))) } else { given }
+  })
+}
+
+fn expect_true_of_overlap(evidence: Evidence, best: [Suspect], said: Advice) {
+  raised = evidence.peaks.filter(peak => evidence.is_raised(peak))
+  groups = said_to_overlap(said, best)
+  for part in best {
+    twins = best.filter(it => raised.all(peak => it.rings_in(peak) == part.rings_in(peak)))
+    expect groups.filter(group => group.has(part)) == if twins.size > 1 { [twins] } else { [] }
+
+    own = raised.count(
+      peak => evidence.answer_at(peak) == :moves and best.filter(it => it.rings_in(peak)) == [part]
+    )
+    expect said.steps.has("Inspect this now: {title(part)}.") == (own >= 2)
+    expect (said.headline + said.reason).contains(title(part))
+  }
+
+  expect not groups.is_empty() and said.offers[0].label == "Enter the finer chart"
+}
+
+test "with any two faults, an overlap says just which parts are alike, and which to inspect now" {
+  set_time_limit(120s)
+  resolution = each(Sharpness.usual, Sharpness.coarse).resolution
+  second_answer = each(Answer.moves, Answer.unchecked)
+  blank = after(Measurement { ..coarse, resolution }, [])
+  var overlaps = 0
+  for n, one in blank.suspects {
+    for other in blank.suspects[n..] {
+      readings = blank.peaks.map(peak => Reading {
+        peak,
+        answer: if one.rings_in(peak) {
+          :moves
+        } else if other.rings_in(peak) {
+          second_answer
+        } else {
+          :absent
+        },
+      })
+
+      evidence = Evidence(blank.suspects, blank.measurement, readings)
+      found = verdict.judge(evidence)
+      if found is not :overlap(_, _) | :unconfirmed_overlap(_, _) { continue }
+      expect_true_of_overlap(evidence, found.suspects(), on(found, evidence, three_stage))
+      overlaps += 1
+    }
+  }
+
+  expect overlaps > 0
 }
