@@ -51,6 +51,11 @@ damaged.
 Parts that overlap need the same evidence before you're told to inspect them. With less, they're
 "not named yet", and you're asked for the finer chart and for any speed check that's missing.
 
+Parts in an overlap are only said to "raise the same peaks" if their raised peaks are just the same.
+If one of the parts that fit best has two moving peaks that none of the others shares, you're told to
+inspect it now, with its own steps, even if the rest are "not named yet". The finer chart is still asked
+for. Any other part that fits as well is given apart, and waits with those that overlap.
+
 A speed check asks for the least whole percent of change that lets every listed peak be checked, and
 at least 10. If that's over 30, it asks for 10% and the coarsest round resolution at which that would
 do, and the form for new charts starts from that resolution. If the verdict also asks for a finer
@@ -178,6 +183,9 @@ tried. Three limits apply to all of the rules.
 - Proved: *lookalikes*, which are parts with just the same peaks, are always under the same heading
   of the list. A verdict or a second fault gives them together or not at all. That's also so of parts
   that differ only in peaks which are unasked or can't be read.
+- Proved: a part that you're told to inspect now has no lookalike among the rest of its overlap.
+- Only tested, with every pair of the 750 kW example's faults: which parts are said to raise the same
+  peaks, and that each with two moving peaks of its own is to be inspected now.
 - Only tested, with one fault at a time on both examples: a finer chart is asked for just when it would
   separate some of the verdict's parts, and is no finer than it has to be. None is asked for a second
   fault.
@@ -187,7 +195,7 @@ tried. Three limits apply to all of the rules.
 - Proved: a peak answered "stays put" gains no part any points, puts none under suspicion and comes
   from none. The verdict and any second fault give the same parts as if the answer were "No peak".
 - Proved: a part needs two peaks answered "moves" to be named, to be given as equally likely or as a
-  second fault, or to be in an overlap that you're told to inspect.
+  second fault, or to be a part of an overlap that you're told to inspect.
 - Proved: the latest answer for each peak is the one that counts. But "moves" only counts if the two
   speeds would move the peak by at least the resolution, in proportion to them.
 - Proved: new charts keep only answers that you gave about that very peak. At the same speed, they

@@ -72,14 +72,16 @@ pub fn on(
       steps_title: "What to inspect",
       steps: each_once(tied.flat_map(suspect => inspection(evidence, suspect))),
     }
-    :overlap(blurred, resolution) => Advice {
+    :overlap(front, resolution) => Advice {
       label: "A finer measurement is needed",
       headline: names,
-      reason: blur_reason(evidence),
-      steps: finer_chart(evidence, resolution) + [last_resort(evidence, blurred)],
+      reason: blur_reason(evidence, front, layout),
+      steps: finer_chart(evidence, resolution) + [last_resort(evidence, front, layout)],
       offers: [finer_offer(evidence.measurement, resolution)],
-    }
-    :unconfirmed_overlap(_, resolution) => unconfirmed_overlap(evidence, names, resolution)
+    }.after_plain_damage(evidence, front, layout)
+    :unconfirmed_overlap(front, resolution) => unconfirmed_overlap(
+      evidence, front, resolution, layout,
+    ).after_plain_damage(evidence, front, layout)
     :needs_speed_check(_) => needs_speed_check(evidence, names)
     :unclear(_) => Advice {
       label: "Too little to go on",
@@ -116,9 +118,52 @@ fn support(evidence: Evidence, suspect: Suspect) -> Text {
   "{moving} of its {evidence.peaks_for(suspect).size} peaks are raised and follow the shaft's speed."
 }
 
-fn blur_reason(evidence: Evidence) -> Text {
-  "At {words.resolution(evidence.measurement.resolution)}, these raise the same peaks, so this chart "
-    + "can't say which it is."
+// Parts can fit equally well by different peaks, as they do when two are damaged.
+fn blur_reason(evidence: Evidence, front: [Suspect], layout: Gearbox) -> Text {
+  blur =
+    "At {words.resolution(evidence.measurement.resolution)}, these raise the same peaks, so this "
+      + "chart can't say which it is"
+  plain = verdict.plain_to_see(evidence, front)
+  var overlapping = List<Text>(), apart = List<Text>()
+  for suspect in front {
+    twins = verdict.twins(evidence, front, suspect)
+    if twins.size == front.size { return "{blur}." }
+    if twins.size > 1 {
+      overlapping.push("{blur}: {titles(twins, layout)}.")
+    } else if not plain.has(suspect) {
+      apart.push("{suspect.part.title(layout)} fits as well, though its raised peaks differ.")
+    }
+  }
+
+  (each_once(overlapping) + apart).join(" ")
+}
+
+// An overlap's advice, led by any of its parts that can be inspected without a finer chart.
+fn Advice.after_plain_damage(
+  take self,
+  evidence: Evidence,
+  front: [Suspect],
+  layout: Gearbox,
+) -> Advice {
+  claim result.tone == old @tone
+
+  plain = verdict.plain_to_see(evidence, front)
+  if plain.is_empty() { return self }
+  var reasons = List<Text>(), steps = List<Text>()
+  for suspect in plain {
+    (name, count) = (suspect.part.title(layout), verdict.own_peaks(evidence, front, suspect))
+    reasons.push("{name} has {count} moving peaks that no other part which fits as well shares.")
+    steps.push("Inspect this now: {name}.")
+    steps.append(inspection(evidence, suspect))
+  }
+
+  Advice {
+    ..self,
+    label: "Inspect now",
+    headline: titles(plain, layout, between: " and "),
+    reason: (reasons + [@reason]).join(" "),
+    steps: steps + @steps,
+  }
 }
 
 fn finer_chart(evidence: Evidence, resolution: Resolution) -> List<Text> {
@@ -132,13 +177,18 @@ fn finer_chart(evidence: Evidence, resolution: Resolution) -> List<Text> {
   ]
 }
 
-fn unconfirmed_overlap(evidence: Evidence, names: Str, to_separate: Resolution) -> Advice {
+fn unconfirmed_overlap(
+  evidence: Evidence,
+  front: [Suspect],
+  to_separate: Resolution,
+  layout: Gearbox,
+) -> Advice {
   plan = speed_check.plan(unchecked_peaks(evidence), to_separate)
   resolution = plan.request.resolution
   Advice {
     label: "A finer measurement is needed",
-    headline: "Not named yet: {names}",
-    reason: "{blur_reason(evidence)} It may be none of them, since too few peaks have been seen to "
+    headline: "Not named yet: {titles(front, layout)}",
+    reason: "{blur_reason(evidence, front, layout)} It may be none of them, since too few peaks have been seen to "
       + "follow the shaft's speed.",
     steps: finer_chart(evidence, resolution)
       + second_chart(evidence.measurement, plan)
@@ -292,12 +342,18 @@ fn why_hidden(evidence: Evidence, hidden: [Suspect], layout: Gearbox) -> Text {
   "{why} The chart can't tell them from these: {titles(others, layout, between: "; ")}."
 }
 
-// Any step that sends her to inspect a part belongs in this function or the next, whose callers
-// have to prove that it's no hum.
-fn last_resort(evidence: Evidence, blurred: [Suspect]) -> Text {
-  proved require every suspect in blurred { moving_peaks(evidence, suspect) >= 2 }
+// Any advice to inspect a part has to go through this function or the next, whose callers have to
+// prove that it's no hum.
+fn last_resort(evidence: Evidence, front: [Suspect], layout: Gearbox) -> Text {
+  proved require every suspect in front { moving_peaks(evidence, suspect) >= 2 }
 
-  "If no finer chart can be had, inspect each of these parts."
+  plain = verdict.plain_to_see(evidence, front)
+  if plain.is_empty() {
+    return "If no finer chart can be had, inspect each of these parts."
+  }
+
+  rest = front.filter(suspect => not plain.has(suspect))
+  "If no finer chart can be had, inspect each of these too: {titles(rest, layout, between: "; ")}."
 }
 
 fn inspection(evidence: Evidence, suspect: Suspect) -> List<Text> {

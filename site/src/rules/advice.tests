@@ -40,8 +40,13 @@ test "no advice speaks of inspecting, unless each of its parts has two moving pe
 ) {
   evidence = after_hunches(charts, hunches)
   found = verdict.judge(evidence)
-  if sends_her_to_inspect(on(found, evidence, three_stage)) {
-    expect found.suspects().all(suspect => evidence.count(suspect, :moves) >= 2)
+  said = on(found, evidence, three_stage)
+  if sends_her_to_inspect(said) {
+    // The rest of an unconfirmed overlap isn't to be inspected, and is left out of the headline.
+    is_partial = found is :unconfirmed_overlap(_, _)
+    expect not (is_partial and said.steps.any(step => step.contains("inspect each")))
+    meant = found.suspects().filter(it => not is_partial or said.headline.contains(title(it)))
+    expect not meant.is_empty() and meant.all(suspect => evidence.count(suspect, :moves) >= 2)
   } else {
     expect found is not :named(_) | :overlap(_, _) | :tied(_)
   }
@@ -228,4 +233,36 @@ test "with any two faults, an overlap says just which parts are alike, and which
   }
 
   expect overlaps > 0
+}
+
+fn advice_after(answers: [(F64, Answer)]) -> Advice {
+  evidence = after(coarse, answers)
+  on(verdict.judge(evidence), evidence, three_stage)
+}
+
+test "a part with two moving peaks of its own is inspected, while an overlap awaits a speed check" {
+  said = advice_after([(307.0, :moves), (614.0, :moves), (37.4, :unchecked), (35.4, :unchecked)])
+  expect (said.label, said.headline) == ("Inspect now", "High-speed shaft bearing, inner race")
+  expect said.reason.ends_with(
+    "which it is: Stage 1 planet gear or Stage 1 ring gear. It may be none of them, since too few "
+      + "peaks have been seen to follow the shaft's speed."
+  )
+  expect said.steps.count(step => step.lower_ascii().contains("inspect")) == 1
+  expect said.steps.any(step => step.starts_with("Check these peaks on it: 35.34"))
+}
+
+test "a part with only one moving peak of its own is set apart from an overlap, but waits" {
+  said = advice_after([(307.0, :moves), (614.0, :unchecked), (37.4, :moves), (35.4, :moves)])
+  expect said.headline.starts_with("Not named yet: ") and not sends_her_to_inspect(said)
+  expect said.reason.contains(
+    "which it is: Stage 1 planet gear or Stage 1 ring gear. High-speed shaft bearing, inner race fits "
+      + "as well, though its raised peaks differ."
+  )
+}
+
+test "two parts that are plain to see each get their own steps" {
+  said = advice_after([233.0, 466.0, 307.0, 614.0, 37.4, 35.4].map(hertz => (hertz, :moves)))
+  expect said.headline
+    == "High-speed shaft bearing, outer race and High-speed shaft bearing, inner race"
+  expect said.steps[1].contains("outer raceway") and said.steps[4].contains("inner raceway")
 }

@@ -180,6 +180,39 @@ fn awaits_speed_check(evidence: Evidence, suspect: Suspect) -> Bool {
     and evidence.hoped_score(suspect) > 0
 }
 
+// Those of the parts that fit best whose raised peaks are just the same as this one's.
+pub fn twins(evidence: Evidence, front: [Suspect], suspect: Suspect) -> List<Suspect> {
+  claim every other: Suspect {
+    result.has(other)
+      == (front.has(other) and every peak in evidence.peaks {
+        not evidence.is_raised(peak) or other.rings_in(peak) == suspect.rings_in(peak)
+      })
+  }
+
+  raised = evidence.peaks.filter(peak => evidence.is_raised(peak))
+  front.filter(other => raised.all(peak => other.rings_in(peak) == suspect.rings_in(peak)))
+}
+
+// How many moving peaks a part has that no other of those that fit best shares.
+pub fn own_peaks(evidence: Evidence, front: [Suspect], suspect: Suspect) -> Size {
+  evidence.peaks.count(
+    peak => suspect.rings_in(peak)
+      and evidence.answer_at(peak) == :moves
+      and front.all(other => other == suspect or not other.rings_in(peak))
+  )
+}
+
+// Those of the parts that fit best that needn't wait for a finer chart.
+pub fn plain_to_see(evidence: Evidence, front: [Suspect]) -> List<Suspect> {
+  // None is blamed for a hum, or picked out from a part that the answers can't tell it from.
+  claim every suspect in result { front.has(suspect) and moving_peaks(evidence, suspect) >= 2 }
+  claim every suspect in result {
+    every other in front { other == suspect or not are_alike(evidence, suspect, other) }
+  }
+
+  front.filter(suspect => own_peaks(evidence, front, suspect) >= peaks_to_convict)
+}
+
 // The parts that best explain the moving peaks that the leaders don't, as a second fault would.
 pub fn second_faults(evidence: Evidence) -> List<Suspect> {
   claim every suspect in result { moving_peaks(evidence, suspect) >= 2 }
