@@ -7,15 +7,6 @@ inspect. When two suspects overlap, it says how fine a chart would tell them apa
 It runs in the browser with no server, and keeps your work there. It's written in Stet, whose pages
 are experimental, and it has only been tried in Chromium.
 
-## Open questions
-
-The ticket on where a peak comes from clashes with two of SPEC.md's rules. On just those peaks the
-page keeps the rule, until the owner changes it.
-- **Should a peak that stays put get a part?** The ticket gives one to every row with a top. But a
-  peak that ignores shaft speed is never blamed on a gear, so it gets none.
-- **Should the top choose between parts that share a peak?** The ticket gives only the nearest line.
-  But parts closer than the resolution are never separated by that peak, so all of them are given.
-
 ## Using it
 
 1. On **Gearbox**, enter up to four planetary or parallel stages, and their bearings.
@@ -152,11 +143,12 @@ part and line, in the words of "Whose peak it would be":
 
 - It's the line in that peak that's nearest the top. A top inside a bearing's band is at no distance
   from it. Lines that are equally near are all given, in that list's order, parted by "or".
-- If several parts share the peak, each is given in that way, by its own nearest line. A peak is a
-  chain of lines that are too close to resolve, so leaving out any part would separate two of them.
+- The top never chooses between parts that share a peak. Each is given, by its own nearest line. A peak
+  is a chain of lines that are too close to resolve, so leaving out any part would separate two of them.
   A tooth rate is from "Any gear of stage 3", which stands for that stage's mesh and all its gears.
-- A peak that stays put gets no part. Nor do the page's "No peak" answers, your own answers or the
-  note on a stray point. One whose speed wasn't checked does get its part, though it could be a hum.
+- A peak that stays put gets no part, since one that ignores shaft speed is never blamed on a gear. Nor
+  do the page's "No peak" answers, your own answers or the note on a stray point. One whose speed wasn't
+  checked does get its part, though it could be a hum.
 - The list and the report always say the same of it, and it changes no score, question or verdict.
 
 ## The rules
