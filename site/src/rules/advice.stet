@@ -33,11 +33,6 @@ const keep_watching: Text =
 const more_than_one: Text =
   "No one of these explains all of their moving peaks, so more than one may be damaged."
 
-const check_the_layout: Text = "Check the tooth counts and the bearings, since a wrong one puts a part's lines in the wrong place."
-
-const load_a_second_chart: Text = "Take a second chart, best at a speed that's 10% or more away, and load its file. I can then tell "
-  + "whether that growth is only a hum."
-
 pub fn on(
   found: Verdict,
   evidence: Evidence,
@@ -72,16 +67,21 @@ pub fn on(
       steps_title: "What to inspect",
       steps: each_once(tied.flat_map(suspect => inspection(evidence, suspect))),
     }
-    :overlap(front, resolution) => Advice {
-      label: "A finer measurement is needed",
-      headline: names,
-      reason: blur_reason(evidence, front, layout),
-      steps: finer_chart(evidence, resolution) + [last_resort(evidence, front, layout)],
-      offers: [finer_offer(evidence.measurement, resolution)],
-    }.after_plain_damage(evidence, front, layout)
-    :unconfirmed_overlap(front, resolution) => unconfirmed_overlap(
-      evidence, front, resolution, layout,
-    ).after_plain_damage(evidence, front, layout)
+    :overlap(front, resolution) => {
+      waiting = Advice {
+        label: "A finer measurement is needed",
+        headline: names,
+        reason: blur_reason(evidence, front, layout),
+        steps: finer_chart(evidence, resolution) + [last_resort(evidence, front, layout)],
+        offers: [finer_offer(evidence.measurement, resolution)],
+      }
+
+      waiting.after_plain_damage(evidence, front, layout)
+    }
+    :unconfirmed_overlap(front, resolution) => {
+      waiting = unconfirmed_overlap(evidence, front, resolution, layout)
+      waiting.after_plain_damage(evidence, front, layout)
+    }
     :needs_speed_check(_) => needs_speed_check(evidence, names)
     :unclear(_) => Advice {
       label: "Too little to go on",
@@ -120,22 +120,24 @@ fn support(evidence: Evidence, suspect: Suspect) -> Text {
 
 // Parts can fit equally well by different peaks, as they do when two are damaged.
 fn blur_reason(evidence: Evidence, front: [Suspect], layout: Gearbox) -> Text {
-  blur =
-    "At {words.resolution(evidence.measurement.resolution)}, these raise the same peaks, so this "
-      + "chart can't say which it is"
   plain = verdict.plain_to_see(evidence, front)
   var overlapping = List<Text>(), apart = List<Text>()
   for suspect in front {
     twins = verdict.twins(evidence, front, suspect)
-    if twins.size == front.size { return "{blur}." }
+    if twins.size == front.size { return same_peaks(evidence, "these") }
     if twins.size > 1 {
-      overlapping.push("{blur}: {titles(twins, layout)}.")
+      overlapping.push(same_peaks(evidence, titles(twins, layout, between: " and ")))
     } else if not plain.has(suspect) {
       apart.push("{suspect.part.title(layout)} fits as well, though its raised peaks differ.")
     }
   }
 
   (each_once(overlapping) + apart).join(" ")
+}
+
+fn same_peaks(evidence: Evidence, who: Str) -> Text {
+  "At {words.resolution(evidence.measurement.resolution)}, {who} raise the same peaks, so this chart "
+    + "can't say which it is."
 }
 
 // An overlap's advice, led by any of its parts that can be inspected without a finer chart.
@@ -152,7 +154,7 @@ fn Advice.after_plain_damage(
   var reasons = List<Text>(), steps = List<Text>()
   for suspect in plain {
     (name, count) = (suspect.part.title(layout), verdict.own_peaks(evidence, front, suspect))
-    reasons.push("{name} has {count} moving peaks that no other part which fits as well shares.")
+    reasons.push("{name} has {count} moving peaks that none of the other likeliest parts shares.")
     steps.push("Inspect this now: {name}.")
     steps.append(inspection(evidence, suspect))
   }
@@ -188,8 +190,8 @@ fn unconfirmed_overlap(
   Advice {
     label: "A finer measurement is needed",
     headline: "Not named yet: {titles(front, layout)}",
-    reason: "{blur_reason(evidence, front, layout)} It may be none of them, since too few peaks have been seen to "
-      + "follow the shaft's speed.",
+    reason: "{blur_reason(evidence, front, layout)} It may be none of them, since too few peaks "
+      + "have been seen to follow the shaft's speed.",
     steps: finer_chart(evidence, resolution)
       + second_chart(evidence.measurement, plan)
       + [keep_watching],
@@ -318,8 +320,15 @@ fn not_all_checked(
       "Your first chart grew {words.times(top.growth)} at "
         + "{words.number(top.point.frequency, evidence.measurement)} Hz, outside every shaded zone."
     )
-    steps.push(check_the_layout)
-    if not survey.has_file(:second) { steps.push(load_a_second_chart) }
+    steps.push(
+      "Check the tooth counts and the bearings, since a wrong one puts a part's lines in the wrong place."
+    )
+    if not survey.has_file(:second) {
+      steps.push(
+        "Take a second chart, best at a speed that's 10% or more away, and load its file. I can then "
+          + "tell whether that growth is only a hum."
+      )
+    }
   }
 
   if is_noisy or asked is none { offers.push(new_offer(evidence.measurement)) }

@@ -244,8 +244,8 @@ test "a part with two moving peaks of its own is inspected, while an overlap awa
   said = advice_after([(307.0, :moves), (614.0, :moves), (37.4, :unchecked), (35.4, :unchecked)])
   expect (said.label, said.headline) == ("Inspect now", "High-speed shaft bearing, inner race")
   expect said.reason.ends_with(
-    "which it is: Stage 1 planet gear or Stage 1 ring gear. It may be none of them, since too few "
-      + "peaks have been seen to follow the shaft's speed."
+    "Stage 1 planet gear and Stage 1 ring gear raise the same peaks, so this chart can't say which it "
+      + "is. It may be none of them, since too few peaks have been seen to follow the shaft's speed."
   )
   expect said.steps.count(step => step.lower_ascii().contains("inspect")) == 1
   expect said.steps.any(step => step.starts_with("Check these peaks on it: 35.34"))
@@ -255,8 +255,8 @@ test "a part with only one moving peak of its own is set apart from an overlap, 
   said = advice_after([(307.0, :moves), (614.0, :unchecked), (37.4, :moves), (35.4, :moves)])
   expect said.headline.starts_with("Not named yet: ") and not sends_her_to_inspect(said)
   expect said.reason.contains(
-    "which it is: Stage 1 planet gear or Stage 1 ring gear. High-speed shaft bearing, inner race fits "
-      + "as well, though its raised peaks differ."
+    "Stage 1 planet gear and Stage 1 ring gear raise the same peaks, so this chart can't say which it "
+      + "is. High-speed shaft bearing, inner race fits as well, though its raised peaks differ."
   )
 }
 

@@ -395,8 +395,8 @@ fn with_moving(spikes: [F64]) -> BrowserTab {
 test "a worn bearing that's plain to see doesn't wait for the finer chart that two others need" {
   tab = with_moving([277.0, 307.0, 337.0, 614.0, 921.0] + slow_hertz)
   reason =
-    "{fast_race} has 5 moving peaks that no other part which fits as well shares. At 0.5 Hz, "
-      + "these raise the same peaks, so this chart can't say which it is: {slow_pair}."
+    "{fast_race} has 5 moving peaks that none of the other likeliest parts shares. At 0.5 Hz, "
+      + "{slow_pair.replace(" or ", " and ")} raise the same peaks, so this chart can't say which it is."
   inspect: List<Text> = [
     "Inspect this now: {fast_race}.",
     "Turn the bearing and borescope the whole inner raceway, for spalling and for axial cracks.",
