@@ -7,6 +7,14 @@ inspect. When two suspects overlap, it says how fine a chart would tell them apa
 It runs in the browser with no server, and keeps your work there. It's written in Stet, whose pages
 are experimental, and it has only been tried in Chromium.
 
+## Open questions
+
+- **Should a verdict that's already "Damage can't be ruled out" also give growth outside the zones?**
+  The ticket leaves "other verdicts" unchanged. This one gives it, or a part that no chart can check
+  would keep that growth from ever being mentioned.
+- **Should a plain fault be inspected while the rest of its overlap is "not named yet"?** It is, since
+  it has two moving peaks of its own. The ticket's case only has an overlap whose peaks all move.
+
 ## Using it
 
 1. On **Gearbox**, enter up to four planetary or parallel stages, and their bearings.
@@ -109,7 +117,7 @@ point on ties.
   half its height and under 1.5 times the healthy one, while something else grew in the moved zone. The
   page also can't see a faded hum where the healthy file, scaled to the second speed, has ended or is 0,
   or a drifted one beyond the second file's end. Files can't always settle this, so overrule it if you
-  know of a hum there.
+  know of a hum there. And with speeds under 1% apart, you're usually asked about a real fault too.
 - A zone is *partly seen* if the first or healthy file doesn't wholly cover it, or the healthy height
   is 0 somewhere in it. The page gives no answer there, and its growth is that of the points it sees.
 - Any peak that grew 1.5 or more and has no answer from the page, even one that's partly seen, is put
@@ -156,7 +164,7 @@ part and line, in the words of "Whose peak it would be":
 *Proved* means that it holds for every input, and *only tested* that it held for those that were
 tried. Three limits apply to all of the rules.
 - The proofs go by the answers, whether yours or the page's, and not by the turbine. Yours overrules
-  the page's, even if you gave it before you loaded files that disagree.
+  the page's. Except for "No peak", that's so even if you gave it before you loaded files that disagree.
 - That each bearing you enter is looked for, and at the right frequencies, is only tested. Its lines
   are compared with a plain model and with figures worked out by hand.
 - All that the page and the report show, and the way from the fields to these rules, is only tested.
@@ -188,8 +196,9 @@ tried. Three limits apply to all of the rules.
   from none. The verdict and any second fault give the same parts as if the answer were "No peak".
 - Proved: a part needs two peaks answered "moves" to be named, to be given as equally likely or as a
   second fault, or to be a part of an overlap that you're told to inspect.
-- Proved: the latest answer for each peak is the one that counts. But "moves" only counts if the two
-  speeds would move the peak by at least the resolution, in proportion to them.
+- Proved: the latest answer for each peak is the one that counts, unless it's a "No peak" that's dropped
+  for growth you weren't told of. But "moves" only counts if the two speeds would move the peak by at
+  least the resolution, in proportion to them.
 - Proved: new charts keep only answers that you gave about that very peak. At the same speed, they
   keep each "moves" and "stays put" whose peak is unchanged.
 - Proved: charts taken as a speed check asks can check each peak that it lists. Of the peaks that it's

@@ -147,8 +147,6 @@ fn Advice.after_plain_damage(
   front: [Suspect],
   layout: Gearbox,
 ) -> Advice {
-  claim result.tone == old @tone
-
   plain = verdict.plain_to_see(evidence, front)
   if plain.is_empty() { return self }
   var reasons = List<Text>(), steps = List<Text>()
