@@ -209,6 +209,7 @@ pub fn survey(files: Exports, gearbox: Gearbox, on: Measurement) -> Survey {
     }
 
     found = read_peak(peak, first, second, teeth, on) else continue
+    prove found.answer != :absent or is_seen_ungrown(found.peak, files, on)
     findings.push(found)
   }
 
