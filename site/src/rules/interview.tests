@@ -2,7 +2,7 @@ import ./examples { three_stage }
 import ./helpers { Charts, after, coarse, fine, peak_near }
 import ./measurement { Rpm }
 import ./report
-import ./samples { loaded, moved_race_hertz, race_hertz, sound, usual }
+import ./samples { loaded, moved_race, usual, worn_race }
 import ./standings
 
 fn begun(
@@ -197,12 +197,8 @@ test "no part is clear while a line that she saw raised can't be read, on any ru
 
 // The page's reading of charts with a worn outer race, and of a peak at 690 Hz that's left to her.
 fn race_survey() -> Survey {
-  first = sound(1800.0).spiked(race_hertz).spiked([690.0], height: 1.7)
-  reader.survey(
-    loaded(first: first, second: sound(1440.0).spiked(moved_race_hertz)),
-    three_stage,
-    usual,
-  )
+  first = worn_race().spiked([690.0], height: 1.7)
+  reader.survey(loaded(first: first, second: moved_race()), three_stage, usual)
 }
 
 fn Interview.asking_with(self, survey: Survey) -> Text? {

@@ -1,6 +1,6 @@
 import ./examples { three_stage }
 import ./helpers { after, peak_near }
-import ./samples { Sample, loaded, moved_race_hertz, race_hertz, sound, usual }
+import ./samples { Sample, loaded, moved_race, race_hertz, sound, usual, worn_race }
 import ./words
 
 const one_speed = Measurement { ..usual, second_speed: none }
@@ -92,9 +92,9 @@ test "a peak only moves if it goes the way of the speed" {
 }
 
 test "a raised peak is left to her if the second file is missing, or doesn't cover both places" {
-  first = sound(1800.0).spiked(race_hertz)
+  first = worn_race()
   expect said(loaded(first: first, second: none), 697.5) is none
-  moving = sound(1440.0).spiked(moved_race_hertz)
+  moving = moved_race()
   expect said(loaded(first: first, second: moving.ending_at(697.75)), 697.5) == :moves
   expect said(loaded(first: first, second: moving.ending_at(697.5)), 697.5) is none
 

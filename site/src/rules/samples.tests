@@ -53,6 +53,10 @@ pub const usual = Measurement {
 pub const race_hertz = [232.5, 465.0, 697.5]
 pub const moved_race_hertz = [186.0, 372.0, 558.0]
 
+pub fn worn_race() -> Sample { sound(1800.0).spiked(race_hertz) }
+
+pub fn moved_race() -> Sample { sound(1440.0).spiked(moved_race_hertz) }
+
 pub fn loaded(
   first: Sample? = sound(1800.0),
   second: Sample? = sound(1440.0),

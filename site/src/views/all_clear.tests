@@ -1,29 +1,17 @@
 // Growth that the page sees in her files, and that has to hold back the all-clear.
 import test_tabs { BrowserTab, css }
 import ../rules/helpers { after, peak_near }
-import ../rules/samples { Sample, moved_race_hertz, race_hertz, sound, usual }
-import ./steps { answer_all, asked, deny_all, fill_in, listed, report, started_with, verdict }
-
-with test_tabs
-
-const all_clear: List<Text> = ["Nothing found", "No gear or bearing is complaining"]
-const not_ruled_out: List<Text> = ["Not all checked", "Damage can't be ruled out"]
-
-const race: Text = "High-speed shaft bearing, outer race"
-const knock: Text = "between 230.65 and 235.31 Hz"
-const third_knock: Text = "between 691.96 and 705.94 Hz"
-
-fn unreadable(tab: BrowserTab) -> List<Text> { tab.texts(css(".unreadable .name")) }
-
-// The verdict's notes, once the report has been seen to say all that the verdict does.
-fn notes(tab: BrowserTab) -> List<Text> {
-  (shown, written) = (verdict(tab), report(tab))
-  expect written.starts_with("{shown[0]}: {shown[1]}\n{tab.texts(css(".reason"))[0]}\n")
-  expect tab.texts(css(".steps li, .note")).all(line => written.contains("\n- {line}\n"))
-  tab.texts(css(".note"))
+import ../rules/samples { Sample, moved_race, sound, usual, worn_race }
+import ./steps {
+  asked, change_charts, deny_all, deny_all_but, fill_in, growth, listed, notes, report,
+  started_with, unreadable, verdict,
+}
+import ./wording {
+  all_clear, beside_tooth_line, knock, not_ruled_out, outer_race, stray_note, third_knock,
+  unsure_of,
 }
 
-const unsure_of = "You answered “Can't tell” where your first chart has grown:"
+with test_tabs
 
 test "Can't tell of peaks that grew leaves their part unchecked, until she answers otherwise" {
   set_time_limit(120s)
@@ -32,12 +20,12 @@ test "Can't tell of peaks that grew leaves their part unchecked, until she answe
     second: sound(1440.0).spiked([232.5, 697.5, 186.0, 558.0], height: 100.0),
   )
 
-  _ = answer_all(tab, "t", [knock, third_knock])
+  _ = deny_all_but(tab, [knock, third_knock], "t")
   if each(false, true) { tab.reload() }
-  expect verdict(tab) == not_ruled_out and unreadable(tab) == [race]
+  expect verdict(tab) == not_ruled_out and unreadable(tab) == [outer_race]
   expect notes(tab)
     == ["{unsure_of} the peak {knock} grew 100 times, and the peak {third_knock} grew 100 times."]
-  expect report(tab).ends_with("Not checked\n- {race}\n")
+  expect report(tab).ends_with("Not checked\n- {outer_race}\n")
 
   tab.click("Change 230.65 to 235.31 Hz: Couldn't tell")
   tab.click("No peak")
@@ -50,42 +38,30 @@ test "Can't tell of peaks that grew leaves their part unchecked, until she answe
 
 test "so does Can't tell of growth in a zone that's partly seen" {
   tab = started_with(first: sound(1800.0).spiked([697.5]).ending_at(700.0))
-  _ = answer_all(tab, "t", [third_knock])
-  expect verdict(tab) == not_ruled_out and unreadable(tab) == [race]
+  _ = deny_all_but(tab, [third_knock], "t")
+  expect verdict(tab) == not_ruled_out and unreadable(tab) == [outer_race]
   expect notes(tab) == ["{unsure_of} the peak {third_knock} grew 10 times."]
 }
 
 test "a peak that grew and can't be read is noted beside another part's verdict too" {
-  tab = started_with(
-    first: sound(1800.0).spiked(race_hertz).spiked([720.0], height: 1.5),
-    second: sound(1440.0).spiked(moved_race_hertz),
-  )
+  tab = started_with(first: worn_race().spiked([720.0], height: 1.5), second: moved_race())
 
-  _ = answer_all(tab, "t", ["at 720.00 Hz"])
-  expect verdict(tab) == ["Likeliest damage", race] and unreadable(tab) == ["Stage 3 pinion"]
+  _ = deny_all_but(tab, ["at 720.00 Hz"], "t")
+  expect verdict(tab) == ["Likeliest damage", outer_race] and unreadable(tab) == ["Stage 3 pinion"]
   expect notes(tab) == ["{unsure_of} the peak at 720.00 Hz grew 1.5 times."]
 }
 
 test "Can't tell of a peak that hasn't grown still ends in the all-clear" {
   tab = started_with()
-  expect answer_all(tab, "t", ["between 37.38 and 37.55 Hz"]).has("between 37.38 and 37.55 Hz")
+  expect deny_all_but(tab, [beside_tooth_line], "t").has(beside_tooth_line)
   expect verdict(tab) == all_clear and notes(tab) == []
 }
-
-// Goes on with the same charts, after pressing these buttons in their form.
-fn change_charts(tab: BrowserTab, buttons: [Str]) {
-  tab.click("Change charts")
-  for button in buttons { tab.click(button) }
-  tab.click("Go on with these charts")
-}
-
-fn growth(tab: BrowserTab) -> List<Text> { tab.texts(css(".growth")) }
 
 test "a No peak that she gave by eye is asked again, with its growth, once the page can answer" {
   set_time_limit(120s)
   tab = started_with(first: sound(1800.0).spiked([232.5], height: 1.8), second_speed: "1445")
   expect deny_all(tab).size == 20 and verdict(tab) == all_clear
-  change_charts(tab, ["Use 1,440.1 rpm"])
+  change_charts(tab, () => tab.click("Use 1,440.1 rpm"))
   if each(false, true) { tab.reload() }
   expect asked(tab) == knock and tab.is_visible("Question 20")
   expect growth(tab) == ["On your first chart it grew 1.8 times, at 232.50 Hz."]
@@ -95,25 +71,21 @@ test "a No peak that she gave by eye is asked again, with its growth, once the p
   expect deny_all(tab) == [knock] and verdict(tab) == all_clear
   tab.reload()
   expect verdict(tab) == all_clear
-  change_charts(tab, [])
+  change_charts(tab, () => {})
   expect verdict(tab) == all_clear and listed(tab).has("230.65 to 235.31 Hz No peak")
 }
 
 test "a No peak that she gave by eye gives way to the page's reading, and doesn't come back" {
   set_time_limit(120s)
-  tab = started_with(
-    first: sound(1800.0).spiked(race_hertz),
-    second: sound(1440.0).spiked(moved_race_hertz),
-    second_speed: "1445",
-  )
+  tab = started_with(first: worn_race(), second: moved_race(), second_speed: "1445")
 
   _ = deny_all(tab)
-  change_charts(tab, ["Use 1,440.1 rpm"])
-  expect verdict(tab) == ["Likeliest damage", race] and notes(tab) == []
+  change_charts(tab, () => tab.click("Use 1,440.1 rpm"))
+  expect verdict(tab) == ["Likeliest damage", outer_race] and notes(tab) == []
   expect tab.has_text(css(".reason"), "3 of its 3 peaks") and tab.is_visible("Undo")
   expect listed(tab).count(row => row.contains("Raised, and moves (read by the page")) == 3
   expect report(tab).contains("- 230.65 to 235.31 Hz: Raised, and moves (read by the page")
-  change_charts(tab, ["Remove the healthy chart's file"])
+  change_charts(tab, () => tab.click("Remove the healthy chart's file"))
   expect asked(tab) == knock and not listed(tab).any(row => row.starts_with("230.65"))
 }
 
@@ -124,7 +96,7 @@ test "removing a second file that doesn't fit brings back the question of a peak
   })
 
   expect deny_all(tab).has("at 690.00 Hz")
-  change_charts(tab, ["Remove the second chart's file"])
+  change_charts(tab, () => tab.click("Remove the second chart's file"))
   expect asked(tab) == "at 690.00 Hz"
   expect growth(tab) == ["On your first chart it grew 10 times, at 690.00 Hz."]
 }
@@ -147,11 +119,6 @@ test "a No peak that was saved with no word of what she was told is asked again 
   tab.reload()
   expect listed(tab) == ["37.38 to 37.55 Hz No peak"]
   expect deny_all(tab) == [knock] and verdict(tab) == all_clear
-}
-
-fn stray_note(hertz: Str) -> Text {
-  "Your first chart grew 100 times at {hertz} Hz, where none of the lines that I follow is. "
-    + "Check the tooth counts and the bearings, and keep an eye on it."
 }
 
 const check_the_layout: Text = "Check the tooth counts and the bearings, since a wrong one puts a part's lines in the wrong place."
@@ -225,8 +192,8 @@ test "growth outside the zones is given beside parts that couldn't be checked" {
   tab = started_with(
     first: sound(1800.0).spiked([235.75], height: 100.0).spiked([697.5], height: 1.5)
   )
-  _ = answer_all(tab, "t", [third_knock])
-  expect is_held_back_by(tab, "100", "235.75") and unreadable(tab) == [race]
+  _ = deny_all_but(tab, [third_knock], "t")
+  expect is_held_back_by(tab, "100", "235.75") and unreadable(tab) == [outer_race]
   expect tab.has_text(css(".reason"), "1 of the 25 suspects couldn't be checked.")
   expect tab.has_text(css(".steps"), "Measure again under steady load") and notes(tab).size == 1
 }

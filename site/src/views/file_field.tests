@@ -1,6 +1,7 @@
-import test_tabs { BrowserTab, css, open_tab }
+import test_tabs { BrowserTab, css, open_tab, role }
 import ../rules/samples { Sample, moved_race_hertz, race_hertz, sound, tooth_hertz }
 import ./steps { asked, fill_in, load, verdict }
+import ./wording { beside_tooth_line, outer_race }
 
 with test_tabs
 
@@ -64,7 +65,7 @@ test "a resolution that's finer than a file can give is refused, with what would
   tab.click("Remove the second chart's file")
   tab.type("Resolution", "0.5")
   tab.click("Start the interview")
-  expect asked(tab) == "between 37.38 and 37.55 Hz"
+  expect asked(tab) == beside_tooth_line
 }
 
 test "each file's true speed is offered, and kept once it's taken" {
@@ -104,7 +105,7 @@ test "the form for new charts starts from her files, and Cancel leaves them as t
   tab.click("Remove the healthy chart's file")
   load(tab, "first", "other.csv", flat(16))
   tab.click("Cancel")
-  expect asked(tab) == "between 37.38 and 37.55 Hz"
+  expect asked(tab) == beside_tooth_line
   tab.click("Change charts")
   expect names(tab) == before
 }
@@ -119,7 +120,7 @@ test "Undo brings back the files with the answers that were read from them" {
   expect asked(tab) == "at 660.00 Hz"
   tab.click("Undo")
   tab.reload()
-  expect asked(tab) == "between 37.38 and 37.55 Hz"
+  expect asked(tab) == beside_tooth_line
 }
 
 test "practice takes no files, and leaves hers alone" {
@@ -169,7 +170,7 @@ test "three of the longest files are kept and read, and their screens fit a phon
   expect alerts(tab) == [] and not tab.overflows_horizontally(css("html"))
   tab.click("Start the interview")
   tab.reload()
-  expect verdict(tab) == ["Likeliest damage", "High-speed shaft bearing, outer race"]
+  expect verdict(tab) == ["Likeliest damage", outer_race]
   expect not tab.overflows_horizontally(css("html"))
 
   // The reason for answering nothing has the long name in it.

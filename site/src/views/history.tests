@@ -1,22 +1,13 @@
 // Interviews in which the page reads her files, from the form to the report.
 import test_tabs { BrowserTab, css, open_tab }
-import ../rules/samples { Sample, moved_race_hertz, race_hertz, sound }
+import ../rules/samples { moved_race, race_hertz, sound, worn_race }
 import ./steps {
-  answer_all, asked, deny_all, fill_in, listed, reply, report, started, started_with, verdict,
+  answer_all, asked, bring_up, change_charts, deny_all, deny_all_but, fill_in, growth, listed,
+  reply, report, started, started_with, verdict,
 }
+import ./wording { all_clear, beside_tooth_line, knock, outer_race, stray_note, third_knock }
 
 with test_tabs
-
-const race = "High-speed shaft bearing, outer race"
-const beside_tooth_line = "between 37.38 and 37.55 Hz"
-
-const stray_note: Text =
-  "Your first chart grew 100 times at 657.00 Hz, where none of the lines that I follow is. "
-    + "Check the tooth counts and the bearings, and keep an eye on it."
-
-fn worn_race() -> Sample { sound(1800.0).spiked(race_hertz) }
-
-fn moved_race() -> Sample { sound(1440.0).spiked(moved_race_hertz) }
 
 // The list's rows that give a top, once the report has been seen to have just the same.
 fn tops(tab: BrowserTab) -> List<Text> {
@@ -35,9 +26,9 @@ test "sound files leave one question, and the page's other answers are folded aw
   (rpm, healthy_speed) = each((1800.0, "1800"), (1680.0, "1680"))
   tab = started_with(healthy: sound(rpm), healthy_speed: healthy_speed)
   expect listed(tab) == [] and tab.is_disabled("Back") and tab.is_visible("Question 1")
-  expect tab.texts(css(".growth")) == ["It's too near a tooth line for me to read."]
+  expect growth(tab) == ["It's too near a tooth line for me to read."]
   expect deny_all(tab) == [beside_tooth_line]
-  expect verdict(tab) == ["Nothing found", "No gear or bearing is complaining"]
+  expect verdict(tab) == all_clear
   expect tab.count(css(".outcome.all_clear")) == 1 and tab.count(css(".note, .by-eye")) == 0
   expect listed(tab) == ["37.38 to 37.55 Hz No peak"]
   expect report(tab)
@@ -62,10 +53,10 @@ test "growth in a zone that's only partly seen is her first question" {
   (first, healthy) =
     each((spiked.ending_at(700.0), sound(1800.0)), (spiked, sound(1800.0).ending_at(700.0)))
   tab = started_with(first: first, healthy: healthy)
-  expect asked(tab) == "between 691.96 and 705.94 Hz" and tab.is_visible("Question 1")
-  expect tab.texts(css(".growth")) == ["On your first chart it grew 10 times, at 697.50 Hz."]
+  expect asked(tab) == third_knock and tab.is_visible("Question 1")
+  expect growth(tab) == ["On your first chart it grew 10 times, at 697.50 Hz."]
   expect tab.count(css(`[aria-label^="Change 691.96"]`)) == 0
-  expect deny_all(tab) == ["between 691.96 and 705.94 Hz", beside_tooth_line]
+  expect deny_all(tab) == [third_knock, beside_tooth_line]
 }
 
 test "a zone that's partly seen, and grew under 1.5, gets no question and no answer" {
@@ -74,20 +65,19 @@ test "a zone that's partly seen, and grew under 1.5, gets no question and no ans
   expect tab.count(css(`[aria-label^="Change 691.96"]`)) == 0 and not report(tab).contains("691.96")
 
   // If she asks about it, nothing is said of a growth that the page couldn't wholly see.
-  tab.type("Already see a peak that worries you?", "697.5")
-  tab.click("Ask about it")
-  expect asked(tab) == "between 691.96 and 705.94 Hz" and tab.count(css(".growth")) == 0
+  bring_up(tab, "697.5")
+  expect asked(tab) == third_knock and tab.count(css(".growth")) == 0
 }
 
 test "a worn race is named with no question, and the list and the report give its tops and lines" {
   tab = started_with(first: worn_race(), second: moved_race())
-  expect verdict(tab) == ["Likeliest damage", race]
+  expect verdict(tab) == ["Likeliest damage", outer_race]
   tab.reload()
-  expect verdict(tab) == ["Likeliest damage", race]
+  expect verdict(tab) == ["Likeliest damage", outer_race]
   expect listed(tab) == [
-    "230.65 to 235.31 Hz Raised, and moves (read by the page: top at 232.50 Hz, grew 10 times, from {race}: the knock rate)",
-    "461.31 to 470.63 Hz Raised, and moves (read by the page: top at 465.00 Hz, grew 10 times, from {race}: 2 × the knock rate)",
-    "691.96 to 705.94 Hz Raised, and moves (read by the page: top at 697.50 Hz, grew 10 times, from {race}: 3 × the knock rate)",
+    "230.65 to 235.31 Hz Raised, and moves (read by the page: top at 232.50 Hz, grew 10 times, from {outer_race}: the knock rate)",
+    "461.31 to 470.63 Hz Raised, and moves (read by the page: top at 465.00 Hz, grew 10 times, from {outer_race}: 2 × the knock rate)",
+    "691.96 to 705.94 Hz Raised, and moves (read by the page: top at 697.50 Hz, grew 10 times, from {outer_race}: 3 × the knock rate)",
   ]
 
   text = report(tab)
@@ -119,7 +109,8 @@ test "a gear's neighbors are from that gear, and a stray point is from nothing" 
     "Stage 3 pinion: the first neighbor above the tooth rate",
     "Stage 3 pinion: the second neighbor above the tooth rate",
   ]
-  expect tab.texts(css(".note")) == [stray_note] and report(tab).contains("- {stray_note}\n")
+  expect tab.texts(css(".note")) == [stray_note("657.00")]
+    and report(tab).contains("- {stray_note("657.00")}\n")
 }
 
 test "a tooth rate is from any gear of its stage" {
@@ -143,10 +134,10 @@ test "her own answer has no part, and the page's has it again after Back" {
   tab.click(css(".history button", showing: "461.31"))
   tab.click("Yes, and it moves")
   expect listed(tab) == [before[0], before[2], "461.31 to 470.63 Hz Raised, and moves"]
-  expect origins(tab) == ["{race}: the knock rate", "{race}: 3 × the knock rate"]
+  expect origins(tab) == ["{outer_race}: the knock rate", "{outer_race}: 3 × the knock rate"]
   expect report(tab).contains("- 461.31 to 470.63 Hz: Raised, and moves\n")
   tab.click("Back")
-  expect tops(tab) == before and origins(tab)[1] == "{race}: 2 × the knock rate"
+  expect tops(tab) == before and origins(tab)[1] == "{outer_race}: 2 × the knock rate"
   tab.reload()
   expect tops(tab) == before
 }
@@ -179,13 +170,11 @@ test "rows with their parts wrap on a phone, even where a coarse chart blurs man
   tab.resize(360, 740)
   fill_in(tab, first: worn_race(), second: moved_race())
   tab.click("Start the interview")
-  expect listed(tab).count(row => row.contains(", from {race}: ")) == 3
+  expect listed(tab).count(row => row.contains(", from {outer_race}: ")) == 3
   expect not tab.overflows_horizontally(css("html"))
   expect not tab.overflows_horizontally(css(".history"))
 
-  tab.click("Change charts")
-  tab.type("Resolution", "20")
-  tab.click("Go on with these charts")
+  change_charts(tab, () => tab.type("Resolution", "20"))
   expect listed(tab)[0].split_text(" or ").list().size > 10
   expect not tab.overflows_horizontally(css("html"))
   expect not tab.overflows_horizontally(css(".history"))
@@ -209,7 +198,7 @@ test "she can overrule the page, whose answers stand again when she takes hers b
   ]
   expect report(tab).contains("- 461.31 to 470.63 Hz: No peak\n")
   for _ in 0..3 { tab.click("Back") }
-  expect verdict(tab)[1] == race and listed(tab) == before and tab.is_disabled("Back")
+  expect verdict(tab)[1] == outer_race and listed(tab) == before and tab.is_disabled("Back")
 }
 
 test "peaks that are on both charts stay put, come from no part, and put nothing under suspicion" {
@@ -225,13 +214,13 @@ test "peaks that are on both charts stay put, come from no part, and put nothing
 test "raised peaks that the second chart doesn't settle are each put to her" {
   tab = started_with(first: worn_race(), second: each(some(moved_race().spiked(race_hertz)), none))
   expect listed(tab) == []
-  expect tab.texts(css(".growth")) == ["On your first chart it grew 10 times, at 232.50 Hz."]
+  expect growth(tab) == ["On your first chart it grew 10 times, at 232.50 Hz."]
   reply(tab, "yy")
 
   // Two are enough to name the race, but the third is asked all the same.
-  expect asked(tab) == "between 691.96 and 705.94 Hz"
+  expect asked(tab) == third_knock
   reply(tab, "y")
-  expect verdict(tab)[1] == race
+  expect verdict(tab)[1] == outer_race
 }
 
 test "a speed that's 0.3% off stops the page until she takes the true one" {
@@ -242,11 +231,10 @@ test "a speed that's 0.3% off stops the page until she takes the true one" {
     "I can't answer from your files, so go by eye. The tooth lines of first.csv put it at 1,805.4 rpm, not 1,800 rpm.",
   ]
 
-  tab.click("Change charts")
-  tab.click("Use 1,805.4 rpm")
-  tab.click("Go on with these charts")
+  change_charts(tab, () => tab.click("Use 1,805.4 rpm"))
   expect verdict(tab) == ["Likeliest damage", "Stage 3 pinion"] and tab.count(css(".by-eye")) == 0
-  expect tab.texts(css(".note")) == [stray_note] and report(tab).contains(stray_note)
+  expect tab.texts(css(".note")) == [stray_note("657.00")]
+    and report(tab).contains(stray_note("657.00"))
 }
 
 fn with_690_at(height: F64) -> BrowserTab {
@@ -262,7 +250,7 @@ test "a growth from 1.5 to under 2 is her first question" {
   height = each(1.5, 1.99)
   tab = with_690_at(height)
   expect asked(tab) == "at 690.00 Hz" and tab.is_visible("Question 1")
-  expect tab.texts(css(".growth")) == ["On your first chart it grew {height} times, at 690.00 Hz."]
+  expect growth(tab) == ["On your first chart it grew {height} times, at 690.00 Hz."]
 }
 
 test "a growth of 2 is raised, but one chart names nothing" {
@@ -279,10 +267,8 @@ test "files that she loads after an all-clear drop her No peak where they show g
   tab = started(second_speed: "1440")
   count = deny_all(tab).size
   expect verdict(tab)[0] == "Nothing found" and listed(tab).has("230.65 to 235.31 Hz No peak")
-  tab.click("Change charts")
-  fill_in(tab, first: worn_race(), second: moved_race())
-  tab.click("Go on with these charts")
-  expect verdict(tab) == ["Likeliest damage", race]
+  change_charts(tab, () => fill_in(tab, first: worn_race(), second: moved_race()))
+  expect verdict(tab) == ["Likeliest damage", outer_race]
   expect not listed(tab).has("230.65 to 235.31 Hz No peak") and listed(tab).size == count - 1 + 3
 }
 
@@ -314,10 +300,8 @@ test "files that can't be trusted get no answers, and the page and the report sa
 
 test "a peak that the page saw raised is asked about first once its file is gone" {
   tab = started_with(first: worn_race(), second: moved_race())
-  tab.click("Change charts")
-  tab.click("Remove the first chart's file")
-  tab.click("Go on with these charts")
-  expect asked(tab) == "between 230.65 and 235.31 Hz" and tab.count(css(".history li")) == 0
+  change_charts(tab, () => tab.click("Remove the first chart's file"))
+  expect asked(tab) == knock and tab.count(css(".history li")) == 0
 }
 
 fn multiples(hertz: F64, count: Size) -> List<F64> {
@@ -342,7 +326,7 @@ test "a mains hum that fades or drifts is put to her, and gets no bearing blamed
   expect not listed(tab).any(row => row.contains("Raised, and moves"))
 
   hums: List<Text> = ["between 298.88 and 304.92 Hz", "between 597.76 and 617.92 Hz"]
-  expect answer_all(tab, "s", hums + further).filter(it => (hums + further).has(it))
+  expect deny_all_but(tab, hums + further, "s").filter(it => (hums + further).has(it))
     == hums + further
   expect tab.count(css(".group.implicated")) == 0
   expect not report(tab).contains("Raised, and moves")
@@ -356,7 +340,7 @@ test "a peak only moves if nothing stands out within 1% of its old place" {
   )
 
   expect listed(tab).any(row => row.starts_with("230.65 to 235.31 Hz Raised, and moves")) == moves
-  expect (asked(tab) == "between 230.65 and 235.31 Hz") == not moves
+  expect (asked(tab) == knock) == not moves
 }
 
 test "a peak that rose as the shaft slowed is put to her" {
@@ -366,7 +350,7 @@ test "a peak that rose as the shaft slowed is put to her" {
     second_speed: "1790",
   )
 
-  expect asked(tab) == "between 230.65 and 235.31 Hz" and listed(tab) == []
+  expect asked(tab) == knock and listed(tab) == []
 }
 
 const fast_race: Text = "High-speed shaft bearing, inner race"
@@ -385,10 +369,7 @@ fn with_moving(spikes: [F64]) -> BrowserTab {
     second: sound(1440.0).spiked(spikes.map(hertz => 0.8 * hertz)),
   )
 
-  while tab.count(css(".question")) == 1 {
-    reply(tab, if tab.texts(css(".growth")).any(it => it.contains(" grew ")) { "y" } else { "n" })
-  }
-
+  _ = answer_all(tab, _ => if growth(tab).any(it => it.contains(" grew ")) { "y" } else { "n" })
   tab
 }
 

@@ -1,11 +1,11 @@
 import test_tabs { BrowserTab, css, open_tab }
-import ./steps { asked, reply, started, verdict }
+import ./steps {
+  asked, bring_up, change_charts, confirm_only, deny_all, deny_all_but, notes, point_out, reply,
+  report, started, unreadable, verdict, worn_pinion,
+}
+import ./wording { all_clear, not_ruled_out, outer_race }
 
 with test_tabs
-
-// The mesh and its double are raised, and so are all four of the pinion's neighbors. The wheel's
-// first isn't, which leaves it no way to catch up.
-const worn_pinion = "yynyyyyn"
 
 // The first stage's mesh is raised, the sun's neighbors aren't, and the planet's or ring's are.
 fn overlapping() -> BrowserTab {
@@ -69,7 +69,7 @@ test "with one chart nothing is named, until a second shows that the peaks move"
 test "a peak that stays put is set aside, and no gear is blamed for it" {
   tab = started()
   reply(tab, "s" + "n".repeat(30))
-  expect verdict(tab) == ["Nothing found", "No gear or bearing is complaining"]
+  expect verdict(tab) == all_clear
   expect tab.count(css(".outcome.all_clear")) == 1
   expect tab.has_text(css(".note"), "The peak at 660.00 Hz ignores the shaft's speed")
 }
@@ -77,9 +77,7 @@ test "a peak that stays put is set aside, and no gear is blamed for it" {
 test "a peak that stays put isn't asked about again on a finer chart" {
   tab = started()
   reply(tab, "s")
-  tab.click("Change charts")
-  tab.type("Resolution", "0.1")
-  tab.click("Go on with these charts")
+  change_charts(tab, () => tab.type("Resolution", "0.1"))
   expect tab.texts(css(".history li")) == ["660.00 Hz Raised, but stays put"]
   expect asked(tab) == "at 1320.00 Hz" and not tab.is_visible("Undo")
 }
@@ -88,12 +86,10 @@ test "a finer chart is asked about neighbors that the tooth rate's own peak had 
   tab = started(resolution: "2")
   reply(tab, "n".repeat(30))
   expect tab.texts(css(".history li")).has("34.24 to 50.17 Hz No peak")
-  tab.click("Change charts")
-  tab.type("Resolution", "0.1")
-  tab.click("Go on with these charts")
+  change_charts(tab, () => tab.type("Resolution", "0.1"))
 
   // A cracked ring has raised just its four neighbors, by too little to double the blurred peak.
-  report_on(tab, ["34.24", "35.34", "37.55", "38.65"])
+  confirm_only(tab, ["34.24", "35.34", "37.55", "38.65"])
   expect verdict(tab) == ["Likeliest damage", "Stage 1 ring gear"]
 }
 
@@ -101,7 +97,7 @@ test "a chart that can't be read doesn't pass for a healthy gearbox" {
   tab = started()
   reply(tab, "t".repeat(50))
   expect tab.has_text(css(".reason"), "25 of the 25 suspects couldn't be checked")
-  expect verdict(tab) == ["Not all checked", "Damage can't be ruled out"]
+  expect verdict(tab) == not_ruled_out
   expect tab.count(css(".outcome.all_clear")) == 0 and not tab.has_text(css(".steps"), "baseline")
   expect tab.is_visible("Enter new charts")
 }
@@ -109,10 +105,7 @@ test "a chart that can't be read doesn't pass for a healthy gearbox" {
 test "the report lists a part whose peaks couldn't be read" {
   tab = started()
   reply(tab, "nnnnntt" + "n".repeat(30))
-  tab.click("Download the report")
-  expect tab.downloads()[0]
-    .text()
-    .ends_with("Not checked\n- High-speed shaft bearing, outer race\n")
+  expect report(tab).ends_with("Not checked\n- {outer_race}\n")
 }
 
 test "a bearing that was never entered isn't called sound" {
@@ -124,10 +117,7 @@ test "a bearing that was never entered isn't called sound" {
   reply(tab, "n".repeat(30))
   expect verdict(tab) == ["Nothing found", "None of the parts that you entered is complaining"]
   expect tab.has_text(css(".reason"), "not entered, and so not checked: High-speed shaft bearings.")
-  tab.click("Download the report")
-  expect tab.downloads()[0]
-    .text()
-    .ends_with("Not checked\n- High-speed shaft bearings: none entered\n")
+  expect report(tab).ends_with("Not checked\n- High-speed shaft bearings: none entered\n")
 }
 
 test "the other suspects can be checked after a verdict" {
@@ -170,11 +160,10 @@ test "Undo is withdrawn once there's newer work for it to erase" {
 test "the report has the verdict, the gearbox, every answer and what wasn't checked" {
   tab = started()
   reply(tab, worn_pinion)
-  tab.click("Download the report")
-  report = tab.downloads()[0].text()
-  expect report.starts_with("Likeliest damage: Stage 3 pinion\n6 of its 7 peaks")
-  expect report.contains("- Stage 3: wheel 88 · pinion 22\n")
-  expect report.contains("""
+  written = report(tab)
+  expect written.starts_with("Likeliest damage: Stage 3 pinion\n6 of its 7 peaks")
+  expect written.contains("- Stage 3: wheel 88 · pinion 22\n")
+  expect written.contains("""
     Peaks at 1,800 rpm and 1,530 rpm, resolving 0.5 Hz
     - 600.00 Hz: Raised, and moves
     - 630.00 Hz: Raised, and moves
@@ -186,23 +175,18 @@ test "the report has the verdict, the gearbox, every answer and what wasn't chec
     - 1980.00 Hz: No peak
 
     Not checked
-    - High-speed shaft bearing, outer race
+    - {outer_race}
     """)
 }
 
 test "a second fault is reported beside the first" {
   tab = started()
   reply(tab, worn_pinion)
-  tab.type("Already see a peak that worries you?", "233")
-  tab.click("Ask about it")
+  bring_up(tab, "233")
   reply(tab, "yyn")
   expect verdict(tab) == ["Likeliest damage", "Stage 3 pinion"]
-  expect tab.texts(css(".note"))
-    == ["There are signs of a second fault: High-speed shaft bearing, outer race."]
-  tab.click("Download the report")
-  expect tab.downloads()[0]
-    .text()
-    .contains("Notes\n- There are signs of a second fault: High-speed shaft bearing, outer race.\n")
+  expect tab.texts(css(".note")) == ["There are signs of a second fault: {outer_race}."]
+  expect report(tab).contains("Notes\n- There are signs of a second fault: {outer_race}.\n")
 }
 
 test "parts that no chart would separate are all given, with each thing to inspect once" {
@@ -215,10 +199,7 @@ test "parts that no chart would separate are all given, with each thing to inspe
 
 test "an overlap on one peak that could be a hum asks for a speed check, and for no inspection" {
   tab = started(second_speed: "", resolution: "2")
-  while tab.count(css(".question")) == 1 {
-    reply(tab, if asked(tab) == "between 3.21 and 14.44 Hz" { "y" } else { "n" })
-  }
-
+  _ = deny_all_but(tab, ["between 3.21 and 14.44 Hz"], "y")
   expect verdict(tab) == [
     "A finer measurement is needed",
     "Not named yet: Main shaft bearing, outer race or Main shaft bearing, rollers",
@@ -236,27 +217,15 @@ test "an overlap on one peak that could be a hum asks for a speed check, and for
   expect tab.value("Resolution") == "0.2"
 }
 
-// Answers every question, of charts on which just these peaks are raised.
-fn report_on(tab: BrowserTab, raised: [Str]) {
-  while tab.count(css(".question")) == 1 {
-    reply(tab, if raised.any(hertz => asked(tab).contains(" {hertz} ")) { "y" } else { "n" })
-  }
-}
-
-fn bring_up(tab: BrowserTab, hertz: Str) {
-  tab.type("Already see a peak that worries you?", hertz)
-  tab.click("Ask about it")
-}
-
 test "a raised peak that a finer chart splits is looked for again" {
   // A cracked ring has raised only the neighbors below the tooth rate.
   tab = started()
   bring_up(tab, "35.4")
-  report_on(tab, ["35.34", "34.24"])
+  confirm_only(tab, ["35.34", "34.24"])
   tab.click("Enter new charts")
   tab.type("Resolution", "0.1")
   tab.click("Go on with these charts")
-  report_on(tab, ["35.34", "34.24"])
+  confirm_only(tab, ["35.34", "34.24"])
   expect tab.texts(css(".implicated .name")) == ["Stage 1 ring gear"]
   expect verdict(tab) == ["Too little to go on", "No part can be named yet"]
 }
@@ -264,7 +233,7 @@ test "a raised peak that a finer chart splits is looked for again" {
 test "each peak that was waiting for a speed check gets one, even after another was a hum" {
   tab = started(second_speed: "")
   bring_up(tab, "466")
-  report_on(tab, ["461.31", "691.96"])
+  confirm_only(tab, ["461.31", "691.96"])
   expect tab.has_text(css(".steps"), "Check these peaks on it: 461.31 to 470.63 Hz, 691.96 to")
   tab.click("Enter new charts")
   tab.type("Second chart's speed", "1500")
@@ -278,12 +247,10 @@ test "a second fault outlasts a finer chart" {
   tab = started()
   reply(tab, worn_pinion)
   bring_up(tab, "37.4")
-  report_on(tab, ["37.55", "35.34", "38.65", "34.24"])
+  confirm_only(tab, ["37.55", "35.34", "38.65", "34.24"])
   expect tab.has_text(css(".note"), "second fault: Stage 1 planet gear or Stage 1 ring gear.")
-  tab.click("Change charts")
-  tab.type("Resolution", "0.1")
-  tab.click("Go on with these charts")
-  report_on(tab, ["37.55", "35.34", "38.65", "34.24"])
+  change_charts(tab, () => tab.type("Resolution", "0.1"))
+  confirm_only(tab, ["37.55", "35.34", "38.65", "34.24"])
   expect tab.texts(css(".note")) == ["There are signs of a second fault: Stage 1 ring gear."]
 }
 
@@ -296,30 +263,20 @@ test "two damaged gears that tie aren't passed off as one or the other" {
     == ["No one of these explains all of their moving peaks, so more than one may be damaged."]
 }
 
-const all_clear: List<Text> = ["Nothing found", "No gear or bearing is complaining"]
-const not_ruled_out: List<Text> = ["Not all checked", "Damage can't be ruled out"]
-
-fn unreadable(tab: BrowserTab) -> List<Text> { tab.texts(css(".unreadable .name")) }
-
-fn downloaded_report(tab: BrowserTab) -> Text {
-  tab.click("Download the report")
-  tab.downloads()[0].text()
-}
-
 test "gears whose neighbors are inside the tooth rate's peak aren't clear until a finer chart" {
   tab = started(resolution: "1")
-  report_on(tab, [])
+  _ = deny_all(tab)
   expect verdict(tab) == not_ruled_out
   hidden: List<Text> = ["Stage 1 mesh, worn evenly", "Stage 1 planet gear", "Stage 1 ring gear"]
   expect unreadable(tab) == hidden
   expect hidden.all(name => tab.has_text(css(".reason"), name))
   expect tab.has_text(css(".reason"), "tooth rate")
   expect tab.has_text(css(".steps"), "resolves 0.5 Hz or better")
-  expect downloaded_report(tab).ends_with("Not checked\n- {hidden.join("\n- ")}\n")
+  expect report(tab).ends_with("Not checked\n- {hidden.join("\n- ")}\n")
   tab.click("Enter the finer chart")
   expect tab.value("Resolution") == "0.5"
   tab.click("Go on with these charts")
-  report_on(tab, [])
+  _ = deny_all(tab)
   expect verdict(tab) == all_clear and tab.count(css(".outcome.all_clear")) == 1
 }
 
@@ -333,7 +290,7 @@ test "a race whose first telltale is under twice a tooth rate is cleared only by
   tab = started()
   go_on_to(tab, "between 72.89 and 74.51 Hz")
   go_on_to(tab, "between 146.06 and 149.01 Hz")
-  report_on(tab, [])
+  _ = deny_all(tab)
   expect verdict(tab) == all_clear
   tab.click("Change 146.06 to 149.01 Hz: No peak")
   tab.click("Can't tell")
@@ -353,40 +310,23 @@ test "a gear with one hidden neighbor is found by the other" {
   tab.type("Second chart's speed", "1000")
   tab.type("Resolution", "1")
   tab.click("Start the interview")
-  report_on(tab, ["76.36 and 76.69", "78.42 and 79.09", "64.10 and 70.17"])
+  confirm_only(tab, ["76.36 and 76.69", "78.42 and 79.09", "64.10 and 70.17"])
   expect verdict(tab)
     == ["A finer measurement is needed", "Stage 2 planet gear or Stage 2 ring gear"]
 }
 
-fn report_peaks(tab: BrowserTab, frequencies: [Str]) {
-  for hertz in frequencies {
-    bring_up(tab, hertz)
-    reply(tab, "y")
-  }
-
-  report_on(tab, [])
-}
-
-fn change_charts(tab: BrowserTab, field: Str, value: Str) {
-  tab.click("Change charts")
-  tab.type(field, value)
-  tab.click("Go on with these charts")
-}
-
-const outer_race: Text = "High-speed shaft bearing, outer race"
-
 // The race is named on two peaks, and then neither can be read at 1,700 rpm.
 fn named_then_unreadable() -> BrowserTab {
   tab = started()
-  report_peaks(tab, ["466", "700"])
+  point_out(tab, ["466", "700"])
   expect verdict(tab) == ["Likeliest damage", outer_race]
-  change_charts(tab, "Generator speed", "1700")
+  change_charts(tab, () => tab.type("Generator speed", "1700"))
   for place in ["between 435.68 and 444.48 Hz", "between 653.52 and 666.72 Hz"] {
     expect asked(tab) == place
     reply(tab, "t")
   }
 
-  report_on(tab, [])
+  _ = deny_all(tab)
   tab
 }
 
@@ -399,9 +339,9 @@ test "a named fault whose peaks can't be read any more doesn't turn into an all-
     "The peak between 653.52 and 666.72 Hz was raised before, and can't be read now.",
   ]
   expect tab.texts(css(".note")) == notes
-  report = downloaded_report(tab)
-  expect report.contains("Notes\n- {notes.join("\n- ")}\n")
-  expect report.ends_with("Not checked\n- {outer_race}\n")
+  written = report(tab)
+  expect written.contains("Notes\n- {notes.join("\n- ")}\n")
+  expect written.ends_with("Not checked\n- {outer_race}\n")
 
   for hertz in ["435.68 to 444.48", "653.52 to 666.72"] {
     expect verdict(tab) == not_ruled_out
@@ -415,18 +355,18 @@ test "a named fault whose peaks can't be read any more doesn't turn into an all-
 test "a part whose raised peak can't be read isn't cleared by another change of charts" {
   tab = named_then_unreadable()
   (field, value) = each(("Resolution", "0.2"), ("Generator speed", "1600"))
-  change_charts(tab, field, value)
+  change_charts(tab, () => tab.type(field, value))
   tab.reload()
   expect unreadable(tab) == [outer_race]
   reply(tab, "tt")
-  report_on(tab, [])
+  _ = deny_all(tab)
   expect verdict(tab) == not_ruled_out and unreadable(tab) == [outer_race]
   expect tab.count(css(".note")) == 2
 }
 
 test "a raised peak that can't be read is noted beside another part's verdict too" {
   tab = named_then_unreadable()
-  report_peaks(tab, ["623.3", "651.7", "595", "680"])
+  point_out(tab, ["623.3", "651.7", "595", "680"])
   expect verdict(tab) == ["Likeliest damage", "Stage 3 pinion"] and unreadable(tab) == [outer_race]
   expect tab.texts(css(".note")).count(note => note.contains("was raised before")) == 2
 }
@@ -441,7 +381,7 @@ test "an interview that was saved with no unread sightings opens, and its Can't 
       + `"sightings":[{"low":435678639,"high":444480228}],"is_thorough":false}}`,
   )
   tab.reload()
-  report_on(tab, [])
+  _ = deny_all(tab)
   expect verdict(tab) == not_ruled_out and unreadable(tab) == [outer_race]
 }
 
@@ -451,7 +391,7 @@ fn asks_for_change(tab: BrowserTab, percent: Int) -> Bool {
 
 fn slow_rollers() -> BrowserTab {
   tab = started(second_speed: "")
-  report_peaks(tab, ["3.4", "10.2"])
+  point_out(tab, ["3.4", "10.2"])
   expect verdict(tab) == ["A speed check is needed", "Not named yet: Main shaft bearing, rollers"]
   tab
 }
@@ -460,7 +400,7 @@ test "a low peak asks for a change of speed that's large enough to check it" {
   // 0.5 / 3.206 is 15.6%, and 1,512 rpm is 16% below 1,800.
   tab = slow_rollers()
   expect asks_for_change(tab, 16)
-  change_charts(tab, "Second chart's speed", "1512")
+  change_charts(tab, () => tab.type("Second chart's speed", "1512"))
   for place in ["between 3.21 and 3.60 Hz", "between 9.13 and 10.32 Hz"] {
     expect asked(tab) == place
     tab.click("Yes, and it moves")
@@ -471,15 +411,15 @@ test "a low peak asks for a change of speed that's large enough to check it" {
 
 test "a second chart that's too near in speed is told how far it has to be" {
   tab = slow_rollers()
-  change_charts(tab, "Second chart's speed", "1620")
-  report_on(tab, ["9.13"])
+  change_charts(tab, () => tab.type("Second chart's speed", "1620"))
+  confirm_only(tab, ["9.13"])
   expect asks_for_change(tab, 16)
   expect tab.has_text(css(".steps"), "Check these peaks on it: 3.21 to 3.60 Hz.")
 }
 
 test "a peak that would need over 30% asks for 10% and finer charts" {
   tab = started(second_speed: "", resolution: "1")
-  report_peaks(tab, ["3.4", "13.8"])
+  point_out(tab, ["3.4", "13.8"])
   expect verdict(tab)
     == ["A speed check is needed", "Not named yet: Main shaft bearing, outer race"]
   expect asks_for_change(tab, 10) and tab.has_text(css(".steps"), "resolves 0.2 Hz or better")
@@ -489,7 +429,7 @@ test "a peak that would need over 30% asks for 10% and finer charts" {
 
 test "high peaks ask for 10%, and for no finer chart" {
   tab = started(second_speed: "")
-  report_peaks(tab, ["466", "700"])
+  point_out(tab, ["466", "700"])
   expect tab.texts(css(".steps li")) == [
     "Take a second chart at a speed that's 10% or more away from 1,800 rpm.",
     "Check these peaks on it: 461.31 to 470.63 Hz, 691.96 to 705.94 Hz.",

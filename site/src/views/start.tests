@@ -1,5 +1,6 @@
 import test_tabs { BrowserTab, css, open_tab }
-import ./steps { reply }
+import ./steps { answer_all, reply }
+import ./wording { outer_race }
 
 with test_tabs
 
@@ -35,25 +36,15 @@ fn stands_out(tab: BrowserTab, look: Str) -> Bool {
 
 // Answers from the drawn charts alone, just as the question says to.
 fn read_the_charts(tab: BrowserTab) {
-  while tab.count(css(".question")) == 1 {
-    if not stands_out(tab, "first") {
-      reply(tab, "n")
-    } else if tab.count(css(".scope")) == 1 or stands_out(tab, "moved") {
-      reply(tab, "y")
-    } else {
-      reply(tab, "s")
-    }
-  }
+  _ = answer_all(tab, _ => {
+    if not stands_out(tab, "first") { return "n" }
+    if tab.count(css(".scope")) == 1 or stands_out(tab, "moved") { "y" } else { "s" }
+  })
 }
 
 test "reading the drawn charts finds the hidden fault" {
   set_time_limit(120s)
-  fault = each(
-    "Stage 3 wheel",
-    "Stage 2 mesh, worn evenly",
-    "Stage 1 sun gear",
-    "High-speed shaft bearing, outer race",
-  )
+  fault = each("Stage 3 wheel", "Stage 2 mesh, worn evenly", "Stage 1 sun gear", outer_race)
   tab = practicing(fault)
   read_the_charts(tab)
   expect tab.texts(css(".outcome h2")) == [fault]
