@@ -1,10 +1,10 @@
-// Growth that the page sees in her files, and that has to hold back the all-clear.
-import test_tabs { BrowserTab, css }
-import ../rules/helpers { after, peak_near }
-import ../rules/samples { Sample, moved_race, sound, usual, worn_race }
+// What holds back the all-clear: parts that couldn't be checked, peaks that can't be read, and
+// growth outside the zones.
+import test_tabs { BrowserTab, css, open_tab }
+import ../rules/samples { moved_race, sound, worn_race }
 import ./steps {
-  asked, change_charts, deny_all, deny_all_but, fill_in, growth, listed, notes, report,
-  started_with, unreadable, verdict,
+  asked, change_charts, confirm_only, deny_all, deny_all_but, fill_in, notes, point_out, reply,
+  report, started, started_with, unreadable, verdict,
 }
 import ./wording {
   all_clear, beside_tooth_line, knock, not_ruled_out, outer_race, stray_note, third_knock,
@@ -12,6 +12,155 @@ import ./wording {
 }
 
 with test_tabs
+
+test "a chart that can't be read doesn't pass for a healthy gearbox" {
+  tab = started()
+  reply(tab, "t".repeat(50))
+  expect tab.has_text(css(".reason"), "25 of the 25 suspects couldn't be checked")
+  expect verdict(tab) == not_ruled_out
+  expect tab.count(css(".outcome.all_clear")) == 0 and not tab.has_text(css(".steps"), "baseline")
+  expect tab.is_visible("Enter new charts")
+}
+
+test "the report lists a part whose peaks couldn't be read" {
+  tab = started()
+  reply(tab, "nnnnntt" + "n".repeat(30))
+  expect report(tab).ends_with("Not checked\n- {outer_race}\n")
+}
+
+test "a bearing that was never entered isn't called sound" {
+  tab = open_tab("/")
+  tab.click("Gearbox")
+  tab.click("Remove: High-speed shaft bearing 1")
+  tab.click("Use this gearbox")
+  tab.click("Start the interview")
+  reply(tab, "n".repeat(30))
+  expect verdict(tab) == ["Nothing found", "None of the parts that you entered is complaining"]
+  expect tab.has_text(css(".reason"), "not entered, and so not checked: High-speed shaft bearings.")
+  expect report(tab).ends_with("Not checked\n- High-speed shaft bearings: none entered\n")
+}
+
+test "gears whose neighbors are inside the tooth rate's peak aren't clear until a finer chart" {
+  tab = started(resolution: "1")
+  _ = deny_all(tab)
+  expect verdict(tab) == not_ruled_out
+  hidden: List<Text> = ["Stage 1 mesh, worn evenly", "Stage 1 planet gear", "Stage 1 ring gear"]
+  expect unreadable(tab) == hidden
+  expect hidden.all(name => tab.has_text(css(".reason"), name))
+  expect tab.has_text(css(".reason"), "tooth rate")
+  expect tab.has_text(css(".steps"), "resolves 0.5 Hz or better")
+  expect report(tab).ends_with("Not checked\n- {hidden.join("\n- ")}\n")
+  tab.click("Enter the finer chart")
+  expect tab.value("Resolution") == "0.5"
+  tab.click("Go on with these charts")
+  _ = deny_all(tab)
+  expect verdict(tab) == all_clear and tab.count(css(".outcome.all_clear")) == 1
+}
+
+// Says "No peak" until she's asked about this one.
+fn go_on_to(tab: BrowserTab, place: Str) {
+  while tab.count(css(".question")) == 1 and asked(tab) != place { reply(tab, "n") }
+  expect asked(tab) == place
+}
+
+test "a race whose first telltale is under twice a tooth rate is cleared only by its second" {
+  tab = started()
+  go_on_to(tab, "between 72.89 and 74.51 Hz")
+  go_on_to(tab, "between 146.06 and 149.01 Hz")
+  _ = deny_all(tab)
+  expect verdict(tab) == all_clear
+  tab.click("Change 146.06 to 149.01 Hz: No peak")
+  tab.click("Can't tell")
+  expect verdict(tab) == not_ruled_out
+  expect unreadable(tab) == ["Intermediate shaft bearing, inner race"]
+  expect tab.has_text(css(".steps"), "resolves 0.1 Hz or better")
+  tab.click("Enter the finer chart")
+  expect tab.value("Resolution") == "0.1"
+}
+
+test "a gear with one hidden neighbor is found by the other" {
+  tab = open_tab("/")
+  tab.click("Gearbox")
+  tab.click(css("button", showing: "5 MW"))
+  tab.click("Use this gearbox")
+  tab.type("Generator speed", "1170")
+  tab.type("Second chart's speed", "1000")
+  tab.type("Resolution", "1")
+  tab.click("Start the interview")
+  confirm_only(tab, ["76.36 and 76.69", "78.42 and 79.09", "64.10 and 70.17"])
+  expect verdict(tab)
+    == ["A finer measurement is needed", "Stage 2 planet gear or Stage 2 ring gear"]
+}
+
+// The race is named on two peaks, and then neither can be read at 1,700 rpm.
+fn named_then_unreadable() -> BrowserTab {
+  tab = started()
+  point_out(tab, ["466", "700"])
+  expect verdict(tab) == ["Likeliest damage", outer_race]
+  change_charts(tab, () => tab.type("Generator speed", "1700"))
+  for place in ["between 435.68 and 444.48 Hz", "between 653.52 and 666.72 Hz"] {
+    expect asked(tab) == place
+    reply(tab, "t")
+  }
+
+  _ = deny_all(tab)
+  tab
+}
+
+test "a named fault whose peaks can't be read any more doesn't turn into an all-clear" {
+  tab = named_then_unreadable()
+  if each(false, true) { tab.reload() }
+  expect verdict(tab) == not_ruled_out and unreadable(tab) == [outer_race]
+  notes: List<Text> = [
+    "The peak between 435.68 and 444.48 Hz was raised before, and can't be read now.",
+    "The peak between 653.52 and 666.72 Hz was raised before, and can't be read now.",
+  ]
+  expect tab.texts(css(".note")) == notes
+  written = report(tab)
+  expect written.contains("Notes\n- {notes.join("\n- ")}\n")
+  expect written.ends_with("Not checked\n- {outer_race}\n")
+
+  for hertz in ["435.68 to 444.48", "653.52 to 666.72"] {
+    expect verdict(tab) == not_ruled_out
+    tab.click("Change {hertz} Hz: Couldn't tell")
+    tab.click("No peak")
+  }
+
+  expect verdict(tab) == all_clear and tab.count(css(".note")) == 0
+}
+
+test "a part whose raised peak can't be read isn't cleared by another change of charts" {
+  tab = named_then_unreadable()
+  (field, value) = each(("Resolution", "0.2"), ("Generator speed", "1600"))
+  change_charts(tab, () => tab.type(field, value))
+  tab.reload()
+  expect unreadable(tab) == [outer_race]
+  reply(tab, "tt")
+  _ = deny_all(tab)
+  expect verdict(tab) == not_ruled_out and unreadable(tab) == [outer_race]
+  expect tab.count(css(".note")) == 2
+}
+
+test "a raised peak that can't be read is noted beside another part's verdict too" {
+  tab = named_then_unreadable()
+  point_out(tab, ["623.3", "651.7", "595", "680"])
+  expect verdict(tab) == ["Likeliest damage", "Stage 3 pinion"] and unreadable(tab) == [outer_race]
+  expect tab.texts(css(".note")).count(note => note.contains("was raised before")) == 2
+}
+
+test "an interview that was saved with no unread sightings opens, and its Can't tell counts" {
+  tab = open_tab("/")
+  tab.store(
+    :local,
+    "which-gear",
+    `{"interview":{"measurement":{"speed":1700.0,"second_speed":1530.0,"resolution":0.500000},`
+      + `"readings":[{"peak":{"low":435678634,"high":444480223},"answer":"unsure"}],`
+      + `"sightings":[{"low":435678639,"high":444480228}],"is_thorough":false}}`,
+  )
+  tab.reload()
+  _ = deny_all(tab)
+  expect verdict(tab) == not_ruled_out and unreadable(tab) == [outer_race]
+}
 
 test "Can't tell of peaks that grew leaves their part unchecked, until she answers otherwise" {
   set_time_limit(120s)
@@ -55,70 +204,6 @@ test "Can't tell of a peak that hasn't grown still ends in the all-clear" {
   tab = started_with()
   expect deny_all_but(tab, [beside_tooth_line], "t").has(beside_tooth_line)
   expect verdict(tab) == all_clear and notes(tab) == []
-}
-
-test "a No peak that she gave by eye is asked again, with its growth, once the page can answer" {
-  set_time_limit(120s)
-  tab = started_with(first: sound(1800.0).spiked([232.5], height: 1.8), second_speed: "1445")
-  expect deny_all(tab).size == 20 and verdict(tab) == all_clear
-  change_charts(tab, () => tab.click("Use 1,440.1 rpm"))
-  if each(false, true) { tab.reload() }
-  expect asked(tab) == knock and tab.is_visible("Question 20")
-  expect growth(tab) == ["On your first chart it grew 1.8 times, at 232.50 Hz."]
-  expect not listed(tab).any(row => row.starts_with("230.65"))
-
-  // Now she has been told, so her answer stands.
-  expect deny_all(tab) == [knock] and verdict(tab) == all_clear
-  tab.reload()
-  expect verdict(tab) == all_clear
-  change_charts(tab, () => {})
-  expect verdict(tab) == all_clear and listed(tab).has("230.65 to 235.31 Hz No peak")
-}
-
-test "a No peak that she gave by eye gives way to the page's reading, and doesn't come back" {
-  set_time_limit(120s)
-  tab = started_with(first: worn_race(), second: moved_race(), second_speed: "1445")
-
-  _ = deny_all(tab)
-  change_charts(tab, () => tab.click("Use 1,440.1 rpm"))
-  expect verdict(tab) == ["Likeliest damage", outer_race] and notes(tab) == []
-  expect tab.has_text(css(".reason"), "3 of its 3 peaks") and tab.is_visible("Undo")
-  expect listed(tab).count(row => row.contains("Raised, and moves (read by the page")) == 3
-  expect report(tab).contains("- 230.65 to 235.31 Hz: Raised, and moves (read by the page")
-  change_charts(tab, () => tab.click("Remove the healthy chart's file"))
-  expect asked(tab) == knock and not listed(tab).any(row => row.starts_with("230.65"))
-}
-
-test "removing a second file that doesn't fit brings back the question of a peak that grew" {
-  set_time_limit(120s)
-  tab = started_with(first: sound(1800.0).spiked([690.0]).ending_at(690.0), second: Sample {
-    heights: List.filled(8001, 1.0),
-  })
-
-  expect deny_all(tab).has("at 690.00 Hz")
-  change_charts(tab, () => tab.click("Remove the second chart's file"))
-  expect asked(tab) == "at 690.00 Hz"
-  expect growth(tab) == ["On your first chart it grew 10 times, at 690.00 Hz."]
-}
-
-test "a No peak that was saved with no word of what she was told is asked again if it grew" {
-  tab = started_with(first: sound(1800.0).spiked([232.5], height: 1.8))
-  readings = [232.5, 37.4].map(hertz => {
-    peak = peak_near(after(usual, []), hertz)
-    "\{\"peak\":\{\"low\":{peak.low},\"high\":{peak.high}},\"answer\":\"absent\"}"
-  })
-
-  charts = `{"speed":1800.0,"second_speed":1440.0,"resolution":0.5,"healthy_speed":1800.0}`
-  tab.store(
-    :local,
-    "which-gear",
-    `{"interview":{"measurement":CHARTS,"readings":[READINGS]}}`
-      .replace("CHARTS", charts)
-      .replace("READINGS", readings.join(",")),
-  )
-  tab.reload()
-  expect listed(tab) == ["37.38 to 37.55 Hz No peak"]
-  expect deny_all(tab) == [knock] and verdict(tab) == all_clear
 }
 
 const check_the_layout: Text = "Check the tooth counts and the bearings, since a wrong one puts a part's lines in the wrong place."

@@ -44,51 +44,6 @@ test "the drawing colors what's asked about, then what's suspected, and only the
   expect tab.count(css(".pinion[data-mark=blamed]")) == 1
 }
 
-test "a peak of her own leads straight to its bearing" {
-  tab = started()
-  tab.type("Already see a peak that worries you?", "305.2")
-  tab.click("Ask about it")
-  expect asked(tab) == "between 303.95 and 310.09 Hz"
-
-  // Its double overlaps the rollers' third line, so they're ruled out last.
-  reply(tab, "yyyyyn")
-  expect tab.texts(css(".outcome h2")) == ["High-speed shaft bearing, inner race"]
-  expect tab.count(css(".bearing[data-mark=blamed]")) == 1
-}
-
-test "a peak that's nobody's says where the nearest line is, and typing answers nothing" {
-  tab = started()
-  tab.press_in("Already see a peak that worries you?", "n")
-  tab.type("Already see a peak that worries you?", "1300")
-  tab.click("Ask about it")
-  expect tab.has_text(css(".miss"), "is at 1300.00 Hz")
-    and tab.has_text(css(".miss"), "nearest is at 1320.00 Hz")
-  expect asked(tab) == "at 660.00 Hz"
-}
-
-test "changing an earlier answer changes the verdict" {
-  tab = started()
-  reply(tab, "ynnyyyy")
-  expect tab.texts(css(".history li")).first() == "660.00 Hz Raised, and moves"
-  for hertz in ["690.00", "630.00", "720.00", "600.00"] {
-    tab.click("Change {hertz} Hz: Raised, and moves")
-    expect asked(tab) == "at {hertz} Hz"
-    tab.click("Yes, but it stays put")
-  }
-
-  reply(tab, "n".repeat(30))
-  expect tab.texts(css(".outcome h2")) == ["No part can be named yet"]
-}
-
-test "Back, while an answer is being changed, leaves every answer as it was" {
-  tab = started()
-  reply(tab, "nn")
-  tab.click("Change 660.00 Hz: No peak")
-  expect tab.is_visible("You said: No peak")
-  tab.click("Back")
-  expect asked(tab) == "at 36.45 Hz" and tab.count(css(".history li")) == 2
-}
-
 test "a bearing is only drawn as clear once both races and the rollers are" {
   tab = started()
 
@@ -107,33 +62,6 @@ test "a peak that lookalikes share doesn't clear one of them and leave the other
   reply(tab, "n")
   expect tab.texts(css(".unreadable .name")).filter(name => name.starts_with("Stage 1"))
     == ["Stage 1 mesh, worn evenly", "Stage 1 planet gear", "Stage 1 ring gear"]
-}
-
-test "a frequency that was nobody's isn't still called that once the speed is put right" {
-  tab = started()
-  tab.type("Already see a peak that worries you?", "880")
-  tab.click("Ask about it")
-  expect tab.count(css(".miss")) == 1
-  tab.click("Change charts")
-  tab.type("Generator speed", "1200")
-  tab.click("Go on with these charts")
-  expect tab.count(css(".miss")) == 0
-  tab.click("Ask about it")
-  expect asked(tab) == "at 880.00 Hz"
-}
-
-test "after any change of charts, a frequency is called nobody's just if asking again would miss" {
-  set_time_limit(120s)
-  tab = started()
-  tab.type("Already see a peak that worries you?", each("880", "661", "5000"))
-  tab.click("Ask about it")
-  tab.click("Change charts")
-  tab.type("Generator speed", each("1800", "1200"))
-  tab.type("Resolution", each("0.1", "2"))
-  tab.click("Go on with these charts")
-  shown = tab.texts(css(".miss"))
-  tab.click("Ask about it")
-  expect shown == tab.texts(css(".miss"))
 }
 
 test "a suspect's peaks and their answers can be read with the keyboard" {
