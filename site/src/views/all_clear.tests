@@ -3,12 +3,12 @@
 import test_tabs { BrowserTab, css, open_tab }
 import ../rules/samples { moved_race, sound, worn_race }
 import ./steps {
-  asked, change_charts, confirm_only, deny_all, deny_all_but, fill_in, notes, point_out, reply,
-  report, started, started_with, unreadable, verdict,
+  asked, change_charts, confirm_only, deny_all, deny_all_but, fill_in, growth, notes, point_out,
+  reply, report, started, started_with, unreadable, verdict,
 }
 import ./wording {
-  all_clear, beside_tooth_line, knock, not_ruled_out, outer_race, stray_note, third_knock,
-  unsure_of,
+  all_clear, beside_tooth_line, knock, not_ruled_out, outer_race, second_knock, stray_note,
+  third_knock, unsure_of,
 }
 
 with test_tabs
@@ -200,6 +200,37 @@ test "a peak that grew and can't be read is noted beside another part's verdict 
   expect notes(tab) == ["{unsure_of} the peak at 720.00 Hz grew 1.5 times."]
 }
 
+test "so is one where she overrules the page, though its part is still named" {
+  tab = started_with(first: worn_race(), second: moved_race())
+  tab.click(css(".history button", showing: "461.31 to 470.63 Hz"))
+  tab.click("Can't tell")
+  _ = deny_all(tab)
+  expect verdict(tab) == ["Likeliest damage", outer_race]
+  expect tab.texts(css(".reason"))[0].starts_with("2 of its 3 peaks")
+  expect notes(tab) == ["{unsure_of} the peak {second_knock} grew 10 times."]
+}
+
+test "peaks that the page saw raised, and that she then can't read, are noted for both reasons" {
+  set_time_limit(120s)
+  tab = started_with(first: worn_race(), second: moved_race())
+  change_charts(tab, () => tab.click("Remove the second chart's file"))
+  for (place, top) in [(knock, "232.50"), (second_knock, "465.00"), (third_knock, "697.50")] {
+    expect asked(tab) == place
+    expect growth(tab) == ["On your first chart it grew 10 times, at {top} Hz."]
+    tab.click("Can't tell")
+  }
+
+  _ = deny_all(tab)
+  expect verdict(tab) == not_ruled_out and unreadable(tab) == [outer_race]
+  expect notes(tab) == [
+    "The peak {knock} was raised before, and can't be read now.",
+    "The peak {second_knock} was raised before, and can't be read now.",
+    "The peak {third_knock} was raised before, and can't be read now.",
+    "{unsure_of} the peak {knock} grew 10 times, and the peak {second_knock} grew 10 times, "
+      + "and the peak {third_knock} grew 10 times.",
+  ]
+}
+
 test "Can't tell of a peak that hasn't grown still ends in the all-clear" {
   tab = started_with()
   expect deny_all_but(tab, [beside_tooth_line], "t").has(beside_tooth_line)
@@ -281,4 +312,29 @@ test "growth outside the zones is given beside parts that couldn't be checked" {
   expect is_held_back_by(tab, "100", "235.75") and unreadable(tab) == [outer_race]
   expect tab.has_text(css(".reason"), "1 of the 25 suspects couldn't be checked.")
   expect tab.has_text(css(".steps"), "Measure again under steady load") and notes(tab).size == 1
+}
+
+test "the reason passes over a hum, and the note gives it if it grew most" {
+  tab = started_with(
+    first: sound(1800.0).spiked([657.0], height: 100.0).spiked([800.0]),
+    second: sound(1440.0).spiked([657.0], height: 100.0),
+  )
+
+  _ = deny_all(tab)
+  expect is_held_back_by(tab, "10", "800.00") and notes(tab) == [stray_note("657.00")]
+}
+
+test "the peaks of a bearing that wasn't entered hold back the all-clear, and it's said to be missing" {
+  tab = open_tab("/")
+  tab.click("Gearbox")
+  tab.click("Remove: High-speed shaft bearing 1")
+  tab.click("Use this gearbox")
+  fill_in(tab, first: worn_race(), second: moved_race())
+  tab.click("Start the interview")
+  _ = deny_all(tab)
+  expect is_held_back_by(tab, "10", "232.50") and notes(tab).size == 1
+  expect tab.texts(css(".reason")) == [
+    "Your first chart grew 10 times at 232.50 Hz, outside every shaded zone. "
+      + "These were not entered, and so not checked: High-speed shaft bearings.",
+  ]
 }

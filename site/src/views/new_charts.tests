@@ -1,10 +1,10 @@
 // Which answers outlast a change of charts, and which are asked again.
-import test_tabs { css }
+import test_tabs { BrowserTab, css }
 import ../rules/helpers { after, peak_near }
 import ../rules/samples { Sample, moved_race, sound, usual, worn_race }
 import ./steps {
-  asked, bring_up, change_charts, confirm_only, deny_all, fill_in, growth, listed, notes, reply,
-  report, started, started_with, verdict, worn_pinion,
+  asked, bring_up, change_charts, confirm_only, deny_all, fill_in, growth, listed, load, notes,
+  reply, report, started, started_with, verdict, worn_pinion,
 }
 import ./wording { all_clear, knock, outer_race }
 
@@ -141,4 +141,46 @@ test "a No peak that was saved with no word of what she was told is asked again 
   tab.reload()
   expect listed(tab) == ["37.38 to 37.55 Hz No peak"]
   expect deny_all(tab) == [knock] and verdict(tab) == all_clear
+}
+
+fn grown_by(times: F64) -> Sample { sound(1800.0).spiked([232.5], height: times) }
+
+fn cleared_though_told() -> BrowserTab {
+  tab = started_with(first: grown_by(1.8))
+  expect growth(tab) == ["On your first chart it grew 1.8 times, at 232.50 Hz."]
+  expect deny_all(tab).first() == knock and verdict(tab) == all_clear and notes(tab) == []
+  tab
+}
+
+test "a No peak that she gave once told of growth is asked again if a new file shows growth" {
+  set_time_limit(120s)
+  tab = cleared_though_told()
+  change_charts(tab, () => load(tab, "first", "first.csv", grown_by(1.9).text()))
+  expect asked(tab) == knock
+  expect growth(tab) == ["On your first chart it grew 1.9 times, at 232.50 Hz."]
+}
+
+test "it isn't asked again for the very same file, or for a new resolution alone" {
+  set_time_limit(120s)
+  tab = cleared_though_told()
+  if each(false, true) {
+    change_charts(tab, () => load(tab, "first", "first.csv", grown_by(1.8).text()))
+  } else {
+    change_charts(tab, () => tab.type("Resolution", "0.6"))
+  }
+
+  expect tab.count(css(".question")) == 0 and verdict(tab) == all_clear and notes(tab) == []
+}
+
+test "Undo brings back every answer that she gave by eye, once the page's have replaced some" {
+  set_time_limit(120s)
+  tab = started_with(first: worn_race(), second: moved_race(), second_speed: "1445")
+  expect deny_all(tab).size == 20
+  (answers, written) = (listed(tab), report(tab))
+  change_charts(tab, () => tab.click("Use 1,440.1 rpm"))
+  expect verdict(tab) == ["Likeliest damage", outer_race]
+  tab.click("Undo")
+  expect listed(tab) == answers and answers.size == 20
+  expect verdict(tab) == all_clear and notes(tab) == [] and report(tab) == written
+  expect tab.has_text(css(".by-eye"), "I can't answer from your files, so go by eye.")
 }

@@ -3,6 +3,7 @@ import test_tabs { BrowserTab, css }
 import ./steps {
   asked, bring_up, change_charts, confirm_only, point_out, reply, started, verdict, worn_pinion,
 }
+import ./wording { second_knock, third_knock }
 
 with test_tabs
 
@@ -27,9 +28,9 @@ test "each peak that was waiting for a speed check gets one, even after another 
   tab.click("Enter new charts")
   tab.type("Second chart's speed", "1500")
   tab.click("Go on with these charts")
-  expect asked(tab) == "between 461.31 and 470.63 Hz"
+  expect asked(tab) == second_knock
   reply(tab, "s")
-  expect asked(tab) == "between 691.96 and 705.94 Hz"
+  expect asked(tab) == third_knock
 }
 
 fn asks_for_change(tab: BrowserTab, percent: Int) -> Bool {

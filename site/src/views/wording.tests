@@ -6,6 +6,7 @@ pub const not_ruled_out: List<Text> = ["Not all checked", "Damage can't be ruled
 // The part that `samples.worn_race` damages, and where its peaks are at 1,800 rpm.
 pub const outer_race: Text = "High-speed shaft bearing, outer race"
 pub const knock: Text = "between 230.65 and 235.31 Hz"
+pub const second_knock: Text = "between 461.31 and 470.63 Hz"
 pub const third_knock: Text = "between 691.96 and 705.94 Hz"
 
 // The one question that sound files leave to her.
