@@ -1,28 +1,27 @@
 import ./evidence { Answer, Reading }
 import ./examples { three_stage }
 import ./gearbox { Bearing }
-import ./helpers { Charts, Hunch, Sharpness, after, after_hunches, coarse, fine, title }
+import ./helpers { Charts, Hunch, Sharpness, after, after_hunches, fine, title, usual }
 import ./measurement { Rpm, Tenths }
 
 test "a peak that stays put is explained, and one at a grid frequency may be electrical" {
-  expect notes(after(coarse, [(660.0, :stays)]), three_stage)[0].contains("resonance")
+  expect notes(after(usual, [(660.0, :stays)]), three_stage)[0].contains("resonance")
 
   // At this speed the last mesh ticks at 100.0 Hz.
-  slow = Measurement { ..coarse, speed: 272.7 }
+  slow = Measurement { ..usual, speed: 272.7 }
   expect notes(after(slow, [(100.0, :stays)]), three_stage)[0]
     .contains("At 100 Hz it may be electrical")
 }
 
 test "a raised peak that the verdict doesn't explain is pointed out" {
-  evidence = after(coarse, [(660.0, :moves), (690.0, :moves), (307.0, :moves)])
+  evidence = after(usual, [(660.0, :moves), (690.0, :moves), (307.0, :moves)])
   expect notes(evidence, three_stage)
     == ["The peak between 303.95 and 310.09 Hz isn't explained by this, so keep an eye on it."]
 }
 
 test "speeds that are too alike get the same advice as a missing second chart" {
-  alike = after(Measurement { ..coarse, second_speed: 1799.0 }, [
-    (660.0, :unchecked), (690.0, :unchecked),
-  ])
+  alike =
+    after(Measurement { ..usual, second_speed: 1799.0 }, [(660.0, :unchecked), (690.0, :unchecked)])
   expect on(verdict.judge(alike), alike, three_stage).steps == [
     "Take a second chart at a speed that's 10% or more away from 1,800 rpm.",
     "Check these peaks on it: 660.00 Hz, 690.00 Hz.",
@@ -53,7 +52,7 @@ test "no advice speaks of inspecting, unless each of its parts has two moving pe
 }
 
 test "an overlap on one moving peak isn't inspected, and has no speed check to ask for" {
-  evidence = after(coarse, [(37.4, :moves)])
+  evidence = after(usual, [(37.4, :moves)])
   said = on(verdict.judge(evidence), evidence, three_stage)
   expect said.headline == "Not named yet: Stage 1 planet gear or Stage 1 ring gear"
   expect not sends_her_to_inspect(said)
@@ -79,7 +78,7 @@ test "the advice and the notes name every part that's given or hidden, and no ot
 
 test "both of a second fault's lookalikes are in its note" {
   peaks = [660.0, 1320.0, 690.0, 37.4, 35.4]
-  expect notes(after(coarse, peaks.map(hertz => (hertz, :moves))), three_stage)
+  expect notes(after(usual, peaks.map(hertz => (hertz, :moves))), three_stage)
     == ["There are signs of a second fault: Stage 1 planet gear or Stage 1 ring gear."]
 }
 
@@ -114,15 +113,15 @@ test "if no resolution would uncover a part, it says so and asks for none" {
   layout.stages[2].output_bearings = [
     Bearing { rollers: 48, roller_diameter: 14.0, pitch_diameter: 160.0 },
   ]
-  blank = Evidence(suspects.line_up(layout, coarse), coarse, [])
+  blank = Evidence(suspects.line_up(layout, usual), usual, [])
   quiet = blank.peaks.map(peak => Reading { peak, answer: :absent })
-  said = on(:quiet, Evidence(blank.suspects, coarse, quiet), layout)
+  said = on(:quiet, Evidence(blank.suspects, usual, quiet), layout)
   expect said.headline == "Damage can't be ruled out"
   expect said.steps == [
     "No finer resolution would help with these, so watch the oil and the filter for their steel: "
       + "High-speed shaft bearing, outer race.",
   ]
-  expect said.offers == [Offer { label: "Enter new charts", charts: coarse }]
+  expect said.offers == [Offer { label: "Enter new charts", charts: usual }]
 }
 
 fn between(text: Str, before: Str, behind: Str) -> Text? {
@@ -165,7 +164,7 @@ test "charts taken as the speed check asks can check every peak that it lists" (
 
 test "a peak that's too low for any chart to check isn't listed as one to check" {
   peaks = [Band { low: 8000, high: 8000 }, Band { low: 660_000_000, high: 660_000_000 }]
-  expect second_chart(coarse, speed_check.plan(peaks, 0.5))[1..] == [
+  expect second_chart(usual, speed_check.plan(peaks, 0.5))[1..] == [
     "Check these peaks on it: 660.00 Hz.",
     "These peaks are too low for a speed check, so measure again with the turbine running faster: 0.01 Hz.",
   ]
@@ -209,7 +208,7 @@ test "with any two faults, an overlap says just which parts are alike, and which
   set_time_limit(120s)
   resolution = each(Sharpness.usual, Sharpness.coarse).resolution
   second_answer = each(Answer.moves, Answer.unchecked)
-  blank = after(Measurement { ..coarse, resolution }, [])
+  blank = after(Measurement { ..usual, resolution }, [])
   var overlaps = 0
   for n, one in blank.suspects {
     for other in blank.suspects[n..] {
@@ -236,7 +235,7 @@ test "with any two faults, an overlap says just which parts are alike, and which
 }
 
 fn advice_after(answers: [(F64, Answer)]) -> Advice {
-  evidence = after(coarse, answers)
+  evidence = after(usual, answers)
   on(verdict.judge(evidence), evidence, three_stage)
 }
 

@@ -1,4 +1,4 @@
-fn at(frequency: Int) -> Band { Band { low: frequency, high: frequency } }
+import ./helpers { at }
 
 test "lines exactly one resolution apart are two peaks, and closer ones are one" {
   expect blur([at(110), at(100)], 10) == [at(100), at(110)]

@@ -1,9 +1,9 @@
 import ./examples
 import ./gearbox { Bearing }
-import ./helpers { after, called, coarse, fine, peak_near, title }
+import ./helpers { after, called, fine, peak_near, title, usual }
 
 test "a moving peak gives two points, a missing one or a hum takes one, and the rest give none" {
-  evidence = after(coarse, [
+  evidence = after(usual, [
     (660.0, :moves),
     (690.0, :moves),
     (630.0, :absent),
@@ -20,7 +20,7 @@ test "a moving peak gives two points, a missing one or a hum takes one, and the 
 }
 
 test "the planet's and the ring's neighbors, 0.17 Hz apart, are one peak until the chart is finer" {
-  blurred = after(coarse, [])
+  blurred = after(usual, [])
   expect blurred.suspects_in(peak_near(blurred, 37.38)).map(title)
     == ["Stage 1 planet gear", "Stage 1 ring gear"]
 
@@ -29,7 +29,7 @@ test "the planet's and the ring's neighbors, 0.17 Hz apart, are one peak until t
 }
 
 test "a peak counts once, however many of a part's lines are blurred into it" {
-  evidence = after(Measurement { ..coarse, resolution: 1.0 }, [(36.45, :moves)])
+  evidence = after(Measurement { ..usual, resolution: 1.0 }, [(36.45, :moves)])
   expect evidence.score(called(evidence, "Stage 1 planet gear")) == 2
   expect evidence.score(called(evidence, "Stage 1 sun gear")) == 2
   expect evidence.peaks_for(called(evidence, "Stage 1 planet gear")).size == 3
@@ -47,11 +47,11 @@ test "two gear lines are one peak if a slipping bearing could be anywhere betwee
 }
 
 test "a move that the charts couldn't show is taken as unchecked" {
-  evidence = after(Measurement { ..coarse, second_speed: none }, [(660.0, :moves)])
+  evidence = after(Measurement { ..usual, second_speed: none }, [(660.0, :moves)])
   expect evidence.answer_at(peak_near(evidence, 660.0)) == :unchecked
 }
 
 test "the later of two readings counts" {
-  evidence = after(coarse, [(660.0, :moves), (660.0, :stays)])
+  evidence = after(usual, [(660.0, :moves), (660.0, :stays)])
   expect evidence.answer_at(peak_near(evidence, 660.0)) == :stays
 }

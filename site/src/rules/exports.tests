@@ -1,30 +1,30 @@
 import ./examples { three_stage }
-import ./samples { loaded, sound, usual }
+import ./samples { loaded, sampled, sound }
 
 test "nothing stands in the way of sound files, with or without the second" {
-  expect loaded().obstacles(three_stage, usual) == []
-  expect loaded(second: none).obstacles(three_stage, usual) == []
-  expect Exports {}.obstacles(three_stage, usual) == []
+  expect loaded().obstacles(three_stage, sampled) == []
+  expect loaded(second: none).obstacles(three_stage, sampled) == []
+  expect Exports {}.obstacles(three_stage, sampled) == []
 }
 
 test "it takes a first and a healthy file" {
-  expect loaded(healthy: none).obstacles(three_stage, usual) == [:missing(:healthy)]
-  expect loaded(first: none).obstacles(three_stage, usual) == [:missing(:first)]
+  expect loaded(healthy: none).obstacles(three_stage, sampled) == [:missing(:healthy)]
+  expect loaded(first: none).obstacles(three_stage, sampled) == [:missing(:first)]
 }
 
 test "every file has to be at its true speed" {
   (on, obstacle) = each(
-    (Measurement { ..usual, speed: 1700.0 }, Obstacle.misfit("first.csv", 1700.0)),
+    (Measurement { ..sampled, speed: 1700.0 }, Obstacle.misfit("first.csv", 1700.0)),
     (
-      Measurement { ..usual, second_speed: 1450.0 },
+      Measurement { ..sampled, second_speed: 1450.0 },
       Obstacle.wrong_speed("second.csv", 1450.0, 1440.1),
     ),
-    (Measurement { ..usual, second_speed: none }, Obstacle.no_speed("second.csv")),
+    (Measurement { ..sampled, second_speed: none }, Obstacle.no_speed("second.csv")),
     (
-      Measurement { ..usual, healthy_speed: 1790.0 },
+      Measurement { ..sampled, healthy_speed: 1790.0 },
       Obstacle.wrong_speed("healthy.csv", 1790.0, 1799.9),
     ),
-    (Measurement { ..usual, healthy_speed: none }, Obstacle.no_speed("healthy.csv")),
+    (Measurement { ..sampled, healthy_speed: none }, Obstacle.no_speed("healthy.csv")),
   )
 
   expect loaded().obstacles(three_stage, on) == [obstacle]
@@ -39,7 +39,7 @@ test "any two medians have to be within a factor of two" {
     (0.6, 1.5, false),
   )
   files = loaded(second: sound(1440.0).times(second), healthy: sound(1800.0).times(healthy))
-  expect files.obstacles(three_stage, usual)
+  expect files.obstacles(three_stage, sampled)
     == if are_alike { [] } else { [Obstacle.unlike_medians] }
 }
 
@@ -49,5 +49,5 @@ test "the coarsest file sets the finest resolution" {
   expect files.resolution_obstacle(200_000) == :too_coarse("coarse.csv", 2_000_000)
   expect files.resolution_obstacle(1_999_999) is not none
     and files.resolution_obstacle(2_000_000) is none
-  expect files.obstacles(three_stage, usual).has(:too_coarse("coarse.csv", 2_000_000))
+  expect files.obstacles(three_stage, sampled).has(:too_coarse("coarse.csv", 2_000_000))
 }

@@ -3,7 +3,7 @@ import ./bands { Band }
 import ./evidence { Reading }
 import ./examples
 import ./gearbox { Bearing }
-import ./helpers { Sharpness, coarse }
+import ./helpers { Sharpness, usual }
 import ./measurement { Measurement }
 import ./verdict
 
@@ -30,7 +30,7 @@ test "a finer chart is asked for just when one would help, and no finer than it 
   set_time_limit(120s)
   layout = each(examples.three_stage, examples.twin_planetary)
   resolution = each(Sharpness.usual, Sharpness.coarse, Sharpness.smeared).resolution
-  measurement = Measurement { ..coarse, resolution }
+  measurement = Measurement { ..usual, resolution }
   blank = Evidence(suspects.line_up(layout, measurement), measurement, [])
   var overlaps = 0
   for damaged in blank.suspects {
@@ -78,7 +78,7 @@ test "the chart that's asked for uncovers all that any could, and is no finer th
   set_time_limit(120s)
   var layout = if is_twin { examples.twin_planetary } else { examples.three_stage }
   layout.stages[Int(stage) % 3].output_bearings = bearings
-  measurement = Measurement { ..coarse, resolution: sharpness.resolution }
+  measurement = Measurement { ..usual, resolution: sharpness.resolution }
   line_up = suspects.line_up(layout, measurement)
   quiet = peaks_of(line_up, measurement.resolution).map(peak => Reading { peak, answer: :absent })
   said = advice.on(:quiet, Evidence(line_up, measurement, quiet), layout)

@@ -4,8 +4,12 @@ import ./examples
 import ./measurement { Measurement, Resolution, Rpm }
 import ./suspects { Suspect }
 
-pub const coarse = Measurement { speed: 1800.0, second_speed: 1530.0, resolution: 0.5 }
-pub const fine = Measurement { ..coarse, resolution: 0.05 }
+// Charts that are read by eye, each named for its Sharpness.
+pub const usual = Charts { sharpness: :usual, check: :slower }.measurement()
+pub const fine = Charts { sharpness: :fine, check: :slower }.measurement()
+
+// A band of just one frequency, in microhertz.
+pub fn at(frequency: Int) -> Band { Band { low: frequency, high: frequency } }
 
 // The three-stage example, with an answer for the peak nearest to each of these frequencies.
 pub fn after(measurement: Measurement, answers: [(F64, Answer)]) -> Evidence {

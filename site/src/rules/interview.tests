@@ -1,8 +1,8 @@
 import ./examples { three_stage }
-import ./helpers { Charts, after, coarse, fine, peak_near }
+import ./helpers { Charts, after, fine, peak_near, usual }
 import ./measurement { Rpm }
 import ./report
-import ./samples { loaded, moved_race, usual, worn_race }
+import ./samples { loaded, moved_race, sampled, worn_race }
 import ./standings
 
 fn begun(
@@ -28,12 +28,12 @@ fn Interview.said(self) -> List<Text> {
 }
 
 test "a new answer for a peak replaces the old one" {
-  interview = begun(coarse, [(660.0, :moves), (172.5, :absent), (660.0, :stays)])
+  interview = begun(usual, [(660.0, :moves), (172.5, :absent), (660.0, :stays)])
   expect interview.said() == ["172.50 absent", "660.00 stays"]
 }
 
 test "going back asks the last question again, even one that was asked out of turn" {
-  var interview = begun(coarse, [(660.0, :absent), (307.0, :moves)])
+  var interview = begun(usual, [(660.0, :absent), (307.0, :moves)])
   interview.go_back()
   expect interview.asking() == "307.02" and interview.said() == ["660.00 absent"]
   interview.go_back()
@@ -42,7 +42,7 @@ test "going back asks the last question again, even one that was asked out of tu
 }
 
 test "a finer chart keeps what's still true, and asks about the pieces of a raised peak" {
-  var interview = begun(coarse, [
+  var interview = begun(usual, [
     (36.45, :moves), (37.4, :moves), (38.4, :absent), (172.5, :absent), (660.0, :unsure),
   ])
   interview.remeasure(three_stage, fine)
@@ -52,28 +52,28 @@ test "a finer chart keeps what's still true, and asks about the pieces of a rais
 
 test "a peak that stays put still does on new charts, unless they split it" {
   measurement = each(fine, Measurement { ..fine, second_speed: none })
-  var interview = begun(coarse, [(660.0, :stays), (37.4, :stays), (1320.0, :stays)])
+  var interview = begun(usual, [(660.0, :stays), (37.4, :stays), (1320.0, :stays)])
   interview.remeasure(three_stage, measurement)
   expect interview.said() == ["660.00 stays", "1320.00 stays"]
 }
 
 test "a second speed brings back the unchecked peaks" {
-  alone = Measurement { ..coarse, second_speed: none }
+  alone = Measurement { ..usual, second_speed: none }
   var interview = begun(alone, [(660.0, :absent), (307.0, :unchecked)])
   interview.remeasure(three_stage, Measurement { ..alone, resolution: 0.4 })
   expect interview.said() == ["660.00 absent", "307.02 unchecked"]
-  interview.remeasure(three_stage, coarse)
+  interview.remeasure(three_stage, usual)
   expect interview.said() == ["660.00 absent"] and interview.asking() == "307.02"
 }
 
 test "a new speed starts afresh, from the peak that was raised" {
-  var interview = begun(coarse, [(660.0, :absent), (307.0, :moves)])
-  interview.remeasure(three_stage, Measurement { ..coarse, speed: 900.0 })
+  var interview = begun(usual, [(660.0, :absent), (307.0, :moves)])
+  interview.remeasure(three_stage, Measurement { ..usual, speed: 900.0 })
   expect interview.said().is_empty() and interview.asking() == "153.51"
 }
 
 test "a frequency belongs to a peak only if it's within the resolution" {
-  evidence = after(coarse, [])
+  evidence = after(usual, [])
   expect peak_at(evidence, 660_499_999).map(hertz) == "660.00"
   expect peak_at(evidence, 660_500_000) is none
 }
@@ -198,7 +198,7 @@ test "no part is clear while a line that she saw raised can't be read, on any ru
 // The page's reading of charts with a worn outer race, and of a peak at 690 Hz that's left to her.
 fn race_survey() -> Survey {
   first = worn_race().spiked([690.0], height: 1.7)
-  reader.survey(loaded(first: first, second: moved_race()), three_stage, usual)
+  reader.survey(loaded(first: first, second: moved_race()), three_stage, sampled)
 }
 
 fn Interview.asking_with(self, survey: Survey) -> Text? {
@@ -207,15 +207,15 @@ fn Interview.asking_with(self, survey: Survey) -> Text? {
 
 test "a peak that grew is put to her before the verdict, even if no verdict needs it" {
   survey = race_survey()
-  expect verdict.judge(begun(usual, []).evidence(three_stage, survey: survey)) is :named(_)
-  expect begun(usual, []).asking_with(survey) == "690.00"
-  expect begun(usual, [(690.0, :absent)]).asking_with(survey) == "690.00"
-  expect begun(usual, [(690.0, :absent)], survey: survey).asking_with(survey) is none
+  expect verdict.judge(begun(sampled, []).evidence(three_stage, survey: survey)) is :named(_)
+  expect begun(sampled, []).asking_with(survey) == "690.00"
+  expect begun(sampled, [(690.0, :absent)]).asking_with(survey) == "690.00"
+  expect begun(sampled, [(690.0, :absent)], survey: survey).asking_with(survey) is none
 }
 
 test "her answer overrules the page's, which stands again once she takes hers back" {
-  (survey, peak) = (race_survey(), peak_near(after(usual, []), 465.0))
-  var interview = begun(usual, [(690.0, :absent), (465.0, :unsure)], survey: survey)
+  (survey, peak) = (race_survey(), peak_near(after(sampled, []), 465.0))
+  var interview = begun(sampled, [(690.0, :absent), (465.0, :unsure)], survey: survey)
   expect interview.evidence(three_stage, survey: survey).answer_at(peak) == :unsure
   interview.go_back(survey: survey)
   expect interview.evidence(three_stage, survey: survey).answer_at(peak) == :moves
@@ -224,25 +224,25 @@ test "her answer overrules the page's, which stands again once she takes hers ba
 
 test "going back from a change to the page's answer takes back none of hers" {
   survey = race_survey()
-  var interview = begun(usual, each([], [(690.0, Answer.absent)]), survey: survey)
+  var interview = begun(sampled, each([], [(690.0, Answer.absent)]), survey: survey)
   before = copy interview
-  interview.chosen = peak_near(after(usual, []), 465.0)
+  interview.chosen = peak_near(after(sampled, []), 465.0)
   expect interview.can_go_back(survey)
   interview.go_back(survey: survey)
   expect interview == before and interview.can_go_back(survey) == not before.readings.is_empty()
 }
 
 test "a peak that the page saw raised is looked for again without the files, unless she overruled it" {
-  var interview = begun(usual, [(232.5, :absent)], survey: race_survey())
-  interview.remeasure(three_stage, usual, survey: race_survey())
+  var interview = begun(sampled, [(232.5, :absent)], survey: race_survey())
+  interview.remeasure(three_stage, sampled, survey: race_survey())
   expect interview.sightings.map(hertz) == ["465.97", "698.95"]
   expect interview.said() == ["232.98 absent"] and interview.asking() == "465.97"
 }
 
 test "growth in a new file drops her No peak there, and nothing else" {
-  var interview = begun(usual, [(660.0, :absent), (690.0, :absent), (720.0, :stays)])
-  blank = after(usual, [])
-  interview.remeasure(three_stage, usual, outgrown: [
+  var interview = begun(sampled, [(660.0, :absent), (690.0, :absent), (720.0, :stays)])
+  blank = after(sampled, [])
+  interview.remeasure(three_stage, sampled, outgrown: [
     peak_near(blank, 690.0),
     peak_near(blank, 720.0),
   ])
@@ -251,19 +251,19 @@ test "growth in a new file drops her No peak there, and nothing else" {
 
 test "Back passes over a No peak that has been dropped" {
   survey = race_survey()
-  var interview = begun(usual, [(660.0, :absent), (720.0, :unsure), (690.0, :absent)])
+  var interview = begun(sampled, [(660.0, :absent), (720.0, :unsure), (690.0, :absent)])
   interview.go_back(survey: survey)
   expect interview.said() == ["660.00 absent"]
 }
 
 test "a No peak that she gave once told outlasts a spell of going by eye, unless she gives it again" {
   (survey, is_given_again) = (race_survey(), each(false, true))
-  var interview = begun(usual, [(690.0, :absent)], survey: survey)
-  interview.remeasure(three_stage, Measurement { ..usual, second_speed: 1445.0 }, survey: survey)
+  var interview = begun(sampled, [(690.0, :absent)], survey: survey)
+  interview.remeasure(three_stage, Measurement { ..sampled, second_speed: 1445.0 }, survey: survey)
   if is_given_again {
-    interview.record(peak_near(after(usual, []), 690.0), :absent)
+    interview.record(peak_near(after(sampled, []), 690.0), :absent)
   }
 
-  interview.remeasure(three_stage, usual)
+  interview.remeasure(three_stage, sampled)
   expect (interview.asking_with(survey) == "690.00") == is_given_again
 }

@@ -1,11 +1,11 @@
 import ./evidence { Answer, Reading }
 import ./examples { three_stage }
-import ./helpers { Charts, after, coarse, peak_near }
+import ./helpers { Charts, after, peak_near, usual }
 import ./measurement { Measurement }
 import ./words
 
 // What's said of the peak nearest to this top, once it has an answer.
-fn said(top: F64, answer: Answer = :moves, on: Measurement = coarse) -> List<Text> {
+fn said(top: F64, answer: Answer = :moves, on: Measurement = usual) -> List<Text> {
   evidence = after(on, [(top, answer)])
   frequency = (top * 1e6).round().to_int(low: 0) else panic("that's no frequency")
   found = nearest(evidence, peak_near(evidence, top), frequency)
@@ -40,7 +40,7 @@ test "a top that's inside two of a part's bands is as near to both" {
   }
 
   peak = Band { low: 100, high: 290 }
-  alone = Evidence([wide], coarse, [Reading { peak, answer: :unchecked }])
+  alone = Evidence([wide], usual, [Reading { peak, answer: :unchecked }])
   expect nearest(alone, peak, 190).map(it => it.line) == wide.lines
   expect nearest(alone, peak, 189).map(it => it.line) == [wide.lines[0]]
   expect nearest(alone, peak, 201).map(it => it.line) == [wide.lines[1]]
@@ -69,7 +69,7 @@ test "each part that shares a peak is given by its own nearest line" {
 
 test "a tooth rate stands for all of its stage's gears, and a tie gives both lines" {
   // One peak has stage 2's tooth rate, 172.5 Hz, and its wheel's neighbors, 2.1 Hz apart.
-  blurred = Measurement { ..coarse, resolution: 2.5 }
+  blurred = Measurement { ..usual, resolution: 2.5 }
   expect said(172.5, on: blurred) == ["Any gear of stage 2: the tooth rate"]
   expect said(174.5, on: blurred) == [
     "Any gear of stage 2: the tooth rate",
@@ -77,7 +77,7 @@ test "a tooth rate stands for all of its stage's gears, and a tie gives both lin
   ]
 
   // Stage 3's is at 660 Hz, and its wheel's neighbors are 7.5 Hz apart.
-  smeared = Measurement { ..coarse, resolution: 8.0 }
+  smeared = Measurement { ..usual, resolution: 8.0 }
   expect said(671.25, on: smeared) == [
     "Any gear of stage 3: the tooth rate",
     "Stage 3 wheel: the first neighbor above the tooth rate",
@@ -96,14 +96,16 @@ test "it's just the nearest lines, in the list's order, unless those would leave
   top = zone.low + (zone.high - zone.low) * Int(across) / 255
   evidence = Evidence(blank.suspects, blank.measurement, [Reading { peak, answer: :unchecked }])
   (given, inside) = (nearest(evidence, peak, top), possible(evidence, peak))
-  by_ticket = inside.filter(
+  nearest_of_all = inside.filter(
     it => inside.all(other => it.line.band.distance_to(top) <= other.line.band.distance_to(top))
   )
 
   sharing = evidence.suspects_in(peak).map(suspect => suspect.part)
-  expect by_ticket.all(it => given.has(it))
+  expect nearest_of_all.all(it => given.has(it))
   expect sharing.all(part => given.any(it => it.part == part))
-  if sharing.all(part => by_ticket.any(it => it.part == part)) { expect given == by_ticket }
+  if sharing.all(part => nearest_of_all.any(it => it.part == part)) {
+    expect given == nearest_of_all
+  }
 
   worded = words.sources(given, three_stage)
   expect worded == words.sources(inside, three_stage).filter(source => worded.has(source))

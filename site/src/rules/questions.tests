@@ -2,11 +2,11 @@ import ./bands
 import ./evidence { Reading }
 import ./examples
 import ./gearbox { Gearbox }
-import ./helpers { after, called, coarse, fine, title }
+import ./helpers { after, called, fine, title, usual }
 import ./measurement { Measurement }
 
 fn next_hertz(answers: [(F64, Answer)], is_thorough: Bool = false) -> Text? {
-  next_peak(after(coarse, answers), is_thorough)
+  next_peak(after(usual, answers), is_thorough)
     .map(peak => bands.in_hertz(peak.middle()).to_fixed(1))
 }
 
@@ -43,12 +43,12 @@ test "a quiet mesh doesn't clear its gears" {
 test "a peak that stays put isn't followed up, but the part gets one more look" {
   expect next_hertz([(660.0, :stays)]) == "1320.0"
   expect next_hertz([(660.0, :stays), (1320.0, :unsure)]) == "172.5"
-  evidence = after(coarse, [(660.0, :stays), (1320.0, :unsure)])
+  evidence = after(usual, [(660.0, :stays), (1320.0, :unsure)])
   expect screening(evidence, called(evidence, "Stage 3 mesh, worn evenly")) == :unreadable
 }
 
 test "a healthy gearbox is only called quiet once every part is clear" {
-  end = interviewed(after(coarse, []), [])
+  end = interviewed(after(usual, []), [])
   expect verdict.judge(end) == :quiet
   expect end.suspects.all(suspect => screening(end, suspect) == :clear)
 }
@@ -75,7 +75,7 @@ test "on any chart of any gearbox, the damaged part is among those given" (
 }
 
 test "a thorough interview goes on to find a second fault" {
-  blank = after(coarse, [])
+  blank = after(usual, [])
   damaged = [
     called(blank, "Stage 3 pinion"),
     called(blank, "Intermediate shaft bearing, inner race"),

@@ -1,19 +1,19 @@
 import ./examples { three_stage }
 import ./helpers { after, peak_near }
-import ./samples { Sample, loaded, moved_race, race_hertz, sound, usual, worn_race }
+import ./samples { Sample, loaded, moved_race, race_hertz, sampled, sound, worn_race }
 import ./words
 
-const one_speed = Measurement { ..usual, second_speed: none }
+const one_speed = Measurement { ..sampled, second_speed: none }
 
-fn said(files: Exports, hertz: F64, on: Measurement = usual) -> Answer? {
+fn said(files: Exports, hertz: F64, on: Measurement = sampled) -> Answer? {
   survey(files, three_stage, on).answer_at(peak_near(after(on, []), hertz))
 }
 
 test "on sound charts it's No peak everywhere but beside a tooth line" {
   (rpm, healthy_speed) = each((1800.0, Rpm(1800.0)), (1680.0, Rpm(1680.0)))
-  found = survey(loaded(healthy: sound(rpm)), three_stage, Measurement { ..usual, healthy_speed })
+  found = survey(loaded(healthy: sound(rpm)), three_stage, Measurement { ..sampled, healthy_speed })
   expect found.readings().map(it => it.answer) == List.filled(69, Answer.absent)
-  expect found.findings.filter(it => it.answer is none).map(it => words.hertz(it.peak, usual))
+  expect found.findings.filter(it => it.answer is none).map(it => words.hertz(it.peak, sampled))
     == ["35.34 to 35.51 Hz", "37.38 to 37.55 Hz", "106.39 to 108.54 Hz"]
   expect found.grown_peaks().is_empty() and found.stray is none
 }
@@ -87,7 +87,7 @@ test "a peak only moves if it goes the way of the speed" {
   )
 
   files = loaded(first: sound(1800.0).spiked([from]), second: sound(rpm).spiked([to]))
-  on = Measurement { ..usual, second_speed: if rpm < 1800.0 { 1790.0 } else { 1810.0 } }
+  on = Measurement { ..sampled, second_speed: if rpm < 1800.0 { 1790.0 } else { 1810.0 } }
   expect said(files, from, on: on) == answer
 }
 
@@ -98,7 +98,7 @@ test "a raised peak is left to her if the second file is missing, or doesn't cov
   expect said(loaded(first: first, second: moving.ending_at(697.75)), 697.5) == :moves
   expect said(loaded(first: first, second: moving.ending_at(697.5)), 697.5) is none
 
-  faster = Measurement { ..usual, second_speed: 2000.0 }
+  faster = Measurement { ..sampled, second_speed: 2000.0 }
   humming = sound(2000.0).spiked(race_hertz)
   expect said(loaded(first: first, second: humming), 697.5, on: faster) == :stays
   expect said(loaded(first: first, second: humming.ending_at(780.0)), 697.5, on: faster) is none
@@ -106,11 +106,11 @@ test "a raised peak is left to her if the second file is missing, or doesn't cov
 
 test "a raised peak can't be checked if the speeds are too alike to show a move" {
   files = loaded(first: sound(1800.0).spiked([232.5]), second: sound(1797.0).spiked([232.5]))
-  expect said(files, 232.5, on: Measurement { ..usual, second_speed: 1797.0 }) == :unchecked
+  expect said(files, 232.5, on: Measurement { ..sampled, second_speed: 1797.0 }) == :unchecked
 }
 
 test "a hum that fades inside its own moved zone isn't taken to move" {
-  slight = Measurement { ..usual, second_speed: 1785.0 }
+  slight = Measurement { ..sampled, second_speed: 1785.0 }
   first = sound(1800.0).spiked([232.5])
   (hertz, answer) = each((232.5, none), (230.5, none), (230.0, some(Answer.moves)))
   files = loaded(first: first, second: sound(1785.0).spiked([hertz], height: 4.0))
@@ -130,7 +130,7 @@ test "a zone that's partly seen gets no answer, and is pressed on her only if it
   )
 
   expect said(files, 690.0) is none and said(files, 675.0) == :absent
-  (found, peak) = (survey(files, three_stage, usual), peak_near(after(usual, []), 690.0))
+  (found, peak) = (survey(files, three_stage, sampled), peak_near(after(sampled, []), 690.0))
   if height < 1.5 {
     expect found.grown_peaks().is_empty() and found.finding_at(peak) is none
   } else {
@@ -143,19 +143,19 @@ test "a zone that's partly seen gets no answer, and is pressed on her only if it
 test "a tall point with no healthy height to go by hasn't grown" {
   first = sound(1800.0).spiked([703.0], height: 100.0)
   files = loaded(first: first, healthy: sound(1800.0).ending_at(700.0))
-  expect survey(files, three_stage, usual).grown_peaks().is_empty()
+  expect survey(files, three_stage, sampled).grown_peaks().is_empty()
 }
 
 test "with any obstacle nothing is answered" {
   whole = sound(1800.0).spiked([657.0], height: 100.0)
   first = each(whole, whole.spiked([697.5]).ending_at(700.0))
-  found = survey(loaded(first: first, healthy: sound(1800.0).times(10.0)), three_stage, usual)
+  found = survey(loaded(first: first, healthy: sound(1800.0).times(10.0)), three_stage, sampled)
   expect found.obstacles == [:unlike_medians] and found.findings.is_empty() and found.stray is none
-  expect survey(Exports {}, three_stage, usual) == Survey {}
+  expect survey(Exports {}, three_stage, sampled) == Survey {}
 }
 
 fn stray_of(first: Sample) -> (Microhertz, F64)? {
-  stray = try survey(loaded(first: first), three_stage, usual).stray
+  stray = try survey(loaded(first: first), three_stage, sampled).stray
   (stray.point.frequency, stray.growth)
 }
 
@@ -169,22 +169,25 @@ test "a stray point is a resolution from every peak, and grew by 3 or more" {
 
 test "growth is seen in a zone that's cut off, and in files that can't be answered from" {
   first = sound(1800.0).spiked([675.0], height: 1.49).spiked([690.0], height: 1.5).ending_at(690.0)
-  grown = outgrown(loaded(), usual, loaded(first: first, second: sound(1000.0)), usual, three_stage)
-  expect grown.map(peak => words.hertz(peak, usual)) == ["690.00 Hz"]
-  expect outgrown(loaded(), usual, loaded(first: first, healthy: none), usual, three_stage)
+  grown =
+    outgrown(loaded(), sampled, loaded(first: first, second: sound(1000.0)), sampled, three_stage)
+  expect grown.map(peak => words.hertz(peak, sampled)) == ["690.00 Hz"]
+  expect outgrown(loaded(), sampled, loaded(first: first, healthy: none), sampled, three_stage)
     .is_empty()
 }
 
 test "growth is only news with a new file, or a new speed for the healthy one" {
   files = loaded(first: sound(1800.0).spiked([690.0]))
-  expect outgrown(files, usual, files, Measurement { ..usual, resolution: 0.6 }, three_stage) == []
-  expect outgrown(files, usual, files.replacing(:second, none), usual, three_stage) == []
-  expect outgrown(files.replacing(each(Role.all), none), usual, files, usual, three_stage).size == 1
+  expect outgrown(files, sampled, files, Measurement { ..sampled, resolution: 0.6 }, three_stage)
+    == []
+  expect outgrown(files, sampled, files.replacing(:second, none), sampled, three_stage) == []
+  expect outgrown(files.replacing(each(Role.all), none), sampled, files, sampled, three_stage).size
+    == 1
   expect outgrown(
     files,
-    Measurement { ..usual, healthy_speed: none },
+    Measurement { ..sampled, healthy_speed: none },
     files,
-    usual,
+    sampled,
     three_stage,
   ).size == 1
 }

@@ -1,5 +1,5 @@
-// The reader against a plain model of the ticket's words, and against the harms that it must not
-// do.
+// The reader against a plain model of README.md's rules for reading files, and against the harms
+// that it must not do.
 import ./bands { Band }
 import ./chart { Chart, Point }
 import ./evidence { Answer }
@@ -10,7 +10,7 @@ import ./interview { Interview }
 import ./measurement { Measurement, Rpm }
 import ./reader
 import ./report
-import ./samples { sound, usual }
+import ./samples { sampled, sound }
 import ./suspects { Suspect }
 import ./verdict
 
@@ -92,7 +92,7 @@ fn visit(second: Speed, healthy: Speed) -> Visit {
     first: plain(1800.0),
     second: plain(second.rpm),
     healthy: plain(healthy.rpm),
-    on: Measurement { ..usual, second_speed: second.rpm, healthy_speed: healthy.rpm },
+    on: Measurement { ..sampled, second_speed: second.rpm, healthy_speed: healthy.rpm },
   }
 }
 

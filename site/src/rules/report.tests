@@ -1,5 +1,5 @@
 import ./examples { three_stage }
-import ./helpers { Charts, Hunch, after, after_hunches, coarse, title }
+import ./helpers { Charts, Hunch, after, after_hunches, title, usual }
 import ./measurement { Measurement }
 import ./standings
 
@@ -17,7 +17,7 @@ test "a part that's neither clear nor under suspicion is listed as not checked" 
 }
 
 test "a part under suspicion isn't listed as not checked, though its telltales are hidden" {
-  evidence = after(Measurement { ..coarse, resolution: 1.0 }, [(36.45, :absent), (109.3, :moves)])
+  evidence = after(Measurement { ..usual, resolution: 1.0 }, [(36.45, :absent), (109.3, :moves)])
   expect standings.members(evidence, :implicated).map(title).has("Stage 1 ring gear")
   expect not write(evidence, three_stage, false).contains("- Stage 1 ring gear\n")
 }

@@ -42,7 +42,8 @@ pub fn Sample.chart(self, name: Str = "chart.csv") -> Chart {
   chart.parse(name, @text()) catch e { panic("a sample was refused: {e}") }
 }
 
-pub const usual = Measurement {
+// How the files that `loaded` gives were taken.
+pub const sampled = Measurement {
   speed: 1800.0,
   second_speed: 1440.0,
   resolution: 0.5,

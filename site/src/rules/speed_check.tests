@@ -1,4 +1,4 @@
-fn at(frequency: Int) -> Band { Band { low: frequency, high: frequency } }
+import ./helpers { at }
 
 fn asked(frequency: Int, resolution: Resolution) -> (Int, Resolution) {
   request = plan([at(660_000_000), at(frequency)], resolution).request

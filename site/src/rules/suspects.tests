@@ -1,9 +1,9 @@
 import ./examples
 
-const usual = Measurement { speed: 1800.0, resolution: 0.5 }
+const one_chart = Measurement { speed: 1800.0, resolution: 0.5 }
 
 fn suspect(title: Str) -> Suspect {
-  line_up(examples.three_stage, usual)
+  line_up(examples.three_stage, one_chart)
       .first_where(it => it.part.title(examples.three_stage) == title)
     else panic("there's no {title}")
 }
@@ -31,7 +31,7 @@ test "a planetary gear's neighbors count every planet that a tooth meets" {
 // mesh is at 384 Hz.
 fn with_planets(planet_count: gearbox.PlanetCount) -> List<Suspect> {
   set = gearbox.Planetary { sun: 16, planet: 24, ring: 64, planet_count }
-  line_up(Gearbox { stages: [gearbox.Stage { gears: :planetary(set) }] }, usual)
+  line_up(Gearbox { stages: [gearbox.Stage { gears: :planetary(set) }] }, one_chart)
 }
 
 fn neighbors(suspect: Suspect) -> List<F64> {
@@ -83,7 +83,7 @@ test "the largest tooth counts don't overflow" {
       gears: :planetary(gearbox.Planetary { sun, planet, ring, planet_count: 9 }),
     }
   )
-  expect line_up(Gearbox { stages }, Measurement { ..usual, speed }).size == 16
+  expect line_up(Gearbox { stages }, Measurement { ..one_chart, speed }).size == 16
 }
 
 // A plain model in floating point, which goes by shafts' speeds and knows nothing of cycles.

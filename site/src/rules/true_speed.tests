@@ -1,5 +1,5 @@
 import ./examples { three_stage }
-import ./helpers { coarse }
+import ./helpers { usual }
 import ./samples { Sample, sound }
 import ./suspects
 
@@ -9,9 +9,9 @@ fn flat() -> Sample { Sample { heights: List.filled(8001, 1.0) } }
 
 test "the tooth lines are the meshes' lines" {
   gearbox = each(three_stage, examples.twin_planetary)
-  meshes = suspects.line_up(gearbox, coarse).filter(suspect => suspect.part is :mesh(_))
+  meshes = suspects.line_up(gearbox, usual).filter(suspect => suspect.part is :mesh(_))
   lines = meshes.flat_map(mesh => mesh.lines.map(line => line.band))
-  expect tooth_lines(gearbox, coarse).sorted_by(it => it.low) == lines.sorted_by(it => it.low)
+  expect tooth_lines(gearbox, usual).sorted_by(it => it.low) == lines.sorted_by(it => it.low)
 }
 
 test "a sound chart's own speed is true" {

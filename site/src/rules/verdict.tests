@@ -1,6 +1,6 @@
 import ./bands
 import ./evidence { Reading }
-import ./helpers { Charts, Hunch, after, after_hunches, coarse, fine, title }
+import ./helpers { Charts, Hunch, after, after_hunches, fine, title, usual }
 
 fn summary(verdict: Verdict) -> Text {
   kind = match verdict {
@@ -23,70 +23,70 @@ fn all(answer: Answer, frequencies: [F64]) -> List<(F64, Answer)> {
 const pinion_peaks = [660.0, 1320.0, 690.0, 630.0]
 
 test "a pinion is named by its neighbors" {
-  expect summary(judge(after(coarse, all(:moves, pinion_peaks)))) == "named: Stage 3 pinion"
+  expect summary(judge(after(usual, all(:moves, pinion_peaks)))) == "named: Stage 3 pinion"
 }
 
 test "the same peaks blame nothing if they ignore the shaft's speed" {
-  expect judge(after(coarse, all(:stays, pinion_peaks))) == :quiet
+  expect judge(after(usual, all(:stays, pinion_peaks))) == :quiet
 }
 
 test "the same peaks only ask for a speed check if they haven't had one" {
-  expect summary(judge(after(coarse, all(:unchecked, pinion_peaks))))
+  expect summary(judge(after(usual, all(:unchecked, pinion_peaks))))
     == "check speed: Stage 3 pinion"
 }
 
 test "an unchecked peak can't be what puts a part ahead" {
   answers = all(:moves, [660.0, 1320.0]) + all(:unchecked, [690.0])
-  expect summary(judge(after(coarse, answers))) == "check speed: Stage 3 pinion"
+  expect summary(judge(after(usual, answers))) == "check speed: Stage 3 pinion"
 }
 
 test "a mesh with no neighbors is worn evenly" {
   answers = all(:moves, [660.0, 1320.0]) + all(:absent, [690.0, 667.5])
-  expect summary(judge(after(coarse, answers))) == "named: Stage 3 mesh, worn evenly"
+  expect summary(judge(after(usual, answers))) == "named: Stage 3 mesh, worn evenly"
 }
 
 test "one peak names nothing" {
-  expect summary(judge(after(coarse, [(307.0, :moves)])))
+  expect summary(judge(after(usual, [(307.0, :moves)])))
     == "unclear: High-speed shaft bearing, inner race"
 }
 
 test "two peaks name nothing if most of the signature is missing" {
   answers = all(:moves, [690.0, 630.0]) + all(:absent, [660.0, 1320.0, 1980.0, 720.0])
-  expect summary(judge(after(coarse, answers))) == "unclear: Stage 3 pinion"
+  expect summary(judge(after(usual, answers))) == "unclear: Stage 3 pinion"
 }
 
 test "the planet and the ring overlap, and the coarsest chart that parts them is asked for" {
   // Their second neighbors are 0.34 Hz apart.
   answers = all(:moves, [36.45, 37.4, 35.4])
-  expect summary(judge(after(coarse, answers)))
+  expect summary(judge(after(usual, answers)))
     == "measure at 0.1: Stage 1 planet gear | Stage 1 ring gear"
-  expect summary(judge(after(coarse, answers + all(:moves, [38.4]))))
+  expect summary(judge(after(usual, answers + all(:moves, [38.4]))))
     == "measure at 0.2: Stage 1 planet gear | Stage 1 ring gear"
   expect summary(judge(after(fine, all(:moves, [36.45, 37.55, 35.34]))))
     == "named: Stage 1 ring gear"
 }
 
 test "an overlap is unconfirmed until two of its peaks have been seen to move" {
-  expect summary(judge(after(coarse, all(:moves, [37.4]))))
+  expect summary(judge(after(usual, all(:moves, [37.4]))))
     == "unconfirmed until 0.1: Stage 1 planet gear | Stage 1 ring gear"
-  expect summary(judge(after(coarse, all(:moves, [37.4]) + all(:unchecked, [36.45, 35.4]))))
+  expect summary(judge(after(usual, all(:moves, [37.4]) + all(:unchecked, [36.45, 35.4]))))
     == "unconfirmed until 0.1: Stage 1 planet gear | Stage 1 ring gear"
 }
 
 test "parts that a finer chart wouldn't separate are both given" {
   answers = all(:moves, [660.0, 1320.0]) + all(:unsure, [690.0, 667.5])
-  expect summary(judge(after(coarse, answers)))
+  expect summary(judge(after(usual, answers)))
     == "tied: Stage 3 mesh, worn evenly | Stage 3 pinion | Stage 3 wheel"
 }
 
 test "a second fault is reported, but not a gear that only shares the first one's mesh" {
-  expect second_faults(after(coarse, all(:moves, pinion_peaks))).is_empty()
-  both = after(coarse, all(:moves, pinion_peaks) + all(:moves, [307.0, 614.0]))
+  expect second_faults(after(usual, all(:moves, pinion_peaks))).is_empty()
+  both = after(usual, all(:moves, pinion_peaks) + all(:moves, [307.0, 614.0]))
   expect second_faults(both).map(title) == ["High-speed shaft bearing, inner race"]
 }
 
 test "a second fault that the chart blurs is given as every part that it could be" {
-  both = after(coarse, all(:moves, pinion_peaks + [37.4, 35.4]))
+  both = after(usual, all(:moves, pinion_peaks + [37.4, 35.4]))
   expect summary(judge(both)) == "named: Stage 3 pinion"
   expect second_faults(both).map(title) == ["Stage 1 planet gear", "Stage 1 ring gear"]
 }
@@ -100,7 +100,7 @@ test "a mains hum doesn't pick between two bearings that share their moving peak
 
 test "a hum doesn't make up for a missing peak, in a signature that's too thin to name" {
   answers = all(:moves, [690.0, 630.0]) + all(:absent, [660.0, 1320.0, 1980.0])
-  expect summary(judge(after(coarse, answers + all(:stays, [720.0])))) == "unclear: Stage 3 pinion"
+  expect summary(judge(after(usual, answers + all(:stays, [720.0])))) == "unclear: Stage 3 pinion"
 }
 
 test "any verdict is just what it would be without the hums" (

@@ -1,7 +1,7 @@
 // Which answers outlast a change of charts, and which are asked again.
 import test_tabs { BrowserTab, css }
 import ../rules/helpers { after, peak_near }
-import ../rules/samples { Sample, moved_race, sound, usual, worn_race }
+import ../rules/samples { Sample, moved_race, sampled, sound, worn_race }
 import ./steps {
   asked, bring_up, change_charts, confirm_only, deny_all, fill_in, growth, listed, load, notes,
   reply, report, started, started_with, verdict, worn_pinion,
@@ -126,7 +126,7 @@ test "removing a second file that doesn't fit brings back the question of a peak
 test "a No peak that was saved with no word of what she was told is asked again if it grew" {
   tab = started_with(first: sound(1800.0).spiked([232.5], height: 1.8))
   readings = [232.5, 37.4].map(hertz => {
-    peak = peak_near(after(usual, []), hertz)
+    peak = peak_near(after(sampled, []), hertz)
     "\{\"peak\":\{\"low\":{peak.low},\"high\":{peak.high}},\"answer\":\"absent\"}"
   })
 
