@@ -123,10 +123,10 @@ fn blur_reason(evidence: Evidence, front: [Suspect], layout: Gearbox) -> Text {
   plain = verdict.plain_to_see(evidence, front)
   var overlapping = List<Text>(), apart = List<Text>()
   for suspect in front {
-    twins = verdict.twins(evidence, front, suspect)
-    if twins.size == front.size { return same_peaks(evidence, "these") }
-    if twins.size > 1 {
-      overlapping.push(same_peaks(evidence, titles(twins, layout, between: " and ")))
+    same = verdict.with_same_raised_peaks(evidence, front, suspect)
+    if same.size == front.size { return same_peaks(evidence, "these") }
+    if same.size > 1 {
+      overlapping.push(same_peaks(evidence, titles(same, layout, between: " and ")))
     } else if not plain.has(suspect) {
       apart.push("{suspect.part.title(layout)} fits as well, though its raised peaks differ.")
     }

@@ -191,8 +191,8 @@ fn expect_true_of_overlap(evidence: Evidence, best: [Suspect], said: Advice) {
   raised = evidence.peaks.filter(peak => evidence.is_raised(peak))
   groups = said_to_overlap(said, best)
   for part in best {
-    twins = best.filter(it => raised.all(peak => it.rings_in(peak) == part.rings_in(peak)))
-    expect groups.filter(group => group.has(part)) == if twins.size > 1 { [twins] } else { [] }
+    same = best.filter(it => raised.all(peak => it.rings_in(peak) == part.rings_in(peak)))
+    expect groups.filter(group => group.has(part)) == if same.size > 1 { [same] } else { [] }
 
     own = raised.count(
       peak => evidence.answer_at(peak) == :moves and best.filter(it => it.rings_in(peak)) == [part]

@@ -1,4 +1,5 @@
-// What the analyst has said about each peak, and how that counts for or against each part.
+// The answer for each peak, whether the page read it or the analyst gave it, and how that counts
+// for or against each part.
 import json { Json }
 import ./bands { Band, are_resolved, are_too_close, is_covered, is_made_of }
 import ./measurement { Measurement }
@@ -46,7 +47,7 @@ pub type Evidence {
   // No peak counts as moving unless the two charts could show that.
   claim every peak, answer in @answers { answer != :moves or @measurement.can_follow(peak) }
 
-// The last thing that she said about a peak.
+// The last of these answers that's about a peak.
 pub spec fn latest(readings: [Reading], peak: Band) -> Answer? {
   claim if result is some(answer) {
     any reading in readings { reading.peak == peak and reading.answer == answer }
@@ -79,7 +80,7 @@ pub fn Evidence.new(
       or any reading in readings { reading.peak == peak and reading.answer == :moves }
   }
 
-  // Each peak has her latest answer, except for a move that her charts couldn't have shown.
+  // Each peak has its latest answer, except for a move that the charts couldn't have shown.
   claim every peak: Band {
     result.answer_at(peak) == counted(latest(readings, peak), peak, measurement)
   }
@@ -209,11 +210,8 @@ pub fn Evidence.peaks_for(self, suspect: Suspect) -> List<Band> {
   found
 }
 
-pub fn Evidence.suspects_in(self, peak: Band) -> List<Suspect> {
-  @suspects.filter(suspect => suspect.rings_in(peak))
-}
-
-// The parts that ring in just the same peaks as this one, which is among them.
+// The parts that ring in just the same peaks as this one, which is among them. That goes by the
+// chart alone, and no answer changes it.
 pub fn Evidence.lookalikes(self, suspect: Suspect) -> List<Suspect> {
   claim every other: Suspect {
     result.has(other)

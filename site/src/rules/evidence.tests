@@ -1,6 +1,6 @@
 import ./examples
 import ./gearbox { Bearing }
-import ./helpers { after, called, fine, peak_near, title, usual }
+import ./helpers { after, called, fine, peak_near, suspects_in, title, usual }
 
 test "a moving peak gives two points, a missing one or a hum takes one, and the rest give none" {
   evidence = after(usual, [
@@ -21,11 +21,11 @@ test "a moving peak gives two points, a missing one or a hum takes one, and the 
 
 test "the planet's and the ring's neighbors, 0.17 Hz apart, are one peak until the chart is finer" {
   blurred = after(usual, [])
-  expect blurred.suspects_in(peak_near(blurred, 37.38)).map(title)
+  expect suspects_in(blurred, peak_near(blurred, 37.38)).map(title)
     == ["Stage 1 planet gear", "Stage 1 ring gear"]
 
   sharp = after(fine, [])
-  expect sharp.suspects_in(peak_near(sharp, 37.38)).map(title) == ["Stage 1 planet gear"]
+  expect suspects_in(sharp, peak_near(sharp, 37.38)).map(title) == ["Stage 1 planet gear"]
 }
 
 test "a peak counts once, however many of a part's lines are blurred into it" {

@@ -24,6 +24,10 @@ pub fn peak_near(evidence: Evidence, hertz: F64) -> Band {
   evidence.peaks.min_by(peak => peak.distance_to(frequency)) else panic("there are no peaks")
 }
 
+pub fn suspects_in(evidence: Evidence, peak: Band) -> List<Suspect> {
+  evidence.suspects.filter(suspect => suspect.rings_in(peak))
+}
+
 pub fn title(suspect: Suspect) -> Text { suspect.part.title(examples.three_stage) }
 
 pub fn called(evidence: Evidence, name: Str) -> Suspect {

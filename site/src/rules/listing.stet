@@ -48,12 +48,14 @@ pub fn part_rows(layout: Gearbox, measurement: Measurement) -> List<PartRow> {
       double: multiples[1],
       triple: multiples[2],
       spacing: suspect.spacing.map(bands.in_hertz),
-      overlaps: lookalikes(evidence, suspect).map(other => other.part.title(layout)).join("; "),
+      overlaps: other_lookalikes(evidence, suspect)
+        .map(other => other.part.title(layout))
+        .join("; "),
     }
   })
 }
 
-// The other parts that ring in just the same peaks.
-fn lookalikes(evidence: Evidence, suspect: Suspect) -> List<Suspect> {
+// A part is among its own lookalikes, but its row leaves it out.
+fn other_lookalikes(evidence: Evidence, suspect: Suspect) -> List<Suspect> {
   evidence.lookalikes(suspect).filter(other => other.part != suspect.part)
 }

@@ -68,5 +68,5 @@ test "lookalikes needn't have their peaks in the same order" {
   blank = after(Measurement { speed: 1800.0, resolution: 0.5 }, [])
   one = blank.suspects[1]
   other = Suspect { part: blank.suspects[2].part, lines: one.lines.reversed() }
-  expect lookalikes(Evidence([one, other], blank.measurement, []), one) == [other]
+  expect other_lookalikes(Evidence([one, other], blank.measurement, []), one) == [other]
 }

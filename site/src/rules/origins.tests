@@ -1,6 +1,6 @@
 import ./evidence { Answer, Reading }
 import ./examples { three_stage }
-import ./helpers { Charts, after, peak_near, usual }
+import ./helpers { Charts, after, peak_near, suspects_in, usual }
 import ./measurement { Measurement }
 import ./words
 
@@ -100,7 +100,7 @@ test "it's just the nearest lines, in the list's order, unless those would leave
     it => inside.all(other => it.line.band.distance_to(top) <= other.line.band.distance_to(top))
   )
 
-  sharing = evidence.suspects_in(peak).map(suspect => suspect.part)
+  sharing = suspects_in(evidence, peak).map(suspect => suspect.part)
   expect nearest_of_all.all(it => given.has(it))
   expect sharing.all(part => given.any(it => it.part == part))
   if sharing.all(part => nearest_of_all.any(it => it.part == part)) {

@@ -70,7 +70,7 @@ pub fn hidden_telltales(evidence: Evidence, suspect: Suspect) -> List<Line> {
 
 pub type Screening = waiting | raised | clear | unreadable
 
-// Whether she said "No peak" of one of a part's peaks, where its damage would have shown. A gear's
+// Whether one of a part's peaks is answered "No peak", where its damage would have shown. A gear's
 // or a bearing's needn't show in a peak that has any mesh's line in it.
 pub spec fn was_seen_quiet(evidence: Evidence, suspect: Suspect) -> Bool {
   any peak in evidence.peaks {

@@ -47,7 +47,7 @@ pub spec fn is_backed(verdict: Verdict, evidence: Evidence) -> Bool {
   }
 }
 
-// Whether she has seen a peak of this part's, and not found it to ignore the shaft's speed.
+// Whether a peak of this part's is raised, and hasn't been found to ignore the shaft's speed.
 pub spec fn is_implicated(evidence: Evidence, suspect: Suspect) -> Bool {
   any peak in evidence.peaks {
     suspect.rings_in(peak) and evidence.answer_at(peak) is some(:moves | :unchecked)
@@ -140,7 +140,9 @@ pub fn judge(evidence: Evidence) -> Verdict {
 
 // The parts that fit best, out of those that have a raised peak.
 pub fn leaders(evidence: Evidence) -> List<Suspect> {
-  claim every suspect in result { is_implicated(evidence, suspect) }
+  claim every suspect in result {
+    evidence.suspects.has(suspect) and is_implicated(evidence, suspect)
+  }
 
   best_of(evidence, evidence.suspects.filter(suspect => evidence.raised_count(suspect) > 0))
 }
@@ -180,8 +182,13 @@ fn awaits_speed_check(evidence: Evidence, suspect: Suspect) -> Bool {
     and evidence.hoped_score(suspect) > 0
 }
 
-// Those of the parts that fit best whose raised peaks are just the same as this one's.
-pub fn twins(evidence: Evidence, front: [Suspect], suspect: Suspect) -> List<Suspect> {
+// Those of the parts that fit best whose raised peaks are just the same as this one's, which is
+// among them. Unlike `Evidence.lookalikes`, they may differ in any peak that isn't raised.
+pub fn with_same_raised_peaks(
+  evidence: Evidence,
+  front: [Suspect],
+  suspect: Suspect,
+) -> List<Suspect> {
   claim every other: Suspect {
     result.has(other)
       == (front.has(other) and every peak in evidence.peaks {
@@ -207,7 +214,9 @@ pub fn plain_to_see(evidence: Evidence, front: [Suspect]) -> List<Suspect> {
   // None is blamed for a hum, or picked out from a part that the answers can't tell it from.
   claim every suspect in result { front.has(suspect) and moving_peaks(evidence, suspect) >= 2 }
   claim every suspect in result {
-    every other in front { other == suspect or not are_alike(evidence, suspect, other) }
+    every other in front {
+      other == suspect or not are_left_level(evidence, suspect, other)
+    }
   }
 
   front.filter(suspect => own_peaks(evidence, front, suspect) >= peaks_to_convict)
@@ -245,17 +254,18 @@ pub proof fn lookalikes_are_never_named(evidence: Evidence, one: Suspect, other:
   prove evidence.score(one) == evidence.score(other)
 }
 
-// Whether her answers leave two parts level: each peak that has one and not the other is unasked or
-// unreadable. That's so of any two parts that ring in just the same peaks.
-pub spec fn are_alike(evidence: Evidence, one: Suspect, other: Suspect) -> Bool {
+// Whether the answers leave two parts level: each peak that has one and not the other is unasked or
+// unreadable. Lookalikes have no such peak, so they're level whatever the answers are.
+pub spec fn are_left_level(evidence: Evidence, one: Suspect, other: Suspect) -> Bool {
   evidence.suspects.has(one) and evidence.suspects.has(other) and every peak in evidence.peaks {
     one.rings_in(peak) == other.rings_in(peak) or evidence.answer_at(peak) is none | some(:unsure)
   }
 }
 
-// Two such parts are given together or not at all, by any verdict and as a second fault.
-pub proof fn lookalikes_are_given_together(evidence: Evidence, one: Suspect, other: Suspect) {
-  require are_alike(evidence, one, other)
+// Two such parts are given together or not at all, by any verdict and as a second fault. So neither
+// is ever named.
+pub proof fn level_parts_are_given_together(evidence: Evidence, one: Suspect, other: Suspect) {
+  require are_left_level(evidence, one, other)
   claim if judge(evidence).suspects().has(one) { judge(evidence).suspects().has(other) }
   claim if second_faults(evidence).has(one) { second_faults(evidence).has(other) }
 
@@ -268,7 +278,7 @@ pub proof fn lookalikes_are_given_together(evidence: Evidence, one: Suspect, oth
   prove explains(evidence, one, left) == explains(evidence, other, left)
 }
 
-// Whether `plain` is what she'd have said of the same charts if they had no hums on them.
+// Whether `plain` is what would have been said of the same charts if they had no hums on them.
 spec fn is_without_hums(plain: Evidence, humming: Evidence) -> Bool {
   identical(plain.suspects, humming.suspects)
     and identical(plain.peaks, humming.peaks)
