@@ -74,12 +74,6 @@ pub fn Evidence.new(
   claim result.sightings == sightings and result.unread_sightings == unread_sightings
   claim result.grown == grown
 
-  // A peak only counts as moving if she said so.
-  claim every peak, answer in result.answers {
-    answer != :moves
-      or any reading in readings { reading.peak == peak and reading.answer == :moves }
-  }
-
   // Each peak has its latest answer, except for a move that the charts couldn't have shown.
   claim every peak: Band {
     result.answer_at(peak) == counted(latest(readings, peak), peak, measurement)

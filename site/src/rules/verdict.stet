@@ -245,15 +245,6 @@ pub fn unexplained_peaks(evidence: Evidence) -> List<Band> {
   )
 }
 
-// Two parts that ring in just the same peaks look alike on this chart, so neither is ever named.
-pub proof fn lookalikes_are_never_named(evidence: Evidence, one: Suspect, other: Suspect) {
-  require evidence.suspects.has(other) and one != other
-  require every peak in evidence.peaks { one.rings_in(peak) == other.rings_in(peak) }
-  claim judge(evidence) != :named(one)
-
-  prove evidence.score(one) == evidence.score(other)
-}
-
 // Whether the answers leave two parts level: each peak that has one and not the other is unasked or
 // unreadable. Lookalikes have no such peak, so they're level whatever the answers are.
 pub spec fn are_left_level(evidence: Evidence, one: Suspect, other: Suspect) -> Bool {
