@@ -11,7 +11,9 @@ import ./rules/gearbox { Gearbox }
 import ./rules/interview { Interview }
 import ./rules/measurement { Measurement }
 import ./rules/practice { Practice }
-import ./rules/reader { Survey }
+import ./rules/outgrown
+import ./rules/reader
+import ./rules/survey { Survey }
 import ./rules/verdict { Verdict, is_backed }
 
 data Saved is Json {
@@ -113,11 +115,11 @@ pub fn screen_the_rest() {
 
 pub fn remeasure(measurement: Measurement, new_files: Exports) {
   old_survey = copy @survey
-  outgrown =
-    @own_charts.map(was => reader.outgrown(@files, was, new_files, measurement, @layout)) else []
+  doubted =
+    @own_charts.map(was => outgrown.peaks(@files, was, new_files, measurement, @layout)) else []
   change_undoably("Some answers don't hold for the new charts.", new_files, it => {
     if edit it.interview is some(interview) {
-      interview.remeasure(it.gearbox, measurement, survey: old_survey, outgrown: outgrown)
+      interview.remeasure(it.gearbox, measurement, survey: old_survey, outgrown: doubted)
     }
 
     if it.interview?.practice is none { it.measurement = measurement }

@@ -6,7 +6,7 @@ import ./gearbox { Gearbox }
 import ./measurement { Measurement, Resolution }
 import ./parts
 import ./questions
-import ./reader { Survey }
+import ./survey { Survey }
 import ./speed_check { Plan }
 import ./suspects { Suspect }
 import ./verdict { Verdict, is_backed, moving_peaks }
@@ -45,7 +45,7 @@ pub fn on(
   // files with no growth that's left unaccounted for outside the zones.
   claim (result.tone == :all_clear)
     == (found is :quiet
-      and survey.unplaced is none
+      and survey.blocking_growth is none
       and every suspect in evidence.suspects { questions.screening(evidence, suspect) == :clear })
 
   names = titles(found.suspects(), layout)
@@ -256,7 +256,7 @@ fn nothing_raised(evidence: Evidence, layout: Gearbox, survey: Survey) -> Advice
     " These were not entered, and so not checked: {bare.join(", ")}."
   }
 
-  if not unread.is_empty() or survey.unplaced is not none {
+  if not unread.is_empty() or survey.blocking_growth is not none {
     return not_all_checked(evidence, unread, layout, survey, left_out)
   }
 
@@ -313,7 +313,7 @@ fn not_all_checked(
     )
   }
 
-  if survey.unplaced is some(top) {
+  if survey.blocking_growth is some(top) {
     reasons.push(
       "Your first chart grew {words.times(top.growth)} at "
         + "{words.number(top.point.frequency, evidence.measurement)} Hz, outside every shaded zone."
@@ -428,7 +428,7 @@ pub fn notes(evidence: Evidence, layout: Gearbox, survey: Survey = Survey {}) ->
     )
   }
 
-  if survey.stray is some(stray) {
+  if survey.stray_point is some(stray) {
     found.push(
       "Your first chart grew {words.times(stray.growth)} at {words.number(stray.point.frequency, measurement)} Hz, "
         + "where none of the lines that I follow is. Check the tooth counts and the bearings, and keep an eye on it."

@@ -97,6 +97,17 @@ pub fn covers(points: [Point], zone: Band) -> Bool {
     and zone.high <= points[points.size - 1].frequency
 }
 
+// Whether any of these points is in a zone, and at least half as tall as the top.
+pub fn has_half_of(top: Point, points: [Point], zone: Band) -> Bool {
+  proved require points.is_sorted_by(point => point.frequency)
+  claim result == any point in points { point.is_in(zone) and 2.0 * point.height >= top.height }
+
+  // This may be asked of every point of a chart, so it only looks in the zone.
+  from = points.partition_point(point => point.frequency < zone.low)
+  to = points.partition_point(point => point.frequency <= zone.high)
+  points[from..to].any(point => 2.0 * point.height >= top.height)
+}
+
 pub fn Chart.median(self) -> F64 {
   heights = @points.map(point => point.height).sorted()
   heights[(heights.size - 1) / 2] / 2.0 + heights[heights.size / 2] / 2.0

@@ -3,6 +3,7 @@ import json { Json }
 import ./bands { Microhertz }
 import ./chart { Chart, Point, tidied }
 import ./gearbox { Gearbox }
+import ./growth { Comparison }
 import ./measurement { Measurement, Rpm }
 import ./true_speed
 
@@ -49,6 +50,26 @@ pub fn Exports.charts(self) -> List<Frozen<Chart>> { Role.all.filter_map(role =>
 // The healthy chart, scaled to the speed of another.
 pub fn Exports.healthy_at(self, role: Role, on: Measurement) -> List<Point>? {
   (try @healthy).value.scaled(try on.healthy_speed, try role.speed(on))
+}
+
+// Whether this sets one of her files beside the healthy one, scaled to its speed.
+spec fn is_comparison_of(it: Comparison, files: Exports, role: Role, on: Measurement) -> Bool {
+  (some(chart), some(healthy), some(to), some(from)) =
+    (files.get(role), files.healthy, role.speed(on), on.healthy_speed) else return false
+  identical(it.points, chart.points)
+    and it.resolution == on.resolution.units
+    and it.healthy.size == healthy.points.size
+    and every n, base in it.healthy {
+      base.frequency == healthy.points[n].frequency * to.units / from.units
+        and identical(base.height, healthy.points[n].height)
+    }
+}
+
+pub fn Exports.compare(self, role: Role, on: Measurement) -> Comparison? {
+  claim if result is some(it) { is_comparison_of(it, self, role, on) }
+
+  chart = try @get(role)
+  Comparison(chart.points, try @healthy_at(role, on), on.resolution.units)
 }
 
 // A reason why the page won't answer.

@@ -2,6 +2,10 @@
 import ./bands { Band, Microhertz }
 import ./chart { Point, covers, tidied }
 
+// Growth below the first is no peak, and from the second it's a raised one.
+pub const doubtful_growth = 1.5
+pub const raised_growth = 2.0
+
 pub type Growth = F64 where it >= 0.0
 
 pub data Grown { point: Point, growth: Growth }
@@ -145,4 +149,10 @@ pub fn Comparison.top(self, zone: Band) -> Grown? {
   }
 
   @greatest(point => point.is_in(zone))
+}
+
+// The top of as much of a zone as can be seen, if it has grown.
+pub fn Comparison.grown_top(self, zone: Band) -> Grown? {
+  top = try @greatest(point => point.is_in(zone))
+  if top.growth >= doubtful_growth { top } else { none }
 }

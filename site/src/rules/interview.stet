@@ -8,7 +8,7 @@ import ./gearbox { Gearbox }
 import ./measurement { Measurement }
 import ./practice { Practice }
 import ./questions
-import ./reader { Finding, Survey }
+import ./survey { Finding, Survey }
 import ./suspects { Suspect }
 import ./verdict
 

@@ -1,6 +1,7 @@
 import ./examples { three_stage }
 import ./helpers { Charts, after, fine, peak_near, usual }
 import ./measurement { Rpm }
+import ./reader
 import ./report
 import ./samples { loaded, moved_race, sampled, worn_race }
 import ./standings

@@ -1,6 +1,8 @@
 import ./examples { three_stage }
+import ./growth { Grown }
 import ./helpers { after, peak_near }
-import ./samples { Sample, loaded, moved_race, race_hertz, sampled, sound, worn_race }
+import ./measurement { Rpm }
+import ./samples { loaded, moved_race, race_hertz, sampled, sound, worn_race }
 import ./words
 
 const one_speed = Measurement { ..sampled, second_speed: none }
@@ -15,7 +17,7 @@ test "on sound charts it's No peak everywhere but beside a tooth line" {
   expect found.readings().map(it => it.answer) == List.filled(69, Answer.absent)
   expect found.findings.filter(it => it.answer is none).map(it => words.hertz(it.peak, sampled))
     == ["35.34 to 35.51 Hz", "37.38 to 37.55 Hz", "106.39 to 108.54 Hz"]
-  expect found.grown_peaks().is_empty() and found.stray is none
+  expect found.grown_peaks().is_empty() and found.stray_point is none
 }
 
 test "growth from 1.5 is left to her, and from 2 it's raised" {
@@ -150,44 +152,8 @@ test "with any obstacle nothing is answered" {
   whole = sound(1800.0).spiked([657.0], height: 100.0)
   first = each(whole, whole.spiked([697.5]).ending_at(700.0))
   found = survey(loaded(first: first, healthy: sound(1800.0).times(10.0)), three_stage, sampled)
-  expect found.obstacles == [:unlike_medians] and found.findings.is_empty() and found.stray is none
+  expect found.obstacles == [:unlike_medians]
+    and found.findings.is_empty()
+    and found.stray_point is none
   expect survey(Exports {}, three_stage, sampled) == Survey {}
-}
-
-fn stray_of(first: Sample) -> (Microhertz, F64)? {
-  stray = try survey(loaded(first: first), three_stage, sampled).stray
-  (stray.point.frequency, stray.growth)
-}
-
-test "a stray point is a resolution from every peak, and grew by 3 or more" {
-  expect stray_of(sound(1800.0).spiked([690.25], height: 50.0).spiked([690.5, 900.0], height: 3.0))
-    == (690_500_000, 3.0)
-  expect stray_of(sound(1800.0).spiked([800.0]).spiked([900.0], height: 11.0))
-    == (900_000_000, 11.0)
-  expect stray_of(sound(1800.0).spiked([900.0], height: 2.99)) is none
-}
-
-test "growth is seen in a zone that's cut off, and in files that can't be answered from" {
-  first = sound(1800.0).spiked([675.0], height: 1.49).spiked([690.0], height: 1.5).ending_at(690.0)
-  grown =
-    outgrown(loaded(), sampled, loaded(first: first, second: sound(1000.0)), sampled, three_stage)
-  expect grown.map(peak => words.hertz(peak, sampled)) == ["690.00 Hz"]
-  expect outgrown(loaded(), sampled, loaded(first: first, healthy: none), sampled, three_stage)
-    .is_empty()
-}
-
-test "growth is only news with a new file, or a new speed for the healthy one" {
-  files = loaded(first: sound(1800.0).spiked([690.0]))
-  expect outgrown(files, sampled, files, Measurement { ..sampled, resolution: 0.6 }, three_stage)
-    == []
-  expect outgrown(files, sampled, files.replacing(:second, none), sampled, three_stage) == []
-  expect outgrown(files.replacing(each(Role.all), none), sampled, files, sampled, three_stage).size
-    == 1
-  expect outgrown(
-    files,
-    Measurement { ..sampled, healthy_speed: none },
-    files,
-    sampled,
-    three_stage,
-  ).size == 1
 }

@@ -11,6 +11,7 @@ import ./measurement { Measurement, Rpm }
 import ./reader
 import ./report
 import ./samples { sampled, sound }
+import ./survey { Survey }
 import ./suspects { Suspect }
 import ./verdict
 
@@ -96,7 +97,7 @@ fn visit(second: Speed, healthy: Speed) -> Visit {
   }
 }
 
-fn Visit.survey(self, has_second: Bool = true) -> reader.Survey {
+fn Visit.survey(self, has_second: Bool = true) -> Survey {
   second = if has_second { some(@second.chart()) } else { none }
   files = Exports { first: @first.chart(), second, healthy: @healthy.chart() }
   reader.survey(files, three_stage, @on)
@@ -207,7 +208,7 @@ test "the page's answers are the plain model's" (
 }
 
 // Of the points outside every zone that grew 3 or more and aren't hums, the one that grew most.
-fn Visit.unplaced(self, peaks: [Band], has_second: Bool) -> Top? {
+fn Visit.blocking_growth(self, peaks: [Band], has_second: Bool) -> Top? {
   var best: Top? = none
   for place, height in @first.heights {
     top = Top { place, height, healthy: healthy_height(@first, @healthy, place) }
@@ -253,7 +254,7 @@ test "the all-clear is held back just by growth that's outside every zone and is
     false,
     survey: survey,
   )
-  if survey.obstacles.is_empty() and now.unplaced(peaks, has_second) is some(top) {
+  if survey.obstacles.is_empty() and now.blocking_growth(peaks, has_second) is some(top) {
     expect written.starts_with("Not all checked: Damage can't be ruled out\n")
     expect written.lines()[1].contains(" at {(F64(top.place) / 4.0).to_fixed(2)} Hz, ")
     expect written.contains("Take a second chart") == not has_second

@@ -5,7 +5,7 @@ import ./gearbox { Gearbox }
 import ./measurement { Measurement }
 import ./parts
 import ./questions
-import ./reader { Survey }
+import ./survey { Survey }
 import ./verdict
 import ./words
 

@@ -4,7 +4,7 @@ import ../rules/bands { Band }
 import ../rules/evidence { Answer, Evidence }
 import ../rules/measurement { Measurement }
 import ../rules/origins
-import ../rules/reader { Finding }
+import ../rules/survey { Finding }
 import ../rules/words
 import ../session { Progress }
 import ./scopes { Scopes }
