@@ -27,7 +27,6 @@ data Saved is Json {
 // left.
 pub type Progress {
   pub readonly interview: Interview,
-  pub readonly survey: Survey,
   pub readonly evidence: Evidence,
   pub readonly question: Band?,
   pub readonly verdict: Verdict,
@@ -57,12 +56,11 @@ live own_charts = if @saved.value.interview is some(it) and it.practice is none 
 live survey = @own_charts.map(on => reader.survey(@files, @layout, on)) else Survey {}
 
 fn progress_of(interview: Interview, gearbox: Gearbox, of_files: Survey) -> Progress {
-  evidence = interview.evidence(gearbox, survey: of_files)
+  evidence = interview.evidence(gearbox, of_files)
   Progress {
     interview: Interview { ..interview, readings: interview.own_answers(of_files) },
-    survey: of_files,
     evidence,
-    question: interview.question(evidence, survey: of_files),
+    question: interview.question(evidence),
     verdict: verdict.judge(evidence),
   }
 }
@@ -87,7 +85,7 @@ pub fn start_practice(fault: Size?) {
   fresh = Interview { measurement: practice.charts }
   turbine = match fault {
     some(place) => Practice { fault: place }
-    none => practice.surprise(fresh.evidence(@layout), u64(Random.below(1 << 32)))
+    none => practice.surprise(fresh.evidence(@layout, Survey {}), u64(Random.below(1 << 32)))
   }
 
   change(it => it.interview = Interview { ..fresh, practice: turbine })
@@ -95,14 +93,12 @@ pub fn start_practice(fault: Size?) {
 
 pub fn answer(peak: Band, given: Answer) {
   of_files = copy @survey
-  change(it => if edit it.interview is some(interview) {
-    interview.record(peak, given, survey: of_files)
-  })
+  change(it => if edit it.interview is some(interview) { interview.record(peak, given, of_files) })
 }
 
 pub fn go_back() {
   of_files = copy @survey
-  change(it => if edit it.interview is some(interview) { interview.go_back(survey: of_files) })
+  change(it => if edit it.interview is some(interview) { interview.go_back(of_files) })
 }
 
 pub fn ask_about(peak: Band) {
@@ -119,7 +115,7 @@ pub fn remeasure(measurement: Measurement, new_files: Exports) {
     @own_charts.map(was => outgrown.peaks(@files, was, new_files, measurement, @layout)) else []
   change_undoably("Some answers don't hold for the new charts.", new_files, it => {
     if edit it.interview is some(interview) {
-      interview.remeasure(it.gearbox, measurement, survey: old_survey, outgrown: doubted)
+      interview.remeasure(it.gearbox, measurement, old_survey, doubted)
     }
 
     if it.interview?.practice is none { it.measurement = measurement }

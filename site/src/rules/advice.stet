@@ -6,7 +6,6 @@ import ./gearbox { Gearbox }
 import ./measurement { Measurement, Resolution }
 import ./parts
 import ./questions
-import ./survey { Survey }
 import ./speed_check { Plan }
 import ./suspects { Suspect }
 import ./verdict { Verdict, is_backed, moving_peaks }
@@ -33,19 +32,14 @@ const keep_watching: Text =
 const more_than_one: Text =
   "No one of these explains all of their moving peaks, so more than one may be damaged."
 
-pub fn on(
-  found: Verdict,
-  evidence: Evidence,
-  layout: Gearbox,
-  survey: Survey = Survey {},
-) -> Advice {
+pub fn on(found: Verdict, evidence: Evidence, layout: Gearbox) -> Advice {
   proved require is_backed(found, evidence)
 
   // An all-clear takes a "No peak" for every part, and not just the lack of a "Yes". It also takes
   // files with no growth that's left unaccounted for outside the zones.
   claim (result.tone == :all_clear)
     == (found is :quiet
-      and survey.blocking_growth is none
+      and evidence.survey.blocking_growth is none
       and every suspect in evidence.suspects { questions.screening(evidence, suspect) == :clear })
 
   names = titles(found.suspects(), layout)
@@ -93,7 +87,7 @@ pub fn on(
       ],
       offers: [new_offer(evidence.measurement)],
     }
-    :quiet => nothing_raised(evidence, layout, survey)
+    :quiet => nothing_raised(evidence, layout)
   }
 }
 
@@ -247,7 +241,7 @@ fn frequencies(peaks: [Band], charts: Measurement) -> Text {
   peaks.map(peak => words.hertz(peak, charts)).join(", ")
 }
 
-fn nothing_raised(evidence: Evidence, layout: Gearbox, survey: Survey) -> Advice {
+fn nothing_raised(evidence: Evidence, layout: Gearbox) -> Advice {
   unread = evidence.suspects.filter(suspect => questions.screening(evidence, suspect) != :clear)
   bare = parts.bare_seats(layout).map(seat => "{seat.title(layout)} bearings")
   left_out = if bare.is_empty() {
@@ -256,8 +250,8 @@ fn nothing_raised(evidence: Evidence, layout: Gearbox, survey: Survey) -> Advice
     " These were not entered, and so not checked: {bare.join(", ")}."
   }
 
-  if not unread.is_empty() or survey.blocking_growth is not none {
-    return not_all_checked(evidence, unread, layout, survey, left_out)
+  if not unread.is_empty() or evidence.survey.blocking_growth is not none {
+    return not_all_checked(evidence, unread, layout, left_out)
   }
 
   Advice {
@@ -280,7 +274,6 @@ fn not_all_checked(
   evidence: Evidence,
   unread: [Suspect],
   layout: Gearbox,
-  survey: Survey,
   left_out: Str,
 ) -> Advice {
   hidden = unread.filter(suspect => not questions.hidden_telltales(evidence, suspect).is_empty())
@@ -313,7 +306,7 @@ fn not_all_checked(
     )
   }
 
-  if survey.blocking_growth is some(top) {
+  if evidence.survey.blocking_growth is some(top) {
     reasons.push(
       "Your first chart grew {words.times(top.growth)} at "
         + "{words.number(top.point.frequency, evidence.measurement)} Hz, outside every shaded zone."
@@ -321,7 +314,7 @@ fn not_all_checked(
     steps.push(
       "Check the tooth counts and the bearings, since a wrong one puts a part's lines in the wrong place."
     )
-    if not survey.has_file(:second) {
+    if not evidence.survey.has_file(:second) {
       steps.push(
         "Take a second chart, best at a speed that's 10% or more away, and load its file. I can then "
           + "tell whether that growth is only a hum."
@@ -386,7 +379,7 @@ fn inspection(evidence: Evidence, suspect: Suspect) -> List<Text> {
 const electrical_hertz = [50, 60, 100, 120, 300, 360]
 
 // What else the analyst should know, beside the verdict.
-pub fn notes(evidence: Evidence, layout: Gearbox, survey: Survey = Survey {}) -> List<Text> {
+pub fn notes(evidence: Evidence, layout: Gearbox) -> List<Text> {
   measurement = evidence.measurement
   var found = List<Text>()
   if is_more_than_one(evidence, verdict.leaders(evidence), evidence.peaks) {
@@ -412,7 +405,7 @@ pub fn notes(evidence: Evidence, layout: Gearbox, survey: Survey = Survey {}) ->
     )
   }
 
-  unread = survey.findings
+  unread = evidence.survey.findings
     .filter(it => evidence.has_unread_growth(it.peak))
     .map(it => "the peak {words.place(it.peak, measurement)} grew {words.times(it.top.growth)}")
   if not unread.is_empty() {
@@ -428,7 +421,7 @@ pub fn notes(evidence: Evidence, layout: Gearbox, survey: Survey = Survey {}) ->
     )
   }
 
-  if survey.stray_point is some(stray) {
+  if evidence.survey.stray_point is some(stray) {
     found.push(
       "Your first chart grew {words.times(stray.growth)} at {words.number(stray.point.frequency, measurement)} Hz, "
         + "where none of the lines that I follow is. Check the tooth counts and the bearings, and keep an eye on it."

@@ -1,7 +1,7 @@
 import ./evidence { Answer, Reading }
 import ./examples { three_stage }
 import ./gearbox { Bearing }
-import ./helpers { Charts, Hunch, Sharpness, after, after_hunches, fine, title, usual }
+import ./helpers { Charts, Hunch, Sharpness, after, after_hunches, by_eye, fine, title, usual }
 import ./measurement { Rpm, Tenths }
 
 test "a peak that stays put is explained, and one at a grid frequency may be electrical" {
@@ -93,7 +93,7 @@ test "she's told of as many faults as it takes to explain the peaks" (faults: Fa
     answer: if raised.has(peak) { :moves } else { :absent },
   })
 
-  evidence = Evidence(blank.suspects, fine, readings)
+  evidence = by_eye(blank.suspects, fine, readings)
   noted = notes(evidence, three_stage).join(" ")
 
   // With no other warning, she'd mend one part from the verdict, and one from any second fault.
@@ -113,9 +113,9 @@ test "if no resolution would uncover a part, it says so and asks for none" {
   layout.stages[2].output_bearings = [
     Bearing { rollers: 48, roller_diameter: 14.0, pitch_diameter: 160.0 },
   ]
-  blank = Evidence(suspects.line_up(layout, usual), usual, [])
+  blank = by_eye(suspects.line_up(layout, usual), usual, [])
   quiet = blank.peaks.map(peak => Reading { peak, answer: :absent })
-  said = on(:quiet, Evidence(blank.suspects, usual, quiet), layout)
+  said = on(:quiet, by_eye(blank.suspects, usual, quiet), layout)
   expect said.headline == "Damage can't be ruled out"
   expect said.steps == [
     "No finer resolution would help with these, so watch the oil and the filter for their steel: "
@@ -135,7 +135,7 @@ test "charts taken as the speed check asks can check every peak that it lists" (
   set_time_limit(120s)
   blank = after(measurement, [])
   raised = blank.peaks_for(blank.suspects[Int(choice) % blank.suspects.size])
-  now = Evidence(blank.suspects, measurement, raised.map(peak => Reading {
+  now = by_eye(blank.suspects, measurement, raised.map(peak => Reading {
     peak,
     answer: :unchecked,
   }))
@@ -223,7 +223,7 @@ test "with any two faults, an overlap says just which parts are alike, and which
         },
       })
 
-      evidence = Evidence(blank.suspects, blank.measurement, readings)
+      evidence = by_eye(blank.suspects, blank.measurement, readings)
       found = verdict.judge(evidence)
       if found is not :overlap(_, _) | :unconfirmed_overlap(_, _) { continue }
       expect_true_of_overlap(evidence, found.suspects(), on(found, evidence, three_stage))

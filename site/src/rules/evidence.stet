@@ -3,6 +3,7 @@
 import json { Json }
 import ./bands { Band, are_resolved, are_too_close, is_covered, is_made_of }
 import ./measurement { Measurement }
+import ./survey { Survey }
 import ./suspects { Line, Suspect }
 
 // `points` go to every part that rings in the peak. `hoped_points` are what they'd be if each peak
@@ -34,8 +35,8 @@ pub type Evidence {
   // Where peaks were raised on earlier charts, and those of them that she then couldn't read.
   pub readonly sightings: List<Band>,
   pub readonly unread_sightings: List<Band>,
-  // The peaks in which the page sees growth.
-  pub readonly grown: List<Band>,
+  // What the page makes of her files, which is empty if there are none.
+  pub readonly survey: Survey,
 }
   claim are_resolved(@peaks, @measurement.resolution.units)
   claim every suspect in @suspects {
@@ -66,13 +67,13 @@ pub fn Evidence.new(
   suspects: [Suspect],
   measurement: Measurement,
   readings: [Reading],
+  survey: Survey,
   sightings: [Band] = [],
   unread_sightings: [Band] = [],
-  grown: [Band] = [],
 ) -> Evidence {
   claim result.suspects == suspects and result.measurement == measurement
   claim result.sightings == sightings and result.unread_sightings == unread_sightings
-  claim result.grown == grown
+  claim identical(result.survey, survey)
 
   // Each peak has its latest answer, except for a move that the charts couldn't have shown.
   claim every peak: Band {
@@ -90,7 +91,7 @@ pub fn Evidence.new(
   }
 
   peaks = peaks_of(suspects, measurement.resolution)
-  Evidence { measurement, suspects, peaks, answers, sightings, unread_sightings, grown }
+  Evidence { measurement, suspects, peaks, answers, sightings, unread_sightings, survey }
 }
 
 spec fn bands_of(suspects: [Suspect]) -> [Band] {
@@ -137,7 +138,7 @@ pub fn Evidence.is_in_doubt(self, peak: Band) -> Bool {
 }
 
 pub fn Evidence.has_unread_growth(self, peak: Band) -> Bool {
-  @answer_at(peak) == :unsure and @grown.has(peak)
+  @answer_at(peak) == :unsure and @survey.has_grown(peak)
 }
 
 // Whether a lost sighting could be in this peak, and she can't tell. A "Can't tell" from earlier

@@ -1,6 +1,6 @@
 import ./examples
 import ./gearbox { Bearing }
-import ./helpers { after, called, fine, peak_near, suspects_in, title, usual }
+import ./helpers { after, by_eye, called, fine, peak_near, suspects_in, title, usual }
 
 test "a moving peak gives two points, a missing one or a hum takes one, and the rest give none" {
   evidence = after(usual, [
@@ -42,7 +42,7 @@ test "two gear lines are one peak if a slipping bearing could be anywhere betwee
   ]
 
   // Its lines at 674.8 and 686.7 Hz, each give or take 1%, reach from 675 to 690 Hz.
-  evidence = Evidence(suspects.line_up(layout, fine), fine, [])
+  evidence = by_eye(suspects.line_up(layout, fine), fine, [])
   expect peak_near(evidence, 675.0) == peak_near(evidence, 690.0)
 }
 

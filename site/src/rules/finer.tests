@@ -3,7 +3,7 @@ import ./bands { Band }
 import ./evidence { Reading }
 import ./examples
 import ./gearbox { Bearing }
-import ./helpers { Sharpness, usual }
+import ./helpers { Sharpness, by_eye, usual }
 import ./measurement { Measurement }
 import ./verdict
 
@@ -23,7 +23,7 @@ fn with_damage(blank: Evidence, damaged: Suspect) -> Evidence {
     answer: if damaged.rings_in(peak) { :moves } else { :absent },
   })
 
-  Evidence(blank.suspects, blank.measurement, readings)
+  by_eye(blank.suspects, blank.measurement, readings)
 }
 
 test "a finer chart is asked for just when one would help, and no finer than it has to be" {
@@ -31,7 +31,7 @@ test "a finer chart is asked for just when one would help, and no finer than it 
   layout = each(examples.three_stage, examples.twin_planetary)
   resolution = each(Sharpness.usual, Sharpness.coarse, Sharpness.smeared).resolution
   measurement = Measurement { ..usual, resolution }
-  blank = Evidence(suspects.line_up(layout, measurement), measurement, [])
+  blank = by_eye(suspects.line_up(layout, measurement), measurement, [])
   var overlaps = 0
   for damaged in blank.suspects {
     now = with_damage(blank, damaged)
@@ -81,7 +81,7 @@ test "the chart that's asked for uncovers all that any could, and is no finer th
   measurement = Measurement { ..usual, resolution: sharpness.resolution }
   line_up = suspects.line_up(layout, measurement)
   quiet = peaks_of(line_up, measurement.resolution).map(peak => Reading { peak, answer: :absent })
-  said = advice.on(:quiet, Evidence(line_up, measurement, quiet), layout)
+  said = advice.on(:quiet, by_eye(line_up, measurement, quiet), layout)
   (now, at_best) = (unseen(line_up, measurement.resolution), unseen(line_up, 0.001))
   expect (said.tone == :all_clear) == now.is_empty()
   expect now.all(it => said.reason.contains(it.part.title(layout)))

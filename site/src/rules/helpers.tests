@@ -2,6 +2,7 @@ import ./bands { Band }
 import ./evidence { Answer, Evidence, Reading }
 import ./examples
 import ./measurement { Measurement, Resolution, Rpm }
+import ./survey { Survey }
 import ./suspects { Suspect }
 
 // Charts that are read by eye, each named for its Sharpness.
@@ -11,12 +12,18 @@ pub const fine = Charts { sharpness: :fine, check: :slower }.measurement()
 // A band of just one frequency, in microhertz.
 pub fn at(frequency: Int) -> Band { Band { low: frequency, high: frequency } }
 
+pub const no_files = Survey {}
+
+pub fn by_eye(line_up: [Suspect], measurement: Measurement, readings: [Reading]) -> Evidence {
+  Evidence(line_up, measurement, readings, no_files)
+}
+
 // The three-stage example, with an answer for the peak nearest to each of these frequencies.
 pub fn after(measurement: Measurement, answers: [(F64, Answer)]) -> Evidence {
   line_up = suspects.line_up(examples.three_stage, measurement)
-  blank = Evidence(line_up, measurement, [])
+  blank = by_eye(line_up, measurement, [])
   readings = answers.map(((hertz, answer)) => Reading { peak: peak_near(blank, hertz), answer })
-  Evidence(line_up, measurement, readings)
+  by_eye(line_up, measurement, readings)
 }
 
 pub fn peak_near(evidence: Evidence, hertz: F64) -> Band {
@@ -71,5 +78,5 @@ pub fn after_hunches(charts: Charts, hunches: [Hunch]) -> Evidence {
     List.filled_by(count, n => Reading { peak: peaks[n], answer: hunch.answers[n] })
   })
 
-  Evidence(blank.suspects, blank.measurement, readings)
+  by_eye(blank.suspects, blank.measurement, readings)
 }

@@ -44,11 +44,11 @@ pub fn Interview.own_answers(self, survey: Survey) -> List<Reading> {
 }
 
 // Her answers come after the page's, so they overrule them.
-pub fn Interview.evidence(self, gearbox: Gearbox, survey: Survey = Survey {}) -> Evidence {
+pub fn Interview.evidence(self, gearbox: Gearbox, survey: Survey) -> Evidence {
   claim result.measurement == @measurement
   claim result.sightings == @sightings and result.unread_sightings == @unread_sightings
   claim result.suspects == suspects.line_up(gearbox, @measurement)
-  claim every found in survey.findings { found.top.growth < 1.5 or result.grown.has(found.peak) }
+  claim identical(result.survey, survey)
   claim every peak: Band {
     result.answer_at(peak)
       == counted(latest(survey.readings() + @own_answers(survey), peak), peak, @measurement)
@@ -67,13 +67,13 @@ pub fn Interview.evidence(self, gearbox: Gearbox, survey: Survey = Survey {}) ->
     suspects.line_up(gearbox, @measurement),
     @measurement,
     survey.readings() + @own_answers(survey),
+    survey,
     sightings: @sightings,
     unread_sightings: @unread_sightings,
-    grown: survey.grown_peaks(),
   )
 }
 
-pub fn Interview.question(self, evidence: Evidence, survey: Survey = Survey {}) -> Band? {
+pub fn Interview.question(self, evidence: Evidence) -> Band? {
   claim if result is some(peak) { evidence.peaks.has(peak) }
   claim if result is none {
     every sighting in @sightings { was_looked_for(sighting, evidence) }
@@ -81,7 +81,7 @@ pub fn Interview.question(self, evidence: Evidence, survey: Survey = Survey {}) 
 
   // There's no verdict while a peak that grew has no answer.
   claim if result is none {
-    every found in survey.findings {
+    every found in evidence.survey.findings {
       if found.top.growth >= 1.5 and evidence.peaks.has(found.peak) {
         evidence.answer_at(found.peak) is not none
       }
@@ -93,7 +93,7 @@ pub fn Interview.question(self, evidence: Evidence, survey: Survey = Survey {}) 
     if questions.first_open(evidence, evidence.peaks_near(sighting)) is some(peak) { return peak }
   }
 
-  grown = survey.grown_peaks()
+  grown = evidence.survey.grown_peaks()
   questions.first_open(evidence, evidence.peaks.filter(peak => grown.has(peak)))
     else questions.next_peak(evidence, @is_thorough)
 }
@@ -110,7 +110,7 @@ spec fn was_looked_for(sighting: Band, evidence: Evidence) -> Bool {
 }
 
 // The survey is the one that its question was asked from.
-pub fn Interview.record(edit self, peak: Band, answer: Answer, survey: Survey = Survey {}) {
+pub fn Interview.record(edit self, peak: Band, answer: Answer, survey: Survey) {
   // She has only been told of a growth that the page saw as she answered.
   spec has_grown = any found in survey.findings { found.peak == peak and found.top.growth >= 1.5 }
   claim @readings.last() == Reading { peak, answer, was_told_of_growth: has_grown }
@@ -124,13 +124,13 @@ pub fn Interview.record(edit self, peak: Band, answer: Answer, survey: Survey = 
   }
 
   @readings.retain(reading => reading.peak != peak)
-  @readings.push(Reading { peak, answer, was_told_of_growth: survey.grown_peaks().has(peak) })
+  @readings.push(Reading { peak, answer, was_told_of_growth: survey.has_grown(peak) })
   @chosen = none
 }
 
 // Takes back her latest answer, and asks its question again unless the page has an answer there. If
 // an answer was being changed, this only leaves it as it was.
-pub fn Interview.go_back(edit self, survey: Survey = Survey {}) {
+pub fn Interview.go_back(edit self, survey: Survey) {
   @readings = @own_answers(survey)
   taken_back = if @is_changing(survey) { none } else { @readings.pop()?.peak }
   @chosen = if taken_back is some(peak) and survey.answer_at(peak) is none { peak } else { none }
@@ -150,8 +150,8 @@ pub fn Interview.remeasure(
   edit self,
   gearbox: Gearbox,
   measurement: Measurement,
-  survey: Survey = Survey {},
-  outgrown: [Band] = [],
+  survey: Survey,
+  outgrown: [Band],
 ) {
   spec is_same_speed = measurement.speed == old @measurement.speed
   spec new_peaks = evidence.peaks_of(suspects.line_up(gearbox, measurement), measurement.resolution)
@@ -180,7 +180,7 @@ pub fn Interview.remeasure(
   }
 
   // So is one that hasn't been found again, and any doubt about it.
-  spec left = (old self).evidence(gearbox, survey: survey)
+  spec left = (old self).evidence(gearbox, survey)
   claim every sighting in old @sightings {
     there = (old @measurement).at_speed(sighting, measurement.speed)
     if left.is_lost(sighting) {
@@ -194,7 +194,7 @@ pub fn Interview.remeasure(
   answers = survey.standing(own) + own
   raised =
     answers.filter(reading => reading.answer is :moves | :unchecked).map(reading => reading.peak)
-  before = @evidence(gearbox, survey: survey)
+  before = @evidence(gearbox, survey)
   lost = @lost_sightings(before)
   unread =
     lost.filter(sighting => before.peaks_near(sighting).any(peak => before.is_in_doubt(peak)))
@@ -250,7 +250,7 @@ pub proof fn a_lost_peak_is_not_waved_through(
   peak: Band,
   suspect: Suspect,
 ) {
-  spec now = interview.evidence(gearbox, survey: survey)
+  spec now = interview.evidence(gearbox, survey)
   spec resolution = interview.measurement.resolution.units
 
   require interview.sightings.has(sighting)
@@ -265,7 +265,7 @@ pub proof fn a_lost_peak_is_not_waved_through(
 
   claim questions.screening(now, suspect) != :clear
   claim if verdict.judge(now) returns found {
-    if advice.on(found, now, gearbox, survey: survey) returns said { said.tone != :all_clear }
+    if advice.on(found, now, gearbox) returns said { said.tone != :all_clear }
   }
 
   prove now.is_lost(sighting)
@@ -280,7 +280,7 @@ pub proof fn unread_growth_is_not_waved_through(
   grown: Finding,
   suspect: Suspect,
 ) {
-  spec now = interview.evidence(gearbox, survey: survey)
+  spec now = interview.evidence(gearbox, survey)
 
   require survey.findings.has(grown) and grown.top.growth >= 1.5
   require now.answer_at(grown.peak) == :unsure
@@ -288,6 +288,6 @@ pub proof fn unread_growth_is_not_waved_through(
 
   claim questions.screening(now, suspect) != :clear
   claim if verdict.judge(now) returns found {
-    if advice.on(found, now, gearbox, survey: survey) returns said { said.tone != :all_clear }
+    if advice.on(found, now, gearbox) returns said { said.tone != :all_clear }
   }
 }

@@ -7,6 +7,7 @@ import ./measurement { Measurement }
 import ./parts { shaft_title }
 import ./rates
 import ./ratio { Ratio }
+import ./survey { Survey }
 import ./suspects { Suspect }
 
 pub data RateRow { name: Text, exact: Text, per_minute: F64, hertz: F64 }
@@ -39,7 +40,7 @@ pub data PartRow { name: Text, base: F64, double: F64, triple: F64, spacing: F64
 pub PartRow is fields.Fields
 
 pub fn part_rows(layout: Gearbox, measurement: Measurement) -> List<PartRow> {
-  evidence = Evidence(suspects.line_up(layout, measurement), measurement, [])
+  evidence = Evidence(suspects.line_up(layout, measurement), measurement, [], Survey {})
   evidence.suspects.map(suspect => {
     multiples = suspect.lines.map(line => bands.in_hertz(line.band.middle()))
     PartRow {

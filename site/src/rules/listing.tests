@@ -1,4 +1,4 @@
-import ./helpers { after, title }
+import ./helpers { after, by_eye, title }
 import ./examples { three_stage }
 
 // A fraction that's never reduced, so that it owes nothing to Ratio.
@@ -68,5 +68,5 @@ test "lookalikes needn't have their peaks in the same order" {
   blank = after(Measurement { speed: 1800.0, resolution: 0.5 }, [])
   one = blank.suspects[1]
   other = Suspect { part: blank.suspects[2].part, lines: one.lines.reversed() }
-  expect other_lookalikes(Evidence([one, other], blank.measurement, []), one) == [other]
+  expect other_lookalikes(by_eye([one, other], blank.measurement, []), one) == [other]
 }

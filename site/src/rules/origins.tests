@@ -1,6 +1,6 @@
 import ./evidence { Answer, Reading }
 import ./examples { three_stage }
-import ./helpers { Charts, after, peak_near, suspects_in, usual }
+import ./helpers { Charts, after, by_eye, peak_near, suspects_in, usual }
 import ./measurement { Measurement }
 import ./words
 
@@ -40,7 +40,7 @@ test "a top that's inside two of a part's bands is as near to both" {
   }
 
   peak = Band { low: 100, high: 290 }
-  alone = Evidence([wide], usual, [Reading { peak, answer: :unchecked }])
+  alone = by_eye([wide], usual, [Reading { peak, answer: :unchecked }])
   expect nearest(alone, peak, 190).map(it => it.line) == wide.lines
   expect nearest(alone, peak, 189).map(it => it.line) == [wide.lines[0]]
   expect nearest(alone, peak, 201).map(it => it.line) == [wide.lines[1]]
@@ -94,7 +94,7 @@ test "it's just the nearest lines, in the list's order, unless those would leave
   peak = blank.peaks[Int(place) % blank.peaks.size]
   zone = peak.zone(blank.measurement.resolution.units)
   top = zone.low + (zone.high - zone.low) * Int(across) / 255
-  evidence = Evidence(blank.suspects, blank.measurement, [Reading { peak, answer: :unchecked }])
+  evidence = by_eye(blank.suspects, blank.measurement, [Reading { peak, answer: :unchecked }])
   (given, inside) = (nearest(evidence, peak, top), possible(evidence, peak))
   nearest_of_all = inside.filter(
     it => inside.all(other => it.line.band.distance_to(top) <= other.line.band.distance_to(top))

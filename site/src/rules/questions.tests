@@ -2,7 +2,7 @@ import ./bands
 import ./evidence { Reading }
 import ./examples
 import ./gearbox { Gearbox }
-import ./helpers { after, called, fine, title, usual }
+import ./helpers { after, by_eye, called, fine, title, usual }
 import ./measurement { Measurement }
 
 fn next_hertz(answers: [(F64, Answer)], is_thorough: Bool = false) -> Text? {
@@ -19,7 +19,7 @@ fn answered(blank: Evidence, raised: [Band], is_thorough: Bool = false) -> Evide
   var readings = List<Reading>(), now = copy blank
   while next_peak(now, is_thorough) is some(peak) {
     readings.push(Reading { peak, answer: if raised.has(peak) { :moves } else { :absent } })
-    now = Evidence(blank.suspects, blank.measurement, readings)
+    now = by_eye(blank.suspects, blank.measurement, readings)
   }
 
   now
@@ -57,7 +57,7 @@ test "on a fine chart, every fault of both examples is found and named" {
   set_time_limit(120s)
   layout = each(examples.three_stage, examples.twin_planetary)
   sharp = Measurement { ..fine, resolution: 0.01 }
-  blank = Evidence(suspects.line_up(layout, sharp), sharp, [])
+  blank = by_eye(suspects.line_up(layout, sharp), sharp, [])
   for damaged in blank.suspects {
     expect verdict.judge(interviewed(blank, [damaged])) == :named(damaged)
   }
@@ -69,7 +69,7 @@ test "on any chart of any gearbox, the damaged part is among those given" (
   choice: u8,
 ) {
   set_time_limit(120s)
-  blank = Evidence(suspects.line_up(layout, measurement), measurement, [])
+  blank = by_eye(suspects.line_up(layout, measurement), measurement, [])
   damaged = blank.suspects[Int(choice) % blank.suspects.size]
   expect verdict.judge(interviewed(blank, [damaged])).suspects().has(damaged)
 }
@@ -93,7 +93,7 @@ test "damage that's too small to show beside a tooth rate is never called clear"
   choice: u8,
 ) {
   set_time_limit(120s)
-  blank = Evidence(suspects.line_up(layout, measurement), measurement, [])
+  blank = by_eye(suspects.line_up(layout, measurement), measurement, [])
   parts = blank.suspects.filter(suspect => suspect.part is not :mesh(_))
   damaged = parts[Int(choice) % parts.size]
   tall = parts

@@ -247,13 +247,8 @@ test "the all-clear is held back just by growth that's outside every zone and is
   // She sees nothing in any zone, whatever she's told.
   survey = now.survey(has_second: has_second)
   var interview = Interview { measurement: now.on }
-  for peak in peaks { interview.record(peak, :absent, survey: survey) }
-  written = report.write(
-    interview.evidence(three_stage, survey: survey),
-    three_stage,
-    false,
-    survey: survey,
-  )
+  for peak in peaks { interview.record(peak, :absent, survey) }
+  written = report.write(interview.evidence(three_stage, survey), three_stage, false)
   if survey.obstacles.is_empty() and now.blocking_growth(peaks, has_second) is some(top) {
     expect written.starts_with("Not all checked: Damage can't be ruled out\n")
     expect written.lines()[1].contains(" at {(F64(top.place) / 4.0).to_fixed(2)} Hz, ")
@@ -278,7 +273,7 @@ test "hums that mimic a part get nothing blamed, however they fade" {
   part = after(now.on, []).suspects[each(0..25)]
   now.first.raise(part, 18_000, 10)
   now.second.raise(part, 18_000, each(1, 4, 10))
-  evidence = Interview { measurement: now.on }.evidence(three_stage, survey: now.survey())
+  evidence = Interview { measurement: now.on }.evidence(three_stage, now.survey())
   expect verdict.judge(evidence) is not :named(_) | :overlap(_, _) | :tied(_)
 }
 
@@ -293,10 +288,9 @@ test "a part whose lines have tripled isn't passed over" {
 
   // She says "Yes" only where the page has told her of growth, and "No peak" otherwise.
   var interview = Interview { measurement: now.on }
-  while interview.question(interview.evidence(three_stage, survey: survey), survey: survey)
-      is some(peak) {
-    interview.record(peak, if survey.grown_peaks().has(peak) { :moves } else { :absent })
+  while interview.question(interview.evidence(three_stage, survey)) is some(peak) {
+    interview.record(peak, if survey.grown_peaks().has(peak) { :moves } else { :absent }, survey)
   }
 
-  expect interview.evidence(three_stage, survey: survey).raised_count(part) > 0
+  expect interview.evidence(three_stage, survey).raised_count(part) > 0
 }

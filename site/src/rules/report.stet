@@ -10,19 +10,13 @@ import ./verdict
 import ./words
 
 // `own` has her own answers, which tell them from the survey's.
-pub fn write(
-  evidence: Evidence,
-  layout: Gearbox,
-  is_practice: Bool,
-  survey: Survey = Survey {},
-  own: [Reading] = [],
-) -> Text {
-  said = advice.on(verdict.judge(evidence), evidence, layout, survey: survey)
+pub fn write(evidence: Evidence, layout: Gearbox, is_practice: Bool, own: [Reading] = []) -> Text {
+  said = advice.on(verdict.judge(evidence), evidence, layout)
   [
     if is_practice { "Practice on a simulated turbine\n\n" } else { "" },
     "{said.label}: {said.headline}\n{said.reason}\n",
     section(said.steps_title, said.steps),
-    section("Notes", advice.notes(evidence, layout, survey: survey)),
+    section("Notes", advice.notes(evidence, layout)),
     section(
       "Gearbox",
       List.filled_by(
@@ -30,12 +24,9 @@ pub fn write(
         n => "Stage {n + 1}: {words.tooth_counts(layout.stages[n].gears)}",
       ),
     ),
-    section("Files", files(survey, evidence.measurement)),
-    section("Why the page answered nothing", survey.obstacles.map(words.obstacle)),
-    section(
-      "Peaks at {words.charts(evidence.measurement)}",
-      findings(evidence, layout, survey, own),
-    ),
+    section("Files", files(evidence.survey, evidence.measurement)),
+    section("Why the page answered nothing", evidence.survey.obstacles.map(words.obstacle)),
+    section("Peaks at {words.charts(evidence.measurement)}", findings(evidence, layout, own)),
     section("Not checked", not_checked(evidence, layout)),
   ].join("")
 }
@@ -47,12 +38,12 @@ fn files(survey: Survey, on: Measurement) -> List<Text> {
   })
 }
 
-fn findings(evidence: Evidence, layout: Gearbox, survey: Survey, own: [Reading]) -> List<Text> {
+fn findings(evidence: Evidence, layout: Gearbox, own: [Reading]) -> List<Text> {
   on = evidence.measurement
-  by_page = survey.standing(own).map(reading => reading.peak)
+  by_page = evidence.survey.standing(own).map(reading => reading.peak)
   evidence.peaks.filter_map(peak => {
     answer = try evidence.answer_at(peak)
-    top = survey.raised_top(peak)
+    top = evidence.survey.raised_top(peak)
     mark = if by_page.has(peak) { words.page_mark(evidence, peak, top, layout) } else { "" }
     "{words.hertz(peak, on)}: {words.finding(answer)}{mark}"
   })

@@ -49,6 +49,12 @@ pub fn Survey.raised_top(self, peak: Band) -> Grown? {
   if found.answer is none | some(:absent) { none } else { found.top }
 }
 
+pub fn Survey.has_grown(self, peak: Band) -> Bool {
+  claim result == any found in @findings { found.peak == peak and found.top.growth >= 1.5 }
+
+  @findings.any(it => it.has_grown() and it.peak == peak)
+}
+
 // The peaks that need an answer, from the page or from her, before there's any verdict.
 pub fn Survey.grown_peaks(self) -> List<Band> {
   @findings.filter(it => it.has_grown()).map(it => it.peak)

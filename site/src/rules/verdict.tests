@@ -1,6 +1,6 @@
 import ./bands
 import ./evidence { Reading }
-import ./helpers { Charts, Hunch, after, after_hunches, fine, title, usual }
+import ./helpers { Charts, Hunch, after, after_hunches, by_eye, fine, title, usual }
 
 fn summary(verdict: Verdict) -> Text {
   kind = match verdict {
@@ -111,6 +111,6 @@ test "any verdict is just what it would be without the hums" (
   readings = humming.peaks.filter_map(peak => humming.answer_at(peak)
     .map(said => Reading { peak, answer: if said == :stays { :absent } else { said } }))
 
-  plain = Evidence(humming.suspects, humming.measurement, readings)
+  plain = by_eye(humming.suspects, humming.measurement, readings)
   expect summary(judge(humming)) == summary(judge(plain))
 }

@@ -12,7 +12,7 @@ type Hertz = F64 where 0.0 < it <= 1_000_000.0, "Give a frequency above 0 Hz."
 
 pub view History(progress: Progress) {
   live evidence = progress.evidence
-  live by_page = progress.survey.standing(progress.interview.readings)
+  live by_page = progress.evidence.survey.standing(progress.interview.readings)
   live raised = @by_page.filter(reading => reading.answer != :absent)
   live quiet = @by_page.filter(reading => reading.answer == :absent)
 
@@ -28,7 +28,7 @@ pub view History(progress: Progress) {
           evidence={@evidence}
           peak={reading.peak}
           is_by_page={true}
-          top={progress.survey.raised_top(reading.peak)}
+          top={progress.evidence.survey.raised_top(reading.peak)}
         />
       }
       for reading in progress.interview.readings key reading.peak {

@@ -37,7 +37,7 @@ view Underway(progress: Progress) {
   <div class="toolbar">
     <button
       class="ghost small"
-      disabled={not progress.interview.can_go_back(progress.survey)}
+      disabled={not progress.interview.can_go_back(progress.evidence.survey)}
       on.click={session.go_back()}
     >
       <Icon name={icons.arrow_left}/>"Back"
@@ -53,10 +53,10 @@ view Underway(progress: Progress) {
   </div>
   <div class="desk">
     <div class="sheet">
-      if not progress.survey.obstacles.is_empty() {
+      if not progress.evidence.survey.obstacles.is_empty() {
         <p class="alert warning by-eye">
           "I can't answer from your files, so go by eye. "
-          {progress.survey.obstacles.map(words.obstacle).join(" ")}
+          {progress.evidence.survey.obstacles.map(words.obstacle).join(" ")}
         </p>
       }
       // The focus falls back to this when the button that had it goes.

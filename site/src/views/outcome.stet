@@ -24,18 +24,13 @@ fn hidden_truth(progress: Progress, said: advice.Advice, layout: Gearbox) -> Tex
 }
 
 fn advice_on(progress: Progress, layout: Gearbox) -> advice.Advice {
-  advice.on(progress.verdict, progress.evidence, layout, survey: progress.survey)
+  advice.on(progress.verdict, progress.evidence, layout)
 }
 
 fn download_report(progress: Progress) {
   is_practice = progress.interview.practice is not none
-  text = report.write(
-    progress.evidence,
-    session.layout,
-    is_practice,
-    survey: progress.survey,
-    own: progress.interview.readings,
-  )
+  text =
+    report.write(progress.evidence, session.layout, is_practice, own: progress.interview.readings)
   Files.download(File([text], "gearbox-report.txt"))
 }
 
@@ -55,7 +50,7 @@ pub view Outcome(progress: Progress, on.new_charts: Measurement) {
     <ol class="steps">
       for n, step in @said.steps key n { <li>{step}</li> }
     </ol>
-    for n, note in advice.notes(progress.evidence, session.layout, survey: progress.survey) key n {
+    for n, note in advice.notes(progress.evidence, session.layout) key n {
       <p class="note">{note}</p>
     }
     <div class="row">

@@ -52,7 +52,7 @@ pub view Question(progress: Progress, peak: Band) {
       "It counts if it's about twice its healthy height on your {words.rpm(@measurement.speed)} chart. "
       {speed_check(@measurement, peak)}
     </p>
-    if progress.survey.finding_at(peak) is some(found) {
+    if progress.evidence.survey.finding_at(peak) is some(found) {
       <p class="growth">{growth(found, @measurement)}</p>
     }
     <Scopes evidence={progress.evidence} practice={progress.interview.practice} peak={peak}/>
