@@ -23,13 +23,14 @@ data Saved is Json {
   interview: Interview? = none,
 }
 
-// An interview as it stands, with only the answers that count. It's over when there's no question
-// left.
+// An interview as it stands. It's over when there's no question left. The views don't get the saved
+// interview, since some of what she said there may not count.
 pub type Progress {
-  pub readonly interview: Interview,
   pub readonly evidence: Evidence,
   pub readonly question: Band?,
   pub readonly verdict: Verdict,
+  pub readonly can_go_back: Bool,
+  pub readonly practice: Practice?,
 }
   claim is_backed(@verdict, @evidence)
 
@@ -58,10 +59,11 @@ live survey = @own_charts.map(on => reader.survey(@files, @layout, on)) else Sur
 fn progress_of(interview: Interview, gearbox: Gearbox, of_files: Survey) -> Progress {
   evidence = interview.evidence(gearbox, of_files)
   Progress {
-    interview: Interview { ..interview, readings: interview.own_answers(of_files) },
     evidence,
     question: interview.question(evidence),
     verdict: verdict.judge(evidence),
+    can_go_back: interview.can_go_back(of_files),
+    practice: interview.practice,
   }
 }
 
@@ -145,11 +147,7 @@ fn change(make_change: pure fn(edit Saved)) {
   @saved.change(it => make_change(edit it))
 }
 
-// The page's answers and hers.
-fn answers() -> List<Reading> {
-  own = @progress?.interview.readings else []
-  @survey.standing(own) + own
-}
+fn answers() -> List<Reading> { @progress?.evidence.answers.all() else [] }
 
 // If the change drops a gearbox or any answers, this says so and offers to bring them back.
 fn change_undoably(notice: Str, new_files: Exports, make_change: pure fn(edit Saved)) {

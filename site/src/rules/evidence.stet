@@ -1,6 +1,7 @@
 // The answer for each peak, whether the page read it or the analyst gave it, and how that counts
 // for or against each part.
 import json { Json }
+import ./answers { Answers, latest }
 import ./bands { Band, are_resolved, are_too_close, is_covered, is_made_of }
 import ./measurement { Measurement }
 import ./survey { Survey }
@@ -31,7 +32,8 @@ pub type Evidence {
   pub readonly suspects: List<Suspect>,
   // The only things that can be asked about.
   pub readonly peaks: List<Band>,
-  answers: Map<Band, Answer>,
+  pub readonly answers: Answers,
+  by_peak: Map<Band, Answer>,
   // Where peaks were raised on earlier charts, and those of them that she then couldn't read.
   pub readonly sightings: List<Band>,
   pub readonly unread_sightings: List<Band>,
@@ -46,52 +48,44 @@ pub type Evidence {
     is_made_of(peak, bands_of(@suspects), @measurement.resolution.units)
   }
   // No peak counts as moving unless the two charts could show that.
-  claim every peak, answer in @answers { answer != :moves or @measurement.can_follow(peak) }
-
-// The last of these answers that's about a peak.
-pub spec fn latest(readings: [Reading], peak: Band) -> Answer? {
-  claim if result is some(answer) {
-    any reading in readings { reading.peak == peak and reading.answer == answer }
-  }
-
-  last = try readings.last()
-  if last.peak == peak { last.answer } else { latest(readings[..readings.size - 1], peak) }
-}
+  claim every peak, answer in @by_peak { answer != :moves or @measurement.can_follow(peak) }
 
 pub spec fn counted(said: Answer?, peak: Band, measurement: Measurement) -> Answer? {
   if said == :moves and not measurement.can_follow(peak) { :unchecked } else { said }
 }
 
-// If a peak was read twice, the later reading counts.
+// `given` is all that she has said. If she answered a peak twice, the later answer counts.
 pub fn Evidence.new(
   suspects: [Suspect],
   measurement: Measurement,
-  readings: [Reading],
+  given: [Reading],
   survey: Survey,
   sightings: [Band] = [],
   unread_sightings: [Band] = [],
 ) -> Evidence {
   claim result.suspects == suspects and result.measurement == measurement
   claim result.sightings == sightings and result.unread_sightings == unread_sightings
-  claim identical(result.survey, survey)
+  claim identical(result.survey, survey) and identical(result.answers, Answers(given, survey))
 
   // Each peak has its latest answer, except for a move that the charts couldn't have shown.
   claim every peak: Band {
-    result.answer_at(peak) == counted(latest(readings, peak), peak, measurement)
+    result.answer_at(peak) == counted(latest(result.answers.all(), peak), peak, measurement)
   }
 
-  var answers = Map<Band, Answer>()
+  answers = Answers(given, survey)
+  readings = answers.all()
+  var by_peak = Map<Band, Answer>()
   for at, reading in readings {
     invariant every peak: Band {
-      answers.get(peak) == counted(latest(readings[..at], peak), peak, measurement)
+      by_peak.get(peak) == counted(latest(readings[..at], peak), peak, measurement)
     }
 
     is_unfounded = reading.answer == :moves and not measurement.can_follow(reading.peak)
-    answers[reading.peak] = if is_unfounded { :unchecked } else { reading.answer }
+    by_peak[reading.peak] = if is_unfounded { :unchecked } else { reading.answer }
   }
 
   peaks = peaks_of(suspects, measurement.resolution)
-  Evidence { measurement, suspects, peaks, answers, sightings, unread_sightings, survey }
+  Evidence { measurement, suspects, peaks, answers, by_peak, sightings, unread_sightings, survey }
 }
 
 spec fn bands_of(suspects: [Suspect]) -> [Band] {
@@ -111,7 +105,7 @@ pub fn peaks_of(suspects: [Suspect], resolution: measurement.Resolution) -> List
 }
 
 // This is none until the peak has been asked about.
-pub fn Evidence.answer_at(self, peak: Band) -> Answer? { @answers.get(peak) }
+pub fn Evidence.answer_at(self, peak: Band) -> Answer? { @by_peak.get(peak) }
 
 // Whether there's a peak here that could be a turning part's.
 pub fn Evidence.is_raised(self, peak: Band) -> Bool {

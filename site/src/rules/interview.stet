@@ -2,8 +2,9 @@
 // the page's survey of any files, whose answers are never kept.
 import json { Json }
 import ./advice
+import ./answers { Answers, latest }
 import ./bands { Band, are_too_close }
-import ./evidence { Answer, Evidence, Reading, counted, latest }
+import ./evidence { Answer, Evidence, Reading, counted }
 import ./gearbox { Gearbox }
 import ./measurement { Measurement }
 import ./practice { Practice }
@@ -14,8 +15,8 @@ import ./verdict
 
 pub data Interview is Json {
   measurement: Measurement,
-  // Her own answers. The oldest comes first, and there's at most one for each peak. Only those that
-  // `own_answers` gives count.
+  // What she has said, whether or not it counts, which is for `Answers` to say. The oldest comes
+  // first, and there's at most one for each peak.
   readings: List<Reading> = [],
   // Where she saw a raised peak on earlier charts, or where that would be at this speed.
   sightings: List<Band> = [],
@@ -29,29 +30,19 @@ pub data Interview is Json {
   practice: Practice? = none,
 }
 
-// Her answers, without any "No peak" at a peak whose growth the page sees and she wasn't told of.
-pub fn Interview.own_answers(self, survey: Survey) -> List<Reading> {
-  claim every it: Reading {
-    result.has(it)
-      == (@readings.has(it)
-        and (it.answer != :absent
-          or it.was_told_of_growth
-          or every found in survey.findings { found.peak != it.peak or found.top.growth < 1.5 }))
-  }
-
-  grown = survey.grown_peaks()
-  @readings.filter(it => it.answer != :absent or it.was_told_of_growth or not grown.has(it.peak))
-}
-
-// Her answers come after the page's, so they overrule them.
 pub fn Interview.evidence(self, gearbox: Gearbox, survey: Survey) -> Evidence {
   claim result.measurement == @measurement
   claim result.sightings == @sightings and result.unread_sightings == @unread_sightings
   claim result.suspects == suspects.line_up(gearbox, @measurement)
   claim identical(result.survey, survey)
+
+  // Her answers overrule the page's.
   claim every peak: Band {
-    result.answer_at(peak)
-      == counted(latest(survey.readings() + @own_answers(survey), peak), peak, @measurement)
+    result.answer_at(peak) == counted(
+      latest(survey.readings() + Answers(@readings, survey).own, peak),
+      peak,
+      @measurement,
+    )
   }
 
   // Where a peak grew, no "No peak" of hers counts unless she was told so, however the files and
@@ -66,7 +57,7 @@ pub fn Interview.evidence(self, gearbox: Gearbox, survey: Survey) -> Evidence {
   Evidence(
     suspects.line_up(gearbox, @measurement),
     @measurement,
-    survey.readings() + @own_answers(survey),
+    @readings,
     survey,
     sightings: @sightings,
     unread_sightings: @unread_sightings,
@@ -131,17 +122,19 @@ pub fn Interview.record(edit self, peak: Band, answer: Answer, survey: Survey) {
 // Takes back her latest answer, and asks its question again unless the page has an answer there. If
 // an answer was being changed, this only leaves it as it was.
 pub fn Interview.go_back(edit self, survey: Survey) {
-  @readings = @own_answers(survey)
-  taken_back = if @is_changing(survey) { none } else { @readings.pop()?.peak }
+  answers = Answers(@readings, survey)
+  @readings = answers.own
+  taken_back = if @is_changing(answers) { none } else { @readings.pop()?.peak }
   @chosen = if taken_back is some(peak) and survey.answer_at(peak) is none { peak } else { none }
 }
 
 pub fn Interview.can_go_back(self, survey: Survey) -> Bool {
-  not @readings.is_empty() or @is_changing(survey)
+  answers = Answers(@readings, survey)
+  not answers.own.is_empty() or @is_changing(answers)
 }
 
-fn Interview.is_changing(self, survey: Survey) -> Bool {
-  (survey.readings() + @readings).any(reading => @chosen == reading.peak)
+fn Interview.is_changing(self, answers: Answers) -> Bool {
+  answers.all().any(reading => @chosen == reading.peak)
 }
 
 // Goes on with new charts, keeping those of her answers that are still true of them. The survey is
@@ -155,12 +148,12 @@ pub fn Interview.remeasure(
 ) {
   spec is_same_speed = measurement.speed == old @measurement.speed
   spec new_peaks = evidence.peaks_of(suspects.line_up(gearbox, measurement), measurement.resolution)
-  spec stood = (old self).own_answers(survey)
+  spec stood = Answers(old @readings, survey)
   claim @measurement == measurement
   claim is_same_speed or @readings.is_empty()
 
   // No answer is made up or brought back: each is one of hers that stood, about that very peak.
-  claim every kept in @readings { stood.has(kept) and new_peaks.has(kept.peak) }
+  claim every kept in @readings { stood.own.has(kept) and new_peaks.has(kept.peak) }
 
   // No "No peak" is left to hide what a new file shows.
   claim every kept in @readings { not (kept.answer == :absent and outgrown.has(kept.peak)) }
@@ -173,7 +166,7 @@ pub fn Interview.remeasure(
   }
 
   // Whether or not its answer is kept, a raised peak is remembered, whoever saw it.
-  claim every reading in survey.standing(stood) + stood {
+  claim every reading in stood.all() {
     if reading.answer is :moves | :unchecked {
       @sightings.has((old @measurement).at_speed(reading.peak, measurement.speed))
     }
@@ -190,11 +183,8 @@ pub fn Interview.remeasure(
     }
   }
 
-  own = @own_answers(survey)
-  answers = survey.standing(own) + own
-  raised =
-    answers.filter(reading => reading.answer is :moves | :unchecked).map(reading => reading.peak)
   before = @evidence(gearbox, survey)
+  raised = before.answers.all().filter(it => it.answer is :moves | :unchecked).map(it => it.peak)
   lost = @lost_sightings(before)
   unread =
     lost.filter(sighting => before.peaks_near(sighting).any(peak => before.is_in_doubt(peak)))
@@ -203,7 +193,7 @@ pub fn Interview.remeasure(
   peaks = evidence.peaks_of(suspects.line_up(gearbox, measurement), measurement.resolution)
 
   // At another speed every line is somewhere else, so no answer carries over.
-  @readings = if measurement.speed == @measurement.speed { own } else { [] }
+  @readings = if measurement.speed == @measurement.speed { before.answers.own } else { [] }
   @readings.retain(reading => still_holds(reading, peaks, measurement, outgrown))
   @measurement = measurement
   @chosen = none

@@ -1,6 +1,6 @@
 // A finished interview as plain text, for a work order.
 import ./advice
-import ./evidence { Evidence, Reading }
+import ./evidence { Evidence }
 import ./gearbox { Gearbox }
 import ./measurement { Measurement }
 import ./parts
@@ -9,8 +9,7 @@ import ./survey { Survey }
 import ./verdict
 import ./words
 
-// `own` has her own answers, which tell them from the survey's.
-pub fn write(evidence: Evidence, layout: Gearbox, is_practice: Bool, own: [Reading] = []) -> Text {
+pub fn write(evidence: Evidence, layout: Gearbox, is_practice: Bool) -> Text {
   said = advice.on(verdict.judge(evidence), evidence, layout)
   [
     if is_practice { "Practice on a simulated turbine\n\n" } else { "" },
@@ -26,7 +25,7 @@ pub fn write(evidence: Evidence, layout: Gearbox, is_practice: Bool, own: [Readi
     ),
     section("Files", files(evidence.survey, evidence.measurement)),
     section("Why the page answered nothing", evidence.survey.obstacles.map(words.obstacle)),
-    section("Peaks at {words.charts(evidence.measurement)}", findings(evidence, layout, own)),
+    section("Peaks at {words.charts(evidence.measurement)}", findings(evidence, layout)),
     section("Not checked", not_checked(evidence, layout)),
   ].join("")
 }
@@ -38,13 +37,17 @@ fn files(survey: Survey, on: Measurement) -> List<Text> {
   })
 }
 
-fn findings(evidence: Evidence, layout: Gearbox, own: [Reading]) -> List<Text> {
+fn findings(evidence: Evidence, layout: Gearbox) -> List<Text> {
   on = evidence.measurement
-  by_page = evidence.survey.standing(own).map(reading => reading.peak)
   evidence.peaks.filter_map(peak => {
     answer = try evidence.answer_at(peak)
     top = evidence.survey.raised_top(peak)
-    mark = if by_page.has(peak) { words.page_mark(evidence, peak, top, layout) } else { "" }
+    mark = if evidence.answers.is_by_page(peak) {
+      words.page_mark(evidence, peak, top, layout)
+    } else {
+      ""
+    }
+
     "{words.hertz(peak, on)}: {words.finding(answer)}{mark}"
   })
 }

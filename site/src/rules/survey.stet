@@ -32,11 +32,6 @@ pub fn Survey.readings(self) -> List<Reading> {
   @findings.filter_map(it => it.answer.map(answer => Reading { peak: it.peak, answer }))
 }
 
-// Those of its answers that she hasn't overruled with her own.
-pub fn Survey.standing(self, own: [Reading]) -> List<Reading> {
-  @readings().filter(reading => not own.any(it => it.peak == reading.peak))
-}
-
 pub fn Survey.finding_at(self, peak: Band) -> Finding? {
   @findings.first_where(it => it.peak == peak)
 }

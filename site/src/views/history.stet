@@ -12,14 +12,14 @@ type Hertz = F64 where 0.0 < it <= 1_000_000.0, "Give a frequency above 0 Hz."
 
 pub view History(progress: Progress) {
   live evidence = progress.evidence
-  live by_page = progress.evidence.survey.standing(progress.interview.readings)
-  live raised = @by_page.filter(reading => reading.answer != :absent)
-  live quiet = @by_page.filter(reading => reading.answer == :absent)
+  live answers = @evidence.answers
+  live raised = @answers.by_page.filter(reading => reading.answer != :absent)
+  live quiet = @answers.by_page.filter(reading => reading.answer == :absent)
 
   <section class="panel history">
     <h3>"Your answers, across the whole chart"</h3>
     <Overview evidence={@evidence} question={progress.question}/>
-    if progress.interview.readings.is_empty() and @by_page.is_empty() {
+    if @answers.all().is_empty() {
       <p class="muted">"They'll be listed here, and you can pick one to change it."</p>
     }
     <ul>
@@ -28,10 +28,10 @@ pub view History(progress: Progress) {
           evidence={@evidence}
           peak={reading.peak}
           is_by_page={true}
-          top={progress.evidence.survey.raised_top(reading.peak)}
+          top={@evidence.survey.raised_top(reading.peak)}
         />
       }
-      for reading in progress.interview.readings key reading.peak {
+      for reading in @answers.own key reading.peak {
         <Entry evidence={@evidence} peak={reading.peak}/>
       }
     </ul>

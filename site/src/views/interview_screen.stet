@@ -35,14 +35,10 @@ view Underway(progress: Progress) {
   var new_charts: Measurement? = none
 
   <div class="toolbar">
-    <button
-      class="ghost small"
-      disabled={not progress.interview.can_go_back(progress.evidence.survey)}
-      on.click={session.go_back()}
-    >
+    <button class="ghost small" disabled={not progress.can_go_back} on.click={session.go_back()}>
       <Icon name={icons.arrow_left}/>"Back"
     </button>
-    if progress.interview.practice is not none { <span class="badge primary">"Practice"</span> }
+    if progress.practice is not none { <span class="badge primary">"Practice"</span> }
     <span class="charts muted">{words.charts(progress.evidence.measurement)}</span>
     <button class="ghost small" on.click={@new_charts = progress.evidence.measurement}>
       <Icon name={icons.sliders_horizontal}/>"Change charts"
@@ -75,7 +71,7 @@ view Underway(progress: Progress) {
   if @new_charts is some(initial) {
     <NewCharts
       initial={initial}
-      takes_files={progress.interview.practice is none}
+      takes_files={progress.practice is none}
       on.close={@new_charts = none}
     />
   }

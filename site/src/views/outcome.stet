@@ -11,7 +11,7 @@ import ../session { Progress }
 
 // A practice turbine keeps its secret while the verdict is waiting for another chart.
 fn hidden_truth(progress: Progress, said: advice.Advice, layout: Gearbox) -> Text? {
-  turbine = try progress.interview.practice
+  turbine = try progress.practice
   wants_finer = said.offers.any(offer => offer.charts != progress.evidence.measurement)
   if wants_finer or progress.verdict is :needs_speed_check(_) { return none }
   culprit = try turbine.culprit(progress.evidence)
@@ -28,9 +28,7 @@ fn advice_on(progress: Progress, layout: Gearbox) -> advice.Advice {
 }
 
 fn download_report(progress: Progress) {
-  is_practice = progress.interview.practice is not none
-  text =
-    report.write(progress.evidence, session.layout, is_practice, own: progress.interview.readings)
+  text = report.write(progress.evidence, session.layout, progress.practice is not none)
   Files.download(File([text], "gearbox-report.txt"))
 }
 

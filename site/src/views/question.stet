@@ -34,8 +34,8 @@ pub fn choices(measurement: Measurement, peak: Band) -> List<Command<Answer>> {
 
 pub view Question(progress: Progress, peak: Band) {
   live measurement = progress.evidence.measurement
-  live number = progress.interview.readings.size + 1
-  live is_hers = progress.interview.readings.any(reading => reading.peak == peak)
+  live number = progress.evidence.answers.own.size + 1
+  live is_hers = progress.evidence.answers.is_hers(peak)
 
   <section class="panel question">
     <div aria-live="polite">
@@ -55,7 +55,7 @@ pub view Question(progress: Progress, peak: Band) {
     if progress.evidence.survey.finding_at(peak) is some(found) {
       <p class="growth">{growth(found, @measurement)}</p>
     }
-    <Scopes evidence={progress.evidence} practice={progress.interview.practice} peak={peak}/>
+    <Scopes evidence={progress.evidence} practice={progress.practice} peak={peak}/>
     <div class="answers">
       for choice in choices(@measurement, peak) key choice.id {
         // The second click of a double click would answer a question that she hasn't read.
