@@ -126,6 +126,8 @@ pub fn Evidence.is_lost(self, sighting: Band) -> Bool {
   not @peaks.any(peak => @could_be_in(sighting, peak) and @is_raised(peak))
 }
 
+pub fn Evidence.lost_sightings(self) -> List<Band> { @sightings.filter(it => @is_lost(it)) }
+
 // Whether she can't read a peak in which there's reason to expect damage.
 pub fn Evidence.is_in_doubt(self, peak: Band) -> Bool {
   @has_unread_growth(peak) or @has_unread_sighting(peak)

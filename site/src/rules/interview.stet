@@ -6,7 +6,7 @@ import ./answers { Answers, latest }
 import ./bands { Band, are_too_close }
 import ./evidence { Answer, Evidence, Reading, counted }
 import ./gearbox { Gearbox }
-import ./measurement { Measurement }
+import ./measurement { Measurement, Rpm }
 import ./practice { Practice }
 import ./questions
 import ./survey { Finding, Survey }
@@ -18,7 +18,7 @@ pub data Interview is Json {
   // What she has said, whether or not it counts, which is for `Answers` to say. The oldest comes
   // first, and there's at most one for each peak.
   readings: List<Reading> = [],
-  // Where she saw a raised peak on earlier charts, or where that would be at this speed.
+  // Where a peak was raised on earlier charts, or where that would be at this speed.
   sightings: List<Band> = [],
   // Those of them that she couldn't read on the last charts where she tried.
   unread_sightings: List<Band> = [],
@@ -67,7 +67,7 @@ pub fn Interview.evidence(self, gearbox: Gearbox, survey: Survey) -> Evidence {
 pub fn Interview.question(self, evidence: Evidence) -> Band? {
   claim if result is some(peak) { evidence.peaks.has(peak) }
   claim if result is none {
-    every sighting in @sightings { was_looked_for(sighting, evidence) }
+    every sighting in evidence.sightings { was_looked_for(sighting, evidence) }
   }
 
   // There's no verdict while a peak that grew has no answer.
@@ -80,7 +80,7 @@ pub fn Interview.question(self, evidence: Evidence) -> Band? {
   }
 
   if @chosen is some(peak) and evidence.peaks.has(peak) { return peak }
-  for sighting in @lost_sightings(evidence) {
+  for sighting in evidence.lost_sightings() {
     if questions.first_open(evidence, evidence.peaks_near(sighting)) is some(peak) { return peak }
   }
 
@@ -89,7 +89,7 @@ pub fn Interview.question(self, evidence: Evidence) -> Band? {
     else questions.next_peak(evidence, @is_thorough)
 }
 
-// Whether she has found it raised again, or has been asked about every peak that it could be in.
+// Whether it has been found raised again, or every peak that it could be in has an answer.
 spec fn was_looked_for(sighting: Band, evidence: Evidence) -> Bool {
   resolution = evidence.measurement.resolution.units
   (any peak in evidence.peaks {
@@ -184,19 +184,36 @@ pub fn Interview.remeasure(
   }
 
   before = @evidence(gearbox, survey)
-  raised = before.answers.all().filter(it => it.answer is :moves | :unchecked).map(it => it.peak)
-  lost = @lost_sightings(before)
-  unread =
-    lost.filter(sighting => before.peaks_near(sighting).any(peak => before.is_in_doubt(peak)))
-  @sightings = (lost + raised).map(band => @measurement.at_speed(band, measurement.speed))
-  @unread_sightings = unread.map(band => @measurement.at_speed(band, measurement.speed))
-  peaks = evidence.peaks_of(suspects.line_up(gearbox, measurement), measurement.resolution)
-
-  // At another speed every line is somewhere else, so no answer carries over.
-  @readings = if measurement.speed == @measurement.speed { before.answers.own } else { [] }
-  @readings.retain(reading => still_holds(reading, peaks, measurement, outgrown))
+  @sightings = sightings_to_keep(before, measurement.speed)
+  @unread_sightings = doubts_to_keep(before, measurement.speed)
+  @readings = answers_to_keep(before, gearbox, measurement, outgrown)
   @measurement = measurement
   @chosen = none
+}
+
+// What's raised or is still being looked for, where it would be at a new speed.
+fn sightings_to_keep(before: Evidence, speed: Rpm) -> List<Band> {
+  raised = before.answers.all().filter(it => it.answer is :moves | :unchecked).map(it => it.peak)
+  (before.lost_sightings() + raised).map(band => before.measurement.at_speed(band, speed))
+}
+
+// Those of them that haven't been found again, and could be in a peak that she can't read.
+fn doubts_to_keep(before: Evidence, speed: Rpm) -> List<Band> {
+  before.lost_sightings()
+    .filter(sighting => before.peaks_near(sighting).any(peak => before.is_in_doubt(peak)))
+    .map(band => before.measurement.at_speed(band, speed))
+}
+
+fn answers_to_keep(
+  before: Evidence,
+  gearbox: Gearbox,
+  measurement: Measurement,
+  outgrown: [Band],
+) -> List<Reading> {
+  // At another speed every line is somewhere else, so no answer carries over.
+  if measurement.speed != before.measurement.speed { return [] }
+  peaks = evidence.peaks_of(suspects.line_up(gearbox, measurement), measurement.resolution)
+  before.answers.own.filter(reading => still_holds(reading, peaks, measurement, outgrown))
 }
 
 // A peak that's split or merged loses its answer. That goes for "No peak" too, since a tall line
@@ -208,15 +225,12 @@ fn still_holds(
   outgrown: [Band],
 ) -> Bool {
   peaks.has(reading.peak) and match reading.answer {
+    // answers.stet says why it takes this as well as its own rule on growth.
     :absent => not outgrown.has(reading.peak)
     :moves | :stays => true
     :unchecked => not measurement.can_follow(reading.peak)
     :unsure => false
   }
-}
-
-fn Interview.lost_sightings(self, evidence: Evidence) -> List<Band> {
-  @sightings.filter(sighting => evidence.is_lost(sighting))
 }
 
 // The peak that a frequency belongs to, if it's closer to one than the instrument resolves.
