@@ -29,9 +29,6 @@ pub data Advice {
 const keep_watching: Text =
   "Watch the raised peaks for a few weeks. Damage grows, and brings its multiples with it."
 
-const more_than_one: Text =
-  "No one of these explains all of their moving peaks, so more than one may be damaged."
-
 pub fn on(found: Verdict, evidence: Evidence, layout: Gearbox) -> Advice {
   proved require is_backed(found, evidence)
 
@@ -42,7 +39,7 @@ pub fn on(found: Verdict, evidence: Evidence, layout: Gearbox) -> Advice {
       and evidence.survey.blocking_growth is none
       and every suspect in evidence.suspects { questions.screening(evidence, suspect) == :clear })
 
-  names = titles(found.suspects(), layout)
+  names = words.titles(found.suspects(), layout)
   match found {
     :named(suspect) => Advice {
       tone: :blamed,
@@ -91,10 +88,6 @@ pub fn on(found: Verdict, evidence: Evidence, layout: Gearbox) -> Advice {
   }
 }
 
-pub fn titles(suspects: [Suspect], layout: Gearbox, between: Str = " or ") -> Text {
-  suspects.map(suspect => suspect.part.title(layout)).join(between)
-}
-
 fn finer_offer(charts: Measurement, resolution: Resolution) -> Offer {
   Offer { label: "Enter the finer chart", charts: Measurement { ..charts, resolution } }
 }
@@ -120,7 +113,7 @@ fn blur_reason(evidence: Evidence, front: [Suspect], layout: Gearbox) -> Text {
     same = verdict.with_same_raised_peaks(evidence, front, suspect)
     if same.size == front.size { return same_peaks(evidence, "these") }
     if same.size > 1 {
-      overlapping.push(same_peaks(evidence, titles(same, layout, between: " and ")))
+      overlapping.push(same_peaks(evidence, words.titles(same, layout, between: " and ")))
     } else if not plain.has(suspect) {
       apart.push("{suspect.part.title(layout)} fits as well, though its raised peaks differ.")
     }
@@ -154,7 +147,7 @@ fn Advice.after_plain_damage(
   Advice {
     ..self,
     label: "Inspect now",
-    headline: titles(plain, layout, between: " and "),
+    headline: words.titles(plain, layout, between: " and "),
     reason: (reasons + [@reason]).join(" "),
     steps: steps + @steps,
   }
@@ -181,7 +174,7 @@ fn unconfirmed_overlap(
   resolution = plan.request.resolution
   Advice {
     label: "A finer measurement is needed",
-    headline: "Not named yet: {titles(front, layout)}",
+    headline: "Not named yet: {words.titles(front, layout)}",
     reason: "{blur_reason(evidence, front, layout)} It may be none of them, since too few peaks "
       + "have been seen to follow the shaft's speed.",
     steps: finer_chart(evidence, resolution)
@@ -288,7 +281,7 @@ fn not_all_checked(
   if not buried.is_empty() {
     steps.push(
       "No finer resolution would help with these, so watch the oil and the filter for their steel: "
-        + "{titles(buried, layout, between: "; ")}."
+        + "{words.titles(buried, layout, between: "; ")}."
     )
   }
 
@@ -307,10 +300,7 @@ fn not_all_checked(
   }
 
   if evidence.survey.blocking_growth is some(top) {
-    reasons.push(
-      "Your first chart grew {words.times(top.growth)} at "
-        + "{words.number(top.point.frequency, evidence.measurement)} Hz, outside every shaded zone."
-    )
+    reasons.push("{words.growth_at(top, evidence.measurement)}, outside every shaded zone.")
     steps.push(
       "Check the tooth counts and the bearings, since a wrong one puts a part's lines in the wrong place."
     )
@@ -335,11 +325,11 @@ fn not_all_checked(
 fn why_hidden(evidence: Evidence, hidden: [Suspect], layout: Gearbox) -> Text {
   if hidden.is_empty() { return "" }
   why = " At {words.resolution(evidence.measurement.resolution)}, these have a telltale hidden in "
-    + "the tall peak of a tooth rate or its multiple: {titles(hidden, layout, between: "; ")}."
+    + "the tall peak of a tooth rate or its multiple: {words.titles(hidden, layout, between: "; ")}."
   alike = hidden.flat_map(suspect => evidence.lookalikes(suspect))
   others = evidence.suspects.filter(suspect => alike.has(suspect) and not hidden.has(suspect))
   if others.is_empty() { return why }
-  "{why} The chart can't tell them from these: {titles(others, layout, between: "; ")}."
+  "{why} The chart can't tell them from these: {words.titles(others, layout, between: "; ")}."
 }
 
 // Any advice to inspect a part has to go through this function or the next, whose callers have to
@@ -353,7 +343,7 @@ fn last_resort(evidence: Evidence, front: [Suspect], layout: Gearbox) -> Text {
   }
 
   rest = front.filter(suspect => not plain.has(suspect))
-  "If no finer chart can be had, inspect each of these too: {titles(rest, layout, between: "; ")}."
+  "If no finer chart can be had, inspect each of these too: {words.titles(rest, layout, between: "; ")}."
 }
 
 fn inspection(evidence: Evidence, suspect: Suspect) -> List<Text> {
@@ -373,80 +363,4 @@ fn inspection(evidence: Evidence, suspect: Suspect) -> List<Text> {
   }
 
   [look, "Look for steel in the filter, on the magnets and in a sample of the oil or grease."]
-}
-
-// The grid's frequency, twice that, and six times, which a converter's rectifier makes.
-const electrical_hertz = [50, 60, 100, 120, 300, 360]
-
-// What else the analyst should know, beside the verdict.
-pub fn notes(evidence: Evidence, layout: Gearbox) -> List<Text> {
-  measurement = evidence.measurement
-  var found = List<Text>()
-  if is_more_than_one(evidence, verdict.leaders(evidence), evidence.peaks) {
-    found.push(more_than_one)
-  }
-
-  (others, unexplained) = (verdict.second_faults(evidence), verdict.unexplained_peaks(evidence))
-  if not others.is_empty() {
-    warning = if is_more_than_one(evidence, others, unexplained) { " {more_than_one}" } else { "" }
-    found.push("There are signs of a second fault: {titles(others, layout)}.{warning}")
-  }
-
-  for peak in unexplained {
-    if others.any(suspect => suspect.rings_in(peak)) { continue }
-    found.push(
-      "The peak {words.place(peak, measurement)} isn't explained by this, so keep an eye on it."
-    )
-  }
-
-  for peak in evidence.peaks.filter(peak => evidence.has_unread_sighting(peak)) {
-    found.push(
-      "The peak {words.place(peak, measurement)} was raised before, and can't be read now."
-    )
-  }
-
-  unread = evidence.survey.findings
-    .filter(it => evidence.has_unread_growth(it.peak))
-    .map(it => "the peak {words.place(it.peak, measurement)} grew {words.times(it.top.growth)}")
-  if not unread.is_empty() {
-    found.push(
-      "You answered “Can't tell” where your first chart has grown: {unread.join(", and ")}."
-    )
-  }
-
-  for peak in evidence.peaks.filter(peak => evidence.answer_at(peak) == :stays) {
-    found.push(
-      "The peak {words.place(peak, measurement)} ignores the shaft's speed, so it's no gear "
-        + "or bearing. {fixed_source(peak, measurement.resolution)}"
-    )
-  }
-
-  if evidence.survey.stray_point is some(stray) {
-    found.push(
-      "Your first chart grew {words.times(stray.growth)} at {words.number(stray.point.frequency, measurement)} Hz, "
-        + "where none of the lines that I follow is. Check the tooth counts and the bearings, and keep an eye on it."
-    )
-  }
-
-  found
-}
-
-// Whether it takes several of these parts to explain the moving peaks that they have among `peaks`.
-fn is_more_than_one(evidence: Evidence, suspects: [Suspect], peaks: [Band]) -> Bool {
-  theirs = peaks.filter(
-    peak => evidence.answer_at(peak) == :moves and suspects.any(it => it.rings_in(peak))
-  )
-  not theirs.is_empty() and not suspects.any(it => theirs.all(peak => it.rings_in(peak)))
-}
-
-fn fixed_source(peak: Band, resolution: Resolution) -> Text {
-  near = electrical_hertz.first_where(
-    hertz => peak.distance_to(hertz * bands.microhertz_per_hertz) < resolution.units
-  )
-  match near {
-    some(hertz) =>
-      "At {hertz} Hz it may be electrical, so check the generator and the sensor's cable."
-    none =>
-      "Look for a resonance with a bump test, or for a pump or fan that runs at a fixed speed."
-  }
 }

@@ -3,6 +3,7 @@ import ./advice
 import ./evidence { Evidence }
 import ./gearbox { Gearbox }
 import ./measurement { Measurement }
+import ./notes
 import ./parts
 import ./questions
 import ./survey { Survey }
@@ -15,7 +16,7 @@ pub fn write(evidence: Evidence, layout: Gearbox, is_practice: Bool) -> Text {
     if is_practice { "Practice on a simulated turbine\n\n" } else { "" },
     "{said.label}: {said.headline}\n{said.reason}\n",
     section(said.steps_title, said.steps),
-    section("Notes", advice.notes(evidence, layout)),
+    section("Notes", notes.on(evidence, layout)),
     section(
       "Gearbox",
       List.filled_by(

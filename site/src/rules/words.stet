@@ -8,7 +8,7 @@ import ./growth { Grown }
 import ./measurement { Measurement, Millionths, Resolution, Rpm }
 import ./origins { Origin }
 import ./parts { Part }
-import ./suspects { Shape }
+import ./suspects { Shape, Suspect }
 
 // It has enough decimals that two peaks which the instrument resolves never read the same.
 pub fn number(frequency: Microhertz, on: Measurement) -> Text {
@@ -49,6 +49,10 @@ pub fn tooth_counts(gears: Gears) -> Text {
   }
 }
 
+pub fn titles(suspects: [Suspect], layout: Gearbox, between: Str = " or ") -> Text {
+  suspects.map(suspect => suspect.part.title(layout)).join(between)
+}
+
 pub table finding(answer: Answer) -> Str {
   :moves     => "Raised, and moves"
   :unchecked => "Raised, speed not checked"
@@ -62,6 +66,10 @@ pub fn times(growth: F64) -> Text {
   if growth >= 1e6 { return "over a million times" }
   hundredths = chart.tidied(growth * 100.0).floor()
   "{"{hundredths / 100.0}".with_commas()} times"
+}
+
+pub fn growth_at(top: Grown, on: Measurement) -> Text {
+  "Your first chart grew {times(top.growth)} at {number(top.point.frequency, on)} Hz"
 }
 
 // What follows an answer of the page's, in both the list and the report. A raised peak has a top.

@@ -4,6 +4,7 @@ import icons { Icon }
 import ../rules/advice
 import ../rules/gearbox { Gearbox }
 import ../rules/measurement { Measurement }
+import ../rules/notes
 import ../rules/questions
 import ../rules/report
 import ../rules/words
@@ -48,7 +49,7 @@ pub view Outcome(progress: Progress, on.new_charts: Measurement) {
     <ol class="steps">
       for n, step in @said.steps key n { <li>{step}</li> }
     </ol>
-    for n, note in advice.notes(progress.evidence, session.layout) key n {
+    for n, note in notes.on(progress.evidence, session.layout) key n {
       <p class="note">{note}</p>
     }
     <div class="row">
