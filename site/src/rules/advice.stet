@@ -1,20 +1,18 @@
 // A verdict in the analyst's words, with what to do about it.
-import ./bands { Band }
 import ./evidence { Evidence }
 import ./finer
 import ./gearbox { Gearbox }
+import ./inspection
 import ./measurement { Measurement, Resolution }
 import ./parts
 import ./questions
-import ./speed_check { Plan }
+import ./requests { Offer, finer_chart, finer_offer, new_offer, second_chart }
+import ./speed_check
 import ./suspects { Suspect }
-import ./verdict { Verdict, is_backed, moving_peaks }
+import ./verdict { Verdict, is_backed }
 import ./words
 
 pub type Tone = blamed | open | all_clear
-
-// A button that opens the form for new charts, and what the form starts from.
-pub data Offer { key label: Text, charts: Measurement }
 
 pub data Advice {
   tone: Tone = :open,
@@ -25,9 +23,6 @@ pub data Advice {
   steps: List<Text>,
   offers: List<Offer> = [],
 }
-
-const keep_watching: Text =
-  "Watch the raised peaks for a few weeks. Damage grows, and brings its multiples with it."
 
 pub fn on(found: Verdict, evidence: Evidence, layout: Gearbox) -> Advice {
   proved require is_backed(found, evidence)
@@ -47,7 +42,7 @@ pub fn on(found: Verdict, evidence: Evidence, layout: Gearbox) -> Advice {
       headline: names,
       reason: "{support(evidence, suspect)} No other part fits your answers as well.",
       steps_title: "What to inspect",
-      steps: inspection(evidence, suspect),
+      steps: inspection.steps(evidence, suspect),
     }
     :tied(tied) => Advice {
       tone: :blamed,
@@ -56,14 +51,15 @@ pub fn on(found: Verdict, evidence: Evidence, layout: Gearbox) -> Advice {
       reason: "These fit your answers equally well, and no finer chart would separate them by the "
         + "peaks that you saw. Try the sensor nearer to each, or inspect them all.",
       steps_title: "What to inspect",
-      steps: each_once(tied.flat_map(suspect => inspection(evidence, suspect))),
+      steps: each_once(tied.flat_map(suspect => inspection.steps(evidence, suspect))),
     }
     :overlap(front, resolution) => {
       waiting = Advice {
         label: "A finer measurement is needed",
         headline: names,
         reason: blur_reason(evidence, front, layout),
-        steps: finer_chart(evidence, resolution) + [last_resort(evidence, front, layout)],
+        steps: finer_chart(evidence, resolution)
+          + [inspection.last_resort(evidence, front, layout)],
         offers: [finer_offer(evidence.measurement, resolution)],
       }
 
@@ -80,19 +76,13 @@ pub fn on(found: Verdict, evidence: Evidence, layout: Gearbox) -> Advice {
       reason: "Something is raised, but too little of any one signature. The nearest fit: {names}.",
       steps: [
         "Measure again under steady load, with a finer resolution if you can.",
-        keep_watching,
+        inspection.keep_watching,
       ],
       offers: [new_offer(evidence.measurement)],
     }
     :quiet => nothing_raised(evidence, layout)
   }
 }
-
-fn finer_offer(charts: Measurement, resolution: Resolution) -> Offer {
-  Offer { label: "Enter the finer chart", charts: Measurement { ..charts, resolution } }
-}
-
-fn new_offer(charts: Measurement) -> Offer { Offer { label: "Enter new charts", charts } }
 
 fn each_once(texts: [Text]) -> List<Text> {
   var found = List<Text>()
@@ -141,7 +131,7 @@ fn Advice.after_plain_damage(
     (name, count) = (suspect.part.title(layout), verdict.own_peaks(evidence, front, suspect))
     reasons.push("{name} has {count} moving peaks that none of the other likeliest parts shares.")
     steps.push("Inspect this now: {name}.")
-    steps.append(inspection(evidence, suspect))
+    steps.append(inspection.steps(evidence, suspect))
   }
 
   Advice {
@@ -153,24 +143,13 @@ fn Advice.after_plain_damage(
   }
 }
 
-fn finer_chart(evidence: Evidence, resolution: Resolution) -> List<Text> {
-  // A line is 1 / T wide for a record of T seconds, and it takes about two lines to resolve a gap.
-  seconds = (2 * bands.microhertz_per_hertz).ceil_div(resolution.units)
-  [
-    "Take a chart that resolves {words.resolution(resolution)} or better. That's a record of about "
-      + "{seconds.with_noun("second", "seconds")}.",
-    "Hold the speed steady at {words.rpm(evidence.measurement.speed)} or use order tracking, since "
-      + "any drift smears the peaks together again.",
-  ]
-}
-
 fn unconfirmed_overlap(
   evidence: Evidence,
   front: [Suspect],
   to_separate: Resolution,
   layout: Gearbox,
 ) -> Advice {
-  plan = speed_check.plan(unchecked_peaks(evidence), to_separate)
+  plan = speed_check.plan(evidence.unchecked_peaks(), to_separate)
   resolution = plan.request.resolution
   Advice {
     label: "A finer measurement is needed",
@@ -179,14 +158,14 @@ fn unconfirmed_overlap(
       + "have been seen to follow the shaft's speed.",
     steps: finer_chart(evidence, resolution)
       + second_chart(evidence.measurement, plan)
-      + [keep_watching],
+      + [inspection.keep_watching],
     offers: [finer_offer(evidence.measurement, resolution)],
   }
 }
 
 fn needs_speed_check(evidence: Evidence, names: Str) -> Advice {
   charts = evidence.measurement
-  plan = speed_check.plan(unchecked_peaks(evidence), charts.resolution)
+  plan = speed_check.plan(evidence.unchecked_peaks(), charts.resolution)
   resolution = plan.request.resolution
   first_chart = if resolution < charts.resolution { finer_chart(evidence, resolution) } else { [] }
   Advice {
@@ -197,41 +176,6 @@ fn needs_speed_check(evidence: Evidence, names: Str) -> Advice {
     steps: first_chart + second_chart(charts, plan),
     offers: [new_offer(Measurement { ..charts, resolution })],
   }
-}
-
-fn unchecked_peaks(evidence: Evidence) -> List<Band> {
-  evidence.peaks.filter(peak => evidence.answer_at(peak) == :unchecked)
-}
-
-// This is empty if no raised peak is waiting for one.
-fn second_chart(charts: Measurement, plan: Plan) -> List<Text> {
-  var steps = List<Text>()
-  if not plan.peaks.is_empty() {
-    as_fine = if plan.request.resolution < charts.resolution {
-      " Make it just as fine."
-    } else {
-      ""
-    }
-
-    steps.push(
-      "Take a second chart at a speed that's {plan.request.percent}% or more away from "
-        + "{words.rpm(charts.speed)}.{as_fine}"
-    )
-    steps.push("Check these peaks on it: {frequencies(plan.peaks, charts)}.")
-  }
-
-  if not plan.too_low.is_empty() {
-    steps.push(
-      "These peaks are too low for a speed check, so measure again with the turbine running faster: "
-        + "{frequencies(plan.too_low, charts)}."
-    )
-  }
-
-  steps
-}
-
-fn frequencies(peaks: [Band], charts: Measurement) -> Text {
-  peaks.map(peak => words.hertz(peak, charts)).join(", ")
 }
 
 fn nothing_raised(evidence: Evidence, layout: Gearbox) -> Advice {
@@ -330,37 +274,4 @@ fn why_hidden(evidence: Evidence, hidden: [Suspect], layout: Gearbox) -> Text {
   others = evidence.suspects.filter(suspect => alike.has(suspect) and not hidden.has(suspect))
   if others.is_empty() { return why }
   "{why} The chart can't tell them from these: {words.titles(others, layout, between: "; ")}."
-}
-
-// Any advice to inspect a part has to go through this function or the next, whose callers have to
-// prove that it's no hum.
-fn last_resort(evidence: Evidence, front: [Suspect], layout: Gearbox) -> Text {
-  proved require every suspect in front { moving_peaks(evidence, suspect) >= 2 }
-
-  plain = verdict.plain_to_see(evidence, front)
-  if plain.is_empty() {
-    return "If no finer chart can be had, inspect each of these parts."
-  }
-
-  rest = front.filter(suspect => not plain.has(suspect))
-  "If no finer chart can be had, inspect each of these too: {words.titles(rest, layout, between: "; ")}."
-}
-
-fn inspection(evidence: Evidence, suspect: Suspect) -> List<Text> {
-  proved require moving_peaks(evidence, suspect) >= 2
-
-  look: Text = match suspect.part {
-    :gear(_, :sun) => "Borescope the sun between the planets, for pitted flanks and cracks at the roots. Check its spline for fretting."
-    :gear(_, :planet) => "Turn the rotor slowly and borescope every planet, on both flanks. The chart can't say which planet it is."
-    :gear(_, :ring) => "Borescope the ring all the way round. Look hardest at the bottom, where debris settles and is rolled into the teeth."
-    :gear(_, :wheel | :pinion) => "Open the inspection cover and turn the gear through a full turn, looking for one cracked, chipped or pitted tooth."
-    :mesh(_) => "Check the contact pattern across the teeth, and look for scuffing or gray micropitting all the way round. Then check the alignment and the oil jets."
-    :bearing(_, :outer_race) => "Borescope the outer raceway for spalling where it's loaded, and check that the ring hasn't crept in its seat."
-    :bearing(_, :inner_race) =>
-      "Turn the bearing and borescope the whole inner raceway, for spalling and for axial cracks."
-    :bearing(_, :rollers) =>
-      "Borescope each roller for dents and spalling, and the cage for wear or cracks."
-  }
-
-  [look, "Look for steel in the filter, on the magnets and in a sample of the oil or grease."]
 }

@@ -1,3 +1,4 @@
+import ./bands { Band }
 import ./evidence { Answer, Reading }
 import ./examples { three_stage }
 import ./gearbox { Bearing }

@@ -112,6 +112,10 @@ pub fn Evidence.is_raised(self, peak: Band) -> Bool {
   @answer_at(peak) == :moves or @answer_at(peak) == :unchecked
 }
 
+pub fn Evidence.unchecked_peaks(self) -> List<Band> {
+  @peaks.filter(peak => @answer_at(peak) == :unchecked)
+}
+
 // Whether something that was seen in this band could be part of that peak.
 fn Evidence.could_be_in(self, sighting: Band, peak: Band) -> Bool {
   peak.gap_to(sighting) < @measurement.resolution.units
