@@ -3,7 +3,8 @@ import ./evidence { Evidence }
 import ./finer
 import ./gearbox { Gearbox }
 import ./inspection
-import ./measurement { Measurement, Resolution }
+import ./measurement { Measurement }
+import ./overlap
 import ./parts
 import ./questions
 import ./requests { Offer, finer_chart, finer_offer, new_offer, second_chart }
@@ -51,24 +52,10 @@ pub fn on(found: Verdict, evidence: Evidence, layout: Gearbox) -> Advice {
       reason: "These fit your answers equally well, and no finer chart would separate them by the "
         + "peaks that you saw. Try the sensor nearer to each, or inspect them all.",
       steps_title: "What to inspect",
-      steps: each_once(tied.flat_map(suspect => inspection.steps(evidence, suspect))),
+      steps: words.each_once(tied.flat_map(suspect => inspection.steps(evidence, suspect))),
     }
-    :overlap(front, resolution) => {
-      waiting = Advice {
-        label: "A finer measurement is needed",
-        headline: names,
-        reason: blur_reason(evidence, front, layout),
-        steps: finer_chart(evidence, resolution)
-          + [inspection.last_resort(evidence, front, layout)],
-        offers: [finer_offer(evidence.measurement, resolution)],
-      }
-
-      waiting.after_plain_damage(evidence, front, layout)
-    }
-    :unconfirmed_overlap(front, resolution) => {
-      waiting = unconfirmed_overlap(evidence, front, resolution, layout)
-      waiting.after_plain_damage(evidence, front, layout)
-    }
+    :overlap(front, resolution) | :unconfirmed_overlap(front, resolution) =>
+      overlap.advise(evidence, front, resolution, layout, is_confirmed: found is :overlap(_, _))
     :needs_speed_check(_) => needs_speed_check(evidence, names)
     :unclear(_) => Advice {
       label: "Too little to go on",
@@ -84,83 +71,9 @@ pub fn on(found: Verdict, evidence: Evidence, layout: Gearbox) -> Advice {
   }
 }
 
-fn each_once(texts: [Text]) -> List<Text> {
-  var found = List<Text>()
-  for text in Set.of(texts) { found.push(text) }
-  found
-}
-
 fn support(evidence: Evidence, suspect: Suspect) -> Text {
   moving = evidence.count(suspect, :moves)
   "{moving} of its {evidence.peaks_for(suspect).size} peaks are raised and follow the shaft's speed."
-}
-
-// Parts can fit equally well by different peaks, as they do when two are damaged.
-fn blur_reason(evidence: Evidence, front: [Suspect], layout: Gearbox) -> Text {
-  plain = verdict.plain_to_see(evidence, front)
-  var overlapping = List<Text>(), apart = List<Text>()
-  for suspect in front {
-    same = verdict.with_same_raised_peaks(evidence, front, suspect)
-    if same.size == front.size { return same_peaks(evidence, "these") }
-    if same.size > 1 {
-      overlapping.push(same_peaks(evidence, words.titles(same, layout, between: " and ")))
-    } else if not plain.has(suspect) {
-      apart.push("{suspect.part.title(layout)} fits as well, though its raised peaks differ.")
-    }
-  }
-
-  (each_once(overlapping) + apart).join(" ")
-}
-
-fn same_peaks(evidence: Evidence, who: Str) -> Text {
-  "At {words.resolution(evidence.measurement.resolution)}, {who} raise the same peaks, so this chart "
-    + "can't say which it is."
-}
-
-// An overlap's advice, led by any of its parts that can be inspected without a finer chart.
-fn Advice.after_plain_damage(
-  take self,
-  evidence: Evidence,
-  front: [Suspect],
-  layout: Gearbox,
-) -> Advice {
-  plain = verdict.plain_to_see(evidence, front)
-  if plain.is_empty() { return self }
-  var reasons = List<Text>(), steps = List<Text>()
-  for suspect in plain {
-    (name, count) = (suspect.part.title(layout), verdict.own_peaks(evidence, front, suspect))
-    reasons.push("{name} has {count} moving peaks that none of the other likeliest parts shares.")
-    steps.push("Inspect this now: {name}.")
-    steps.append(inspection.steps(evidence, suspect))
-  }
-
-  Advice {
-    ..self,
-    label: "Inspect now",
-    headline: words.titles(plain, layout, between: " and "),
-    reason: (reasons + [@reason]).join(" "),
-    steps: steps + @steps,
-  }
-}
-
-fn unconfirmed_overlap(
-  evidence: Evidence,
-  front: [Suspect],
-  to_separate: Resolution,
-  layout: Gearbox,
-) -> Advice {
-  plan = speed_check.plan(evidence.unchecked_peaks(), to_separate)
-  resolution = plan.request.resolution
-  Advice {
-    label: "A finer measurement is needed",
-    headline: "Not named yet: {words.titles(front, layout)}",
-    reason: "{blur_reason(evidence, front, layout)} It may be none of them, since too few peaks "
-      + "have been seen to follow the shaft's speed.",
-    steps: finer_chart(evidence, resolution)
-      + second_chart(evidence.measurement, plan)
-      + [inspection.keep_watching],
-    offers: [finer_offer(evidence.measurement, resolution)],
-  }
 }
 
 fn needs_speed_check(evidence: Evidence, names: Str) -> Advice {

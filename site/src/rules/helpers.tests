@@ -1,3 +1,4 @@
+import ./advice { Advice }
 import ./bands { Band }
 import ./evidence { Answer, Evidence, Reading }
 import ./examples
@@ -79,4 +80,9 @@ pub fn after_hunches(charts: Charts, hunches: [Hunch]) -> Evidence {
   })
 
   by_eye(blank.suspects, blank.measurement, readings)
+}
+
+pub fn sends_her_to_inspect(said: Advice) -> Bool {
+  wording = ([said.reason, said.steps_title] + said.steps).join(" ").lower_ascii()
+  wording.contains("inspect") or wording.contains("borescope")
 }

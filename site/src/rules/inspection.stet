@@ -29,11 +29,10 @@ pub fn steps(evidence: Evidence, suspect: Suspect) -> List<Text> {
   [look, "Look for steel in the filter, on the magnets and in a sample of the oil or grease."]
 }
 
-// For an overlap, if she can't take the finer chart.
-pub fn last_resort(evidence: Evidence, front: [Suspect], layout: Gearbox) -> Text {
+// For an overlap, if she can't take the finer chart. She has already been sent to those in `plain`.
+pub fn last_resort(evidence: Evidence, front: [Suspect], plain: [Suspect], layout: Gearbox) -> Text {
   proved require every suspect in front { moving_peaks(evidence, suspect) >= 2 }
 
-  plain = verdict.plain_to_see(evidence, front)
   if plain.is_empty() {
     return "If no finer chart can be had, inspect each of these parts."
   }

@@ -53,6 +53,12 @@ pub fn titles(suspects: [Suspect], layout: Gearbox, between: Str = " or ") -> Te
   suspects.map(suspect => suspect.part.title(layout)).join(between)
 }
 
+pub fn each_once(texts: [Text]) -> List<Text> {
+  var found = List<Text>()
+  for text in Set.of(texts) { found.push(text) }
+  found
+}
+
 pub table finding(answer: Answer) -> Str {
   :moves     => "Raised, and moves"
   :unchecked => "Raised, speed not checked"
