@@ -48,7 +48,6 @@ pub fn Answers.new(given: [Reading], survey: Survey) -> Answers {
     latest(by_page + own, peak) == latest(survey.readings() + own, peak)
   } by {
     later_answers_win(by_page, own, peak)
-    later_answers_win(survey.readings(), own, peak)
     overruled_answers_can_go(survey.readings(), own, peak)
   }
 
@@ -71,6 +70,7 @@ pub spec fn latest(readings: [Reading], peak: Band) -> Answer? {
   if last.peak == peak { last.answer } else { latest(readings[..readings.size - 1], peak) }
 }
 
+// The earlier answers only matter at a peak that none of the later ones is about.
 proof fn later_answers_win(earlier: [Reading], later: [Reading], peak: Band) {
   claim latest(earlier + later, peak)
     == if later.any(it => it.peak == peak) { latest(later, peak) } else { latest(earlier, peak) }
@@ -78,6 +78,7 @@ proof fn later_answers_win(earlier: [Reading], later: [Reading], peak: Band) {
   if not later.is_empty() { later_answers_win(earlier, later[..later.size - 1], peak) }
 }
 
+// Leaving out the answers that she has overruled changes nothing at any other peak.
 proof fn overruled_answers_can_go(readings: [Reading], own: [Reading], peak: Band) {
   claim own.any(it => it.peak == peak)
     or latest(readings.filter(it => not own.any(hers => hers.peak == it.peak)), peak)
