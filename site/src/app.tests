@@ -1,7 +1,24 @@
 import test_tabs { css, open_tab }
-import ./views/steps { asked, reply, started }
+import ./views/steps { asked, bring_up, reply, started, verdict }
+import ./views/wording { knock, outer_race, second_knock, third_knock }
 
 with test_tabs
+
+test "README.md's first interview runs as it's shown" {
+  tab = open_tab("/")
+  tab.click("Start the interview")
+  expect tab.is_visible("1,800 rpm and 1,530 rpm, resolving 0.5 Hz")
+  bring_up(tab, "233")
+  for place in [knock, second_knock, third_knock] {
+    expect tab.is_visible("Does a peak stand out {place}?")
+    tab.click("Yes, and it moves")
+  }
+
+  expect verdict(tab) == ["Likeliest damage", outer_race]
+  expect tab.texts(css(".reason")) == [
+    "3 of its 3 peaks are raised and follow the shaft's speed. No other part fits your answers as well.",
+  ]
+}
 
 test "the drawing has every gear and bearing of the layout, and can be paused" {
   tab = open_tab("/")

@@ -29,6 +29,12 @@ test "opening headings and blank lines are skipped, but counted" {
   expect parsed(opening + lines() + ["", "End"]) fails Refusal.bad_line(25, :not_two_numbers)
 }
 
+test "a file can begin as README.md shows, but not with a number, one word and a separator" {
+  opening: List<Text> = ["Turbine 7, gearbox", "Hz;g", "0;0.0011", "0.25;0.0012", "0.5;0.0010"]
+  expect parsed(opening + lines()[4..]).points[1] == Point { frequency: 250_000, height: 0.0012 }
+  expect parsed(with_line(1, each("1800 rpm;", "750 kW,"))) fails Refusal.bad_line(1, _)
+}
+
 test "a bad line is refused by its number" {
   (line, flaw) = each(
     ("0.75;-42", Flaw.negative),

@@ -30,7 +30,12 @@ pub fn steps(evidence: Evidence, suspect: Suspect) -> List<Text> {
 }
 
 // For an overlap, if she can't take the finer chart. She has already been sent to those in `plain`.
-pub fn last_resort(evidence: Evidence, front: [Suspect], plain: [Suspect], layout: Gearbox) -> Text {
+pub fn last_resort(
+  evidence: Evidence,
+  front: [Suspect],
+  plain: [Suspect],
+  layout: Gearbox,
+) -> Text {
   proved require every suspect in front { moving_peaks(evidence, suspect) >= 2 }
 
   if plain.is_empty() {
